@@ -1,0 +1,57 @@
+fn date(text: Str) -> Date { Date.parse(text) else panic("not a date: {text}") }
+
+fn spans(history: History) -> List<Text> {
+  history.cycles.map(cycle => "{cycle.first_day} {cycle.last_day}")
+}
+
+test "a cycle that starts on the 31st starts on the last day of a shorter month" {
+  expect spans(History.new(date("2023-12-31"), 4, [])) == [
+    "2023-12-31 2024-01-30",
+    "2024-01-31 2024-02-28",
+    "2024-02-29 2024-03-30",
+    "2024-03-31 2024-04-29",
+  ]
+}
+
+test "records add up by day, in any order" {
+  history = History.new(date("2026-01-15"), 2, [
+    Usage { date: date("2026-02-15"), data: 7 },
+    Usage { date: date("2026-02-14"), data: 1, minutes: 2 },
+    Usage { date: date("2026-01-15"), texts: 3 },
+    Usage { date: date("2026-02-14"), data: 4, minutes: 1 },
+  ])
+
+  [first, second] = history.cycles else panic("there are two cycles")
+  expect (first.data, first.minutes, first.texts) == (5, 3, 3)
+  expect first.data_by_day[30] == 5
+  expect (second.data, second.data_by_day[0]) == (7, 7)
+}
+
+test "a record lands on its own day, or is refused if no cycle has that day" {
+  first_day = date(each("2024-01-01", "2023-12-15", "2023-12-30", "2024-01-31"))
+  cycles = History.new(first_day, 3, []).cycles
+  for day in date("2023-10-20").through(date("2024-06-10")) {
+    usage = [Usage { date: day, data: 1 }]
+    if cycles.find_where(cycle => cycle.first_day <= day <= cycle.last_day) is some(index) {
+      cycle = History.new(first_day, 3, usage).cycles[index]
+      expect cycle.data_by_day.find(1) == cycle.first_day.through(cycle.last_day).find(day)
+    } else {
+      expect History.new(first_day, 3, usage) fails :outside_cycles(0)
+    }
+  }
+}
+
+test "a cycle holds all that fits in a lane, and no more" {
+  first_day = date("2026-01-01")
+  most = u32.max_value()
+  full = Usage { date: first_day, data: most, minutes: most, texts: most }
+  expect History.new(first_day, 2, [full, Usage { ..full, date: date("2026-02-01") }]).cycles
+    .all(cycle => cycle.data == most)
+
+  idle = Usage { date: date("2026-01-31") }
+  extra = each(Usage { ..idle, data: 1 }, Usage { ..idle, minutes: 1 }, Usage { ..idle, texts: 1 })
+  expect History.new(first_day, 1, [full, extra]) fails :too_much_use(1)
+}
+
+expect History.new(date("2026-01-01"), each(0, -1), []) fails :no_cycles
+expect History.new(date("9999-01-01"), each(13, Int.max_value()), []) fails :past_year_9999

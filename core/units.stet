@@ -1,0 +1,7 @@
+// The units that usage, plans and bills share.
+
+// Data is counted in kilobytes of 1,000 bytes. Like minutes and texts, it has to fit a vector lane.
+pub type Kilobytes = u32
+
+pub const megabyte: Kilobytes = 1000
+pub const gigabyte: Kilobytes = 1_000_000
