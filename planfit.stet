@@ -2,13 +2,26 @@
 
 pub module
 
+import ./core/bill
 import ./core/history
+import ./core/plan
 import ./core/units
 
 pub type Kilobytes = units.Kilobytes
 pub const megabyte: Kilobytes = units.megabyte
 pub const gigabyte: Kilobytes = units.gigabyte
+pub type Money = units.Money
+pub type Price = units.Price
+pub type LineCount = units.LineCount
 
 pub type Usage = history.Usage
 pub type History = history.History
 pub type HistoryError = history.HistoryError
+
+pub type Plan = plan.Plan
+pub type Limit = plan.Limit
+pub type Metering = plan.Metering
+
+pub type Bill = bill.Bill
+pub type Charge = bill.Charge
+pub type DataUse = bill.DataUse

@@ -5,3 +5,9 @@ pub type Kilobytes = u32
 
 pub const megabyte: Kilobytes = 1000
 pub const gigabyte: Kilobytes = 1_000_000
+
+pub type Money = Decimal(2)
+pub type Price = Money where it >= 0
+
+// The number of phones in a household. They all share one plan's allowances.
+pub type LineCount = u32 where it >= 1

@@ -1,0 +1,26 @@
+// An itemized bill for one cycle of one plan.
+
+import time { Date }
+import ./units { Kilobytes, Money }
+
+// How many of something were charged for, and what they cost together.
+pub data Charge { count: u32 = 0, cost: Money = 0 }
+
+// Where a cycle's data came from. Each kilobyte that was used is in exactly one field.
+pub data DataUse { from_allowance: Kilobytes = 0, slowed: Kilobytes = 0 }
+
+pub data Bill {
+  first_day: Date,
+  last_day: Date,
+  monthly_fee: Money,
+  extra_lines: Charge,
+  extra_minutes: Charge,
+  extra_texts: Charge,
+  total: Money,
+  // The minutes and texts that were used and weren't charged for.
+  included_minutes: u32,
+  included_texts: u32,
+  data: DataUse,
+  // The days on which any data was slowed, in order.
+  slow_days: List<Date>,
+}

@@ -1,0 +1,48 @@
+// Bills that were worked out by hand, for plans that only have allowances.
+
+import planfit { Charge, DataUse, Plan, Usage }
+import ./helpers { bills_for, data_on, date }
+
+fn basic() -> Plan { Plan { name: "Basic", monthly_fee: 20, data: :up_to(100) } }
+
+test "using exactly the allowance isn't slow" {
+  bill = bills_for(basic(), 1, [data_on("2026-01-03", 60), data_on("2026-01-31", 40)])[0]
+  expect bill.data == DataUse { from_allowance: 100 }
+  expect bill.slow_days.is_empty()
+}
+
+test "past the allowance, each day with data is slow until the next cycle" {
+  bills = bills_for(basic(), 2, [
+    data_on("2026-01-03", 60),
+    data_on("2026-01-10", 41),
+    data_on("2026-01-20", 0),
+    data_on("2026-01-31", 5),
+    data_on("2026-02-01", 100),
+  ])
+
+  expect bills[0].data == DataUse { from_allowance: 100, slowed: 6 }
+  expect bills[0].slow_days == [date("2026-01-10"), date("2026-01-31")]
+  expect bills[1].slow_days.is_empty()
+  expect bills.all(bill => bill.total == 20)
+}
+
+test "unlimited data is never slow" {
+  bill = bills_for(Plan { ..basic(), data: :unlimited }, 1, [data_on("2026-01-01", 0xffff_ffff)])[0]
+  expect bill.data == DataUse { from_allowance: 0xffff_ffff }
+}
+
+test "extra lines, minutes and texts are itemized" {
+  plan = Plan {
+    ..basic(),
+    extra_line_fee: 7.50,
+    minutes: :metered(100, 0.15),
+    texts: :metered(50, 0.05),
+  }
+
+  usage = [Usage { date: date("2026-01-09"), minutes: 103, texts: 49 }]
+  bill = bills_for(plan, 1, usage, lines: 3)[0]
+  expect bill.extra_lines == Charge { count: 2, cost: 15 }
+  expect (bill.included_minutes, bill.extra_minutes) == (100, Charge { count: 3, cost: 0.45 })
+  expect (bill.included_texts, bill.extra_texts) == (49, Charge {})
+  expect bill.total == 35.45
+}

@@ -1,0 +1,85 @@
+// The plain version: one plan at a time, a day at a time. It says what the bills should be, so it
+// shares only types with the package, and must never call the package's code.
+
+import planfit { Bill, Charge, DataUse, Limit, Metering, Plan, Price, Usage }
+import time { Date }
+
+pub data Day { date: Date, data: Int = 0, minutes: Int = 0, texts: Int = 0 }
+
+// Returns the days of each billing cycle.
+pub fn calendar(first_day: Date, cycle_count: Int, usage: [Usage]) -> List<List<Day>> {
+  var days = Map<Date, Day>()
+  for record in usage {
+    edit day = days.get_or_insert(record.date, Day { date: record.date })
+    day.data += record.data
+    day.minutes += record.minutes
+    day.texts += record.texts
+  }
+
+  List.filled_by(cycle_count, cycle => {
+    start = first_day.plus_months(cycle) else panic("the cycle has a start")
+    end = first_day.plus_months(cycle + 1) else panic("the cycle has an end")
+    start.through(end).filter(date => date != end).map(date => days.get(date) else Day { date })
+  })
+}
+
+pub fn bills(plan: Plan, lines: Int, cycles: [List<Day>]) -> List<Bill> {
+  cycles.map(days => bill(plan, lines, days))
+}
+
+fn bill(plan: Plan, lines: Int, days: [Day]) -> Bill {
+  var allowance = amount_of(plan.data), data = DataUse {}, slow_days = List<Date>()
+  for day in days {
+    var wanted = day.data
+    data.from_allowance += draw(edit wanted, edit allowance)
+
+    if wanted > 0 {
+      data.slowed += u32(wanted)
+      slow_days.push(day.date)
+    }
+  }
+
+  extra_lines = charge(lines - 1, plan.extra_line_fee)
+  (included_minutes, extra_minutes) = meter(plan.minutes, days.sum(day => day.minutes))
+  (included_texts, extra_texts) = meter(plan.texts, days.sum(day => day.texts))
+  charges = [extra_lines, extra_minutes, extra_texts]
+
+  Bill {
+    first_day: days[0].date,
+    last_day: days[days.size - 1].date,
+    monthly_fee: plan.monthly_fee,
+    extra_lines,
+    extra_minutes,
+    extra_texts,
+    total: plan.monthly_fee + charges.sum(item => item.cost),
+    included_minutes,
+    included_texts,
+    data,
+    slow_days,
+  }
+}
+
+fn amount_of(limit: Limit) -> Int {
+  match limit {
+    :unlimited => Int.max_value()
+    :up_to(amount) => amount
+  }
+}
+
+// Meets as much of what's wanted as the source can, and returns how much that was.
+fn draw(edit wanted: Int, edit source: Int) -> u32 {
+  drawn = min(wanted, source)
+  wanted -= drawn
+  source -= drawn
+  u32(drawn)
+}
+
+// Returns how much of what was used is included, and the charge for the rest.
+fn meter(metering: Metering, used: Int) -> (u32, Charge) {
+  match metering {
+    :metered(included, price) if used > included => (included, charge(used - included, price))
+    else => (u32(used), Charge {})
+  }
+}
+
+fn charge(count: Int, price: Price) -> Charge { Charge { count: u32(count), cost: price * count } }
