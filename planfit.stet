@@ -3,6 +3,7 @@
 pub module
 
 import ./core/bill
+import ./core/comparison
 import ./core/history
 import ./core/plan
 import ./core/units
@@ -21,6 +22,11 @@ pub type HistoryError = history.HistoryError
 pub type Plan = plan.Plan
 pub type Limit = plan.Limit
 pub type Metering = plan.Metering
+
+pub type Catalog = comparison.Catalog
+pub type Comparison = comparison.Comparison
+pub type Outcome = comparison.Outcome
+pub type TotalTooLarge = comparison.TotalTooLarge
 
 pub type Bill = bill.Bill
 pub type Charge = bill.Charge

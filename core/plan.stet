@@ -18,3 +18,10 @@ pub data Plan {
   minutes: Metering = :unlimited,
   texts: Metering = :unlimited,
 }
+
+internal fn Metering.price(self) -> Price {
+  match self {
+    :unlimited => 0
+    :metered(_, price) => price
+  }
+}

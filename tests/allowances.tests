@@ -1,6 +1,6 @@
 // Bills that were worked out by hand, for plans that only have allowances.
 
-import planfit { Charge, DataUse, Plan, Usage }
+import planfit { Catalog, Charge, DataUse, History, Money, Plan, TotalTooLarge, Usage }
 import ./helpers { bills_for, data_on, date }
 
 fn basic() -> Plan { Plan { name: "Basic", monthly_fee: 20, data: :up_to(100) } }
@@ -46,3 +46,13 @@ test "extra lines, minutes and texts are itemized" {
   expect (bill.included_texts, bill.extra_texts) == (49, Charge {})
   expect bill.total == 35.45
 }
+
+test "a total is exact up to the last cent that Money holds, and is refused past it" {
+  dear = Plan { ..basic(), monthly_fee: Money.units(Int.max_value()) }
+  expect bills_for(dear, 1, [])[0].total == dear.monthly_fee
+
+  history = History.new(date("2026-01-01"), 2, [])
+  expect Catalog.new([basic(), dear]).replay(history, 1) fails TotalTooLarge { plan: 1 }
+}
+
+expect Catalog.new([]).replay(History.new(date("2026-01-01"), 1, []), 1).outcomes.is_empty()

@@ -1,4 +1,4 @@
-import planfit { Bill, LineCount, Plan, Usage }
+import planfit { Bill, Catalog, History, LineCount, Plan, Usage }
 import time { Date }
 import ./plain
 
@@ -6,7 +6,10 @@ pub fn date(text: Str) -> Date { Date.parse(text) else panic("not a date: {text}
 
 pub fn data_on(day: Str, data: u32) -> Usage { Usage { date: date(day), data } }
 
-// Returns a plan's bills for the first months of 2026.
+// Returns a plan's bills for the first months of 2026, once both versions have agreed on them.
 pub fn bills_for(plan: Plan, months: Int, usage: [Usage], lines: LineCount = 1) -> List<Bill> {
-  plain.bills(plan, lines, plain.calendar(date("2026-01-01"), months, usage))
+  first_day = date("2026-01-01")
+  bills = Catalog.new([plan]).replay(History.new(first_day, months, usage), lines).bills(0)
+  expect bills == plain.bills(plan, lines, plain.calendar(first_day, months, usage))
+  bills
 }

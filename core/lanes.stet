@@ -1,0 +1,137 @@
+// The vector code. Each lane runs one plan through the history.
+//
+// A cycle's data is drawn from its sources in a fixed order, so the cycle's total is enough to say
+// how much each one gave. Single days only matter once some lane has run out.
+//
+// The `+%` and `-%` here never wrap. They stand where a guard would slow the vectors down.
+
+import ./history { Cycle, max_cycle_days }
+import ./plan { Limit, Metering, Plan }
+
+// That's one vector with AVX-512, and two with AVX2.
+pub const width = 16
+
+pub type Lane = Int where 0 <= it < width
+
+type Row = [u32; width]
+
+// For totals over several cycles, which can outgrow a Row.
+type WideRow = [Int; width]
+
+const zeros: Row = [0; width]
+const wide_zeros: WideRow = [0; width]
+
+// No cycle uses more than this, so a lane that has this much never runs out.
+const plenty: u32 = 0xffff_ffff
+
+// The terms of up to `width` plans. A lane with no plan has plenty of everything.
+pub type Group {
+  allowance: Row = [plenty; width],
+  included_minutes: Row = [plenty; width],
+  included_texts: Row = [plenty; width],
+}
+
+// What a group's plans did in one cycle.
+pub data Tally {
+  from_allowance: Row = zeros,
+  slowed: Row = zeros,
+  // Bit n is set if day n of the cycle was slow.
+  slow_days: Row = zeros,
+  extra_minutes: Row = zeros,
+  extra_texts: Row = zeros,
+}
+
+// What a group's plans did in all of the cycles.
+pub data Totals {
+  extra_minutes: WideRow = wide_zeros,
+  extra_texts: WideRow = wide_zeros,
+  slow_days: Row = zeros,
+  most_slow_days: Row = zeros,
+}
+
+pub fn Group.new() -> Group { Group {} }
+
+pub fn Group.set(edit self, lane: Lane, plan: Plan) {
+  @allowance[lane] = amount_of(plan.data)
+  @included_minutes[lane] = included_in(plan.minutes)
+  @included_texts[lane] = included_in(plan.texts)
+}
+
+// Plans with similar keys run out at similar times, so a group of them skips more days.
+pub fn grouping_key(plan: Plan) -> Int { amount_of(plan.data) }
+
+fn amount_of(limit: Limit) -> u32 {
+  match limit {
+    :unlimited => plenty
+    :up_to(amount) => amount
+  }
+}
+
+fn included_in(metering: Metering) -> u32 {
+  match metering {
+    :unlimited => plenty
+    :metered(included, _) => included
+  }
+}
+
+// Runs the group's plans through the cycles, and adds a Tally for each cycle to `tallies`.
+pub simd fn Group.replay(self, cycles: [Cycle], edit tallies: List<Tally>) -> Totals {
+  var totals = Totals {}
+  for cycle in cycles {
+    var tally = Tally {}
+    @draw_down(cycle, edit tally)
+    walk_short_days(cycle, edit tally)
+    totals.add(tally)
+    tallies.push(tally)
+  }
+
+  totals
+}
+
+// Shares out the cycle's totals. The data that's left over is counted as slowed.
+inline fn Group.draw_down(self, cycle: Cycle, edit tally: Tally) {
+  for k in 0..width {
+    tally.from_allowance[k] = min(cycle.data, @allowance[k])
+    tally.slowed[k] = cycle.data - tally.from_allowance[k]
+    tally.extra_minutes[k] = excess(cycle.minutes, @included_minutes[k])
+    tally.extra_texts[k] = excess(cycle.texts, @included_texts[k])
+  }
+}
+
+// The data that a lane is short of is the last that was used in the cycle. This finds its days.
+inline fn walk_short_days(cycle: Cycle, edit tally: Tally) {
+  shortfall = tally.slowed
+  var largest: u32 = 0
+  for k in 0..width { largest = max(largest, shortfall[k]) }
+
+  // Go back to the day on which the first lane ran out. `later` is the data used from then on.
+  var first_day = max_cycle_days, later: u32 = 0
+  while later < largest {
+    first_day -= 1
+    later += cycle.data_by_day[first_day]
+  }
+
+  for day in first_day..max_cycle_days {
+    used = cycle.data_by_day[day]
+    later -= used
+    day_bit = u32(1) << day
+    for k in 0..width {
+      short = min(used, excess(shortfall[k], later))
+      tally.slow_days[k] |= if short > 0 { day_bit } else { 0 }
+    }
+  }
+}
+
+inline fn Totals.add(edit self, tally: Tally) {
+  for k in 0..width {
+    @extra_minutes[k] = @extra_minutes[k] +% Int(tally.extra_minutes[k])
+    @extra_texts[k] = @extra_texts[k] +% Int(tally.extra_texts[k])
+
+    slow_days = u32(tally.slow_days[k].count_ones())
+    @slow_days[k] = @slow_days[k] +% slow_days
+    @most_slow_days[k] = max(@most_slow_days[k], slow_days)
+  }
+}
+
+// Returns how far `amount` is over `limit`, or 0 if it isn't.
+inline fn excess(amount: u32, limit: u32) -> u32 { max(amount, limit) - limit }
