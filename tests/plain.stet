@@ -1,7 +1,7 @@
 // The plain version: one plan at a time, a day at a time. It says what the bills should be, so it
 // shares only types with the package, and must never call the package's code.
 
-import planfit { Bill, Charge, DataUse, Limit, Metering, Plan, Price, Usage }
+import planfit { Bill, Charge, DataUse, Limit, Metering, Outcome, Plan, Price, Usage }
 import time { Date }
 
 pub data Day { date: Date, data: Int = 0, minutes: Int = 0, texts: Int = 0 }
@@ -25,6 +25,15 @@ pub fn calendar(first_day: Date, cycle_count: Int, usage: [Usage]) -> List<List<
 
 pub fn bills(plan: Plan, lines: Int, cycles: [List<Day>]) -> List<Bill> {
   cycles.map(days => bill(plan, lines, days))
+}
+
+pub fn outcome(all: [Bill]) -> Outcome {
+  slow_days = all.map(item => item.slow_days.size)
+  Outcome {
+    total: all.sum(item => item.total),
+    slow_days: slow_days.sum(),
+    most_slow_days_in_a_cycle: slow_days.max() else 0,
+  }
 }
 
 fn bill(plan: Plan, lines: Int, days: [Day]) -> Bill {

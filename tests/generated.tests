@@ -1,0 +1,138 @@
+// Runs generated catalogs and histories through the package.
+
+import planfit { Bill, Catalog, History, Limit, Metering, Money, Outcome, Plan, Price, Usage }
+import sim
+import time { Date }
+import ./helpers { date }
+import ./plain
+
+// The largest amount in a plan, and the most that's used in a cycle. Tiny amounts make ties common,
+// and the last fills the lanes.
+table Scale | most: Int {
+  tiny      | 12
+  small     | 200
+  real      | 30_000_000
+  full      | 0xffff_ffff
+}
+
+data Case { first_day: Date, cycle_count: Int, usage: List<Usage>, lines: u32, plans: List<Plan> }
+
+// Favors the ends of the range, and its lower part.
+fn any_amount(most: Int) -> u32 {
+  u32(match Sim.below(8) {
+    0 => 0
+    1 => min(1, most)
+    2 => most
+    3..=5 => Sim.below(most / 4 + 1)
+    else => Sim.below(most + 1)
+  })
+}
+
+fn any_price() -> Price { Money.units(any_amount(9999)) }
+
+fn any_limit(most: Int) -> Limit {
+  if Sim.below(6) == 0 { :unlimited } else { :up_to(any_amount(most)) }
+}
+
+fn any_metering(most: Int) -> Metering {
+  if Sim.below(3) == 0 { :unlimited } else { :metered(any_amount(most), any_price()) }
+}
+
+fn any_plan(most: Int) -> Plan {
+  Plan {
+    name: "Generated",
+    monthly_fee: any_price(),
+    extra_line_fee: any_price(),
+    data: any_limit(most),
+    minutes: any_metering(most),
+    texts: any_metering(most),
+  }
+}
+
+// Splits a cycle's totals among records on random days.
+fn any_usage(days: [plain.Day], most: Int) -> List<Usage> {
+  var data = any_amount(most), minutes = any_amount(most), texts = any_amount(most)
+  var usage = List<Usage>()
+  for left in reverse 1..=sim.one_of([1, 4, 12, 40]) {
+    record = Usage {
+      date: sim.one_of(days).date,
+      data: any_share(data, left),
+      minutes: any_share(minutes, left),
+      texts: any_share(texts, left),
+    }
+
+    data -= record.data
+    minutes -= record.minutes
+    texts -= record.texts
+    usage.push(record)
+  }
+
+  usage
+}
+
+fn any_share(total: u32, parts: Int) -> u32 {
+  if parts == 1 { total } else { any_amount(min(Int(total), Int(total) * 4 / parts + 1)) }
+}
+
+fn any_case(scale: Scale) -> Case {
+  first_day = date(sim.one_of(["2024-01-01", "2023-11-30", "2025-12-31", "2026-06-17"]))
+  cycle_count = 1 + Sim.below(8)
+  days = plain.calendar(first_day, cycle_count, [])
+  Case {
+    first_day,
+    cycle_count,
+    usage: days.flat_map(cycle => any_usage(cycle, scale.most)),
+    lines: u32(1 + Sim.below(4)),
+    // These fill part of a group of lanes, all of one, and more than one.
+    plans: List.filled_by(sim.one_of([1, 3, 16, 17, 35]), _ => any_plan(scale.most)),
+  }
+}
+
+fn Case.replay(self) -> planfit.Comparison {
+  Catalog.new(@plans).replay(History.new(@first_day, @cycle_count, @usage), @lines)
+}
+
+test "bills and totals match the plain version" (scale: Scale, _run: u32) {
+  case = any_case(scale)
+  comparison = case.replay()
+  cycles = plain.calendar(case.first_day, case.cycle_count, case.usage)
+  for at, plan in case.plans {
+    bills = plain.bills(plan, case.lines, cycles)
+    expect comparison.bills(at) == bills
+    expect comparison.outcomes[at] == plain.outcome(bills)
+  }
+}
+
+// This judges the bills by the usage and the plan's terms alone, without the plain version.
+test "no bill breaks a rule" (scale: Scale, _run: u32) {
+  case = any_case(scale)
+  comparison = case.replay()
+  billed = comparison.bills(0).map(bill => {
+    case.usage.filter(record => bill.first_day <= record.date <= bill.last_day)
+  })
+
+  expect billed.sum(records => records.size) == case.usage.size
+
+  for at, plan in case.plans {
+    bills = comparison.bills(at)
+    for cycle, bill in bills {
+      expect_each_unit_once(bill, billed[cycle])
+      expect_only_needed_extras(plan, bill)
+    }
+  }
+}
+
+fn expect_each_unit_once(bill: Bill, records: [Usage]) {
+  data = bill.data
+  parts = [data.from_allowance, data.slowed]
+  expect parts.sum(part => Int(part)) == records.sum(record => Int(record.data))
+  expect bill.included_minutes + bill.extra_minutes.count == records.sum(record => record.minutes)
+  expect bill.included_texts + bill.extra_texts.count == records.sum(record => record.texts)
+
+  expect bill.slow_days.is_empty() == (data.slowed == 0)
+  expect bill.slow_days.all(day => records.any(record => record.date == day and record.data > 0))
+}
+
+fn expect_only_needed_extras(plan: Plan, bill: Bill) {
+  if bill.data.slowed > 0 { expect plan.data == :up_to(bill.data.from_allowance) }
+}
