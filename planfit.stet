@@ -22,6 +22,7 @@ pub type HistoryError = history.HistoryError
 pub type Plan = plan.Plan
 pub type Limit = plan.Limit
 pub type Metering = plan.Metering
+pub type TopUp = plan.TopUp
 
 pub type Catalog = comparison.Catalog
 pub type Comparison = comparison.Comparison

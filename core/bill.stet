@@ -7,13 +7,18 @@ import ./units { Kilobytes, Money }
 pub data Charge { count: u32 = 0, cost: Money = 0 }
 
 // Where a cycle's data came from. Each kilobyte that was used is in exactly one field.
-pub data DataUse { from_allowance: Kilobytes = 0, slowed: Kilobytes = 0 }
+pub data DataUse {
+  from_allowance: Kilobytes = 0,
+  from_top_ups: Kilobytes = 0,
+  slowed: Kilobytes = 0,
+}
 
 pub data Bill {
   first_day: Date,
   last_day: Date,
   monthly_fee: Money,
   extra_lines: Charge,
+  top_ups: Charge,
   extra_minutes: Charge,
   extra_texts: Charge,
   total: Money,

@@ -78,6 +78,7 @@ pub fn Catalog.replay(self, history: History, lines: LineCount) -> Comparison fa
 fn Entry.total_cost(self, totals: Totals, cycle_count: Size, lines: LineCount) -> Money? {
   cents = cents_for(cycle_count, @plan.monthly_fee)
     + cents_for(cycle_count * (lines - 1), @plan.extra_line_fee)
+    + cents_for(totals.top_ups[@lane], @plan.top_up_price())
     + cents_for(totals.extra_minutes[@lane], @plan.minutes.price())
     + cents_for(totals.extra_texts[@lane], @plan.texts.price())
   Money.units(try Int.of(cents))
@@ -97,20 +98,27 @@ pub fn Comparison.bills(self, plan: Size) -> List<Bill> {
 // No charge can overflow, since `replay` found that they all fit in the plan's total.
 fn Entry.bill(self, cycle: Cycle, tally: Tally, lines: LineCount) -> Bill {
   extra_lines = charge(lines - 1, @plan.extra_line_fee)
+  top_ups = charge(tally.top_ups[@lane], @plan.top_up_price())
   extra_minutes = charge(tally.extra_minutes[@lane], @plan.minutes.price())
   extra_texts = charge(tally.extra_texts[@lane], @plan.texts.price())
+  extras = extra_lines.cost + top_ups.cost + extra_minutes.cost + extra_texts.cost
 
   Bill {
     first_day: cycle.first_day,
     last_day: cycle.last_day,
     monthly_fee: @plan.monthly_fee,
     extra_lines,
+    top_ups,
     extra_minutes,
     extra_texts,
-    total: @plan.monthly_fee + extra_lines.cost + extra_minutes.cost + extra_texts.cost,
+    total: @plan.monthly_fee + extras,
     included_minutes: cycle.minutes - extra_minutes.count,
     included_texts: cycle.texts - extra_texts.count,
-    data: DataUse { from_allowance: tally.from_allowance[@lane], slowed: tally.slowed[@lane] },
+    data: DataUse {
+      from_allowance: tally.from_allowance[@lane],
+      from_top_ups: tally.from_top_ups[@lane],
+      slowed: tally.slowed[@lane],
+    },
     slow_days: dates_in(tally.slow_days[@lane], cycle.first_day),
   }
 }

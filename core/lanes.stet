@@ -27,6 +27,10 @@ const plenty: u32 = 0xffff_ffff
 // The terms of up to `width` plans. A lane with no plan has plenty of everything.
 pub type Group {
   allowance: Row = [plenty; width],
+  // The data in all of the top-ups that a cycle may buy, and in one of them.
+  top_up_room: Row = zeros,
+  top_up_size: Row = [1; width],
+  top_up_reciprocal: Row = [reciprocal_of(1); width],
   included_minutes: Row = [plenty; width],
   included_texts: Row = [plenty; width],
 }
@@ -34,6 +38,8 @@ pub type Group {
 // What a group's plans did in one cycle.
 pub data Tally {
   from_allowance: Row = zeros,
+  from_top_ups: Row = zeros,
+  top_ups: Row = zeros,
   slowed: Row = zeros,
   // Bit n is set if day n of the cycle was slow.
   slow_days: Row = zeros,
@@ -43,6 +49,7 @@ pub data Tally {
 
 // What a group's plans did in all of the cycles.
 pub data Totals {
+  top_ups: WideRow = wide_zeros,
   extra_minutes: WideRow = wide_zeros,
   extra_texts: WideRow = wide_zeros,
   slow_days: Row = zeros,
@@ -55,10 +62,22 @@ pub fn Group.set(edit self, lane: Lane, plan: Plan) {
   @allowance[lane] = amount_of(plan.data)
   @included_minutes[lane] = included_in(plan.minutes)
   @included_texts[lane] = included_in(plan.texts)
+
+  @top_up_room[lane] = top_up_room(plan)
+  if plan.top_up is some(top_up) {
+    @top_up_size[lane] = top_up.data
+    @top_up_reciprocal[lane] = reciprocal_of(top_up.data)
+  }
 }
 
 // Plans with similar keys run out at similar times, so a group of them skips more days.
-pub fn grouping_key(plan: Plan) -> Int { amount_of(plan.data) }
+pub fn grouping_key(plan: Plan) -> Int { Int(amount_of(plan.data)) + top_up_room(plan) }
+
+// Room for more than `plenty` could never be used.
+fn top_up_room(plan: Plan) -> u32 {
+  top_up = plan.top_up else return 0
+  top_up.data.saturating_mul(amount_of(top_up.per_cycle))
+}
 
 fn amount_of(limit: Limit) -> u32 {
   match limit {
@@ -92,7 +111,10 @@ pub simd fn Group.replay(self, cycles: [Cycle], edit tallies: List<Tally>) -> To
 inline fn Group.draw_down(self, cycle: Cycle, edit tally: Tally) {
   for k in 0..width {
     tally.from_allowance[k] = min(cycle.data, @allowance[k])
-    tally.slowed[k] = cycle.data - tally.from_allowance[k]
+    rest = cycle.data - tally.from_allowance[k]
+    tally.from_top_ups[k] = min(rest, @top_up_room[k])
+    tally.top_ups[k] = blocks_in(tally.from_top_ups[k], @top_up_size[k], @top_up_reciprocal[k])
+    tally.slowed[k] = rest - tally.from_top_ups[k]
     tally.extra_minutes[k] = excess(cycle.minutes, @included_minutes[k])
     tally.extra_texts[k] = excess(cycle.texts, @included_texts[k])
   }
@@ -124,6 +146,7 @@ inline fn walk_short_days(cycle: Cycle, edit tally: Tally) {
 
 inline fn Totals.add(edit self, tally: Tally) {
   for k in 0..width {
+    @top_ups[k] = @top_ups[k] +% Int(tally.top_ups[k])
     @extra_minutes[k] = @extra_minutes[k] +% Int(tally.extra_minutes[k])
     @extra_texts[k] = @extra_texts[k] +% Int(tally.extra_texts[k])
 
@@ -131,6 +154,22 @@ inline fn Totals.add(edit self, tally: Tally) {
     @slow_days[k] = @slow_days[k] +% slow_days
     @most_slow_days[k] = max(@most_slow_days[k], slow_days)
   }
+}
+
+fn reciprocal_of(size: u32) -> u32 {
+  require size > 0
+
+  u32.max_value() / size
+}
+
+// Returns `amount / size`, rounded up. Vectors can't divide integers, so this multiplies by the
+// reciprocal. That gives a quotient that's at most 1 too small, and the remainder corrects it.
+inline fn blocks_in(amount: u32, size: u32, reciprocal: u32) -> u32 {
+  tested claim if size > 0 and reciprocal == reciprocal_of(size) { result == amount.ceil_div(size) }
+
+  estimate = u32((u64(amount) * u64(reciprocal)) >> 32)
+  remainder = amount -% estimate *% size
+  estimate +% u32(remainder > 0) +% u32(remainder > size)
 }
 
 // Returns how far `amount` is over `limit`, or 0 if it isn't.

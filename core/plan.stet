@@ -1,12 +1,16 @@
 // The terms of a phone plan. Allowances and limits are for one billing cycle, and for the whole
 // household.
 
-import ./units { Price }
+import ./units { Kilobytes, Price }
 
 pub type Limit = unlimited | up_to(u32)
 
 // How calls or texts are charged. Each one past the included ones costs `price`.
 pub type Metering = unlimited | metered(included: u32, price: Price)
+
+// More data, which is bought automatically when the plan's own has run out. What's left of it at
+// the end of the cycle is lost. For pay as you go, use a small top-up with no limit.
+pub data TopUp { data: Kilobytes, price: Price, per_cycle: Limit = :unlimited } where data > 0
 
 pub data Plan {
   name: Text,
@@ -15,9 +19,12 @@ pub data Plan {
   extra_line_fee: Price = 0,
   // Kilobytes at full speed. What nothing else covers is slowed, and costs nothing.
   data: Limit,
+  top_up: TopUp? = none,
   minutes: Metering = :unlimited,
   texts: Metering = :unlimited,
 }
+
+internal fn Plan.top_up_price(self) -> Price { @top_up?.price else 0 }
 
 internal fn Metering.price(self) -> Price {
   match self {

@@ -1,6 +1,8 @@
 // Runs generated catalogs and histories through the package.
 
-import planfit { Bill, Catalog, History, Limit, Metering, Money, Outcome, Plan, Price, Usage }
+import planfit {
+  Bill, Catalog, History, Limit, Metering, Money, Outcome, Plan, Price, TopUp, Usage,
+}
 import sim
 import time { Date }
 import ./helpers { date }
@@ -38,12 +40,19 @@ fn any_metering(most: Int) -> Metering {
   if Sim.below(3) == 0 { :unlimited } else { :metered(any_amount(most), any_price()) }
 }
 
+fn any_top_up(most: Int) -> TopUp? {
+  if Sim.below(2) == 0 { return none }
+  data = max(1, any_amount(sim.one_of([most, most / 10])))
+  TopUp { data, price: any_price(), per_cycle: any_limit(sim.one_of([4, most])) }
+}
+
 fn any_plan(most: Int) -> Plan {
   Plan {
     name: "Generated",
     monthly_fee: any_price(),
     extra_line_fee: any_price(),
     data: any_limit(most),
+    top_up: any_top_up(most),
     minutes: any_metering(most),
     texts: any_metering(most),
   }
@@ -124,7 +133,7 @@ test "no bill breaks a rule" (scale: Scale, _run: u32) {
 
 fn expect_each_unit_once(bill: Bill, records: [Usage]) {
   data = bill.data
-  parts = [data.from_allowance, data.slowed]
+  parts = [data.from_allowance, data.from_top_ups, data.slowed]
   expect parts.sum(part => Int(part)) == records.sum(record => Int(record.data))
   expect bill.included_minutes + bill.extra_minutes.count == records.sum(record => record.minutes)
   expect bill.included_texts + bill.extra_texts.count == records.sum(record => record.texts)
@@ -134,5 +143,14 @@ fn expect_each_unit_once(bill: Bill, records: [Usage]) {
 }
 
 fn expect_only_needed_extras(plan: Plan, bill: Bill) {
-  if bill.data.slowed > 0 { expect plan.data == :up_to(bill.data.from_allowance) }
+  data = bill.data
+  if data.from_top_ups > 0 or data.slowed > 0 { expect plan.data == :up_to(data.from_allowance) }
+
+  if plan.top_up is some(top_up) {
+    bought = Int(bill.top_ups.count) * top_up.data
+    expect bought - top_up.data < data.from_top_ups <= bought
+    if top_up.per_cycle is :up_to(limit) { expect bill.top_ups.count <= limit }
+  } else {
+    expect bill.top_ups.count == 0 and data.from_top_ups == 0
+  }
 }

@@ -38,9 +38,19 @@ pub fn outcome(all: [Bill]) -> Outcome {
 
 fn bill(plan: Plan, lines: Int, days: [Day]) -> Bill {
   var allowance = amount_of(plan.data), data = DataUse {}, slow_days = List<Date>()
+  var top_ups = Charge {}, top_up_left = 0
   for day in days {
     var wanted = day.data
     data.from_allowance += draw(edit wanted, edit allowance)
+
+    if plan.top_up is some(top_up) and wanted > top_up_left {
+      needed = (wanted - top_up_left).ceil_div(top_up.data)
+      bought = min(needed, amount_of(top_up.per_cycle) - top_ups.count)
+      top_ups = charge(top_ups.count + bought, top_up.price)
+      top_up_left += bought * top_up.data
+    }
+
+    data.from_top_ups += draw(edit wanted, edit top_up_left)
 
     if wanted > 0 {
       data.slowed += u32(wanted)
@@ -51,13 +61,14 @@ fn bill(plan: Plan, lines: Int, days: [Day]) -> Bill {
   extra_lines = charge(lines - 1, plan.extra_line_fee)
   (included_minutes, extra_minutes) = meter(plan.minutes, days.sum(day => day.minutes))
   (included_texts, extra_texts) = meter(plan.texts, days.sum(day => day.texts))
-  charges = [extra_lines, extra_minutes, extra_texts]
+  charges = [extra_lines, top_ups, extra_minutes, extra_texts]
 
   Bill {
     first_day: days[0].date,
     last_day: days[days.size - 1].date,
     monthly_fee: plan.monthly_fee,
     extra_lines,
+    top_ups,
     extra_minutes,
     extra_texts,
     total: plan.monthly_fee + charges.sum(item => item.cost),
