@@ -23,6 +23,7 @@ pub type Plan = plan.Plan
 pub type Limit = plan.Limit
 pub type Metering = plan.Metering
 pub type TopUp = plan.TopUp
+pub type DayPass = plan.DayPass
 
 pub type Catalog = comparison.Catalog
 pub type Comparison = comparison.Comparison

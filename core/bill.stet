@@ -10,6 +10,7 @@ pub data Charge { count: u32 = 0, cost: Money = 0 }
 pub data DataUse {
   from_allowance: Kilobytes = 0,
   from_top_ups: Kilobytes = 0,
+  from_day_passes: Kilobytes = 0,
   slowed: Kilobytes = 0,
 }
 
@@ -19,6 +20,7 @@ pub data Bill {
   monthly_fee: Money,
   extra_lines: Charge,
   top_ups: Charge,
+  day_passes: Charge,
   extra_minutes: Charge,
   extra_texts: Charge,
   total: Money,

@@ -79,6 +79,7 @@ fn Entry.total_cost(self, totals: Totals, cycle_count: Size, lines: LineCount) -
   cents = cents_for(cycle_count, @plan.monthly_fee)
     + cents_for(cycle_count * (lines - 1), @plan.extra_line_fee)
     + cents_for(totals.top_ups[@lane], @plan.top_up_price())
+    + cents_for(totals.day_passes[@lane], @plan.day_pass_price())
     + cents_for(totals.extra_minutes[@lane], @plan.minutes.price())
     + cents_for(totals.extra_texts[@lane], @plan.texts.price())
   Money.units(try Int.of(cents))
@@ -99,9 +100,10 @@ pub fn Comparison.bills(self, plan: Size) -> List<Bill> {
 fn Entry.bill(self, cycle: Cycle, tally: Tally, lines: LineCount) -> Bill {
   extra_lines = charge(lines - 1, @plan.extra_line_fee)
   top_ups = charge(tally.top_ups[@lane], @plan.top_up_price())
+  day_passes = charge(tally.day_passes[@lane], @plan.day_pass_price())
   extra_minutes = charge(tally.extra_minutes[@lane], @plan.minutes.price())
   extra_texts = charge(tally.extra_texts[@lane], @plan.texts.price())
-  extras = extra_lines.cost + top_ups.cost + extra_minutes.cost + extra_texts.cost
+  extras = extra_lines.cost + top_ups.cost + day_passes.cost + extra_minutes.cost + extra_texts.cost
 
   Bill {
     first_day: cycle.first_day,
@@ -109,6 +111,7 @@ fn Entry.bill(self, cycle: Cycle, tally: Tally, lines: LineCount) -> Bill {
     monthly_fee: @plan.monthly_fee,
     extra_lines,
     top_ups,
+    day_passes,
     extra_minutes,
     extra_texts,
     total: @plan.monthly_fee + extras,
@@ -117,6 +120,7 @@ fn Entry.bill(self, cycle: Cycle, tally: Tally, lines: LineCount) -> Bill {
     data: DataUse {
       from_allowance: tally.from_allowance[@lane],
       from_top_ups: tally.from_top_ups[@lane],
+      from_day_passes: tally.from_day_passes[@lane],
       slowed: tally.slowed[@lane],
     },
     slow_days: dates_in(tally.slow_days[@lane], cycle.first_day),

@@ -31,6 +31,8 @@ pub type Group {
   top_up_room: Row = zeros,
   top_up_size: Row = [1; width],
   top_up_reciprocal: Row = [reciprocal_of(1); width],
+  pass_size: Row = zeros,
+  pass_limit: Row = zeros,
   included_minutes: Row = [plenty; width],
   included_texts: Row = [plenty; width],
 }
@@ -40,6 +42,8 @@ pub data Tally {
   from_allowance: Row = zeros,
   from_top_ups: Row = zeros,
   top_ups: Row = zeros,
+  from_day_passes: Row = zeros,
+  day_passes: Row = zeros,
   slowed: Row = zeros,
   // Bit n is set if day n of the cycle was slow.
   slow_days: Row = zeros,
@@ -50,6 +54,7 @@ pub data Tally {
 // What a group's plans did in all of the cycles.
 pub data Totals {
   top_ups: WideRow = wide_zeros,
+  day_passes: Row = zeros,
   extra_minutes: WideRow = wide_zeros,
   extra_texts: WideRow = wide_zeros,
   slow_days: Row = zeros,
@@ -67,6 +72,11 @@ pub fn Group.set(edit self, lane: Lane, plan: Plan) {
   if plan.top_up is some(top_up) {
     @top_up_size[lane] = top_up.data
     @top_up_reciprocal[lane] = reciprocal_of(top_up.data)
+  }
+
+  if plan.day_pass is some(pass) {
+    @pass_size[lane] = amount_of(pass.data)
+    @pass_limit[lane] = amount_of(pass.per_cycle)
   }
 }
 
@@ -99,7 +109,7 @@ pub simd fn Group.replay(self, cycles: [Cycle], edit tallies: List<Tally>) -> To
   for cycle in cycles {
     var tally = Tally {}
     @draw_down(cycle, edit tally)
-    walk_short_days(cycle, edit tally)
+    @walk_short_days(cycle, edit tally)
     totals.add(tally)
     tallies.push(tally)
   }
@@ -107,7 +117,7 @@ pub simd fn Group.replay(self, cycles: [Cycle], edit tallies: List<Tally>) -> To
   totals
 }
 
-// Shares out the cycle's totals. The data that's left over is counted as slowed.
+// Shares out the cycle's totals. The data that's left over is counted as slowed, for now.
 inline fn Group.draw_down(self, cycle: Cycle, edit tally: Tally) {
   for k in 0..width {
     tally.from_allowance[k] = min(cycle.data, @allowance[k])
@@ -120,8 +130,9 @@ inline fn Group.draw_down(self, cycle: Cycle, edit tally: Tally) {
   }
 }
 
-// The data that a lane is short of is the last that was used in the cycle. This finds its days.
-inline fn walk_short_days(cycle: Cycle, edit tally: Tally) {
+// The data that a lane is short of is the last that was used in the cycle. On each day that had
+// some of it, this starts a day pass if it can, and marks the day as slow if that isn't enough.
+inline fn Group.walk_short_days(self, cycle: Cycle, edit tally: Tally) {
   shortfall = tally.slowed
   var largest: u32 = 0
   for k in 0..width { largest = max(largest, shortfall[k]) }
@@ -139,14 +150,21 @@ inline fn walk_short_days(cycle: Cycle, edit tally: Tally) {
     day_bit = u32(1) << day
     for k in 0..width {
       short = min(used, excess(shortfall[k], later))
-      tally.slow_days[k] |= if short > 0 { day_bit } else { 0 }
+      starts_pass = (short > 0) & (tally.day_passes[k] < @pass_limit[k])
+      from_pass = if starts_pass { min(short, @pass_size[k]) } else { 0 }
+      tally.day_passes[k] = tally.day_passes[k] +% u32(starts_pass)
+      tally.from_day_passes[k] = tally.from_day_passes[k] +% from_pass
+      tally.slow_days[k] |= if from_pass != short { day_bit } else { 0 }
     }
   }
+
+  for k in 0..width { tally.slowed[k] = shortfall[k] -% tally.from_day_passes[k] }
 }
 
 inline fn Totals.add(edit self, tally: Tally) {
   for k in 0..width {
     @top_ups[k] = @top_ups[k] +% Int(tally.top_ups[k])
+    @day_passes[k] = @day_passes[k] +% tally.day_passes[k]
     @extra_minutes[k] = @extra_minutes[k] +% Int(tally.extra_minutes[k])
     @extra_texts[k] = @extra_texts[k] +% Int(tally.extra_texts[k])
 

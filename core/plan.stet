@@ -12,6 +12,11 @@ pub type Metering = unlimited | metered(included: u32, price: Price)
 // the end of the cycle is lost. For pay as you go, use a small top-up with no limit.
 pub data TopUp { data: Kilobytes, price: Price, per_cycle: Limit = :unlimited } where data > 0
 
+// Data for the rest of one day. A pass starts when the plan's own data and its top-ups have run
+// out, and at most one starts in a day.
+pub data DayPass { data: Limit, price: Price, per_cycle: Limit = :unlimited }
+  where data != :up_to(0)
+
 pub data Plan {
   name: Text,
   // This covers the first line.
@@ -20,11 +25,14 @@ pub data Plan {
   // Kilobytes at full speed. What nothing else covers is slowed, and costs nothing.
   data: Limit,
   top_up: TopUp? = none,
+  day_pass: DayPass? = none,
   minutes: Metering = :unlimited,
   texts: Metering = :unlimited,
 }
 
 internal fn Plan.top_up_price(self) -> Price { @top_up?.price else 0 }
+
+internal fn Plan.day_pass_price(self) -> Price { @day_pass?.price else 0 }
 
 internal fn Metering.price(self) -> Price {
   match self {

@@ -1,7 +1,7 @@
 // Runs generated catalogs and histories through the package.
 
 import planfit {
-  Bill, Catalog, History, Limit, Metering, Money, Outcome, Plan, Price, TopUp, Usage,
+  Bill, Catalog, DayPass, History, Limit, Metering, Money, Outcome, Plan, Price, TopUp, Usage,
 }
 import sim
 import time { Date }
@@ -46,6 +46,12 @@ fn any_top_up(most: Int) -> TopUp? {
   TopUp { data, price: any_price(), per_cycle: any_limit(sim.one_of([4, most])) }
 }
 
+fn any_day_pass(most: Int) -> DayPass? {
+  data = any_limit(sim.one_of([most, most / 10]))
+  if Sim.below(2) == 0 or data == :up_to(0) { return none }
+  DayPass { data, price: any_price(), per_cycle: any_limit(sim.one_of([4, 31])) }
+}
+
 fn any_plan(most: Int) -> Plan {
   Plan {
     name: "Generated",
@@ -53,6 +59,7 @@ fn any_plan(most: Int) -> Plan {
     extra_line_fee: any_price(),
     data: any_limit(most),
     top_up: any_top_up(most),
+    day_pass: any_day_pass(most),
     minutes: any_metering(most),
     texts: any_metering(most),
   }
@@ -133,7 +140,7 @@ test "no bill breaks a rule" (scale: Scale, _run: u32) {
 
 fn expect_each_unit_once(bill: Bill, records: [Usage]) {
   data = bill.data
-  parts = [data.from_allowance, data.from_top_ups, data.slowed]
+  parts = [data.from_allowance, data.from_top_ups, data.from_day_passes, data.slowed]
   expect parts.sum(part => Int(part)) == records.sum(record => Int(record.data))
   expect bill.included_minutes + bill.extra_minutes.count == records.sum(record => record.minutes)
   expect bill.included_texts + bill.extra_texts.count == records.sum(record => record.texts)
@@ -144,13 +151,28 @@ fn expect_each_unit_once(bill: Bill, records: [Usage]) {
 
 fn expect_only_needed_extras(plan: Plan, bill: Bill) {
   data = bill.data
-  if data.from_top_ups > 0 or data.slowed > 0 { expect plan.data == :up_to(data.from_allowance) }
+  needed_more_than_top_ups = data.from_day_passes > 0 or data.slowed > 0
+  if data.from_top_ups > 0 or needed_more_than_top_ups {
+    expect plan.data == :up_to(data.from_allowance)
+  }
 
   if plan.top_up is some(top_up) {
     bought = Int(bill.top_ups.count) * top_up.data
     expect bought - top_up.data < data.from_top_ups <= bought
     if top_up.per_cycle is :up_to(limit) { expect bill.top_ups.count <= limit }
+    if needed_more_than_top_ups {
+      expect data.from_top_ups == bought and top_up.per_cycle == :up_to(bill.top_ups.count)
+    }
   } else {
     expect bill.top_ups.count == 0 and data.from_top_ups == 0
+  }
+
+  passes = bill.day_passes.count
+  if plan.day_pass is some(pass) {
+    expect passes <= data.from_day_passes
+    if pass.data is :up_to(size) { expect data.from_day_passes <= Int(passes) * size }
+    if pass.per_cycle is :up_to(limit) { expect passes <= limit }
+  } else {
+    expect passes == 0 and data.from_day_passes == 0
   }
 }

@@ -38,7 +38,7 @@ pub fn outcome(all: [Bill]) -> Outcome {
 
 fn bill(plan: Plan, lines: Int, days: [Day]) -> Bill {
   var allowance = amount_of(plan.data), data = DataUse {}, slow_days = List<Date>()
-  var top_ups = Charge {}, top_up_left = 0
+  var top_ups = Charge {}, top_up_left = 0, day_passes = Charge {}
   for day in days {
     var wanted = day.data
     data.from_allowance += draw(edit wanted, edit allowance)
@@ -52,6 +52,12 @@ fn bill(plan: Plan, lines: Int, days: [Day]) -> Bill {
 
     data.from_top_ups += draw(edit wanted, edit top_up_left)
 
+    if plan.day_pass is some(pass) and wanted > 0 and day_passes.count < amount_of(pass.per_cycle) {
+      day_passes = charge(day_passes.count + 1, pass.price)
+      var pass_left = amount_of(pass.data)
+      data.from_day_passes += draw(edit wanted, edit pass_left)
+    }
+
     if wanted > 0 {
       data.slowed += u32(wanted)
       slow_days.push(day.date)
@@ -61,7 +67,7 @@ fn bill(plan: Plan, lines: Int, days: [Day]) -> Bill {
   extra_lines = charge(lines - 1, plan.extra_line_fee)
   (included_minutes, extra_minutes) = meter(plan.minutes, days.sum(day => day.minutes))
   (included_texts, extra_texts) = meter(plan.texts, days.sum(day => day.texts))
-  charges = [extra_lines, top_ups, extra_minutes, extra_texts]
+  charges = [extra_lines, top_ups, day_passes, extra_minutes, extra_texts]
 
   Bill {
     first_day: days[0].date,
@@ -69,6 +75,7 @@ fn bill(plan: Plan, lines: Int, days: [Day]) -> Bill {
     monthly_fee: plan.monthly_fee,
     extra_lines,
     top_ups,
+    day_passes,
     extra_minutes,
     extra_texts,
     total: plan.monthly_fee + charges.sum(item => item.cost),
