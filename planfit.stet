@@ -22,6 +22,8 @@ pub type HistoryError = history.HistoryError
 pub type Plan = plan.Plan
 pub type Limit = plan.Limit
 pub type Metering = plan.Metering
+pub type Rollover = plan.Rollover
+pub type DrawOrder = plan.DrawOrder
 pub type TopUp = plan.TopUp
 pub type DayPass = plan.DayPass
 
@@ -33,3 +35,4 @@ pub type TotalTooLarge = comparison.TotalTooLarge
 pub type Bill = bill.Bill
 pub type Charge = bill.Charge
 pub type DataUse = bill.DataUse
+pub type SavedData = bill.SavedData

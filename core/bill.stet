@@ -8,11 +8,15 @@ pub data Charge { count: u32 = 0, cost: Money = 0 }
 
 // Where a cycle's data came from. Each kilobyte that was used is in exactly one field.
 pub data DataUse {
+  from_saved: Kilobytes = 0,
   from_allowance: Kilobytes = 0,
   from_top_ups: Kilobytes = 0,
   from_day_passes: Kilobytes = 0,
   slowed: Kilobytes = 0,
 }
+
+// What happened to saved data at the end of a cycle. The balance is what the next cycle can use.
+pub data SavedData { expired: Kilobytes = 0, added: Kilobytes = 0, balance: Size = 0 }
 
 pub data Bill {
   first_day: Date,
@@ -28,6 +32,7 @@ pub data Bill {
   included_minutes: u32,
   included_texts: u32,
   data: DataUse,
+  saved: SavedData,
   // The days on which any data was slowed, in order.
   slow_days: List<Date>,
 }

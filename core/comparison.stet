@@ -2,7 +2,7 @@
 
 import masks
 import time { Date }
-import ./bill { Bill, Charge, DataUse }
+import ./bill { Bill, Charge, DataUse, SavedData }
 import ./history { Cycle, History }
 import ./lanes { Group, Lane, Tally, Totals, width }
 import ./plan { Plan }
@@ -93,17 +93,28 @@ pub fn Comparison.bills(self, plan: Size) -> List<Bill> {
 
   entry = @entries.value[plan]
   first = entry.group * @cycles.size
-  List.filled_by(@cycles.size, at => entry.bill(@cycles[at], @tallies[first + at], @lines))
+  var bills = List<Bill>()
+  bills.reserve(@cycles.size)
+  for at, cycle in @cycles {
+    saved_before = bills.last()?.saved.balance else 0
+    bills.push(entry.bill(cycle, @tallies[first + at], @lines, saved_before))
+  }
+
+  bills
 }
 
 // No charge can overflow, since `replay` found that they all fit in the plan's total.
-fn Entry.bill(self, cycle: Cycle, tally: Tally, lines: LineCount) -> Bill {
+fn Entry.bill(self, cycle: Cycle, tally: Tally, lines: LineCount, saved_before: Size) -> Bill {
   extra_lines = charge(lines - 1, @plan.extra_line_fee)
   top_ups = charge(tally.top_ups[@lane], @plan.top_up_price())
   day_passes = charge(tally.day_passes[@lane], @plan.day_pass_price())
   extra_minutes = charge(tally.extra_minutes[@lane], @plan.minutes.price())
   extra_texts = charge(tally.extra_texts[@lane], @plan.texts.price())
   extras = extra_lines.cost + top_ups.cost + day_passes.cost + extra_minutes.cost + extra_texts.cost
+
+  from_saved = tally.from_saved[@lane]
+  expired = tally.expired[@lane]
+  added = tally.newly_saved[@lane]
 
   Bill {
     first_day: cycle.first_day,
@@ -118,11 +129,13 @@ fn Entry.bill(self, cycle: Cycle, tally: Tally, lines: LineCount) -> Bill {
     included_minutes: cycle.minutes - extra_minutes.count,
     included_texts: cycle.texts - extra_texts.count,
     data: DataUse {
+      from_saved,
       from_allowance: tally.from_allowance[@lane],
       from_top_ups: tally.from_top_ups[@lane],
       from_day_passes: tally.from_day_passes[@lane],
       slowed: tally.slowed[@lane],
     },
+    saved: SavedData { expired, added, balance: saved_before - from_saved - expired + added },
     slow_days: dates_in(tally.slow_days[@lane], cycle.first_day),
   }
 }

@@ -3,10 +3,11 @@
 // A cycle's data is drawn from its sources in a fixed order, so the cycle's total is enough to say
 // how much each one gave. Single days only matter once some lane has run out.
 //
-// The `+%` and `-%` here never wrap. They stand where a guard would slow the vectors down.
+// The wrapping operators and conversions here never wrap. They stand where a guard would slow the
+// vectors down.
 
 import ./history { Cycle, max_cycle_days }
-import ./plan { Limit, Metering, Plan }
+import ./plan { Limit, Metering, Plan, Rollover }
 
 // That's one vector with AVX-512, and two with AVX2.
 pub const width = 16
@@ -27,6 +28,12 @@ const plenty: u32 = 0xffff_ffff
 // The terms of up to `width` plans. A lane with no plan has plenty of everything.
 pub type Group {
   allowance: Row = [plenty; width],
+  // How much of the allowance is used before any saved data.
+  before_saved: Row = zeros,
+  saved_cap: WideRow = wide_zeros,
+  // How many cycles saved data lasts in each lane, and the distinct values among those.
+  lifetime: Row = zeros,
+  lifetimes: List<u32> = [],
   // The data in all of the top-ups that a cycle may buy, and in one of them.
   top_up_room: Row = zeros,
   top_up_size: Row = [1; width],
@@ -39,6 +46,7 @@ pub type Group {
 
 // What a group's plans did in one cycle.
 pub data Tally {
+  from_saved: Row = zeros,
   from_allowance: Row = zeros,
   from_top_ups: Row = zeros,
   top_ups: Row = zeros,
@@ -49,6 +57,17 @@ pub data Tally {
   slow_days: Row = zeros,
   extra_minutes: Row = zeros,
   extra_texts: Row = zeros,
+  expired: Row = zeros,
+  newly_saved: Row = zeros,
+}
+
+// Saved data isn't kept as a queue of dated deposits. It's used oldest first, so what's left is
+// always the newest part of what was saved. Whatever exceeds the deposits that are still in date
+// must therefore be older than they are, and has expired.
+type Bank {
+  balance: WideRow = wide_zeros,
+  // The sum of the deposits that are still in date, whether or not they've been used.
+  in_date: WideRow = wide_zeros,
 }
 
 // What a group's plans did in all of the cycles.
@@ -68,6 +87,8 @@ pub fn Group.set(edit self, lane: Lane, plan: Plan) {
   @included_minutes[lane] = included_in(plan.minutes)
   @included_texts[lane] = included_in(plan.texts)
 
+  if plan.rollover is some(rollover) and plan.data is :up_to(_) { @set_rollover(lane, rollover) }
+
   @top_up_room[lane] = top_up_room(plan)
   if plan.top_up is some(top_up) {
     @top_up_size[lane] = top_up.data
@@ -78,6 +99,21 @@ pub fn Group.set(edit self, lane: Lane, plan: Plan) {
     @pass_size[lane] = amount_of(pass.data)
     @pass_limit[lane] = amount_of(pass.per_cycle)
   }
+}
+
+fn Group.set_rollover(edit self, lane: Lane, rollover: Rollover) {
+  @before_saved[lane] = match rollover.order {
+    :saved_first => 0
+    :allowance_first => @allowance[lane]
+  }
+
+  @saved_cap[lane] = match rollover.cap {
+    :unlimited => Int.max_value()
+    :up_to(cap) => cap
+  }
+
+  @lifetime[lane] = rollover.cycles
+  _ = @lifetimes.push_unique(rollover.cycles)
 }
 
 // Plans with similar keys run out at similar times, so a group of them skips more days.
@@ -105,11 +141,13 @@ fn included_in(metering: Metering) -> u32 {
 
 // Runs the group's plans through the cycles, and adds a Tally for each cycle to `tallies`.
 pub simd fn Group.replay(self, cycles: [Cycle], edit tallies: List<Tally>) -> Totals {
-  var totals = Totals {}
+  first = tallies.size
+  var totals = Totals {}, bank = Bank {}
   for cycle in cycles {
     var tally = Tally {}
-    @draw_down(cycle, edit tally)
+    @draw_down(cycle, bank, edit tally)
     @walk_short_days(cycle, edit tally)
+    @roll_over(@deposits_due(tallies[first..]), edit bank, edit tally)
     totals.add(tally)
     tallies.push(tally)
   }
@@ -118,10 +156,11 @@ pub simd fn Group.replay(self, cycles: [Cycle], edit tallies: List<Tally>) -> To
 }
 
 // Shares out the cycle's totals. The data that's left over is counted as slowed, for now.
-inline fn Group.draw_down(self, cycle: Cycle, edit tally: Tally) {
+inline fn Group.draw_down(self, cycle: Cycle, bank: Bank, edit tally: Tally) {
   for k in 0..width {
-    tally.from_allowance[k] = min(cycle.data, @allowance[k])
-    rest = cycle.data - tally.from_allowance[k]
+    tally.from_saved[k] = u32.wrap(min(Int(excess(cycle.data, @before_saved[k])), bank.balance[k]))
+    tally.from_allowance[k] = min(cycle.data -% tally.from_saved[k], @allowance[k])
+    rest = cycle.data -% tally.from_saved[k] -% tally.from_allowance[k]
     tally.from_top_ups[k] = min(rest, @top_up_room[k])
     tally.top_ups[k] = blocks_in(tally.from_top_ups[k], @top_up_size[k], @top_up_reciprocal[k])
     tally.slowed[k] = rest - tally.from_top_ups[k]
@@ -159,6 +198,35 @@ inline fn Group.walk_short_days(self, cycle: Cycle, edit tally: Tally) {
   }
 
   for k in 0..width { tally.slowed[k] = shortfall[k] -% tally.from_day_passes[k] }
+}
+
+// Returns the deposit in each lane whose last cycle is the one after `earlier`.
+inline fn Group.deposits_due(self, earlier: [Tally]) -> Row {
+  var due = zeros
+  for lifetime in @lifetimes {
+    if lifetime > earlier.size { continue }
+    deposits = earlier[earlier.size - lifetime].newly_saved
+    for k in 0..width {
+      due[k] = if @lifetime[k] == lifetime { deposits[k] } else { due[k] }
+    }
+  }
+
+  due
+}
+
+// Ends a cycle. Old data expires first, which may make room under the cap for the new.
+inline fn Group.roll_over(self, due: Row, edit bank: Bank, edit tally: Tally) {
+  for k in 0..width {
+    unused = bank.balance[k] -% Int(tally.from_saved[k])
+    in_date = bank.in_date[k] -% Int(due[k])
+    kept = min(unused, in_date)
+    deposit = min(Int(@allowance[k] -% tally.from_allowance[k]), @saved_cap[k] -% kept)
+
+    tally.expired[k] = u32.wrap(unused -% kept)
+    tally.newly_saved[k] = u32.wrap(deposit)
+    bank.balance[k] = kept +% deposit
+    bank.in_date[k] = in_date +% deposit
+  }
 }
 
 inline fn Totals.add(edit self, tally: Tally) {

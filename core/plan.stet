@@ -8,6 +8,13 @@ pub type Limit = unlimited | up_to(u32)
 // How calls or texts are charged. Each one past the included ones costs `price`.
 pub type Metering = unlimited | metered(included: u32, price: Price)
 
+// Whether saved data is used before the cycle's own allowance, or only after it.
+pub type DrawOrder = saved_first | allowance_first
+
+// What's left of the allowance at the end of a cycle is saved, and can be used in the next `cycles`
+// cycles, oldest first. `cap` is the most that can be held at once.
+pub data Rollover { cycles: u32, order: DrawOrder, cap: Limit = :unlimited } where cycles > 0
+
 // More data, which is bought automatically when the plan's own has run out. What's left of it at
 // the end of the cycle is lost. For pay as you go, use a small top-up with no limit.
 pub data TopUp { data: Kilobytes, price: Price, per_cycle: Limit = :unlimited } where data > 0
@@ -24,6 +31,8 @@ pub data Plan {
   extra_line_fee: Price = 0,
   // Kilobytes at full speed. What nothing else covers is slowed, and costs nothing.
   data: Limit,
+  // This has no effect if data is unlimited.
+  rollover: Rollover? = none,
   top_up: TopUp? = none,
   day_pass: DayPass? = none,
   minutes: Metering = :unlimited,

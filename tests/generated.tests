@@ -1,7 +1,8 @@
 // Runs generated catalogs and histories through the package.
 
 import planfit {
-  Bill, Catalog, DayPass, History, Limit, Metering, Money, Outcome, Plan, Price, TopUp, Usage,
+  Bill, Catalog, DayPass, History, Limit, Metering, Money, Outcome, Plan, Price, Rollover, TopUp,
+  Usage,
 }
 import sim
 import time { Date }
@@ -40,6 +41,15 @@ fn any_metering(most: Int) -> Metering {
   if Sim.below(3) == 0 { :unlimited } else { :metered(any_amount(most), any_price()) }
 }
 
+fn any_rollover(most: Int) -> Rollover? {
+  if Sim.below(3) == 0 { return none }
+  Rollover {
+    cycles: sim.one_of([u32(1), 1, 2, 2, 3, 5, u32.max_value()]),
+    order: sim.one_of(planfit.DrawOrder.all),
+    cap: if Sim.below(2) == 0 { :unlimited } else { any_limit(most) },
+  }
+}
+
 fn any_top_up(most: Int) -> TopUp? {
   if Sim.below(2) == 0 { return none }
   data = max(1, any_amount(sim.one_of([most, most / 10])))
@@ -58,6 +68,7 @@ fn any_plan(most: Int) -> Plan {
     monthly_fee: any_price(),
     extra_line_fee: any_price(),
     data: any_limit(most),
+    rollover: any_rollover(most),
     top_up: any_top_up(most),
     day_pass: any_day_pass(most),
     minutes: any_metering(most),
@@ -131,6 +142,7 @@ test "no bill breaks a rule" (scale: Scale, _run: u32) {
 
   for at, plan in case.plans {
     bills = comparison.bills(at)
+    expect_saved_data_in_date(plan, bills)
     for cycle, bill in bills {
       expect_each_unit_once(bill, billed[cycle])
       expect_only_needed_extras(plan, bill)
@@ -140,7 +152,13 @@ test "no bill breaks a rule" (scale: Scale, _run: u32) {
 
 fn expect_each_unit_once(bill: Bill, records: [Usage]) {
   data = bill.data
-  parts = [data.from_allowance, data.from_top_ups, data.from_day_passes, data.slowed]
+  parts = [
+    data.from_saved,
+    data.from_allowance,
+    data.from_top_ups,
+    data.from_day_passes,
+    data.slowed,
+  ]
   expect parts.sum(part => Int(part)) == records.sum(record => Int(record.data))
   expect bill.included_minutes + bill.extra_minutes.count == records.sum(record => record.minutes)
   expect bill.included_texts + bill.extra_texts.count == records.sum(record => record.texts)
@@ -149,11 +167,28 @@ fn expect_each_unit_once(bill: Bill, records: [Usage]) {
   expect bill.slow_days.all(day => records.any(record => record.date == day and record.data > 0))
 }
 
+// No run of cycles uses more saved data than was left unused recently enough to reach it. That
+// holds for every run exactly when each kilobyte can be traced to its own one that was in date.
+fn expect_saved_data_in_date(plan: Plan, bills: [Bill]) {
+  lifetime = plan.rollover?.cycles else 0
+  allowance = if plan.data is :up_to(amount) and lifetime > 0 { Int(amount) } else { 0 }
+  for last in 0..bills.size {
+    for first in 0..=last {
+      used = bills[first..last + 1].sum(bill => Int(bill.data.from_saved))
+      sources = bills[max(0, first - lifetime)..last]
+      expect used <= sources.sum(bill => max(0, allowance - bill.data.from_allowance))
+    }
+
+    if plan.rollover?.cap is some(:up_to(cap)) { expect bills[last].saved.balance <= cap }
+  }
+}
+
 fn expect_only_needed_extras(plan: Plan, bill: Bill) {
   data = bill.data
   needed_more_than_top_ups = data.from_day_passes > 0 or data.slowed > 0
   if data.from_top_ups > 0 or needed_more_than_top_ups {
     expect plan.data == :up_to(data.from_allowance)
+    expect bill.saved == planfit.SavedData {}
   }
 
   if plan.top_up is some(top_up) {

@@ -1,10 +1,13 @@
 // The plain version: one plan at a time, a day at a time. It says what the bills should be, so it
 // shares only types with the package, and must never call the package's code.
 
-import planfit { Bill, Charge, DataUse, Limit, Metering, Outcome, Plan, Price, Usage }
+import planfit { Bill, Charge, DataUse, Limit, Metering, Outcome, Plan, Price, SavedData, Usage }
 import time { Date }
 
 pub data Day { date: Date, data: Int = 0, minutes: Int = 0, texts: Int = 0 }
+
+// Data that was saved in one cycle.
+data Bucket { left: Int, last_cycle: Int }
 
 // Returns the days of each billing cycle.
 pub fn calendar(first_day: Date, cycle_count: Int, usage: [Usage]) -> List<List<Day>> {
@@ -24,7 +27,9 @@ pub fn calendar(first_day: Date, cycle_count: Int, usage: [Usage]) -> List<List<
 }
 
 pub fn bills(plan: Plan, lines: Int, cycles: [List<Day>]) -> List<Bill> {
-  cycles.map(days => bill(plan, lines, days))
+  var all = List<Bill>(), buckets = List<Bucket>()
+  for cycle, days in cycles { all.push(bill(plan, lines, cycle, days, edit buckets)) }
+  all
 }
 
 pub fn outcome(all: [Bill]) -> Outcome {
@@ -36,11 +41,20 @@ pub fn outcome(all: [Bill]) -> Outcome {
   }
 }
 
-fn bill(plan: Plan, lines: Int, days: [Day]) -> Bill {
+fn bill(plan: Plan, lines: Int, cycle: Int, days: [Day], edit buckets: List<Bucket>) -> Bill {
   var allowance = amount_of(plan.data), data = DataUse {}, slow_days = List<Date>()
   var top_ups = Charge {}, top_up_left = 0, day_passes = Charge {}
   for day in days {
     var wanted = day.data
+    if plan.rollover?.order == :allowance_first {
+      data.from_allowance += draw(edit wanted, edit allowance)
+    }
+
+    for edit bucket in buckets {
+      if wanted == 0 { break }
+      data.from_saved += draw(edit wanted, edit bucket.left)
+    }
+
     data.from_allowance += draw(edit wanted, edit allowance)
 
     if plan.top_up is some(top_up) and wanted > top_up_left {
@@ -82,8 +96,21 @@ fn bill(plan: Plan, lines: Int, days: [Day]) -> Bill {
     included_minutes,
     included_texts,
     data,
+    saved: roll_over(plan, cycle, allowance, edit buckets),
     slow_days,
   }
+}
+
+fn roll_over(plan: Plan, cycle: Int, unused: Int, edit buckets: List<Bucket>) -> SavedData {
+  rollover = plan.rollover else return SavedData {}
+  if plan.data == :unlimited { return SavedData {} }
+
+  expired = buckets.sum(bucket => if bucket.last_cycle == cycle { bucket.left } else { 0 })
+  buckets.retain(bucket => bucket.last_cycle > cycle and bucket.left > 0)
+  kept = buckets.sum(bucket => bucket.left)
+  added = min(unused, amount_of(rollover.cap) - kept)
+  buckets.push(Bucket { left: added, last_cycle: cycle + rollover.cycles })
+  SavedData { expired: u32(expired), added: u32(added), balance: kept + added }
 }
 
 fn amount_of(limit: Limit) -> Int {
