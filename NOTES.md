@@ -3,7 +3,7 @@
 ## Open questions
 - **Is the limit on slow days for each bill, or for the whole history?** SPEC.md doesn't say, so the caller has to choose one.
 - **Over what time must a switch pay for itself?** We take the history that was passed in: the fees are counted once, against the savings of all its cycles.
-- **What if the current plan is too slow, and every plan that fits costs more?** No switch is recommended, since none saves money. The advice still names the cheapest plan that fits, and what it would add.
+- **What if the current plan is too slow, and every plan that fits costs more?** No switch is recommended, since none saves money. The advice still names the cheapest plan that fits.
 - **Does anyone use more than 4.29 TB in one cycle?** That's the most kilobytes that a 32-bit lane holds. Such a history is refused, and never cut down. A cycle's minutes and texts have the same limit, 4,294,967,295. Saved data has none.
 
 ## Rules that must always hold

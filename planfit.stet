@@ -31,6 +31,8 @@ pub type Catalog = comparison.Catalog
 pub type Comparison = comparison.Comparison
 pub type Outcome = comparison.Outcome
 pub type TotalTooLarge = comparison.TotalTooLarge
+pub type SlowLimit = comparison.SlowLimit
+pub type Advice = comparison.Advice
 
 pub type Bill = bill.Bill
 pub type Charge = bill.Charge

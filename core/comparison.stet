@@ -1,5 +1,7 @@
 // Replays a history through a catalog of plans, and prices what the lanes counted.
 
+part advice
+
 import masks
 import time { Date }
 import ./bill { Bill, Charge, DataUse, SavedData }
@@ -16,7 +18,7 @@ type Entry { plan: Plan, group: Size, lane: Lane }
 pub type Catalog { entries: Frozen<List<Entry>>, groups: List<Group> }
 
 // What a plan would have come to over the whole history.
-pub data Outcome { total: Money, slow_days: Size, most_slow_days_in_a_cycle: Size }
+pub data Outcome { total: Price, slow_days: Size, most_slow_days_in_a_cycle: Size }
 
 pub type Comparison {
   // One for each plan, in the catalog's order.
@@ -26,7 +28,7 @@ pub type Comparison {
   cycles: List<Cycle>,
   // All of the first group's cycles, and then the next group's.
   tallies: List<Tally>,
-}
+} where outcomes.size == entries.value.size
 
 // A plan's bills add up to more than Money can hold.
 pub data TotalTooLarge { plan: Size }

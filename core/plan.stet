@@ -29,6 +29,11 @@ pub data Plan {
   // This covers the first line.
   monthly_fee: Price,
   extra_line_fee: Price = 0,
+  max_lines: Limit = :unlimited,
+  // This is paid once, so it counts against a switch but isn't on any cycle's bill.
+  joining_fee: Price = 0,
+  // A household can stay on a closed plan, but nobody can join it.
+  is_closed: Bool = false,
   // Kilobytes at full speed. What nothing else covers is slowed, and costs nothing.
   data: Limit,
   // This has no effect if data is unlimited.
