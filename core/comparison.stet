@@ -138,18 +138,19 @@ fn Entry.bill(self, cycle: Cycle, tally: Tally, lines: LineCount, saved_before: 
       slowed: tally.slowed[@lane],
     },
     saved: SavedData { expired, added, balance: saved_before - from_saved - expired + added },
-    slow_days: dates_in(tally.slow_days[@lane], cycle.first_day),
+    slow_days: dates_in(tally.slow_days[@lane], cycle),
   }
 }
 
 fn charge(count: u32, price: Price) -> Charge { Charge { count, cost: price * count } }
 
-fn dates_in(day_bits: u32, first_day: Date) -> List<Date> {
+fn dates_in(day_bits: u32, cycle: Cycle) -> List<Date> {
   var dates = List<Date>(), rest = u64(day_bits)
+  dates.reserve(day_bits.count_ones())
   while rest != 0 {
     decreases rest
 
-    dates.push(first_day.plus_days(masks.first_set_bit(rest)) else panic("a cycle's days exist"))
+    dates.push(cycle.date_of(masks.first_set_bit(rest)))
     rest = masks.clear_first_set_bit(rest)
   }
 

@@ -12,6 +12,8 @@ pub data Usage { date: Date, data: Kilobytes = 0, minutes: u32 = 0, texts: u32 =
 pub data Cycle {
   first_day: Date,
   last_day: Date,
+  // How many of its days are in the month that it starts in. Any others are in the next.
+  first_month_days: Int,
   // The days past the end of a short cycle stay at 0.
   data_by_day: [Kilobytes; max_cycle_days] = [0; max_cycle_days],
   data: Kilobytes = 0,
@@ -67,7 +69,8 @@ fn empty_cycles(first_day: Date, count: Int) -> List<Cycle> {
     // Counting from the first day brings a cycle back to the 31st after a short month.
     next = first_day.plus_months(months) else fail HistoryError.past_year_9999
     last_day = next.plus_days(-1) else panic("a cycle starts before the next one does")
-    cycles.push(Cycle { first_day: start, last_day })
+    first_month_days = time.days_in_month(start.year, start.month) - start.day + 1
+    cycles.push(Cycle { first_day: start, last_day, first_month_days })
     start = next
   }
 
@@ -79,12 +82,20 @@ fn locate(cycles: [Cycle], date: Date) -> (Int, Int)? {
   first_day = cycles[0].first_day
 
   // One cycle starts in each month, so the date is in its own month's cycle or in the one before.
-  var index = (date.year - first_day.year) * 12 + date.month - first_day.month
-  if index >= cycles.size or (index >= 0 and date.day < cycles[index].first_day.day) { index -= 1 }
+  month = (date.year - first_day.year) * 12 + date.month - first_day.month
+  if cycles.get(month) is some(cycle) and date.day >= cycle.first_day.day {
+    return (month, date.day - cycle.first_day.day)
+  }
 
-  cycle = try cycles.get(index)
-  if date > cycle.last_day { return none }
-  (index, time.days_between(cycle.first_day, date))
+  before = try cycles.get(month - 1)
+  if date > before.last_day { return none }
+  (month - 1, before.first_month_days + date.day - 1)
+}
+
+// Returns the date of one of the cycle's days, counted from 0. It's much quicker than `plus_days`.
+pub fn Cycle.date_of(self, day: Int) -> Date {
+  if day < @first_month_days { return Date { ..@first_day, day: @first_day.day + day } }
+  Date { ..@last_day, day: day - @first_month_days + 1 }
 }
 
 // Returns false if a total would be too large.

@@ -35,6 +35,7 @@ test "a record lands on its own day, or is refused if no cycle has that day" {
     if cycles.find_where(cycle => cycle.first_day <= day <= cycle.last_day) is some(index) {
       cycle = History.new(first_day, 3, usage).cycles[index]
       expect cycle.data_by_day.find(1) == cycle.first_day.through(cycle.last_day).find(day)
+      expect cycle.date_of(time.days_between(cycle.first_day, day)) == day
     } else {
       expect History.new(first_day, 3, usage) fails :outside_cycles(0)
     }
