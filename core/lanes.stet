@@ -183,21 +183,26 @@ inline fn Group.walk_short_days(self, cycle: Cycle, edit tally: Tally) {
     later += cycle.data_by_day[first_day]
   }
 
+  // These are locals so that they stay in registers.
+  var passes = zeros, from_passes = zeros, slow_days = zeros
   for day in first_day..max_cycle_days {
     used = cycle.data_by_day[day]
     later -= used
     day_bit = u32(1) << day
     for k in 0..width {
       short = min(used, excess(shortfall[k], later))
-      starts_pass = (short > 0) & (tally.day_passes[k] < @pass_limit[k])
+      starts_pass = (short > 0) & (passes[k] < @pass_limit[k])
       from_pass = if starts_pass { min(short, @pass_size[k]) } else { 0 }
-      tally.day_passes[k] = tally.day_passes[k] +% u32(starts_pass)
-      tally.from_day_passes[k] = tally.from_day_passes[k] +% from_pass
-      tally.slow_days[k] |= if from_pass != short { day_bit } else { 0 }
+      passes[k] = passes[k] +% u32(starts_pass)
+      from_passes[k] = from_passes[k] +% from_pass
+      slow_days[k] |= if from_pass != short { day_bit } else { 0 }
     }
   }
 
-  for k in 0..width { tally.slowed[k] = shortfall[k] -% tally.from_day_passes[k] }
+  tally.day_passes = passes
+  tally.from_day_passes = from_passes
+  tally.slow_days = slow_days
+  for k in 0..width { tally.slowed[k] = shortfall[k] -% from_passes[k] }
 }
 
 // Returns the deposit in each lane whose last cycle is the one after `earlier`.
