@@ -46,7 +46,8 @@ pub type History { internal cycles: List<Cycle> }
 // The records may come in any order, and any number of them may share a date.
 pub fn History.new(first_day: Date, cycle_count: Int, usage: [Usage]) -> History
     fails HistoryError {
-  tested claim if succeeds {
+  // No use is lost, or counted twice.
+  claim if succeeds {
     result.cycles.sum(cycle => cycle.data) == usage.sum(record => record.data)
       and result.cycles.sum(cycle => cycle.minutes) == usage.sum(record => record.minutes)
       and result.cycles.sum(cycle => cycle.texts) == usage.sum(record => record.texts)
@@ -54,6 +55,10 @@ pub fn History.new(first_day: Date, cycle_count: Int, usage: [Usage]) -> History
 
   var cycles = empty_cycles(first_day, cycle_count)
   for at, record in usage {
+    invariant cycles.sum(cycle => cycle.data) == usage[..at].sum(done => done.data)
+    invariant cycles.sum(cycle => cycle.minutes) == usage[..at].sum(done => done.minutes)
+    invariant cycles.sum(cycle => cycle.texts) == usage[..at].sum(done => done.texts)
+
     (index, day) = locate(cycles, record.date) else fail HistoryError.outside_cycles(at)
     if not cycles[index].add(day, record) { fail HistoryError.too_much_use(at) }
   }
@@ -62,6 +67,10 @@ pub fn History.new(first_day: Date, cycle_count: Int, usage: [Usage]) -> History
 }
 
 fn empty_cycles(first_day: Date, count: Int) -> List<Cycle> {
+  claim if succeeds {
+    every cycle in result { cycle.data == 0 and cycle.minutes == 0 and cycle.texts == 0 }
+  }
+
   if count < 1 { fail HistoryError.no_cycles }
 
   var cycles = List<Cycle>(), start = first_day

@@ -157,6 +157,14 @@ pub simd fn Group.replay(self, cycles: [Cycle], edit tallies: List<Tally>) -> To
 
 // Shares out the cycle's totals. The data that's left over is counted as slowed, for now.
 inline fn Group.draw_down(self, cycle: Cycle, bank: Bank, edit tally: Tally) {
+  // Each kilobyte is assigned exactly once.
+  claim every k in 0..width {
+    if bank.balance[k] >= 0 {
+      Int(tally.from_saved[k]) + tally.from_allowance[k] + tally.from_top_ups[k] + tally.slowed[k]
+        == cycle.data
+    }
+  }
+
   for k in 0..width {
     tally.from_saved[k] = u32.wrap(min(Int(excess(cycle.data, @before_saved[k])), bank.balance[k]))
     tally.from_allowance[k] = min(cycle.data -% tally.from_saved[k], @allowance[k])
@@ -256,11 +264,32 @@ fn reciprocal_of(size: u32) -> u32 {
 // Returns `amount / size`, rounded up. Vectors can't divide integers, so this multiplies by the
 // reciprocal. That gives a quotient that's at most 1 too small, and the remainder corrects it.
 inline fn blocks_in(amount: u32, size: u32, reciprocal: u32) -> u32 {
-  tested claim if size > 0 and reciprocal == reciprocal_of(size) { result == amount.ceil_div(size) }
+  claim if size > 0 and reciprocal == reciprocal_of(size) { result == amount.ceil_div(size) }
 
   estimate = u32((u64(amount) * u64(reciprocal)) >> 32)
   remainder = amount -% estimate *% size
+  prove if size > 0 and reciprocal == reciprocal_of(size) {
+    0 <= amount - Int(estimate) * size < 2 * Int(size)
+      and remainder == amount - Int(estimate) * size
+  } by {
+    estimate_is_close(amount, size, reciprocal, estimate)
+  }
+
   estimate +% u32(remainder > 0) +% u32(remainder > size)
+}
+
+proof fn estimate_is_close(amount: Int, size: Int, reciprocal: Int, estimate: Int) {
+  require 0 <= amount <= plenty, size > 0
+  require reciprocal == plenty / size, estimate == amount * reciprocal / (1 << 32)
+  claim 0 <= amount - estimate * size < 2 * size
+
+  prove (1 << 32) - size <= reciprocal * size < 1 << 32
+  prove estimate * (1 << 32) <= amount * reciprocal < (estimate + 1) * (1 << 32)
+  prove estimate * size * (1 << 32) <= amount * reciprocal * size <= amount * (1 << 32)
+  prove amount * ((1 << 32) - size)
+    <= amount * reciprocal * size
+    < (estimate + 1) * size * (1 << 32)
+  prove amount * size < size * (1 << 32)
 }
 
 // Returns how far `amount` is over `limit`, or 0 if it isn't.
