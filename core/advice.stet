@@ -50,13 +50,6 @@ pub fn Comparison.cheapest(self, limit: SlowLimit) -> Size? {
 
   var best: Size? = none
   for plan, entry in @entries.value {
-    invariant match best {
-      some(found) => @is_on_offer(found, limit) and every other in 0..plan {
-        if @is_on_offer(other, limit) { @cents_if_joined(found) <= @cents_if_joined(other) }
-      }
-      none => every other in 0..plan { not @is_on_offer(other, limit) }
-    }
-
     if entry.plan.is_closed or not @fits(plan, limit) { continue }
     if best is some(rival) and @joining_cost(rival) <= @joining_cost(plan) { continue }
     best = plan

@@ -57,6 +57,8 @@ pub fn History.new(first_day: Date, cycle_count: Int, usage: [Usage]) -> History
   for at, record in usage {
     invariant cycles.sum(cycle => cycle.data) == usage[..at].sum(done => done.data)
     invariant cycles.sum(cycle => cycle.minutes) == usage[..at].sum(done => done.minutes)
+
+    // The prover can find this one by itself, but it belongs with the other two.
     invariant cycles.sum(cycle => cycle.texts) == usage[..at].sum(done => done.texts)
 
     (index, day) = locate(cycles, record.date) else fail HistoryError.outside_cycles(at)

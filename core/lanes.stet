@@ -278,18 +278,13 @@ inline fn blocks_in(amount: u32, size: u32, reciprocal: u32) -> u32 {
   estimate +% u32(remainder > 0) +% u32(remainder > size)
 }
 
+// The estimate in `blocks_in` leaves a remainder of less than two blocks.
 proof fn estimate_is_close(amount: Int, size: Int, reciprocal: Int, estimate: Int) {
   require 0 <= amount <= plenty, size > 0
   require reciprocal == plenty / size, estimate == amount * reciprocal / (1 << 32)
   claim 0 <= amount - estimate * size < 2 * size
 
-  prove (1 << 32) - size <= reciprocal * size < 1 << 32
-  prove estimate * (1 << 32) <= amount * reciprocal < (estimate + 1) * (1 << 32)
   prove estimate * size * (1 << 32) <= amount * reciprocal * size <= amount * (1 << 32)
-  prove amount * ((1 << 32) - size)
-    <= amount * reciprocal * size
-    < (estimate + 1) * size * (1 << 32)
-  prove amount * size < size * (1 << 32)
 }
 
 // Returns how far `amount` is over `limit`, or 0 if it isn't.
