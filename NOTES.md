@@ -14,3 +14,19 @@
 5. I'm only told to switch if that saves me money after the fees for leaving and joining.
 6. I'm never pointed to a plan that is slow on more days than I allow, or that can't hold all my lines.
 7. No plan that I could have, and that meets my needs, is cheaper than the one that I'm shown.
+
+## Other rules
+- A history is a whole number of monthly cycles. A day with no record had no use, so leave out a cycle that isn't over yet.
+- A cycle that would start on a day that its month lacks starts on that month's last day.
+- Every plan starts the history with no saved data, including the current one.
+- Only unused allowance is saved. What's left of a top-up is lost at the end of its cycle, and what's left of a day pass at the end of its day.
+- Saved data is used oldest first, and expires at the end of a cycle. At the cap, new data isn't saved, and doesn't push out the old.
+- A plan with unlimited data saves nothing.
+- At most one day pass starts in a day, and passes go to the earliest days that need them.
+- A day is slow if any of its data was slowed. A day with no data isn't slow, even if the plan has run out.
+- Slowed data is free, and we assume that the household would have used just as much of it.
+- Minutes and texts don't roll over. Those past the allowance are charged one by one.
+- Prices are whole cents and include any tax, so nothing on a bill is rounded.
+- Joining and leaving fees count in the advice, and aren't on any bill or in a plan's total.
+- The current plan has to be in the catalog, and can be marked as closed there. It wins a tie.
+- A closed plan, or one that can't hold the household's lines, still gets bills.

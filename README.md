@@ -1,9 +1,48 @@
 # planfit
 
-A Stet package that replays a household's real usage through hundreds of phone plans at once. SPEC.md describes it, and NOTES.md has its rules.
+A Stet package that replays a household's real usage through hundreds of phone plans at once, one plan in each SIMD lane. It returns itemized bills, the days spent at reduced speed, and the cheapest plan that meets the household's needs.
+
+Add it to your project with `stet add PATH/TO/planfit carrier/planfit`, and then:
+
+```stet
+import carrier/planfit { Catalog, History, Plan, TopUp, Usage, gigabyte }
+import time { Date }
+
+fn main() {
+  top_up = TopUp { data: gigabyte, price: 4.50 }
+  plans: List<Plan> = [
+    Plan { name: "Unlimited", monthly_fee: 60, data: :unlimited },
+    Plan { name: "Ten", monthly_fee: 25, joining_fee: 10, data: :up_to(10 * gigabyte), top_up },
+  ]
+
+  catalog = Catalog.new(plans)  // Make this once, and use it for every household.
+
+  usage = [Usage { date: Date { year: 2026, month: 2, day: 20 }, data: 12 * gigabyte }]
+  history = History.new(Date { year: 2026, month: 1, day: 15 }, cycle_count: 2, usage: usage)
+  comparison = catalog.replay(history, lines: 1)
+
+  advice = comparison.advise(current: 0, leaving_fee: 20, limit: :per_cycle(2))
+  if advice is :switch(plan, savings) {
+    Console.print("{plans[plan].name} saves {savings}")  // Ten saves 31.00
+    for bill in comparison.bills(plan) { Console.print("{bill.first_day}: {bill.total}") }
+  }
+}
+```
+
+| Call | What it does |
+|-|-|
+| `Catalog.new(plans)` | Packs plans into lanes. From then on, a plan is known by its position in `plans`. |
+| `History.new(first_day, cycle_count, usage)` | Sorts records, in any order, into monthly cycles. It fails on a record that's outside them, or that takes a cycle past 4.29 TB. |
+| `catalog.replay(history, lines)` | Runs every plan, and returns a comparison. It fails only if a total is too large for 64 bits. |
+| `comparison.outcomes` | Each plan's total and its counts of slow days. |
+| `comparison.bills(plan)` | A bill for each cycle: its charges, where its data came from, what was saved or expired, and which dates were slow. |
+| `comparison.cheapest(limit)` | The cheapest plan to join that holds the lines and keeps within the limit on slow days, which is `:per_cycle(n)` or `:in_total(n)`. |
+| `comparison.advise(current, leaving_fee, limit)` | `:switch(plan, savings)` or `:stay`. If the current plan doesn't fit and no switch pays, it's `:no_saving(plan)` or `:nothing_fits`. |
+
+Data is in kilobytes, and a household's lines share it. It's drawn from saved data and the allowance (the plan says which is first), then from top-ups, and then from a day pass. The rest is slowed. core/plan.stet has all of a plan's terms, core/bill.stet has a bill's fields, and NOTES.md has the finer rules.
 
 ## Demo
-`stet run demo/main.stet` prints:
+In demo/main.stet, a family uses less than 15 GB a month on average, but spends a week away in July. `stet build demo/main.stet -o tmp/demo && tmp/demo` prints:
 
 ```text
 Plan            A year  Slow days
@@ -28,4 +67,29 @@ Switching to Rollover 15 saves $314.00 after fees.
 ```
 
 ## Speed
-`stet build bench/main.stet -o tmp/bench && tmp/bench` times it beside the plain version.
+`stet build bench/main.stet -o tmp/bench && tmp/bench` times 500 plans over two years of a household's usage, which is 2,924 records. These are the best times on one core of a shared Xeon, where many runs took up to 1.8 times as long:
+
+| | AVX-512 | AVX2 |
+|-|-|-|
+| `replay` alone | 40 µs | 75 µs |
+| From records to advice and one plan's bills | 60 µs | 90 µs |
+| From records to all 12,000 bills | 0.5 ms | 0.5 ms |
+| The plain version, to all 12,000 bills | 3.1 ms | 3.1 ms |
+
+A comparison keeps about 50 bytes for each plan and cycle, and builds bills when they're asked for.
+
+## What's proved
+- Given each plan's total and counts of slow days, a switch is advised only if it saves money after the leaving and joining fees, and the plan is open, holds the lines and keeps within the limit on slow days. It's advised whenever there is such a plan, and the savings are exact.
+- Given the same, no open plan that fits is cheaper, with its joining fee, than the one that `advise` or `cheapest` names.
+- A history's cycles add up to exactly the data, minutes and texts that were passed in.
+
+Two steps of the vector code are proved as well: sharing out a cycle's data neither loses nor adds any, and the multiplication that counts top-ups equals a division.
+
+## What's only tested
+- Bills, totals and slow days match the plain version to the cent. That's tests/plain.stet, which runs one plan a day at a time. They're compared on generated cases and on bills worked out by hand, and in the built program on up to 20,000 plans or 119,999 cycles.
+- Each record lands on its own day, and each unit of it is on one bill under one heading.
+- Saved data is never used after it expires, or used twice.
+- No top-up or day pass is bought before it's needed, or past the plan's limit.
+- A tie goes to the earliest plan.
+
+It's checked at run time that a price isn't negative, that a household has a line, that a top-up, a day pass or a rollover period isn't empty, and that a plan's position is in the catalog. Breaking one of those is the caller's bug, and panics.
