@@ -1,6 +1,7 @@
-// A carrier's catalog and a household's usage, at any size. The same seed gives the same sample.
+// A carrier's catalog and its households, at any size. The same seed gives the same sample.
 
 import planfit { DayPass, Limit, Money, Plan, Price, Rollover, TopUp, Usage, gigabyte, megabyte }
+import planfit { LineCount, SlowLimit }
 import random { Rng }
 import time { Date }
 
@@ -29,8 +30,54 @@ pub fn usage(cycle_count: Int, seed: u64) -> List<Usage> {
   records
 }
 
+pub data Household {
+  first_day: Date,
+  cycle_count: Int,
+  lines: LineCount,
+  usage: List<Usage>,
+  current: Size,
+  limit: SlowLimit,
+}
+
+// It has 1 to 5 lines and a record for each line and day, and uses 2 to 80 GB in a normal month.
+pub fn household(plan_count: Size, seed: u64) -> Household {
+  var rng = random.new(seed)
+  start = Date { year: 2024, month: 1, day: 1 + rng.below(31) }
+  cycle_count = 12 * (1 + rng.below(2))
+  line_count = 1 + rng.below(5)
+  end = start.plus_months(cycle_count) else panic("the sample ends before the year 10000")
+  daily = (2 + rng.below(79)) * gigabyte / 30 / line_count
+
+  var records = List<Usage>(), is_heavy_week = false
+  records.reserve_exact(time.days_between(start, end) * line_count)
+  for date in start.through(end) {
+    if date == end { break }
+    if date.weekday() == 1 { is_heavy_week = rng.below(16) == 0 }
+    for _ in 0..line_count {
+      data = u32(rng.below(if is_heavy_week { 8 * daily } else { 2 * daily }))
+      records.push(Usage { date, data, minutes: u32(rng.below(20)), texts: u32(rng.below(15)) })
+    }
+  }
+
+  if rng.below(2) == 0 { records = line_after_line(records, line_count) }
+  Household {
+    first_day: start,
+    cycle_count,
+    lines: u32(line_count),
+    usage: records,
+    current: rng.below(plan_count),
+    limit: if rng.below(2) == 0 { :per_cycle(rng.below(4)) } else { :in_total(rng.below(20)) },
+  }
+}
+
+fn line_after_line(by_date: [Usage], line_count: Int) -> List<Usage> {
+  days = by_date.size / line_count
+  List.filled_by(by_date.size, at => by_date[at % days * line_count + at / days])
+}
+
 fn any_plan(edit rng: Rng, name: Str) -> Plan {
-  gigabytes = pick(edit rng, [1, 2, 5, 10, 15, 20, 25, 30, 40, 50, 75, 100])
+  round_size = pick(edit rng, [1, 2, 5, 10, 15, 20, 25, 30, 40, 50, 75, 100])
+  gigabytes = if rng.below(2) == 0 { round_size } else { u32(1 + rng.below(100)) }
   var plan = Plan {
     name,
     monthly_fee: any_price(edit rng, 10 + gigabytes),
@@ -39,13 +86,13 @@ fn any_plan(edit rng: Rng, name: Str) -> Plan {
     data: :up_to(gigabytes * gigabyte),
   }
 
-  if rng.below(3) == 0 { plan.minutes = :metered(pick(edit rng, [500, 1200]), 0.08) }
-  if rng.below(3) == 0 { plan.texts = :metered(pick(edit rng, [200, 900]), 0.03) }
+  if rng.below(5) == 0 { plan.minutes = :metered(u32(100 * rng.below(16)), 0.08) }
+  if rng.below(5) == 0 { plan.texts = :metered(u32(100 * rng.below(11)), 0.03) }
   if rng.below(10) == 0 { return Plan { ..plan, data: :unlimited, monthly_fee: 95 } }
 
   if rng.below(2) == 0 {
     plan.rollover = Rollover {
-      cycles: pick(edit rng, [1, 2, 3, 12]),
+      cycles: u32(1 + rng.below(12)),
       order: if rng.below(2) == 0 { :saved_first } else { :allowance_first },
       cap: any_limit(edit rng, 2 * gigabytes * gigabyte),
     }
@@ -57,7 +104,7 @@ fn any_plan(edit rng: Rng, name: Str) -> Plan {
   }
 
   if rng.below(3) == 0 {
-    data = any_limit(edit rng, 2 * gigabyte)
+    data = any_limit(edit rng, pick(edit rng, [500, 1000, 2000, 5000]) * megabyte)
     plan.day_pass = DayPass {
       data,
       price: any_price(edit rng, 3),
