@@ -25,7 +25,7 @@ pub type Comparison {
   pub readonly outcomes: List<Outcome>,
   entries: Frozen<List<Entry>>,
   lines: LineCount,
-  cycles: List<Cycle>,
+  cycles: Frozen<List<Cycle>>,
   // All of the first group's cycles, and then the next group's.
   tallies: List<Tally>,
 } where outcomes.size == entries.value.size
@@ -55,7 +55,7 @@ pub fn Catalog.new(plans: [Plan]) -> Catalog {
 
 // Works out what every plan would have cost a household with this history and this many lines.
 pub fn Catalog.replay(self, history: History, lines: LineCount) -> Comparison fails TotalTooLarge {
-  cycles = history.cycles
+  cycles = history.cycles.value
   var tallies = List<Tally>(), totals = List<Totals>()
   tallies.reserve(@groups.size * cycles.size)
   totals.reserve(@groups.size)
@@ -73,7 +73,7 @@ pub fn Catalog.replay(self, history: History, lines: LineCount) -> Comparison fa
     })
   }
 
-  Comparison { outcomes, entries: @entries, lines, cycles, tallies }
+  Comparison { outcomes, entries: @entries, lines, cycles: history.cycles, tallies }
 }
 
 // Nothing on a bill is rounded, so pricing the totals gives the sum of the bills.
@@ -97,7 +97,7 @@ pub fn Comparison.bills(self, plan: Size) -> List<Bill> {
   first = entry.group * @cycles.size
   var bills = List<Bill>()
   bills.reserve(@cycles.size)
-  for at, cycle in @cycles {
+  for at, cycle in @cycles.value {
     saved_before = bills.last()?.saved.balance else 0
     bills.push(entry.bill(cycle, @tallies[first + at], @lines, saved_before))
   }
@@ -154,5 +154,6 @@ fn dates_in(day_bits: u32, cycle: Cycle) -> List<Date> {
     rest = masks.clear_first_set_bit(rest)
   }
 
+  dates.reverse()
   dates
 }

@@ -9,16 +9,19 @@ pub const max_cycle_days = 31
 pub data Usage { date: Date, data: Kilobytes = 0, minutes: u32 = 0, texts: u32 = 0 }
 
 // One month between two bills.
+//
+// Its busy days are those on which any data was used. They're numbered from the last one back, so a
+// plan that runs out is short on busy days 0 to n, for some n.
 pub data Cycle {
   first_day: Date,
   last_day: Date,
-  // How many of its days are in the month that it starts in. Any others are in the next.
-  first_month_days: Int,
-  // The days past the end of a short cycle stay at 0.
-  data_by_day: [Kilobytes; max_cycle_days] = [0; max_cycle_days],
   data: Kilobytes = 0,
   minutes: u32 = 0,
   texts: u32 = 0,
+  // The data that was used after each busy day. Past the busy days, it's all of the cycle's.
+  data_after: [Kilobytes; max_cycle_days + 1] = [0; max_cycle_days + 1],
+  // Each busy day's day of the month, plus `slots_per_month` if it's in the cycle's second month.
+  busy_days: [u8; max_cycle_days + 1] = [0; max_cycle_days + 1],
 }
 
 // `record` is a position in the usage that was passed in.
@@ -40,80 +43,166 @@ HistoryError is Shown {
   }
 }
 
-pub type History { internal cycles: List<Cycle> }
+pub type History { internal cycles: Frozen<List<Cycle>> }
+
+// Records are added up in a slot for each date. Every month has the same number of slots, so that
+// finding one needs no calendar, and the slots of dates that don't exist stay empty.
+const slots_per_month = 32
+
+// A cycle has the most slots when it runs from February 28 to March 30.
+const max_cycle_slots = 35
+
+// A date's data, minutes and texts. The fourth number only pads it to the size of a vector.
+type Slot = [u32; 4]
+
+// How many records ahead to ask for, since a household's are seldom in the cache.
+const lookahead = 128
 
 // Sorts usage into `cycle_count` monthly billing cycles, the first of which starts on `first_day`.
 // The records may come in any order, and any number of them may share a date.
 pub fn History.new(first_day: Date, cycle_count: Int, usage: [Usage]) -> History
     fails HistoryError {
   // No use is lost, or counted twice.
-  claim if succeeds {
-    result.cycles.sum(cycle => cycle.data) == usage.sum(record => record.data)
-      and result.cycles.sum(cycle => cycle.minutes) == usage.sum(record => record.minutes)
-      and result.cycles.sum(cycle => cycle.texts) == usage.sum(record => record.texts)
+  tested claim if succeeds {
+    result.cycles.value.sum(cycle => cycle.data) == usage.sum(record => record.data)
+      and result.cycles.value.sum(cycle => cycle.minutes) == usage.sum(record => record.minutes)
+      and result.cycles.value.sum(cycle => cycle.texts) == usage.sum(record => record.texts)
   }
+
+  for at in 0..min(lookahead, usage.size) by 3 { usage.prefetch(at) }
 
   var cycles = empty_cycles(first_day, cycle_count)
-  for at, record in usage {
-    invariant cycles.sum(cycle => cycle.data) == usage[..at].sum(done => done.data)
-    invariant cycles.sum(cycle => cycle.minutes) == usage[..at].sum(done => done.minutes)
-
-    // The prover can find this one by itself, but it belongs with the other two.
-    invariant cycles.sum(cycle => cycle.texts) == usage[..at].sum(done => done.texts)
-
-    (index, day) = locate(cycles, record.date) else fail HistoryError.outside_cycles(at)
-    if not cycles[index].add(day, record) { fail HistoryError.too_much_use(at) }
+  if not fill(edit cycles, usage) {
+    fail first_fault(cycles, usage) else panic("usage is only refused for a record's fault")
   }
 
-  History { cycles }
+  // A slot that overflowed looks like one that's exactly full, so only the records can tell.
+  if cycles.any(cycle => cycle.is_full()) and first_fault(cycles, usage) is some(fault) {
+    fail fault
+  }
+
+  History { cycles: Frozen.of(cycles) }
 }
 
 fn empty_cycles(first_day: Date, count: Int) -> List<Cycle> {
-  claim if succeeds {
-    every cycle in result { cycle.data == 0 and cycle.minutes == 0 and cycle.texts == 0 }
-  }
-
   if count < 1 { fail HistoryError.no_cycles }
+  if first_day.plus_months(count) is none { fail HistoryError.past_year_9999 }
 
   var cycles = List<Cycle>(), start = first_day
-  for months in 1..=count {
+  cycles.reserve_exact(count)
+  for _ in 0..count {
+    (year, month) = if start.month == 12 {
+      (start.year + 1, 1)
+    } else {
+      (start.year, start.month + 1)
+    }
+
     // Counting from the first day brings a cycle back to the 31st after a short month.
-    next = first_day.plus_months(months) else fail HistoryError.past_year_9999
-    last_day = next.plus_days(-1) else panic("a cycle starts before the next one does")
-    first_month_days = time.days_in_month(start.year, start.month) - start.day + 1
-    cycles.push(Cycle { first_day: start, last_day, first_month_days })
+    next = Date { year, month, day: min(first_day.day, time.days_in_month(year, month)) }
+    last_day = if next.day > 1 { Date { ..next, day: next.day - 1 } } else { start.with_day(31) }
+    cycles.push(Cycle { first_day: start, last_day })
     start = next
   }
 
   cycles
 }
 
-// Returns the cycle that a date is in, and the day of that cycle, both counted from 0.
-fn locate(cycles: [Cycle], date: Date) -> (Int, Int)? {
-  first_day = cycles[0].first_day
+inline fn slot_of(date: Date) -> Int { (date.year * 12 + date.month) * slots_per_month + date.day }
 
-  // One cycle starts in each month, so the date is in its own month's cycle or in the one before.
-  month = (date.year - first_day.year) * 12 + date.month - first_day.month
-  if cycles.get(month) is some(cycle) and date.day >= cycle.first_day.day {
-    return (month, date.day - cycle.first_day.day)
+// Puts the usage in the cycles. Returns false if a record is outside them, or a total is too large.
+simd fn fill(edit cycles: [Cycle], usage: [Usage]) -> Bool {
+  require cycles.size > 0
+
+  first_slot = slot_of(cycles[0].first_day)
+  slot_count = slot_of(cycles[cycles.size - 1].last_day) - first_slot + 1
+  var slots = List<Slot>.filled(slot_count, [0; 4])
+  if not add_up(usage, first_slot, edit slots) { return false }
+
+  for edit cycle in cycles {
+    start = slot_of(cycle.first_day) - first_slot
+    end = slot_of(cycle.last_day) - first_slot + 1
+    if not cycle.fill(slots[start..end]) { return false }
   }
 
-  before = try cycles.get(month - 1)
-  if date > before.last_day { return none }
-  (month - 1, before.first_month_days + date.day - 1)
-}
-
-// Returns the date of one of the cycle's days, counted from 0. It's much quicker than `plus_days`.
-pub fn Cycle.date_of(self, day: Int) -> Date {
-  if day < @first_month_days { return Date { ..@first_day, day: @first_day.day + day } }
-  Date { ..@last_day, day: day - @first_month_days + 1 }
-}
-
-// Returns false if a total would be too large.
-fn Cycle.add(edit self, day: Int, record: Usage) -> Bool {
-  @data = @data.checked_add(record.data) else return false
-  @minutes = @minutes.checked_add(record.minutes) else return false
-  @texts = @texts.checked_add(record.texts) else return false
-  @data_by_day[day] += record.data
   true
+}
+
+// Returns false if a record has no slot.
+inline fn add_up(usage: [Usage], first_slot: Int, edit slots: [Slot]) -> Bool {
+  // Three records are about two cache lines, which is what one prefetch asks for.
+  var at: Size = 0
+  while at + 3 <= usage.size {
+    usage.prefetch(at + lookahead)
+    for k in 0..3 {
+      if not add(usage[at + k], first_slot, edit slots) { return false }
+    }
+
+    at += 3
+  }
+
+  usage[at..].all(record => add(record, first_slot, edit slots))
+}
+
+inline fn add(record: Usage, first_slot: Int, edit slots: [Slot]) -> Bool {
+  edit slot = slots.get(slot_of(record.date) - first_slot) else return false
+  amounts = [record.data, record.minutes, record.texts, 0]
+  for k in 0..4 { slot[k] = slot[k].saturating_add(amounts[k]) }
+  true
+}
+
+// Returns false if a total is too large.
+inline fn Cycle.fill(edit self, slots: [Slot]) -> Bool {
+  require slots.size <= max_cycle_slots
+
+  var totals = [u64(0); 4]
+  for at, slot in slots {
+    invariant every k in 0..4 { totals[k] <= at * 0xffff_ffff }
+
+    for k in 0..4 { totals[k] += slot[k] }
+  }
+
+  @data = u32.of(totals[0]) else return false
+  @minutes = u32.of(totals[1]) else return false
+  @texts = u32.of(totals[2]) else return false
+
+  // An idle day is written too, and then written over, which saves a branch.
+  @data_after.fill(@data)
+  first = @first_day.day
+  var busy: Size = 0, after: u32 = 0
+  for at, slot in reverse slots {
+    @data_after[busy] = after
+    @busy_days[busy] = u8(first + at)
+    after += slot[0]
+    busy += Int(slot[0] > 0)
+  }
+
+  true
+}
+
+fn Cycle.is_full(self) -> Bool { max(@data, max(@minutes, @texts)) == u32.max_value() }
+
+// Returns what's wrong with the first record that can't be added, if there is one.
+fn first_fault(cycles: [Cycle], usage: [Usage]) -> HistoryError? {
+  var totals = List.filled(cycles.size, [0; 3])
+  for at, record in usage {
+    index = cycles.partition_point(cycle => cycle.last_day < record.date)
+    if index == cycles.size or record.date < cycles[0].first_day { return :outside_cycles(at) }
+
+    amounts = [record.data, record.minutes, record.texts]
+    for k, amount in amounts { totals[index][k] += amount }
+    if totals[index].any(total => total > u32.max_value()) { return :too_much_use(at) }
+  }
+
+  none
+}
+
+// Returns the data that was used on one of the busy days.
+pub fn Cycle.data_on(self, busy_day: Size) -> Kilobytes {
+  @data_after[busy_day + 1] - @data_after[busy_day]
+}
+
+pub fn Cycle.date_of(self, busy_day: Size) -> Date {
+  day = Int(@busy_days[busy_day])
+  if day < slots_per_month { return Date { ..@first_day, day } }
+  Date { ..@last_day, day: day - slots_per_month }
 }

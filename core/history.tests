@@ -1,7 +1,12 @@
 fn date(text: Str) -> Date { Date.parse(text) else panic("not a date: {text}") }
 
 fn spans(history: History) -> List<Text> {
-  history.cycles.map(cycle => "{cycle.first_day} {cycle.last_day}")
+  history.cycles.value.map(cycle => "{cycle.first_day} {cycle.last_day}")
+}
+
+fn data_by_date(cycle: Cycle) -> List<(Date, u32)> {
+  busy_days = cycle.data_after.count(after => after < cycle.data)
+  List.filled_by(busy_days, day => (cycle.date_of(day), cycle.data_on(day))).reversed()
 }
 
 test "a cycle that starts on the 31st starts on the last day of a shorter month" {
@@ -21,21 +26,20 @@ test "records add up by day, in any order" {
     Usage { date: date("2026-02-14"), data: 4, minutes: 1 },
   ])
 
-  [first, second] = history.cycles else panic("there are two cycles")
+  [first, second] = history.cycles.value else panic("there are two cycles")
   expect (first.data, first.minutes, first.texts) == (5, 3, 3)
-  expect first.data_by_day[30] == 5
-  expect (second.data, second.data_by_day[0]) == (7, 7)
+  expect data_by_date(first) == [(date("2026-02-14"), 5)]
+  expect (second.data, data_by_date(second)) == (7, [(date("2026-02-15"), 7)])
 }
 
 test "a record lands on its own day, or is refused if no cycle has that day" {
   first_day = date(each("2024-01-01", "2023-12-15", "2023-12-30", "2024-01-31"))
-  cycles = History.new(first_day, 3, []).cycles
+  cycles = History.new(first_day, 3, []).cycles.value
   for day in date("2023-10-20").through(date("2024-06-10")) {
     usage = [Usage { date: day, data: 1 }]
     if cycles.find_where(cycle => cycle.first_day <= day <= cycle.last_day) is some(index) {
-      cycle = History.new(first_day, 3, usage).cycles[index]
-      expect cycle.data_by_day.find(1) == cycle.first_day.through(cycle.last_day).find(day)
-      expect cycle.date_of(time.days_between(cycle.first_day, day)) == day
+      cycle = History.new(first_day, 3, usage).cycles.value[index]
+      expect data_by_date(cycle) == [(day, 1)]
     } else {
       expect History.new(first_day, 3, usage) fails :outside_cycles(0)
     }
@@ -46,12 +50,27 @@ test "a cycle holds all that fits in a lane, and no more" {
   first_day = date("2026-01-01")
   most = u32.max_value()
   full = Usage { date: first_day, data: most, minutes: most, texts: most }
-  expect History.new(first_day, 2, [full, Usage { ..full, date: date("2026-02-01") }]).cycles
+  expect History.new(first_day, 2, [full, Usage { ..full, date: date("2026-02-01") }]).cycles.value
     .all(cycle => cycle.data == most)
 
-  idle = Usage { date: date("2026-01-31") }
+  idle = Usage { date: date(each("2026-01-01", "2026-01-31")) }
   extra = each(Usage { ..idle, data: 1 }, Usage { ..idle, minutes: 1 }, Usage { ..idle, texts: 1 })
   expect History.new(first_day, 1, [full, extra]) fails :too_much_use(1)
+}
+
+test "the first record that's wrong is the one that's named" {
+  first_day = date("2026-01-01")
+  full = Usage { date: date("2026-01-09"), data: u32.max_value() }
+  late = Usage { date: date("2026-02-01") }
+  count = each(0..10)
+  before = List.filled(count, Usage { date: first_day })
+  expect fault_in(first_day, before + [full, full, late]) == :too_much_use(count + 1)
+  expect fault_in(first_day, before + [full, late, full]) == :outside_cycles(count + 1)
+}
+
+fn fault_in(first_day: Date, usage: [Usage]) -> HistoryError? {
+  _ = History.new(first_day, 1, usage) catch fault { return fault }
+  none
 }
 
 expect History.new(date("2026-01-01"), each(0, -1), []) fails :no_cycles

@@ -6,7 +6,7 @@
 // The wrapping operators and conversions here never wrap. They stand where a guard would slow the
 // vectors down.
 
-import ./history { Cycle, max_cycle_days }
+import ./history { Cycle }
 import ./plan { Limit, Metering, Plan, Rollover }
 
 // That's one vector with AVX-512, and two with AVX2.
@@ -53,7 +53,7 @@ pub data Tally {
   from_day_passes: Row = zeros,
   day_passes: Row = zeros,
   slowed: Row = zeros,
-  // Bit n is set if day n of the cycle was slow.
+  // Bit n is set if busy day n of the cycle was slow.
   slow_days: Row = zeros,
   extra_minutes: Row = zeros,
   extra_texts: Row = zeros,
@@ -184,18 +184,15 @@ inline fn Group.walk_short_days(self, cycle: Cycle, edit tally: Tally) {
   var largest: u32 = 0
   for k in 0..width { largest = max(largest, shortfall[k]) }
 
-  // Go back to the day on which the first lane ran out. `later` is the data used from then on.
-  var first_day = max_cycle_days, later: u32 = 0
-  while later < largest {
-    first_day -= 1
-    later += cycle.data_by_day[first_day]
-  }
+  // Go back to the day on which the first lane ran out.
+  var short_days = 0
+  while cycle.data_after[short_days] < largest { short_days += 1 }
 
   // These are locals so that they stay in registers.
   var passes = zeros, from_passes = zeros, slow_days = zeros
-  for day in first_day..max_cycle_days {
-    used = cycle.data_by_day[day]
-    later -= used
+  for day in reverse 0..short_days {
+    used = cycle.data_on(day)
+    later = cycle.data_after[day]
     day_bit = u32(1) << day
     for k in 0..width {
       short = min(used, excess(shortfall[k], later))
