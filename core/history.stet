@@ -1,5 +1,6 @@
 // A household's dated usage, added up by billing cycle and by day.
 
+import masks
 import time { Date }
 import ./units { Kilobytes }
 
@@ -196,13 +197,18 @@ fn first_fault(cycles: [Cycle], usage: [Usage]) -> HistoryError? {
   none
 }
 
-// Returns the data that was used on one of the busy days.
-pub fn Cycle.data_on(self, busy_day: Size) -> Kilobytes {
-  @data_after[busy_day + 1] - @data_after[busy_day]
-}
+// Returns the dates of the busy days whose bits are set, in order.
+pub inline fn Cycle.dates_of(self, day_bits: u32) -> List<Date> {
+  if day_bits == 0 { return [] }
 
-pub fn Cycle.date_of(self, busy_day: Size) -> Date {
-  day = Int(@busy_days[busy_day])
-  if day < slots_per_month { return Date { ..@first_day, day } }
-  Date { ..@last_day, day: day - slots_per_month }
+  var rest = u64(day_bits.reverse_bits())
+  List.filled_by(day_bits.count_ones(), _ => {
+    day = Int(@busy_days[31 - masks.first_set_bit(rest)])
+    rest = masks.clear_first_set_bit(rest)
+    if day < slots_per_month {
+      Date { ..@first_day, day }
+    } else {
+      Date { ..@last_day, day: day - slots_per_month }
+    }
+  })
 }

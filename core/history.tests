@@ -6,7 +6,11 @@ fn spans(history: History) -> List<Text> {
 
 fn data_by_date(cycle: Cycle) -> List<(Date, u32)> {
   busy_days = cycle.data_after.count(after => after < cycle.data)
-  List.filled_by(busy_days, day => (cycle.date_of(day), cycle.data_on(day))).reversed()
+  dates = cycle.dates_of(u32((1 << busy_days) - 1))
+  List.filled_by(busy_days, at => {
+    day = busy_days - 1 - at
+    (dates[at], cycle.data_after[day + 1] - cycle.data_after[day])
+  })
 }
 
 test "a cycle that starts on the 31st starts on the last day of a shorter month" {

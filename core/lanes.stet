@@ -7,7 +7,7 @@
 // vectors down.
 
 import ./history { Cycle }
-import ./plan { Limit, Metering, Plan, Rollover }
+import ./terms { Terms, excess, plenty }
 
 // That's one vector with AVX-512, and two with AVX2.
 pub const width = 16
@@ -21,9 +21,6 @@ type WideRow = [Int; width]
 
 const zeros: Row = [0; width]
 const wide_zeros: WideRow = [0; width]
-
-// No cycle uses more than this, so a lane that has this much never runs out.
-const plenty: u32 = 0xffff_ffff
 
 // The terms of up to `width` plans. A lane with no plan has plenty of everything.
 pub type Group {
@@ -45,7 +42,7 @@ pub type Group {
 }
 
 // What a group's plans did in one cycle.
-pub data Tally {
+type Tally {
   from_saved: Row = zeros,
   from_allowance: Row = zeros,
   from_top_ups: Row = zeros,
@@ -82,74 +79,35 @@ pub data Totals {
 
 pub fn Group.new() -> Group { Group {} }
 
-pub fn Group.set(edit self, lane: Lane, plan: Plan) {
-  @allowance[lane] = amount_of(plan.data)
-  @included_minutes[lane] = included_in(plan.minutes)
-  @included_texts[lane] = included_in(plan.texts)
-
-  if plan.rollover is some(rollover) and plan.data is :up_to(_) { @set_rollover(lane, rollover) }
-
-  @top_up_room[lane] = top_up_room(plan)
-  if plan.top_up is some(top_up) {
-    @top_up_size[lane] = top_up.data
-    @top_up_reciprocal[lane] = reciprocal_of(top_up.data)
-  }
-
-  if plan.day_pass is some(pass) {
-    @pass_size[lane] = amount_of(pass.data)
-    @pass_limit[lane] = amount_of(pass.per_cycle)
-  }
-}
-
-fn Group.set_rollover(edit self, lane: Lane, rollover: Rollover) {
-  @before_saved[lane] = match rollover.order {
-    :saved_first => 0
-    :allowance_first => @allowance[lane]
-  }
-
-  @saved_cap[lane] = match rollover.cap {
-    :unlimited => Int.max_value()
-    :up_to(cap) => cap
-  }
-
-  @lifetime[lane] = rollover.cycles
-  _ = @lifetimes.push_unique(rollover.cycles)
+pub fn Group.set(edit self, lane: Lane, terms: Terms) {
+  @allowance[lane] = terms.allowance
+  @before_saved[lane] = terms.before_saved
+  @saved_cap[lane] = terms.saved_cap
+  @lifetime[lane] = terms.lifetime
+  if terms.lifetime > 0 { _ = @lifetimes.push_unique(terms.lifetime) }
+  @top_up_room[lane] = terms.top_up_room
+  @top_up_size[lane] = terms.top_up_size
+  @top_up_reciprocal[lane] = reciprocal_of(terms.top_up_size)
+  @pass_size[lane] = terms.pass_size
+  @pass_limit[lane] = terms.pass_limit
+  @included_minutes[lane] = terms.included_minutes
+  @included_texts[lane] = terms.included_texts
 }
 
 // Plans with similar keys run out at similar times, so a group of them skips more days.
-pub fn grouping_key(plan: Plan) -> Int { Int(amount_of(plan.data)) + top_up_room(plan) }
+pub fn grouping_key(terms: Terms) -> Int { Int(terms.allowance) + terms.top_up_room }
 
-// Room for more than `plenty` could never be used.
-fn top_up_room(plan: Plan) -> u32 {
-  top_up = plan.top_up else return 0
-  top_up.data.saturating_mul(amount_of(top_up.per_cycle))
-}
-
-fn amount_of(limit: Limit) -> u32 {
-  match limit {
-    :unlimited => plenty
-    :up_to(amount) => amount
-  }
-}
-
-fn included_in(metering: Metering) -> u32 {
-  match metering {
-    :unlimited => plenty
-    :metered(included, _) => included
-  }
-}
-
-// Runs the group's plans through the cycles, and adds a Tally for each cycle to `tallies`.
-pub simd fn Group.replay(self, cycles: [Cycle], edit tallies: List<Tally>) -> Totals {
-  first = tallies.size
-  var totals = Totals {}, bank = Bank {}
+// Runs the group's plans through the cycles.
+pub simd fn Group.replay(self, cycles: [Cycle]) -> Totals {
+  var totals = Totals {}, bank = Bank {}, deposits = List<Row>()
+  deposits.reserve_exact(cycles.size)
   for cycle in cycles {
     var tally = Tally {}
     @draw_down(cycle, bank, edit tally)
     @walk_short_days(cycle, edit tally)
-    @roll_over(@deposits_due(tallies[first..]), edit bank, edit tally)
+    @roll_over(@deposits_due(deposits), edit bank, edit tally)
     totals.add(tally)
-    tallies.push(tally)
+    deposits.push(tally.newly_saved)
   }
 
   totals
@@ -191,8 +149,8 @@ inline fn Group.walk_short_days(self, cycle: Cycle, edit tally: Tally) {
   // These are locals so that they stay in registers.
   var passes = zeros, from_passes = zeros, slow_days = zeros
   for day in reverse 0..short_days {
-    used = cycle.data_on(day)
     later = cycle.data_after[day]
+    used = cycle.data_after[day + 1] - later
     day_bit = u32(1) << day
     for k in 0..width {
       short = min(used, excess(shortfall[k], later))
@@ -211,11 +169,11 @@ inline fn Group.walk_short_days(self, cycle: Cycle, edit tally: Tally) {
 }
 
 // Returns the deposit in each lane whose last cycle is the one after `earlier`.
-inline fn Group.deposits_due(self, earlier: [Tally]) -> Row {
+inline fn Group.deposits_due(self, earlier: [Row]) -> Row {
   var due = zeros
   for lifetime in @lifetimes {
     if lifetime > earlier.size { continue }
-    deposits = earlier[earlier.size - lifetime].newly_saved
+    deposits = earlier[earlier.size - lifetime]
     for k in 0..width {
       due[k] = if @lifetime[k] == lifetime { deposits[k] } else { due[k] }
     }
@@ -283,6 +241,3 @@ proof fn estimate_is_close(amount: Int, size: Int, reciprocal: Int, estimate: In
 
   prove estimate * size * (1 << 32) <= amount * reciprocal * size <= amount * (1 << 32)
 }
-
-// Returns how far `amount` is over `limit`, or 0 if it isn't.
-inline fn excess(amount: u32, limit: u32) -> u32 { max(amount, limit) - limit }

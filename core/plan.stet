@@ -43,14 +43,3 @@ pub data Plan {
   minutes: Metering = :unlimited,
   texts: Metering = :unlimited,
 }
-
-internal fn Plan.top_up_price(self) -> Price { @top_up?.price else 0 }
-
-internal fn Plan.day_pass_price(self) -> Price { @day_pass?.price else 0 }
-
-internal fn Metering.price(self) -> Price {
-  match self {
-    :unlimited => 0
-    :metered(_, price) => price
-  }
-}

@@ -1,0 +1,104 @@
+// A plan's terms as plain numbers, so that every plan can take the same steps.
+
+import ./plan { Limit, Metering, Plan }
+import ./units { Kilobytes, Price }
+
+// No cycle uses more than this, so a plan that has this much never runs out.
+pub const plenty: u32 = 0xffff_ffff
+
+pub data Terms {
+  allowance: Kilobytes,
+  // How much of the allowance is used before any saved data.
+  before_saved: Kilobytes = 0,
+  // How many cycles saved data lasts, and the most that can be held. Both are 0 with no rollover.
+  lifetime: u32 = 0,
+  saved_cap: Size = 0,
+  // The data in all of the top-ups that a cycle may buy, and in one of them.
+  top_up_room: Kilobytes = 0,
+  top_up_size: BlockSize = 1,
+  pass_size: Kilobytes = 0,
+  pass_limit: u32 = 0,
+  included_minutes: u32,
+  included_texts: u32,
+
+  monthly_fee: Price,
+  extra_line_fee: Price,
+  top_up_price: Price = 0,
+  pass_price: Price = 0,
+  minute_price: Price,
+  text_price: Price,
+
+  joining_fee: Price,
+  max_lines: Limit,
+  is_closed: Bool,
+}
+
+pub type BlockSize = Kilobytes where it > 0
+
+pub fn Terms.of(plan: Plan) -> Terms {
+  (included_minutes, minute_price) = metering_terms(plan.minutes)
+  (included_texts, text_price) = metering_terms(plan.texts)
+  var terms = Terms {
+    allowance: amount_of(plan.data),
+    included_minutes,
+    included_texts,
+    monthly_fee: plan.monthly_fee,
+    extra_line_fee: plan.extra_line_fee,
+    minute_price,
+    text_price,
+    joining_fee: plan.joining_fee,
+    max_lines: plan.max_lines,
+    is_closed: plan.is_closed,
+  }
+
+  // Nothing else matters to a plan with unlimited data.
+  :up_to(allowance) = plan.data else return terms
+
+  if plan.rollover is some(rollover) {
+    terms.before_saved = match rollover.order {
+      :saved_first => 0
+      :allowance_first => allowance
+    }
+
+    terms.lifetime = rollover.cycles
+    terms.saved_cap = match rollover.cap {
+      :unlimited => no_cap
+      :up_to(cap) => cap
+    }
+  }
+
+  if plan.top_up is some(top_up) {
+    // Room for more than `plenty` could never be used.
+    terms.top_up_room = top_up.data.saturating_mul(amount_of(top_up.per_cycle))
+    terms.top_up_size = top_up.data
+    terms.top_up_price = top_up.price
+  }
+
+  if plan.day_pass is some(pass) {
+    terms.pass_size = amount_of(pass.data)
+    terms.pass_limit = amount_of(pass.per_cycle)
+    terms.pass_price = pass.price
+  }
+
+  terms
+}
+
+// That's more than `plenty` in each of the calendar's 120,000 months.
+const no_cap: Size = 1 << 50
+
+fn amount_of(limit: Limit) -> u32 {
+  match limit {
+    :unlimited => plenty
+    :up_to(amount) => amount
+  }
+}
+
+fn metering_terms(metering: Metering) -> (u32, Price) {
+  match metering {
+    :unlimited => (plenty, 0)
+    :metered(included, price) => (included, price)
+  }
+}
+
+// Returns how far `amount` is over `limit`, or 0 if it isn't.
+pub inline fn excess(amount: u32, limit: u32) -> u32 { max(amount, limit) - limit }
