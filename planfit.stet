@@ -5,6 +5,7 @@ pub module
 import ./core/bill
 import ./core/comparison
 import ./core/history
+import ./core/outcome
 import ./core/plan
 import ./core/units
 
@@ -29,7 +30,7 @@ pub type DayPass = plan.DayPass
 
 pub type Catalog = comparison.Catalog
 pub type Comparison = comparison.Comparison
-pub type Outcome = comparison.Outcome
+pub type Outcome = outcome.Outcome
 pub type TotalTooLarge = comparison.TotalTooLarge
 pub type SlowLimit = comparison.SlowLimit
 pub type Advice = comparison.Advice

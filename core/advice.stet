@@ -19,20 +19,20 @@ pub type Advice =
 // The claims below are written in these terms, which the code doesn't use.
 spec fn Comparison.meets_needs(self, plan: Int, limit: SlowLimit) -> Bool {
   0 <= plan < @outcomes.size
-    and (@entries.value[plan].terms.max_lines is not :up_to(most) or @lines <= most)
+    and (@plans.value[plan].max_lines is not :up_to(most) or @lines <= most)
     and (limit is not :per_cycle(each_cycle)
       or @outcomes[plan].most_slow_days_in_a_cycle <= each_cycle)
     and (limit is not :in_total(all_cycles) or @outcomes[plan].slow_days <= all_cycles)
 }
 
 spec fn Comparison.is_on_offer(self, plan: Int, limit: SlowLimit) -> Bool {
-  @meets_needs(plan, limit) and not @entries.value[plan].terms.is_closed
+  @meets_needs(plan, limit) and not @plans.value[plan].is_closed
 }
 
 spec fn Comparison.cents_if_joined(self, plan: Size) -> Int {
   require plan < @outcomes.size
 
-  @outcomes[plan].total.units + @entries.value[plan].terms.joining_fee.units
+  @outcomes[plan].total.units + @plans.value[plan].joining_fee.units
 }
 
 spec fn Comparison.is_best_offer(self, plan: Size, limit: SlowLimit) -> Bool {
@@ -49,8 +49,8 @@ pub fn Comparison.cheapest(self, limit: SlowLimit) -> Size? {
   }
 
   var best: Size? = none
-  for plan, entry in @entries.value {
-    if entry.terms.is_closed or not @fits(plan, limit) { continue }
+  for plan, terms in @plans.value {
+    if terms.is_closed or not @fits(plan, limit) { continue }
     if best is some(rival) and @joining_cost(rival) <= @joining_cost(plan) { continue }
     best = plan
   }
@@ -97,7 +97,7 @@ pub fn Comparison.advise(self, current: Size, leaving_fee: Price, limit: SlowLim
 fn Comparison.fits(self, plan: Size, limit: SlowLimit) -> Bool {
   require plan < @outcomes.size
 
-  if @entries.value[plan].terms.max_lines is :up_to(most) and @lines > most { return false }
+  if @plans.value[plan].max_lines is :up_to(most) and @lines > most { return false }
   match limit {
     :per_cycle(days) => @outcomes[plan].most_slow_days_in_a_cycle <= days
     :in_total(days) => @outcomes[plan].slow_days <= days
@@ -108,5 +108,5 @@ fn Comparison.fits(self, plan: Size, limit: SlowLimit) -> Bool {
 fn Comparison.joining_cost(self, plan: Size) -> i128 {
   require plan < @outcomes.size
 
-  i128(@outcomes[plan].total.units) + @entries.value[plan].terms.joining_fee.units
+  i128(@outcomes[plan].total.units) + @plans.value[plan].joining_fee.units
 }

@@ -6,8 +6,9 @@
 import masks
 import ./bill { Bill, Charge, DataUse, SavedData }
 import ./history { Cycle }
+import ./outcome { Outcome }
 import ./terms { Terms, excess }
-import ./units { Kilobytes, LineCount, Price }
+import ./units { Kilobytes, LineCount, Money, Price }
 
 // Saved data isn't kept as a queue of dated deposits. It's used oldest first, so what's left is
 // always the newest part of what was saved. Whatever exceeds the deposits that are still in date
@@ -69,6 +70,37 @@ pub simd fn bills(terms: Terms, cycles: [Cycle], lines: LineCount) -> List<Bill>
 }
 
 fn charge(count: u32, price: Price) -> Charge { Charge { count, cost: price * count } }
+
+// Adds up a plan that has numbers too large for a lane. Returns none if its total is too large too.
+pub simd fn add_up(terms: Terms, cycles: [Cycle], lines: LineCount) -> Outcome? {
+  var top_ups = 0, passes = 0, minutes = 0, texts = 0, slow_days = 0, most_slow_days = 0
+  var bank = Bank {}, deposits = List<Kilobytes>()
+  deposits.reserve_exact(cycles.size)
+  for at, cycle in cycles {
+    data = draw_down(terms, cycle.data, bank.balance)
+    short = walk_short_days(terms, cycle, data.slowed)
+    due = if 0 < terms.lifetime <= at { deposits[at - terms.lifetime] } else { 0 }
+    deposits.push(bank.roll_over(terms, data, due).added)
+
+    top_ups += data.from_top_ups.ceil_div(terms.top_up_size)
+    passes += short.passes
+    minutes += excess(cycle.minutes, terms.included_minutes)
+    texts += excess(cycle.texts, terms.included_texts)
+    slow_days += short.slow.count_ones()
+    most_slow_days = max(most_slow_days, short.slow.count_ones())
+  }
+
+  cents = cents_for(cycles.size, terms.monthly_fee)
+    + cents_for(cycles.size * (lines - 1), terms.extra_line_fee)
+    + cents_for(top_ups, terms.top_up_price)
+    + cents_for(passes, terms.pass_price)
+    + cents_for(minutes, terms.minute_price)
+    + cents_for(texts, terms.text_price)
+  total = Money.units(try Int.of(cents))
+  Outcome { total, slow_days, most_slow_days_in_a_cycle: most_slow_days }
+}
+
+fn cents_for(count: Size, price: Price) -> i128 { i128(count) * i128(price.units) }
 
 // Shares out a cycle's data. What's left over is counted as slowed, for now.
 inline fn draw_down(terms: Terms, used: Kilobytes, balance: Size) -> DataUse {

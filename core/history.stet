@@ -6,6 +6,9 @@ import ./units { Kilobytes }
 
 pub const max_cycle_days = 31
 
+// That's every month that a Date can be in.
+pub const max_cycles = 120_000
+
 // One record of use, such as a call, a data session or a line's total for a day.
 pub data Usage { date: Date, data: Kilobytes = 0, minutes: u32 = 0, texts: u32 = 0 }
 
@@ -195,6 +198,15 @@ fn first_fault(cycles: [Cycle], usage: [Usage]) -> HistoryError? {
   }
 
   none
+}
+
+// Returns the data that was used on each busy day.
+pub inline fn Cycle.data_by_busy_day(self) -> [Kilobytes; max_cycle_days + 1] {
+  after = @data_after
+  var used = after
+  for day in 0..max_cycle_days + 1 { used[day] = after[min(day + 1, max_cycle_days)] - after[day] }
+
+  used
 }
 
 // Returns the dates of the busy days whose bits are set, in order.

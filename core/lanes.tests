@@ -1,3 +1,35 @@
+import time { Date }
+import ./history { History, Usage }
+import ./plan { Plan, Rollover, TopUp }
+import ./units { gigabyte }
+
+// Returns the plans that the lanes leave out, for a household that uses 200 GB in every month.
+fn left_out(plan: Plan, months: Int) -> List<Size> {
+  first_day = Date { year: 2026, month: 1, day: 1 }
+  usage = List.filled_by(months, month => {
+    Usage { date: first_day.plus_months(month) else panic("it's in range"), data: 200 * gigabyte }
+  })
+
+  var outcomes = [Outcome { total: 0, slow_days: 0, most_slow_days_in_a_cycle: 0 }]
+  cycles = History.new(first_day, months, usage).cycles
+  Lanes.new([Terms.of(plan)]).replay(cycles.value, 5, edit outcomes)
+}
+
+test "lanes run ordinary plans themselves, and leave out what they can't hold" {
+  rollover = Rollover { cycles: 12, order: :saved_first }
+  top_up = TopUp { data: 1000, price: 0.01 }
+  plan = Plan { name: "Large", monthly_fee: 90, data: :up_to(100 * gigabyte), rollover, top_up }
+  expect left_out(plan, 120).is_empty()
+
+  saves_forever = Plan { ..plan, rollover: Rollover { ..rollover, cycles: u32.max_value() } }
+  expect left_out(saves_forever, 42).is_empty()
+  expect left_out(saves_forever, 43).has(0)
+
+  by_the_kilobyte = Plan { ..plan, top_up: TopUp { ..top_up, data: 1 } }
+  expect left_out(by_the_kilobyte, 21).is_empty()
+  expect left_out(by_the_kilobyte, 22).has(0)
+}
+
 test "multiplying by a reciprocal divides exactly" (amount: u32, size: u32) {
   if size > 0 {
     expect blocks_in(amount, size, reciprocal_of(size)) == amount.ceil_div(size)

@@ -101,9 +101,9 @@ fn any_share(total: u32, parts: Int) -> u32 {
   if parts == 1 { total } else { any_amount(min(Int(total), Int(total) * 4 / parts + 1)) }
 }
 
-fn any_case(scale: Scale) -> Case {
+fn any_case(scale: Scale, most_cycles: Int = 8) -> Case {
   first_day = date(sim.one_of(["2024-01-01", "2023-11-30", "2025-12-31", "2026-06-17"]))
-  cycle_count = 1 + Sim.below(8)
+  cycle_count = 1 + Sim.below(most_cycles)
   days = plain.calendar(first_day, cycle_count, [])
   Case {
     first_day,
@@ -120,7 +120,35 @@ fn Case.replay(self) -> planfit.Comparison {
 }
 
 test "bills and totals match the plain version" (scale: Scale, _run: u32) {
-  case = any_case(scale)
+  expect_plain_answers(any_case(scale))
+}
+
+test "they match when saved data lasts for many cycles" (scale: Scale, _run: u32) {
+  var case = any_case(scale, most_cycles: 40)
+  for edit plan in case.plans {
+    if edit plan.rollover is some(rollover) { rollover.cycles = u32(1 + Sim.below(36)) }
+  }
+
+  expect_plain_answers(case)
+}
+
+test "they match at the largest prices that lanes take, and past them" (scale: Scale, _run: u32) {
+  var case = any_case(scale, most_cycles: 2)
+  case.lines = sim.one_of([u32(2), 1 << 31, u32.max_value()])
+  for edit plan in case.plans {
+    price = Money.units((1 << 28) - 1 + Int(Sim.below(4) == 0))
+    plan.monthly_fee = price
+    plan.extra_line_fee = price
+    if edit plan.top_up is some(top_up) { top_up.price = price }
+    if edit plan.day_pass is some(pass) { pass.price = price }
+    if plan.minutes is :metered(included, _) { plan.minutes = :metered(included, price) }
+    if plan.texts is :metered(included, _) { plan.texts = :metered(included, price) }
+  }
+
+  expect_plain_answers(case)
+}
+
+fn expect_plain_answers(case: Case) {
   comparison = case.replay()
   cycles = plain.calendar(case.first_day, case.cycle_count, case.usage)
   for at, plan in case.plans {
