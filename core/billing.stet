@@ -5,10 +5,10 @@
 
 import masks
 import ./bill { Bill, Charge, DataUse, SavedData }
-import ./history { Cycle }
+import ./history { Calendar, Cycle }
 import ./outcome { Outcome }
-import ./terms { Terms, excess }
-import ./units { Kilobytes, LineCount, Money, Price }
+import ./terms { Terms, plenty }
+import ./units { Kilobytes, LineCount, Money, Price, excess }
 
 // Saved data isn't kept as a queue of dated deposits. It's used oldest first, so what's left is
 // always the newest part of what was saved. Whatever exceeds the deposits that are still in date
@@ -28,45 +28,91 @@ type ShortDays {
 }
 
 // No charge can overflow, as long as the plan's total has been found to fit.
-pub simd fn bills(terms: Terms, cycles: [Cycle], lines: LineCount) -> List<Bill> {
+//
+// Each step is a loop of its own, so that it fits in registers, and a plan that doesn't need it can
+// skip it. Until the last step, the data that nothing has covered yet is counted as slowed.
+pub simd fn bills(terms: Terms, calendar: Calendar, lines: LineCount) -> List<Bill> {
+  var all = basic_bills(terms, calendar.cycles, lines)
+  if terms.included_minutes < plenty or terms.included_texts < plenty { meter(terms, edit all) }
+  if terms.lifetime > 0 { use_saved_data(terms, edit all) }
+  if terms.top_up_room > 0 { buy_top_ups(terms, edit all) }
+  if terms.can_run_out() { run_out(terms, calendar, edit all) }
+  all
+}
+
+inline fn basic_bills(terms: Terms, cycles: [Cycle], lines: LineCount) -> List<Bill> {
   extra_lines = charge(lines - 1, terms.extra_line_fee)
-  fees = terms.monthly_fee + extra_lines.cost
-
-  var all = List<Bill>(), bank = Bank {}
-  all.reserve_exact(cycles.size)
-  for at, cycle in cycles {
-    data = draw_down(terms, cycle.data, bank.balance)
-    short = walk_short_days(terms, cycle, data.slowed)
-    due = if 0 < terms.lifetime <= at { all[at - terms.lifetime].saved.added } else { 0 }
-    saved = bank.roll_over(terms, data, due)
-
-    top_ups = charge(data.from_top_ups.ceil_div(terms.top_up_size), terms.top_up_price)
-    day_passes = charge(short.passes, terms.pass_price)
-    extra_minutes = charge(excess(cycle.minutes, terms.included_minutes), terms.minute_price)
-    extra_texts = charge(excess(cycle.texts, terms.included_texts), terms.text_price)
-    all.push(Bill {
+  total = terms.monthly_fee + extra_lines.cost
+  List.filled_by(cycles.size, at => {
+    cycle = cycles[at]
+    from_allowance = min(cycle.data, terms.allowance)
+    Bill {
       first_day: cycle.first_day,
       last_day: cycle.last_day,
       monthly_fee: terms.monthly_fee,
       extra_lines,
-      top_ups,
-      day_passes,
-      extra_minutes,
-      extra_texts,
-      total: fees + top_ups.cost + day_passes.cost + extra_minutes.cost + extra_texts.cost,
-      included_minutes: cycle.minutes - extra_minutes.count,
-      included_texts: cycle.texts - extra_texts.count,
-      data: DataUse {
-        ..data,
-        from_day_passes: short.from_passes,
-        slowed: data.slowed - short.from_passes,
-      },
-      saved,
-      slow_days: cycle.dates_of(short.slow),
-    })
-  }
+      top_ups: Charge {},
+      day_passes: Charge {},
+      extra_minutes: Charge {},
+      extra_texts: Charge {},
+      total,
+      included_minutes: cycle.minutes,
+      included_texts: cycle.texts,
+      data: DataUse { from_allowance, slowed: cycle.data - from_allowance },
+      saved: SavedData {},
+      slow_days: [],
+    }
+  })
+}
 
-  all
+inline fn meter(terms: Terms, edit all: [Bill]) {
+  for edit bill in all {
+    bill.extra_minutes =
+      charge(excess(bill.included_minutes, terms.included_minutes), terms.minute_price)
+    bill.extra_texts = charge(excess(bill.included_texts, terms.included_texts), terms.text_price)
+    bill.included_minutes -= bill.extra_minutes.count
+    bill.included_texts -= bill.extra_texts.count
+    bill.total += bill.extra_minutes.cost + bill.extra_texts.cost
+  }
+}
+
+inline fn use_saved_data(terms: Terms, edit all: [Bill]) {
+  var bank = Bank {}
+  for at in 0..all.size {
+    due = if 0 < terms.lifetime <= at { all[at - terms.lifetime].saved.added } else { 0 }
+    edit bill = all[at]
+    bill.data = draw_down(terms, bill.data.from_allowance + bill.data.slowed, bank.balance)
+    bill.saved = bank.roll_over(terms, bill.data, due)
+  }
+}
+
+inline fn buy_top_ups(terms: Terms, edit all: [Bill]) {
+  for edit bill in all {
+    bought = min(bill.data.slowed, terms.top_up_room)
+    bill.data.from_top_ups = bought
+    bill.data.slowed -= bought
+    bill.top_ups = charge(bought.ceil_div(terms.top_up_size), terms.top_up_price)
+    bill.total += bill.top_ups.cost
+  }
+}
+
+inline fn run_out(terms: Terms, calendar: Calendar, edit all: [Bill]) {
+  require all.size == calendar.cycles.size
+
+  for at, cycle in calendar.cycles {
+    edit bill = all[at]
+    if bill.data.slowed == 0 { continue }
+
+    short = walk_short_days(terms, cycle, bill.data.slowed)
+    if short.passes > 0 {
+      bill.data.from_day_passes = short.from_passes
+      bill.data.slowed -= short.from_passes
+      bill.day_passes = charge(short.passes, terms.pass_price)
+      bill.total += bill.day_passes.cost
+    }
+
+    bill.slow_days = calendar.dates_of(cycle, short.slow)
+  }
 }
 
 fn charge(count: u32, price: Price) -> Charge { Charge { count, cost: price * count } }
@@ -78,11 +124,12 @@ pub simd fn add_up(terms: Terms, cycles: [Cycle], lines: LineCount) -> Outcome? 
   deposits.reserve_exact(cycles.size)
   for at, cycle in cycles {
     data = draw_down(terms, cycle.data, bank.balance)
-    short = walk_short_days(terms, cycle, data.slowed)
+    bought = min(data.slowed, terms.top_up_room)
+    short = walk_short_days(terms, cycle, data.slowed - bought)
     due = if 0 < terms.lifetime <= at { deposits[at - terms.lifetime] } else { 0 }
     deposits.push(bank.roll_over(terms, data, due).added)
 
-    top_ups += data.from_top_ups.ceil_div(terms.top_up_size)
+    top_ups += bought.ceil_div(terms.top_up_size)
     passes += short.passes
     minutes += excess(cycle.minutes, terms.included_minutes)
     texts += excess(cycle.texts, terms.included_texts)
@@ -102,16 +149,15 @@ pub simd fn add_up(terms: Terms, cycles: [Cycle], lines: LineCount) -> Outcome? 
 
 fn cents_for(count: Size, price: Price) -> i128 { i128(count) * i128(price.units) }
 
-// Shares out a cycle's data. What's left over is counted as slowed, for now.
+// Draws a cycle's data from the bank and the allowance. What's left over is counted as slowed, for
+// now.
 inline fn draw_down(terms: Terms, used: Kilobytes, balance: Size) -> DataUse {
   // Each kilobyte is assigned exactly once.
-  claim Int(result.from_saved) + result.from_allowance + result.from_top_ups + result.slowed == used
+  claim Int(result.from_saved) + result.from_allowance + result.slowed == used
 
   from_saved = u32(min(Int(excess(used, terms.before_saved)), balance))
   from_allowance = min(used - from_saved, terms.allowance)
-  rest = used - from_saved - from_allowance
-  from_top_ups = min(rest, terms.top_up_room)
-  DataUse { from_saved, from_allowance, from_top_ups, slowed: rest - from_top_ups }
+  DataUse { from_saved, from_allowance, slowed: used - from_saved - from_allowance }
 }
 
 // The data that a plan is short of is the last that was used in the cycle. Passes go to the
@@ -122,16 +168,17 @@ inline fn walk_short_days(terms: Terms, cycle: Cycle, shortfall: Kilobytes) -> S
   short_days = masks.bitmask_x32(day => cycle.data_after[day] < shortfall)
   if terms.pass_limit == 0 { return ShortDays { slow: short_days } }
 
-  count = short_days.count_ones()
-  passes = min(count, Int(terms.pass_limit))
-  var from_passes: Kilobytes = 0, slow = short_days >> passes
-  for day in count - passes..count {
-    short = min(cycle.data_after[day + 1], shortfall) - cycle.data_after[day]
-    from_passes += min(short, terms.pass_size)
-    slow |= u32(short > terms.pass_size) << day
+  count = u32(short_days.count_ones())
+  passes = min(count, terms.pass_limit)
+  short = cycle.spread(shortfall)
+  var covered = [u32(0); 32], from_passes: u64 = 0
+  for day in 0..32 {
+    covered[day] = if u32(day) >= count - passes { min(short[day], terms.pass_size) } else { 0 }
   }
 
-  ShortDays { passes: u32(passes), from_passes, slow }
+  for day in 0..32 { from_passes += covered[day] }
+  slow = masks.bitmask_x32(day => covered[day] < short[day])
+  ShortDays { passes, from_passes: u32(from_passes), slow }
 }
 
 // Ends a cycle, which is the last for the deposit that's `due`. Old data expires first, which may

@@ -4,7 +4,7 @@ part advice
 
 import ./bill { Bill }
 import ./billing
-import ./history { Cycle, History }
+import ./history { Calendar, History }
 import ./lanes { Lanes }
 import ./outcome { Outcome }
 import ./plan { Plan }
@@ -20,7 +20,7 @@ pub type Comparison {
   pub readonly outcomes: List<Outcome>,
   plans: Frozen<List<Terms>>,
   lines: LineCount,
-  cycles: Frozen<List<Cycle>>,
+  calendar: Frozen<Calendar>,
 } where outcomes.size == plans.value.size
 
 // A plan's bills add up to more than Money can hold.
@@ -39,7 +39,7 @@ pub fn Catalog.new(plans: [Plan]) -> Catalog {
 
 // Works out what every plan would have cost a household with this history and this many lines.
 pub fn Catalog.replay(self, history: History, lines: LineCount) -> Comparison fails TotalTooLarge {
-  cycles = history.cycles.value
+  cycles = history.calendar.cycles
   var outcomes =
     List.filled(@plans.size, Outcome { total: 0, slow_days: 0, most_slow_days_in_a_cycle: 0 })
   left_out = @lanes.replay(cycles, lines, edit outcomes)
@@ -50,12 +50,12 @@ pub fn Catalog.replay(self, history: History, lines: LineCount) -> Comparison fa
       else fail TotalTooLarge { plan }
   }
 
-  Comparison { outcomes, plans: @plans, lines, cycles: history.cycles }
+  Comparison { outcomes, plans: @plans, lines, calendar: history.calendar }
 }
 
 // Returns a plan's itemized bills, one for each cycle.
 pub fn Comparison.bills(self, plan: Size) -> List<Bill> {
   require plan < @outcomes.size
 
-  billing.bills(@plans.value[plan], @cycles.value, @lines)
+  billing.bills(@plans.value[plan], @calendar.value, @lines)
 }

@@ -1,8 +1,7 @@
 // A household's dated usage, added up by billing cycle and by day.
 
-import masks
 import time { Date }
-import ./units { Kilobytes }
+import ./units { Kilobytes, excess }
 
 pub const max_cycle_days = 31
 
@@ -19,12 +18,14 @@ pub data Usage { date: Date, data: Kilobytes = 0, minutes: u32 = 0, texts: u32 =
 pub data Cycle {
   first_day: Date,
   last_day: Date,
+  // Where its days start in the history's `dates`.
+  start: Size,
   data: Kilobytes = 0,
   minutes: u32 = 0,
   texts: u32 = 0,
   // The data that was used after each busy day. Past the busy days, it's all of the cycle's.
   data_after: [Kilobytes; max_cycle_days + 1] = [0; max_cycle_days + 1],
-  // Each busy day's day of the month, plus `slots_per_month` if it's in the cycle's second month.
+  // Which day of the cycle each busy day is, counted from 0.
   busy_days: [u8; max_cycle_days + 1] = [0; max_cycle_days + 1],
 }
 
@@ -47,7 +48,13 @@ HistoryError is Shown {
   }
 }
 
-pub type History { internal cycles: Frozen<List<Cycle>> }
+pub data Calendar {
+  cycles: List<Cycle>,
+  // Every day of every cycle. Copying a run of them is much quicker than making it.
+  dates: List<Date>,
+}
+
+pub type History { internal calendar: Frozen<Calendar> }
 
 // Records are added up in a slot for each date. Every month has the same number of slots, so that
 // finding one needs no calendar, and the slots of dates that don't exist stay empty.
@@ -60,7 +67,7 @@ const max_cycle_slots = 35
 type Slot = [u32; 4]
 
 // How many records ahead to ask for, since a household's are seldom in the cache.
-const lookahead = 128
+const lookahead = 144
 
 // Sorts usage into `cycle_count` monthly billing cycles, the first of which starts on `first_day`.
 // The records may come in any order, and any number of them may share a date.
@@ -68,47 +75,55 @@ pub fn History.new(first_day: Date, cycle_count: Int, usage: [Usage]) -> History
     fails HistoryError {
   // No use is lost, or counted twice.
   tested claim if succeeds {
-    result.cycles.value.sum(cycle => cycle.data) == usage.sum(record => record.data)
-      and result.cycles.value.sum(cycle => cycle.minutes) == usage.sum(record => record.minutes)
-      and result.cycles.value.sum(cycle => cycle.texts) == usage.sum(record => record.texts)
+    result.calendar.cycles.sum(cycle => cycle.data) == usage.sum(record => record.data)
+      and result.calendar.cycles.sum(cycle => cycle.minutes) == usage.sum(record => record.minutes)
+      and result.calendar.cycles.sum(cycle => cycle.texts) == usage.sum(record => record.texts)
   }
 
-  for at in 0..min(lookahead, usage.size) by 3 { usage.prefetch(at) }
-
-  var cycles = empty_cycles(first_day, cycle_count)
-  if not fill(edit cycles, usage) {
-    fail first_fault(cycles, usage) else panic("usage is only refused for a record's fault")
+  var calendar = empty_calendar(first_day, cycle_count, usage)
+  if not fill(edit calendar.cycles, usage) {
+    fail first_fault(calendar.cycles, usage) else panic("only a record can be at fault")
   }
 
   // A slot that overflowed looks like one that's exactly full, so only the records can tell.
-  if cycles.any(cycle => cycle.is_full()) and first_fault(cycles, usage) is some(fault) {
+  if calendar.cycles.any(Cycle.is_full) and first_fault(calendar.cycles, usage) is some(fault) {
     fail fault
   }
 
-  History { cycles: Frozen.of(cycles) }
+  History { calendar: Frozen.of(calendar) }
 }
 
-fn empty_cycles(first_day: Date, count: Int) -> List<Cycle> {
+// The first records of `usage` are fetched from memory meanwhile.
+fn empty_calendar(first_day: Date, count: Int, usage: [Usage]) -> Calendar {
   if count < 1 { fail HistoryError.no_cycles }
-  if first_day.plus_months(count) is none { fail HistoryError.past_year_9999 }
+  end = first_day.plus_months(count) else fail HistoryError.past_year_9999
 
-  var cycles = List<Cycle>(), start = first_day
+  var cycles = List<Cycle>(), dates = List<Date>(), first = first_day
   cycles.reserve_exact(count)
-  for _ in 0..count {
-    (year, month) = if start.month == 12 {
-      (start.year + 1, 1)
+  dates.reserve_exact(time.days_between(first_day, end))
+  for at in 0..count {
+    for record in 0..lookahead / 12 by 3 { usage.prefetch(at * (lookahead / 12) + record) }
+
+    (year, month) = if first.month == 12 {
+      (first.year + 1, 1)
     } else {
-      (start.year, start.month + 1)
+      (first.year, first.month + 1)
     }
 
     // Counting from the first day brings a cycle back to the 31st after a short month.
     next = Date { year, month, day: min(first_day.day, time.days_in_month(year, month)) }
-    last_day = if next.day > 1 { Date { ..next, day: next.day - 1 } } else { start.with_day(31) }
-    cycles.push(Cycle { first_day: start, last_day })
-    start = next
+    start = dates.size
+    for day in first.day..=time.days_in_month(first.year, first.month) {
+      dates.push(Date { ..first, day })
+    }
+
+    for day in 1..next.day { dates.push(Date { ..next, day }) }
+
+    cycles.push(Cycle { first_day: first, last_day: dates[dates.size - 1], start })
+    first = next
   }
 
-  cycles
+  Calendar { cycles, dates }
 }
 
 inline fn slot_of(date: Date) -> Int { (date.year * 12 + date.month) * slots_per_month + date.day }
@@ -171,11 +186,13 @@ inline fn Cycle.fill(edit self, slots: [Slot]) -> Bool {
 
   // An idle day is written too, and then written over, which saves a branch.
   @data_after.fill(@data)
-  first = @first_day.day
+  days_in_month = time.days_in_month(@first_day.year, @first_day.month)
+  first_month_days = days_in_month - @first_day.day + 1
+  gap = slots_per_month - days_in_month
   var busy: Size = 0, after: u32 = 0
   for at, slot in reverse slots {
     @data_after[busy] = after
-    @busy_days[busy] = u8(first + at)
+    @busy_days[busy] = u8(if at < first_month_days { at } else { max(at - gap, 0) })
     after += slot[0]
     busy += Int(slot[0] > 0)
   }
@@ -200,27 +217,30 @@ fn first_fault(cycles: [Cycle], usage: [Usage]) -> HistoryError? {
   none
 }
 
-// Returns the data that was used on each busy day.
-pub inline fn Cycle.data_by_busy_day(self) -> [Kilobytes; max_cycle_days + 1] {
+// Returns how much of the cycle's last `amount` kilobytes was used on each busy day.
+pub inline fn Cycle.spread(self, amount: Kilobytes) -> [Kilobytes; max_cycle_days + 1] {
   after = @data_after
-  var used = after
-  for day in 0..max_cycle_days + 1 { used[day] = after[min(day + 1, max_cycle_days)] - after[day] }
+  var parts = [u32(0); max_cycle_days + 1]
+  for day in 0..max_cycle_days + 1 {
+    parts[day] = excess(min(after[min(day + 1, max_cycle_days)], amount), after[day])
+  }
 
-  used
+  parts
 }
 
-// Returns the dates of the busy days whose bits are set, in order.
-pub inline fn Cycle.dates_of(self, day_bits: u32) -> List<Date> {
+// Returns the dates of a cycle's busy days whose bits are set, in order.
+pub inline fn Calendar.dates_of(self, cycle: Cycle, day_bits: u32) -> List<Date> {
   if day_bits == 0 { return [] }
 
-  var rest = u64(day_bits.reverse_bits())
-  List.filled_by(day_bits.count_ones(), _ => {
-    day = Int(@busy_days[31 - masks.first_set_bit(rest)])
-    rest = masks.clear_first_set_bit(rest)
-    if day < slots_per_month {
-      Date { ..@first_day, day }
-    } else {
-      Date { ..@last_day, day: day - slots_per_month }
-    }
+  count = day_bits.count_ones()
+  first = cycle.start + cycle.busy_days[day_bits.bit_width() - 1]
+  last = cycle.start + cycle.busy_days[day_bits.trailing_zeros()]
+  if last == first + count - 1 { return copy @dates[first..first + count] }
+
+  var rest = day_bits
+  List.filled_by(count, _ => {
+    busy_day = rest.bit_width() - 1
+    rest ^= u32(1) << busy_day
+    @dates[cycle.start + cycle.busy_days[busy_day]]
   })
 }

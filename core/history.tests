@@ -1,16 +1,14 @@
 fn date(text: Str) -> Date { Date.parse(text) else panic("not a date: {text}") }
 
 fn spans(history: History) -> List<Text> {
-  history.cycles.value.map(cycle => "{cycle.first_day} {cycle.last_day}")
+  history.calendar.cycles.map(cycle => "{cycle.first_day} {cycle.last_day}")
 }
 
-fn data_by_date(cycle: Cycle) -> List<(Date, u32)> {
-  busy_days = cycle.data_after.count(after => after < cycle.data)
-  dates = cycle.dates_of(u32((1 << busy_days) - 1))
-  List.filled_by(busy_days, at => {
-    day = busy_days - 1 - at
-    (dates[at], cycle.data_after[day + 1] - cycle.data_after[day])
-  })
+fn data_by_date(history: History, index: Size) -> List<(Date, u32)> {
+  cycle = history.calendar.cycles[index]
+  amounts = cycle.spread(cycle.data).filter(amount => amount > 0).reversed()
+  dates = history.calendar.dates_of(cycle, u32((1 << amounts.size) - 1))
+  List.filled_by(amounts.size, at => (dates[at], amounts[at]))
 }
 
 test "a cycle that starts on the 31st starts on the last day of a shorter month" {
@@ -30,20 +28,19 @@ test "records add up by day, in any order" {
     Usage { date: date("2026-02-14"), data: 4, minutes: 1 },
   ])
 
-  [first, second] = history.cycles.value else panic("there are two cycles")
+  [first, second] = history.calendar.cycles else panic("there are two cycles")
   expect (first.data, first.minutes, first.texts) == (5, 3, 3)
-  expect data_by_date(first) == [(date("2026-02-14"), 5)]
-  expect (second.data, data_by_date(second)) == (7, [(date("2026-02-15"), 7)])
+  expect data_by_date(history, 0) == [(date("2026-02-14"), 5)]
+  expect (second.data, data_by_date(history, 1)) == (7, [(date("2026-02-15"), 7)])
 }
 
 test "a record lands on its own day, or is refused if no cycle has that day" {
   first_day = date(each("2024-01-01", "2023-12-15", "2023-12-30", "2024-01-31"))
-  cycles = History.new(first_day, 3, []).cycles.value
+  cycles = History.new(first_day, 3, []).calendar.cycles
   for day in date("2023-10-20").through(date("2024-06-10")) {
     usage = [Usage { date: day, data: 1 }]
     if cycles.find_where(cycle => cycle.first_day <= day <= cycle.last_day) is some(index) {
-      cycle = History.new(first_day, 3, usage).cycles.value[index]
-      expect data_by_date(cycle) == [(day, 1)]
+      expect data_by_date(History.new(first_day, 3, usage), index) == [(day, 1)]
     } else {
       expect History.new(first_day, 3, usage) fails :outside_cycles(0)
     }
@@ -54,8 +51,10 @@ test "a cycle holds all that fits in a lane, and no more" {
   first_day = date("2026-01-01")
   most = u32.max_value()
   full = Usage { date: first_day, data: most, minutes: most, texts: most }
-  expect History.new(first_day, 2, [full, Usage { ..full, date: date("2026-02-01") }]).cycles.value
-    .all(cycle => cycle.data == most)
+  expect History.new(first_day, 2, [
+    full,
+    Usage { ..full, date: date("2026-02-01") },
+  ]).calendar.cycles.all(cycle => cycle.data == most)
 
   idle = Usage { date: date(each("2026-01-01", "2026-01-31")) }
   extra = each(Usage { ..idle, data: 1 }, Usage { ..idle, minutes: 1 }, Usage { ..idle, texts: 1 })

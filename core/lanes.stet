@@ -8,8 +8,8 @@ import ./history { Cycle, max_cycle_days, max_cycles }
 import ./outcome { Outcome }
 import ./palette { Palettes, Picks }
 import ./rows { Row, width, zeros }
-import ./terms { Terms, excess, plenty }
-import ./units { LineCount, Money, Price }
+import ./terms { Terms, plenty }
+import ./units { LineCount, Money, Price, excess }
 
 // Six charges at such prices add up to less than Money holds, whatever their counts.
 const max_lane_price = (1 << 28) - 1
@@ -110,7 +110,7 @@ fn has_lane_prices(plan: Terms) -> Bool {
 }
 
 fn steps_for(plan: Terms) -> Steps {
-  runs_out = Int(plan.allowance) + plan.top_up_room < plenty
+  runs_out = plan.can_run_out()
   Steps {
     saves: plan.lifetime > 0,
     tops_up: plan.top_up_room > 0,
@@ -271,7 +271,7 @@ inline fn extra_use(palettes: Palettes, cycles: [Cycle], used_in: fn(Cycle) -> u
 inline fn heavy_days(palettes: Palettes, cycles: [Cycle]) -> List<Row> {
   var all = List.filled(palettes.all.size * cycles.size, zeros)
   for at, cycle in cycles {
-    used = cycle.data_by_busy_day()
+    used = cycle.spread(cycle.data)
     for palette, sizes in palettes.all {
       edit days = all[palette * cycles.size + at]
       for place, size in sizes { days[place] = masks.bitmask_x32(day => used[day] > size) }

@@ -83,6 +83,8 @@ pub fn Terms.of(plan: Plan) -> Terms {
   terms
 }
 
+pub fn Terms.can_run_out(self) -> Bool { Int(@allowance) + @top_up_room < plenty }
+
 // That's more than `plenty` in each of the calendar's 120,000 months.
 const no_cap: Size = 1 << 50
 
@@ -99,6 +101,3 @@ fn metering_terms(metering: Metering) -> (u32, Price) {
     :metered(included, price) => (included, price)
   }
 }
-
-// Returns how far `amount` is over `limit`, or 0 if it isn't.
-pub inline fn excess(amount: u32, limit: u32) -> u32 { max(amount, limit) - limit }
