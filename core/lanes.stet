@@ -4,7 +4,8 @@
 // numbers might not fit is left to that module.
 
 import masks
-import ./history { Cycle, max_cycle_days, max_cycles }
+import ./blocks { Block, DayRow, Rows, block_days, block_size, no_rows }
+import ./history { Cycle, max_cycles }
 import ./outcome { Outcome }
 import ./palette { Palettes, Picks }
 import ./rows { Row, width, zeros }
@@ -16,8 +17,6 @@ const max_lane_price = (1 << 28) - 1
 
 type LanePrice = u32 where it <= max_lane_price
 type PriceRow = [LanePrice; width]
-
-type DayCount = u32 where it <= max_cycle_days
 
 // A catalog's plans, in groups that need the same steps and run out at similar times.
 pub type Lanes {
@@ -67,15 +66,16 @@ type Steps { saves: Bool, tops_up: Bool, runs_out: Bool, has_passes: Bool }
 
 // What all groups need to know about a household.
 type Household {
-  cycles: [Cycle],
+  cycle_count: u32,
+  blocks: List<Block>,
   extra_line_months: u32,
   heaviest_cycle: u32,
   all_data: Int,
   // For each palette of included minutes or texts, how many more were used in all of the cycles.
   extra_minutes: List<Row>,
   extra_texts: List<Row>,
-  // For each palette of pass sizes and then each cycle, the busy days that used more than a pass.
-  heavy_days: List<Row>,
+  // For each palette of pass sizes and then each block, the busy days that used more than a pass.
+  heavy_days: List<Rows>,
 }
 
 // What a group's plans did with data in all of the cycles.
@@ -119,12 +119,13 @@ fn steps_for(plan: Terms) -> Steps {
   }
 }
 
-// Sorts plans by the steps that they need, and then by their allowances.
+// Sorts plans by the steps that they need, and then by their allowances. The kinds are in the order
+// of a Gray code, so a group that straddles two of them takes few steps that it needn't.
 fn grouping_key(plan: Terms) -> Int {
   steps = steps_for(plan)
   var kind = 0
   for step in [steps.saves, steps.has_passes, steps.runs_out, steps.tops_up] {
-    kind = kind * 2 + Int(step)
+    kind = kind * 2 + (Int(step) ^ (kind & 1))
   }
 
   (kind << 32) + plan.allowance
@@ -211,7 +212,7 @@ pub simd fn Lanes.replay(
 
   household = @household(cycles, lines) else return List.filled_by(outcomes.size, plan => plan)
 
-  var left_out = copy @left_out, deposits = List<Row>()
+  var left_out = copy @left_out
   for group in @groups {
     var totals = Totals {}
     if household.heaviest_cycle > group.smallest_allowance {
@@ -220,7 +221,7 @@ pub simd fn Lanes.replay(
         continue
       }
 
-      totals = group.replay(household, edit deposits)
+      totals = group.replay(household)
     }
 
     group.price(household, totals, edit outcomes)
@@ -241,7 +242,8 @@ inline fn Lanes.household(self, cycles: [Cycle], lines: LineCount) -> Household?
 
   if max(all_minutes, all_texts) > plenty { return none }
   Household {
-    cycles,
+    cycle_count: u32(cycles.size),
+    blocks: blocks.of(cycles),
     extra_line_months: try u32.of(cycles.size * (lines - 1)),
     heaviest_cycle,
     all_data,
@@ -268,12 +270,13 @@ inline fn extra_use(palettes: Palettes, cycles: [Cycle], used_in: fn(Cycle) -> u
   all
 }
 
-inline fn heavy_days(palettes: Palettes, cycles: [Cycle]) -> List<Row> {
-  var all = List.filled(palettes.all.size * cycles.size, zeros)
+inline fn heavy_days(palettes: Palettes, cycles: [Cycle]) -> List<Rows> {
+  block_count = cycles.size.ceil_div(block_size)
+  var all = List.filled(palettes.all.size * block_count, no_rows)
   for at, cycle in cycles {
     used = cycle.spread(cycle.data)
     for palette, sizes in palettes.all {
-      edit days = all[palette * cycles.size + at]
+      edit days = all[palette * block_count + at / block_size][at % block_size]
       for place, size in sizes { days[place] = masks.bitmask_x32(day => used[day] > size) }
     }
   }
@@ -283,120 +286,135 @@ inline fn heavy_days(palettes: Palettes, cycles: [Cycle]) -> List<Row> {
 
 // Whether each lane is sure to hold its saved data and its count of top-ups.
 inline fn Group.can_count(self, household: Household) -> Bool {
-  count = household.cycles.size
+  count = household.blocks.size * block_size
 
   // A cycle's top-ups are rounded up by less than one.
   count <= @most_cycles and i128(household.all_data) <= i128(plenty - count) * @smallest_top_up
 }
 
-// `deposits` is scratch space.
-inline fn Group.replay(self, household: Household, edit deposits: List<Row>) -> Totals {
-  require household.cycles.size <= max_cycles
+inline fn Group.replay(self, household: Household) -> Totals {
+  require household.blocks.size <= max_cycles
 
-  cycles = household.cycles
-  heavy = household.heavy_days.chunk(@pass_size_picks.palette, cycles.size)
-  deposits.clear()
-
+  heavy_days = household.heavy_days.chunk(@pass_size_picks.palette, household.blocks.size)
   var top_ups = zeros, day_passes = zeros, slow_days = zeros, most_slow_days = zeros
-  var balance = zeros, in_date = zeros, due = zeros, delay_line = DelayLine {}
-  for at, cycle in cycles {
-    invariant every k in 0..width { day_passes[k] <= max_cycle_days * at }
-    invariant every k in 0..width { slow_days[k] <= max_cycle_days * at }
-    invariant every k in 0..width { balance[k] <= @saved_cap[k] }
+  var bank = Bank {}, readings = List<Row>()
+  if not @long_lifetimes.is_empty() { readings.grow_to(household.blocks.size * block_size, zeros) }
+  for at, block in household.blocks {
+    invariant every k in 0..width { day_passes[k] <= block_days * at }
+    invariant every k in 0..width { slow_days[k] <= block_days * at }
 
-    var short = zeros
+    // This is the data that nothing has covered yet.
+    var short = no_rows
     if @steps.saves {
-      var deposit = zeros
-      for k in 0..width {
-        from_saved = min(excess(cycle.data, @before_saved[k]), balance[k])
-        from_allowance = min(cycle.data - from_saved, @allowance[k])
-        short[k] = cycle.data - from_saved - from_allowance
-
-        in_date[k] -= due[k]
-        kept = min(balance[k] - from_saved, in_date[k])
-        deposit[k] = min(@allowance[k] - from_allowance, @saved_cap[k] - kept)
-        balance[k] = kept + deposit[k]
-        in_date[k] += deposit[k]
+      for j in 0..block_size {
+        short[j] = @draw_down(block.data[j], at, j, edit bank, edit readings)
       }
-
-      due = delay_line.pass(at, deposit, @lifetime)
-      if not @long_lifetimes.is_empty() { @find_old_deposits(deposit, edit deposits, edit due) }
     } else {
-      for k in 0..width { short[k] = excess(cycle.data, @allowance[k]) }
+      for j in 0..block_size {
+        for k in 0..width { short[j][k] = excess(block.data[j], @allowance[k]) }
+      }
     }
 
     if @steps.tops_up {
-      for k in 0..width {
-        bought = min(short[k], @top_up_room[k])
-        top_ups[k] += blocks_in(bought, @top_up_size[k], @top_up_reciprocal[k])
-        short[k] -= bought
-      }
+      for j in 0..block_size { @buy_top_ups(edit short[j], edit top_ups) }
     }
 
     if not @steps.runs_out { continue }
 
-    short_days = count_short_days(cycle, short)
-    var slow: [DayCount; width] = copy short_days
+    var slow = block.count_short_days(short)
     if @steps.has_passes {
-      after = cycle.data_after
-      heavy_days = @pass_size_picks.look_up(heavy[at])
-      for k in 0..width {
-        passes = min(short_days[k], @pass_limit[k])
-        day_passes[k] += passes
-        without_pass = short_days[k] - passes
+      var passes: [DayRow; block_size] = [[0; width]; block_size]
+      for j in 0..block_size {
+        heavy = @pass_size_picks.look_up(heavy_days[at][j])
+        passes[j] = @start_passes(block.days[j].data_after, heavy, short[j], edit slow[j])
+      }
 
-        first = max(short_days[k], 1) - 1
-        first_bit = u32(1) << first
-        outruns_pass = after[first] < excess(short[k], @pass_size[k])
-        heavy_bits = heavy_days[k] & (first_bit - 1)
-        bits = if outruns_pass { heavy_bits | first_bit } else { heavy_bits }
-        slow[k] = without_pass + min(passes, u32((bits >> without_pass).count_ones()))
+      for k in 0..width {
+        day_passes[k] += passes[0][k] + passes[1][k] + passes[2][k] + passes[3][k]
       }
     }
 
     for k in 0..width {
-      slow_days[k] += slow[k]
-      most_slow_days[k] = max(most_slow_days[k], slow[k])
+      slow_days[k] += slow[0][k] + slow[1][k] + slow[2][k] + slow[3][k]
+      most = max(max(slow[0][k], slow[1][k]), max(slow[2][k], slow[3][k]))
+      most_slow_days[k] = max(most_slow_days[k], most)
     }
   }
 
   Totals { top_ups, day_passes, slow_days, most_slow_days }
 }
 
-// Counts the busy days that had some of each lane's shortfall, by a binary search.
-inline fn count_short_days(cycle: Cycle, short: Row) -> [DayCount; width] {
-  after = cycle.data_after
-  var counts: [DayCount; width] = [0; width]
+// Saved data. As in billing.stet, what's kept at the end of a cycle is no more than the deposits
+// that are still in date.
+type Bank {
+  balance: Row = zeros,
+  // All of the deposits so far, and those that are out of date by the end of the next cycle. These
+  // roll over in a long history, like two meter readings, and only their difference is used.
+  deposited: Row = zeros,
+  out_of_date: Row = zeros,
+  delay_line: DelayLine = DelayLine {},
+}
+
+// Draws the data of a block's cycle `j` from the bank and the allowance, and saves what's unused.
+// Returns the data that they didn't cover.
+inline fn Group.draw_down(
+  self,
+  used: u32,
+  block: Size,
+  j: Size,
+  edit bank: Bank,
+  edit readings: [Row],
+) -> Row {
+  var short = zeros
   for k in 0..width {
-    by_16: u32 = if after[15] < short[k] { 16 } else { 0 }
-    by_8 = if after[by_16 + 7] < short[k] { by_16 + 8 } else { by_16 }
-    by_4 = if after[by_8 + 3] < short[k] { by_8 + 4 } else { by_8 }
-    by_2 = if after[by_4 + 1] < short[k] { by_4 + 2 } else { by_4 }
-    counts[k] = if after[by_2] < short[k] { by_2 + 1 } else { by_2 }
+    from_saved = min(excess(used, @before_saved[k]), bank.balance[k])
+    from_allowance = min(used - from_saved, @allowance[k])
+    short[k] = used - from_saved - from_allowance
+
+    kept = min(bank.balance[k] - from_saved, bank.deposited[k] -% bank.out_of_date[k])
+    deposit = min(@allowance[k] - from_allowance, excess(@saved_cap[k], kept))
+    bank.balance[k] = kept + deposit
+    bank.deposited[k] = bank.deposited[k] +% deposit
   }
 
-  counts
+  bank.out_of_date = bank.delay_line.pass(block, j, bank.deposited, @lifetime)
+  if not @long_lifetimes.is_empty() {
+    cycle = block * block_size + j
+    readings[cycle] = bank.deposited
+    for lifetime in @long_lifetimes {
+      reading = readings.get(cycle + 1 - lifetime) else zeros
+      for k in 0..width {
+        bank.out_of_date[k] = if @lifetime[k] == lifetime {
+          reading[k]
+        } else {
+          bank.out_of_date[k]
+        }
+      }
+    }
+  }
+
+  short
 }
 
 const longest_delay = 16
 
-// Hands each lane's deposit back in its last cycle. Lanes can't read different rows, so a deposit
+// Hands each lane's number back after its own delay. Lanes can't read different rows, so a number
 // goes through queues that hold it for 1, 2, 4 and 8 cycles, and each lane skips those that it
 // doesn't need.
 type DelayLine {
   one: Row = zeros,
   two: [Row; 2] = [zeros; 2],
-  four: [Row; 4] = [zeros; 4],
-  eight: [Row; 8] = [zeros; 8],
+  four: Rows = no_rows,
+  eight: [Rows; 2] = [no_rows; 2],
 }
 
-// Takes this cycle's deposits, and returns those that are due in the next.
-inline fn DelayLine.pass(edit self, cycle: Size, deposit: Row, lifetime: Row) -> Row {
-  var moving = deposit
+// Takes the reading of a block's cycle `j`, and returns the one from `lifetime - 1` cycles before.
+inline fn DelayLine.pass(edit self, block: Size, j: Size, reading: Row, lifetime: Row) -> Row {
+  var moving = reading
   wait(edit moving, edit @one, 1, lifetime)
-  wait(edit moving, edit @two[cycle % 2], 2, lifetime)
-  wait(edit moving, edit @four[cycle % 4], 4, lifetime)
-  wait(edit moving, edit @eight[cycle % 8], 8, lifetime)
+  wait(edit moving, edit @two[j % 2], 2, lifetime)
+  wait(edit moving, edit @four[j], 4, lifetime)
+  wait(edit moving, edit @eight[block % 2][j], 8, lifetime)
   moving
 }
 
@@ -407,26 +425,51 @@ inline fn wait(edit moving: Row, edit waiting: Row, cycles: u32, lifetime: Row) 
   }
 }
 
-// Does the same for the lanes with long lifetimes, from a list of all the deposits.
-inline fn Group.find_old_deposits(self, deposit: Row, edit deposits: List<Row>, edit due: Row) {
-  deposits.push(deposit)
-  for lifetime in @long_lifetimes {
-    old_deposit = deposits.get(deposits.size - lifetime) else zeros
-    for k in 0..width {
-      due[k] = if @lifetime[k] == lifetime { old_deposit[k] } else { due[k] }
-    }
+inline fn Group.buy_top_ups(self, edit short: Row, edit top_ups: Row) {
+  for k in 0..width {
+    bought = min(short[k], @top_up_room[k])
+    top_ups[k] += blocks_in(bought, @top_up_size[k], @top_up_reciprocal[k])
+    short[k] -= bought
   }
+}
+
+// Gives passes to the earliest of a cycle's short days, and returns how many. `days` counts the
+// short days before, and the slow ones after. `heavy` has the days that used more than a pass.
+inline fn Group.start_passes(
+  self,
+  data_after: [u32; 32],
+  heavy: Row,
+  short: Row,
+  edit days: DayRow,
+) -> DayRow {
+  after = data_after
+  var passes: DayRow = [0; width]
+  for k in 0..width {
+    passes[k] = min(days[k], @pass_limit[k])
+    without_pass = days[k] - passes[k]
+
+    // The earliest short day only needs a pass for what it used after the plan ran out.
+    earliest = max(days[k], 1) - 1
+    earliest_bit = u32(1) << earliest
+    later_bits = heavy[k] & (earliest_bit - 1)
+    outruns_pass = after[earliest] < excess(short[k], @pass_size[k])
+    bits = if outruns_pass { later_bits | earliest_bit } else { later_bits }
+
+    // A day is only slow in spite of a pass if it had one.
+    days[k] = without_pass + min(passes[k], u32((bits >> without_pass).count_ones()))
+  }
+
+  passes
 }
 
 // Nothing on a bill is rounded, so pricing the totals gives the sum of the bills.
 inline fn Group.price(self, household: Household, totals: Totals, edit outcomes: [Outcome]) {
-  months = u32(household.cycles.size)
   minutes = @minute_picks.look_up(household.extra_minutes[@minute_picks.palette])
   texts = @text_picks.look_up(household.extra_texts[@text_picks.palette])
 
   var cents = [u64(0); width]
   for k in 0..width {
-    cents[k] = cost(months, @monthly_fee[k])
+    cents[k] = cost(household.cycle_count, @monthly_fee[k])
       + cost(household.extra_line_months, @extra_line_fee[k])
       + cost(totals.top_ups[k], @top_up_price[k])
       + cost(totals.day_passes[k], @pass_price[k])

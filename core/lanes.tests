@@ -22,8 +22,8 @@ test "lanes run ordinary plans themselves, and leave out what they can't hold" {
   expect left_out(plan, 120).is_empty()
 
   saves_forever = Plan { ..plan, rollover: Rollover { ..rollover, cycles: u32.max_value() } }
-  expect left_out(saves_forever, 42).is_empty()
-  expect left_out(saves_forever, 43).has(0)
+  expect left_out(saves_forever, 40).is_empty()
+  expect left_out(saves_forever, 41).has(0)
 
   by_the_kilobyte = Plan { ..plan, top_up: TopUp { ..top_up, data: 1 } }
   expect left_out(by_the_kilobyte, 21).is_empty()
