@@ -43,16 +43,29 @@ spec fn Comparison.is_best_offer(self, plan: Size, limit: SlowLimit) -> Bool {
 
 // Returns the cheapest open plan that fits, counting its joining fee. The earliest wins a tie.
 pub fn Comparison.cheapest(self, limit: SlowLimit) -> Size? {
-  claim match result {
+  tested claim match result {
     some(plan) => @is_best_offer(plan, limit)
     none => every plan in 0..@outcomes.size { not @is_on_offer(plan, limit) }
   }
 
-  var best: Size? = none
-  for plan, terms in @plans.value {
-    if terms.is_closed or not @fits(plan, limit) { continue }
-    if best is some(rival) and @joining_cost(rival) <= @joining_cost(plan) { continue }
-    best = plan
+  match limit {
+    :per_cycle(days) => @cheapest_within(days, outcome => outcome.most_slow_days_in_a_cycle)
+    :in_total(days) => @cheapest_within(days, outcome => outcome.slow_days)
+  }
+}
+
+inline fn Comparison.cheapest_within(self, days: Size, slow_days: fn(Outcome) -> Size) -> Size? {
+  // No plan costs this much, even with its joining fee.
+  var best: Size? = none, best_cost = u64.max_value()
+  for plan, outcome in @outcomes {
+    // Few plans pass both tests, so one branch on the two is easy to predict.
+    if (slow_days(outcome) <= days) & (u64(outcome.total.units) < best_cost) {
+      terms = @plans.value[plan]
+      cost = u64(outcome.total.units) + u64(terms.joining_fee.units)
+      if cost < best_cost and not terms.is_closed and @holds_lines(plan) {
+        (best, best_cost) = (plan, cost)
+      }
+    }
   }
 
   best
@@ -97,11 +110,17 @@ pub fn Comparison.advise(self, current: Size, leaving_fee: Price, limit: SlowLim
 fn Comparison.fits(self, plan: Size, limit: SlowLimit) -> Bool {
   require plan < @outcomes.size
 
-  if @plans.value[plan].max_lines is :up_to(most) and @lines > most { return false }
+  if not @holds_lines(plan) { return false }
   match limit {
     :per_cycle(days) => @outcomes[plan].most_slow_days_in_a_cycle <= days
     :in_total(days) => @outcomes[plan].slow_days <= days
   }
+}
+
+fn Comparison.holds_lines(self, plan: Size) -> Bool {
+  require plan < @outcomes.size
+
+  @plans.value[plan].max_lines is not :up_to(most) or @lines <= most
 }
 
 // Returns the cents that a newcomer would have paid, which may be more than Money holds.

@@ -477,11 +477,15 @@ inline fn Group.price(self, household: Household, totals: Totals, edit outcomes:
       + cost(texts[k], @text_price[k])
   }
 
-  for k, plan in @plans {
-    outcomes[plan] = Outcome {
-      total: Money.units(Int(cents[k])),
-      slow_days: totals.slow_days[k],
-      most_slow_days_in_a_cycle: totals.most_slow_days[k],
+  // Loops this short are unrolled.
+  for quarter in 0..width / 4 {
+    for offset in 0..4 {
+      k = 4 * quarter + offset
+      outcomes[@plans[k]] = Outcome {
+        total: Money.units(Int(cents[k])),
+        slow_days: totals.slow_days[k],
+        most_slow_days_in_a_cycle: totals.most_slow_days[k],
+      }
     }
   }
 }
