@@ -186,18 +186,36 @@ inline fn Cycle.fill(edit self, slots: [Slot]) -> Bool {
 
   // An idle day is written too, and then written over, which saves a branch.
   @data_after.fill(@data)
-  days_in_month = time.days_in_month(@first_day.year, @first_day.month)
-  first_month_days = days_in_month - @first_day.day + 1
-  gap = slots_per_month - days_in_month
   var busy: Size = 0, after: u32 = 0
-  for at, slot in reverse slots {
+  for slot in reverse slots {
     @data_after[busy] = after
-    @busy_days[busy] = u8(if at < first_month_days { at } else { max(at - gap, 0) })
     after += slot[0]
     busy += Int(slot[0] > 0)
   }
 
+  @number_busy_days(slots, busy)
   true
+}
+
+inline fn Cycle.number_busy_days(edit self, slots: [Slot], count: Size) {
+  days_in_month = time.days_in_month(@first_day.year, @first_day.month)
+  first_month_days = days_in_month - @first_day.day + 1
+
+  // These slots lie between the cycle's two months, and have no dates.
+  gap = if slots.size > first_month_days { slots_per_month - days_in_month } else { 0 }
+
+  // Most households use some data every day.
+  if count == slots.size - gap {
+    last = u8(count - 1)
+    for day in 0..max_cycle_days + 1 { @busy_days[day] = max(last, u8(day)) - u8(day) }
+    return
+  }
+
+  var busy: Size = 0
+  for at, slot in reverse slots {
+    @busy_days[busy] = u8(if at < first_month_days + gap { at } else { at - gap })
+    busy += Int(slot[0] > 0)
+  }
 }
 
 fn Cycle.is_full(self) -> Bool { max(@data, max(@minutes, @texts)) == u32.max_value() }
