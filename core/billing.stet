@@ -6,9 +6,9 @@
 import masks
 import ./bill { Bill, Charge, DataUse, SavedData }
 import ./history { Calendar, Cycle }
-import ./outcome { Outcome }
+import ./outcome { Counts }
 import ./terms { Terms, plenty }
-import ./units { Kilobytes, LineCount, Money, Price, excess }
+import ./units { Kilobytes, LineCount, Price, excess }
 
 // Saved data isn't kept as a queue of dated deposits. It's used oldest first, so what's left is
 // always the newest part of what was saved. Whatever exceeds the deposits that are still in date
@@ -117,37 +117,27 @@ inline fn run_out(terms: Terms, calendar: Calendar, edit all: [Bill]) {
 
 fn charge(count: u32, price: Price) -> Charge { Charge { count, cost: price * count } }
 
-// Adds up a plan that has numbers too large for a lane. Returns none if its total is too large too.
-pub simd fn add_up(terms: Terms, cycles: [Cycle], lines: LineCount) -> Outcome? {
-  var top_ups = 0, passes = 0, minutes = 0, texts = 0, slow_days = 0, most_slow_days = 0
-  var bank = Bank {}, deposits = List<Kilobytes>()
-  deposits.reserve_exact(cycles.size)
+// Takes the same steps without itemizing, for a plan whose numbers are too large for a lane.
+pub simd fn count(terms: Terms, cycles: [Cycle]) -> Counts {
+  var counts = Counts {}, bank = Bank {}, deposits = List.filled(cycles.size, u32(0))
   for at, cycle in cycles {
     data = draw_down(terms, cycle.data, bank.balance)
+    due = if 0 < terms.lifetime <= at { deposits[at - terms.lifetime] } else { 0 }
+    deposits[at] = bank.roll_over(terms, data, due).added
+    counts.extra_minutes += excess(cycle.minutes, terms.included_minutes)
+    counts.extra_texts += excess(cycle.texts, terms.included_texts)
+    if data.slowed == 0 { continue }
+
     bought = min(data.slowed, terms.top_up_room)
     short = walk_short_days(terms, cycle, data.slowed - bought)
-    due = if 0 < terms.lifetime <= at { deposits[at - terms.lifetime] } else { 0 }
-    deposits.push(bank.roll_over(terms, data, due).added)
-
-    top_ups += bought.ceil_div(terms.top_up_size)
-    passes += short.passes
-    minutes += excess(cycle.minutes, terms.included_minutes)
-    texts += excess(cycle.texts, terms.included_texts)
-    slow_days += short.slow.count_ones()
-    most_slow_days = max(most_slow_days, short.slow.count_ones())
+    counts.top_ups += bought.ceil_div(terms.top_up_size)
+    counts.day_passes += short.passes
+    counts.slow_days += short.slow.count_ones()
+    counts.most_slow_days = max(counts.most_slow_days, short.slow.count_ones())
   }
 
-  cents = cents_for(cycles.size, terms.monthly_fee)
-    + cents_for(cycles.size * (lines - 1), terms.extra_line_fee)
-    + cents_for(top_ups, terms.top_up_price)
-    + cents_for(passes, terms.pass_price)
-    + cents_for(minutes, terms.minute_price)
-    + cents_for(texts, terms.text_price)
-  total = Money.units(try Int.of(cents))
-  Outcome { total, slow_days, most_slow_days_in_a_cycle: most_slow_days }
+  counts
 }
-
-fn cents_for(count: Size, price: Price) -> i128 { i128(count) * i128(price.units) }
 
 // Draws a cycle's data from the bank and the allowance. What's left over is counted as slowed, for
 // now.
@@ -168,12 +158,12 @@ inline fn walk_short_days(terms: Terms, cycle: Cycle, shortfall: Kilobytes) -> S
   short_days = masks.bitmask_x32(day => cycle.data_after[day] < shortfall)
   if terms.pass_limit == 0 { return ShortDays { slow: short_days } }
 
-  count = u32(short_days.count_ones())
-  passes = min(count, terms.pass_limit)
+  day_count = u32(short_days.count_ones())
+  passes = min(day_count, terms.pass_limit)
   short = cycle.spread(shortfall)
   var covered = [u32(0); 32], from_passes: u64 = 0
   for day in 0..32 {
-    covered[day] = if u32(day) >= count - passes { min(short[day], terms.pass_size) } else { 0 }
+    covered[day] = if u32(day) >= day_count - passes { min(short[day], terms.pass_size) } else { 0 }
   }
 
   for day in 0..32 { from_passes += covered[day] }

@@ -42,14 +42,18 @@ pub fn Catalog.replay(self, history: History, lines: LineCount) -> Comparison fa
   cycles = history.calendar.cycles
   var outcomes =
     List.filled(@plans.size, Outcome { total: 0, slow_days: 0, most_slow_days_in_a_cycle: 0 })
-  left_out = @lanes.replay(cycles, lines, edit outcomes)
-
-  // They're sorted so that a failure names the earliest plan.
-  for plan in left_out.sorted() {
-    outcomes[plan] = billing.add_up(@plans.value[plan], cycles, lines)
-      else fail TotalTooLarge { plan }
+  var too_large: Size? = none
+  for unpriced in @lanes.replay(cycles, lines, edit outcomes) {
+    plan = unpriced.plan
+    terms = @plans.value[plan]
+    counts = unpriced.counts else billing.count(terms, cycles)
+    match counts.price(terms, cycles.size, lines) {
+      some(outcome) => outcomes[plan] = outcome
+      none => too_large = min(plan, too_large else plan)
+    }
   }
 
+  if too_large is some(plan) { fail TotalTooLarge { plan } }
   Comparison { outcomes, plans: @plans, lines, calendar: history.calendar }
 }
 

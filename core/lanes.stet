@@ -6,7 +6,7 @@
 import masks
 import ./blocks { Block, DayRow, Rows, block_days, block_size, no_rows }
 import ./history { Cycle, max_cycles }
-import ./outcome { Outcome }
+import ./outcome { Counts, Outcome }
 import ./palette { Palettes, Picks }
 import ./rows { Row, width, zeros }
 import ./terms { Terms, plenty }
@@ -17,12 +17,11 @@ const max_lane_price = (1 << 28) - 1
 
 type LanePrice = u32 where it <= max_lane_price
 type PriceRow = [LanePrice; width]
+type Cents = u64 where it < 1 << 63
 
 // A catalog's plans, in groups that need the same steps and run out at similar times.
 pub type Lanes {
   groups: List<Group> = [],
-  // The plans whose prices are too large for a lane.
-  left_out: List<Size> = [],
   pass_sizes: Palettes = Palettes.new(),
   included_minutes: Palettes = Palettes.new(),
   included_texts: Palettes = Palettes.new(),
@@ -31,6 +30,7 @@ pub type Lanes {
 type Group {
   // Each lane's position in the catalog. Spare lanes repeat a plan.
   plans: [Size; width],
+  plan_count: Size,
 
   allowance: Row,
   before_saved: Row,
@@ -45,12 +45,8 @@ type Group {
   minute_picks: Picks,
   text_picks: Picks,
 
-  monthly_fee: PriceRow,
-  extra_line_fee: PriceRow,
-  top_up_price: PriceRow,
-  pass_price: PriceRow,
-  minute_price: PriceRow,
-  text_price: PriceRow,
+  // This is none if any of them is too large for a lane.
+  prices: Prices?,
 
   // The steps that some lane needs.
   steps: Steps,
@@ -60,6 +56,15 @@ type Group {
   smallest_top_up: u32,
   // With more cycles than this, some lane's saved data could outgrow it.
   most_cycles: Int,
+}
+
+type Prices {
+  monthly_fee: PriceRow,
+  extra_line_fee: PriceRow,
+  top_up: PriceRow,
+  day_pass: PriceRow,
+  minute: PriceRow,
+  text: PriceRow,
 }
 
 type Steps { saves: Bool, tops_up: Bool, runs_out: Bool, has_passes: Bool }
@@ -78,35 +83,25 @@ type Household {
   heavy_days: List<Rows>,
 }
 
-// What a group's plans did with data in all of the cycles.
+// What a group's plans did in all of the cycles.
 type Totals {
   top_ups: Row = zeros,
   day_passes: Row = zeros,
+  extra_minutes: Row = zeros,
+  extra_texts: Row = zeros,
   slow_days: Row = zeros,
   most_slow_days: Row = zeros,
 }
 
-pub fn Lanes.new(catalog: [Terms]) -> Lanes {
-  var lanes = Lanes {}, order = List<Size>()
-  for at, plan in catalog {
-    if has_lane_prices(plan) { order.push(at) } else { lanes.left_out.push(at) }
-  }
+// A plan whose numbers are too large for a lane to price, or if `counts` is none, even to count.
+pub data Unpriced { plan: Size, counts: Counts? = none }
 
+pub fn Lanes.new(catalog: [Terms]) -> Lanes {
+  var lanes = Lanes {}, order = List<Size>.filled_by(catalog.size, at => at)
   order.sort_by_int(at => grouping_key(catalog[at]))
   lanes.groups.reserve_exact(order.size.ceil_div(width))
   for plans in order.chunks(width) { lanes.add_group(catalog, plans) }
   lanes
-}
-
-fn has_lane_prices(plan: Terms) -> Bool {
-  [
-    plan.monthly_fee,
-    plan.extra_line_fee,
-    plan.top_up_price,
-    plan.pass_price,
-    plan.minute_price,
-    plan.text_price,
-  ].all(price => price.units <= max_lane_price)
 }
 
 fn steps_for(plan: Terms) -> Steps {
@@ -145,6 +140,7 @@ fn Lanes.add_group(edit self, catalog: [Terms], positions: [Size]) {
   pass_size = row(plans, plan => plan.pass_size)
   @groups.push(Group {
     plans: lane_plans,
+    plan_count: positions.size,
     allowance: row(plans, plan => plan.allowance),
     before_saved: row(plans, plan => plan.before_saved),
     saved_cap: row(plans, plan => u32.of(plan.saved_cap) else plenty),
@@ -157,12 +153,7 @@ fn Lanes.add_group(edit self, catalog: [Terms], positions: [Size]) {
     pass_size_picks: @pass_sizes.add(pass_size),
     minute_picks: @included_minutes.add(row(plans, plan => plan.included_minutes)),
     text_picks: @included_texts.add(row(plans, plan => plan.included_texts)),
-    monthly_fee: price_row(plans, plan => plan.monthly_fee),
-    extra_line_fee: price_row(plans, plan => plan.extra_line_fee),
-    top_up_price: price_row(plans, plan => plan.top_up_price),
-    pass_price: price_row(plans, plan => plan.pass_price),
-    minute_price: price_row(plans, plan => plan.minute_price),
-    text_price: price_row(plans, plan => plan.text_price),
+    prices: prices_of(plans),
     steps: Steps {
       saves: steps.any(needed => needed.saves),
       tops_up: steps.any(needed => needed.tops_up),
@@ -184,9 +175,23 @@ fn row(plans: [Terms], term: fn(Terms) -> u32) -> Row {
   values
 }
 
-fn price_row(plans: [Terms], price: fn(Terms) -> Price) -> PriceRow {
+fn prices_of(plans: [Terms]) -> Prices? {
+  Prices {
+    monthly_fee: try price_row(plans, plan => plan.monthly_fee),
+    extra_line_fee: try price_row(plans, plan => plan.extra_line_fee),
+    top_up: try price_row(plans, plan => plan.top_up_price),
+    day_pass: try price_row(plans, plan => plan.pass_price),
+    minute: try price_row(plans, plan => plan.minute_price),
+    text: try price_row(plans, plan => plan.text_price),
+  }
+}
+
+fn price_row(plans: [Terms], price: fn(Terms) -> Price) -> PriceRow? {
   var cents: PriceRow = [0; width]
-  for k in 0..width { cents[k] = u32(price(plans[k]).units) }
+  for k in 0..width {
+    cents[k] = try LanePrice.of(try u32.of(price(plans[k]).units))
+  }
+
   cents
 }
 
@@ -201,33 +206,41 @@ fn most_cycles_for(plan: Terms) -> u32 {
   if u64(plan.lifetime) * u64(plan.allowance) <= plenty { plenty } else { plenty / plan.allowance }
 }
 
-// Sets each plan's outcome. Returns the plans that it couldn't, since their numbers are too large.
+// Sets each plan's outcome, and returns the plans for which it couldn't.
 pub simd fn Lanes.replay(
   self,
   cycles: [Cycle],
   lines: LineCount,
   edit outcomes: [Outcome],
-) -> List<Size> {
+) -> List<Unpriced> {
   require cycles.size <= max_cycles
 
-  household = @household(cycles, lines) else return List.filled_by(outcomes.size, plan => plan)
+  household =
+    @household(cycles, lines) else return List.filled_by(outcomes.size, plan => Unpriced { plan })
 
-  var left_out = copy @left_out
+  var unpriced = List<Unpriced>()
   for group in @groups {
     var totals = Totals {}
     if household.heaviest_cycle > group.smallest_allowance {
       if not group.can_count(household) {
-        left_out.extend(group.plans)
+        for plan in group.plans[..group.plan_count] { unpriced.push(Unpriced { plan }) }
         continue
       }
 
       totals = group.replay(household)
     }
 
-    group.price(household, totals, edit outcomes)
+    totals.extra_minutes =
+      group.minute_picks.look_up(household.extra_minutes[group.minute_picks.palette])
+    totals.extra_texts = group.text_picks.look_up(household.extra_texts[group.text_picks.palette])
+    if group.prices is some(prices) {
+      group.put_outcomes(prices.cents_for(totals, household), totals, edit outcomes)
+    } else {
+      group.put_counts(totals, edit unpriced)
+    }
   }
 
-  left_out
+  unpriced
 }
 
 // Returns none if its minutes, texts or lines add up to more than a lane holds.
@@ -462,21 +475,28 @@ inline fn Group.start_passes(
   passes
 }
 
-// Nothing on a bill is rounded, so pricing the totals gives the sum of the bills.
-inline fn Group.price(self, household: Household, totals: Totals, edit outcomes: [Outcome]) {
-  minutes = @minute_picks.look_up(household.extra_minutes[@minute_picks.palette])
-  texts = @text_picks.look_up(household.extra_texts[@text_picks.palette])
-
-  var cents = [u64(0); width]
+inline fn Prices.cents_for(self, totals: Totals, household: Household) -> [Cents; width] {
+  var cents: [Cents; width] = [0; width]
   for k in 0..width {
     cents[k] = cost(household.cycle_count, @monthly_fee[k])
       + cost(household.extra_line_months, @extra_line_fee[k])
-      + cost(totals.top_ups[k], @top_up_price[k])
-      + cost(totals.day_passes[k], @pass_price[k])
-      + cost(minutes[k], @minute_price[k])
-      + cost(texts[k], @text_price[k])
+      + cost(totals.top_ups[k], @top_up[k])
+      + cost(totals.day_passes[k], @day_pass[k])
+      + cost(totals.extra_minutes[k], @minute[k])
+      + cost(totals.extra_texts[k], @text[k])
   }
 
+  cents
+}
+
+inline fn cost(count: u32, price: LanePrice) -> u64 { u64(count) * u64(price) }
+
+inline fn Group.put_outcomes(
+  self,
+  cents: [Cents; width],
+  totals: Totals,
+  edit outcomes: [Outcome],
+) {
   // Loops this short are unrolled.
   for quarter in 0..width / 4 {
     for offset in 0..4 {
@@ -490,7 +510,20 @@ inline fn Group.price(self, household: Household, totals: Totals, edit outcomes:
   }
 }
 
-inline fn cost(count: u32, price: LanePrice) -> u64 { u64(count) * u64(price) }
+fn Group.put_counts(self, totals: Totals, edit unpriced: List<Unpriced>) {
+  for k in 0..@plan_count {
+    counts = Counts {
+      top_ups: totals.top_ups[k],
+      day_passes: totals.day_passes[k],
+      extra_minutes: totals.extra_minutes[k],
+      extra_texts: totals.extra_texts[k],
+      slow_days: totals.slow_days[k],
+      most_slow_days: totals.most_slow_days[k],
+    }
+
+    unpriced.push(Unpriced { plan: @plans[k], counts })
+  }
+}
 
 fn reciprocal_of(size: u32) -> u32 {
   require size > 0

@@ -12,7 +12,7 @@ fn left_out(plan: Plan, months: Int) -> List<Size> {
 
   var outcomes = [Outcome { total: 0, slow_days: 0, most_slow_days_in_a_cycle: 0 }]
   cycles = History.new(first_day, months, usage).calendar.cycles
-  Lanes.new([Terms.of(plan)]).replay(cycles, 5, edit outcomes)
+  Lanes.new([Terms.of(plan)]).replay(cycles, 5, edit outcomes).map(unpriced => unpriced.plan)
 }
 
 test "lanes run ordinary plans themselves, and leave out what they can't hold" {

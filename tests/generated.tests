@@ -135,8 +135,9 @@ test "they match when saved data lasts for many cycles" (scale: Scale, _run: u32
 test "they match at the largest prices that lanes take, and past them" (scale: Scale, _run: u32) {
   var case = any_case(scale, most_cycles: 2)
   case.lines = sim.one_of([u32(2), 1 << 31, u32.max_value()])
+  one_in = sim.one_of([4, 100])
   for edit plan in case.plans {
-    price = Money.units((1 << 28) - 1 + Int(Sim.below(4) == 0))
+    price = Money.units((1 << 28) - 1 + Int(Sim.below(one_in) == 0))
     plan.monthly_fee = price
     plan.extra_line_fee = price
     if edit plan.top_up is some(top_up) { top_up.price = price }
