@@ -69,6 +69,9 @@ type Slot = [u32; 4]
 // How many records ahead to ask for, since a household's are seldom in the cache.
 const lookahead = 144
 
+// Three records are about two cache lines, which is what one prefetch asks for.
+const records_per_fetch = 3
+
 // Sorts usage into `cycle_count` monthly billing cycles, the first of which starts on `first_day`.
 // The records may come in any order, and any number of them may share a date.
 pub fn History.new(first_day: Date, cycle_count: Int, usage: [Usage]) -> History
@@ -93,7 +96,7 @@ pub fn History.new(first_day: Date, cycle_count: Int, usage: [Usage]) -> History
   History { calendar: Frozen.of(calendar) }
 }
 
-// The first records of `usage` are fetched from memory meanwhile.
+// The first records of `usage` are fetched from memory meanwhile, a few with each cycle.
 fn empty_calendar(first_day: Date, count: Int, usage: [Usage]) -> Calendar {
   if count < 1 { fail HistoryError.no_cycles }
   end = first_day.plus_months(count) else fail HistoryError.past_year_9999
@@ -102,7 +105,7 @@ fn empty_calendar(first_day: Date, count: Int, usage: [Usage]) -> Calendar {
   cycles.reserve_exact(count)
   dates.reserve_exact(time.days_between(first_day, end))
   for at in 0..count {
-    for record in 0..lookahead / 12 by 3 { usage.prefetch(at * (lookahead / 12) + record) }
+    for fetch in 0..4 { usage.prefetch((4 * at + fetch) * records_per_fetch) }
 
     (year, month) = if first.month == 12 {
       (first.year + 1, 1)
@@ -148,15 +151,14 @@ simd fn fill(edit cycles: [Cycle], usage: [Usage]) -> Bool {
 
 // Returns false if a record has no slot.
 inline fn add_up(usage: [Usage], first_slot: Int, edit slots: [Slot]) -> Bool {
-  // Three records are about two cache lines, which is what one prefetch asks for.
   var at: Size = 0
-  while at + 3 <= usage.size {
+  while at + records_per_fetch <= usage.size {
     usage.prefetch(at + lookahead)
-    for k in 0..3 {
+    for k in 0..records_per_fetch {
       if not add(usage[at + k], first_slot, edit slots) { return false }
     }
 
-    at += 3
+    at += records_per_fetch
   }
 
   usage[at..].all(record => add(record, first_slot, edit slots))

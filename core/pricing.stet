@@ -1,0 +1,89 @@
+// Turns a group's totals into its plans' outcomes.
+
+part of lanes
+
+// Six charges at such prices add up to less than Money holds, whatever their counts.
+const max_lane_price = (1 << 28) - 1
+
+type LanePrice = u32 where it <= max_lane_price
+type PriceRow = [LanePrice; width]
+type Cents = u64 where it < 1 << 63
+
+type Prices {
+  monthly_fee: PriceRow,
+  extra_line_fee: PriceRow,
+  top_up: PriceRow,
+  day_pass: PriceRow,
+  minute: PriceRow,
+  text: PriceRow,
+}
+
+fn prices_of(plans: [Terms]) -> Prices? {
+  Prices {
+    monthly_fee: try price_row(plans, plan => plan.monthly_fee),
+    extra_line_fee: try price_row(plans, plan => plan.extra_line_fee),
+    top_up: try price_row(plans, plan => plan.top_up_price),
+    day_pass: try price_row(plans, plan => plan.pass_price),
+    minute: try price_row(plans, plan => plan.minute_price),
+    text: try price_row(plans, plan => plan.text_price),
+  }
+}
+
+fn price_row(plans: [Terms], price: fn(Terms) -> Price) -> PriceRow? {
+  var cents: PriceRow = [0; width]
+  for k in 0..width {
+    cents[k] = try LanePrice.of(try u32.of(price(plans[k]).units))
+  }
+
+  cents
+}
+
+inline fn Prices.cents_for(self, totals: Totals, household: Household) -> [Cents; width] {
+  var cents: [Cents; width] = [0; width]
+  for k in 0..width {
+    cents[k] = cost(household.cycle_count, @monthly_fee[k])
+      + cost(household.extra_line_months, @extra_line_fee[k])
+      + cost(totals.top_ups[k], @top_up[k])
+      + cost(totals.day_passes[k], @day_pass[k])
+      + cost(totals.extra_minutes[k], @minute[k])
+      + cost(totals.extra_texts[k], @text[k])
+  }
+
+  cents
+}
+
+inline fn cost(count: u32, price: LanePrice) -> u64 { u64(count) * u64(price) }
+
+inline fn Group.put_outcomes(
+  self,
+  cents: [Cents; width],
+  totals: Totals,
+  edit outcomes: [Outcome],
+) {
+  // Loops this short are unrolled.
+  for quarter in 0..width / 4 {
+    for offset in 0..4 {
+      k = 4 * quarter + offset
+      outcomes[@plans[k]] = Outcome {
+        total: Money.units(Int(cents[k])),
+        slow_days: totals.slow_days[k],
+        most_slow_days_in_a_cycle: totals.most_slow_days[k],
+      }
+    }
+  }
+}
+
+fn Group.put_counts(self, totals: Totals, edit unpriced: List<Unpriced>) {
+  for k in 0..@plan_count {
+    counts = Counts {
+      top_ups: totals.top_ups[k],
+      day_passes: totals.day_passes[k],
+      extra_minutes: totals.extra_minutes[k],
+      extra_texts: totals.extra_texts[k],
+      slow_days: totals.slow_days[k],
+      most_slow_days: totals.most_slow_days[k],
+    }
+
+    unpriced.push(Unpriced { plan: @plans[k], counts })
+  }
+}

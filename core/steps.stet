@@ -1,0 +1,201 @@
+// Runs one group of lanes through a household's data.
+
+part of lanes
+
+inline fn Group.replay(self, household: Household) -> Totals {
+  require household.blocks.size <= max_cycles
+
+  heavy_days = household.heavy_days.chunk(@pass_size_picks.palette, household.blocks.size)
+  var top_ups = zeros, day_passes = zeros, slow_days = zeros, most_slow_days = zeros
+  var bank = Bank {}, readings = List<Row>()
+  if not @long_lifetimes.is_empty() { readings.grow_to(household.blocks.size * block_size, zeros) }
+  for at, block in household.blocks {
+    invariant every k in 0..width { day_passes[k] <= block_days * at }
+    invariant every k in 0..width { slow_days[k] <= block_days * at }
+
+    // This is the data that nothing has covered yet.
+    var short = no_rows
+    if @steps.saves {
+      for j in 0..block_size {
+        short[j] = @draw_down(block.data[j], at, j, edit bank, edit readings)
+      }
+    } else {
+      for j in 0..block_size {
+        for k in 0..width { short[j][k] = excess(block.data[j], @allowance[k]) }
+      }
+    }
+
+    if @steps.tops_up {
+      for j in 0..block_size { @buy_top_ups(edit short[j], edit top_ups) }
+    }
+
+    if not @steps.runs_out { continue }
+
+    var slow = block.count_short_days(short)
+    if @steps.has_passes {
+      var passes: [DayRow; block_size] = [[0; width]; block_size]
+      for j in 0..block_size {
+        heavy = @pass_size_picks.look_up(heavy_days[at][j])
+        passes[j] = @start_passes(block.days[j].data_after, heavy, short[j], edit slow[j])
+      }
+
+      for k in 0..width {
+        day_passes[k] += passes[0][k] + passes[1][k] + passes[2][k] + passes[3][k]
+      }
+    }
+
+    for k in 0..width {
+      slow_days[k] += slow[0][k] + slow[1][k] + slow[2][k] + slow[3][k]
+      most = max(max(slow[0][k], slow[1][k]), max(slow[2][k], slow[3][k]))
+      most_slow_days[k] = max(most_slow_days[k], most)
+    }
+  }
+
+  Totals { top_ups, day_passes, slow_days, most_slow_days }
+}
+
+// Saved data. As in billing.stet, what's kept at the end of a cycle is no more than the deposits
+// that are still in date.
+type Bank {
+  balance: Row = zeros,
+  // All of the deposits so far, and those that are out of date by the end of the next cycle. These
+  // roll over in a long history, like two meter readings, and only their difference is used.
+  deposited: Row = zeros,
+  out_of_date: Row = zeros,
+  delay_line: DelayLine = DelayLine {},
+}
+
+// Draws the data of a block's cycle `j` from the bank and the allowance, and saves what's unused.
+// Returns the data that they didn't cover. `readings` keeps `deposited` for the long lifetimes.
+inline fn Group.draw_down(
+  self,
+  used: u32,
+  block: Size,
+  j: Size,
+  edit bank: Bank,
+  edit readings: [Row],
+) -> Row {
+  var short = zeros
+  for k in 0..width {
+    from_saved = min(excess(used, @before_saved[k]), bank.balance[k])
+    from_allowance = min(used - from_saved, @allowance[k])
+    short[k] = used - from_saved - from_allowance
+
+    kept = min(bank.balance[k] - from_saved, bank.deposited[k] -% bank.out_of_date[k])
+    deposit = min(@allowance[k] - from_allowance, excess(@saved_cap[k], kept))
+    bank.balance[k] = kept + deposit
+    bank.deposited[k] = bank.deposited[k] +% deposit
+  }
+
+  bank.out_of_date = bank.delay_line.pass(block, j, bank.deposited, @lifetime)
+  if not @long_lifetimes.is_empty() {
+    cycle = block * block_size + j
+    readings[cycle] = bank.deposited
+    for lifetime in @long_lifetimes {
+      reading = readings.get(cycle + 1 - lifetime) else zeros
+      for k in 0..width {
+        if @lifetime[k] == lifetime { bank.out_of_date[k] = reading[k] }
+      }
+    }
+  }
+
+  short
+}
+
+const longest_delay = 16
+
+// Hands each lane's number back after its own delay. Lanes can't read different rows, so a number
+// goes through queues that hold it for 1, 2, 4 and 8 cycles, and each lane skips those that it
+// doesn't need.
+type DelayLine {
+  one: Row = zeros,
+  two: [Row; 2] = [zeros; 2],
+  four: Rows = no_rows,
+  eight: [Rows; 2] = [no_rows; 2],
+}
+
+// Takes the reading of a block's cycle `j`, and returns the one from `lifetime - 1` cycles before.
+inline fn DelayLine.pass(edit self, block: Size, j: Size, reading: Row, lifetime: Row) -> Row {
+  var moving = reading
+  wait(edit moving, edit @one, 1, lifetime)
+  wait(edit moving, edit @two[j % 2], 2, lifetime)
+  wait(edit moving, edit @four[j], 4, lifetime)
+  wait(edit moving, edit @eight[block % 2][j], 8, lifetime)
+  moving
+}
+
+inline fn wait(edit moving: Row, edit waiting: Row, cycles: u32, lifetime: Row) {
+  oldest = replace(edit waiting, moving)
+  for k in 0..width {
+    moving[k] = if (excess(lifetime[k], 1) & cycles) != 0 { oldest[k] } else { moving[k] }
+  }
+}
+
+inline fn Group.buy_top_ups(self, edit short: Row, edit top_ups: Row) {
+  for k in 0..width {
+    bought = min(short[k], @top_up_room[k])
+    top_ups[k] += blocks_in(bought, @top_up_size[k], @top_up_reciprocal[k])
+    short[k] -= bought
+  }
+}
+
+// Gives passes to the earliest of a cycle's short days, and returns how many. `days` counts the
+// short days before, and the slow ones after. `heavy` has the days that used more than a pass.
+inline fn Group.start_passes(
+  self,
+  data_after: [u32; 32],
+  heavy: Row,
+  short: Row,
+  edit days: DayRow,
+) -> DayRow {
+  after = data_after
+  var passes: DayRow = [0; width]
+  for k in 0..width {
+    passes[k] = min(days[k], @pass_limit[k])
+    without_pass = days[k] - passes[k]
+
+    // The earliest short day only needs a pass for what it used after the plan ran out.
+    earliest = max(days[k], 1) - 1
+    earliest_bit = u32(1) << earliest
+    later_bits = heavy[k] & (earliest_bit - 1)
+    outruns_pass = after[earliest] < excess(short[k], @pass_size[k])
+    bits = if outruns_pass { later_bits | earliest_bit } else { later_bits }
+
+    // A day is only slow in spite of a pass if it had one.
+    days[k] = without_pass + min(passes[k], u32((bits >> without_pass).count_ones()))
+  }
+
+  passes
+}
+
+fn reciprocal_of(size: u32) -> u32 {
+  require size > 0
+
+  u32.max_value() / size
+}
+
+// Returns `amount / size`, rounded up. Vectors can't divide integers, so this multiplies by the
+// reciprocal. That gives a quotient that's at most 1 too small, and the remainder corrects it.
+inline fn blocks_in(amount: u32, size: u32, reciprocal: u32) -> u32 {
+  claim if size > 0 and reciprocal == reciprocal_of(size) { result == amount.ceil_div(size) }
+
+  estimate = u32((u64(amount) * u64(reciprocal)) >> 32)
+  remainder = amount -% estimate *% size
+  prove if size > 0 and reciprocal == reciprocal_of(size) {
+    0 <= amount - Int(estimate) * size < 2 * Int(size)
+      and remainder == amount - Int(estimate) * size
+  } by {
+    estimate_is_close(amount, size, reciprocal, estimate)
+  }
+
+  estimate +% u32(remainder > 0) +% u32(remainder > size)
+}
+
+// The estimate in `blocks_in` leaves a remainder of less than two blocks.
+proof fn estimate_is_close(amount: Int, size: Int, reciprocal: Int, estimate: Int) {
+  require 0 <= amount <= plenty, size > 0
+  require reciprocal == plenty / size, estimate == amount * reciprocal / (1 << 32)
+  claim 0 <= amount - estimate * size < 2 * size
+
+  prove estimate * size * (1 << 32) <= amount * reciprocal * size <= amount * (1 << 32)
+}
