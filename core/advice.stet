@@ -43,23 +43,25 @@ spec fn Comparison.is_best_offer(self, plan: Size, limit: SlowLimit) -> Bool {
 
 // Returns the cheapest open plan that fits, counting its joining fee. The earliest wins a tie.
 pub fn Comparison.cheapest(self, limit: SlowLimit) -> Size? {
-  tested claim match result {
+  claim match result {
     some(plan) => @is_best_offer(plan, limit)
     none => every plan in 0..@outcomes.size { not @is_on_offer(plan, limit) }
   }
 
-  match limit {
-    :per_cycle(days) => @cheapest_within(days, outcome => outcome.most_slow_days_in_a_cycle)
-    :in_total(days) => @cheapest_within(days, outcome => outcome.slow_days)
-  }
-}
-
-inline fn Comparison.cheapest_within(self, days: Size, slow_days: fn(Outcome) -> Size) -> Size? {
   // No plan costs this much, even with its joining fee.
   var best: Size? = none, best_cost = u64.max_value()
   for plan, outcome in @outcomes {
+    invariant match best {
+      some(rival) => @is_on_offer(rival, limit) and best_cost == @cents_if_joined(rival)
+      none => best_cost == u64.max_value()
+    }
+
+    invariant every other in 0..plan {
+      if @is_on_offer(other, limit) { best is not none and best_cost <= @cents_if_joined(other) }
+    }
+
     // Few plans pass both tests, so one branch on the two is easy to predict.
-    if (slow_days(outcome) <= days) & (u64(outcome.total.units) < best_cost) {
+    if limit.allows(outcome) & (u64(outcome.total.units) < best_cost) {
       terms = @plans.value[plan]
       cost = u64(outcome.total.units) + u64(terms.joining_fee.units)
       if cost < best_cost and not terms.is_closed and @holds_lines(plan) {
@@ -110,10 +112,13 @@ pub fn Comparison.advise(self, current: Size, leaving_fee: Price, limit: SlowLim
 fn Comparison.fits(self, plan: Size, limit: SlowLimit) -> Bool {
   require plan < @outcomes.size
 
-  if not @holds_lines(plan) { return false }
-  match limit {
-    :per_cycle(days) => @outcomes[plan].most_slow_days_in_a_cycle <= days
-    :in_total(days) => @outcomes[plan].slow_days <= days
+  @holds_lines(plan) and limit.allows(@outcomes[plan])
+}
+
+fn SlowLimit.allows(self, outcome: Outcome) -> Bool {
+  match self {
+    :per_cycle(days) => outcome.most_slow_days_in_a_cycle <= days
+    :in_total(days) => outcome.slow_days <= days
   }
 }
 
