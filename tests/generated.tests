@@ -76,13 +76,14 @@ fn any_plan(most: Int) -> Plan {
   }
 }
 
-// Splits a cycle's totals among records on random days.
+// Splits a cycle's totals among records on random days, or on every day.
 fn any_usage(days: [plain.Day], most: Int) -> List<Usage> {
   var data = any_amount(most), minutes = any_amount(most), texts = any_amount(most)
   var usage = List<Usage>()
-  for left in reverse 1..=sim.one_of([1, 4, 12, 40]) {
+  count = sim.one_of([1, 4, 12, 40, days.size])
+  for left in reverse 1..=count {
     record = Usage {
-      date: sim.one_of(days).date,
+      date: if count == days.size { days[left - 1].date } else { sim.one_of(days).date },
       data: any_share(data, left),
       minutes: any_share(minutes, left),
       texts: any_share(texts, left),
@@ -147,6 +148,37 @@ test "they match at the largest prices that lanes take, and past them" (scale: S
   }
 
   expect_plain_answers(case)
+}
+
+test "they match when no day is idle, whatever the billing day" (scale: Scale, _run: u32) {
+  var case = any_case(scale, most_cycles: 4)
+  case.first_day = date(sim.one_of(["2023-12-01", "2024-12-01"])).with_day(1 + Sim.below(31))
+  case.usage = plain.calendar(case.first_day, case.cycle_count, []).flatten().map(day => {
+    Usage { date: day.date, data: 1 + any_amount(scale.most / 32) }
+  })
+
+  expect_plain_answers(case)
+}
+
+test "a history is refused for the same record as in the plain version" (_run: u32) {
+  first_day = date("2024-01-01").with_day(sim.one_of([1, 2, 29, 30, 31]))
+  days = plain.calendar(first_day, 2, []).flatten().map(day => day.date)
+  edges = [days[0].plus_days(-1), days[days.size - 1].plus_days(1)].filter_map(day => day)
+  most = sim.one_of([9, 1 << 30, 0xffff_ffff])
+  usage = List.filled_by(Sim.below(12), _ => Usage {
+    date: sim.one_of(if Sim.below(20) == 0 { edges } else { sim.one_of([days, days[..1].list()]) }),
+    data: any_amount(sim.one_of([0, most])),
+    minutes: any_amount(sim.one_of([0, most])),
+    texts: any_amount(sim.one_of([0, most])),
+  })
+
+  expected = plain.fault(first_day, 2, usage)
+  _ = History.new(first_day, 2, usage) catch fault {
+    expect expected == fault
+    return
+  }
+
+  expect expected is none
 }
 
 fn expect_plain_answers(case: Case) {

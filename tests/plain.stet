@@ -2,6 +2,7 @@
 // shares only types with the package, and must never call the package's code.
 
 import planfit { Bill, Charge, DataUse, Limit, Metering, Outcome, Plan, Price, SavedData, Usage }
+import planfit { HistoryError }
 import time { Date }
 
 pub data Day { date: Date, data: Int = 0, minutes: Int = 0, texts: Int = 0 }
@@ -24,6 +25,25 @@ pub fn calendar(first_day: Date, cycle_count: Int, usage: [Usage]) -> List<List<
     end = first_day.plus_months(cycle + 1) else panic("the cycle has an end")
     start.through(end).filter(date => date != end).map(date => days.get(date) else Day { date })
   })
+}
+
+// Returns what's wrong with the first record that doesn't go into its cycle.
+pub fn fault(first_day: Date, cycle_count: Int, usage: [Usage]) -> HistoryError? {
+  cycles = calendar(first_day, cycle_count, [])
+  var totals = cycles.map(days => Day { date: days[0].date })
+  for at, record in usage {
+    cycle = cycles.find_where(days => days.any(day => day.date == record.date))
+      else return :outside_cycles(at)
+    edit total = totals[cycle]
+    total.data += record.data
+    total.minutes += record.minutes
+    total.texts += record.texts
+    if max(total.data, max(total.minutes, total.texts)) > u32.max_value() {
+      return :too_much_use(at)
+    }
+  }
+
+  none
 }
 
 pub fn bills(plan: Plan, lines: Int, cycles: [List<Day>]) -> List<Bill> {

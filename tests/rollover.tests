@@ -63,3 +63,9 @@ test "saved data can grow past 32 bits" {
   expect bills[3].saved == SavedData { expired: most, added: most, balance: 3 * Int(most) }
   expect bills[4].data == DataUse { from_saved: most }
 }
+
+test "saved data expires on time after more than 32 bits of it have come and gone" {
+  plan = Plan { ..saving(Rollover { cycles: 2, order: :saved_first }), data: :up_to(1 << 30) }
+  bills = monthly(plan, List.filled(11, u32(0)) + [3 * (1 << 30) + 1])
+  expect bills[11].data == DataUse { from_saved: 1 << 31, from_allowance: 1 << 30, slowed: 1 }
+}
