@@ -69,3 +69,16 @@ test "saved data expires on time after more than 32 bits of it have come and gon
   bills = monthly(plan, List.filled(11, u32(0)) + [3 * (1 << 30) + 1])
   expect bills[11].data == DataUse { from_saved: 1 << 31, from_allowance: 1 << 30, slowed: 1 }
 }
+
+test "saved data lasts for exactly its lifetime, however long that is" {
+  lifetime = each(1..=35)
+  late = each(0, 1)
+  usage = List.filled_by(lifetime + late, at => {
+    month = at + 1
+    data: u32 = if month == lifetime + late { 200 } else { 100 }
+    data_on("{2026 + month / 12}-{(month % 12 + 1).zero_pad(2)}-01", data)
+  })
+
+  plan = saving(Rollover { cycles: u32(lifetime), order: :allowance_first })
+  expect bills_for(plan, usage.size + 1, usage)[usage.size].data.slowed == 100 * late
+}
