@@ -67,26 +67,30 @@ Switching to Rollover 15 saves $314.00 after fees.
 ```
 
 ## Speed
-`stet build bench/main.stet -o tmp/bench && tmp/bench` times 500 plans over two years of a household's usage, which is 2,924 records. These are the best times on one core of a shared Xeon, where many runs took up to 1.8 times as long:
+`stet build bench/review.stet -o tmp/review && tmp/review` times a carrier's review of 100,000 households against 500 plans. Each goes from its records to advice and bills, and one in fifty gets every plan's bills. bench/main.stet times one household with two years of usage, which is 2,924 records. These are the best times on one core of a shared AMD EPYC, whose speed varied by a fifth:
 
 | | AVX-512 | AVX2 |
 |-|-|-|
-| `replay` alone | 40 µs | 75 µs |
-| From records to advice and one plan's bills | 60 µs | 90 µs |
-| From records to all 12,000 bills | 0.5 ms | 0.5 ms |
-| The plain version, to all 12,000 bills | 3.1 ms | 3.1 ms |
+| The review of 100,000 households | 1.4 s | 1.9 s |
+| One household: `replay` alone | 6 µs | 13 µs |
+| From records to advice and one plan's bills | 12 µs | 19 µs |
+| From records to all 12,000 bills | 0.24 ms | 0.25 ms |
+| The plain version, to all 12,000 bills | 2.3 ms | 2.3 ms |
 
-A comparison keeps about 50 bytes for each plan and cycle, and builds bills when they're asked for.
+The lanes keep only totals, and a plan's bills are worked out when they're asked for. So a comparison takes 24 bytes for each plan, and shares its history, which takes about 1 KB for each cycle.
+
+Lanes hold 32 bits. A plan whose saved data might pass 4.29 TB, or whose top-ups, minutes or texts might pass 4.29 billion in all, is run by itself, as are the plans that it shares a vector with. They get the same answers, but take about ten times as long.
 
 ## What's proved
 - Given each plan's total and counts of slow days, a switch is advised only if it saves money after the leaving and joining fees, and the plan is open, holds the lines and keeps within the limit on slow days. It's advised whenever there is such a plan, and the savings are exact.
 - Given the same, no open plan that fits is cheaper, with its joining fee, than the one that `advise` or `cheapest` names.
-- A history's cycles add up to exactly the data, minutes and texts that were passed in.
 
-Two steps of the vector code are proved as well: sharing out a cycle's data neither loses nor adds any, and the multiplication that counts top-ups equals a division.
+Two small steps are proved as well. When a bill draws on saved data and the allowance, the parts and what's left add up to the data that was used. And the multiplication that counts top-ups in the lanes equals a division.
 
 ## What's only tested
 - Bills, totals and slow days match the plain version to the cent. That's tests/plain.stet, which runs one plan a day at a time. They're compared on generated cases and on bills worked out by hand, and in the built program on up to 20,000 plans or 119,999 cycles.
+- A history's cycles add up to exactly the data, minutes and texts that were passed in, and a history that's refused names the first record at fault.
+- A plan's total, which the lanes work out, is the sum of its bills.
 - Each record lands on its own day, and each unit of it is on one bill under one heading.
 - Saved data is never used after it expires, or used twice.
 - No top-up or day pass is bought before it's needed, or past the plan's limit.

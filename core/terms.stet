@@ -36,6 +36,10 @@ pub data Terms {
 pub type BlockSize = Kilobytes where it > 0
 
 pub fn Terms.of(plan: Plan) -> Terms {
+  // The claims about advice are written in these terms.
+  claim result.joining_fee == plan.joining_fee
+  claim result.max_lines == plan.max_lines and result.is_closed == plan.is_closed
+
   (included_minutes, minute_price) = metering_terms(plan.minutes)
   (included_texts, text_price) = metering_terms(plan.texts)
   var terms = Terms {
