@@ -56,6 +56,7 @@ pub fn Comparison.cheapest(self, limit: SlowLimit) -> Size? {
       none => best_cost == u64.max_value()
     }
 
+    // No offer so far beats the best. The prover can find this by itself, but it explains the loop.
     invariant every other in 0..plan {
       if @is_on_offer(other, limit) { best is not none and best_cost <= @cents_if_joined(other) }
     }

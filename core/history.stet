@@ -176,9 +176,7 @@ inline fn Cycle.fill(edit self, slots: [Slot]) -> Bool {
   require slots.size <= max_cycle_slots
 
   var totals = [u64(0); 4]
-  for at, slot in slots {
-    invariant every k in 0..4 { totals[k] <= at * 0xffff_ffff }
-
+  for slot in slots {
     for k in 0..4 { totals[k] += slot[k] }
   }
 

@@ -10,9 +10,6 @@ inline fn Group.replay(self, household: Household) -> Totals {
   var bank = Bank {}, readings = List<Row>()
   if not @long_lifetimes.is_empty() { readings.grow_to(household.blocks.size * block_size, zeros) }
   for at, block in household.blocks {
-    invariant every k in 0..width { day_passes[k] <= block_days * at }
-    invariant every k in 0..width { slow_days[k] <= block_days * at }
-
     // This is the data that nothing has covered yet.
     var short = no_rows
     if @steps.saves {
