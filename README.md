@@ -79,7 +79,7 @@ Switching to Rollover 15 saves $314.00 after fees.
 
 The lanes keep only totals, and a plan's bills are worked out when they're asked for. So a comparison takes 24 bytes for each plan, and shares its history, which takes about 1 KB for each cycle.
 
-Lanes hold 32 bits. A plan whose saved data might pass 4.29 TB, or whose top-ups, minutes or texts might pass 4.29 billion in all, is run by itself, as are the plans that it shares a vector with. They get the same answers, but take about ten times as long.
+Lanes hold 32 bits. If a plan's saved data might pass 4.29 TB, or its top-ups 4.29 billion in all, the plans in its vector are run one at a time. So is every plan for a household with that many minutes or texts in all. The answers are the same, but those plans take about ten times as long.
 
 ## What's proved
 - Given each plan's total and counts of slow days, a switch is advised only if it saves money after the leaving and joining fees, and the plan is open, holds the lines and keeps within the limit on slow days. It's advised whenever there is such a plan, and the savings are exact.
