@@ -67,6 +67,9 @@ fn any_plan(most: Int) -> Plan {
     name: "Generated",
     monthly_fee: any_price(),
     extra_line_fee: any_price(),
+    max_lines: any_limit(5),
+    joining_fee: any_price(),
+    is_closed: Sim.below(4) == 0,
     data: any_limit(most),
     rollover: any_rollover(most),
     top_up: any_top_up(most),
@@ -179,6 +182,37 @@ test "a history is refused for the same record as in the plain version" (_run: u
   }
 
   expect expected is none
+}
+
+test "advice matches the plain version, and a switch pays by the bills" (scale: Scale, _run: u32) {
+  var case = any_case(scale, most_cycles: 4)
+
+  // A plan that's listed twice makes a tie.
+  case.plans.push(sim.one_of(case.plans))
+  comparison = case.replay()
+  cycles = plain.calendar(case.first_day, case.cycle_count, case.usage)
+  offers =
+    case.plans.map(plan => plain.Offer { plan, bills: plain.bills(plan, case.lines, cycles) })
+  for current in 0..offers.size {
+    limit = any_slow_limit(sim.one_of(comparison.outcomes))
+    expect comparison.cheapest(limit) == plain.cheapest(offers, case.lines, limit)
+
+    leaving_fee = any_price()
+    advice = comparison.advise(current, leaving_fee, limit)
+    expect advice == plain.advice(offers, case.lines, current, leaving_fee, limit)
+    :switch(plan, savings) = advice else continue
+
+    paid = comparison.bills(current).sum(bill => bill.total)
+    fees = leaving_fee + case.plans[plan].joining_fee
+    expect 0 < savings == paid - fees - comparison.bills(plan).sum(bill => bill.total)
+    expect comparison.advise(current, leaving_fee + savings, limit) is not :switch(_, _)
+  }
+}
+
+// Returns a limit that this outcome just meets, or just misses.
+fn any_slow_limit(outcome: Outcome) -> planfit.SlowLimit {
+  if Sim.below(2) == 0 { return :in_total(max(0, outcome.slow_days - Sim.below(2))) }
+  :per_cycle(max(0, outcome.most_slow_days_in_a_cycle - Sim.below(2)))
 }
 
 fn expect_plain_answers(case: Case) {

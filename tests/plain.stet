@@ -2,7 +2,7 @@
 // shares only types with the package, and must never call the package's code.
 
 import planfit { Bill, Charge, DataUse, Limit, Metering, Outcome, Plan, Price, SavedData, Usage }
-import planfit { HistoryError }
+import planfit { Advice, HistoryError, SlowLimit }
 import time { Date }
 
 pub data Day { date: Date, data: Int = 0, minutes: Int = 0, texts: Int = 0 }
@@ -58,6 +58,42 @@ pub fn outcome(all: [Bill]) -> Outcome {
     total: all.sum(item => item.total),
     slow_days: slow_days.sum(),
     most_slow_days_in_a_cycle: slow_days.max() else 0,
+  }
+}
+
+// One plan, with the bills that a household would have had on it.
+pub data Offer { plan: Plan, bills: List<Bill> }
+
+pub fn cheapest(offers: [Offer], lines: Int, limit: SlowLimit) -> Size? {
+  var open = List<Size>()
+  for at, offer in offers {
+    if not offer.plan.is_closed and offer.fits(lines, limit) { open.push(at) }
+  }
+
+  open.sort_by(at => (offers[at].total() + offers[at].plan.joining_fee, at))
+  try open.first()
+}
+
+pub fn advice(
+  offers: [Offer],
+  lines: Int,
+  current: Size,
+  leaving_fee: Price,
+  limit: SlowLimit,
+) -> Advice {
+  can_stay = offers[current].fits(lines, limit)
+  best = cheapest(offers, lines, limit) else return if can_stay { :stay } else { :nothing_fits }
+  cost = leaving_fee + offers[best].plan.joining_fee + offers[best].total()
+  if cost < offers[current].total() { return :switch(best, offers[current].total() - cost) }
+  if can_stay { :stay } else { :no_saving(best) }
+}
+
+fn Offer.total(self) -> Price { outcome(@bills).total }
+
+fn Offer.fits(self, lines: Int, limit: SlowLimit) -> Bool {
+  lines <= amount_of(@plan.max_lines) and match limit {
+    :per_cycle(days) => @bills.all(item => item.slow_days.size <= days)
+    :in_total(days) => @bills.sum(item => item.slow_days.size) <= days
   }
 }
 
