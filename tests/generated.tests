@@ -119,6 +119,32 @@ fn any_case(scale: Scale, most_cycles: Int = 8) -> Case {
   }
 }
 
+// Saved data lasts for up to three years, and the history is long enough to see it expire.
+fn any_long_case(scale: Scale) -> Case {
+  var case = any_case(scale, most_cycles: 60)
+  for edit plan in case.plans {
+    if edit plan.rollover is some(rollover) { rollover.cycles = u32(1 + Sim.below(36)) }
+  }
+
+  case
+}
+
+// Each bank can just about fill a lane, and takes in several times that over the history. No plan
+// has top-ups, since too many of those would take its whole group out of the lanes.
+fn any_hoarding_case() -> Case {
+  var case = any_case(sim.one_of([Scale.real, :full]), most_cycles: 60)
+  for edit plan in case.plans {
+    cycles = u32(1 + Sim.below(20))
+    plan.data = :up_to(u32.max_value() / cycles + u32(cycles > 1 and Sim.below(50) == 0))
+    plan.rollover = Rollover { cycles, order: sim.one_of(planfit.DrawOrder.all) }
+    plan.top_up = none
+  }
+
+  // Nor are there minutes or texts, for the same reason.
+  case.usage = case.usage.map(record => Usage { date: record.date, data: record.data })
+  case
+}
+
 fn Case.replay(self) -> planfit.Comparison {
   Catalog.new(@plans).replay(History.new(@first_day, @cycle_count, @usage), @lines)
 }
@@ -128,12 +154,11 @@ test "bills and totals match the plain version" (scale: Scale, _run: u32) {
 }
 
 test "they match when saved data lasts for many cycles" (scale: Scale, _run: u32) {
-  var case = any_case(scale, most_cycles: 40)
-  for edit plan in case.plans {
-    if edit plan.rollover is some(rollover) { rollover.cycles = u32(1 + Sim.below(36)) }
-  }
+  expect_plain_answers(any_long_case(scale))
+}
 
-  expect_plain_answers(case)
+test "they match when the lanes' totals of deposits roll over" (_run: u32) {
+  expect_plain_answers(any_hoarding_case())
 }
 
 test "they match at the largest prices that lanes take, and past them" (scale: Scale, _run: u32) {
@@ -225,9 +250,14 @@ fn expect_plain_answers(case: Case) {
   }
 }
 
+test "no bill breaks a rule" (scale: Scale, _run: u32) { expect_no_broken_rule(any_case(scale)) }
+
+test "no bill breaks a rule in a history of up to five years" (scale: Scale, _run: u32) {
+  expect_no_broken_rule(any_long_case(scale))
+}
+
 // This judges the bills by the usage and the plan's terms alone, without the plain version.
-test "no bill breaks a rule" (scale: Scale, _run: u32) {
-  case = any_case(scale)
+fn expect_no_broken_rule(case: Case) {
   comparison = case.replay()
   billed = comparison.bills(0).map(bill => {
     case.usage.filter(record => bill.first_day <= record.date <= bill.last_day)
@@ -267,15 +297,22 @@ fn expect_each_unit_once(bill: Bill, records: [Usage]) {
 fn expect_saved_data_in_date(plan: Plan, bills: [Bill]) {
   lifetime = plan.rollover?.cycles else 0
   allowance = if plan.data is :up_to(amount) and lifetime > 0 { Int(amount) } else { 0 }
+  used = running_totals(bills, bill => bill.data.from_saved)
+  unused = running_totals(bills, bill => max(0, allowance - bill.data.from_allowance))
   for last in 0..bills.size {
     for first in 0..=last {
-      used = bills[first..last + 1].sum(bill => Int(bill.data.from_saved))
-      sources = bills[max(0, first - lifetime)..last]
-      expect used <= sources.sum(bill => max(0, allowance - bill.data.from_allowance))
+      expect used[last + 1] - used[first] <= unused[last] - unused[max(0, first - lifetime)]
     }
 
     if plan.rollover?.cap is some(:up_to(cap)) { expect bills[last].saved.balance <= cap }
   }
+}
+
+// Returns the total before each bill, and then the total of them all.
+fn running_totals(bills: [Bill], amount: fn(Bill) -> Int) -> List<Int> {
+  var totals: List<Int> = [0]
+  for at, bill in bills { totals.push(totals[at] + amount(bill)) }
+  totals
 }
 
 fn expect_only_needed_extras(plan: Plan, bill: Bill) {
