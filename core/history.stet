@@ -1,5 +1,7 @@
 // A household's dated usage, added up by billing cycle and by day.
 
+part proofs/calendar
+
 import time { Date }
 import ./units { Kilobytes, excess }
 
@@ -56,6 +58,17 @@ pub data Calendar {
 
 pub type History { internal calendar: Frozen<Calendar> }
 
+// The day of `date`'s month on which a cycle starts, in a history that begins on `origin`.
+spec fn billing_day(origin: Date, date: Date) -> Int {
+  min(origin.day, time.month_length(date.year, date.month))
+}
+
+// Which of that history's cycles a date is in, counted from 0.
+spec fn cycle_of(origin: Date, date: Date) -> Int {
+  months = (date.year - origin.year) * 12 + date.month - origin.month
+  if date.day < billing_day(origin, date) { months - 1 } else { months }
+}
+
 // Records are added up in a slot for each date. Every month has the same number of slots, so that
 // finding one needs no calendar, and the slots of dates that don't exist stay empty.
 const slots_per_month = 32
@@ -98,6 +111,15 @@ pub fn History.new(first_day: Date, cycle_count: Int, usage: [Usage]) -> History
 
 // The first records of `usage` are fetched from memory meanwhile, a few with each cycle.
 fn empty_calendar(first_day: Date, count: Int, usage: [Usage]) -> Calendar {
+  claim succeeds == (count > 0 and first_day.plus_months(count) is not none)
+  claim if succeeds {
+    result.cycles.size == count and are_months(first_day, result.cycles)
+  }
+
+  claim if succeeds {
+    every cycle in result.cycles { cycle.is_listed_in(result.dates) }
+  }
+
   if count < 1 { fail HistoryError.no_cycles }
   end = first_day.plus_months(count) else fail HistoryError.past_year_9999
 
@@ -105,6 +127,11 @@ fn empty_calendar(first_day: Date, count: Int, usage: [Usage]) -> Calendar {
   cycles.reserve_exact(count)
   dates.reserve_exact(time.days_between(first_day, end))
   for at in 0..count {
+    invariant month_number(first) == month_number(first_day) + at
+    invariant first.day == billing_day(first_day, first)
+    invariant cycles.size == at and are_months(first_day, cycles)
+    invariant every cycle in cycles { cycle.is_listed_in(dates) }
+
     for fetch in 0..4 { usage.prefetch((4 * at + fetch) * records_per_fetch) }
 
     (year, month) = if first.month == 12 {
@@ -116,11 +143,22 @@ fn empty_calendar(first_day: Date, count: Int, usage: [Usage]) -> Calendar {
     // Counting from the first day brings a cycle back to the 31st after a short month.
     next = Date { year, month, day: min(first_day.day, time.days_in_month(year, month)) }
     start = dates.size
+    spec earlier = dates
     for day in first.day..=time.days_in_month(first.year, first.month) {
+      invariant dates.size == start + day - first.day and dates[..start] == earlier
+      invariant every i in start..dates.size { slot_of(dates[i]) == slot_of(first) + i - start }
+
       dates.push(Date { ..first, day })
     }
 
-    for day in 1..next.day { dates.push(Date { ..next, day }) }
+    for day in 1..next.day {
+      invariant dates.size == start + days_before_gap(first) + day - 1 and dates[..start] == earlier
+      invariant every i in start..dates.size {
+        slot_of(dates[i]) == slot_of(first) + slot_for_day(first, i - start)
+      }
+
+      dates.push(Date { ..next, day })
+    }
 
     cycles.push(Cycle { first_day: first, last_day: dates[dates.size - 1], start })
     first = next

@@ -1,0 +1,74 @@
+// How cycles, days and slots line up.
+
+part of history
+
+spec fn month_number(date: Date) -> Int { date.year * 12 + date.month }
+
+// The days that a cycle has in the month that it starts in. The slots after those have no dates.
+spec fn days_before_gap(first: Date) -> Int {
+  time.month_length(first.year, first.month) - first.day + 1
+}
+
+spec fn gap_size(first: Date) -> Int {
+  slots_per_month - time.month_length(first.year, first.month)
+}
+
+// For a cycle that starts on `first`, these go from a day to its slot and back, both counted
+// from 0.
+spec fn slot_for_day(first: Date, day: Int) -> Int {
+  if day < days_before_gap(first) { day } else { day + gap_size(first) }
+}
+
+spec fn days_before_slot(first: Date, slot: Int) -> Int {
+  if slot < days_before_gap(first) {
+    slot
+  } else {
+    max(slot - gap_size(first), days_before_gap(first))
+  }
+}
+
+spec fn Cycle.slot_count(self) -> Int { slot_of(@last_day) - slot_of(@first_day) + 1 }
+
+spec fn Cycle.day_count(self) -> Int { days_before_slot(@first_day, @slot_count()) }
+
+// Whether cycle `n` of a history that begins on `origin` runs from `first` to `last`.
+spec fn is_span(origin: Date, n: Int, first: Date, last: Date) -> Bool {
+  month_number(first) == month_number(origin) + n
+    and first.day == billing_day(origin, first)
+    and if origin.day == 1 {
+      month_number(last) == month_number(first)
+        and last.day == time.month_length(last.year, last.month)
+    } else {
+      month_number(last) == month_number(first) + 1 and last.day == billing_day(origin, last) - 1
+    }
+}
+
+spec fn are_months(origin: Date, cycles: [Cycle]) -> Bool {
+  every n, cycle in cycles { is_span(origin, n, cycle.first_day, cycle.last_day) }
+}
+
+// Whether a cycle's days are in `dates`, from its start on.
+spec fn Cycle.is_listed_in(self, dates: [Date]) -> Bool {
+  @start + @day_count() <= dates.size and every at in @start..@start + @day_count() {
+    slot_of(dates[at]) == slot_of(@first_day) + slot_for_day(@first_day, at - @start)
+  }
+}
+
+proof fn slots_are_in_date_order(a: Date, b: Date) {
+  claim (a < b) == (slot_of(a) < slot_of(b)), (a <= b) == (slot_of(a) <= slot_of(b))
+  claim (a == b) == (slot_of(a) == slot_of(b))
+
+  time.epoch_day_is_monotonic(a, b)
+  time.epoch_day_is_monotonic(b, a)
+}
+
+proof fn span_has_its_dates(origin: Date, n: Int, first: Date, last: Date, date: Date) {
+  require is_span(origin, n, first, last)
+  claim (slot_of(date) < slot_of(first)) == (cycle_of(origin, date) < n)
+  claim (slot_of(last) < slot_of(date)) == (n < cycle_of(origin, date))
+}
+
+proof fn span_is_a_month(origin: Date, n: Int, cycle: Cycle) {
+  require is_span(origin, n, cycle.first_day, cycle.last_day)
+  claim 1 <= cycle.slot_count() <= max_cycle_slots, 1 <= cycle.day_count() <= max_cycle_days
+}
