@@ -1,6 +1,6 @@
 // A household's dated usage, added up by billing cycle and by day.
 
-part proofs/calendar
+part proofs/calendar, proofs/totals
 
 import time { Date }
 import ./units { Kilobytes, excess }
@@ -69,6 +69,32 @@ spec fn cycle_of(origin: Date, date: Date) -> Int {
   if date.day < billing_day(origin, date) { months - 1 } else { months }
 }
 
+// Claims number the three kinds of use as slots do: data, minutes and then texts.
+const kinds = 3
+
+// The most of each that a cycle can have.
+const most = u32.max_value()
+
+spec fn Usage.amount(self, kind: Int) -> Int {
+  if kind == 0 { @data } else if kind == 1 { @minutes } else { @texts }
+}
+
+spec fn Cycle.amount(self, kind: Int) -> Int {
+  if kind == 0 { @data } else if kind == 1 { @minutes } else { @texts }
+}
+
+spec fn used_in_cycle(usage: [Usage], kind: Int, origin: Date, n: Int) -> Int {
+  usage.sum(record => if cycle_of(origin, record.date) == n { record.amount(kind) } else { 0 })
+}
+
+// Whether each record is in one of the cycles, and none of those has too much.
+spec fn fits(usage: [Usage], origin: Date, cycle_count: Int) -> Bool {
+  (every record in usage { 0 <= cycle_of(origin, record.date) < cycle_count })
+    and every n in 0..cycle_count {
+      every kind in 0..kinds { used_in_cycle(usage, kind, origin, n) <= most }
+    }
+}
+
 // Records are added up in a slot for each date. Every month has the same number of slots, so that
 // finding one needs no calendar, and the slots of dates that don't exist stay empty.
 const slots_per_month = 32
@@ -90,11 +116,28 @@ const records_per_fetch = 3
 pub fn History.new(first_day: Date, cycle_count: Int, usage: [Usage]) -> History
     fails HistoryError {
   // No use is lost, or counted twice.
-  tested claim if succeeds {
+  claim if succeeds {
     result.calendar.cycles.sum(cycle => cycle.data) == usage.sum(record => record.data)
       and result.calendar.cycles.sum(cycle => cycle.minutes) == usage.sum(record => record.minutes)
       and result.calendar.cycles.sum(cycle => cycle.texts) == usage.sum(record => record.texts)
   }
+
+  // Each cycle is a billing month, and has the use that's dated in it.
+  claim if succeeds {
+    result.calendar.cycles.size == cycle_count
+      and are_months(first_day, result.calendar.cycles)
+      and every n, cycle in result.calendar.cycles {
+        every kind in 0..kinds {
+          cycle.amount(kind) == used_in_cycle(usage, kind, first_day, n)
+        }
+      }
+  }
+
+  // No history is refused without cause.
+  claim succeeds
+    == (cycle_count > 0
+      and first_day.plus_months(cycle_count) is not none
+      and fits(usage, first_day, cycle_count))
 
   var calendar = empty_calendar(first_day, cycle_count, usage)
   if not fill(edit calendar.cycles, usage) {
@@ -104,6 +147,19 @@ pub fn History.new(first_day: Date, cycle_count: Int, usage: [Usage]) -> History
   // A slot that overflowed looks like one that's exactly full, so only the records can tell.
   if calendar.cycles.any(Cycle.is_full) and first_fault(calendar.cycles, usage) is some(fault) {
     fail fault
+  }
+
+  proof {
+    prove fits(usage, first_day, cycle_count)
+    prove every kind in 0..kinds {
+      calendar.cycles.sum(cycle => cycle.amount(kind)) == usage.sum(record => record.amount(kind))
+    } by {
+      cycles_add_up(calendar.cycles, first_day, usage, kind)
+    }
+
+    prove calendar.cycles.sum(cycle => cycle.amount(0)) == usage.sum(record => record.amount(0))
+    prove calendar.cycles.sum(cycle => cycle.amount(1)) == usage.sum(record => record.amount(1))
+    prove calendar.cycles.sum(cycle => cycle.amount(2)) == usage.sum(record => record.amount(2))
   }
 
   History { calendar: Frozen.of(calendar) }
@@ -173,14 +229,32 @@ inline fn slot_of(date: Date) -> Int { (date.year * 12 + date.month) * slots_per
 simd fn fill(edit cycles: [Cycle], usage: [Usage]) -> Bool {
   require cycles.size > 0
 
+  spec origin = (old cycles)[0].first_day
+  proved require are_months(origin, cycles)
+  claim cycles.size == old cycles.size
+  claim every n, cycle in cycles { cycle.has_dates_of((old cycles)[n]) }
+  claim if result {
+    (every record in usage { 0 <= cycle_of(origin, record.date) < cycles.size })
+      and every n, cycle in cycles { cycle.is_filled(origin, n, usage) }
+  }
+
+  claim result or not fits(usage, origin, cycles.size)
+
+  proof records_have_slots(usage, origin, cycles)
   first_slot = slot_of(cycles[0].first_day)
   slot_count = slot_of(cycles[cycles.size - 1].last_day) - first_slot + 1
   var slots = List<Slot>.filled(slot_count, [0; 4])
   if not add_up(usage, first_slot, edit slots) { return false }
 
-  for edit cycle in cycles {
+  for n, edit cycle in cycles {
+    invariant every i in 0..cycles.size { cycles[i].has_dates_of((old cycles)[i]) }
+    invariant every i in 0..n { cycles[i].is_filled(origin, i, usage) }
+
     start = slot_of(cycle.first_day) - first_slot
     end = slot_of(cycle.last_day) - first_slot + 1
+    proof span_is_a_month(origin, n, cycle)
+    prove 0 <= start < end <= slots.size
+    proof cycle_adds_up(slots[start..end], usage, origin, n, cycle)
     if not cycle.fill(slots[start..end]) { return false }
   }
 
@@ -189,20 +263,46 @@ simd fn fill(edit cycles: [Cycle], usage: [Usage]) -> Bool {
 
 // Returns false if a record has no slot.
 inline fn add_up(usage: [Usage], first_slot: Int, edit slots: [Slot]) -> Bool {
+  proved require holds_usage(slots, first_slot, usage[..0])
+  claim result == all_have_slots(usage, first_slot, first_slot + slots.size)
+  claim if result { holds_usage(slots, first_slot, usage) }
+
   var at: Size = 0
   while at + records_per_fetch <= usage.size {
+    invariant at <= usage.size and holds_usage(slots, first_slot, usage[..at])
+    invariant all_have_slots(usage[..at], first_slot, first_slot + slots.size)
+
     usage.prefetch(at + lookahead)
     for k in 0..records_per_fetch {
+      invariant holds_usage(slots, first_slot, usage[..at + k])
+      invariant all_have_slots(usage[..at + k], first_slot, first_slot + slots.size)
+
       if not add(usage[at + k], first_slot, edit slots) { return false }
     }
 
     at += records_per_fetch
   }
 
-  usage[at..].all(record => add(record, first_slot, edit slots))
+  for last in at..usage.size {
+    invariant holds_usage(slots, first_slot, usage[..last])
+    invariant all_have_slots(usage[..last], first_slot, first_slot + slots.size)
+
+    if not add(usage[last], first_slot, edit slots) { return false }
+  }
+
+  true
 }
 
 inline fn add(record: Usage, first_slot: Int, edit slots: [Slot]) -> Bool {
+  spec place = slot_of(record.date) - first_slot
+  claim result == (0 <= place < slots.size)
+  claim every at in 0..slots.size {
+    every kind in 0..kinds {
+      slots[at][kind]
+        == min((old slots)[at][kind] + if at == place { record.amount(kind) } else { 0 }, most)
+    }
+  }
+
   edit slot = slots.get(slot_of(record.date) - first_slot) else return false
   amounts = [record.data, record.minutes, record.texts, 0]
   for k in 0..4 { slot[k] = slot[k].saturating_add(amounts[k]) }
@@ -212,9 +312,16 @@ inline fn add(record: Usage, first_slot: Int, edit slots: [Slot]) -> Bool {
 // Returns false if a total is too large.
 inline fn Cycle.fill(edit self, slots: [Slot]) -> Bool {
   require slots.size <= max_cycle_slots
+  claim @has_dates_of(old self)
+  claim result == every kind in 0..kinds { slot_total(slots, kind) <= most }
+  claim if result {
+    every kind in 0..kinds { @amount(kind) == slot_total(slots, kind) }
+  }
 
   var totals = [u64(0); 4]
-  for slot in slots {
+  for at, slot in slots {
+    invariant every kind in 0..4 { totals[kind] == slot_total(slots[..at], kind) }
+
     for k in 0..4 { totals[k] += slot[k] }
   }
 
@@ -260,13 +367,43 @@ fn Cycle.is_full(self) -> Bool { max(@data, max(@minutes, @texts)) == u32.max_va
 
 // Returns what's wrong with the first record that can't be added, if there is one.
 fn first_fault(cycles: [Cycle], usage: [Usage]) -> HistoryError? {
+  require cycles.size > 0
+
+  spec origin = cycles[0].first_day
+  proved require are_months(origin, cycles)
+  claim (result is none) == fits(usage, origin, cycles.size)
+
   var totals = List.filled(cycles.size, [0; 3])
   for at, record in usage {
+    invariant totals.size == cycles.size
+    invariant every i in 0..at { 0 <= cycle_of(origin, usage[i].date) < cycles.size }
+    invariant every n in 0..cycles.size {
+      every kind in 0..kinds {
+        totals[n][kind] == used_in_cycle(usage[..at], kind, origin, n) <= most
+      }
+    }
+
+    prove every n, cycle in cycles {
+      (cycle.last_day < record.date) == (n < cycle_of(origin, record.date))
+        and (record.date < cycle.first_day) == (cycle_of(origin, record.date) < n)
+    } by {
+      span_has_its_dates(origin, n, cycle.first_day, cycle.last_day, record.date)
+      slots_are_in_date_order(cycle.last_day, record.date)
+      slots_are_in_date_order(record.date, cycle.first_day)
+    }
+
     index = cycles.partition_point(cycle => cycle.last_day < record.date)
     if index == cycles.size or record.date < cycles[0].first_day { return :outside_cycles(at) }
 
+    prove index == cycle_of(origin, record.date)
     amounts = [record.data, record.minutes, record.texts]
     for k, amount in amounts { totals[index][k] += amount }
+    prove every kind in 0..kinds {
+      totals[index][kind]
+        == used_in_cycle(usage[..at + 1], kind, origin, index)
+        <= used_in_cycle(usage, kind, origin, index)
+    }
+
     if totals[index].any(total => total > u32.max_value()) { return :too_much_use(at) }
   }
 

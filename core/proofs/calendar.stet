@@ -47,6 +47,10 @@ spec fn are_months(origin: Date, cycles: [Cycle]) -> Bool {
   every n, cycle in cycles { is_span(origin, n, cycle.first_day, cycle.last_day) }
 }
 
+spec fn Cycle.has_dates_of(self, other: Cycle) -> Bool {
+  @first_day == other.first_day and @last_day == other.last_day and @start == other.start
+}
+
 // Whether a cycle's days are in `dates`, from its start on.
 spec fn Cycle.is_listed_in(self, dates: [Date]) -> Bool {
   @start + @day_count() <= dates.size and every at in @start..@start + @day_count() {
