@@ -1,6 +1,6 @@
 // A household's dated usage, added up by billing cycle and by day.
 
-part proofs/calendar, proofs/totals
+part proofs/calendar, proofs/days, proofs/totals
 
 import time { Date }
 import ./units { Kilobytes, excess }
@@ -56,7 +56,62 @@ pub data Calendar {
   dates: List<Date>,
 }
 
-pub type History { internal calendar: Frozen<Calendar> }
+pub type History { internal readonly calendar: Frozen<Calendar> }
+  claim @calendar.value.is_sound()
+
+pub spec fn Cycle.is_busy(self, day: Int) -> Bool {
+  0 <= day <= max_cycle_days and @data_after[day] < @data
+}
+
+// The data that was used on a busy day. Past the busy days, it's 0.
+pub spec fn Cycle.used_on(self, day: Int) -> Int {
+  if 0 <= day < max_cycle_days { @data_after[day + 1] - @data_after[day] } else { 0 }
+}
+
+// Whether `data_after` rises from 0 with each busy day, until it has all of the cycle's data.
+pub spec fn Cycle.is_in_order(self) -> Bool {
+  @data_after[0] == 0
+    and @data_after[max_cycle_days] == @data
+    and every high in 0..max_cycle_days + 1 {
+      every low in 0..high {
+        @data_after[low] < @data_after[high] or @data_after[low] == @data_after[high] == @data
+      }
+    }
+}
+
+pub spec fn Calendar.has_dates_for(self, cycle: Cycle) -> Bool {
+  every day in 0..max_cycle_days + 1 {
+    if cycle.is_busy(day) { cycle.start + cycle.busy_days[day] < @dates.size }
+  }
+}
+
+// This is all that the other modules rely on.
+pub spec fn Calendar.is_sound(self) -> Bool {
+  1 <= @cycles.size <= max_cycles
+    and every cycle in @cycles { cycle.is_in_order() and @has_dates_for(cycle) }
+}
+
+spec fn Calendar.date_of(self, cycle: Cycle, day: Int) -> Date {
+  require @has_dates_for(cycle), cycle.is_busy(day)
+
+  @dates[cycle.start + cycle.busy_days[day]]
+}
+
+// Whether a cycle's busy days are dates in it, latest first, and each has that date's data.
+spec fn Calendar.has_days_of(self, cycle: Cycle, usage: [Usage]) -> Bool {
+  @has_dates_for(cycle) and every day in 0..max_cycle_days {
+    if cycle.is_busy(day) {
+      date = @date_of(cycle, day)
+      cycle.first_day <= date <= cycle.last_day
+        and (day == 0 or cycle.is_busy(day - 1) and date < @date_of(cycle, day - 1))
+        and cycle.used_on(day) == data_on(usage, date)
+    }
+  }
+}
+
+spec fn data_on(usage: [Usage], date: Date) -> Int {
+  usage.sum(record => if record.date == date { record.data } else { 0 })
+}
 
 // The day of `date`'s month on which a cycle starts, in a history that begins on `origin`.
 spec fn billing_day(origin: Date, date: Date) -> Int {
@@ -133,6 +188,11 @@ pub fn History.new(first_day: Date, cycle_count: Int, usage: [Usage]) -> History
       }
   }
 
+  // Each kilobyte is on its own day.
+  claim if succeeds {
+    every cycle in result.calendar.cycles { result.calendar.value.has_days_of(cycle, usage) }
+  }
+
   // No history is refused without cause.
   claim succeeds
     == (cycle_count > 0
@@ -151,6 +211,11 @@ pub fn History.new(first_day: Date, cycle_count: Int, usage: [Usage]) -> History
 
   proof {
     prove fits(usage, first_day, cycle_count)
+    prove every n, cycle in calendar.cycles { cycle.is_listed_in(calendar.dates) }
+    prove every n, cycle in calendar.cycles { calendar.has_days_of(cycle, usage) } by {
+      slots_are_days(calendar, usage, first_day, n, cycle)
+    }
+
     prove every kind in 0..kinds {
       calendar.cycles.sum(cycle => cycle.amount(kind)) == usage.sum(record => record.amount(kind))
     } by {
@@ -255,7 +320,9 @@ simd fn fill(edit cycles: [Cycle], usage: [Usage]) -> Bool {
     proof span_is_a_month(origin, n, cycle)
     prove 0 <= start < end <= slots.size
     proof cycle_adds_up(slots[start..end], usage, origin, n, cycle)
+    proof gap_is_empty(slots[start..end], usage, origin, n, cycle)
     if not cycle.fill(slots[start..end]) { return false }
+    proof busy_slots_are_usage(slots[start..end], usage, cycle)
   }
 
   true
@@ -312,7 +379,9 @@ inline fn add(record: Usage, first_slot: Int, edit slots: [Slot]) -> Bool {
 // Returns false if a total is too large.
 inline fn Cycle.fill(edit self, slots: [Slot]) -> Bool {
   require slots.size <= max_cycle_slots
+  proved require fit_a_cycle(slots, @first_day)
   claim @has_dates_of(old self)
+  claim if result { @is_in_order() and @has_busy_slots(slots) }
   claim result == every kind in 0..kinds { slot_total(slots, kind) <= most }
   claim if result {
     every kind in 0..kinds { @amount(kind) == slot_total(slots, kind) }
@@ -332,7 +401,26 @@ inline fn Cycle.fill(edit self, slots: [Slot]) -> Bool {
   // An idle day is written too, and then written over, which saves a branch.
   @data_after.fill(@data)
   var busy: Size = 0, after: u32 = 0
-  for slot in reverse slots {
+  for at, slot in reverse slots {
+    spec later = busy_slots(slots, at)
+
+    invariant busy == later.size <= max_cycle_days
+    invariant after == slot_total(slots[at..], 0) <= @data
+    invariant if busy == 0 { after == 0 } else { @data_after[0] == 0 }
+    invariant every day in 0..busy {
+      next = if day + 1 == busy { after } else { @data_after[day + 1] }
+      next == @data_after[day] + slots[later[day]][0]
+    }
+
+    invariant every day in 0..busy { @data_after[day] < after }
+    invariant every high in 0..busy {
+      every low in 0..high { @data_after[low] < @data_after[high] }
+    }
+
+    invariant @data_after[busy] == after or @data_after[busy] == @data
+    invariant every day in busy + 1..max_cycle_days + 1 { @data_after[day] == @data }
+
+    proof busy_slots_have_dates(slots, @first_day, at)
     @data_after[busy] = after
     after += slot[0]
     busy += Int(slot[0] > 0)
@@ -343,6 +431,12 @@ inline fn Cycle.fill(edit self, slots: [Slot]) -> Bool {
 }
 
 inline fn Cycle.number_busy_days(edit self, slots: [Slot], count: Size) {
+  spec found = busy_slots(slots, 0)
+  proved require fit_a_cycle(slots, @first_day), count == found.size <= max_cycle_days
+  claim self == Cycle { ..old self, busy_days: @busy_days }
+  claim every day in 0..count { @busy_days[day] == days_before_slot(@first_day, found[day]) }
+
+  proof busy_slots_have_dates(slots, @first_day, 0)
   days_in_month = time.days_in_month(@first_day.year, @first_day.month)
   first_month_days = days_in_month - @first_day.day + 1
 
@@ -358,6 +452,12 @@ inline fn Cycle.number_busy_days(edit self, slots: [Slot], count: Size) {
 
   var busy: Size = 0
   for at, slot in reverse slots {
+    spec later = busy_slots(slots, at)
+
+    invariant busy == later.size <= max_cycle_days
+    invariant every day in 0..busy { @busy_days[day] == days_before_slot(@first_day, later[day]) }
+
+    proof busy_slots_have_dates(slots, @first_day, at)
     @busy_days[busy] = u8(if at < first_month_days + gap { at } else { at - gap })
     busy += Int(slot[0] > 0)
   }
@@ -410,8 +510,16 @@ fn first_fault(cycles: [Cycle], usage: [Usage]) -> HistoryError? {
   none
 }
 
-// Returns how much of the cycle's last `amount` kilobytes was used on each busy day.
+// How much of the cycle's last `amount` kilobytes was used on a busy day.
+pub spec fn Cycle.share_of(self, amount: Int, day: Int) -> Int {
+  if day < 0 or day > max_cycle_days { return 0 }
+  max(min(@used_on(day), amount - @data_after[day]), 0)
+}
+
+// Returns that for each busy day.
 pub inline fn Cycle.spread(self, amount: Kilobytes) -> [Kilobytes; max_cycle_days + 1] {
+  claim every day in 0..max_cycle_days + 1 { result[day] == @share_of(amount, day) }
+
   after = @data_after
   var parts = [u32(0); max_cycle_days + 1]
   for day in 0..max_cycle_days + 1 {
@@ -423,6 +531,8 @@ pub inline fn Cycle.spread(self, amount: Kilobytes) -> [Kilobytes; max_cycle_day
 
 // Returns the dates of a cycle's busy days whose bits are set, in order.
 pub inline fn Calendar.dates_of(self, cycle: Cycle, day_bits: u32) -> List<Date> {
+  claim result.size == day_bits.count_ones()
+
   if day_bits == 0 { return [] }
 
   count = day_bits.count_ones()

@@ -31,9 +31,9 @@ spec fn slot_total(slots: [Slot], kind: Int) -> Int {
   slots.sum(slot => Int(slot[kind]))
 }
 
-// Whether a cycle has its usage, or else is full.
+// Whether a cycle and its days have their usage, or else are full.
 spec fn Cycle.is_filled(self, origin: Date, n: Int, usage: [Usage]) -> Bool {
-  every kind in 0..kinds {
+  @is_in_order() and @has_slots_of(usage) and every kind in 0..kinds {
     @amount(kind) == min(used_in_cycle(usage, kind, origin, n), most)
   }
 }
