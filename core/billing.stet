@@ -3,9 +3,12 @@
 // A cycle's data is drawn from its sources in a fixed order, so the cycle's total is enough to say
 // how much each one gave. Single days only matter once the plan has run out.
 
+part proofs/stages
+
 import masks
 import ./bill { Bill, Charge, DataUse, SavedData }
 import ./history { Calendar, Cycle }
+import ./model { Draw, Run, Shortfall, are_in_order, cycle_at, over }
 import ./outcome { Counts }
 import ./terms { Terms, plenty }
 import ./units { Kilobytes, LineCount, Price, excess }
@@ -32,15 +35,39 @@ type ShortDays {
 // Each step is a loop of its own, so that it fits in registers, and a plan that doesn't need it can
 // skip it. Until the last step, the data that nothing has covered yet is counted as slowed.
 pub simd fn bills(terms: Terms, calendar: Calendar, lines: LineCount) -> List<Bill> {
+  spec run = Run { terms, cycles: calendar.cycles }
+  proved require calendar.is_sound()
+  claim are_itemized(result, run, lines)
+
+  job: Job = proof_only(Billing { run, lines })
   var all = basic_bills(terms, calendar.cycles, lines)
-  if terms.included_minutes < plenty or terms.included_texts < plenty { meter(terms, edit all) }
-  if terms.lifetime > 0 { use_saved_data(terms, edit all) }
-  if terms.top_up_room > 0 { buy_top_ups(terms, edit all) }
-  if terms.can_run_out() { run_out(terms, calendar, edit all) }
+  if terms.included_minutes < plenty or terms.included_texts < plenty {
+    meter(terms, edit all, job)
+  }
+
+  prove are_at_stage(all, metered, run, lines) by {
+    if terms.included_minutes == plenty and terms.included_texts == plenty {
+      step_is_needless(all, metered, run, lines)
+    }
+  }
+
+  if terms.lifetime > 0 { use_saved_data(terms, edit all, job) }
+  proof if terms.lifetime == 0 { step_is_needless(all, drawn, run, lines) }
+  if terms.top_up_room > 0 { buy_top_ups(terms, edit all, job) }
+  proof if terms.top_up_room == 0 { step_is_needless(all, topped_up, run, lines) }
+  if terms.can_run_out() { run_out(terms, calendar, edit all, job) }
+  proof if not terms.can_run_out() { step_is_needless(all, finished, run, lines) }
   all
 }
 
+// Whether these are the model's bills.
+pub spec fn are_itemized(all: [Bill], run: Run, lines: Int) -> Bool {
+  are_at_stage(all, finished, run, lines)
+}
+
 inline fn basic_bills(terms: Terms, cycles: [Cycle], lines: LineCount) -> List<Bill> {
+  claim are_at_stage(result, basic, Run { terms, cycles }, lines)
+
   extra_lines = charge(lines - 1, terms.extra_line_fee)
   total = terms.monthly_fee + extra_lines.cost
   List.filled_by(cycles.size, at => {
@@ -65,8 +92,13 @@ inline fn basic_bills(terms: Terms, cycles: [Cycle], lines: LineCount) -> List<B
   })
 }
 
-inline fn meter(terms: Terms, edit all: [Bill]) {
-  for edit bill in all {
+inline fn meter(terms: Terms, edit all: [Bill], job: Job) {
+  proved require job.is_for(terms), are_at_stage(all, basic, job.run, job.lines)
+  claim are_at_stage(all, metered, job.run, job.lines)
+
+  for at, edit bill in all {
+    invariant are_reaching(all, metered, at, job.run, job.lines)
+
     bill.extra_minutes =
       charge(excess(bill.included_minutes, terms.included_minutes), terms.minute_price)
     bill.extra_texts = charge(excess(bill.included_texts, terms.included_texts), terms.text_price)
@@ -76,9 +108,18 @@ inline fn meter(terms: Terms, edit all: [Bill]) {
   }
 }
 
-inline fn use_saved_data(terms: Terms, edit all: [Bill]) {
+inline fn use_saved_data(terms: Terms, edit all: [Bill], job: Job) {
+  proved require job.is_for(terms), are_at_stage(all, metered, job.run, job.lines)
+  claim are_at_stage(all, drawn, job.run, job.lines)
+
   var bank = Bank {}
+  proof model.deposit_is_added(job.run, -1)
+  proof model.deposit_is_added(job.run, -1 - terms.lifetime)
   for at in 0..all.size {
+    invariant are_reaching(all, drawn, at, job.run, job.lines) and bank.is_before(job.run, at)
+
+    proof model.bank_steps(job.run, at)
+    proof model.deposit_is_added(job.run, at - terms.lifetime)
     due = if 0 < terms.lifetime <= at { all[at - terms.lifetime].saved.added } else { 0 }
     edit bill = all[at]
     bill.data = draw_down(terms, bill.data.from_allowance + bill.data.slowed, bank.balance)
@@ -86,8 +127,13 @@ inline fn use_saved_data(terms: Terms, edit all: [Bill]) {
   }
 }
 
-inline fn buy_top_ups(terms: Terms, edit all: [Bill]) {
-  for edit bill in all {
+inline fn buy_top_ups(terms: Terms, edit all: [Bill], job: Job) {
+  proved require job.is_for(terms), are_at_stage(all, drawn, job.run, job.lines)
+  claim are_at_stage(all, topped_up, job.run, job.lines)
+
+  for at, edit bill in all {
+    invariant are_reaching(all, topped_up, at, job.run, job.lines)
+
     bought = min(bill.data.slowed, terms.top_up_room)
     bill.data.from_top_ups = bought
     bill.data.slowed -= bought
@@ -96,14 +142,22 @@ inline fn buy_top_ups(terms: Terms, edit all: [Bill]) {
   }
 }
 
-inline fn run_out(terms: Terms, calendar: Calendar, edit all: [Bill]) {
+inline fn run_out(terms: Terms, calendar: Calendar, edit all: [Bill], job: Job) {
   require all.size == calendar.cycles.size
+  proved require calendar.is_sound(), job.run.cycles == calendar.cycles
+  proved require job.is_for(terms), are_at_stage(all, topped_up, job.run, job.lines)
+  claim are_at_stage(all, finished, job.run, job.lines)
 
   for at, cycle in calendar.cycles {
+    invariant are_reaching(all, finished, at, job.run, job.lines)
+
+    proof model.passes_are_used(job.run.shortfall(at), 32)
+    proof model.covers_all_but_slow_days(job.run.shortfall(at), 32)
     edit bill = all[at]
     if bill.data.slowed == 0 { continue }
 
     short = walk_short_days(terms, cycle, bill.data.slowed)
+    proof model.slow_bits_are_counted(job.run.shortfall(at), short.slow, 0)
     if short.passes > 0 {
       bill.data.from_day_passes = short.from_passes
       bill.data.slowed -= short.from_passes
@@ -119,6 +173,8 @@ fn charge(count: u32, price: Price) -> Charge { Charge { count, cost: price * co
 
 // Takes the same steps without itemizing, for a plan whose numbers are too large for a lane.
 pub simd fn count(terms: Terms, cycles: [Cycle]) -> Counts {
+  proved require are_in_order(cycles)
+
   var counts = Counts {}, bank = Bank {}, deposits = List.filled(cycles.size, u32(0))
   for at, cycle in cycles {
     data = draw_down(terms, cycle.data, bank.balance)
@@ -142,8 +198,9 @@ pub simd fn count(terms: Terms, cycles: [Cycle]) -> Counts {
 // Draws a cycle's data from the bank and the allowance. What's left over is counted as slowed, for
 // now.
 inline fn draw_down(terms: Terms, used: Kilobytes, balance: Size) -> DataUse {
-  // Each kilobyte is assigned exactly once.
+  // Each kilobyte is assigned exactly once, and neither source gives more than it has.
   claim Int(result.from_saved) + result.from_allowance + result.slowed == used
+  claim result.from_saved <= balance and result.from_allowance <= terms.allowance
 
   from_saved = u32(min(Int(excess(used, terms.before_saved)), balance))
   from_allowance = min(used - from_saved, terms.allowance)
@@ -153,9 +210,25 @@ inline fn draw_down(terms: Terms, used: Kilobytes, balance: Size) -> DataUse {
 // The data that a plan is short of is the last that was used in the cycle. Passes go to the
 // earliest days that had some of it, and each of those days is slow unless its pass was enough.
 inline fn walk_short_days(terms: Terms, cycle: Cycle, shortfall: Kilobytes) -> ShortDays {
+  spec wanted = Shortfall {
+    cycle,
+    amount: shortfall,
+    pass_size: terms.pass_size,
+    pass_limit: terms.pass_limit,
+  }
+
+  proved require wanted.is_sound()
+  claim result.passes == wanted.passes() and result.from_passes == wanted.covered()
+  claim every day in 0..32 { has_bit32(result.slow, day) == wanted.is_slow(day) }
+
+  proof model.short_days_have_shares(wanted)
+  proof model.passes_are_used(wanted, 32)
+  proof model.covers_all_but_slow_days(wanted, 32)
   if shortfall == 0 { return ShortDays {} }
 
   short_days = masks.bitmask_x32(day => cycle.data_after[day] < shortfall)
+  prove every day in 0..32 { has_bit32(short_days, day) == (day < wanted.days()) }
+  proof model.low_bits_are_counted(short_days, wanted.days(), 0)
   if terms.pass_limit == 0 { return ShortDays { slow: short_days } }
 
   day_count = u32(short_days.count_ones())
@@ -166,7 +239,13 @@ inline fn walk_short_days(terms: Terms, cycle: Cycle, shortfall: Kilobytes) -> S
     covered[day] = if u32(day) >= day_count - passes { min(short[day], terms.pass_size) } else { 0 }
   }
 
-  for day in 0..32 { from_passes += covered[day] }
+  prove every day in 0..32 { covered[day] == wanted.covered_on(day) }
+  for day in 0..32 {
+    invariant from_passes == wanted.covered_before(day)
+
+    from_passes += covered[day]
+  }
+
   slow = masks.bitmask_x32(day => covered[day] < short[day])
   ShortDays { passes, from_passes: u32(from_passes), slow }
 }

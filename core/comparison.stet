@@ -22,6 +22,7 @@ pub type Comparison {
   lines: LineCount,
   calendar: Frozen<Calendar>,
 } where outcomes.size == plans.value.size
+  claim @calendar.value.is_sound()
 
 // A plan's bills add up to more than Money can hold.
 pub data TotalTooLarge { plan: Size }

@@ -31,7 +31,7 @@ pub data Terms {
   joining_fee: Price,
   max_lines: Limit,
   is_closed: Bool,
-}
+} where before_saved <= allowance and (lifetime > 0 or saved_cap == 0)
 
 pub type BlockSize = Kilobytes where it > 0
 

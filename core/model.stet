@@ -1,0 +1,131 @@
+// What one plan does with a history, in exact numbers. Only claims use this.
+//
+// The bills and the lanes are each proved to give these answers, and the answers are proved to keep
+// the rules in rules.stet.
+
+part proofs/bank, proofs/short_days
+
+import time { Date }
+import ./history { Cycle, max_cycle_days }
+import ./terms { Terms, plenty }
+
+pub spec data Run { terms: Terms, cycles: List<Cycle> }
+
+// The lanes run a few cycles past the end of a history, in which nothing is used.
+pub spec fn cycle_at(cycles: [Cycle], n: Int) -> Cycle {
+  if 0 <= n < cycles.size { return cycles[n] }
+  never_billed = Date { year: 0, month: 1, day: 1 }
+  Cycle { first_day: never_billed, last_day: never_billed, start: 0 }
+}
+
+pub spec fn are_in_order(cycles: [Cycle]) -> Bool {
+  every cycle in cycles { cycle.is_in_order() }
+}
+
+// What a cycle does with the bank and the allowance.
+pub spec data Draw {
+  from_saved: Int = 0,
+  from_allowance: Int = 0,
+  // The data that those didn't cover.
+  short: Int = 0,
+  expired: Int = 0,
+  added: Int = 0,
+  balance: Int = 0,
+  // All that this cycle and the earlier ones added.
+  deposited: Int = 0,
+}
+
+pub spec fn Run.draw(self, n: Int) -> Draw {
+  opaque
+
+  decreases n + 1
+  claim result.from_saved >= 0, result.from_allowance >= 0, result.short >= 0, result.expired >= 0
+  claim 0 <= result.added <= @terms.allowance, 0 <= result.balance <= @terms.saved_cap
+  claim result.from_saved + result.from_allowance + result.short == cycle_at(@cycles, n).data
+  claim result.short <= max(cycle_at(@cycles, n).data - @terms.allowance, 0)
+
+  if n < 0 { return Draw {} }
+  before = @draw(n - 1)
+  used = Int(cycle_at(@cycles, n).data)
+  from_saved = min(max(used - @terms.before_saved, 0), before.balance)
+  from_allowance = min(used - from_saved, Int(@terms.allowance))
+
+  // Saved data is used oldest first, so what's left is the newest.
+  in_date = before.deposited - @draw(n - max(Int(@terms.lifetime), 1)).deposited
+  kept = min(before.balance - from_saved, max(in_date, 0))
+  added = min(@terms.allowance - from_allowance, @terms.saved_cap - kept)
+  Draw {
+    from_saved,
+    from_allowance,
+    short: used - from_saved - from_allowance,
+    expired: before.balance - from_saved - kept,
+    added,
+    balance: kept + added,
+    deposited: before.deposited + added,
+  }
+}
+
+pub spec fn Run.from_top_ups(self, n: Int) -> Int { min(@draw(n).short, Int(@terms.top_up_room)) }
+
+pub spec fn Run.top_ups(self, n: Int) -> Int {
+  (@from_top_ups(n) + @terms.top_up_size - 1) / @terms.top_up_size
+}
+
+// The last `amount` kilobytes of a cycle, which only day passes can cover.
+pub spec data Shortfall { cycle: Cycle, amount: Int, pass_size: Int, pass_limit: Int }
+
+pub spec fn Run.shortfall(self, n: Int) -> Shortfall {
+  Shortfall {
+    cycle: cycle_at(@cycles, n),
+    amount: @draw(n).short - @from_top_ups(n),
+    pass_size: @terms.pass_size,
+    pass_limit: @terms.pass_limit,
+  }
+}
+
+pub spec fn Shortfall.is_sound(self) -> Bool {
+  @cycle.is_in_order() and 0 <= @amount <= @cycle.data and @pass_size >= 0 and @pass_limit >= 0
+}
+
+// How many busy days had some of it.
+pub spec fn Shortfall.days(self) -> Int {
+  opaque
+
+  claim 0 <= result <= max_cycle_days
+  claim if @is_sound() {
+    every day in 0..max_cycle_days + 1 { (@cycle.data_after[day] < @amount) == (day < result) }
+  }
+
+  @cycle.data_after.find_where(after => after >= @amount) else max_cycle_days
+}
+
+pub spec fn Shortfall.passes(self) -> Int { min(@days(), @pass_limit) }
+
+// Passes go to the earliest of those days, which have the highest numbers.
+pub spec fn Shortfall.covered_on(self, day: Int) -> Int {
+  if day >= @days() - @passes() { min(@cycle.share_of(@amount, day), @pass_size) } else { 0 }
+}
+
+pub spec fn Shortfall.is_slow(self, day: Int) -> Bool {
+  @covered_on(day) < @cycle.share_of(@amount, day)
+}
+
+pub spec fn Shortfall.covered(self) -> Int { @covered_before(32) }
+
+pub spec fn Shortfall.slow_days(self) -> Int { @slow_days_from(0) }
+
+// What passes covered on the busy days up to `end`.
+pub spec fn Shortfall.covered_before(self, end: Int) -> Int {
+  if end <= 0 { 0 } else { @covered_before(end - 1) + @covered_on(end - 1) }
+}
+
+// How many busy days from `from` on were slow.
+pub spec fn Shortfall.slow_days_from(self, from: Int) -> Int {
+  decreases 32 - from
+  claim 0 <= result <= max(32 - from, 0)
+
+  if from >= 32 { 0 } else { Int(@is_slow(from)) + @slow_days_from(from + 1) }
+}
+
+// How far `amount` is over `limit`.
+pub spec fn over(amount: Int, limit: Int) -> Int { max(amount - limit, 0) }

@@ -1,0 +1,73 @@
+// Lemmas about saved data.
+
+part of model
+
+// A run of cycles deposits no more than an allowance each.
+pub proof fn deposits_are_bounded(run: Run, earlier: Int, n: Int) {
+  require earlier <= n
+
+  spec deposits = run.draw(n).deposited - run.draw(earlier).deposited
+  claim 0 <= deposits <= (n - earlier) * run.terms.allowance
+  claim deposits <= (n - earlier) * plenty
+
+  decreases n - earlier
+
+  if earlier < n {
+    deposits_are_bounded(run, earlier, n - 1)
+    deposit_is_added(run, n)
+  }
+}
+
+pub proof fn deposit_is_added(run: Run, n: Int) {
+  claim run.draw(n).deposited == run.draw(n - 1).deposited + run.draw(n).added
+  claim if n < 0 { run.draw(n) == Draw {} }
+
+  unfold run.draw(n)
+  unfold run.draw(n - 1)
+}
+
+// A bank holds no more than the deposits that are still in date.
+pub proof fn balance_is_in_date(run: Run, n: Int) {
+  claim run.draw(n).balance <= run.draw(n).deposited - run.draw(n - run.terms.lifetime).deposited
+
+  deposits_are_bounded(run, n - run.terms.lifetime, n)
+  if run.terms.lifetime > 0 { deposits_are_bounded(run, n - run.terms.lifetime, n - 1) }
+  unfold run.draw(n)
+}
+
+// This is all that a bank's code has to know to take cycle `n`'s step.
+pub proof fn bank_steps(run: Run, n: Int) {
+  require n >= 0
+
+  spec lifetime = run.terms.lifetime
+  spec before = run.draw(n - 1)
+  spec draw = run.draw(n)
+  spec used = cycle_at(run.cycles, n).data
+  spec in_date = before.deposited - run.draw(n - max(lifetime, 1)).deposited
+  spec kept = min(before.balance - draw.from_saved, in_date)
+  claim draw.from_saved == min(over(used, run.terms.before_saved), before.balance)
+  claim draw.from_allowance == min(used - draw.from_saved, run.terms.allowance)
+  claim draw.added == min(run.terms.allowance - draw.from_allowance, run.terms.saved_cap - kept)
+  claim draw.balance == kept + draw.added, draw.deposited == before.deposited + draw.added
+  claim draw.expired == before.balance - draw.from_saved - kept, draw.expired <= run.terms.allowance
+  claim 0 <= in_date <= n * plenty, 0 <= before.deposited <= n * plenty
+
+  deposits_are_bounded(run, n - max(lifetime, 1), n - 1)
+  deposits_are_bounded(run, -1, n - 1)
+  deposits_are_bounded(run, min(n - max(lifetime, 1), -1), n - max(lifetime, 1))
+  deposit_is_added(run, min(n - max(lifetime, 1), -1))
+  deposit_is_added(run, -1)
+  deposit_is_added(run, n - lifetime)
+  balance_is_in_date(run, n - 1)
+  unfold run.draw(n)
+}
+
+pub proof fn allowance_is_all(run: Run, n: Int) {
+  require n >= 0, run.terms.lifetime == 0
+
+  spec draw = run.draw(n)
+  claim draw.from_allowance == min(cycle_at(run.cycles, n).data, run.terms.allowance)
+  claim draw.from_saved == 0, draw.expired == 0, draw.added == 0, draw.balance == 0
+
+  bank_steps(run, n)
+}
