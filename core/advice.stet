@@ -19,20 +19,20 @@ pub type Advice =
 // The claims below are written in these terms, which the code doesn't use.
 spec fn Comparison.meets_needs(self, plan: Int, limit: SlowLimit) -> Bool {
   0 <= plan < @outcomes.size
-    and (@plans.value[plan].max_lines is not :up_to(most) or @lines <= most)
+    and (@given[plan].max_lines is not :up_to(most) or @lines <= most)
     and (limit is not :per_cycle(each_cycle)
       or @outcomes[plan].most_slow_days_in_a_cycle <= each_cycle)
     and (limit is not :in_total(all_cycles) or @outcomes[plan].slow_days <= all_cycles)
 }
 
 spec fn Comparison.is_on_offer(self, plan: Int, limit: SlowLimit) -> Bool {
-  @meets_needs(plan, limit) and not @plans.value[plan].is_closed
+  @meets_needs(plan, limit) and not @given[plan].is_closed
 }
 
 spec fn Comparison.cents_if_joined(self, plan: Size) -> Int {
   require plan < @outcomes.size
 
-  @outcomes[plan].total.units + @plans.value[plan].joining_fee.units
+  @outcomes[plan].total.units + @given[plan].joining_fee.units
 }
 
 spec fn Comparison.is_best_offer(self, plan: Size, limit: SlowLimit) -> Bool {

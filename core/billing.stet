@@ -3,13 +3,15 @@
 // A cycle's data is drawn from its sources in a fixed order, so the cycle's total is enough to say
 // how much each one gave. Single days only matter once the plan has run out.
 
-part proofs/stages
+part proofs/rules_kept, proofs/stages
 
 import masks
 import ./bill { Bill, Charge, DataUse, SavedData }
 import ./history { Calendar, Cycle }
 import ./model { Draw, Run, Shortfall, are_in_order, cycle_at, over }
 import ./outcome { Counts }
+import ./plan { Plan }
+import ./rules
 import ./terms { Terms, plenty }
 import ./units { Kilobytes, LineCount, Price, excess }
 

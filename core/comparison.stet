@@ -6,14 +6,22 @@ import ./bill { Bill }
 import ./billing
 import ./history { Calendar, History }
 import ./lanes { Lanes }
+import ./model { Run }
 import ./outcome { Outcome }
 import ./plan { Plan }
+import ./rules
 import ./terms { Terms }
 import ./units { LineCount, Money, Price }
 
 // Plans that are packed into lanes. Make one once, and replay any number of households through it.
 // A plan is always referred to by its position in the list that was given to `new`.
-pub type Catalog { plans: Frozen<List<Terms>>, lanes: Lanes }
+pub type Catalog {
+  plans: Frozen<List<Terms>>,
+  lanes: Lanes,
+  // The caller's own plans, which only claims read.
+  given: ProofOnly<List<Plan>>,
+}
+  claim are_terms_of(@plans.value, @given)
 
 pub type Comparison {
   // One for each plan, in the catalog's order.
@@ -21,8 +29,13 @@ pub type Comparison {
   plans: Frozen<List<Terms>>,
   lines: LineCount,
   calendar: Frozen<Calendar>,
+  given: ProofOnly<List<Plan>>,
 } where outcomes.size == plans.value.size
-  claim @calendar.value.is_sound()
+  claim are_terms_of(@plans.value, @given) and @calendar.value.is_sound()
+
+spec fn are_terms_of(all_terms: [Terms], plans: [Plan]) -> Bool {
+  all_terms.size == plans.size and every at, terms in all_terms { terms.are_of(plans[at]) }
+}
 
 // A plan's bills add up to more than Money can hold.
 pub data TotalTooLarge { plan: Size }
@@ -34,12 +47,21 @@ TotalTooLarge is Shown {
 }
 
 pub fn Catalog.new(plans: [Plan]) -> Catalog {
+  claim result.given == plans
+
   all_terms = plans.map(Terms.of)
-  Catalog { lanes: Lanes.new(all_terms), plans: Frozen.of(all_terms) }
+  Catalog { lanes: Lanes.new(all_terms), plans: Frozen.of(all_terms), given: proof_only(plans) }
 }
 
 // Works out what every plan would have cost a household with this history and this many lines.
 pub fn Catalog.replay(self, history: History, lines: LineCount) -> Comparison fails TotalTooLarge {
+  // A comparison is of the caller's own plans, lines and history.
+  claim if succeeds {
+    result.given == @given
+      and result.lines == lines
+      and result.calendar.value == history.calendar.value
+  }
+
   cycles = history.calendar.cycles
   var outcomes =
     List.filled(@plans.size, Outcome { total: 0, slow_days: 0, most_slow_days_in_a_cycle: 0 })
@@ -55,12 +77,36 @@ pub fn Catalog.replay(self, history: History, lines: LineCount) -> Comparison fa
   }
 
   if too_large is some(plan) { fail TotalTooLarge { plan } }
-  Comparison { outcomes, plans: @plans, lines, calendar: history.calendar }
+  Comparison { outcomes, plans: @plans, lines, calendar: history.calendar, given: @given }
 }
 
 // Returns a plan's itemized bills, one for each cycle.
 pub fn Comparison.bills(self, plan: Size) -> List<Bill> {
   require plan < @outcomes.size
 
-  billing.bills(@plans.value[plan], @calendar.value, @lines)
+  spec given = @given[plan]
+  spec cycles = @calendar.value.cycles
+  claim result.size == cycles.size and rules.never_uses_expired_data(given, result)
+  claim every n, bill in result {
+    opening = rules.opening_balance(result, n)
+    rules.assigns_each_unit_once(bill, cycles[n])
+      and rules.draws_what_it_has(given, bill, opening)
+      and rules.expires_on_time(given, result, n)
+      and rules.uses_its_own_data_first(given, bill, opening)
+      and rules.needs_each_top_up(given, bill)
+      and rules.needs_each_day_pass(given, bill, cycles[n])
+      and rules.is_at_list_price(given, bill, @lines)
+  } by {
+    billing.bill_keeps_the_rules(given, result, @run(plan), @lines, n)
+  }
+
+  all = billing.bills(@plans.value[plan], @calendar.value, @lines)
+  proof billing.saved_data_is_in_date(given, all, @run(plan), @lines)
+  all
+}
+
+spec fn Comparison.run(self, plan: Int) -> Run {
+  require 0 <= plan < @plans.value.size
+
+  Run { terms: @plans.value[plan], cycles: @calendar.value.cycles }
 }

@@ -36,9 +36,7 @@ pub data Terms {
 pub type BlockSize = Kilobytes where it > 0
 
 pub fn Terms.of(plan: Plan) -> Terms {
-  // The claims about advice are written in these terms.
-  claim result.joining_fee == plan.joining_fee
-  claim result.max_lines == plan.max_lines and result.is_closed == plan.is_closed
+  claim result.are_of(plan)
 
   (included_minutes, minute_price) = metering_terms(plan.minutes)
   (included_texts, text_price) = metering_terms(plan.texts)
@@ -85,6 +83,40 @@ pub fn Terms.of(plan: Plan) -> Terms {
   }
 
   terms
+}
+
+// Whether these are that plan's terms.
+pub spec fn Terms.are_of(self, plan: Plan) -> Bool {
+  has_limit = plan.data != :unlimited
+  @monthly_fee == plan.monthly_fee
+    and @extra_line_fee == plan.extra_line_fee
+    and @joining_fee == plan.joining_fee
+    and @max_lines == plan.max_lines
+    and @is_closed == plan.is_closed
+    and @allowance == amount_of(plan.data)
+    and (@included_minutes, @minute_price) == metering_terms(plan.minutes)
+    and (@included_texts, @text_price) == metering_terms(plan.texts)
+    and (if has_limit and plan.rollover is some(rollover) {
+      @lifetime == rollover.cycles
+        and @before_saved == (if rollover.order == :saved_first { 0 } else { @allowance })
+        and @saved_cap == (if rollover.cap is :up_to(cap) { Int(cap) } else { no_cap })
+    } else {
+      @lifetime == 0
+    })
+    and (if has_limit and plan.top_up is some(top_up) {
+      @top_up_room == min(top_up.data * amount_of(top_up.per_cycle), plenty)
+        and @top_up_size == top_up.data
+        and @top_up_price == top_up.price
+    } else {
+      @top_up_room == 0
+    })
+    and (if has_limit and plan.day_pass is some(pass) {
+      @pass_size == amount_of(pass.data)
+        and @pass_limit == amount_of(pass.per_cycle)
+        and @pass_price == pass.price
+    } else {
+      @pass_limit == 0
+    })
 }
 
 pub fn Terms.can_run_out(self) -> Bool { Int(@allowance) + @top_up_room < plenty }

@@ -43,6 +43,25 @@ pub proof fn passes_are_used(short: Shortfall, end: Int) {
   if end > 0 { passes_are_used(short, end - 1) }
 }
 
+pub proof fn short_days_are_counted(short: Shortfall, end: Int) {
+  require short.is_sound(), 0 <= end <= 32
+  claim short.cycle.data_after[..end].count(after => after < short.amount) == min(end, short.days())
+
+  if end > 0 { short_days_are_counted(short, end - 1) }
+}
+
+// Only a short day can be slow, and it is if it has no pass.
+pub proof fn slow_days_are_short(short: Shortfall, from: Int) {
+  require short.is_sound(), 0 <= from <= 32
+  claim short.days() - short.passes() - from
+    <= short.slow_days_from(from)
+    <= over(short.days(), from)
+  decreases 32 - from
+
+  short_days_have_shares(short)
+  if from < 32 { slow_days_are_short(short, from + 1) }
+}
+
 pub proof fn no_shortfall_no_days(short: Shortfall) {
   require short.is_sound(), short.amount == 0
   claim short.days() == 0, short.covered() == 0, short.slow_days() == 0

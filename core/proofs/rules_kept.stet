@@ -1,0 +1,74 @@
+// Why the model's bills keep the rules.
+
+part of billing
+
+pub proof fn bill_keeps_the_rules(plan: Plan, all: [Bill], run: Run, lines: Int, n: Int) {
+  require run.terms.are_of(plan), are_in_order(run.cycles), are_itemized(all, run, lines)
+  require 0 <= n < all.size <= history.max_cycles
+
+  spec opening = rules.opening_balance(all, n)
+  claim rules.assigns_each_unit_once(all[n], run.cycles[n])
+  claim rules.draws_what_it_has(plan, all[n], opening)
+  claim rules.expires_on_time(plan, all, n)
+  claim rules.uses_its_own_data_first(plan, all[n], opening)
+  claim rules.needs_each_top_up(plan, all[n])
+  claim rules.needs_each_day_pass(plan, all[n], run.cycles[n])
+  claim rules.is_at_list_price(plan, all[n], lines)
+
+  prove is_at_stage(all[n], finished, run, n, lines)
+  model.deposit_is_added(run, -1)
+  prove opening == run.draw(n - 1).balance
+  model.bank_steps(run, n)
+  bills_list_deposits(all, run, lines, min(n + 1 - run.terms.lifetime, n), n)
+
+  short = run.shortfall(n)
+  model.shortfall_is_sound(run, n)
+  model.covers_all_but_slow_days(short, 32)
+  model.passes_are_used(short, 32)
+  model.short_days_are_counted(short, 32)
+  model.slow_days_are_short(short, 0)
+  prove all[n].data.from_day_passes + all[n].data.slowed == short.amount
+}
+
+pub proof fn saved_data_is_in_date(plan: Plan, all: [Bill], run: Run, lines: Int) {
+  require run.terms.are_of(plan), are_itemized(all, run, lines)
+  claim rules.never_uses_expired_data(plan, all)
+
+  prove every last in 0..all.size {
+    every first in 0..last + 1 {
+      all[first..last + 1].sum(bill => bill.data.from_saved)
+        <= rules.saved_by(all[max(0, first - run.terms.lifetime)..last])
+    }
+  } by {
+    use_comes_out_of_bank(all, run, lines, first, last + 1)
+    model.balance_is_in_date(run, first - 1)
+    model.bank_steps(run, last)
+    bills_list_deposits(all, run, lines, first - run.terms.lifetime, last)
+  }
+}
+
+proof fn bills_list_deposits(all: [Bill], run: Run, lines: Int, from: Int, to: Int) {
+  require are_itemized(all, run, lines), from <= to, 0 <= to <= all.size
+  claim rules.saved_by(all[max(from, 0)..to])
+    == run.draw(to - 1).deposited - run.draw(from - 1).deposited
+  decreases to
+
+  model.deposit_is_added(run, to - 1)
+  model.deposit_is_added(run, from - 1)
+  if max(from, 0) < to { bills_list_deposits(all, run, lines, from, to - 1) }
+}
+
+proof fn use_comes_out_of_bank(all: [Bill], run: Run, lines: Int, from: Int, to: Int) {
+  require are_itemized(all, run, lines), 0 <= from <= to <= all.size
+
+  spec deposits = run.draw(to - 1).deposited - run.draw(from - 1).deposited
+  claim all[from..to].sum(bill => bill.data.from_saved)
+    <= run.draw(from - 1).balance + deposits - run.draw(to - 1).balance
+
+  decreases to
+
+  if from < to {
+    use_comes_out_of_bank(all, run, lines, from, to - 1)
+    model.bank_steps(run, to - 1)
+  }
+}

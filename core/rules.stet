@@ -1,0 +1,144 @@
+// The rules that finished bills have to keep. They're written in the plan's own terms, and share
+// nothing with the code or with the model. `Comparison.bills` claims them all.
+
+import ./bill { Bill, Charge }
+import ./history { Cycle }
+import ./plan { Limit, Metering, Plan }
+
+// Every kilobyte, minute and text of a cycle is on its bill, under exactly one heading.
+pub spec fn assigns_each_unit_once(bill: Bill, cycle: Cycle) -> Bool {
+  data = bill.data
+  bill.first_day == cycle.first_day
+    and bill.last_day == cycle.last_day
+    and data.from_saved
+        + data.from_allowance
+        + data.from_top_ups
+        + data.from_day_passes
+        + data.slowed
+      == cycle.data
+    and bill.included_minutes + bill.extra_minutes.count == cycle.minutes
+    and bill.included_texts + bill.extra_texts.count == cycle.texts
+    and bill.slow_days.is_empty() == (data.slowed == 0)
+}
+
+// A bill draws no more than the bank and the allowance have, in the plan's order. It saves the rest
+// of the allowance, up to the cap.
+pub spec fn draws_what_it_has(plan: Plan, bill: Bill, opening_balance: Int) -> Bool {
+  data = bill.data
+  saved = bill.saved
+  data.from_saved + saved.expired <= opening_balance
+    and is_within(data.from_allowance + saved.added, plan.data)
+    and saved.balance == opening_balance - data.from_saved - saved.expired + saved.added
+    and if plan.rollover is some(rollover) and plan.data is :up_to(allowance) {
+      is_within(saved.balance, rollover.cap)
+        and (data.from_allowance + saved.added == allowance or is_at(saved.balance, rollover.cap))
+        and match rollover.order {
+          :saved_first => data.from_allowance == 0 or data.from_saved == opening_balance
+          :allowance_first => data.from_saved == 0 or data.from_allowance == allowance
+        }
+    } else {
+      saved.balance == 0
+    }
+}
+
+// No run of cycles uses more saved data than was saved recently enough to reach it. That holds for
+// every run exactly when each kilobyte that's used can be traced to its own one that was in date.
+pub spec fn never_uses_expired_data(plan: Plan, bills: [Bill]) -> Bool {
+  every last in 0..bills.size {
+    every first in 0..last + 1 {
+      bills[first..last + 1].sum(bill => bill.data.from_saved)
+        <= saved_by(bills[max(0, first - lifetime(plan))..last])
+    }
+  }
+}
+
+// What a bill keeps of its older data is in date, and it loses none that is.
+pub spec fn expires_on_time(plan: Plan, bills: [Bill], n: Int) -> Bool {
+  require 0 <= n < bills.size
+
+  saved = bills[n].saved
+  in_date = saved_by(bills[(n + 1 - lifetime(plan)).clamp(0, n)..n])
+  saved.balance - saved.added == min(opening_balance(bills, n) - bills[n].data.from_saved, in_date)
+}
+
+// Nothing is bought or slowed while the plan has data of its own.
+pub spec fn uses_its_own_data_first(plan: Plan, bill: Bill, opening_balance: Int) -> Bool {
+  data = bill.data
+  if data.from_top_ups + data.from_day_passes + data.slowed > 0 {
+    is_at(data.from_allowance, plan.data) and data.from_saved == opening_balance
+  }
+}
+
+// One top-up fewer wouldn't have been enough. They're within the limit, and used up before any day
+// pass or slowing.
+pub spec fn needs_each_top_up(plan: Plan, bill: Bill) -> Bool {
+  data = bill.data
+  count = bill.top_ups.count
+  top_up = plan.top_up else return count == 0 and data.from_top_ups == 0
+  (count - 1) * top_up.data < data.from_top_ups <= count * top_up.data
+    and is_within(count, top_up.per_cycle)
+    and if data.from_day_passes + data.slowed > 0 {
+      is_at(count, top_up.per_cycle) and data.from_top_ups == count * top_up.data
+    }
+}
+
+// There's one pass for each day that used data after the top-ups had run out, up to the limit. Each
+// of those days is slow unless it had a pass.
+pub spec fn needs_each_day_pass(plan: Plan, bill: Bill, cycle: Cycle) -> Bool {
+  data = bill.data
+  count = bill.day_passes.count
+  short_days = cycle.data_after.count(after => after < data.from_day_passes + data.slowed)
+  short_days - count <= bill.slow_days.size <= short_days and match plan.day_pass {
+    none => count == 0 and data.from_day_passes == 0
+    some(pass) => count <= short_days
+      and count <= data.from_day_passes
+      and is_within(count, pass.per_cycle)
+      and (count == short_days or is_at(count, pass.per_cycle))
+      and (pass.data is not :up_to(size) or data.from_day_passes <= count * size)
+      and (count > 0 or data.from_day_passes == 0)
+  }
+}
+
+// Each charge is at the plan's price, and the total is their sum.
+pub spec fn is_at_list_price(plan: Plan, bill: Bill, lines: Int) -> Bool {
+  bill.monthly_fee == plan.monthly_fee
+    and bill.extra_lines.count == lines - 1
+    and costs(bill.extra_lines, plan.extra_line_fee.units)
+    and costs(bill.top_ups, if plan.top_up is some(top_up) { top_up.price.units } else { 0 })
+    and costs(bill.day_passes, if plan.day_pass is some(pass) { pass.price.units } else { 0 })
+    and is_metered(plan.minutes, bill.included_minutes, bill.extra_minutes)
+    and is_metered(plan.texts, bill.included_texts, bill.extra_texts)
+    and bill.total.units
+      == bill.monthly_fee.units
+        + bill.extra_lines.cost.units
+        + bill.top_ups.cost.units
+        + bill.day_passes.cost.units
+        + bill.extra_minutes.cost.units
+        + bill.extra_texts.cost.units
+}
+
+pub spec fn opening_balance(bills: [Bill], n: Int) -> Int {
+  if 0 < n <= bills.size { bills[n - 1].saved.balance } else { 0 }
+}
+
+pub spec fn saved_by(bills: [Bill]) -> Int { bills.sum(bill => bill.saved.added) }
+
+spec fn lifetime(plan: Plan) -> Int {
+  if plan.rollover is some(rollover) and plan.data != :unlimited { rollover.cycles } else { 0 }
+}
+
+spec fn is_metered(metering: Metering, included: Int, extra: Charge) -> Bool {
+  match metering {
+    :unlimited => extra.count == 0 and costs(extra, 0)
+    :metered(most, price) =>
+      included <= most and (extra.count == 0 or included == most) and costs(extra, price.units)
+  }
+}
+
+spec fn costs(charge: Charge, cents_each: Int) -> Bool {
+  charge.cost.units == charge.count * cents_each
+}
+
+spec fn is_within(amount: Int, limit: Limit) -> Bool { limit is not :up_to(most) or amount <= most }
+
+spec fn is_at(amount: Int, limit: Limit) -> Bool { limit is :up_to(most) and amount == most }
