@@ -9,7 +9,7 @@ import masks
 import ./bill { Bill, Charge, DataUse, SavedData }
 import ./history { Calendar, Cycle }
 import ./model { Draw, Run, Shortfall, are_in_order, cycle_at, over }
-import ./outcome { Counts }
+import ./outcome { Counts, Outcome, is_outcome_of }
 import ./plan { Plan }
 import ./rules
 import ./terms { Terms, plenty }
@@ -175,10 +175,32 @@ fn charge(count: u32, price: Price) -> Charge { Charge { count, cost: price * co
 
 // Takes the same steps without itemizing, for a plan whose numbers are too large for a lane.
 pub simd fn count(terms: Terms, cycles: [Cycle]) -> Counts {
-  proved require are_in_order(cycles)
+  spec run = Run { terms, cycles }
+  proved require are_in_order(cycles), cycles.size <= history.max_cycles
+  claim result.are_of(run)
 
+  proof model.deposit_is_added(run, -1)
+  proof model.deposit_is_added(run, -1 - terms.lifetime)
   var counts = Counts {}, bank = Bank {}, deposits = List.filled(cycles.size, u32(0))
   for at, cycle in cycles {
+    invariant bank.is_before(run, at) and deposits.size == cycles.size
+    invariant every n in 0..at { deposits[n] == run.draw(n).added }
+    invariant counts.extra_minutes == run.extra_minutes(at) <= at * plenty
+    invariant counts.extra_texts == run.extra_texts(at) <= at * plenty
+    invariant run.tally(at) == model.Tally {
+      top_ups: counts.top_ups,
+      day_passes: counts.day_passes,
+      slow_days: counts.slow_days,
+      most_slow_days: counts.most_slow_days,
+    }
+
+    proof {
+      model.bank_steps(run, at)
+      model.deposit_is_added(run, at - terms.lifetime)
+      model.tally_steps(run, at)
+      if run.draw(at).short == 0 { model.no_shortfall_no_days(run.shortfall(at)) }
+    }
+
     data = draw_down(terms, cycle.data, bank.balance)
     due = if 0 < terms.lifetime <= at { deposits[at - terms.lifetime] } else { 0 }
     deposits[at] = bank.roll_over(terms, data, due).added
@@ -188,6 +210,7 @@ pub simd fn count(terms: Terms, cycles: [Cycle]) -> Counts {
 
     bought = min(data.slowed, terms.top_up_room)
     short = walk_short_days(terms, cycle, data.slowed - bought)
+    proof model.slow_bits_are_counted(run.shortfall(at), short.slow, 0)
     counts.top_ups += bought.ceil_div(terms.top_up_size)
     counts.day_passes += short.passes
     counts.slow_days += short.slow.count_ones()

@@ -3,7 +3,7 @@
 // The bills and the lanes are each proved to give these answers, and the answers are proved to keep
 // the rules in rules.stet.
 
-part proofs/bank, proofs/short_days
+part proofs/bank, proofs/short_days, proofs/sums
 
 import time { Date }
 import ./history { Cycle, max_cycle_days }
@@ -126,6 +126,57 @@ pub spec fn Shortfall.slow_days_from(self, from: Int) -> Int {
 
   if from >= 32 { 0 } else { Int(@is_slow(from)) + @slow_days_from(from + 1) }
 }
+
+pub spec data Tally {
+  top_ups: Int = 0,
+  day_passes: Int = 0,
+  slow_days: Int = 0,
+  most_slow_days: Int = 0,
+}
+
+// What the plan did in the first `count` cycles.
+pub spec fn Run.tally(self, count: Int) -> Tally {
+  opaque
+
+  claim 0 <= result.top_ups <= max(count, 0) * plenty, 0 <= result.day_passes <= max(count, 0) * 32
+  claim 0 <= result.most_slow_days <= result.slow_days <= max(count, 0) * 32
+
+  if count <= 0 { return Tally {} }
+  before = @tally(count - 1)
+  short = @shortfall(count - 1)
+  Tally {
+    top_ups: before.top_ups + @top_ups(count - 1),
+    day_passes: before.day_passes + short.passes(),
+    slow_days: before.slow_days + short.slow_days(),
+    most_slow_days: max(before.most_slow_days, short.slow_days()),
+  }
+}
+
+pub spec fn Run.extra_minutes(self, count: Int) -> Int {
+  require 0 <= count <= @cycles.size
+
+  @cycles[..count].sum(cycle => over(cycle.minutes, @terms.included_minutes))
+}
+
+pub spec fn Run.extra_texts(self, count: Int) -> Int {
+  require 0 <= count <= @cycles.size
+
+  @cycles[..count].sum(cycle => over(cycle.texts, @terms.included_texts))
+}
+
+// What the first `count` cycles cost.
+pub spec fn Run.cents_until(self, count: Int, lines: Int) -> Int {
+  require 0 <= count <= @cycles.size
+
+  count * @terms.monthly_fee.units
+    + count * (lines - 1) * @terms.extra_line_fee.units
+    + @tally(count).top_ups * @terms.top_up_price.units
+    + @tally(count).day_passes * @terms.pass_price.units
+    + @extra_minutes(count) * @terms.minute_price.units
+    + @extra_texts(count) * @terms.text_price.units
+}
+
+pub spec fn Run.cents(self, lines: Int) -> Int { @cents_until(@cycles.size, lines) }
 
 // How far `amount` is over `limit`.
 pub spec fn over(amount: Int, limit: Int) -> Int { max(amount - limit, 0) }

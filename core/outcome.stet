@@ -1,5 +1,6 @@
 // What a plan would have come to over the whole history.
 
+import ./model { Run }
 import ./terms { Terms }
 import ./units { LineCount, Money, Price }
 
@@ -13,6 +14,27 @@ pub data Counts {
   extra_texts: Size = 0,
   slow_days: Size = 0,
   most_slow_days: Size = 0,
+}
+
+// Whether this is what the model gives.
+pub spec fn is_outcome_of(outcome: Outcome, run: Run, lines: Int) -> Bool {
+  opaque
+
+  tally = run.tally(run.cycles.size)
+  outcome.total.units == run.cents(lines)
+    and outcome.slow_days == tally.slow_days
+    and outcome.most_slow_days_in_a_cycle == tally.most_slow_days
+}
+
+pub spec fn Counts.are_of(self, run: Run) -> Bool {
+  count = run.cycles.size
+  tally = run.tally(count)
+  @top_ups == tally.top_ups
+    and @day_passes == tally.day_passes
+    and @extra_minutes == run.extra_minutes(count)
+    and @extra_texts == run.extra_texts(count)
+    and @slow_days == tally.slow_days
+    and @most_slow_days == tally.most_slow_days
 }
 
 // Returns none if the total is too large. Nothing on a bill is rounded, so pricing the counts gives

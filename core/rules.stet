@@ -3,6 +3,7 @@
 
 import ./bill { Bill, Charge }
 import ./history { Cycle }
+import ./outcome { Outcome }
 import ./plan { Limit, Metering, Plan }
 
 // Every kilobyte, minute and text of a cycle is on its bill, under exactly one heading.
@@ -115,6 +116,15 @@ pub spec fn is_at_list_price(plan: Plan, bill: Bill, lines: Int) -> Bool {
         + bill.day_passes.cost.units
         + bill.extra_minutes.cost.units
         + bill.extra_texts.cost.units
+}
+
+// An outcome is the sum of its bills.
+pub spec fn add_up_to(bills: [Bill], outcome: Outcome) -> Bool {
+  most = outcome.most_slow_days_in_a_cycle
+  outcome.total.units == bills.sum(bill => bill.total.units)
+    and outcome.slow_days == bills.sum(bill => bill.slow_days.size)
+    and (every bill in bills { bill.slow_days.size <= most })
+    and (most == 0 or any bill in bills { bill.slow_days.size == most })
 }
 
 pub spec fn opening_balance(bills: [Bill], n: Int) -> Int {

@@ -47,6 +47,30 @@ pub proof fn saved_data_is_in_date(plan: Plan, all: [Bill], run: Run, lines: Int
   }
 }
 
+pub proof fn outcome_is_their_sum(outcome: Outcome, all: [Bill], run: Run, lines: Int) {
+  require are_itemized(all, run, lines), is_outcome_of(outcome, run, lines)
+  claim rules.add_up_to(all, outcome)
+
+  bills_add_up(all, run, lines, all.size)
+}
+
+proof fn bills_add_up(all: [Bill], run: Run, lines: Int, count: Int) {
+  require are_itemized(all, run, lines), 0 <= count <= all.size
+
+  spec most = run.tally(count).most_slow_days
+  claim all[..count].sum(bill => bill.total.units) == run.cents_until(count, lines)
+  claim all[..count].sum(bill => bill.slow_days.size) == run.tally(count).slow_days
+  claim every n in 0..count { all[n].slow_days.size <= most }
+  claim most == 0 or any n in 0..count { all[n].slow_days.size == most }
+
+  if count > 0 {
+    bills_add_up(all, run, lines, count - 1)
+    model.cents_add_up(run, count - 1, lines)
+    model.tally_steps(run, count - 1)
+    prove all[count - 1].total.units == run.cents_in_cycle(count - 1, lines)
+  }
+}
+
 proof fn bills_list_deposits(all: [Bill], run: Run, lines: Int, from: Int, to: Int) {
   require are_itemized(all, run, lines), from <= to, 0 <= to <= all.size
   claim rules.saved_by(all[max(from, 0)..to])
