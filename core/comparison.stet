@@ -21,7 +21,7 @@ pub type Catalog {
   // The caller's own plans, which only claims read.
   given: ProofOnly<List<Plan>>,
 }
-  claim are_terms_of(@plans.value, @given)
+  claim are_terms_of(@plans.value, @given) and @lanes.are_of(@plans.value)
 
 pub type Comparison {
   // One for each plan, in the catalog's order.

@@ -4,6 +4,7 @@
 // numbers might not fit is left to that module.
 
 part packing, pricing, steps
+part proofs/packed
 
 import masks
 import ./blocks { Block, DayRow, Rows, block_days, block_size, no_rows }
@@ -51,6 +52,18 @@ type Group {
   smallest_top_up: u32,
   // With more cycles than this, some lane's saved data could outgrow it.
   most_cycles: Int,
+
+  // Each lane's plan, which only claims read.
+  terms: ProofOnly<List<Terms>>,
+}
+
+// Whether each of the catalog's plans is in a lane, with its own terms.
+pub spec fn Lanes.are_of(self, catalog: [Terms]) -> Bool {
+  opaque
+
+  @can_run_all(catalog) and every plan in 0..catalog.size {
+    any group in @groups { group.has_plan(plan) }
+  }
 }
 
 type Steps { saves: Bool, tops_up: Bool, runs_out: Bool, has_passes: Bool }

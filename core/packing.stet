@@ -3,10 +3,25 @@
 part of lanes
 
 pub fn Lanes.new(catalog: [Terms]) -> Lanes {
+  claim result.are_of(catalog)
+
   var lanes = Lanes {}, order = List<Size>.filled_by(catalog.size, at => at)
+  spec unsorted = order
   order.sort_by_int(at => grouping_key(catalog[at]))
-  lanes.groups.reserve_exact(order.size.ceil_div(width))
-  for plans in order.chunks(width) { lanes.add_group(catalog, plans) }
+  prove every plan in order { plan < catalog.size }
+  prove every plan in 0..catalog.size { unsorted[plan] == plan and order.has(unsorted[plan]) }
+
+  group_count = order.size.ceil_div(width)
+  lanes.groups.reserve_exact(group_count)
+  for at in 0..group_count {
+    invariant lanes.groups.size == at and lanes.can_run_all(catalog)
+    invariant every i in 0..min(at * width, order.size) {
+      lanes.groups[i / width].has_plan(order[i])
+    }
+
+    lanes.add_group(catalog, order[at * width..min((at + 1) * width, order.size)])
+  }
+
   lanes
 }
 
@@ -33,13 +48,23 @@ fn grouping_key(plan: Terms) -> Int {
 }
 
 fn Lanes.add_group(edit self, catalog: [Terms], positions: [Size]) {
+  require 1 <= positions.size <= width
+  proved require @can_run_all(catalog), every plan in positions { plan < catalog.size }
+  claim @can_run_all(catalog)
+  claim @groups.size == old @groups.size + 1 and (old @groups).is_prefix_of(@groups)
+  claim every plan in positions { @groups[old @groups.size].has_plan(plan) }
+
   var lane_plans: [Size; width] = [positions[0]; width]
   lane_plans[..positions.size].copy_from(positions)
   plans = lane_plans.map(at => catalog[at])
   steps = plans.map(steps_for)
 
   var long_lifetimes = List<u32>()
-  for plan in plans {
+  for at, plan in plans {
+    invariant every k in 0..at {
+      plans[k].lifetime <= longest_delay or long_lifetimes.has(plans[k].lifetime)
+    }
+
     if plan.lifetime > longest_delay { long_lifetimes.push_unique(plan.lifetime) }
   }
 
@@ -72,16 +97,29 @@ fn Lanes.add_group(edit self, catalog: [Terms], positions: [Size]) {
       if plan.top_up_room > 0 { plan.top_up_size } else { plenty }
     }),
     most_cycles: smallest(plans, most_cycles_for),
+    terms: proof_only(plans),
   })
+
+  spec group = @groups[@groups.size - 1]
+  prove every k in 0..width { group.has_terms_in(k, plans[k]) }
+  prove every k in 0..width { group.allows_for(plans[k]) }
+  prove @can_run(group, catalog)
+  prove every earlier in old @groups { @can_run(earlier, catalog) }
 }
 
 fn row(plans: [Terms], term: fn(Terms) -> u32) -> Row {
+  require plans.size == width
+  claim every k in 0..width { result[k] == term(plans[k]) }
+
   var values = zeros
   for k in 0..width { values[k] = term(plans[k]) }
   values
 }
 
 fn smallest(plans: [Terms], term: fn(Terms) -> u32) -> u32 {
+  claim every plan in plans { result <= term(plan) }
+  claim result == plenty or any plan in plans { result == term(plan) }
+
   var least = plenty
   for plan in plans { least = min(least, term(plan)) }
   least
@@ -89,5 +127,7 @@ fn smallest(plans: [Terms], term: fn(Terms) -> u32) -> u32 {
 
 // A bank never counts more than an allowance for each cycle, or for each cycle of the lifetime.
 fn most_cycles_for(plan: Terms) -> u32 {
+  claim bank_fits(plan, result)
+
   if u64(plan.lifetime) * u64(plan.allowance) <= plenty { plenty } else { plenty / plan.allowance }
 }

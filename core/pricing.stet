@@ -19,6 +19,11 @@ type Prices {
 }
 
 fn prices_of(plans: [Terms]) -> Prices? {
+  require plans.size == width
+  claim if result is some(prices) {
+    every k in 0..width { prices.are_in(k, plans[k]) }
+  }
+
   Prices {
     monthly_fee: try price_row(plans, plan => plan.monthly_fee),
     extra_line_fee: try price_row(plans, plan => plan.extra_line_fee),
@@ -30,6 +35,11 @@ fn prices_of(plans: [Terms]) -> Prices? {
 }
 
 fn price_row(plans: [Terms], price: fn(Terms) -> Price) -> PriceRow? {
+  require plans.size == width
+  claim if result is some(cents) {
+    every k in 0..width { cents[k] == price(plans[k]).units }
+  }
+
   var cents: PriceRow = [0; width]
   for k in 0..width {
     cents[k] = try LanePrice.of(try u32.of(price(plans[k]).units))
