@@ -2,6 +2,7 @@
 // before it, so it takes several cycles to keep the processor busy.
 
 import ./history { Cycle, max_cycle_days }
+import ./model { cycle_at }
 import ./rows { LaneRow, Row, width, zeros }
 
 pub const block_size = 4
@@ -26,11 +27,45 @@ pub data Days {
   in_twos: [u32; 16],
 }
 
+pub spec fn count_for(cycles: [Cycle]) -> Int { (cycles.size + block_size - 1) / block_size }
+
+pub spec fn are_of(all: [Block], cycles: [Cycle]) -> Bool {
+  all.size == count_for(cycles) and every at, block in all { block.is_at(at, cycles) }
+}
+
+pub spec fn Block.is_at(self, at: Int, cycles: [Cycle]) -> Bool {
+  every j in 0..block_size { @has_cycle(j, cycle_at(cycles, at * block_size + j)) }
+}
+
+pub spec fn Block.has_cycle(self, j: Int, cycle: Cycle) -> Bool {
+  require 0 <= j < block_size
+
+  @data[j] == cycle.data and @days[j].data_after == cycle.data_after and @days[j].is_searchable()
+}
+
+pub spec fn Days.is_searchable(self) -> Bool {
+  (every k in 0..16 { @in_twos[k] == @data_after[2 * k] }) and every k in 0..4 {
+    @in_eights[0][k] == @data_after[8 * k + 1]
+      and @in_eights[1][k] == @data_after[8 * k + 3]
+      and @in_eights[2][k] == @data_after[8 * k + 5]
+  }
+}
+
 pub inline fn of(cycles: [Cycle]) -> List<Block> {
+  claim are_of(result, cycles)
+
   no_days = Days { data_after: [0; 32], in_eights: [[0; 4]; 3], in_twos: [0; 16] }
   empty = Block { data: [0; block_size], days: [no_days; block_size] }
   var all = List.filled(cycles.size.ceil_div(block_size), empty)
   for at, cycle in cycles {
+    invariant all.size == count_for(cycles)
+    invariant every i, filled in all {
+      every j in 0..block_size {
+        n = i * block_size + j
+        filled.has_cycle(j, cycle_at(cycles, if n < at { n } else { -1 }))
+      }
+    }
+
     edit block = all[at / block_size]
     block.data[at % block_size] = cycle.data
 
@@ -41,16 +76,42 @@ pub inline fn of(cycles: [Cycle]) -> List<Block> {
     for k in 0..4 { days.in_eights[0][k] = after[8 * k + 1] }
     for k in 0..4 { days.in_eights[1][k] = after[8 * k + 3] }
     for k in 0..4 { days.in_eights[2][k] = after[8 * k + 5] }
+    prove block.has_cycle(at % block_size, cycle)
   }
 
   all
 }
 
+pub spec fn Days.is_rising(self) -> Bool {
+  every high in 0..32 {
+    every low in 0..high { @data_after[low] <= @data_after[high] }
+  }
+}
+
+// Whether the first `count` days have less data after them than `short`, and not all of the next
+// `step` do, unless those are the last.
+pub spec fn Days.is_count(self, count: Int, step: Int, short: Int) -> Bool {
+  require step > 0
+
+  0 <= count <= 32 - step
+    and (count == 0 or @data_after[count - 1] < short)
+    and (count + step == 32 or short <= @data_after[count + step - 1])
+}
+
 // Counts the busy days that had some of each lane's shortfall. Those are the ones with less data
 // after them than that, so this counts whole runs of eight of them, then of two, and then the rest.
 pub inline fn Block.count_short_days(self, short: Rows) -> [DayRow; block_size] {
+  proved require every j in 0..block_size { @days[j].is_searchable() and @days[j].is_rising() }
+  claim every j in 0..block_size {
+    every k in 0..width { @days[j].is_count(result[j][k], 1, short[j][k]) }
+  }
+
   var eights: [[Quarter; width]; block_size] = [[0; width]; block_size]
   for j in 0..block_size {
+    invariant every i in 0..j {
+      every k in 0..width { @days[i].is_count(8 * eights[i][k], 8, short[i][k]) }
+    }
+
     after = @days[j].data_after
     for k in 0..width {
       by_one: u32 = if after[7] < short[j][k] { 1 } else { 0 }
@@ -61,6 +122,10 @@ pub inline fn Block.count_short_days(self, short: Rows) -> [DayRow; block_size] 
 
   var twos: [LaneRow; block_size] = [[0; width]; block_size]
   for j in 0..block_size {
+    invariant every i in 0..j {
+      every k in 0..width { @days[i].is_count(2 * twos[i][k], 2, short[i][k]) }
+    }
+
     first = @days[j].in_eights[0]
     second = @days[j].in_eights[1]
     third = @days[j].in_eights[2]
@@ -74,6 +139,10 @@ pub inline fn Block.count_short_days(self, short: Rows) -> [DayRow; block_size] 
 
   var counts: [DayRow; block_size] = [[0; width]; block_size]
   for j in 0..block_size {
+    invariant every i in 0..j {
+      every k in 0..width { @days[i].is_count(counts[i][k], 1, short[i][k]) }
+    }
+
     after = @days[j].in_twos
     for k in 0..width {
       run = twos[j][k]

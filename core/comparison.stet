@@ -66,7 +66,7 @@ pub fn Catalog.replay(self, history: History, lines: LineCount) -> Comparison fa
   var outcomes =
     List.filled(@plans.size, Outcome { total: 0, slow_days: 0, most_slow_days_in_a_cycle: 0 })
   var too_large: Size? = none
-  for unpriced in @lanes.replay(cycles, lines, edit outcomes) {
+  for unpriced in @lanes.replay(cycles, lines, edit outcomes, proof_only(@plans.value)) {
     plan = unpriced.plan
     terms = @plans.value[plan]
     counts = unpriced.counts else billing.count(terms, cycles)

@@ -4,11 +4,12 @@
 // numbers might not fit is left to that module.
 
 part packing, pricing, steps
-part proofs/packed
+part proofs/household, proofs/lane_bank, proofs/packed
 
 import masks
 import ./blocks { Block, DayRow, Rows, block_days, block_size, no_rows }
 import ./history { Cycle, max_cycles }
+import ./model { Run, are_in_order, cycle_at, over }
 import ./outcome { Counts, Outcome }
 import ./palette { Palettes, Picks }
 import ./rows { Row, width, zeros }
@@ -101,8 +102,10 @@ pub simd fn Lanes.replay(
   cycles: [Cycle],
   lines: LineCount,
   edit outcomes: [Outcome],
+  catalog: ProofOnly<List<Terms>>,
 ) -> List<Unpriced> {
   require cycles.size <= max_cycles
+  proved require @are_of(catalog), are_in_order(cycles), outcomes.size == catalog.size
 
   household =
     @household(cycles, lines) else return List.filled_by(outcomes.size, plan => Unpriced { plan })
@@ -111,12 +114,12 @@ pub simd fn Lanes.replay(
   for group in @groups {
     var totals = Totals {}
     if household.heaviest_cycle > group.smallest_allowance {
-      if not group.can_count(household) {
+      if not group.can_count(household, proof_only(cycles)) {
         for plan in group.plans[..group.plan_count] { unpriced.push(Unpriced { plan }) }
         continue
       }
 
-      totals = group.replay(household)
+      totals = group.replay(household, proof_only(cycles))
     }
 
     totals.extra_minutes =
@@ -134,8 +137,20 @@ pub simd fn Lanes.replay(
 
 // Returns none if its minutes, texts or lines add up to more than a lane holds.
 inline fn Lanes.household(self, cycles: [Cycle], lines: LineCount) -> Household? {
+  require cycles.size <= max_cycles
+  claim if result is some(household) and are_in_order(cycles) {
+    household.is_of(cycles)
+      and household.has_answers(self, cycles)
+      and household.extra_line_months == cycles.size * (lines - 1)
+  }
+
   var heaviest_cycle: u32 = 0, all_data = 0, all_minutes = 0, all_texts = 0
-  for cycle in cycles {
+  for at, cycle in cycles {
+    invariant every n in 0..at { cycles[n].data <= heaviest_cycle }
+    invariant all_data == cycles[..at].sum(done => done.data)
+    invariant all_minutes == cycles[..at].sum(done => done.minutes)
+    invariant all_texts == cycles[..at].sum(done => done.texts)
+
     heaviest_cycle = max(heaviest_cycle, cycle.data)
     all_data += cycle.data
     all_minutes += cycle.minutes
@@ -156,13 +171,23 @@ inline fn Lanes.household(self, cycles: [Cycle], lines: LineCount) -> Household?
 }
 
 inline fn extra_use(palettes: Palettes, cycles: [Cycle], used_in: fn(Cycle) -> u32) -> List<Row> {
+  proved require cycles.sum(used_in) <= plenty
+  claim is_extra_use(result, palettes, cycles, used_in)
+
   var all = List<Row>()
   all.reserve_exact(palettes.all.size)
-  for palette in palettes.all {
+  for at, palette in palettes.all {
+    invariant all.size == at
+    invariant every i in 0..at { is_extra_row(all[i], palettes.all[i], cycles, used_in) }
+
     var included = zeros, extra = zeros
     included[..palette.size].copy_from(palette)
-    for cycle in cycles {
+    for n, cycle in cycles {
+      invariant is_extra_row(extra, palette, cycles[..n], used_in)
+      invariant every k in 0..width { extra[k] <= cycles[..n].sum(used_in) }
+
       used = used_in(cycle)
+      prove cycles[..n].sum(used_in) + used == cycles[..n + 1].sum(used_in) <= plenty
       for k in 0..width { extra[k] += excess(used, included[k]) }
     }
 
@@ -173,13 +198,32 @@ inline fn extra_use(palettes: Palettes, cycles: [Cycle], used_in: fn(Cycle) -> u
 }
 
 inline fn heavy_days(palettes: Palettes, cycles: [Cycle]) -> List<Rows> {
+  require cycles.size <= max_cycles
+  claim are_heavy_days(result, palettes, cycles)
+
   block_count = cycles.size.ceil_div(block_size)
+  proof palettes_are_apart(palettes.all.size, 0, cycles)
   var all = List.filled(palettes.all.size * block_count, no_rows)
   for at, cycle in cycles {
+    invariant all.size == start_of(palettes.all.size, cycles)
+    invariant has_heavy_rows(all, palettes, cycles, at, 0)
+
     used = cycle.spread(cycle.data)
     for palette, sizes in palettes.all {
+      invariant all.size == start_of(palettes.all.size, cycles)
+      invariant has_heavy_rows(all, palettes, cycles, at, palette)
+
+      spec before = all
+      proof palettes_are_apart(palette, palettes.all.size, cycles)
       edit days = all[palette * block_count + at / block_size][at % block_size]
-      for place, size in sizes { days[place] = masks.bitmask_x32(day => used[day] > size) }
+      for place, size in sizes {
+        invariant is_heavy_row(days, sizes[..place], cycle)
+
+        days[place] = masks.bitmask_x32(day => used[day] > size)
+        prove are_days_over(days[place], size, cycle)
+      }
+
+      proof one_more_heavy_row(before, all, palettes, cycles, at, palette)
     }
   }
 
@@ -187,9 +231,16 @@ inline fn heavy_days(palettes: Palettes, cycles: [Cycle]) -> List<Rows> {
 }
 
 // Whether each lane is sure to hold its saved data and its count of top-ups.
-inline fn Group.can_count(self, household: Household) -> Bool {
-  count = household.blocks.size * block_size
+inline fn Group.can_count(self, household: Household, cycles: Cycles) -> Bool {
+  proved require @is_packed(), household.is_of(cycles)
+  claim if result { @holds_counts(cycles, household.blocks.size * block_size) }
 
-  // A cycle's top-ups are rounded up by less than one.
+  count = household.blocks.size * block_size
+  prove every k in 0..width {
+    (@run(k, cycles).tally(count).top_ups - count) * @smallest_top_up <= household.all_data
+  } by {
+    top_ups_are_bounded(@run(k, cycles), count, @smallest_top_up)
+  }
+
   count <= @most_cycles and i128(household.all_data) <= i128(plenty - count) * @smallest_top_up
 }

@@ -12,7 +12,10 @@ fn left_out(plan: Plan, months: Int) -> List<Size> {
 
   var outcomes = [Outcome { total: 0, slow_days: 0, most_slow_days_in_a_cycle: 0 }]
   cycles = History.new(first_day, months, usage).calendar.cycles
-  Lanes.new([Terms.of(plan)]).replay(cycles, 5, edit outcomes).map(unpriced => unpriced.plan)
+  catalog = [Terms.of(plan)]
+  Lanes.new(catalog)
+    .replay(cycles, 5, edit outcomes, proof_only(catalog))
+    .map(unpriced => unpriced.plan)
 }
 
 test "lanes run ordinary plans themselves, and leave out what they can't hold" {

@@ -2,23 +2,48 @@
 
 part of lanes
 
-inline fn Group.replay(self, household: Household) -> Totals {
+inline fn Group.replay(self, household: Household, cycles: Cycles) -> Totals {
   require household.blocks.size <= max_cycles
+
+  spec count = household.blocks.size * block_size
+  proved require @is_packed(), household.is_of(cycles), @holds_counts(cycles, count)
 
   heavy_days = household.heavy_days.chunk(@pass_size_picks.palette, household.blocks.size)
   var top_ups = zeros, day_passes = zeros, slow_days = zeros, most_slow_days = zeros
   var bank = Bank {}, readings = List<Row>()
   if not @long_lifetimes.is_empty() { readings.grow_to(household.blocks.size * block_size, zeros) }
+  prove every k in 0..width { bank.is_before(k, @run(k, cycles), 0) } by {
+    bank_starts_empty(@run(k, cycles))
+  }
+
   for at, block in household.blocks {
+    spec first = at * block_size
+
+    invariant @long_lifetimes.is_empty() or readings.size == count
+    invariant if @steps.saves { @has_bank(bank, readings, cycles, first) }
+
+    prove block.is_at(at, cycles)
+
     // This is the data that nothing has covered yet.
     var short = no_rows
     if @steps.saves {
       for j in 0..block_size {
-        short[j] = @draw_down(block.data[j], at, j, edit bank, edit readings)
+        invariant @long_lifetimes.is_empty() or readings.size == count
+        invariant @has_bank(bank, readings, cycles, first + j)
+        invariant every i in 0..j { @is_short(short[i], cycles, first + i) }
+
+        short[j] = @draw_down(block.data[j], at, j, edit bank, edit readings, cycles)
       }
     } else {
       for j in 0..block_size {
+        invariant every i in 0..j { @is_short(short[i], cycles, first + i) }
+
         for k in 0..width { short[j][k] = excess(block.data[j], @allowance[k]) }
+        prove every k in 0..width { short[j][k] == over(block.data[j], @allowance[k]) }
+        prove block.has_cycle(j, cycle_at(cycles, first + j))
+        prove every k in 0..width { short[j][k] == @run(k, cycles).draw(first + j).short } by {
+          model.allowance_is_all(@run(k, cycles), first + j)
+        }
       }
     }
 
@@ -71,9 +96,38 @@ inline fn Group.draw_down(
   j: Size,
   edit bank: Bank,
   edit readings: [Row],
+  cycles: Cycles,
 ) -> Row {
+  spec n = block * block_size + j
+  spec count = blocks.count_for(cycles) * block_size
+  proved require @is_packed(), j < block_size, n < count, cycles.size <= max_cycles
+  proved require used == cycle_at(cycles, n).data,
+    @long_lifetimes.is_empty() or readings.size == count
+  proved require @holds_counts(cycles, count), @has_bank(bank, readings, cycles, n)
+  claim @has_bank(bank, readings, cycles, n + 1) and @is_short(result, cycles, n)
+
+  // Each kilobyte is assigned exactly once, and neither source gives more than it has.
+  claim every k in 0..width {
+    draw = @run(k, cycles).draw(n)
+    draw.from_saved + draw.from_allowance + result[k] == used
+      and draw.from_saved <= (old bank).balance[k]
+      and draw.from_allowance <= @allowance[k]
+  } by {
+    model.bank_steps(@run(k, cycles), n)
+  }
+
   var short = zeros
   for k in 0..width {
+    invariant every i in k..width { bank.is_before(i, @run(i, cycles), n) }
+    invariant every i in 0..k {
+      run = @run(i, cycles)
+      short[i] == run.draw(n).short
+        and bank.balance[i] == run.draw(n).balance
+        and bank.deposited[i] == reading_after(run, n)
+    }
+
+    proof model.bank_steps(@run(k, cycles), n)
+    proof readings_are_enough(@run(k, cycles), n, count)
     from_saved = min(excess(used, @before_saved[k]), bank.balance[k])
     from_allowance = min(used - from_saved, @allowance[k])
     short[k] = used - from_saved - from_allowance
@@ -84,11 +138,20 @@ inline fn Group.draw_down(
     bank.deposited[k] = bank.deposited[k] +% deposit
   }
 
-  bank.out_of_date = bank.delay_line.pass(block, j, bank.deposited, @lifetime)
+  bank.out_of_date =
+    bank.delay_line.pass(block, j, bank.deposited, @lifetime, proof_only(@terms), cycles)
   if not @long_lifetimes.is_empty() {
     cycle = block * block_size + j
     readings[cycle] = bank.deposited
-    for lifetime in @long_lifetimes {
+    prove @has_readings(readings, cycles, n + 1)
+    for at, lifetime in @long_lifetimes {
+      invariant every k in 0..width {
+        if 0 < @lifetime[k] <= longest_delay
+            or @lifetime[k] > 0 and @long_lifetimes[..at].has(@lifetime[k]) {
+          bank.out_of_date[k] == reading_after(@run(k, cycles), n + 1 - @lifetime[k])
+        }
+      }
+
       reading = readings.get(cycle + 1 - lifetime) else zeros
       for k in 0..width {
         if @lifetime[k] == lifetime { bank.out_of_date[k] = reading[k] }
@@ -112,7 +175,31 @@ type DelayLine {
 }
 
 // Takes the reading of a block's cycle `j`, and returns the one from `lifetime - 1` cycles before.
-inline fn DelayLine.pass(edit self, block: Size, j: Size, reading: Row, lifetime: Row) -> Row {
+inline fn DelayLine.pass(
+  edit self,
+  block: Size,
+  j: Size,
+  reading: Row,
+  lifetime: Row,
+  plans: ProofOnly<List<Terms>>,
+  cycles: Cycles,
+) -> Row {
+  spec n = block * block_size + j
+  proved require j < block_size,
+    plans.size == width,
+    every k in 0..width {
+      run = Run { terms: plans[k], cycles }
+      lifetime[k] == plans[k].lifetime
+        and reading[k] == reading_after(run, n)
+        and @is_before(k, run, n)
+    }
+
+  claim every k in 0..width {
+    run = Run { terms: plans[k], cycles }
+    @is_before(k, run, n + 1)
+      and result[k] == reading_after(run, n - over(lifetime[k], 1) % longest_delay)
+  }
+
   var moving = reading
   wait(edit moving, edit @one, 1, lifetime)
   wait(edit moving, edit @two[j % 2], 2, lifetime)
@@ -122,6 +209,13 @@ inline fn DelayLine.pass(edit self, block: Size, j: Size, reading: Row, lifetime
 }
 
 inline fn wait(edit moving: Row, edit waiting: Row, cycles: u32, lifetime: Row) {
+  require cycles is 1 | 2 | 4 | 8
+  claim waiting == old moving
+  claim every k in 0..width {
+    waits = over(lifetime[k], 1) % (2 * cycles) >= cycles
+    moving[k] == if waits { (old waiting)[k] } else { (old moving)[k] }
+  }
+
   oldest = replace(edit waiting, moving)
   for k in 0..width {
     moving[k] = if (excess(lifetime[k], 1) & cycles) != 0 { oldest[k] } else { moving[k] }
