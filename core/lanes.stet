@@ -4,12 +4,12 @@
 // numbers might not fit is left to that module.
 
 part packing, pricing, steps
-part proofs/household, proofs/lane_bank, proofs/packed
+part proofs/household, proofs/lane_bank, proofs/lane_days, proofs/packed
 
 import masks
 import ./blocks { Block, DayRow, Rows, block_days, block_size, no_rows }
 import ./history { Cycle, max_cycles }
-import ./model { Run, are_in_order, cycle_at, over }
+import ./model { Run, Shortfall, Tally, are_in_order, cycle_at, over }
 import ./outcome { Counts, Outcome }
 import ./palette { Palettes, Picks }
 import ./rows { Row, width, zeros }
@@ -119,6 +119,7 @@ pub simd fn Lanes.replay(
         continue
       }
 
+      proof heavy_days_are_there(self, group, household, cycles, catalog)
       totals = group.replay(household, proof_only(cycles))
     }
 

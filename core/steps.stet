@@ -7,7 +7,10 @@ inline fn Group.replay(self, household: Household, cycles: Cycles) -> Totals {
 
   spec count = household.blocks.size * block_size
   proved require @is_packed(), household.is_of(cycles), @holds_counts(cycles, count)
+  proved require @has_heavy_days(household.heavy_days, cycles)
+  claim every k in 0..width { result.has_tally(k, @run(k, cycles).tally(count)) }
 
+  proof palettes_are_apart(@pass_size_picks.palette, 0, cycles)
   heavy_days = household.heavy_days.chunk(@pass_size_picks.palette, household.blocks.size)
   var top_ups = zeros, day_passes = zeros, slow_days = zeros, most_slow_days = zeros
   var bank = Bank {}, readings = List<Row>()
@@ -21,6 +24,10 @@ inline fn Group.replay(self, household: Household, cycles: Cycles) -> Totals {
 
     invariant @long_lifetimes.is_empty() or readings.size == count
     invariant if @steps.saves { @has_bank(bank, readings, cycles, first) }
+    invariant @has_top_ups(top_ups, cycles, first)
+    invariant every k in 0..width {
+      has_days(k, day_passes, slow_days, most_slow_days, @run(k, cycles).tally(first))
+    }
 
     prove block.is_at(at, cycles)
 
@@ -48,25 +55,101 @@ inline fn Group.replay(self, household: Household, cycles: Cycles) -> Totals {
     }
 
     if @steps.tops_up {
-      for j in 0..block_size { @buy_top_ups(edit short[j], edit top_ups) }
+      for j in 0..block_size {
+        invariant @has_top_ups(top_ups, cycles, first + j)
+        invariant every i in 0..j { @is_shortfall(short[i], cycles, first + i) }
+        invariant every i in j..block_size { @is_short(short[i], cycles, first + i) }
+
+        @buy_top_ups(edit short[j], edit top_ups, cycles, proof_only(first + j))
+      }
     }
 
-    if not @steps.runs_out { continue }
+    prove every j in 0..block_size { @is_shortfall(short[j], cycles, first + j) }
+    prove every k in 0..width {
+      top_ups[k] == @run(k, cycles).tally(first + block_size).top_ups
+    } by {
+      top_ups_only_grow(@run(k, cycles), first, first + block_size)
+    }
+
+    if not @steps.runs_out {
+      prove every k in 0..width {
+        has_days(
+          k,
+          day_passes,
+          slow_days,
+          most_slow_days,
+          @run(k, cycles).tally(first + block_size),
+        )
+      } by {
+        block_never_runs_out(@run(k, cycles), first)
+      }
+
+      continue
+    }
 
     var slow = block.count_short_days(short)
+    prove every j in 0..block_size {
+      every k in 0..width { slow[j][k] == @run(k, cycles).shortfall(first + j).days() }
+    } by {
+      model.shortfall_is_sound(@run(k, cycles), first + j)
+      prove block.has_cycle(j, cycle_at(cycles, first + j))
+      prove block.days[j].is_count(slow[j][k], 1, short[j][k])
+    }
+
     if @steps.has_passes {
       var passes: [DayRow; block_size] = [[0; width]; block_size]
       for j in 0..block_size {
+        invariant every i in 0..j {
+          @are_passes(passes[i], cycles, first + i) and @are_slow_days(slow[i], cycles, first + i)
+        }
+
+        invariant every i in j..block_size { @are_short_days(slow[i], cycles, first + i) }
+
         heavy = @pass_size_picks.look_up(heavy_days[at][j])
-        passes[j] = @start_passes(block.days[j].data_after, heavy, short[j], edit slow[j])
+        prove (first + j) / block_size == at and (first + j) % block_size == j
+        passes[j] = @start_passes(
+          block.days[j].data_after,
+          heavy,
+          short[j],
+          edit slow[j],
+          cycles,
+          proof_only(first + j),
+        )
       }
 
       for k in 0..width {
+        invariant every i in 0..width {
+          day_passes[i]
+            == @run(i, cycles).tally(if i < k { first + block_size } else { first }).day_passes
+        }
+
+        proof block_is_tallied(@run(k, cycles), first)
         day_passes[k] += passes[0][k] + passes[1][k] + passes[2][k] + passes[3][k]
       }
     }
 
+    prove every j in 0..block_size {
+      every k in 0..width {
+        shortfall = @run(k, cycles).shortfall(first + j)
+        slow[j][k] == shortfall.slow_days() and (@steps.has_passes or shortfall.passes() == 0)
+      }
+    } by {
+      days_without_passes(@run(k, cycles), first + j)
+    }
+
+    prove every k in 0..width {
+      day_passes[k] == @run(k, cycles).tally(first + block_size).day_passes
+    } by {
+      block_is_tallied(@run(k, cycles), first)
+    }
+
     for k in 0..width {
+      invariant every i in 0..width {
+        tally = @run(i, cycles).tally(if i < k { first + block_size } else { first })
+        slow_days[i] == tally.slow_days and most_slow_days[i] == tally.most_slow_days
+      }
+
+      proof block_is_tallied(@run(k, cycles), first)
       slow_days[k] += slow[0][k] + slow[1][k] + slow[2][k] + slow[3][k]
       most = max(max(slow[0][k], slow[1][k]), max(slow[2][k], slow[3][k]))
       most_slow_days[k] = max(most_slow_days[k], most)
@@ -222,8 +305,40 @@ inline fn wait(edit moving: Row, edit waiting: Row, cycles: u32, lifetime: Row) 
   }
 }
 
-inline fn Group.buy_top_ups(self, edit short: Row, edit top_ups: Row) {
+inline fn Group.buy_top_ups(
+  self,
+  edit short: Row,
+  edit top_ups: Row,
+  cycles: Cycles,
+  n: ProofOnly<Int>,
+) {
+  spec count = blocks.count_for(cycles) * block_size
+  proved require @is_packed(), 0 <= n < count, @holds_counts(cycles, count)
+  proved require @is_short(short, cycles, n), @has_top_ups(top_ups, cycles, n)
+  claim @is_shortfall(short, cycles, n) and @has_top_ups(top_ups, cycles, n + 1)
+
+  // Each kilobyte is assigned exactly once, and top-ups give no more than was bought.
+  claim every k in 0..width {
+    run = @run(k, cycles)
+    run.draw(n).from_saved + run.draw(n).from_allowance + run.from_top_ups(n) + short[k]
+        == cycle_at(cycles, n).data
+      and run.from_top_ups(n) <= (top_ups[k] - (old top_ups)[k]) * @top_up_size[k]
+  } by {
+    model.tally_steps(@run(k, cycles), n)
+  }
+
   for k in 0..width {
+    invariant every i in k..width {
+      short[i] == (old short)[i] and top_ups[i] == (old top_ups)[i]
+    }
+
+    invariant every i in 0..k {
+      run = @run(i, cycles)
+      short[i] == run.shortfall(n).amount and top_ups[i] == run.tally(n + 1).top_ups
+    }
+
+    proof model.tally_steps(@run(k, cycles), n)
+    proof top_ups_only_grow(@run(k, cycles), n + 1, count)
     bought = min(short[k], @top_up_room[k])
     top_ups[k] += blocks_in(bought, @top_up_size[k], @top_up_reciprocal[k])
     short[k] -= bought
@@ -238,10 +353,28 @@ inline fn Group.start_passes(
   heavy: Row,
   short: Row,
   edit days: DayRow,
+  cycles: Cycles,
+  n: ProofOnly<Int>,
 ) -> DayRow {
+  proved require @is_packed(), are_in_order(cycles), data_after == cycle_at(cycles, n).data_after
+  proved require @is_shortfall(short, cycles, n), @are_short_days(days, cycles, n)
+  proved require if 0 <= n < cycles.size {
+    every k in 0..width { are_days_over(heavy[k], @pass_size[k], cycles[n]) }
+  }
+
+  claim @are_passes(result, cycles, n) and @are_slow_days(days, cycles, n)
+
   after = data_after
   var passes: DayRow = [0; width]
   for k in 0..width {
+    invariant every i in k..width { days[i] == (old days)[i] }
+    invariant every i in 0..k {
+      done = @run(i, cycles).shortfall(n)
+      passes[i] == done.passes() and days[i] == done.slow_days()
+    }
+
+    spec wanted = @run(k, cycles).shortfall(n)
+    proof model.shortfall_is_sound(@run(k, cycles), n)
     passes[k] = min(days[k], @pass_limit[k])
     without_pass = days[k] - passes[k]
 
@@ -251,6 +384,17 @@ inline fn Group.start_passes(
     later_bits = heavy[k] & (earliest_bit - 1)
     outruns_pass = after[earliest] < excess(short[k], @pass_size[k])
     bits = if outruns_pass { later_bits | earliest_bit } else { later_bits }
+
+    proof {
+      bits_are_joined(heavy[k], earliest)
+      prove every day in 0..32 {
+        has_bit32(bits, day)
+          == (day < earliest and has_bit32(heavy[k], day) or day == earliest and outruns_pass)
+      }
+
+      shares_are_heavy(wanted, heavy[k])
+      slow_days_are_bits(wanted, bits)
+    }
 
     // A day is only slow in spite of a pass if it had one.
     days[k] = without_pass + min(passes[k], u32((bits >> without_pass).count_ones()))
