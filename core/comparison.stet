@@ -7,7 +7,7 @@ import ./billing
 import ./history { Calendar, History }
 import ./lanes { Lanes }
 import ./model { Run }
-import ./outcome { Outcome }
+import ./outcome { Outcome, is_outcome_of }
 import ./plan { Plan }
 import ./rules
 import ./terms { Terms }
@@ -32,6 +32,13 @@ pub type Comparison {
   given: ProofOnly<List<Plan>>,
 } where outcomes.size == plans.value.size
   claim are_terms_of(@plans.value, @given) and @calendar.value.is_sound()
+  claim every plan, outcome in @outcomes {
+    is_outcome_of(
+      outcome,
+      Run { terms: @plans.value[plan], cycles: @calendar.value.cycles },
+      @lines,
+    )
+  }
 
 spec fn are_terms_of(all_terms: [Terms], plans: [Plan]) -> Bool {
   all_terms.size == plans.size and every at, terms in all_terms { terms.are_of(plans[at]) }
@@ -62,11 +69,26 @@ pub fn Catalog.replay(self, history: History, lines: LineCount) -> Comparison fa
       and result.calendar.value == history.calendar.value
   }
 
+  // It only fails for a plan whose bills really do come to that much.
+  claim if fails TotalTooLarge { plan } {
+    plan < @given.size and @cents_for(plan, history, lines) > Int.max_value()
+  }
+
   cycles = history.calendar.cycles
   var outcomes =
     List.filled(@plans.size, Outcome { total: 0, slow_days: 0, most_slow_days_in_a_cycle: 0 })
   var too_large: Size? = none
-  for unpriced in @lanes.replay(cycles, lines, edit outcomes, proof_only(@plans.value)) {
+  left_out = @lanes.replay(cycles, lines, edit outcomes, proof_only(@plans.value))
+  for at, unpriced in left_out {
+    invariant outcomes.size == @plans.size
+    invariant match too_large {
+      some(costly) => costly < @plans.size and @cents_for(costly, history, lines) > Int.max_value()
+      none => every other, outcome in outcomes {
+        is_outcome_of(outcome, Run { terms: @plans.value[other], cycles }, lines)
+          or any later in at..left_out.size { left_out[later].plan == other }
+      }
+    }
+
     plan = unpriced.plan
     terms = @plans.value[plan]
     counts = unpriced.counts else billing.count(terms, cycles)
@@ -80,6 +102,12 @@ pub fn Catalog.replay(self, history: History, lines: LineCount) -> Comparison fa
   Comparison { outcomes, plans: @plans, lines, calendar: history.calendar, given: @given }
 }
 
+spec fn Catalog.cents_for(self, plan: Int, history: History, lines: Int) -> Int {
+  require 0 <= plan < @plans.value.size
+
+  Run { terms: @plans.value[plan], cycles: history.calendar.value.cycles }.cents(lines)
+}
+
 // Returns a plan's itemized bills, one for each cycle.
 pub fn Comparison.bills(self, plan: Size) -> List<Bill> {
   require plan < @outcomes.size
@@ -87,6 +115,7 @@ pub fn Comparison.bills(self, plan: Size) -> List<Bill> {
   spec given = @given[plan]
   spec cycles = @calendar.value.cycles
   claim result.size == cycles.size and rules.never_uses_expired_data(given, result)
+  claim rules.add_up_to(result, @outcomes[plan])
   claim every n, bill in result {
     opening = rules.opening_balance(result, n)
     rules.assigns_each_unit_once(bill, cycles[n])
@@ -102,6 +131,7 @@ pub fn Comparison.bills(self, plan: Size) -> List<Bill> {
 
   all = billing.bills(@plans.value[plan], @calendar.value, @lines)
   proof billing.saved_data_is_in_date(given, all, @run(plan), @lines)
+  proof billing.outcome_is_their_sum(@outcomes[plan], all, @run(plan), @lines)
   all
 }
 

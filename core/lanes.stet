@@ -4,13 +4,13 @@
 // numbers might not fit is left to that module.
 
 part packing, pricing, steps
-part proofs/household, proofs/lane_bank, proofs/lane_days, proofs/packed
+part proofs/household, proofs/lane_bank, proofs/lane_days, proofs/lane_outcomes, proofs/packed
 
 import masks
 import ./blocks { Block, DayRow, Rows, block_days, block_size, no_rows }
 import ./history { Cycle, max_cycles }
 import ./model { Run, Shortfall, Tally, are_in_order, cycle_at, over }
-import ./outcome { Counts, Outcome }
+import ./outcome { Counts, Outcome, is_outcome_of }
 import ./palette { Palettes, Picks }
 import ./rows { Row, width, zeros }
 import ./terms { Terms, plenty }
@@ -96,6 +96,19 @@ type Totals {
 // A plan whose numbers are too large for a lane to price, or if `counts` is none, even to count.
 pub data Unpriced { plan: Size, counts: Counts? = none }
 
+pub spec fn is_listed(plan: Int, unpriced: [Unpriced]) -> Bool {
+  any entry in unpriced { entry.plan == plan }
+}
+
+// Whether each is one of the catalog's plans, with the model's counts if it has any.
+pub spec fn are_right(unpriced: [Unpriced], catalog: [Terms], cycles: [Cycle]) -> Bool {
+  every entry in unpriced {
+    entry.plan < catalog.size
+      and (entry.counts is not some(counts)
+        or counts.are_of(Run { terms: catalog[entry.plan], cycles }))
+  }
+}
+
 // Sets each plan's outcome, and returns the plans for which it couldn't.
 pub simd fn Lanes.replay(
   self,
@@ -106,16 +119,32 @@ pub simd fn Lanes.replay(
 ) -> List<Unpriced> {
   require cycles.size <= max_cycles
   proved require @are_of(catalog), are_in_order(cycles), outcomes.size == catalog.size
+  claim outcomes.size == catalog.size and are_right(result, catalog, cycles)
+  claim every plan, outcome in outcomes {
+    is_outcome_of(outcome, Run { terms: catalog[plan], cycles }, lines) or is_listed(plan, result)
+  }
 
-  household =
-    @household(cycles, lines) else return List.filled_by(outcomes.size, plan => Unpriced { plan })
+  household = @household(cycles, lines) else {
+    all = List.filled_by(outcomes.size, plan => Unpriced { plan })
+    prove every plan in 0..outcomes.size { all[plan].plan == plan }
+    return all
+  }
 
   var unpriced = List<Unpriced>()
-  for group in @groups {
+  for at, group in @groups {
+    invariant outcomes.size == catalog.size and are_right(unpriced, catalog, cycles)
+    invariant every plan, outcome in outcomes {
+      if any done in 0..at { @groups[done].has_plan(plan) } {
+        is_outcome_of(outcome, Run { terms: catalog[plan], cycles }, lines)
+          or is_listed(plan, unpriced)
+      }
+    }
+
+    prove @can_run(group, catalog)
     var totals = Totals {}
     if household.heaviest_cycle > group.smallest_allowance {
       if not group.can_count(household, proof_only(cycles)) {
-        for plan in group.plans[..group.plan_count] { unpriced.push(Unpriced { plan }) }
+        group.leave_out(edit unpriced, catalog, proof_only(cycles))
         continue
       }
 
@@ -123,13 +152,30 @@ pub simd fn Lanes.replay(
       totals = group.replay(household, proof_only(cycles))
     }
 
+    prove every k in 0..width { totals.has_tally(k, group.run(k, cycles).tally(cycles.size)) } by {
+      padding_adds_nothing(group.run(k, cycles), household.blocks.size * block_size)
+      if household.heaviest_cycle <= group.smallest_allowance {
+        light_use_adds_nothing(group.run(k, cycles), cycles.size)
+      }
+    }
+
     totals.extra_minutes =
       group.minute_picks.look_up(household.extra_minutes[group.minute_picks.palette])
     totals.extra_texts = group.text_picks.look_up(household.extra_texts[group.text_picks.palette])
+    prove group.has_totals(totals, cycles)
     if group.prices is some(prices) {
-      group.put_outcomes(prices.cents_for(totals, household), totals, edit outcomes)
+      cents = prices.cents_for(totals, household)
+      prove every k in 0..width { cents[k] == group.run(k, cycles).cents(lines) }
+      group.put_outcomes(
+        cents,
+        totals,
+        edit outcomes,
+        catalog,
+        proof_only(cycles),
+        proof_only(lines),
+      )
     } else {
-      group.put_counts(totals, edit unpriced)
+      group.put_counts(totals, edit unpriced, catalog, proof_only(cycles))
     }
   }
 

@@ -1,5 +1,6 @@
 // What a plan would have come to over the whole history.
 
+import ./history { max_cycles }
 import ./model { Run }
 import ./terms { Terms }
 import ./units { LineCount, Money, Price }
@@ -40,6 +41,21 @@ pub spec fn Counts.are_of(self, run: Run) -> Bool {
 // Returns none if the total is too large. Nothing on a bill is rounded, so pricing the counts gives
 // the sum of the bills.
 pub fn Counts.price(self, terms: Terms, cycle_count: Size, lines: LineCount) -> Outcome? {
+  require cycle_count <= max_cycles
+
+  spec exact = cycle_count * terms.monthly_fee.units
+    + cycle_count * (lines - 1) * terms.extra_line_fee.units
+    + @top_ups * terms.top_up_price.units
+    + @day_passes * terms.pass_price.units
+    + @extra_minutes * terms.minute_price.units
+    + @extra_texts * terms.text_price.units
+  claim match result {
+    some(outcome) => outcome.total.units == exact
+      and outcome.slow_days == @slow_days
+      and outcome.most_slow_days_in_a_cycle == @most_slow_days
+    none => exact > Int.max_value()
+  }
+
   cents = cents_for(cycle_count, terms.monthly_fee)
     + cents_for(cycle_count * (lines - 1), terms.extra_line_fee)
     + cents_for(@top_ups, terms.top_up_price)

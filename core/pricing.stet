@@ -49,6 +49,16 @@ fn price_row(plans: [Terms], price: fn(Terms) -> Price) -> PriceRow? {
 }
 
 inline fn Prices.cents_for(self, totals: Totals, household: Household) -> [Cents; width] {
+  claim every k in 0..width {
+    result[k]
+      == household.cycle_count * @monthly_fee[k]
+        + household.extra_line_months * @extra_line_fee[k]
+        + totals.top_ups[k] * @top_up[k]
+        + totals.day_passes[k] * @day_pass[k]
+        + totals.extra_minutes[k] * @minute[k]
+        + totals.extra_texts[k] * @text[k]
+  }
+
   var cents: [Cents; width] = [0; width]
   for k in 0..width {
     cents[k] = cost(household.cycle_count, @monthly_fee[k])
@@ -69,22 +79,67 @@ inline fn Group.put_outcomes(
   cents: [Cents; width],
   totals: Totals,
   edit outcomes: [Outcome],
+  catalog: ProofOnly<List<Terms>>,
+  cycles: Cycles,
+  lines: ProofOnly<Int>,
 ) {
+  proved require @is_from(catalog), outcomes.size == catalog.size, @has_totals(totals, cycles)
+  proved require every k in 0..width { cents[k] == @run(k, cycles).cents(lines) }
+  claim every plan, outcome in outcomes {
+    is_outcome_of(outcome, Run { terms: catalog[plan], cycles }, lines)
+      or outcome == (old outcomes)[plan] and not @has_plan(plan)
+  }
+
   // Loops this short are unrolled.
   for quarter in 0..width / 4 {
+    invariant @has_put(4 * quarter, outcomes, old outcomes, catalog, cycles, lines)
+
     for offset in 0..4 {
+      invariant @has_put(4 * quarter + offset, outcomes, old outcomes, catalog, cycles, lines)
+
       k = 4 * quarter + offset
       outcomes[@plans[k]] = Outcome {
         total: Money.units(Int(cents[k])),
         slow_days: totals.slow_days[k],
         most_slow_days_in_a_cycle: totals.most_slow_days[k],
       }
+
+      prove is_outcome_of(outcomes[@plans[k]], @run(k, cycles), lines)
     }
   }
 }
 
-fn Group.put_counts(self, totals: Totals, edit unpriced: List<Unpriced>) {
+fn Group.leave_out(
+  self,
+  edit unpriced: List<Unpriced>,
+  catalog: ProofOnly<List<Terms>>,
+  cycles: Cycles,
+) {
+  proved require @is_from(catalog), are_right(unpriced, catalog, cycles)
+  claim are_right(unpriced, catalog, cycles) and @has_listed(@plan_count, unpriced, old unpriced)
+
   for k in 0..@plan_count {
+    invariant are_right(unpriced, catalog, cycles) and @has_listed(k, unpriced, old unpriced)
+
+    unpriced.push(Unpriced { plan: @plans[k] })
+  }
+}
+
+fn Group.put_counts(
+  self,
+  totals: Totals,
+  edit unpriced: List<Unpriced>,
+  catalog: ProofOnly<List<Terms>>,
+  cycles: Cycles,
+) {
+  proved require @is_from(catalog),
+    are_right(unpriced, catalog, cycles),
+    @has_totals(totals, cycles)
+  claim are_right(unpriced, catalog, cycles) and @has_listed(@plan_count, unpriced, old unpriced)
+
+  for k in 0..@plan_count {
+    invariant are_right(unpriced, catalog, cycles) and @has_listed(k, unpriced, old unpriced)
+
     counts = Counts {
       top_ups: totals.top_ups[k],
       day_passes: totals.day_passes[k],
