@@ -2,6 +2,9 @@
 
 pub module
 
+// No plan or usage can crash a carrier's program.
+must not panic
+
 import ./core/bill
 import ./core/comparison
 import ./core/history

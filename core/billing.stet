@@ -38,8 +38,12 @@ type ShortDays {
 // skip it. Until the last step, the data that nothing has covered yet is counted as slowed.
 pub simd fn bills(terms: Terms, calendar: Calendar, lines: LineCount) -> List<Bill> {
   spec run = Run { terms, cycles: calendar.cycles }
-  proved require calendar.is_sound()
+  proved require calendar.is_sound(), run.cents(lines) <= Int.max_value()
   claim are_itemized(result, run, lines)
+
+  prove every n in 0..run.cycles.size { run.cents_in_cycle(n, lines) <= Int.max_value() } by {
+    model.cycle_is_part_of_total(run, n, run.cycles.size, lines)
+  }
 
   job: Job = proof_only(Billing { run, lines })
   var all = basic_bills(terms, calendar.cycles, lines)
@@ -68,8 +72,10 @@ pub spec fn are_itemized(all: [Bill], run: Run, lines: Int) -> Bool {
 }
 
 inline fn basic_bills(terms: Terms, cycles: [Cycle], lines: LineCount) -> List<Bill> {
+  proved require cycles.size > 0, Billing { run: Run { terms, cycles }, lines }.is_for(terms)
   claim are_at_stage(result, basic, Run { terms, cycles }, lines)
 
+  prove Run { terms, cycles }.cents_in_cycle(0, lines) <= Int.max_value()
   extra_lines = charge(lines - 1, terms.extra_line_fee)
   total = terms.monthly_fee + extra_lines.cost
   List.filled_by(cycles.size, at => {
@@ -171,7 +177,11 @@ inline fn run_out(terms: Terms, calendar: Calendar, edit all: [Bill], job: Job) 
   }
 }
 
-fn charge(count: u32, price: Price) -> Charge { Charge { count, cost: price * count } }
+fn charge(count: u32, price: Price) -> Charge {
+  proved require count * price.units <= Int.max_value()
+
+  Charge { count, cost: price * count }
+}
 
 // Takes the same steps without itemizing, for a plan whose numbers are too large for a lane.
 pub simd fn count(terms: Terms, cycles: [Cycle]) -> Counts {

@@ -531,17 +531,29 @@ pub inline fn Cycle.spread(self, amount: Kilobytes) -> [Kilobytes; max_cycle_day
 
 // Returns the dates of a cycle's busy days whose bits are set, in order.
 pub inline fn Calendar.dates_of(self, cycle: Cycle, day_bits: u32) -> List<Date> {
+  proved require @has_dates_for(cycle)
+  proved require every day in 0..32 {
+    if has_bit32(day_bits, day) { cycle.is_busy(day) }
+  }
+
   claim result.size == day_bits.count_ones()
 
   if day_bits == 0 { return [] }
 
+  proof highest_bit_is_taken(day_bits)
   count = day_bits.count_ones()
   first = cycle.start + cycle.busy_days[day_bits.bit_width() - 1]
   last = cycle.start + cycle.busy_days[day_bits.trailing_zeros()]
   if last == first + count - 1 { return copy @dates[first..first + count] }
 
   var rest = day_bits
-  List.filled_by(count, _ => {
+  List.filled_by(count, taken => {
+    invariant rest.count_ones() == count - taken
+    invariant every day in 0..32 {
+      if has_bit32(rest, day) { cycle.is_busy(day) }
+    }
+
+    proof highest_bit_is_taken(rest)
     busy_day = rest.bit_width() - 1
     rest ^= u32(1) << busy_day
     @dates[cycle.start + cycle.busy_days[busy_day]]

@@ -142,3 +142,15 @@ proof fn slots_are_days(calendar: Calendar, usage: [Usage], origin: Date, n: Int
     prove data_on(usage, date) <= used_in_cycle(usage, 0, origin, n)
   }
 }
+
+proof fn highest_bit_is_taken(bits: u32) {
+  require bits != 0
+
+  spec highest = bits.bit_width() - 1
+  spec rest = bits ^ (u32(1) <<% highest)
+  claim has_bit32(bits, highest), has_bit32(bits, bits.trailing_zeros())
+  claim rest.count_ones() == bits.count_ones() - 1
+  claim every day in 0..32 {
+    if has_bit32(rest, day) { has_bit32(bits, day) }
+  }
+}

@@ -7,7 +7,10 @@ spec data Billing { run: Run, lines: Int }
 type Job = ProofOnly<Billing>
 
 spec fn Billing.is_for(self, terms: Terms) -> Bool {
-  @run.terms == terms and @run.cycles.size <= history.max_cycles
+  @run.terms == terms
+    and @run.cycles.size <= history.max_cycles
+    and @lines >= 1
+    and every n in 0..@run.cycles.size { @run.cents_in_cycle(n, @lines) <= Int.max_value() }
 }
 
 const basic = 0

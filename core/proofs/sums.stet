@@ -25,6 +25,15 @@ pub proof fn cents_add_up(run: Run, n: Int, lines: Int) {
     == run.extra_texts(n) + over(run.cycles[n].texts, run.terms.included_texts)
 }
 
+pub proof fn cycle_is_part_of_total(run: Run, n: Int, count: Int, lines: Int) {
+  require 0 <= n < count <= run.cycles.size, lines >= 1
+  claim run.cents_in_cycle(n, lines) <= run.cents_until(count, lines)
+
+  cents_add_up(run, count - 1, lines)
+  prove run.cents_in_cycle(count - 1, lines) >= 0 and run.cents_until(count - 1, lines) >= 0
+  if n < count - 1 { cycle_is_part_of_total(run, n, count - 1, lines) }
+}
+
 pub proof fn tally_steps(run: Run, n: Int) {
   require n >= 0
 
