@@ -1,0 +1,69 @@
+// The promises about advice, from the plans that a carrier passes in to the bills that it gets
+// back. They use only what a caller can see, and don't rely on the outcomes.
+
+import ./planfit { Bill, Catalog, History, LineCount, Plan, Price, SlowLimit }
+
+spec fn cents_of(bills: [Bill]) -> Int { bills.sum(bill => bill.total.units) }
+
+// Whether a newcomer with this many lines could have the plan, and would put up with its bills.
+spec fn suits(plan: Plan, bills: [Bill], lines: Int, limit: SlowLimit) -> Bool {
+  not plan.is_closed and (plan.max_lines is not :up_to(most) or lines <= most) and match limit {
+    :per_cycle(days) => every bill in bills { bill.slow_days.size <= days }
+    :in_total(days) => bills.sum(bill => bill.slow_days.size) <= days
+  }
+}
+
+pub proof fn advice_is_borne_out_by_the_bills(
+  plans: [Plan],
+  history: History,
+  lines: LineCount,
+  current: Size,
+  other: Size,
+  leaving_fee: Price,
+  limit: SlowLimit,
+) {
+  require current < plans.size, other < plans.size
+
+  // A switch is to a plan that suits, and saves just what it says after both fees.
+  claim if Catalog.new(plans).replay(history, lines) returns comparison
+      and comparison.advise(current, leaving_fee, limit) is :switch(plan, savings) {
+    bills = comparison.bills(plan)
+    cost = leaving_fee.units + plans[plan].joining_fee.units + cents_of(bills)
+    suits(plans[plan], bills, lines, limit)
+      and savings > 0
+      and savings.units == cents_of(comparison.bills(current)) - cost
+  }
+
+  // If a switch to any plan that suits would pay, one is advised that saves at least as much.
+  claim if Catalog.new(plans).replay(history, lines) returns comparison {
+    bills = comparison.bills(other)
+    cost = leaving_fee.units + plans[other].joining_fee.units + cents_of(bills)
+    gain = cents_of(comparison.bills(current)) - cost
+    if suits(plans[other], bills, lines, limit) and gain > 0 {
+      comparison.advise(current, leaving_fee, limit) is :switch(_, savings)
+        and savings.units >= gain
+    }
+  }
+}
+
+// If any plan suits, the one that's named suits too, and costs no more with its joining fee.
+pub proof fn no_plan_beats_the_cheapest(
+  plans: [Plan],
+  history: History,
+  lines: LineCount,
+  other: Size,
+  limit: SlowLimit,
+) {
+  require other < plans.size
+  claim if Catalog.new(plans).replay(history, lines) returns comparison {
+    bills = comparison.bills(other)
+    match comparison.cheapest(limit) {
+      none => not suits(plans[other], bills, lines, limit)
+      some(plan) => suits(plans[plan], comparison.bills(plan), lines, limit)
+        and if suits(plans[other], bills, lines, limit) {
+          plans[plan].joining_fee.units + cents_of(comparison.bills(plan))
+            <= plans[other].joining_fee.units + cents_of(bills)
+        }
+    }
+  }
+}
