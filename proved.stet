@@ -1,7 +1,35 @@
-// The promises about advice, from the plans that a carrier passes in to the bills that it gets
-// back. They use only what a caller can see, and don't rely on the outcomes.
+// The promises that span several calls, from the records and plans that a carrier passes in to the
+// bills that it gets back. They use only what a caller can see, and don't rely on the outcomes.
 
-import ./planfit { Bill, Catalog, History, LineCount, Plan, Price, SlowLimit }
+import time { Date }
+import ./planfit { Bill, Catalog, History, LineCount, Plan, Price, SlowLimit, Usage }
+
+// Whatever the plan, its bills have all of the household's use, and no more.
+pub proof fn every_unit_is_billed_once(
+  first_day: Date,
+  cycle_count: Int,
+  usage: [Usage],
+  plans: [Plan],
+  lines: LineCount,
+  plan: Size,
+) {
+  require plan < plans.size
+  claim if History.new(first_day, cycle_count, usage) returns history
+      and Catalog.new(plans).replay(history, lines) returns comparison {
+    bills = comparison.bills(plan)
+    usage.sum(record => record.data) == bills.sum(bill => {
+      bill.data.from_saved
+        + bill.data.from_allowance
+        + bill.data.from_top_ups
+        + bill.data.from_day_passes
+        + bill.data.slowed
+    })
+      and usage.sum(record => record.minutes)
+        == bills.sum(bill => bill.included_minutes + bill.extra_minutes.count)
+      and usage.sum(record => record.texts)
+        == bills.sum(bill => bill.included_texts + bill.extra_texts.count)
+  }
+}
 
 spec fn cents_of(bills: [Bill]) -> Int { bills.sum(bill => bill.total.units) }
 

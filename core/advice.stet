@@ -48,6 +48,12 @@ pub fn Comparison.cheapest(self, limit: SlowLimit) -> Size? {
     none => every plan in 0..@outcomes.size { not @is_on_offer(plan, limit) }
   }
 
+  claim if result is some(plan) {
+    every earlier in 0..plan {
+      if @is_on_offer(earlier, limit) { @cents_if_joined(plan) < @cents_if_joined(earlier) }
+    }
+  }
+
   // No plan costs this much, even with its joining fee.
   var best: Size? = none, best_cost = u64.max_value()
   for plan, outcome in @outcomes {

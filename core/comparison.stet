@@ -115,7 +115,7 @@ pub fn Comparison.bills(self, plan: Size) -> List<Bill> {
   spec given = @given[plan]
   spec cycles = @calendar.value.cycles
   claim result.size == cycles.size and rules.never_uses_expired_data(given, result)
-  claim rules.add_up_to(result, @outcomes[plan])
+  claim rules.have_all_use(result, cycles) and rules.add_up_to(result, @outcomes[plan])
   claim every n, bill in result {
     opening = rules.opening_balance(result, n)
     rules.assigns_each_unit_once(bill, cycles[n])
@@ -131,6 +131,7 @@ pub fn Comparison.bills(self, plan: Size) -> List<Bill> {
 
   all = billing.bills(@plans.value[plan], @calendar.value, @lines)
   proof billing.saved_data_is_in_date(given, all, @run(plan), @lines)
+  proof billing.no_use_is_lost(all, @run(plan), @lines, all.size)
   proof billing.outcome_is_their_sum(@outcomes[plan], all, @run(plan), @lines)
   all
 }

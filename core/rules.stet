@@ -22,6 +22,21 @@ pub spec fn assigns_each_unit_once(bill: Bill, cycle: Cycle) -> Bool {
     and bill.slow_days.is_empty() == (data.slowed == 0)
 }
 
+// So the bills together have all of the cycles' use.
+pub spec fn have_all_use(bills: [Bill], cycles: [Cycle]) -> Bool {
+  cycles.sum(cycle => cycle.data) == bills.sum(bill => {
+    bill.data.from_saved
+      + bill.data.from_allowance
+      + bill.data.from_top_ups
+      + bill.data.from_day_passes
+      + bill.data.slowed
+  })
+    and cycles.sum(cycle => cycle.minutes)
+      == bills.sum(bill => bill.included_minutes + bill.extra_minutes.count)
+    and cycles.sum(cycle => cycle.texts)
+      == bills.sum(bill => bill.included_texts + bill.extra_texts.count)
+}
+
 // A bill draws no more than the bank and the allowance have, in the plan's order. It saves the rest
 // of the allowance, up to the cap.
 pub spec fn draws_what_it_has(plan: Plan, bill: Bill, opening_balance: Int) -> Bool {

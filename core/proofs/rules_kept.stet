@@ -54,6 +54,16 @@ pub proof fn outcome_is_their_sum(outcome: Outcome, all: [Bill], run: Run, lines
   bills_add_up(all, run, lines, all.size)
 }
 
+pub proof fn no_use_is_lost(all: [Bill], run: Run, lines: Int, count: Int) {
+  require are_itemized(all, run, lines), 0 <= count <= all.size
+  claim rules.have_all_use(all[..count], run.cycles[..count])
+
+  if count > 0 {
+    no_use_is_lost(all, run, lines, count - 1)
+    prove is_at_stage(all[count - 1], finished, run, count - 1, lines)
+  }
+}
+
 proof fn bills_add_up(all: [Bill], run: Run, lines: Int, count: Int) {
   require are_itemized(all, run, lines), 0 <= count <= all.size
 
