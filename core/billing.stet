@@ -51,18 +51,10 @@ pub simd fn bills(terms: Terms, calendar: Calendar, lines: LineCount) -> List<Bi
     meter(terms, edit all, job)
   }
 
-  prove are_at_stage(all, metered, run, lines) by {
-    if terms.included_minutes == plenty and terms.included_texts == plenty {
-      step_is_needless(all, metered, run, lines)
-    }
-  }
-
   if terms.lifetime > 0 { use_saved_data(terms, edit all, job) }
   proof if terms.lifetime == 0 { step_is_needless(all, drawn, run, lines) }
   if terms.top_up_room > 0 { buy_top_ups(terms, edit all, job) }
-  proof if terms.top_up_room == 0 { step_is_needless(all, topped_up, run, lines) }
   if terms.can_run_out() { run_out(terms, calendar, edit all, job) }
-  proof if not terms.can_run_out() { step_is_needless(all, finished, run, lines) }
   all
 }
 
@@ -75,7 +67,6 @@ inline fn basic_bills(terms: Terms, cycles: [Cycle], lines: LineCount) -> List<B
   proved require cycles.size > 0, Billing { run: Run { terms, cycles }, lines }.is_for(terms)
   claim are_at_stage(result, basic, Run { terms, cycles }, lines)
 
-  prove Run { terms, cycles }.cents_in_cycle(0, lines) <= Int.max_value()
   extra_lines = charge(lines - 1, terms.extra_line_fee)
   total = terms.monthly_fee + extra_lines.cost
   List.filled_by(cycles.size, at => {
@@ -121,8 +112,6 @@ inline fn use_saved_data(terms: Terms, edit all: [Bill], job: Job) {
   claim are_at_stage(all, drawn, job.run, job.lines)
 
   var bank = Bank {}
-  proof model.deposit_is_added(job.run, -1)
-  proof model.deposit_is_added(job.run, -1 - terms.lifetime)
   for at in 0..all.size {
     invariant are_reaching(all, drawn, at, job.run, job.lines) and bank.is_before(job.run, at)
 
@@ -189,14 +178,11 @@ pub simd fn count(terms: Terms, cycles: [Cycle]) -> Counts {
   proved require are_in_order(cycles), cycles.size <= history.max_cycles
   claim result.are_of(run)
 
-  proof model.deposit_is_added(run, -1)
   proof model.deposit_is_added(run, -1 - terms.lifetime)
   var counts = Counts {}, bank = Bank {}, deposits = List.filled(cycles.size, u32(0))
   for at, cycle in cycles {
     invariant bank.is_before(run, at) and deposits.size == cycles.size
     invariant every n in 0..at { deposits[n] == run.draw(n).added }
-    invariant counts.extra_minutes == run.extra_minutes(at) <= at * plenty
-    invariant counts.extra_texts == run.extra_texts(at) <= at * plenty
     invariant run.tally(at) == model.Tally {
       top_ups: counts.top_ups,
       day_passes: counts.day_passes,

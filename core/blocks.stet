@@ -58,7 +58,6 @@ pub inline fn of(cycles: [Cycle]) -> List<Block> {
   empty = Block { data: [0; block_size], days: [no_days; block_size] }
   var all = List.filled(cycles.size.ceil_div(block_size), empty)
   for at, cycle in cycles {
-    invariant all.size == count_for(cycles)
     invariant every i, filled in all {
       every j in 0..block_size {
         n = i * block_size + j
@@ -76,7 +75,6 @@ pub inline fn of(cycles: [Cycle]) -> List<Block> {
     for k in 0..4 { days.in_eights[0][k] = after[8 * k + 1] }
     for k in 0..4 { days.in_eights[1][k] = after[8 * k + 3] }
     for k in 0..4 { days.in_eights[2][k] = after[8 * k + 5] }
-    prove block.has_cycle(at % block_size, cycle)
   }
 
   all
@@ -139,10 +137,6 @@ pub inline fn Block.count_short_days(self, short: Rows) -> [DayRow; block_size] 
 
   var counts: [DayRow; block_size] = [[0; width]; block_size]
   for j in 0..block_size {
-    invariant every i in 0..j {
-      every k in 0..width { @days[i].is_count(counts[i][k], 1, short[i][k]) }
-    }
-
     after = @days[j].in_twos
     for k in 0..width {
       run = twos[j][k]

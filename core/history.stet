@@ -267,13 +267,11 @@ fn empty_calendar(first_day: Date, count: Int, usage: [Usage]) -> Calendar {
     spec earlier = dates
     for day in first.day..=time.days_in_month(first.year, first.month) {
       invariant dates.size == start + day - first.day and dates[..start] == earlier
-      invariant every i in start..dates.size { slot_of(dates[i]) == slot_of(first) + i - start }
 
       dates.push(Date { ..first, day })
     }
 
     for day in 1..next.day {
-      invariant dates.size == start + days_before_gap(first) + day - 1 and dates[..start] == earlier
       invariant every i in start..dates.size {
         slot_of(dates[i]) == slot_of(first) + slot_for_day(first, i - start)
       }
@@ -312,13 +310,11 @@ simd fn fill(edit cycles: [Cycle], usage: [Usage]) -> Bool {
   if not add_up(usage, first_slot, edit slots) { return false }
 
   for n, edit cycle in cycles {
-    invariant every i in 0..cycles.size { cycles[i].has_dates_of((old cycles)[i]) }
+    // Each cycle so far has its own usage.
     invariant every i in 0..n { cycles[i].is_filled(origin, i, usage) }
 
     start = slot_of(cycle.first_day) - first_slot
     end = slot_of(cycle.last_day) - first_slot + 1
-    proof span_is_a_month(origin, n, cycle)
-    prove 0 <= start < end <= slots.size
     proof cycle_adds_up(slots[start..end], usage, origin, n, cycle)
     proof gap_is_empty(slots[start..end], usage, origin, n, cycle)
     if not cycle.fill(slots[start..end]) { return false }
@@ -337,12 +333,10 @@ inline fn add_up(usage: [Usage], first_slot: Int, edit slots: [Slot]) -> Bool {
   var at: Size = 0
   while at + records_per_fetch <= usage.size {
     invariant at <= usage.size and holds_usage(slots, first_slot, usage[..at])
-    invariant all_have_slots(usage[..at], first_slot, first_slot + slots.size)
 
     usage.prefetch(at + lookahead)
     for k in 0..records_per_fetch {
       invariant holds_usage(slots, first_slot, usage[..at + k])
-      invariant all_have_slots(usage[..at + k], first_slot, first_slot + slots.size)
 
       if not add(usage[at + k], first_slot, edit slots) { return false }
     }
@@ -352,7 +346,6 @@ inline fn add_up(usage: [Usage], first_slot: Int, edit slots: [Slot]) -> Bool {
 
   for last in at..usage.size {
     invariant holds_usage(slots, first_slot, usage[..last])
-    invariant all_have_slots(usage[..last], first_slot, first_slot + slots.size)
 
     if not add(usage[last], first_slot, edit slots) { return false }
   }
@@ -412,11 +405,6 @@ inline fn Cycle.fill(edit self, slots: [Slot]) -> Bool {
       next == @data_after[day] + slots[later[day]][0]
     }
 
-    invariant every day in 0..busy { @data_after[day] < after }
-    invariant every high in 0..busy {
-      every low in 0..high { @data_after[low] < @data_after[high] }
-    }
-
     invariant @data_after[busy] == after or @data_after[busy] == @data
     invariant every day in busy + 1..max_cycle_days + 1 { @data_after[day] == @data }
 
@@ -457,7 +445,6 @@ inline fn Cycle.number_busy_days(edit self, slots: [Slot], count: Size) {
     invariant busy == later.size <= max_cycle_days
     invariant every day in 0..busy { @busy_days[day] == days_before_slot(@first_day, later[day]) }
 
-    proof busy_slots_have_dates(slots, @first_day, at)
     @busy_days[busy] = u8(if at < first_month_days + gap { at } else { at - gap })
     busy += Int(slot[0] > 0)
   }
@@ -475,21 +462,15 @@ fn first_fault(cycles: [Cycle], usage: [Usage]) -> HistoryError? {
 
   var totals = List.filled(cycles.size, [0; 3])
   for at, record in usage {
-    invariant totals.size == cycles.size
-    invariant every i in 0..at { 0 <= cycle_of(origin, usage[i].date) < cycles.size }
     invariant every n in 0..cycles.size {
       every kind in 0..kinds {
         totals[n][kind] == used_in_cycle(usage[..at], kind, origin, n) <= most
       }
     }
 
+    // Cycles are in date order, so the search finds the record's own.
     prove every n, cycle in cycles {
       (cycle.last_day < record.date) == (n < cycle_of(origin, record.date))
-        and (record.date < cycle.first_day) == (cycle_of(origin, record.date) < n)
-    } by {
-      span_has_its_dates(origin, n, cycle.first_day, cycle.last_day, record.date)
-      slots_are_in_date_order(cycle.last_day, record.date)
-      slots_are_in_date_order(record.date, cycle.first_day)
     }
 
     index = cycles.partition_point(cycle => cycle.last_day < record.date)

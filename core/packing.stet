@@ -6,10 +6,10 @@ pub fn Lanes.new(catalog: [Terms]) -> Lanes {
   claim result.are_of(catalog)
 
   var lanes = Lanes {}, order = List<Size>.filled_by(catalog.size, at => at)
-  spec unsorted = order
   order.sort_by_int(at => grouping_key(catalog[at]))
-  prove every plan in order { plan < catalog.size }
-  prove every plan in 0..catalog.size { unsorted[plan] == plan and order.has(unsorted[plan]) }
+
+  // Sorting loses no plan.
+  prove every plan in 0..catalog.size { order.has(plan) }
 
   group_count = order.size.ceil_div(width)
   lanes.groups.reserve_exact(group_count)

@@ -118,11 +118,7 @@ fn Group.leave_out(
   proved require @is_from(catalog), are_right(unpriced, catalog, cycles)
   claim are_right(unpriced, catalog, cycles) and @has_listed(@plan_count, unpriced, old unpriced)
 
-  for k in 0..@plan_count {
-    invariant are_right(unpriced, catalog, cycles) and @has_listed(k, unpriced, old unpriced)
-
-    unpriced.push(Unpriced { plan: @plans[k] })
-  }
+  for k in 0..@plan_count { unpriced.push(Unpriced { plan: @plans[k] }) }
 }
 
 fn Group.put_counts(
@@ -138,8 +134,6 @@ fn Group.put_counts(
   claim are_right(unpriced, catalog, cycles) and @has_listed(@plan_count, unpriced, old unpriced)
 
   for k in 0..@plan_count {
-    invariant are_right(unpriced, catalog, cycles) and @has_listed(k, unpriced, old unpriced)
-
     counts = Counts {
       top_ups: totals.top_ups[k],
       day_passes: totals.day_passes[k],

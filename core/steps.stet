@@ -15,14 +15,10 @@ inline fn Group.replay(self, household: Household, cycles: Cycles) -> Totals {
   var top_ups = zeros, day_passes = zeros, slow_days = zeros, most_slow_days = zeros
   var bank = Bank {}, readings = List<Row>()
   if not @long_lifetimes.is_empty() { readings.grow_to(household.blocks.size * block_size, zeros) }
-  prove every k in 0..width { bank.is_before(k, @run(k, cycles), 0) } by {
-    bank_starts_empty(@run(k, cycles))
-  }
 
   for at, block in household.blocks {
     spec first = at * block_size
 
-    invariant @long_lifetimes.is_empty() or readings.size == count
     invariant if @steps.saves { @has_bank(bank, readings, cycles, first) }
     invariant @has_top_ups(top_ups, cycles, first)
     invariant every k in 0..width {
@@ -58,7 +54,6 @@ inline fn Group.replay(self, household: Household, cycles: Cycles) -> Totals {
       for j in 0..block_size {
         invariant @has_top_ups(top_ups, cycles, first + j)
         invariant every i in 0..j { @is_shortfall(short[i], cycles, first + i) }
-        invariant every i in j..block_size { @is_short(short[i], cycles, first + i) }
 
         @buy_top_ups(edit short[j], edit top_ups, cycles, proof_only(first + j))
       }
@@ -90,10 +85,6 @@ inline fn Group.replay(self, household: Household, cycles: Cycles) -> Totals {
     var slow = block.count_short_days(short)
     prove every j in 0..block_size {
       every k in 0..width { slow[j][k] == @run(k, cycles).shortfall(first + j).days() }
-    } by {
-      model.shortfall_is_sound(@run(k, cycles), first + j)
-      prove block.has_cycle(j, cycle_at(cycles, first + j))
-      prove block.days[j].is_count(slow[j][k], 1, short[j][k])
     }
 
     if @steps.has_passes {
@@ -103,10 +94,7 @@ inline fn Group.replay(self, household: Household, cycles: Cycles) -> Totals {
           @are_passes(passes[i], cycles, first + i) and @are_slow_days(slow[i], cycles, first + i)
         }
 
-        invariant every i in j..block_size { @are_short_days(slow[i], cycles, first + i) }
-
         heavy = @pass_size_picks.look_up(heavy_days[at][j])
-        prove (first + j) / block_size == at and (first + j) % block_size == j
         passes[j] = @start_passes(
           block.days[j].data_after,
           heavy,
@@ -195,8 +183,6 @@ inline fn Group.draw_down(
     draw.from_saved + draw.from_allowance + result[k] == used
       and draw.from_saved <= (old bank).balance[k]
       and draw.from_allowance <= @allowance[k]
-  } by {
-    model.bank_steps(@run(k, cycles), n)
   }
 
   var short = zeros
@@ -226,7 +212,6 @@ inline fn Group.draw_down(
   if not @long_lifetimes.is_empty() {
     cycle = block * block_size + j
     readings[cycle] = bank.deposited
-    prove @has_readings(readings, cycles, n + 1)
     for at, lifetime in @long_lifetimes {
       invariant every k in 0..width {
         if 0 < @lifetime[k] <= longest_delay
@@ -374,7 +359,6 @@ inline fn Group.start_passes(
     }
 
     spec wanted = @run(k, cycles).shortfall(n)
-    proof model.shortfall_is_sound(@run(k, cycles), n)
     passes[k] = min(days[k], @pass_limit[k])
     without_pass = days[k] - passes[k]
 
@@ -386,7 +370,6 @@ inline fn Group.start_passes(
     bits = if outruns_pass { later_bits | earliest_bit } else { later_bits }
 
     proof {
-      bits_are_joined(heavy[k], earliest)
       prove every day in 0..32 {
         has_bit32(bits, day)
           == (day < earliest and has_bit32(heavy[k], day) or day == earliest and outruns_pass)

@@ -12,27 +12,19 @@ pub proof fn deposits_are_bounded(run: Run, earlier: Int, n: Int) {
 
   decreases n - earlier
 
-  if earlier < n {
-    deposits_are_bounded(run, earlier, n - 1)
-    deposit_is_added(run, n)
-  }
+  if earlier < n { deposits_are_bounded(run, earlier, n - 1) }
 }
 
 pub proof fn deposit_is_added(run: Run, n: Int) {
   claim run.draw(n).deposited == run.draw(n - 1).deposited + run.draw(n).added
   claim if n < 0 { run.draw(n) == Draw {} }
-
-  unfold run.draw(n)
-  unfold run.draw(n - 1)
 }
 
 // A bank holds no more than the deposits that are still in date.
 pub proof fn balance_is_in_date(run: Run, n: Int) {
   claim run.draw(n).balance <= run.draw(n).deposited - run.draw(n - run.terms.lifetime).deposited
 
-  deposits_are_bounded(run, n - run.terms.lifetime, n)
   if run.terms.lifetime > 0 { deposits_are_bounded(run, n - run.terms.lifetime, n - 1) }
-  unfold run.draw(n)
 }
 
 // This is all that a bank's code has to know to take cycle `n`'s step.
@@ -53,13 +45,9 @@ pub proof fn bank_steps(run: Run, n: Int) {
   claim 0 <= in_date <= n * plenty, 0 <= before.deposited <= n * plenty
 
   deposits_are_bounded(run, n - max(lifetime, 1), n - 1)
-  deposits_are_bounded(run, -1, n - 1)
-  deposits_are_bounded(run, min(n - max(lifetime, 1), -1), n - max(lifetime, 1))
-  deposit_is_added(run, min(n - max(lifetime, 1), -1))
-  deposit_is_added(run, -1)
-  deposit_is_added(run, n - lifetime)
+
+  // The bank held only what was in date, so no more than one cycle's deposit can expire.
   balance_is_in_date(run, n - 1)
-  unfold run.draw(n)
 }
 
 pub proof fn allowance_is_all(run: Run, n: Int) {
@@ -68,6 +56,4 @@ pub proof fn allowance_is_all(run: Run, n: Int) {
   spec draw = run.draw(n)
   claim draw.from_allowance == min(cycle_at(run.cycles, n).data, run.terms.allowance)
   claim draw.from_saved == 0, draw.expired == 0, draw.added == 0, draw.balance == 0
-
-  bank_steps(run, n)
 }

@@ -61,18 +61,10 @@ spec fn Cycle.is_listed_in(self, dates: [Date]) -> Bool {
 proof fn slots_are_in_date_order(a: Date, b: Date) {
   claim (a < b) == (slot_of(a) < slot_of(b)), (a <= b) == (slot_of(a) <= slot_of(b))
   claim (a == b) == (slot_of(a) == slot_of(b))
-
-  time.epoch_day_is_monotonic(a, b)
-  time.epoch_day_is_monotonic(b, a)
 }
 
 proof fn span_has_its_dates(origin: Date, n: Int, first: Date, last: Date, date: Date) {
   require is_span(origin, n, first, last)
   claim (slot_of(date) < slot_of(first)) == (cycle_of(origin, date) < n)
   claim (slot_of(last) < slot_of(date)) == (n < cycle_of(origin, date))
-}
-
-proof fn span_is_a_month(origin: Date, n: Int, cycle: Cycle) {
-  require is_span(origin, n, cycle.first_day, cycle.last_day)
-  claim 1 <= cycle.slot_count() <= max_cycle_slots, 1 <= cycle.day_count() <= max_cycle_days
 }

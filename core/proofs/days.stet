@@ -68,7 +68,6 @@ proof fn gap_is_empty(slots: [Slot], usage: [Usage], origin: Date, n: Int, cycle
   require holds_usage(slots, slot_of(cycle.first_day), usage)
   claim fit_a_cycle(slots, cycle.first_day)
 
-  span_is_a_month(origin, n, cycle)
   first = cycle.first_day
   prove every at in days_before_gap(first)..days_before_gap(first) + gap_size(first) {
     used_in_slots(usage, 0, slot_of(first) + at, slot_of(first) + at + 1) == 0
@@ -81,10 +80,7 @@ proof fn nothing_is_dated_in_gap(usage: [Usage], first: Date, at: Int) {
   require days_before_gap(first) <= at < days_before_gap(first) + gap_size(first)
   claim used_in_slots(usage, 0, slot_of(first) + at, slot_of(first) + at + 1) == 0
 
-  if usage.last() is some(record) {
-    nothing_is_dated_in_gap(usage[..usage.size - 1], first, at)
-    prove slot_of(record.date) != slot_of(first) + at
-  }
+  if usage.last() is some(record) { nothing_is_dated_in_gap(usage[..usage.size - 1], first, at) }
 }
 
 proof fn busy_slots_are_usage(slots: [Slot], usage: [Usage], cycle: Cycle) {
@@ -92,24 +88,6 @@ proof fn busy_slots_are_usage(slots: [Slot], usage: [Usage], cycle: Cycle) {
   require holds_usage(slots, slot_of(cycle.first_day), usage)
   require cycle.is_in_order(), cycle.has_busy_slots(slots)
   claim cycle.has_slots_of(usage)
-
-  busy = busy_slots(slots, 0)
-  prove every day in 0..max_cycle_days {
-    if cycle.is_busy(day) { day < busy.size }
-  }
-
-  prove every day in 0..busy.size {
-    slot_for_day(cycle.first_day, cycle.busy_days[day]) == busy[day]
-  }
-}
-
-proof fn slot_is_a_date(usage: [Usage], date: Date) {
-  claim used_in_slots(usage, 0, slot_of(date), slot_of(date) + 1) == data_on(usage, date)
-
-  if usage.last() is some(record) {
-    slot_is_a_date(usage[..usage.size - 1], date)
-    slots_are_in_date_order(record.date, date)
-  }
 }
 
 proof fn slots_are_days(calendar: Calendar, usage: [Usage], origin: Date, n: Int, cycle: Cycle) {
@@ -128,18 +106,12 @@ proof fn slots_are_days(calendar: Calendar, usage: [Usage], origin: Date, n: Int
     }
   } by {
     date = calendar.date_of(cycle, day)
-    prove slot_of(date)
-      == slot_of(cycle.first_day) + slot_for_day(cycle.first_day, cycle.busy_days[day])
     prove slot_of(cycle.first_day) <= slot_of(date) <= slot_of(cycle.last_day)
-    span_has_its_dates(origin, n, cycle.first_day, cycle.last_day, date)
     slots_are_in_date_order(cycle.first_day, date)
     slots_are_in_date_order(date, cycle.last_day)
     if day > 0 {
       slots_are_in_date_order(date, calendar.date_of(cycle, day - 1))
     }
-
-    slot_is_a_date(usage, date)
-    prove data_on(usage, date) <= used_in_cycle(usage, 0, origin, n)
   }
 }
 

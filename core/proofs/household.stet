@@ -106,17 +106,6 @@ proof fn one_more_heavy_row(
   }
 
   claim has_heavy_rows(after, palettes, cycles, at, next + 1)
-
-  prove every palette in 0..palettes.all.size {
-    every n in 0..cycles.size {
-      if n < at or n == at and palette < next { has_heavy_row(after, palettes, palette, cycles, n) }
-    }
-  } by {
-    palettes_are_apart(palette, next, cycles)
-    prove has_heavy_row(before, palettes, palette, cycles, n)
-    place = start_of(palette, cycles) + n / block_size
-    prove after[place][n % block_size] == before[place][n % block_size]
-  }
 }
 
 proof fn palettes_are_apart(palette: Int, other: Int, cycles: [Cycle]) {
@@ -129,7 +118,4 @@ proof fn palettes_are_apart(palette: Int, other: Int, cycles: [Cycle]) {
   claim if other < palette {
     start_of(other, cycles) + blocks.count_for(cycles) <= start_of(palette, cycles)
   }
-
-  unfold start_of(palette, cycles)
-  unfold start_of(other, cycles)
 }

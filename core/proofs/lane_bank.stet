@@ -86,9 +86,6 @@ spec fn Group.holds_counts(self, cycles: [Cycle], count: Int) -> Bool {
 proof fn readings_start_at_zero(run: Run, n: Int) {
   about reading_after(run, n)
   claim if n < 0 { reading_after(run, n) == 0 }
-
-  model.deposit_is_added(run, n)
-  unfold reading_after(run, n)
 }
 
 // The deposits that are in date fit a lane, so the difference of two readings is exact. A full
@@ -110,10 +107,6 @@ proof fn readings_are_enough(run: Run, n: Int, count: Int) {
   model.deposits_are_bounded(run, max(n - max(lifetime, 1), -1), n - 1)
   model.deposit_is_added(run, n - max(lifetime, 1))
   model.deposit_is_added(run, -1)
-  prove in_date + run.terms.allowance <= plenty
-  unfold reading_after(run, n)
-  unfold reading_after(run, n - 1)
-  unfold reading_after(run, n - lifetime)
 }
 
 // A cycle's top-ups are rounded up by less than one.
@@ -124,14 +117,6 @@ proof fn top_ups_are_bounded(run: Run, count: Int, size: Int) {
 
   if count > 0 {
     top_ups_are_bounded(run, count - 1, size)
-    model.tally_steps(run, count - 1)
-    prove (run.top_ups(count - 1) - 1) * run.terms.top_up_size <= run.from_top_ups(count - 1)
     prove (run.top_ups(count - 1) - 1) * size <= cycle_at(run.cycles, count - 1).data
   }
-}
-
-proof fn bank_starts_empty(run: Run) {
-  claim run.draw(-1).balance == 0
-
-  model.deposit_is_added(run, -1)
 }

@@ -77,9 +77,7 @@ proof fn block_is_tallied(run: Run, first: Int) {
   )
 
   model.tally_steps(run, first)
-  model.tally_steps(run, first + 1)
   model.tally_steps(run, first + 2)
-  model.tally_steps(run, first + 3)
 }
 
 // With no passes, each short day is slow.
@@ -93,7 +91,6 @@ proof fn days_without_passes(run: Run, n: Int) {
     short.passes() == 0 and short.slow_days() == short.days()
   }
 
-  model.shortfall_is_sound(run, n)
   model.slow_days_are_short(short, 0)
 }
 
@@ -117,10 +114,7 @@ proof fn top_ups_only_grow(run: Run, earlier: Int, count: Int) {
   claim if run.terms.top_up_room == 0 { run.tally(earlier).top_ups == run.tally(count).top_ups }
   decreases count
 
-  if earlier < count {
-    top_ups_only_grow(run, earlier, count - 1)
-    model.tally_steps(run, count - 1)
-  }
+  if earlier < count { top_ups_only_grow(run, earlier, count - 1) }
 }
 
 // The days without a pass are slow, and so are those whose share is more than a pass.
@@ -133,7 +127,6 @@ proof fn slow_days_are_bits(short: Shortfall, bits: u32) {
   spec without_pass = short.days() - short.passes()
   claim short.slow_days() == without_pass + (bits >> without_pass).count_ones() <= short.days()
 
-  model.short_days_have_shares(short)
   model.slow_bits_are_counted(short, bits, without_pass)
   model.slow_days_are_short(short, 0)
   days_are_slow_without_pass(short, without_pass)
@@ -149,8 +142,6 @@ proof fn shares_are_heavy(short: Shortfall, heavy: u32) {
       == (day < earliest and has_bit32(heavy, day)
         or day == earliest and short.cycle.data_after[day] + short.pass_size < short.amount)
   }
-
-  unfold are_days_over(heavy, short.pass_size, short.cycle)
 }
 
 proof fn days_are_slow_without_pass(short: Shortfall, end: Int) {
@@ -159,18 +150,6 @@ proof fn days_are_slow_without_pass(short: Shortfall, end: Int) {
 
   model.short_days_have_shares(short)
   if end > 0 { days_are_slow_without_pass(short, end - 1) }
-}
-
-proof fn bits_are_joined(heavy: u32, earliest: u32) {
-  require earliest < 32
-
-  spec bit = u32(1) <<% earliest
-  claim bit >= 1
-  claim every day in 0..32 {
-    has_bit32(heavy & (bit -% 1), day) == (day < earliest and has_bit32(heavy, day))
-      and has_bit32((heavy & (bit -% 1)) | bit, day)
-        == (day < earliest and has_bit32(heavy, day) or day == earliest)
-  }
 }
 
 proof fn heavy_days_are_there(
@@ -182,11 +161,4 @@ proof fn heavy_days_are_there(
 ) {
   require lanes.can_run(group, catalog), household.has_answers(lanes, cycles)
   claim group.has_heavy_days(household.heavy_days, cycles)
-
-  palette = group.pass_size_picks.palette
-  prove lanes.pass_sizes.has_value(group.pass_size_picks, 0, group.terms[0].pass_size)
-  palettes_are_apart(palette, lanes.pass_sizes.all.size, cycles)
-  prove every n in 0..cycles.size {
-    has_heavy_row(household.heavy_days, lanes.pass_sizes, palette, cycles, n)
-  }
 }

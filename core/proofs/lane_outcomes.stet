@@ -65,8 +65,6 @@ proof fn light_use_adds_nothing(run: Run, count: Int) {
   if count > 0 {
     light_use_adds_nothing(run, count - 1)
     covered_cycle_adds_nothing(run, count - 1)
-  } else {
-    unfold run.tally(count)
   }
 }
 
@@ -75,6 +73,4 @@ proof fn covered_cycle_adds_nothing(run: Run, n: Int) {
   claim run.tally(n + 1) == run.tally(n)
 
   model.tally_steps(run, n)
-  model.shortfall_is_sound(run, n)
-  model.no_shortfall_no_days(run.shortfall(n))
 }

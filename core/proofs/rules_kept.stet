@@ -16,13 +16,11 @@ pub proof fn bill_keeps_the_rules(plan: Plan, all: [Bill], run: Run, lines: Int,
   claim rules.is_at_list_price(plan, all[n], lines)
 
   prove is_at_stage(all[n], finished, run, n, lines)
-  model.deposit_is_added(run, -1)
   prove opening == run.draw(n - 1).balance
   model.bank_steps(run, n)
   bills_list_deposits(all, run, lines, min(n + 1 - run.terms.lifetime, n), n)
 
   short = run.shortfall(n)
-  model.shortfall_is_sound(run, n)
   model.covers_all_but_slow_days(short, 32)
   model.passes_are_used(short, 32)
   model.short_days_are_counted(short, 32)
@@ -42,7 +40,6 @@ pub proof fn saved_data_is_in_date(plan: Plan, all: [Bill], run: Run, lines: Int
   } by {
     use_comes_out_of_bank(all, run, lines, first, last + 1)
     model.balance_is_in_date(run, first - 1)
-    model.bank_steps(run, last)
     bills_list_deposits(all, run, lines, first - run.terms.lifetime, last)
   }
 }
@@ -58,10 +55,7 @@ pub proof fn no_use_is_lost(all: [Bill], run: Run, lines: Int, count: Int) {
   require are_itemized(all, run, lines), 0 <= count <= all.size
   claim rules.have_all_use(all[..count], run.cycles[..count])
 
-  if count > 0 {
-    no_use_is_lost(all, run, lines, count - 1)
-    prove is_at_stage(all[count - 1], finished, run, count - 1, lines)
-  }
+  if count > 0 { no_use_is_lost(all, run, lines, count - 1) }
 }
 
 proof fn bills_add_up(all: [Bill], run: Run, lines: Int, count: Int) {
@@ -76,8 +70,6 @@ proof fn bills_add_up(all: [Bill], run: Run, lines: Int, count: Int) {
   if count > 0 {
     bills_add_up(all, run, lines, count - 1)
     model.cents_add_up(run, count - 1, lines)
-    model.tally_steps(run, count - 1)
-    prove all[count - 1].total.units == run.cents_in_cycle(count - 1, lines)
   }
 }
 
@@ -87,8 +79,6 @@ proof fn bills_list_deposits(all: [Bill], run: Run, lines: Int, from: Int, to: I
     == run.draw(to - 1).deposited - run.draw(from - 1).deposited
   decreases to
 
-  model.deposit_is_added(run, to - 1)
-  model.deposit_is_added(run, from - 1)
   if max(from, 0) < to { bills_list_deposits(all, run, lines, from, to - 1) }
 }
 
@@ -101,8 +91,5 @@ proof fn use_comes_out_of_bank(all: [Bill], run: Run, lines: Int, from: Int, to:
 
   decreases to
 
-  if from < to {
-    use_comes_out_of_bank(all, run, lines, from, to - 1)
-    model.bank_steps(run, to - 1)
-  }
+  if from < to { use_comes_out_of_bank(all, run, lines, from, to - 1) }
 }

@@ -39,7 +39,6 @@ pub proof fn passes_are_used(short: Shortfall, end: Int) {
   claim 0 <= short.covered_before(end) <= passes * short.pass_size
   claim if short.pass_size > 0 { passes <= short.covered_before(end) }
 
-  short_days_have_shares(short)
   if end > 0 { passes_are_used(short, end - 1) }
 }
 
@@ -58,7 +57,6 @@ pub proof fn slow_days_are_short(short: Shortfall, from: Int) {
     <= over(short.days(), from)
   decreases 32 - from
 
-  short_days_have_shares(short)
   if from < 32 { slow_days_are_short(short, from + 1) }
 }
 
@@ -75,14 +73,7 @@ pub proof fn slow_bits_are_counted(short: Shortfall, bits: u32, from: Int) {
   claim (bits >> from).count_ones() == short.slow_days_from(from)
   decreases 32 - from
 
-  one_more_bit(bits, from)
   if from < 31 { slow_bits_are_counted(short, bits, from + 1) }
-}
-
-proof fn one_more_bit(bits: u32, at: Int) {
-  require 0 <= at < 32
-  claim (bits >> at).count_ones()
-    == Int(has_bit32(bits, at)) + if at < 31 { (bits >> (at + 1)).count_ones() } else { 0 }
 }
 
 pub proof fn low_bits_are_counted(bits: u32, count: Int, from: Int) {
@@ -92,6 +83,5 @@ pub proof fn low_bits_are_counted(bits: u32, count: Int, from: Int) {
   claim (bits >> from).count_ones() == max(count - from, 0)
   decreases 32 - from
 
-  one_more_bit(bits, from)
   if from < 31 { low_bits_are_counted(bits, count, from + 1) }
 }

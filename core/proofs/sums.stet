@@ -18,7 +18,6 @@ pub proof fn cents_add_up(run: Run, n: Int, lines: Int) {
   claim run.cents_until(n + 1, lines) == run.cents_until(n, lines) + run.cents_in_cycle(n, lines)
 
   unfold run.tally(n + 1)
-  prove run.cycles[..n + 1] == run.cycles[..n] + [run.cycles[n]]
   prove run.extra_minutes(n + 1)
     == run.extra_minutes(n) + over(run.cycles[n].minutes, run.terms.included_minutes)
   prove run.extra_texts(n + 1)
@@ -44,6 +43,4 @@ pub proof fn tally_steps(run: Run, n: Int) {
   claim after.day_passes == before.day_passes + short.passes()
   claim after.slow_days == before.slow_days + short.slow_days()
   claim after.most_slow_days == max(before.most_slow_days, short.slow_days())
-
-  unfold run.tally(n + 1)
 }

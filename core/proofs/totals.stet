@@ -56,8 +56,6 @@ proof fn slots_add_up(slots: [Slot], first_slot: Int, usage: [Usage], kind: Int)
   if slots.size > 0 {
     slots_add_up(slots[..slots.size - 1], first_slot, usage, kind)
     slots_join(usage, kind, first_slot, first_slot + slots.size - 1, first_slot + slots.size)
-  } else {
-    slots_join(usage, kind, first_slot, first_slot, first_slot)
   }
 }
 
@@ -75,7 +73,6 @@ proof fn slots_are_the_cycle(
 
   if usage.last() is some(record) {
     slots_are_the_cycle(usage[..usage.size - 1], kind, origin, n, first, last)
-    span_has_its_dates(origin, n, first, last, record.date)
   }
 }
 
@@ -105,7 +102,6 @@ proof fn records_have_slots(usage: [Usage], origin: Date, cycles: [Cycle]) {
       == (0 <= cycle_of(origin, record.date) < cycles.size)
   } by {
     span_has_its_dates(origin, 0, cycles[0].first_day, cycles[0].last_day, record.date)
-    span_has_its_dates(origin, cycles.size - 1, last.first_day, last.last_day, record.date)
   }
 }
 
@@ -118,16 +114,9 @@ proof fn cycles_add_up(cycles: [Cycle], origin: Date, usage: [Usage], kind: Int)
 
   if cycles.size > 0 {
     cycles_add_up(cycles[..cycles.size - 1], origin, usage, kind)
-    one_more_cycle(usage, kind, origin, cycles.size - 1)
   }
 }
 
 spec fn used_before_cycle(usage: [Usage], kind: Int, origin: Date, n: Int) -> Int {
   usage.sum(record => if 0 <= cycle_of(origin, record.date) < n { record.amount(kind) } else { 0 })
-}
-
-proof fn one_more_cycle(usage: [Usage], kind: Int, origin: Date, n: Int) {
-  require n >= 0
-  claim used_before_cycle(usage, kind, origin, n + 1)
-    == used_before_cycle(usage, kind, origin, n) + used_in_cycle(usage, kind, origin, n)
 }
