@@ -12,139 +12,151 @@ inline fn Group.replay(self, household: Household, cycles: Cycles) -> Totals {
 
   proof palettes_are_apart(@pass_size_picks.palette, 0, cycles)
   heavy_days = household.heavy_days.chunk(@pass_size_picks.palette, household.blocks.size)
-  var top_ups = zeros, day_passes = zeros, slow_days = zeros, most_slow_days = zeros
+  var top_ups = zeros, days = DayTotals {}
   var bank = Bank {}, readings = List<Row>()
   if not @long_lifetimes.is_empty() { readings.grow_to(household.blocks.size * block_size, zeros) }
-
   for at, block in household.blocks {
     spec first = at * block_size
 
+    invariant @long_lifetimes.is_empty() or readings.size == count
     invariant if @steps.saves { @has_bank(bank, readings, cycles, first) }
-    invariant @has_top_ups(top_ups, cycles, first)
-    invariant every k in 0..width {
-      has_days(k, day_passes, slow_days, most_slow_days, @run(k, cycles).tally(first))
-    }
-
-    prove block.is_at(at, cycles)
+    invariant @has_top_ups(top_ups, cycles, first) and @has_days(days, cycles, first)
 
     // This is the data that nothing has covered yet.
-    var short = no_rows
-    if @steps.saves {
-      for j in 0..block_size {
-        invariant @long_lifetimes.is_empty() or readings.size == count
-        invariant @has_bank(bank, readings, cycles, first + j)
-        invariant every i in 0..j { @is_short(short[i], cycles, first + i) }
-
-        short[j] = @draw_down(block.data[j], at, j, edit bank, edit readings, cycles)
-      }
-    } else {
-      for j in 0..block_size {
-        invariant every i in 0..j { @is_short(short[i], cycles, first + i) }
-
-        for k in 0..width { short[j][k] = excess(block.data[j], @allowance[k]) }
-        prove every k in 0..width { short[j][k] == over(block.data[j], @allowance[k]) }
-        prove block.has_cycle(j, cycle_at(cycles, first + j))
-        prove every k in 0..width { short[j][k] == @run(k, cycles).draw(first + j).short } by {
-          model.allowance_is_all(@run(k, cycles), first + j)
-        }
-      }
+    var short = @draw_block(block, at, edit bank, edit readings, cycles)
+    @top_up_block(edit short, edit top_ups, cycles, proof_only(at))
+    if @steps.runs_out {
+      @count_days(block, heavy_days[at], short, edit days, cycles, proof_only(at))
     }
 
-    if @steps.tops_up {
-      for j in 0..block_size {
-        invariant @has_top_ups(top_ups, cycles, first + j)
-        invariant every i in 0..j { @is_shortfall(short[i], cycles, first + i) }
-
-        @buy_top_ups(edit short[j], edit top_ups, cycles, proof_only(first + j))
-      }
-    }
-
-    prove every j in 0..block_size { @is_shortfall(short[j], cycles, first + j) }
-    prove every k in 0..width {
-      top_ups[k] == @run(k, cycles).tally(first + block_size).top_ups
-    } by {
-      top_ups_only_grow(@run(k, cycles), first, first + block_size)
-    }
-
-    if not @steps.runs_out {
-      prove every k in 0..width {
-        has_days(
-          k,
-          day_passes,
-          slow_days,
-          most_slow_days,
-          @run(k, cycles).tally(first + block_size),
-        )
-      } by {
-        block_never_runs_out(@run(k, cycles), first)
-      }
-
-      continue
-    }
-
-    var slow = block.count_short_days(short)
-    prove every j in 0..block_size {
-      every k in 0..width { slow[j][k] == @run(k, cycles).shortfall(first + j).days() }
-    }
-
-    if @steps.has_passes {
-      var passes: [DayRow; block_size] = [[0; width]; block_size]
-      for j in 0..block_size {
-        invariant every i in 0..j {
-          @are_passes(passes[i], cycles, first + i) and @are_slow_days(slow[i], cycles, first + i)
-        }
-
-        heavy = @pass_size_picks.look_up(heavy_days[at][j])
-        passes[j] = @start_passes(
-          block.days[j].data_after,
-          heavy,
-          short[j],
-          edit slow[j],
-          cycles,
-          proof_only(first + j),
-        )
-      }
-
-      for k in 0..width {
-        invariant every i in 0..width {
-          day_passes[i]
-            == @run(i, cycles).tally(if i < k { first + block_size } else { first }).day_passes
-        }
-
-        proof block_is_tallied(@run(k, cycles), first)
-        day_passes[k] += passes[0][k] + passes[1][k] + passes[2][k] + passes[3][k]
-      }
-    }
-
-    prove every j in 0..block_size {
-      every k in 0..width {
-        shortfall = @run(k, cycles).shortfall(first + j)
-        slow[j][k] == shortfall.slow_days() and (@steps.has_passes or shortfall.passes() == 0)
-      }
-    } by {
-      days_without_passes(@run(k, cycles), first + j)
-    }
-
-    prove every k in 0..width {
-      day_passes[k] == @run(k, cycles).tally(first + block_size).day_passes
-    } by {
-      block_is_tallied(@run(k, cycles), first)
-    }
-
-    for k in 0..width {
-      invariant every i in 0..width {
-        tally = @run(i, cycles).tally(if i < k { first + block_size } else { first })
-        slow_days[i] == tally.slow_days and most_slow_days[i] == tally.most_slow_days
-      }
-
-      proof block_is_tallied(@run(k, cycles), first)
-      slow_days[k] += slow[0][k] + slow[1][k] + slow[2][k] + slow[3][k]
-      most = max(max(slow[0][k], slow[1][k]), max(slow[2][k], slow[3][k]))
-      most_slow_days[k] = max(most_slow_days[k], most)
+    prove every k in 0..width { days.are_in(k, @run(k, cycles).tally(first + block_size)) } by {
+      if not @steps.runs_out { block_never_runs_out(@run(k, cycles), first) }
     }
   }
 
-  Totals { top_ups, day_passes, slow_days, most_slow_days }
+  Totals { top_ups, day_passes: days.passes, slow_days: days.slow, most_slow_days: days.most_slow }
+}
+
+type DayTotals { passes: Row = zeros, slow: Row = zeros, most_slow: Row = zeros }
+
+// Returns the data of a block's cycles that the banks and the allowances didn't cover.
+inline fn Group.draw_block(
+  self,
+  block: Block,
+  at: Size,
+  edit bank: Bank,
+  edit readings: [Row],
+  cycles: Cycles,
+) -> Rows {
+  spec first = at * block_size
+  proved require @is_on_block(at, cycles), block.is_at(at, cycles)
+  proved require @long_lifetimes.is_empty()
+    or readings.size == blocks.count_for(cycles) * block_size
+  proved require if @steps.saves { @has_bank(bank, readings, cycles, first) }
+  claim if @steps.saves { @has_bank(bank, readings, cycles, first + block_size) }
+  claim every j in 0..block_size { @is_short(result[j], cycles, first + j) }
+
+  var short = no_rows
+  if @steps.saves {
+    for j in 0..block_size {
+      invariant @has_bank(bank, readings, cycles, first + j)
+      invariant every i in 0..j { @is_short(short[i], cycles, first + i) }
+
+      short[j] = @draw_down(block.data[j], at, j, edit bank, edit readings, cycles)
+    }
+  } else {
+    for j in 0..block_size {
+      invariant every i in 0..j { @is_short(short[i], cycles, first + i) }
+
+      for k in 0..width { short[j][k] = excess(block.data[j], @allowance[k]) }
+      prove every k in 0..width { short[j][k] == over(block.data[j], @allowance[k]) }
+      proof allowances_are_all(self, short[j], cycles, first + j)
+    }
+  }
+
+  short
+}
+
+inline fn Group.top_up_block(
+  self,
+  edit short: Rows,
+  edit top_ups: Row,
+  cycles: Cycles,
+  at: ProofOnly<Int>,
+) {
+  spec first = at * block_size
+  proved require @is_on_block(at, cycles), @has_top_ups(top_ups, cycles, first)
+  proved require every j in 0..block_size { @is_short(short[j], cycles, first + j) }
+  claim every j in 0..block_size { @is_shortfall(short[j], cycles, first + j) }
+  claim every k in 0..width {
+    top_ups[k] == @run(k, cycles).tally(first + block_size).top_ups
+  } by {
+    top_ups_only_grow(@run(k, cycles), first, first + block_size)
+  }
+
+  if not @steps.tops_up { return }
+  for j in 0..block_size {
+    invariant @has_top_ups(top_ups, cycles, first + j)
+    invariant every i in 0..j { @is_shortfall(short[i], cycles, first + i) }
+
+    @buy_top_ups(edit short[j], edit top_ups, cycles, proof_only(first + j))
+  }
+}
+
+// Adds a block's passes and slow days to the totals.
+inline fn Group.count_days(
+  self,
+  block: Block,
+  heavy_days: Rows,
+  short: Rows,
+  edit days: DayTotals,
+  cycles: Cycles,
+  at: ProofOnly<Int>,
+) {
+  spec first = at * block_size
+  proved require @is_on_block(at, cycles), block.is_at(at, cycles), @has_days(days, cycles, first)
+  proved require every j in 0..block_size {
+    @is_shortfall(short[j], cycles, first + j)
+      and @picks_heavy_days(heavy_days[j], cycles, first + j)
+  }
+
+  claim every k in 0..width { days.are_in(k, @run(k, cycles).tally(first + block_size)) } by {
+    block_is_tallied(@run(k, cycles), first)
+  }
+
+  var slow = block.count_short_days(short)
+  prove every j in 0..block_size { @are_short_days(slow[j], cycles, first + j) }
+  if @steps.has_passes {
+    var passes: [DayRow; block_size] = [[0; width]; block_size]
+    for j in 0..block_size {
+      invariant every i in 0..j {
+        @are_passes(passes[i], cycles, first + i) and @are_slow_days(slow[i], cycles, first + i)
+      }
+
+      heavy = @pass_size_picks.look_up(heavy_days[j])
+      after = block.days[j].data_after
+      passes[j] = @start_passes(after, heavy, short[j], edit slow[j], cycles, proof_only(first + j))
+    }
+
+    for k in 0..width {
+      days.passes[k] += passes[0][k] + passes[1][k] + passes[2][k] + passes[3][k]
+    }
+  }
+
+  prove every j in 0..block_size {
+    every k in 0..width {
+      shortfall = @run(k, cycles).shortfall(first + j)
+      slow[j][k] == shortfall.slow_days() and (@steps.has_passes or shortfall.passes() == 0)
+    }
+  } by {
+    days_without_passes(@run(k, cycles), first + j)
+  }
+
+  for k in 0..width {
+    days.slow[k] += slow[0][k] + slow[1][k] + slow[2][k] + slow[3][k]
+    most = max(max(slow[0][k], slow[1][k]), max(slow[2][k], slow[3][k]))
+    days.most_slow[k] = max(days.most_slow[k], most)
+  }
 }
 
 // Saved data. As in billing.stet, what's kept at the end of a cycle is no more than the deposits

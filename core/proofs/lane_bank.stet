@@ -83,6 +83,26 @@ spec fn Group.holds_counts(self, cycles: [Cycle], count: Int) -> Bool {
   }
 }
 
+// Whether the group can run this history, and `at` is one of its blocks.
+spec fn Group.is_on_block(self, at: Int, cycles: [Cycle]) -> Bool {
+  @is_packed()
+    and are_in_order(cycles)
+    and cycles.size <= max_cycles
+    and 0 <= at < blocks.count_for(cycles)
+    and @holds_counts(cycles, blocks.count_for(cycles) * block_size)
+}
+
+proof fn allowances_are_all(group: Group, short: Row, cycles: [Cycle], n: Int) {
+  require group.is_packed(), not group.steps.saves, n >= 0
+  require every k in 0..width {
+    short[k] == over(cycle_at(cycles, n).data, group.allowance[k])
+  }
+
+  claim every k in 0..width { short[k] == group.run(k, cycles).draw(n).short } by {
+    model.allowance_is_all(group.run(k, cycles), n)
+  }
+}
+
 proof fn readings_start_at_zero(run: Run, n: Int) {
   about reading_after(run, n)
   claim if n < 0 { reading_after(run, n) == 0 }

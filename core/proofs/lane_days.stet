@@ -8,18 +8,27 @@ spec fn Group.has_top_ups(self, top_ups: Row, cycles: [Cycle], count: Int) -> Bo
   every k in 0..width { top_ups[k] == @run(k, cycles).tally(count).top_ups }
 }
 
-spec fn has_days(k: Int, passes: Row, slow_days: Row, most_slow_days: Row, tally: Tally) -> Bool {
+spec fn DayTotals.are_in(self, k: Int, tally: Tally) -> Bool {
   require 0 <= k < width
 
-  passes[k] == tally.day_passes
-    and slow_days[k] == tally.slow_days
-    and most_slow_days[k] == tally.most_slow_days
+  @passes[k] == tally.day_passes
+    and @slow[k] == tally.slow_days
+    and @most_slow[k] == tally.most_slow_days
+}
+
+spec fn Group.has_days(self, days: DayTotals, cycles: [Cycle], count: Int) -> Bool {
+  require @terms.size == width
+
+  every k in 0..width { days.are_in(k, @run(k, cycles).tally(count)) }
 }
 
 spec fn Totals.has_tally(self, k: Int, tally: Tally) -> Bool {
   require 0 <= k < width
 
-  @top_ups[k] == tally.top_ups and has_days(k, @day_passes, @slow_days, @most_slow_days, tally)
+  @top_ups[k] == tally.top_ups
+    and @day_passes[k] == tally.day_passes
+    and @slow_days[k] == tally.slow_days
+    and @most_slow_days[k] == tally.most_slow_days
 }
 
 // Whether this is the data of cycle `n` that only day passes can cover.
@@ -47,17 +56,19 @@ spec fn Group.are_passes(self, passes: DayRow, cycles: [Cycle], n: Int) -> Bool 
   every k in 0..width { passes[k] == @run(k, cycles).shortfall(n).passes() }
 }
 
-// Whether each lane's palette has the days that used more than its pass.
+// Whether each lane picks the days of cycle `n` that used more than its pass.
+spec fn Group.picks_heavy_days(self, row: Row, cycles: [Cycle], n: Int) -> Bool {
+  if 0 <= n < cycles.size {
+    every k in 0..width {
+      are_days_over(row[@pass_size_picks.places[k]], @pass_size[k], cycles[n])
+    }
+  }
+}
+
 spec fn Group.has_heavy_days(self, all: [Rows], cycles: [Cycle]) -> Bool {
   start = start_of(@pass_size_picks.palette, cycles)
   0 <= start and start + blocks.count_for(cycles) <= all.size and every n in 0..cycles.size {
-    every k in 0..width {
-      are_days_over(
-        all[start + n / block_size][n % block_size][@pass_size_picks.places[k]],
-        @pass_size[k],
-        cycles[n],
-      )
-    }
+    @picks_heavy_days(all[start + n / block_size][n % block_size], cycles, n)
   }
 }
 
