@@ -82,18 +82,39 @@ The lanes keep only totals, and a plan's bills are worked out when they're asked
 Lanes hold 32 bits. If a plan's saved data might pass 4.29 TB, or its top-ups 4.29 billion in all, the plans in its vector are run one at a time. So is every plan for a household with that many minutes or texts in all. The answers are the same, but those plans take about ten times as long.
 
 ## What's proved
-- Given each plan's total and counts of slow days, a switch is advised only if it saves money after the leaving and joining fees, and the plan is open, holds the lines and keeps within the limit on slow days. It's advised whenever there is such a plan, and the savings are exact.
-- Given the same, no open plan that fits is cheaper, with its joining fee, than the one that `advise` or `cheapest` names.
+These hold for any plans, usage and number of lines. core/rules.stet has the rules on bills in a plan's own terms, and proved.stet has the promises that span several calls.
 
-Two small steps are proved as well. When a bill draws on saved data and the allowance, the parts and what's left add up to the data that was used. And the multiplication that counts top-ups in the lanes equals a division.
+**Histories**
+- A history's cycles are the billing months, and each has exactly the data, minutes and texts that are dated in it. Each kilobyte is on its own day.
+- A history is refused only if it has no cycles, runs into the year 10000, has a record outside its cycles, or has too much in one of them.
+
+**Bills**
+- Every kilobyte, minute and text is on its cycle's bill, under exactly one heading, including top-ups and day passes.
+- A bill draws no more than the saved data and the allowance have, in the plan's order. It saves the rest of the allowance, up to the cap.
+- Saved data is never used after it expires, or used twice. None of it expires early.
+- Nothing is bought or slowed while the plan has data of its own. One top-up fewer would never have been enough, and a pass starts only on a day that used data after the top-ups had run out. Neither goes past the plan's limit.
+- A day can be slow only after the plan and its top-ups have run out. From then on, each day that used data and had no pass is counted as slow. A bill has slow days exactly when it has slowed data.
+- Each charge is at the plan's price, and a bill's total is their sum.
+
+**Outcomes**
+- A comparison is of the plans, the history and the number of lines that were passed in.
+- Each plan's total and counts of slow days are exactly those of its bills, whether the lanes ran it or left it out. So the lanes' banks keep the same rules, their wrapping totals of deposits are exact, and none of their counts overflows.
+- `replay` fails only for a plan whose total really is too large.
+
+**Advice**
+- A switch is advised only to an open plan that holds the lines and keeps within the limit on slow days, and only if its bills save money after the leaving and joining fees. It's advised whenever there is such a plan, and the savings are exact.
+- No open plan that fits is cheaper, with its joining fee, than the one that `advise` or `cheapest` names. In `cheapest`, a tie goes to the earliest plan.
+
+**Nothing in the package panics,** unless the caller breaks one of the conditions that are checked at run time, or memory runs out. `stet add` proves that again, which takes about a minute.
+
+The bills, the lanes and the code for plans that don't fit a lane are each proved to follow one model, which is core/model.stet. The proofs take the standard library's claims as given, and their lemmas are in core/proofs/.
 
 ## What's only tested
-- Bills, totals and slow days match the plain version to the cent. That's tests/plain.stet, which runs one plan a day at a time. They're compared on generated cases and on bills worked out by hand, and in the built program on up to 20,000 plans or 119,999 cycles.
-- A history's cycles add up to exactly the data, minutes and texts that were passed in, and a history that's refused names the first record at fault.
-- A plan's total, which the lanes work out, is the sum of its bills.
-- Each record lands on its own day, and each unit of it is on one bill under one heading.
-- Saved data is never used after it expires, or used twice.
-- No top-up or day pass is bought before it's needed, or past the plan's limit.
-- A tie goes to the earliest plan.
+- Bills, totals and slow days match the plain version to the cent. That's tests/plain.stet, which runs one plan a day at a time and shares no code with the model. They're compared on generated cases and on bills worked out by hand, and in the built program on up to 20,000 plans or 119,999 cycles. Advice is compared on generated cases too.
+- Passes go to the earliest days that need them, each covers as much as it can, and a day with a pass is slow only if it outruns the pass. The code is proved to follow the model here, but only those tests check the model.
+- Which dates a bill lists as slow. The proofs stop at how many there are.
+- A refused history names the first record at fault, and `TotalTooLarge` names the earliest plan.
+- The lanes run ordinary plans themselves. The proofs would still hold if they left every plan to the slower code.
 
-It's checked at run time that a price isn't negative, that a household has a line, that a top-up, a day pass or a rollover period isn't empty, and that a plan's position is in the catalog. Breaking one of those is the caller's bug, and panics.
+## What's checked at run time
+A price isn't negative, a household has a line, a top-up, a day pass or a rollover period isn't empty, and a plan's position is in the catalog. Breaking one of those is the caller's bug, and panics.
