@@ -178,7 +178,6 @@ pub simd fn count(terms: Terms, cycles: [Cycle]) -> Counts {
   proved require are_in_order(cycles), cycles.size <= history.max_cycles
   claim result.are_of(run)
 
-  proof model.deposit_is_added(run, -1 - terms.lifetime)
   var counts = Counts {}, bank = Bank {}, deposits = List.filled(cycles.size, u32(0))
   for at, cycle in cycles {
     invariant bank.is_before(run, at) and deposits.size == cycles.size

@@ -80,7 +80,6 @@ pub fn Catalog.replay(self, history: History, lines: LineCount) -> Comparison fa
   var too_large: Size? = none
   left_out = @lanes.replay(cycles, lines, edit outcomes, proof_only(@plans.value))
   for at, unpriced in left_out {
-    invariant outcomes.size == @plans.size
     invariant match too_large {
       some(costly) => costly < @plans.size and @cents_for(costly, history, lines) > Int.max_value()
       none => every other, outcome in outcomes {

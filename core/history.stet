@@ -336,8 +336,6 @@ inline fn add_up(usage: [Usage], first_slot: Int, edit slots: [Slot]) -> Bool {
 
     usage.prefetch(at + lookahead)
     for k in 0..records_per_fetch {
-      invariant holds_usage(slots, first_slot, usage[..at + k])
-
       if not add(usage[at + k], first_slot, edit slots) { return false }
     }
 

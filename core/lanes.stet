@@ -249,25 +249,18 @@ inline fn heavy_days(palettes: Palettes, cycles: [Cycle]) -> List<Rows> {
   claim are_heavy_days(result, palettes, cycles)
 
   block_count = cycles.size.ceil_div(block_size)
-  proof palettes_are_apart(palettes.all.size, 0, cycles)
   var all = List.filled(palettes.all.size * block_count, no_rows)
   for at, cycle in cycles {
-    invariant all.size == start_of(palettes.all.size, cycles)
-    invariant has_heavy_rows(all, palettes, cycles, at, 0)
-
     used = cycle.spread(cycle.data)
     for palette, sizes in palettes.all {
-      invariant all.size == start_of(palettes.all.size, cycles)
       invariant has_heavy_rows(all, palettes, cycles, at, palette)
 
       spec before = all
-      proof palettes_are_apart(palette, palettes.all.size, cycles)
       edit days = all[palette * block_count + at / block_size][at % block_size]
       for place, size in sizes {
         invariant is_heavy_row(days, sizes[..place], cycle)
 
         days[place] = masks.bitmask_x32(day => used[day] > size)
-        prove are_days_over(days[place], size, cycle)
       }
 
       proof one_more_heavy_row(before, all, palettes, cycles, at, palette)

@@ -92,8 +92,6 @@ inline fn Group.put_outcomes(
 
   // Loops this short are unrolled.
   for quarter in 0..width / 4 {
-    invariant @has_put(4 * quarter, outcomes, old outcomes, catalog, cycles, lines)
-
     for offset in 0..4 {
       invariant @has_put(4 * quarter + offset, outcomes, old outcomes, catalog, cycles, lines)
 

@@ -18,9 +18,9 @@ inline fn Group.replay(self, household: Household, cycles: Cycles) -> Totals {
   for at, block in household.blocks {
     spec first = at * block_size
 
-    invariant @long_lifetimes.is_empty() or readings.size == count
-    invariant if @steps.saves { @has_bank(bank, readings, cycles, first) }
+    // Each lane has the model's bank and totals for the blocks so far.
     invariant @has_top_ups(top_ups, cycles, first) and @has_days(days, cycles, first)
+    invariant if @steps.saves { @has_bank(bank, readings, cycles, first) }
 
     // This is the data that nothing has covered yet.
     var short = @draw_block(block, at, edit bank, edit readings, cycles)
@@ -59,17 +59,11 @@ inline fn Group.draw_block(
   var short = no_rows
   if @steps.saves {
     for j in 0..block_size {
-      invariant @has_bank(bank, readings, cycles, first + j)
-      invariant every i in 0..j { @is_short(short[i], cycles, first + i) }
-
       short[j] = @draw_down(block.data[j], at, j, edit bank, edit readings, cycles)
     }
   } else {
     for j in 0..block_size {
-      invariant every i in 0..j { @is_short(short[i], cycles, first + i) }
-
       for k in 0..width { short[j][k] = excess(block.data[j], @allowance[k]) }
-      prove every k in 0..width { short[j][k] == over(block.data[j], @allowance[k]) }
       proof allowances_are_all(self, short[j], cycles, first + j)
     }
   }
@@ -96,9 +90,6 @@ inline fn Group.top_up_block(
 
   if not @steps.tops_up { return }
   for j in 0..block_size {
-    invariant @has_top_ups(top_ups, cycles, first + j)
-    invariant every i in 0..j { @is_shortfall(short[i], cycles, first + i) }
-
     @buy_top_ups(edit short[j], edit top_ups, cycles, proof_only(first + j))
   }
 }

@@ -23,8 +23,6 @@ pub proof fn deposit_is_added(run: Run, n: Int) {
 // A bank holds no more than the deposits that are still in date.
 pub proof fn balance_is_in_date(run: Run, n: Int) {
   claim run.draw(n).balance <= run.draw(n).deposited - run.draw(n - run.terms.lifetime).deposited
-
-  if run.terms.lifetime > 0 { deposits_are_bounded(run, n - run.terms.lifetime, n - 1) }
 }
 
 // This is all that a bank's code has to know to take cycle `n`'s step.
@@ -43,8 +41,6 @@ pub proof fn bank_steps(run: Run, n: Int) {
   claim draw.balance == kept + draw.added, draw.deposited == before.deposited + draw.added
   claim draw.expired == before.balance - draw.from_saved - kept, draw.expired <= run.terms.allowance
   claim 0 <= in_date <= n * plenty, 0 <= before.deposited <= n * plenty
-
-  deposits_are_bounded(run, n - max(lifetime, 1), n - 1)
 
   // The bank held only what was in date, so no more than one cycle's deposit can expire.
   balance_is_in_date(run, n - 1)

@@ -58,11 +58,6 @@ spec fn Cycle.is_listed_in(self, dates: [Date]) -> Bool {
   }
 }
 
-proof fn slots_are_in_date_order(a: Date, b: Date) {
-  claim (a < b) == (slot_of(a) < slot_of(b)), (a <= b) == (slot_of(a) <= slot_of(b))
-  claim (a == b) == (slot_of(a) == slot_of(b))
-}
-
 proof fn span_has_its_dates(origin: Date, n: Int, first: Date, last: Date, date: Date) {
   require is_span(origin, n, first, last)
   claim (slot_of(date) < slot_of(first)) == (cycle_of(origin, date) < n)

@@ -107,11 +107,6 @@ proof fn slots_are_days(calendar: Calendar, usage: [Usage], origin: Date, n: Int
   } by {
     date = calendar.date_of(cycle, day)
     prove slot_of(cycle.first_day) <= slot_of(date) <= slot_of(cycle.last_day)
-    slots_are_in_date_order(cycle.first_day, date)
-    slots_are_in_date_order(date, cycle.last_day)
-    if day > 0 {
-      slots_are_in_date_order(date, calendar.date_of(cycle, day - 1))
-    }
   }
 }
 

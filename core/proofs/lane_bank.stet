@@ -98,9 +98,7 @@ proof fn allowances_are_all(group: Group, short: Row, cycles: [Cycle], n: Int) {
     short[k] == over(cycle_at(cycles, n).data, group.allowance[k])
   }
 
-  claim every k in 0..width { short[k] == group.run(k, cycles).draw(n).short } by {
-    model.allowance_is_all(group.run(k, cycles), n)
-  }
+  claim every k in 0..width { short[k] == group.run(k, cycles).draw(n).short }
 }
 
 proof fn readings_start_at_zero(run: Run, n: Int) {

@@ -71,6 +71,4 @@ proof fn light_use_adds_nothing(run: Run, count: Int) {
 proof fn covered_cycle_adds_nothing(run: Run, n: Int) {
   require are_in_order(run.cycles), n >= 0, cycle_at(run.cycles, n).data <= run.terms.allowance
   claim run.tally(n + 1) == run.tally(n)
-
-  model.tally_steps(run, n)
 }
