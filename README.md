@@ -92,8 +92,8 @@ These hold for any plans, usage and number of lines. core/rules.stet has the rul
 - Every kilobyte, minute and text is on its cycle's bill, under exactly one heading, including top-ups and day passes.
 - A bill draws no more than the saved data and the allowance have, in the plan's order. It saves the rest of the allowance, up to the cap.
 - Saved data is never used after it expires, or used twice. None of it expires early.
-- Nothing is bought or slowed while the plan has data of its own. One top-up fewer would never have been enough, and a pass starts only on a day that used data after the top-ups had run out. Neither goes past the plan's limit.
-- A day can be slow only after the plan and its top-ups have run out. From then on, each day that used data and had no pass is counted as slow. A bill has slow days exactly when it has slowed data.
+- Nothing is bought or slowed while the plan has data of its own. One top-up fewer would never have been enough, and there are no more passes than days that used data after the top-ups had run out. Neither goes past the plan's limit.
+- A bill has no more slow days than those days, and no fewer than the ones that had no pass. It has some exactly when it has slowed data.
 - Each charge is at the plan's price, and a bill's total is their sum.
 
 **Outcomes**
@@ -105,7 +105,7 @@ These hold for any plans, usage and number of lines. core/rules.stet has the rul
 - A switch is advised only to an open plan that holds the lines and keeps within the limit on slow days, and only if its bills save money after the leaving and joining fees. It's advised whenever there is such a plan, and the savings are exact.
 - No open plan that fits is cheaper, with its joining fee, than the one that `advise` or `cheapest` names. In `cheapest`, a tie goes to the earliest plan.
 
-**Nothing in the package panics,** unless the caller breaks one of the conditions that are checked at run time, or memory runs out. `stet add` proves that again, which takes about a minute.
+**Nothing in the package panics,** unless the caller breaks one of the conditions that are checked at run time, or memory runs out. `stet add` proves that again, which takes under a minute on four cores.
 
 The bills, the lanes and the code for plans that don't fit a lane are each proved to follow one model, which is core/model.stet. The proofs take the standard library's claims as given, and their lemmas are in core/proofs/.
 
