@@ -113,15 +113,19 @@ spec fn data_on(usage: [Usage], date: Date) -> Int {
   usage.sum(record => if record.date == date { record.data } else { 0 })
 }
 
-// The day of `date`'s month on which a cycle starts, in a history that begins on `origin`.
-spec fn billing_day(origin: Date, date: Date) -> Int {
-  min(origin.day, time.month_length(date.year, date.month))
+// When a household's cycles start. The first day doesn't always tell the billing day, since a cycle
+// starts on the last day of a month that's too short for it.
+data Schedule { first_day: Date, billing_day: time.Day }
+
+// The day of `date`'s month on which a cycle starts.
+spec fn start_day(schedule: Schedule, date: Date) -> Int {
+  min(schedule.billing_day, time.month_length(date.year, date.month))
 }
 
-// Which of that history's cycles a date is in, counted from 0.
-spec fn cycle_of(origin: Date, date: Date) -> Int {
-  months = (date.year - origin.year) * 12 + date.month - origin.month
-  if date.day < billing_day(origin, date) { months - 1 } else { months }
+// Which of a schedule's cycles a date is in, counted from 0.
+spec fn cycle_of(schedule: Schedule, date: Date) -> Int {
+  months = month_number(date) - month_number(schedule.first_day)
+  if date.day < start_day(schedule, date) { months - 1 } else { months }
 }
 
 // Claims number the three kinds of use as slots do: data, minutes and then texts.
@@ -138,15 +142,15 @@ spec fn Cycle.amount(self, kind: Int) -> Int {
   if kind == 0 { @data } else if kind == 1 { @minutes } else { @texts }
 }
 
-spec fn used_in_cycle(usage: [Usage], kind: Int, origin: Date, n: Int) -> Int {
-  usage.sum(record => if cycle_of(origin, record.date) == n { record.amount(kind) } else { 0 })
+spec fn used_in_cycle(usage: [Usage], kind: Int, schedule: Schedule, n: Int) -> Int {
+  usage.sum(record => if cycle_of(schedule, record.date) == n { record.amount(kind) } else { 0 })
 }
 
 // Whether each record is in one of the cycles, and none of those has too much.
-spec fn fits(usage: [Usage], origin: Date, cycle_count: Int) -> Bool {
-  (every record in usage { 0 <= cycle_of(origin, record.date) < cycle_count })
+spec fn fits(usage: [Usage], schedule: Schedule, cycle_count: Int) -> Bool {
+  (every record in usage { 0 <= cycle_of(schedule, record.date) < cycle_count })
     and every n in 0..cycle_count {
-      every kind in 0..kinds { used_in_cycle(usage, kind, origin, n) <= most }
+      every kind in 0..kinds { used_in_cycle(usage, kind, schedule, n) <= most }
     }
 }
 
@@ -168,8 +172,14 @@ const records_per_fetch = 3
 
 // Sorts usage into `cycle_count` monthly billing cycles, the first of which starts on `first_day`.
 // The records may come in any order, and any number of them may share a date.
-pub fn History.new(first_day: Date, cycle_count: Int, usage: [Usage]) -> History
-    fails HistoryError {
+pub fn History.new(
+  first_day: Date,
+  cycle_count: Int,
+  usage: [Usage],
+  billing_day: time.Day? = none,
+) -> History fails HistoryError {
+  spec billed = Schedule { first_day, billing_day: billing_day else first_day.day }
+
   // No use is lost, or counted twice.
   claim if succeeds {
     result.calendar.cycles.sum(cycle => cycle.data) == usage.sum(record => record.data)
@@ -180,11 +190,9 @@ pub fn History.new(first_day: Date, cycle_count: Int, usage: [Usage]) -> History
   // Each cycle is a billing month, and has the use that's dated in it.
   claim if succeeds {
     result.calendar.cycles.size == cycle_count
-      and are_months(first_day, result.calendar.cycles)
+      and are_months(billed, result.calendar.cycles)
       and every n, cycle in result.calendar.cycles {
-        every kind in 0..kinds {
-          cycle.amount(kind) == used_in_cycle(usage, kind, first_day, n)
-        }
+        every kind in 0..kinds { cycle.amount(kind) == used_in_cycle(usage, kind, billed, n) }
       }
   }
 
@@ -196,30 +204,34 @@ pub fn History.new(first_day: Date, cycle_count: Int, usage: [Usage]) -> History
   // No history is refused without cause.
   claim succeeds
     == (cycle_count > 0
+      and first_day.day == start_day(billed, first_day)
       and first_day.plus_months(cycle_count) is not none
-      and fits(usage, first_day, cycle_count))
+      and fits(usage, billed, cycle_count))
 
-  var calendar = empty_calendar(first_day, cycle_count, usage)
-  if not fill(edit calendar.cycles, usage) {
-    fail first_fault(calendar.cycles, usage) else panic("only a record can be at fault")
+  schedule = Schedule { first_day, billing_day: first_day.day }
+  var calendar = empty_calendar(schedule, cycle_count, usage)
+  if not fill(edit calendar.cycles, usage, proof_only(schedule)) {
+    fail first_fault(calendar.cycles, usage, proof_only(schedule))
+      else panic("only a record can be at fault")
   }
 
   // A slot that overflowed looks like one that's exactly full, so only the records can tell.
-  if calendar.cycles.any(Cycle.is_full) and first_fault(calendar.cycles, usage) is some(fault) {
+  if calendar.cycles.any(Cycle.is_full)
+      and first_fault(calendar.cycles, usage, proof_only(schedule)) is some(fault) {
     fail fault
   }
 
   proof {
-    prove fits(usage, first_day, cycle_count)
+    prove fits(usage, schedule, cycle_count)
     prove every n, cycle in calendar.cycles { cycle.is_listed_in(calendar.dates) }
     prove every n, cycle in calendar.cycles { calendar.has_days_of(cycle, usage) } by {
-      slots_are_days(calendar, usage, first_day, n, cycle)
+      slots_are_days(calendar, usage, schedule, n, cycle)
     }
 
     prove every kind in 0..kinds {
       calendar.cycles.sum(cycle => cycle.amount(kind)) == usage.sum(record => record.amount(kind))
     } by {
-      cycles_add_up(calendar.cycles, first_day, usage, kind)
+      cycles_add_up(calendar.cycles, schedule, usage, kind)
     }
 
     prove calendar.cycles.sum(cycle => cycle.amount(0)) == usage.sum(record => record.amount(0))
@@ -231,16 +243,18 @@ pub fn History.new(first_day: Date, cycle_count: Int, usage: [Usage]) -> History
 }
 
 // The first records of `usage` are fetched from memory meanwhile, a few with each cycle.
-fn empty_calendar(first_day: Date, count: Int, usage: [Usage]) -> Calendar {
-  claim succeeds == (count > 0 and first_day.plus_months(count) is not none)
+fn empty_calendar(schedule: Schedule, count: Int, usage: [Usage]) -> Calendar {
+  proved require schedule.first_day.day == start_day(schedule, schedule.first_day)
+  claim succeeds == (count > 0 and schedule.first_day.plus_months(count) is not none)
   claim if succeeds {
-    result.cycles.size == count and are_months(first_day, result.cycles)
+    result.cycles.size == count and are_months(schedule, result.cycles)
   }
 
   claim if succeeds {
     every cycle in result.cycles { cycle.is_listed_in(result.dates) }
   }
 
+  first_day = schedule.first_day
   if count < 1 { fail HistoryError.no_cycles }
   end = first_day.plus_months(count) else fail HistoryError.past_year_9999
 
@@ -249,8 +263,8 @@ fn empty_calendar(first_day: Date, count: Int, usage: [Usage]) -> Calendar {
   dates.reserve_exact(time.days_between(first_day, end))
   for at in 0..count {
     invariant month_number(first) == month_number(first_day) + at
-    invariant first.day == billing_day(first_day, first)
-    invariant cycles.size == at and are_months(first_day, cycles)
+    invariant first.day == start_day(schedule, first)
+    invariant cycles.size == at and are_months(schedule, cycles)
     invariant every cycle in cycles { cycle.is_listed_in(dates) }
 
     for fetch in 0..4 { usage.prefetch((4 * at + fetch) * records_per_fetch) }
@@ -261,8 +275,8 @@ fn empty_calendar(first_day: Date, count: Int, usage: [Usage]) -> Calendar {
       (first.year, first.month + 1)
     }
 
-    // Counting from the first day brings a cycle back to the 31st after a short month.
-    next = Date { year, month, day: min(first_day.day, time.days_in_month(year, month)) }
+    // A cycle goes back to the billing day after a month that's too short for it.
+    next = Date { year, month, day: min(schedule.billing_day, time.days_in_month(year, month)) }
     start = dates.size
     spec earlier = dates
     for day in first.day..=time.days_in_month(first.year, first.month) {
@@ -289,21 +303,19 @@ fn empty_calendar(first_day: Date, count: Int, usage: [Usage]) -> Calendar {
 inline fn slot_of(date: Date) -> Int { (date.year * 12 + date.month) * slots_per_month + date.day }
 
 // Puts the usage in the cycles. Returns false if a record is outside them, or a total is too large.
-simd fn fill(edit cycles: [Cycle], usage: [Usage]) -> Bool {
+simd fn fill(edit cycles: [Cycle], usage: [Usage], schedule: ProofOnly<Schedule>) -> Bool {
   require cycles.size > 0
-
-  spec origin = (old cycles)[0].first_day
-  proved require are_months(origin, cycles)
+  proved require are_months(schedule, cycles)
   claim cycles.size == old cycles.size
   claim every n, cycle in cycles { cycle.has_dates_of((old cycles)[n]) }
   claim if result {
-    (every record in usage { 0 <= cycle_of(origin, record.date) < cycles.size })
-      and every n, cycle in cycles { cycle.is_filled(origin, n, usage) }
+    (every record in usage { 0 <= cycle_of(schedule, record.date) < cycles.size })
+      and every n, cycle in cycles { cycle.is_filled(schedule, n, usage) }
   }
 
-  claim result or not fits(usage, origin, cycles.size)
+  claim result or not fits(usage, schedule, cycles.size)
 
-  proof records_have_slots(usage, origin, cycles)
+  proof records_have_slots(usage, schedule, cycles)
   first_slot = slot_of(cycles[0].first_day)
   slot_count = slot_of(cycles[cycles.size - 1].last_day) - first_slot + 1
   var slots = List<Slot>.filled(slot_count, [0; 4])
@@ -311,12 +323,12 @@ simd fn fill(edit cycles: [Cycle], usage: [Usage]) -> Bool {
 
   for n, edit cycle in cycles {
     // Each cycle so far has its own usage.
-    invariant every i in 0..n { cycles[i].is_filled(origin, i, usage) }
+    invariant every i in 0..n { cycles[i].is_filled(schedule, i, usage) }
 
     start = slot_of(cycle.first_day) - first_slot
     end = slot_of(cycle.last_day) - first_slot + 1
-    proof cycle_adds_up(slots[start..end], usage, origin, n, cycle)
-    proof gap_is_empty(slots[start..end], usage, origin, n, cycle)
+    proof cycle_adds_up(slots[start..end], usage, schedule, n, cycle)
+    proof gap_is_empty(slots[start..end], usage, schedule, n, cycle)
     if not cycle.fill(slots[start..end]) { return false }
     proof busy_slots_are_usage(slots[start..end], usage, cycle)
   }
@@ -451,36 +463,35 @@ inline fn Cycle.number_busy_days(edit self, slots: [Slot], count: Size) {
 fn Cycle.is_full(self) -> Bool { max(@data, max(@minutes, @texts)) == u32.max_value() }
 
 // Returns what's wrong with the first record that can't be added, if there is one.
-fn first_fault(cycles: [Cycle], usage: [Usage]) -> HistoryError? {
+fn first_fault(cycles: [Cycle], usage: [Usage], schedule: ProofOnly<Schedule>) -> HistoryError? {
   require cycles.size > 0
-
-  spec origin = cycles[0].first_day
-  proved require are_months(origin, cycles)
-  claim (result is none) == fits(usage, origin, cycles.size)
+  proved require are_months(schedule, cycles)
+  claim (result is none) == fits(usage, schedule, cycles.size)
 
   var totals = List.filled(cycles.size, [0; 3])
   for at, record in usage {
+    invariant every done in 0..at { 0 <= cycle_of(schedule, usage[done].date) < cycles.size }
     invariant every n in 0..cycles.size {
       every kind in 0..kinds {
-        totals[n][kind] == used_in_cycle(usage[..at], kind, origin, n) <= most
+        totals[n][kind] == used_in_cycle(usage[..at], kind, schedule, n) <= most
       }
     }
 
     // Cycles are in date order, so the search finds the record's own.
     prove every n, cycle in cycles {
-      (cycle.last_day < record.date) == (n < cycle_of(origin, record.date))
+      (cycle.last_day < record.date) == (n < cycle_of(schedule, record.date))
     }
 
     index = cycles.partition_point(cycle => cycle.last_day < record.date)
     if index == cycles.size or record.date < cycles[0].first_day { return :outside_cycles(at) }
 
-    prove index == cycle_of(origin, record.date)
+    prove index == cycle_of(schedule, record.date)
     amounts = [record.data, record.minutes, record.texts]
     for k, amount in amounts { totals[index][k] += amount }
     prove every kind in 0..kinds {
       totals[index][kind]
-        == used_in_cycle(usage[..at + 1], kind, origin, index)
-        <= used_in_cycle(usage, kind, origin, index)
+        == used_in_cycle(usage[..at + 1], kind, schedule, index)
+        <= used_in_cycle(usage, kind, schedule, index)
     }
 
     if totals[index].any(total => total > u32.max_value()) { return :too_much_use(at) }

@@ -188,6 +188,26 @@ test "they match when no day is idle, whatever the billing day" (scale: Scale, _
   expect_plain_answers(case)
 }
 
+// The plain version starts in January, which has every billing day, and the package skips some of
+// its cycles. The plan saves no data, so those make no difference to the rest.
+test "a household's bills are the same whichever cycle its history starts with" (
+  scale: Scale,
+  _run: u32,
+) {
+  billing_day = sim.one_of([28, 29, 30, 31, 1 + Sim.below(31)])
+  january = date(sim.one_of(["2024-01-01", "2025-01-01"])).with_day(billing_day)
+  skipped = Sim.below(12)
+  later = plain.calendar(january, 15, [])[skipped..].list()
+  usage = later.flat_map(days => any_usage(days, scale.most))
+  plan = Plan { ..any_plan(scale.most), rollover: none }
+  bills = plain.bills(plan, 1, plain.calendar(january, 15, usage))[skipped..].list()
+
+  history = History.new(bills[0].first_day, bills.size, usage, billing_day)
+  comparison = Catalog.new([plan]).replay(history, 1)
+  expect comparison.bills(0) == bills
+  expect comparison.outcomes == [plain.outcome(bills)]
+}
+
 test "a history is refused for the same record as in the plain version" (_run: u32) {
   first_day = date("2024-01-01").with_day(sim.one_of([1, 2, 29, 30, 31]))
   days = plain.calendar(first_day, 2, []).flatten().map(day => day.date)

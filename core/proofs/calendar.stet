@@ -31,20 +31,20 @@ spec fn Cycle.slot_count(self) -> Int { slot_of(@last_day) - slot_of(@first_day)
 
 spec fn Cycle.day_count(self) -> Int { days_before_slot(@first_day, @slot_count()) }
 
-// Whether cycle `n` of a history that begins on `origin` runs from `first` to `last`.
-spec fn is_span(origin: Date, n: Int, first: Date, last: Date) -> Bool {
-  month_number(first) == month_number(origin) + n
-    and first.day == billing_day(origin, first)
-    and if origin.day == 1 {
+// Whether cycle `n` of a schedule runs from `first` to `last`.
+spec fn is_span(schedule: Schedule, n: Int, first: Date, last: Date) -> Bool {
+  month_number(first) == month_number(schedule.first_day) + n
+    and first.day == start_day(schedule, first)
+    and if schedule.billing_day == 1 {
       month_number(last) == month_number(first)
         and last.day == time.month_length(last.year, last.month)
     } else {
-      month_number(last) == month_number(first) + 1 and last.day == billing_day(origin, last) - 1
+      month_number(last) == month_number(first) + 1 and last.day == start_day(schedule, last) - 1
     }
 }
 
-spec fn are_months(origin: Date, cycles: [Cycle]) -> Bool {
-  every n, cycle in cycles { is_span(origin, n, cycle.first_day, cycle.last_day) }
+spec fn are_months(schedule: Schedule, cycles: [Cycle]) -> Bool {
+  every n, cycle in cycles { is_span(schedule, n, cycle.first_day, cycle.last_day) }
 }
 
 spec fn Cycle.has_dates_of(self, other: Cycle) -> Bool {
@@ -58,8 +58,8 @@ spec fn Cycle.is_listed_in(self, dates: [Date]) -> Bool {
   }
 }
 
-proof fn span_has_its_dates(origin: Date, n: Int, first: Date, last: Date, date: Date) {
-  require is_span(origin, n, first, last)
-  claim (slot_of(date) < slot_of(first)) == (cycle_of(origin, date) < n)
-  claim (slot_of(last) < slot_of(date)) == (n < cycle_of(origin, date))
+proof fn span_has_its_dates(schedule: Schedule, n: Int, first: Date, last: Date, date: Date) {
+  require is_span(schedule, n, first, last)
+  claim (slot_of(date) < slot_of(first)) == (cycle_of(schedule, date) < n)
+  claim (slot_of(last) < slot_of(date)) == (n < cycle_of(schedule, date))
 }

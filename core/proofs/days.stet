@@ -63,8 +63,8 @@ proof fn busy_slots_have_dates(slots: [Slot], first: Date, from: Int) {
   if from < slots.size { busy_slots_have_dates(slots, first, from + 1) }
 }
 
-proof fn gap_is_empty(slots: [Slot], usage: [Usage], origin: Date, n: Int, cycle: Cycle) {
-  require is_span(origin, n, cycle.first_day, cycle.last_day), slots.size == cycle.slot_count()
+proof fn gap_is_empty(slots: [Slot], usage: [Usage], schedule: Schedule, n: Int, cycle: Cycle) {
+  require is_span(schedule, n, cycle.first_day, cycle.last_day), slots.size == cycle.slot_count()
   require holds_usage(slots, slot_of(cycle.first_day), usage)
   claim fit_a_cycle(slots, cycle.first_day)
 
@@ -90,16 +90,24 @@ proof fn busy_slots_are_usage(slots: [Slot], usage: [Usage], cycle: Cycle) {
   claim cycle.has_slots_of(usage)
 }
 
-proof fn slots_are_days(calendar: Calendar, usage: [Usage], origin: Date, n: Int, cycle: Cycle) {
-  require is_span(origin, n, cycle.first_day, cycle.last_day), cycle.is_listed_in(calendar.dates)
-  require cycle.is_in_order(), cycle.has_slots_of(usage), used_in_cycle(usage, 0, origin, n) <= most
+proof fn slots_are_days(
+  calendar: Calendar,
+  usage: [Usage],
+  schedule: Schedule,
+  n: Int,
+  cycle: Cycle,
+) {
+  require is_span(schedule, n, cycle.first_day, cycle.last_day), cycle.is_listed_in(calendar.dates)
+  require cycle.is_in_order(),
+    cycle.has_slots_of(usage),
+    used_in_cycle(usage, 0, schedule, n) <= most
   claim calendar.has_dates_for(cycle), calendar.has_days_of(cycle, usage)
 
   prove calendar.has_dates_for(cycle)
   prove every day in 0..max_cycle_days {
     if cycle.is_busy(day) {
       date = calendar.date_of(cycle, day)
-      cycle_of(origin, date) == n
+      cycle_of(schedule, date) == n
         and cycle.first_day <= date <= cycle.last_day
         and (day == 0 or date < calendar.date_of(cycle, day - 1))
         and cycle.used_on(day) == data_on(usage, date)

@@ -32,9 +32,9 @@ spec fn slot_total(slots: [Slot], kind: Int) -> Int {
 }
 
 // Whether a cycle and its days have their usage, or else are full.
-spec fn Cycle.is_filled(self, origin: Date, n: Int, usage: [Usage]) -> Bool {
+spec fn Cycle.is_filled(self, schedule: Schedule, n: Int, usage: [Usage]) -> Bool {
   @is_in_order() and @has_slots_of(usage) and every kind in 0..kinds {
-    @amount(kind) == min(used_in_cycle(usage, kind, origin, n), most)
+    @amount(kind) == min(used_in_cycle(usage, kind, schedule, n), most)
   }
 }
 
@@ -62,61 +62,68 @@ proof fn slots_add_up(slots: [Slot], first_slot: Int, usage: [Usage], kind: Int)
 proof fn slots_are_the_cycle(
   usage: [Usage],
   kind: Int,
-  origin: Date,
+  schedule: Schedule,
   n: Int,
   first: Date,
   last: Date,
 ) {
-  require is_span(origin, n, first, last)
+  require is_span(schedule, n, first, last)
   claim used_in_slots(usage, kind, slot_of(first), slot_of(last) + 1)
-    == used_in_cycle(usage, kind, origin, n)
+    == used_in_cycle(usage, kind, schedule, n)
 
   if usage.last() is some(record) {
-    slots_are_the_cycle(usage[..usage.size - 1], kind, origin, n, first, last)
+    slots_are_the_cycle(usage[..usage.size - 1], kind, schedule, n, first, last)
   }
 }
 
 // A cycle's slots add up to its usage, unless that's too much.
-proof fn cycle_adds_up(slots: [Slot], usage: [Usage], origin: Date, n: Int, cycle: Cycle) {
-  require is_span(origin, n, cycle.first_day, cycle.last_day), slots.size == cycle.slot_count()
+proof fn cycle_adds_up(slots: [Slot], usage: [Usage], schedule: Schedule, n: Int, cycle: Cycle) {
+  require is_span(schedule, n, cycle.first_day, cycle.last_day), slots.size == cycle.slot_count()
   require holds_usage(slots, slot_of(cycle.first_day), usage)
   claim every kind in 0..kinds {
-    min(used_in_cycle(usage, kind, origin, n), most)
+    min(used_in_cycle(usage, kind, schedule, n), most)
       <= slot_total(slots, kind)
-      <= used_in_cycle(usage, kind, origin, n)
+      <= used_in_cycle(usage, kind, schedule, n)
   } by {
     slots_add_up(slots, slot_of(cycle.first_day), usage, kind)
-    slots_are_the_cycle(usage, kind, origin, n, cycle.first_day, cycle.last_day)
+    slots_are_the_cycle(usage, kind, schedule, n, cycle.first_day, cycle.last_day)
   }
 }
 
-proof fn records_have_slots(usage: [Usage], origin: Date, cycles: [Cycle]) {
-  require cycles.size > 0, are_months(origin, cycles)
+proof fn records_have_slots(usage: [Usage], schedule: Schedule, cycles: [Cycle]) {
+  require cycles.size > 0, are_months(schedule, cycles)
 
   spec last = cycles[cycles.size - 1]
   claim all_have_slots(usage, slot_of(cycles[0].first_day), slot_of(last.last_day) + 1)
-    == every record in usage { 0 <= cycle_of(origin, record.date) < cycles.size }
+    == every record in usage { 0 <= cycle_of(schedule, record.date) < cycles.size }
 
   prove every record in usage {
     (slot_of(cycles[0].first_day) <= slot_of(record.date) <= slot_of(last.last_day))
-      == (0 <= cycle_of(origin, record.date) < cycles.size)
+      == (0 <= cycle_of(schedule, record.date) < cycles.size)
   } by {
-    span_has_its_dates(origin, 0, cycles[0].first_day, cycles[0].last_day, record.date)
+    span_has_its_dates(schedule, 0, cycles[0].first_day, cycles[0].last_day, record.date)
   }
 }
 
 // Each record is in one cycle, so the cycles add up to the records.
-proof fn cycles_add_up(cycles: [Cycle], origin: Date, usage: [Usage], kind: Int) {
-  require every n, cycle in cycles { cycle.amount(kind) == used_in_cycle(usage, kind, origin, n) }
+proof fn cycles_add_up(cycles: [Cycle], schedule: Schedule, usage: [Usage], kind: Int) {
+  require every n, cycle in cycles {
+    cycle.amount(kind) == used_in_cycle(usage, kind, schedule, n)
+  }
+
   claim cycles.sum(cycle => cycle.amount(kind))
-    == used_before_cycle(usage, kind, origin, cycles.size)
+    == used_before_cycle(usage, kind, schedule, cycles.size)
   decreases cycles.size
 
   if cycles.size > 0 {
-    cycles_add_up(cycles[..cycles.size - 1], origin, usage, kind)
+    cycles_add_up(cycles[..cycles.size - 1], schedule, usage, kind)
   }
 }
 
-spec fn used_before_cycle(usage: [Usage], kind: Int, origin: Date, n: Int) -> Int {
-  usage.sum(record => if 0 <= cycle_of(origin, record.date) < n { record.amount(kind) } else { 0 })
+spec fn used_before_cycle(usage: [Usage], kind: Int, schedule: Schedule, n: Int) -> Int {
+  usage.sum(record => if 0 <= cycle_of(schedule, record.date) < n {
+    record.amount(kind)
+  } else {
+    0
+  })
 }
