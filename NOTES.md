@@ -17,7 +17,7 @@
 
 ## Other rules
 - A history is a whole number of monthly cycles. A day with no record had no use, so leave out a cycle that isn't over yet.
-- A cycle that would start on a day that its month lacks starts on that month's last day.
+- A cycle that would start on a day that its month lacks starts on that month's last day, even if it's the history's first. The next one goes back to the billing day.
 - Every plan starts the history with no saved data, including the current one.
 - Only unused allowance is saved. What's left of a top-up is lost at the end of its cycle, and what's left of a day pass at the end of its day.
 - Saved data is used oldest first, and expires at the end of a cycle. At the cap, new data isn't saved, and doesn't push out the old.

@@ -18,7 +18,8 @@ fn main() {
   catalog = Catalog.new(plans)  // Make this once, and use it for every household.
 
   usage = [Usage { date: Date { year: 2026, month: 2, day: 20 }, data: 12 * gigabyte }]
-  history = History.new(Date { year: 2026, month: 1, day: 15 }, cycle_count: 2, usage: usage)
+  first_day = Date { year: 2026, month: 1, day: 15 }
+  history = History.new(first_day, cycle_count: 2, usage: usage, billing_day: 15)
   comparison = catalog.replay(history, lines: 1)
 
   advice = comparison.advise(current: 0, leaving_fee: 20, limit: :per_cycle(2))
@@ -32,12 +33,14 @@ fn main() {
 | Call | What it does |
 |-|-|
 | `Catalog.new(plans)` | Packs plans into lanes. From then on, a plan is known by its position in `plans`. |
-| `History.new(first_day, cycle_count, usage)` | Sorts records, in any order, into monthly cycles. It fails on a record that's outside them, or that takes a cycle past 4.29 TB. |
+| `History.new(first_day, cycle_count, usage, billing_day)` | Sorts records, in any order, into monthly cycles. It fails on a record that's outside them, or that takes a cycle past 4.29 TB, and if no cycle of that billing day starts on `first_day`. |
 | `catalog.replay(history, lines)` | Runs every plan, and returns a comparison. It fails only if a total is too large for 64 bits. |
 | `comparison.outcomes` | Each plan's total and its counts of slow days. |
 | `comparison.bills(plan)` | A bill for each cycle: its charges, where its data came from, what was saved or expired, and which dates were slow. |
 | `comparison.cheapest(limit)` | The cheapest plan to join that holds the lines and keeps within the limit on slow days, which is `:per_cycle(n)` or `:in_total(n)`. |
 | `comparison.advise(current, leaving_fee, limit)` | `:switch(plan, savings)` or `:stay`. If the current plan doesn't fit and no switch pays, it's `:no_saving(plan)` or `:nothing_fits`. |
+
+Pass the household's billing day. If it's left out, it's taken from `first_day`, which is wrong for a household that's billed on the 31st and whose history starts on February 28 or April 30.
 
 Data is in kilobytes, and a household's lines share it. It's drawn from saved data and the allowance (the plan says which is first), then from top-ups, and then from a day pass. The rest is slowed. core/plan.stet has all of a plan's terms, core/bill.stet has a bill's fields, and NOTES.md has the finer rules.
 
@@ -85,8 +88,8 @@ Lanes hold 32 bits. If a plan's saved data might pass 4.29 TB, or its top-ups 4.
 These hold for any plans, usage and number of lines. core/rules.stet has the rules on bills in a plan's own terms, and proved.stet has the promises that span several calls.
 
 **Histories**
-- A history's cycles are the billing months, and each has exactly the data, minutes and texts that are dated in it. Each kilobyte is on its own day.
-- A history is refused only if it has no cycles, runs into the year 10000, has a record outside its cycles, or has too much in one of them.
+- A history's cycles are the months of its billing day, and each has exactly the data, minutes and texts that are dated in it. Each kilobyte is on its own day.
+- A history is refused only if it doesn't start on its billing day, has no cycles, runs into the year 10000, has a record outside its cycles, or has too much in one of them.
 
 **Bills**
 - Every kilobyte, minute and text is on its cycle's bill, under exactly one heading, including top-ups and day passes.

@@ -33,6 +33,7 @@ pub data Cycle {
 
 // `record` is a position in the usage that was passed in.
 pub type HistoryError =
+  | not_a_billing_day
   | no_cycles
   | past_year_9999
   | outside_cycles(record: Size)
@@ -41,6 +42,7 @@ pub type HistoryError =
 HistoryError is Shown {
   fn text(self) -> Text {
     match self {
+      :not_a_billing_day => "the history's first day isn't the billing day of its month"
       :no_cycles => "a history needs at least one billing cycle"
       :past_year_9999 => "the day after the last billing cycle is past the year 9999"
       :outside_cycles(record) => "usage record {record} isn't in any of the billing cycles"
@@ -172,6 +174,10 @@ const records_per_fetch = 3
 
 // Sorts usage into `cycle_count` monthly billing cycles, the first of which starts on `first_day`.
 // The records may come in any order, and any number of them may share a date.
+//
+// Without a `billing_day`, it's taken to be `first_day`'s. That's wrong for a household that's
+// billed on the 31st and whose history starts on April 30, so pass it if any billing day is past
+// the 28th.
 pub fn History.new(
   first_day: Date,
   cycle_count: Int,
@@ -208,7 +214,9 @@ pub fn History.new(
       and first_day.plus_months(cycle_count) is not none
       and fits(usage, billed, cycle_count))
 
-  schedule = Schedule { first_day, billing_day: first_day.day }
+  schedule = Schedule { first_day, billing_day: billing_day else first_day.day }
+  if first_day != first_day.with_day(schedule.billing_day) { fail HistoryError.not_a_billing_day }
+
   var calendar = empty_calendar(schedule, cycle_count, usage)
   if not fill(edit calendar.cycles, usage, proof_only(schedule)) {
     fail first_fault(calendar.cycles, usage, proof_only(schedule))
@@ -260,7 +268,7 @@ fn empty_calendar(schedule: Schedule, count: Int, usage: [Usage]) -> Calendar {
 
   var cycles = List<Cycle>(), dates = List<Date>(), first = first_day
   cycles.reserve_exact(count)
-  dates.reserve_exact(time.days_between(first_day, end))
+  dates.reserve_exact(time.days_between(first_day, end.with_day(schedule.billing_day)))
   for at in 0..count {
     invariant month_number(first) == month_number(first_day) + at
     invariant first.day == start_day(schedule, first)

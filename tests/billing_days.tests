@@ -17,3 +17,20 @@ test "a household that's billed on the 31st keeps its cycles in a history that s
   expect comparison.bills(0).map(bill => "{bill.first_day} {bill.last_day} {bill.total}")
     == ["2026-02-28 2026-03-30 25.00", "2026-03-31 2026-04-29 25.00"]
 }
+
+test "such a history takes records up to its last day, and no later" {
+  first_day = date("2026-04-30")
+  _ = History.new(first_day, 1, [data_on("2026-05-30", 1)], billing_day: 31)
+  expect History.new(
+    first_day,
+    1,
+    [data_on("2026-05-31", 1)],
+    billing_day: 31,
+  ) fails :outside_cycles(0)
+}
+
+test "a history has to start on its billing day, or at the end of a month that lacks it" {
+  (first_day, billing_day) =
+    each(("2026-01-15", 14), ("2026-01-15", 16), ("2026-03-30", 31), ("2024-02-28", 29))
+  expect History.new(date(first_day), 1, [], billing_day) fails :not_a_billing_day
+}
