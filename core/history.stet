@@ -323,7 +323,6 @@ simd fn fill(edit cycles: [Cycle], usage: [Usage], schedule: ProofOnly<Schedule>
 
   claim result or not fits(usage, schedule, cycles.size)
 
-  proof records_have_slots(usage, schedule, cycles)
   first_slot = slot_of(cycles[0].first_day)
   slot_count = slot_of(cycles[cycles.size - 1].last_day) - first_slot + 1
   var slots = List<Slot>.filled(slot_count, [0; 4])
@@ -363,8 +362,6 @@ inline fn add_up(usage: [Usage], first_slot: Int, edit slots: [Slot]) -> Bool {
   }
 
   for last in at..usage.size {
-    invariant holds_usage(slots, first_slot, usage[..last])
-
     if not add(usage[last], first_slot, edit slots) { return false }
   }
 

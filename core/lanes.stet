@@ -253,6 +253,7 @@ inline fn heavy_days(palettes: Palettes, cycles: [Cycle]) -> List<Rows> {
   for at, cycle in cycles {
     used = cycle.spread(cycle.data)
     for palette, sizes in palettes.all {
+      // The earlier cycles have all of their rows, and this one has those of the earlier palettes.
       invariant has_heavy_rows(all, palettes, cycles, at, palette)
 
       spec before = all

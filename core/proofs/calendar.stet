@@ -57,9 +57,3 @@ spec fn Cycle.is_listed_in(self, dates: [Date]) -> Bool {
     slot_of(dates[at]) == slot_of(@first_day) + slot_for_day(@first_day, at - @start)
   }
 }
-
-proof fn span_has_its_dates(schedule: Schedule, n: Int, first: Date, last: Date, date: Date) {
-  require is_span(schedule, n, first, last)
-  claim (slot_of(date) < slot_of(first)) == (cycle_of(schedule, date) < n)
-  claim (slot_of(last) < slot_of(date)) == (n < cycle_of(schedule, date))
-}

@@ -90,21 +90,6 @@ proof fn cycle_adds_up(slots: [Slot], usage: [Usage], schedule: Schedule, n: Int
   }
 }
 
-proof fn records_have_slots(usage: [Usage], schedule: Schedule, cycles: [Cycle]) {
-  require cycles.size > 0, are_months(schedule, cycles)
-
-  spec last = cycles[cycles.size - 1]
-  claim all_have_slots(usage, slot_of(cycles[0].first_day), slot_of(last.last_day) + 1)
-    == every record in usage { 0 <= cycle_of(schedule, record.date) < cycles.size }
-
-  prove every record in usage {
-    (slot_of(cycles[0].first_day) <= slot_of(record.date) <= slot_of(last.last_day))
-      == (0 <= cycle_of(schedule, record.date) < cycles.size)
-  } by {
-    span_has_its_dates(schedule, 0, cycles[0].first_day, cycles[0].last_day, record.date)
-  }
-}
-
 // Each record is in one cycle, so the cycles add up to the records.
 proof fn cycles_add_up(cycles: [Cycle], schedule: Schedule, usage: [Usage], kind: Int) {
   require every n, cycle in cycles {
