@@ -37,7 +37,7 @@ fn main() {
 | `catalog.replay(history, lines)` | Runs every plan, and returns a comparison. It fails only if a total is too large for 64 bits. |
 | `comparison.outcomes` | Each plan's total and its counts of slow days. |
 | `comparison.bills(plan)` | A bill for each cycle: its charges, where its data came from, what was saved or expired, and which dates were slow. |
-| `comparison.cheapest(limit)` | The cheapest plan to join that holds the lines and keeps within the limit on slow days, which is `:per_cycle(n)` or `:in_total(n)`. |
+| `comparison.cheapest(limit)` | The cheapest plan to join that holds the lines and keeps within the limit on slow days, which is `:per_cycle(n)` or `:in_total(n)`. It doesn't know the household's current plan, which may be cheaper to keep. |
 | `comparison.advise(current, leaving_fee, limit)` | `:switch(plan, savings)` or `:stay`. If the current plan doesn't fit and no switch pays, it's `:no_saving(plan)` or `:nothing_fits`. |
 
 Pass the household's billing day. If it's left out, it's taken from `first_day`, which is wrong for a household that's billed on the 31st and whose history starts on February 28 or April 30.
@@ -82,14 +82,14 @@ Switching to Rollover 15 saves $314.00 after fees.
 
 The lanes keep only totals, and a plan's bills are worked out when they're asked for. So a comparison takes 24 bytes for each plan, and shares its history, which takes about 1 KB for each cycle.
 
-Lanes hold 32 bits. If a plan's saved data might pass 4.29 TB, or its top-ups 4.29 billion in all, the plans in its vector are run one at a time. So is every plan for a household with that many minutes or texts in all. The answers are the same, but those plans take about ten times as long.
+Lanes hold 32 bits. If a plan's allowances for as long as its saved data lasts might come to 4.29 TB, or its top-ups to 4.29 billion in all, the plans in its vector are run one at a time. A cap on saved data doesn't help, so that happens to 200 GB a month that never expires, over two years. Every plan is run that way for a household with 4.29 billion minutes or texts in all. The answers are the same, but those plans take about ten times as long.
 
 ## What's proved
 These hold for any plans, usage and number of lines. core/rules.stet has the rules on bills in a plan's own terms, and proved.stet has the promises that span several calls.
 
 **Histories**
 - A history's cycles are the months of its billing day, and each has exactly the data, minutes and texts that are dated in it. Each kilobyte is on its own day.
-- A history is refused only if it doesn't start on its billing day, has no cycles, runs into the year 10000, has a record outside its cycles, or has too much in one of them.
+- A history is refused only if it doesn't start on its billing day, has no cycles, reaches the last day of the year 9999, has a record outside its cycles, or has too much in one of them.
 
 **Bills**
 - Every kilobyte, minute and text is on its cycle's bill, under exactly one heading, including top-ups and day passes.
@@ -114,10 +114,10 @@ The bills, the lanes and the code for plans that don't fit a lane are each prove
 
 ## What's only tested
 - Bills, totals and slow days match the plain version to the cent. That's tests/plain.stet, which runs one plan a day at a time and shares no code with the model. They're compared on generated cases and on bills worked out by hand, and in the built program on up to 20,000 plans or 119,999 cycles. Advice is compared on generated cases too.
-- Passes go to the earliest days that need them, each covers as much as it can, and a day with a pass is slow only if it outruns the pass. The code is proved to follow the model here, but only those tests check the model.
+- Passes go to the earliest days that need them, each covers as much as it can, and a day with a pass is slow only if it outruns the pass. The code is proved to follow the model here, but only those tests check the model. So for a plan with passes, the exact count of slow days that the advice goes by is only tested.
 - Which dates a bill lists as slow. The proofs stop at how many there are.
-- A refused history names the first record at fault, and `TotalTooLarge` names the earliest plan.
+- A refused history gives the right reason and the first record at fault. `TotalTooLarge` names the earliest plan, and so does `advise` when two other plans tie.
 - The lanes run ordinary plans themselves. The proofs would still hold if they left every plan to the slower code.
 
 ## What's checked at run time
-A price isn't negative, a household has a line, a top-up, a day pass or a rollover period isn't empty, and a plan's position is in the catalog. Breaking one of those is the caller's bug, and panics.
+A price or a limit on slow days isn't negative, a billing day is from 1 to 31, an amount of data is at most 4.29 TB, a household has a line, a top-up, a day pass or a rollover period isn't empty, and a plan's position is in the catalog. Breaking one of those is the caller's bug, and panics.
