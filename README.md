@@ -42,6 +42,8 @@ fn main() {
 
 Pass the household's billing day. If it's left out, it's taken from `first_day`, which is wrong for a household that's billed on the 31st and whose history starts on February 28 or April 30.
 
+Pass all of its records. A cycle with none counts as a cycle with no use, so missing records favor small plans.
+
 Data is in kilobytes, and a household's lines share it. It's drawn from saved data and the allowance (the plan says which is first), then from top-ups, and then from a day pass. The rest is slowed. core/plan.stet has all of a plan's terms, core/bill.stet has a bill's fields, and NOTES.md has the finer rules.
 
 ## Demo
