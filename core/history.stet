@@ -175,16 +175,15 @@ const records_per_fetch = 3
 // Sorts usage into `cycle_count` monthly billing cycles, the first of which starts on `first_day`.
 // The records may come in any order, and any number of them may share a date.
 //
-// Without a `billing_day`, it's taken to be `first_day`'s. That's wrong for a household that's
-// billed on the 31st and whose history starts on April 30, so pass it if any billing day is past
-// the 28th.
+// `billing_day` is the household's own, which `first_day` doesn't always tell. One that's billed on
+// the 31st has a cycle that starts on April 30.
 pub fn History.new(
   first_day: Date,
   cycle_count: Int,
   usage: [Usage],
-  billing_day: time.Day? = none,
+  billing_day: time.Day,
 ) -> History fails HistoryError {
-  spec billed = Schedule { first_day, billing_day: billing_day else first_day.day }
+  spec billed = Schedule { first_day, billing_day }
 
   // No use is lost, or counted twice.
   claim if succeeds {
@@ -214,7 +213,7 @@ pub fn History.new(
       and first_day.plus_months(cycle_count) is not none
       and fits(usage, billed, cycle_count))
 
-  schedule = Schedule { first_day, billing_day: billing_day else first_day.day }
+  schedule = Schedule { first_day, billing_day }
   if first_day != first_day.with_day(schedule.billing_day) { fail HistoryError.not_a_billing_day }
 
   var calendar = empty_calendar(schedule, cycle_count, usage)
