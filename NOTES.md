@@ -2,7 +2,6 @@
 
 ## Open questions
 - **Should the current plan start with the data that the household had already saved?** No plan does, and the caller can't pass any in. So the current plan's first bills can have top-ups that were never bought, and a switch can be advised that wouldn't have saved money.
-- **Should the billing day be required?** It's optional, so that existing callers still build. One that leaves it out gets the wrong cycles, with no warning, if the history starts in a month that lacks that day.
 
 ## Rules that must always hold
 1. Every kilobyte, minute and text that I used is on exactly one bill, under exactly one heading.

@@ -40,7 +40,7 @@ fn main() {
 | `comparison.cheapest(limit)` | The cheapest plan to join that holds the lines and keeps within the limit on slow days, which is `:per_cycle(n)` or `:in_total(n)`. It doesn't know the household's current plan, which may be cheaper to keep. |
 | `comparison.advise(current, leaving_fee, limit)` | `:switch(plan, savings)` or `:stay`. If the current plan doesn't fit and no switch pays, it's `:no_saving(plan)` or `:nothing_fits`. |
 
-Pass the household's billing day. If it's left out, it's taken from `first_day`, which is wrong for a household that's billed on the 31st and whose history starts on February 28 or April 30.
+Pass the household's own billing day, and not `first_day`'s. One that's billed on the 31st has cycles that start on February 28 and April 30.
 
 Pass all of its records. A cycle with none counts as a cycle with no use, so missing records favor small plans.
 

@@ -9,12 +9,13 @@ pub proof fn every_unit_is_billed_once(
   first_day: Date,
   cycle_count: Int,
   usage: [Usage],
+  billing_day: time.Day,
   plans: [Plan],
   lines: LineCount,
   plan: Size,
 ) {
   require plan < plans.size
-  claim if History.new(first_day, cycle_count, usage) returns history
+  claim if History.new(first_day, cycle_count, usage, billing_day) returns history
       and Catalog.new(plans).replay(history, lines) returns comparison {
     bills = comparison.bills(plan)
     usage.sum(record => record.data) == bills.sum(bill => {

@@ -3,7 +3,7 @@
 import planfit { Catalog, History }
 import extra/timing
 import ../tests/plain
-import ./sample { first_day, lines }
+import ./sample { billing_day, first_day, lines }
 
 const plan_count = 500
 const cycle_count = 24
@@ -13,23 +13,24 @@ fn main() {
   catalog = Catalog.new(plans)
   usages = List.filled_by(8, seed => sample.usage(cycle_count, u64(seed)))
   households = timing.inputs(usages)
-  histories = timing.inputs(usages.map(usage => History.new(first_day, cycle_count, usage)))
+  histories =
+    timing.inputs(usages.map(usage => History.new(first_day, cycle_count, usage, billing_day)))
 
   report = timing.run((edit bench) => {
     bench.time("plain: all bills", households, usage => {
-      cycles = plain.calendar(first_day, cycle_count, usage)
+      cycles = plain.calendar(first_day, cycle_count, usage, billing_day)
       plans.sum(plan => plain.bills(plan, lines, cycles).size)
     })
 
     bench.time("all bills", households, usage => {
-      comparison = catalog.replay(History.new(first_day, cycle_count, usage), lines)
+      comparison = catalog.replay(History.new(first_day, cycle_count, usage, billing_day), lines)
       var count = 0
       for plan in 0..plan_count { count += comparison.bills(plan).size }
       count
     })
 
     bench.time("advice and one plan's bills", households, usage => {
-      comparison = catalog.replay(History.new(first_day, cycle_count, usage), lines)
+      comparison = catalog.replay(History.new(first_day, cycle_count, usage, billing_day), lines)
       (comparison.advise(0, 50, :per_cycle(2)), comparison.bills(0))
     })
 

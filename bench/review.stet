@@ -29,7 +29,8 @@ fn main() {
 }
 
 fn review(catalog: Catalog, household: Household, wants_all_bills: Bool, edit digest: u64) {
-  history = History.new(household.first_day, household.cycle_count, household.usage)
+  history =
+    History.new(household.first_day, household.cycle_count, household.usage, household.billing_day)
   comparison = catalog.replay(history, household.lines)
   add_bills(comparison.bills(household.current), edit digest)
 

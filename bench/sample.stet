@@ -5,7 +5,8 @@ import planfit { LineCount, SlowLimit }
 import random { Rng }
 import time { Date }
 
-pub const first_day = Date { year: 2024, month: 1, day: 17 }
+pub const billing_day = 17
+pub const first_day = Date { year: 2024, month: 1, day: billing_day }
 pub const lines: u32 = 4
 
 pub fn plans(count: Size, seed: u64) -> List<Plan> {
@@ -32,6 +33,7 @@ pub fn usage(cycle_count: Int, seed: u64) -> List<Usage> {
 
 pub data Household {
   first_day: Date,
+  billing_day: time.Day,
   cycle_count: Int,
   lines: LineCount,
   usage: List<Usage>,
@@ -42,7 +44,8 @@ pub data Household {
 // It has 1 to 5 lines and a record for each line and day, and uses 2 to 80 GB in a normal month.
 pub fn household(plan_count: Size, seed: u64) -> Household {
   var rng = random.new(seed)
-  start = Date { year: 2024, month: 1, day: 1 + rng.below(31) }
+  billed_on = 1 + rng.below(31)
+  start = Date { year: 2024, month: 1, day: billed_on }
   cycle_count = 12 * (1 + rng.below(2))
   line_count = 1 + rng.below(5)
   end = start.plus_months(cycle_count) else panic("the sample ends before the year 10000")
@@ -62,6 +65,7 @@ pub fn household(plan_count: Size, seed: u64) -> Household {
   if rng.below(2) == 0 { records = line_after_line(records, line_count) }
   Household {
     first_day: start,
+    billing_day: billed_on,
     cycle_count,
     lines: u32(line_count),
     usage: records,

@@ -12,7 +12,7 @@ fn data_by_date(history: History, index: Size) -> List<(Date, u32)> {
 }
 
 test "a cycle that starts on the 31st starts on the last day of a shorter month" {
-  expect spans(History.new(date("2023-12-31"), 4, [])) == [
+  expect spans(History.new(date("2023-12-31"), 4, [], billing_day: 31)) == [
     "2023-12-31 2024-01-30",
     "2024-01-31 2024-02-28",
     "2024-02-29 2024-03-30",
@@ -21,13 +21,14 @@ test "a cycle that starts on the 31st starts on the last day of a shorter month"
 }
 
 test "records add up by day, in any order" {
-  history = History.new(date("2026-01-15"), 2, [
+  usage = [
     Usage { date: date("2026-02-15"), data: 7 },
     Usage { date: date("2026-02-14"), data: 1, minutes: 2 },
     Usage { date: date("2026-01-15"), texts: 3 },
     Usage { date: date("2026-02-14"), data: 4, minutes: 1 },
-  ])
+  ]
 
+  history = History.new(date("2026-01-15"), 2, usage, billing_day: 15)
   [first, second] = history.calendar.cycles else panic("there are two cycles")
   expect (first.data, first.minutes, first.texts) == (5, 3, 3)
   expect data_by_date(history, 0) == [(date("2026-02-14"), 5)]
@@ -35,14 +36,16 @@ test "records add up by day, in any order" {
 }
 
 test "a record lands on its own day, or is refused if no cycle has that day" {
-  first_day = date(each("2024-01-01", "2023-12-15", "2023-12-30", "2024-01-31"))
-  cycles = History.new(first_day, 3, []).calendar.cycles
+  (start, billing_day) =
+    each(("2024-01-01", 1), ("2023-12-15", 15), ("2023-12-30", 30), ("2024-01-31", 31))
+  first_day = date(start)
+  cycles = History.new(first_day, 3, [], billing_day).calendar.cycles
   for day in date("2023-10-20").through(date("2024-06-10")) {
     usage = [Usage { date: day, data: 1 }]
     if cycles.find_where(cycle => cycle.first_day <= day <= cycle.last_day) is some(index) {
-      expect data_by_date(History.new(first_day, 3, usage), index) == [(day, 1)]
+      expect data_by_date(History.new(first_day, 3, usage, billing_day), index) == [(day, 1)]
     } else {
-      expect History.new(first_day, 3, usage) fails :outside_cycles(0)
+      expect History.new(first_day, 3, usage, billing_day) fails :outside_cycles(0)
     }
   }
 }
@@ -51,14 +54,12 @@ test "a cycle holds all that fits in a lane, and no more" {
   first_day = date("2026-01-01")
   most = u32.max_value()
   full = Usage { date: first_day, data: most, minutes: most, texts: most }
-  expect History.new(first_day, 2, [
-    full,
-    Usage { ..full, date: date("2026-02-01") },
-  ]).calendar.cycles.all(cycle => cycle.data == most)
+  usage = [full, Usage { ..full, date: date("2026-02-01") }]
+  expect History.new(first_day, 2, usage, 1).calendar.cycles.all(cycle => cycle.data == most)
 
   idle = Usage { date: date(each("2026-01-01", "2026-01-31")) }
   extra = each(Usage { ..idle, data: 1 }, Usage { ..idle, minutes: 1 }, Usage { ..idle, texts: 1 })
-  expect History.new(first_day, 1, [full, extra]) fails :too_much_use(1)
+  expect History.new(first_day, 1, [full, extra], 1) fails :too_much_use(1)
 }
 
 test "the first record that's wrong is the one that's named" {
@@ -72,9 +73,9 @@ test "the first record that's wrong is the one that's named" {
 }
 
 fn fault_in(first_day: Date, usage: [Usage]) -> HistoryError? {
-  _ = History.new(first_day, 1, usage) catch fault { return fault }
+  _ = History.new(first_day, 1, usage, 1) catch fault { return fault }
   none
 }
 
-expect History.new(date("2026-01-01"), each(0, -1), []) fails :no_cycles
-expect History.new(date("9999-01-01"), each(13, Int.max_value()), []) fails :past_year_9999
+expect History.new(date("2026-01-01"), each(0, -1), [], 1) fails :no_cycles
+expect History.new(date("9999-01-01"), each(13, Int.max_value()), [], 1) fails :past_year_9999

@@ -11,7 +11,7 @@ fn left_out(plan: Plan, months: Int) -> List<Size> {
   })
 
   var outcomes = [Outcome { total: 0, slow_days: 0, most_slow_days_in_a_cycle: 0 }]
-  cycles = History.new(first_day, months, usage).calendar.cycles
+  cycles = History.new(first_day, months, usage, billing_day: 1).calendar.cycles
   catalog = [Terms.of(plan)]
   Lanes.new(catalog)
     .replay(cycles, 5, edit outcomes, proof_only(catalog))

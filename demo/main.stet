@@ -7,7 +7,7 @@ import time { Date }
 fn main() {
   plans = catalog()
   first_day = Date { year: 2026, month: 1, day: 1 }
-  history = History.new(first_day, 12, family_usage(first_day))
+  history = History.new(first_day, 12, family_usage(first_day), billing_day: 1)
   comparison = Catalog.new(plans).replay(history, lines: 3)
   print_outcomes(plans, comparison)
 

@@ -17,7 +17,8 @@ fn main() {
 
 fn check_sample(plan_count: Size, cycle_count: Int) {
   usage = sample.usage(cycle_count, 3)
-  check(sample.plans(plan_count, 2), sample.first_day, cycle_count, usage, sample.lines)
+  plans = sample.plans(plan_count, 2)
+  check(plans, sample.first_day, cycle_count, usage, sample.billing_day, sample.lines)
 }
 
 // These are like the ones in a carrier's review, with their own billing days and orders of records.
@@ -25,7 +26,10 @@ fn check_households() {
   plans = sample.plans(500, 5)
   for seed in 0..300 {
     household = sample.household(plans.size, u64(seed))
-    check(plans, household.first_day, household.cycle_count, household.usage, household.lines)
+    check(
+      plans, household.first_day, household.cycle_count, household.usage, household.billing_day,
+      household.lines,
+    )
   }
 }
 
@@ -41,12 +45,20 @@ fn check_longest_history(most_minutes: u32) {
     usage.push(Usage { date, data: amount, minutes, texts: minutes })
   }
 
-  check(sample.plans(40, 4), first_day, cycle_count, usage, sample.lines)
+  check(sample.plans(40, 4), first_day, cycle_count, usage, billing_day: 1, lines: sample.lines)
 }
 
-fn check(plans: [Plan], first_day: Date, cycle_count: Int, usage: [Usage], lines: LineCount) {
-  comparison = Catalog.new(plans).replay(History.new(first_day, cycle_count, usage), lines)
-  cycles = plain.calendar(first_day, cycle_count, usage)
+fn check(
+  plans: [Plan],
+  first_day: Date,
+  cycle_count: Int,
+  usage: [Usage],
+  billing_day: time.Day,
+  lines: LineCount,
+) {
+  comparison =
+    Catalog.new(plans).replay(History.new(first_day, cycle_count, usage, billing_day), lines)
+  cycles = plain.calendar(first_day, cycle_count, usage, billing_day)
   for at, plan in plans {
     bills = plain.bills(plan, lines, cycles)
     if comparison.bills(at) != bills or comparison.outcomes[at] != plain.outcome(bills) {

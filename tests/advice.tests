@@ -4,7 +4,7 @@ import ./helpers { data_on, date }
 // On a plan with 100 kilobytes, this has two slow days in January and one in February.
 fn compare(plans: [Plan], lines: LineCount = 1) -> Comparison {
   usage = [data_on("2026-01-10", 101), data_on("2026-01-11", 1), data_on("2026-02-10", 101)]
-  Catalog.new(plans).replay(History.new(date("2026-01-01"), 2, usage), lines)
+  Catalog.new(plans).replay(History.new(date("2026-01-01"), 2, usage, billing_day: 1), lines)
 }
 
 fn fast(monthly_fee: Money) -> Plan { Plan { name: "Fast", monthly_fee, data: :unlimited } }

@@ -18,7 +18,14 @@ table Scale | most: Int {
   full      | 0xffff_ffff
 }
 
-data Case { first_day: Date, cycle_count: Int, usage: List<Usage>, lines: u32, plans: List<Plan> }
+data Case {
+  first_day: Date,
+  billing_day: Int,
+  cycle_count: Int,
+  usage: List<Usage>,
+  lines: u32,
+  plans: List<Plan>,
+}
 
 // Favors the ends of the range, and its lower part.
 fn any_amount(most: Int) -> u32 {
@@ -106,11 +113,14 @@ fn any_share(total: u32, parts: Int) -> u32 {
 }
 
 fn any_case(scale: Scale, most_cycles: Int = 8) -> Case {
-  first_day = date(sim.one_of(["2024-01-01", "2023-11-30", "2025-12-31", "2026-06-17"]))
+  billing_day = sim.one_of([1, 17, 30, 31])
+  month = sim.one_of(["2023-11", "2024-01", "2025-12", "2026-02", "2026-06"])
+  first_day = date("{month}-01").with_day(billing_day)
   cycle_count = 1 + Sim.below(most_cycles)
-  days = plain.calendar(first_day, cycle_count, [])
+  days = plain.calendar(first_day, cycle_count, [], billing_day)
   Case {
     first_day,
+    billing_day,
     cycle_count,
     usage: days.flat_map(cycle => any_usage(cycle, scale.most)),
     lines: u32(1 + Sim.below(4)),
@@ -146,7 +156,11 @@ fn any_hoarding_case() -> Case {
 }
 
 fn Case.replay(self) -> planfit.Comparison {
-  Catalog.new(@plans).replay(History.new(@first_day, @cycle_count, @usage), @lines)
+  Catalog.new(@plans).replay(History.new(@first_day, @cycle_count, @usage, @billing_day), @lines)
+}
+
+fn Case.plain_cycles(self) -> List<List<plain.Day>> {
+  plain.calendar(@first_day, @cycle_count, @usage, @billing_day)
 }
 
 test "bills and totals match the plain version" (scale: Scale, _run: u32) {
@@ -180,8 +194,9 @@ test "they match at the largest prices that lanes take, and past them" (scale: S
 
 test "they match when no day is idle, whatever the billing day" (scale: Scale, _run: u32) {
   var case = any_case(scale, most_cycles: 4)
-  case.first_day = date(sim.one_of(["2023-12-01", "2024-12-01"])).with_day(1 + Sim.below(31))
-  case.usage = plain.calendar(case.first_day, case.cycle_count, []).flatten().map(day => {
+  case.billing_day = 1 + Sim.below(31)
+  case.first_day = date(sim.one_of(["2023-12-01", "2024-12-01"])).with_day(case.billing_day)
+  case.usage = case.plain_cycles().flatten().map(day => {
     Usage { date: day.date, data: 1 + any_amount(scale.most / 32) }
   })
 
@@ -197,10 +212,10 @@ test "a household's bills are the same whichever cycle its history starts with" 
   billing_day = sim.one_of([28, 29, 30, 31, 1 + Sim.below(31)])
   january = date(sim.one_of(["2024-01-01", "2025-01-01"])).with_day(billing_day)
   skipped = Sim.below(12)
-  later = plain.calendar(january, 15, [])[skipped..].list()
+  later = plain.calendar(january, 15, [], billing_day)[skipped..].list()
   usage = later.flat_map(days => any_usage(days, scale.most))
   plan = Plan { ..any_plan(scale.most), rollover: none }
-  bills = plain.bills(plan, 1, plain.calendar(january, 15, usage))[skipped..].list()
+  bills = plain.bills(plan, 1, plain.calendar(january, 15, usage, billing_day))[skipped..].list()
 
   history = History.new(bills[0].first_day, bills.size, usage, billing_day)
   comparison = Catalog.new([plan]).replay(history, 1)
@@ -209,8 +224,9 @@ test "a household's bills are the same whichever cycle its history starts with" 
 }
 
 test "a history is refused for the same record as in the plain version" (_run: u32) {
-  first_day = date("2024-01-01").with_day(sim.one_of([1, 2, 29, 30, 31]))
-  days = plain.calendar(first_day, 2, []).flatten().map(day => day.date)
+  billing_day = sim.one_of([1, 2, 29, 30, 31])
+  first_day = date("2024-01-01").with_day(billing_day)
+  days = plain.calendar(first_day, 2, [], billing_day).flatten().map(day => day.date)
   edges = [days[0].plus_days(-1), days[days.size - 1].plus_days(1)].filter_map(day => day)
   most = sim.one_of([9, 1 << 30, 0xffff_ffff])
   usage = List.filled_by(Sim.below(12), _ => Usage {
@@ -220,8 +236,8 @@ test "a history is refused for the same record as in the plain version" (_run: u
     texts: any_amount(sim.one_of([0, most])),
   })
 
-  expected = plain.fault(first_day, 2, usage)
-  _ = History.new(first_day, 2, usage) catch fault {
+  expected = plain.fault(first_day, 2, usage, billing_day)
+  _ = History.new(first_day, 2, usage, billing_day) catch fault {
     expect expected == fault
     return
   }
@@ -235,7 +251,7 @@ test "advice matches the plain version, and a switch pays by the bills" (scale: 
   // A plan that's listed twice makes a tie.
   case.plans.push(sim.one_of(case.plans))
   comparison = case.replay()
-  cycles = plain.calendar(case.first_day, case.cycle_count, case.usage)
+  cycles = case.plain_cycles()
   offers =
     case.plans.map(plan => plain.Offer { plan, bills: plain.bills(plan, case.lines, cycles) })
   for current in 0..offers.size {
@@ -262,7 +278,7 @@ fn any_slow_limit(outcome: Outcome) -> planfit.SlowLimit {
 
 fn expect_plain_answers(case: Case) {
   comparison = case.replay()
-  cycles = plain.calendar(case.first_day, case.cycle_count, case.usage)
+  cycles = case.plain_cycles()
   for at, plan in case.plans {
     bills = plain.bills(plan, case.lines, cycles)
     expect comparison.bills(at) == bills

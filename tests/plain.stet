@@ -11,7 +11,12 @@ pub data Day { date: Date, data: Int = 0, minutes: Int = 0, texts: Int = 0 }
 data Bucket { left: Int, last_cycle: Int }
 
 // Returns the days of each billing cycle.
-pub fn calendar(first_day: Date, cycle_count: Int, usage: [Usage]) -> List<List<Day>> {
+pub fn calendar(
+  first_day: Date,
+  cycle_count: Int,
+  usage: [Usage],
+  billing_day: Int,
+) -> List<List<Day>> {
   var days = Map<Date, Day>()
   for record in usage {
     edit day = days.get_or_insert(record.date, Day { date: record.date })
@@ -21,15 +26,15 @@ pub fn calendar(first_day: Date, cycle_count: Int, usage: [Usage]) -> List<List<
   }
 
   List.filled_by(cycle_count, cycle => {
-    start = first_day.plus_months(cycle) else panic("the cycle has a start")
-    end = first_day.plus_months(cycle + 1) else panic("the cycle has an end")
+    start = first_day.plus_months(cycle)?.with_day(billing_day) else panic("the cycle has a start")
+    end = first_day.plus_months(cycle + 1)?.with_day(billing_day) else panic("the cycle has an end")
     start.through(end).filter(date => date != end).map(date => days.get(date) else Day { date })
   })
 }
 
 // Returns what's wrong with the first record that doesn't go into its cycle.
-pub fn fault(first_day: Date, cycle_count: Int, usage: [Usage]) -> HistoryError? {
-  cycles = calendar(first_day, cycle_count, [])
+pub fn fault(first_day: Date, cycle_count: Int, usage: [Usage], billing_day: Int) -> HistoryError? {
+  cycles = calendar(first_day, cycle_count, [], billing_day)
   var totals = cycles.map(days => Day { date: days[0].date })
   for at, record in usage {
     cycle = cycles.find_where(days => days.any(day => day.date == record.date))
