@@ -108,7 +108,7 @@ These hold for any plans, usage and number of lines. core/rules.stet has the rul
 
 **Advice**
 - A switch is advised only to an open plan that holds the lines and keeps within the limit on slow days, and only if its bills save money after the leaving and joining fees. It's advised whenever there is such a plan, and the savings are exact.
-- No open plan that fits is cheaper, with its joining fee, than the one that `advise` or `cheapest` names. In `cheapest`, a tie goes to the earliest plan.
+- No open plan that fits is cheaper, with its joining fee, than the one that `advise` or `cheapest` names. A tie goes to the plan with fewer slow days in all, and then to the earliest.
 
 **Nothing in the package panics,** unless the caller breaks one of the conditions that are checked at run time, or memory runs out. `stet add` proves that again, which takes under a minute on four cores.
 
@@ -118,7 +118,7 @@ The bills, the lanes and the code for plans that don't fit a lane are each prove
 - Bills, totals and slow days match the plain version to the cent. That's tests/plain.stet, which runs one plan a day at a time and shares no code with the model. They're compared on generated cases and on bills worked out by hand, and in the built program on up to 20,000 plans or 119,999 cycles. Advice is compared on generated cases too.
 - Passes go to the earliest days that need them, each covers as much as it can, and a day with a pass is slow only if it outruns the pass. The code is proved to follow the model here, but only those tests check the model. So for a plan with passes, the exact count of slow days that the advice goes by is only tested.
 - Which dates a bill lists as slow. The proofs stop at how many there are.
-- A refused history gives the right reason and the first record at fault. `TotalTooLarge` names the earliest plan, and so does `advise` when two other plans tie.
+- A refused history gives the right reason and the first record at fault. `TotalTooLarge` names the earliest plan.
 - The lanes run ordinary plans themselves. The proofs would still hold if they left every plan to the slower code.
 
 ## What's checked at run time

@@ -35,43 +35,49 @@ spec fn Comparison.cents_if_joined(self, plan: Size) -> Int {
   @outcomes[plan].total.units + @given[plan].joining_fee.units
 }
 
+// Plans rank by their cost, then by their slow days, and then by their place in the catalog.
+spec fn Comparison.ranks_no_lower(self, plan: Size, other: Size) -> Bool {
+  require plan < @outcomes.size, other < @outcomes.size
+
+  extra_cents = @cents_if_joined(other) - @cents_if_joined(plan)
+  extra_days = @outcomes[other].slow_days - @outcomes[plan].slow_days
+  extra_cents > 0 or extra_cents == 0 and (extra_days > 0 or extra_days == 0 and plan <= other)
+}
+
 spec fn Comparison.is_best_offer(self, plan: Size, limit: SlowLimit) -> Bool {
   @is_on_offer(plan, limit) and every other in 0..@outcomes.size {
-    if @is_on_offer(other, limit) { @cents_if_joined(plan) <= @cents_if_joined(other) }
+    if @is_on_offer(other, limit) { @ranks_no_lower(plan, other) }
   }
 }
 
-// Returns the cheapest open plan that fits, counting its joining fee. The earliest wins a tie.
+// Returns the cheapest open plan that fits, counting its joining fee. A tie goes to the one with
+// fewer slow days in all, and then to the earliest.
 pub fn Comparison.cheapest(self, limit: SlowLimit) -> Size? {
   claim match result {
     some(plan) => @is_best_offer(plan, limit)
     none => every plan in 0..@outcomes.size { not @is_on_offer(plan, limit) }
   }
 
-  claim if result is some(plan) {
-    every earlier in 0..plan {
-      if @is_on_offer(earlier, limit) { @cents_if_joined(plan) < @cents_if_joined(earlier) }
-    }
-  }
-
-  // No plan costs this much, even with its joining fee.
   var best: Size? = none, best_cost = u64.max_value()
   for plan, outcome in @outcomes {
     invariant match best {
-      some(rival) => @is_on_offer(rival, limit) and best_cost == @cents_if_joined(rival)
+      some(rival) =>
+        rival < plan and @is_on_offer(rival, limit) and best_cost == @cents_if_joined(rival)
       none => best_cost == u64.max_value()
     }
 
     // No offer so far beats the best. The prover can find this by itself, but it explains the loop.
     invariant every other in 0..plan {
-      if @is_on_offer(other, limit) { best is not none and best_cost <= @cents_if_joined(other) }
+      if @is_on_offer(other, limit) { best is some(rival) and @ranks_no_lower(rival, other) }
     }
 
     // Few plans pass both tests, so one branch on the two is easy to predict.
-    if limit.allows(outcome) & (u64(outcome.total.units) < best_cost) {
+    if limit.allows(outcome) & (u64(outcome.total.units) <= best_cost) {
       terms = @plans.value[plan]
       cost = u64(outcome.total.units) + u64(terms.joining_fee.units)
-      if cost < best_cost and not terms.is_closed and @holds_lines(plan) {
+      is_better = best is not some(rival)
+        or (cost, outcome.slow_days) < (best_cost, @outcomes[rival].slow_days)
+      if is_better and not terms.is_closed and @holds_lines(plan) {
         (best, best_cost) = (plan, cost)
       }
     }

@@ -1,4 +1,4 @@
-import planfit { Catalog, Comparison, History, LineCount, Money, Plan }
+import planfit { Catalog, Comparison, History, LineCount, Money, Plan, gigabyte }
 import ./helpers { data_on, date }
 
 // On a plan with 100 kilobytes, this has two slow days in January and one in February.
@@ -47,10 +47,38 @@ test "a closed plan can be kept, but not joined" {
   expect comparison.cheapest(:in_total(0)) == 1
 }
 
-test "a tie goes to the current plan, and then to the earliest" {
-  comparison = compare([fast(50), fast(20), slow(20)])
+test "a tie goes to the current plan, and between plans that are as slow, to the earliest" {
+  comparison = compare([fast(50), fast(20), slow(20), fast(20)])
   expect comparison.advise(2, 0, :in_total(3)) == :stay
   expect comparison.advise(0, 0, :in_total(3)) == :switch(1, 60)
+}
+
+test "a tie in cost goes to the plan with fewer slow days, unless the current plan is in it" {
+  catalog = Catalog.new([
+    fast(60),
+    Plan { name: "Ten", monthly_fee: 30, data: :up_to(10 * gigabyte) },
+    Plan { name: "Twenty", monthly_fee: 25, joining_fee: 10, data: :up_to(20 * gigabyte) },
+    fast(30),
+  ])
+
+  usage = [data_on("2026-01-10", 12 * gigabyte)]
+  comparison = catalog.replay(History.new(date("2026-01-01"), 2, usage, billing_day: 1), 1)
+  expect comparison.outcomes.map(outcome => outcome.slow_days) == [0, 1, 0, 0]
+  expect comparison.cheapest(:per_cycle(2)) == 2
+  expect comparison.advise(0, 0, :per_cycle(2)) == :switch(2, 60)
+  expect comparison.advise(1, 0, :per_cycle(2)) == :stay
+}
+
+test "a tie goes by the slow days of the whole history, even if the limit is for each cycle" {
+  // Both have two slow days in January, and the second has none in February.
+  plans = [slow(20), Plan { ..slow(20), data: :up_to(101) }]
+  usage = [data_on("2026-01-10", 102), data_on("2026-01-11", 1), data_on("2026-02-10", 101)]
+  history = History.new(date("2026-01-01"), 2, usage, billing_day: 1)
+  expect Catalog.new(plans).replay(history, 1).cheapest(:per_cycle(2)) == 1
+}
+
+test "fewer slow days don't make up for a cent" {
+  expect compare([Plan { ..fast(20), joining_fee: 0.01 }, slow(20)]).cheapest(:in_total(3)) == 1
 }
 
 test "huge fees don't overflow" {

@@ -248,8 +248,9 @@ test "a history is refused for the same record as in the plain version" (_run: u
 test "advice matches the plain version, and a switch pays by the bills" (scale: Scale, _run: u32) {
   var case = any_case(scale, most_cycles: 4)
 
-  // A plan that's listed twice makes a tie.
+  // A plan that's listed twice makes a tie, and so may one that differs only in its data.
   case.plans.push(sim.one_of(case.plans))
+  case.plans.push(Plan { ..sim.one_of(case.plans), data: any_limit(scale.most) })
   comparison = case.replay()
   cycles = case.plain_cycles()
   offers =

@@ -75,7 +75,10 @@ pub fn cheapest(offers: [Offer], lines: Int, limit: SlowLimit) -> Size? {
     if not offer.plan.is_closed and offer.fits(lines, limit) { open.push(at) }
   }
 
-  open.sort_by(at => (offers[at].total() + offers[at].plan.joining_fee, at))
+  open.sort_by(at => {
+    (offers[at].total() + offers[at].plan.joining_fee, outcome(offers[at].bills).slow_days, at)
+  })
+
   try open.first()
 }
 
