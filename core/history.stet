@@ -117,7 +117,17 @@ spec fn data_on(usage: [Usage], date: Date) -> Int {
 
 // When a household's cycles start. The first day doesn't always tell the billing day, since a cycle
 // starts on the last day of a month that's too short for it.
-data Schedule { first_day: Date, billing_day: time.Day }
+pub data Schedule { first_day: Date, billing_day: time.Day }
+
+// Returns the cycle whose last day is `date`, counted from 0. Cycles go on past a history's end.
+pub fn Schedule.cycle_ending_on(self, date: Date) -> Size? {
+  months = (date.year - @first_day.year) * 12 + date.month - @first_day.month
+  if @billing_day == 1 {
+    if date.day == time.days_in_month(date.year, date.month) { Size.of(months) } else { none }
+  } else {
+    if date.day + 1 == date.with_day(@billing_day).day { Size.of(months - 1) } else { none }
+  }
+}
 
 // The day of `date`'s month on which a cycle starts.
 spec fn start_day(schedule: Schedule, date: Date) -> Int {
