@@ -6,6 +6,7 @@ pub module
 must not panic
 
 import ./core/bill
+import ./core/brought
 import ./core/comparison
 import ./core/history
 import ./core/outcome
@@ -37,6 +38,10 @@ pub type Outcome = outcome.Outcome
 pub type TotalTooLarge = comparison.TotalTooLarge
 pub type SlowLimit = comparison.SlowLimit
 pub type Advice = comparison.Advice
+
+pub type SavedAmount = brought.SavedAmount
+pub type SavedDataError = brought.SavedDataError
+pub type Staying = comparison.Staying
 
 pub type Bill = bill.Bill
 pub type Charge = bill.Charge

@@ -18,10 +18,18 @@ import ./units { Kilobytes, LineCount, Price, excess }
 // Saved data isn't kept as a queue of dated deposits. It's used oldest first, so what's left is
 // always the newest part of what was saved. Whatever exceeds the deposits that are still in date
 // must therefore be older than they are, and has expired.
+//
+// The data that a household brought counts as deposits from before the history. `brought[n]` is the
+// one whose last cycle is `n`, so they all end before the first of the history's own does.
 type Bank {
   balance: Size = 0,
   // The sum of the deposits that are still in date, whether or not they've been used.
   in_date: Size = 0,
+}
+
+inline fn Bank.holding(brought: [Kilobytes]) -> Bank {
+  balance = brought.sum(amount => Int(amount))
+  Bank { balance, in_date: balance }
 }
 
 // What happened on the days when a plan had run out.
@@ -36,7 +44,12 @@ type ShortDays {
 //
 // Each step is a loop of its own, so that it fits in registers, and a plan that doesn't need it can
 // skip it. Until the last step, the data that nothing has covered yet is counted as slowed.
-pub simd fn bills(terms: Terms, calendar: Calendar, lines: LineCount) -> List<Bill> {
+pub simd fn bills(
+  terms: Terms,
+  calendar: Calendar,
+  lines: LineCount,
+  brought: [Kilobytes],
+) -> List<Bill> {
   spec run = Run { terms, cycles: calendar.cycles }
   proved require calendar.is_sound(), run.cents(lines) <= Int.max_value()
   claim are_itemized(result, run, lines)
@@ -51,7 +64,7 @@ pub simd fn bills(terms: Terms, calendar: Calendar, lines: LineCount) -> List<Bi
     meter(terms, edit all, job)
   }
 
-  if terms.lifetime > 0 { use_saved_data(terms, edit all, job) }
+  if terms.lifetime > 0 { use_saved_data(terms, brought, edit all, job) }
   proof if terms.lifetime == 0 { step_is_needless(all, drawn, run, lines) }
   if terms.top_up_room > 0 { buy_top_ups(terms, edit all, job) }
   if terms.can_run_out() { run_out(terms, calendar, edit all, job) }
@@ -107,17 +120,22 @@ inline fn meter(terms: Terms, edit all: [Bill], job: Job) {
   }
 }
 
-inline fn use_saved_data(terms: Terms, edit all: [Bill], job: Job) {
+inline fn use_saved_data(terms: Terms, brought: [Kilobytes], edit all: [Bill], job: Job) {
   proved require job.is_for(terms), are_at_stage(all, metered, job.run, job.lines)
   claim are_at_stage(all, drawn, job.run, job.lines)
 
-  var bank = Bank {}
+  var bank = Bank.holding(brought)
   for at in 0..all.size {
     invariant are_reaching(all, drawn, at, job.run, job.lines) and bank.is_before(job.run, at)
 
     proof model.bank_steps(job.run, at)
     proof model.deposit_is_added(job.run, at - terms.lifetime)
-    due = if 0 < terms.lifetime <= at { all[at - terms.lifetime].saved.added } else { 0 }
+    due = if 0 < terms.lifetime <= at {
+      all[at - terms.lifetime].saved.added
+    } else {
+      brought.get(at) else 0
+    }
+
     edit bill = all[at]
     bill.data = draw_down(terms, bill.data.from_allowance + bill.data.slowed, bank.balance)
     bill.saved = bank.roll_over(terms, bill.data, due)
@@ -172,13 +190,14 @@ fn charge(count: u32, price: Price) -> Charge {
   Charge { count, cost: price * count }
 }
 
-// Takes the same steps without itemizing, for a plan whose numbers are too large for a lane.
-pub simd fn count(terms: Terms, cycles: [Cycle]) -> Counts {
+// Takes the same steps without itemizing, for what a lane can't run: a plan whose numbers are too
+// large, or one that starts with saved data.
+pub simd fn count(terms: Terms, cycles: [Cycle], brought: [Kilobytes]) -> Counts {
   spec run = Run { terms, cycles }
   proved require are_in_order(cycles), cycles.size <= history.max_cycles
   claim result.are_of(run)
 
-  var counts = Counts {}, bank = Bank {}, deposits = List.filled(cycles.size, u32(0))
+  var counts = Counts {}, bank = Bank.holding(brought), deposits = List.filled(cycles.size, u32(0))
   for at, cycle in cycles {
     invariant bank.is_before(run, at) and deposits.size == cycles.size
     invariant every n in 0..at { deposits[n] == run.draw(n).added }
@@ -197,7 +216,12 @@ pub simd fn count(terms: Terms, cycles: [Cycle]) -> Counts {
     }
 
     data = draw_down(terms, cycle.data, bank.balance)
-    due = if 0 < terms.lifetime <= at { deposits[at - terms.lifetime] } else { 0 }
+    due = if 0 < terms.lifetime <= at {
+      deposits[at - terms.lifetime]
+    } else {
+      brought.get(at) else 0
+    }
+
     deposits[at] = bank.roll_over(terms, data, due).added
     counts.extra_minutes += excess(cycle.minutes, terms.included_minutes)
     counts.extra_texts += excess(cycle.texts, terms.included_texts)

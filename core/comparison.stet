@@ -1,9 +1,10 @@
 // Replays a history through a catalog of plans.
 
-part advice
+part advice, staying
 
 import ./bill { Bill }
 import ./billing
+import ./brought { SavedAmount, SavedDataError, by_last_cycle }
 import ./history { Calendar, History }
 import ./lanes { Lanes }
 import ./model { Run }
@@ -11,7 +12,7 @@ import ./outcome { Outcome, is_outcome_of }
 import ./plan { Plan }
 import ./rules
 import ./terms { Terms }
-import ./units { LineCount, Money, Price }
+import ./units { Kilobytes, LineCount, Money, Price }
 
 // Plans that are packed into lanes. Make one once, and replay any number of households through it.
 // A plan is always referred to by its position in the list that was given to `new`.
@@ -90,7 +91,7 @@ pub fn Catalog.replay(self, history: History, lines: LineCount) -> Comparison fa
 
     plan = unpriced.plan
     terms = @plans.value[plan]
-    counts = unpriced.counts else billing.count(terms, cycles)
+    counts = unpriced.counts else billing.count(terms, cycles, brought: [])
     match counts.price(terms, cycles.size, lines) {
       some(outcome) => outcomes[plan] = outcome
       none => too_large = min(plan, too_large else plan)
@@ -107,7 +108,8 @@ spec fn Catalog.cents_for(self, plan: Int, history: History, lines: Int) -> Int 
   Run { terms: @plans.value[plan], cycles: history.calendar.value.cycles }.cents(lines)
 }
 
-// Returns a plan's itemized bills, one for each cycle.
+// Returns a plan's itemized bills, one for each cycle, for a household that starts with nothing
+// saved.
 pub fn Comparison.bills(self, plan: Size) -> List<Bill> {
   require plan < @outcomes.size
 
@@ -128,7 +130,7 @@ pub fn Comparison.bills(self, plan: Size) -> List<Bill> {
     billing.bill_keeps_the_rules(given, result, @run(plan), @lines, n)
   }
 
-  all = billing.bills(@plans.value[plan], @calendar.value, @lines)
+  all = billing.bills(@plans.value[plan], @calendar.value, @lines, brought: [])
   proof billing.saved_data_is_in_date(given, all, @run(plan), @lines)
   proof billing.no_use_is_lost(all, @run(plan), @lines, all.size)
   proof billing.outcome_is_their_sum(@outcomes[plan], all, @run(plan), @lines)

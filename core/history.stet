@@ -53,6 +53,7 @@ HistoryError is Shown {
 }
 
 pub data Calendar {
+  schedule: Schedule,
   cycles: List<Cycle>,
   // Every day of every cycle. Copying a run of them is much quicker than making it.
   dates: List<Date>,
@@ -314,7 +315,7 @@ fn empty_calendar(schedule: Schedule, count: Int, usage: [Usage]) -> Calendar {
     first = next
   }
 
-  Calendar { cycles, dates }
+  Calendar { schedule, cycles, dates }
 }
 
 inline fn slot_of(date: Date) -> Int { (date.year * 12 + date.month) * slots_per_month + date.day }

@@ -1,8 +1,8 @@
 // Runs generated catalogs and histories through the package.
 
 import planfit {
-  Bill, Catalog, DayPass, History, Limit, Metering, Money, Outcome, Plan, Price, Rollover, TopUp,
-  Usage,
+  Bill, Catalog, DayPass, History, Limit, Metering, Money, Outcome, Plan, Price, Rollover,
+  SavedAmount, TopUp, Usage,
 }
 import sim
 import time { Date }
@@ -243,6 +243,70 @@ test "a history is refused for the same record as in the plain version" (_run: u
   }
 
   expect expected is none
+}
+
+// The last days of the history's cycles, and of the next five.
+fn Case.last_days(self) -> List<Date> {
+  plain.calendar(@first_day, @cycle_count + 5, [], @billing_day)
+    .map(days => days[days.size - 1].date)
+}
+
+// Returns saved data that the plan accepts, which often reaches its cap.
+fn any_saved(plan: Plan, last_days: [Date], most: Int) -> List<SavedAmount> {
+  var saved = List<SavedAmount>()
+  rollover = plan.rollover else return saved
+  for _ in 0..Sim.below(6) {
+    held = saved.sum(amount => Int(amount.data))
+    room = if rollover.cap is :up_to(cap) { cap - held } else { most }
+    last_day = sim.one_of(last_days.first_items(rollover.cycles))
+    saved.push(SavedAmount { data: any_amount(room), last_day })
+    if plain.saved_fault(plan, saved, last_days) is not none { _ = saved.pop() }
+  }
+
+  saved
+}
+
+test "the bills and totals of staying match the plain version" (scale: Scale, _run: u32) {
+  case = if Sim.below(4) == 0 { any_long_case(scale) } else { any_case(scale) }
+  comparison = case.replay()
+  cycles = case.plain_cycles()
+  last_days = case.last_days()
+  for current, plan in case.plans {
+    saved = any_saved(plan, last_days, scale.most)
+    staying = comparison.staying(current, saved)
+    bills = plain.bills(plan, case.lines, cycles, saved)
+    expect staying.bills() == bills
+    expect staying.outcome == plain.outcome(bills)
+  }
+}
+
+test "saved data is refused at the same entry as in the plain version" (scale: Scale, _run: u32) {
+  case = any_case(scale, most_cycles: 2)
+  comparison = case.replay()
+  last_days = case.last_days()
+  near_misses = [
+    case.first_day.plus_days(-1),
+    last_days[0].plus_days(-1),
+    last_days[0].plus_days(1),
+  ].filter_map(day => day)
+  for current, plan in case.plans {
+    saved = List.filled_by(Sim.below(5), _ => {
+      days = sim.one_of([last_days, last_days[..1].list()])
+      last_day = sim.one_of(if Sim.below(12) == 0 { near_misses } else { days })
+      SavedAmount { data: any_amount(scale.most), last_day }
+    })
+
+    expect refusal(comparison, current, saved) == plain.saved_fault(plan, saved, last_days)
+  }
+}
+
+fn refusal(
+  comparison: planfit.Comparison,
+  current: Size,
+  saved: [SavedAmount],
+) -> planfit.SavedDataError? {
+  _ = comparison.staying(current, saved) catch planfit.SavedDataError(fault) { return fault }
+  none
 }
 
 test "advice matches the plain version, and a switch pays by the bills" (scale: Scale, _run: u32) {

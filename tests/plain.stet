@@ -2,7 +2,7 @@
 // shares only types with the package, and must never call the package's code.
 
 import planfit { Bill, Charge, DataUse, Limit, Metering, Outcome, Plan, Price, SavedData, Usage }
-import planfit { Advice, HistoryError, SlowLimit }
+import planfit { Advice, HistoryError, SavedAmount, SavedDataError, SlowLimit }
 import time { Date }
 
 pub data Day { date: Date, data: Int = 0, minutes: Int = 0, texts: Int = 0 }
@@ -51,8 +51,32 @@ pub fn fault(first_day: Date, cycle_count: Int, usage: [Usage], billing_day: Int
   none
 }
 
-pub fn bills(plan: Plan, lines: Int, cycles: [List<Day>]) -> List<Bill> {
-  var all = List<Bill>(), buckets = List<Bucket>()
+// Returns what's wrong with the first entry at which saved data goes wrong. `last_days` are those
+// of the household's cycles, as far as any entry's.
+pub fn saved_fault(plan: Plan, saved: [SavedAmount], last_days: [Date]) -> SavedDataError? {
+  for at, amount in saved {
+    rollover = plan.rollover else return :plan_saves_nothing(at)
+    if plan.data == :unlimited { return :plan_saves_nothing(at) }
+    if not last_days.first_items(rollover.cycles).has(amount.last_day) {
+      return :wrong_last_day(at)
+    }
+
+    so_far = saved[..at + 1]
+    same_day = so_far.filter(other => other.last_day == amount.last_day)
+    if same_day.sum(other => Int(other.data)) > u32.max_value() { return :too_much_for_one_day(at) }
+    if so_far.sum(other => Int(other.data)) > amount_of(rollover.cap) { return :over_cap(at) }
+  }
+
+  none
+}
+
+pub fn bills(plan: Plan, lines: Int, cycles: [List<Day>], saved: [SavedAmount] = []) -> List<Bill> {
+  var all = List<Bill>()
+  var buckets = saved.sorted_by(amount => amount.last_day).map(amount => {
+    last_cycle = cycles.find_where(days => days[days.size - 1].date == amount.last_day)
+    Bucket { left: amount.data, last_cycle: last_cycle else Int.max_value() }
+  })
+
   for cycle, days in cycles { all.push(bill(plan, lines, cycle, days, edit buckets)) }
   all
 }

@@ -1,0 +1,138 @@
+// Households that start a history with saved data, worked out by hand.
+
+import planfit {
+  Catalog, Comparison, DataUse, History, Money, Plan, Rollover, SavedAmount, SavedData, TopUp,
+  TotalTooLarge, Usage, gigabyte,
+}
+import ./helpers { data_on, date }
+
+const keeps_three = Rollover { cycles: 3, order: :saved_first }
+
+fn rollover() -> Plan {
+  Plan {
+    name: "Rollover",
+    monthly_fee: 30,
+    data: :up_to(10 * gigabyte),
+    rollover: keeps_three,
+    top_up: TopUp { data: gigabyte, price: 10 },
+  }
+}
+
+fn unlimited(monthly_fee: Money = 45) -> Plan {
+  Plan { name: "Unlimited", monthly_fee, data: :unlimited }
+}
+
+fn capped() -> Plan {
+  Plan {
+    ..rollover(),
+    rollover: Rollover { cycles: 3, order: :allowance_first, cap: :up_to(10 * gigabyte) },
+  }
+}
+
+fn used(day: Str, gigabytes: u32) -> Usage { data_on(day, gigabytes * gigabyte) }
+
+fn until(last_day: Str, gigabytes: u32) -> SavedAmount {
+  SavedAmount { data: gigabytes * gigabyte, last_day: date(last_day) }
+}
+
+fn compare(plans: [Plan], months: Int, usage: [Usage]) -> Comparison {
+  Catalog.new(plans).replay(History.new(date("2026-01-01"), months, usage, billing_day: 1), 1)
+}
+
+fn heavy_january(plans: [Plan]) -> Comparison {
+  compare(plans, 2, [used("2026-01-20", 16), used("2026-02-10", 10)])
+}
+
+fn heavy_march(plans: [Plan]) -> Comparison {
+  compare(plans, 3, [used("2026-02-10", 10), used("2026-03-10", 14)])
+}
+
+test "saved data spares top-ups, but only for a household that stays" {
+  comparison = heavy_january([rollover(), unlimited()])
+  staying = comparison.staying(0, [until("2026-01-31", 6)])
+  expect staying.bills().map(bill => bill.total) == [30, 30]
+  expect staying.bills()[0].data.from_saved == 6 * gigabyte
+  expect staying.outcome.total == 60
+  expect comparison.staying(0, []).outcome.total == 120
+  expect comparison.cheapest(:in_total(0)) == 1
+}
+
+test "saved data is used soonest to expire first, whatever order it's given in" {
+  usage = [used("2026-01-20", 3), used("2026-02-10", 21), used("2026-03-10", 12)]
+  comparison = compare([rollover(), unlimited()], 3, usage)
+  saved = [until("2026-02-28", 2), until("2026-01-31", 6)]
+  bills = comparison.staying(0, saved).bills()
+  expect bills.map(bill => bill.data) == [
+    DataUse { from_saved: 3 * gigabyte },
+    DataUse { from_saved: 12 * gigabyte, from_allowance: 9 * gigabyte },
+    DataUse { from_saved: gigabyte, from_allowance: 10 * gigabyte, from_top_ups: gigabyte },
+  ]
+
+  expect bills.map(bill => bill.saved) == [
+    SavedData { expired: 3 * gigabyte, added: 10 * gigabyte, balance: 12 * gigabyte },
+    SavedData { added: gigabyte, balance: gigabyte },
+    SavedData {},
+  ]
+
+  expect bills.map(bill => bill.total) == [30, 30, 40]
+}
+
+test "saved data that outlasts the history spares a slow day" {
+  usage = [used("2026-01-10", 10), used("2026-01-20", 4)]
+  comparison = compare([Plan { ..rollover(), top_up: none }, unlimited()], 1, usage)
+  saved = [until("2026-03-31", 4)]
+  outcome = comparison.staying(0, saved).outcome
+  expect (outcome.total, outcome.slow_days) == (30, 0)
+  expect comparison.staying(0, []).bills()[0].slow_days == [date("2026-01-20")]
+}
+
+test "saved data that fills the cap can make staying dearer than joining" {
+  comparison = heavy_march([capped(), unlimited(40)])
+  saved = [until("2026-02-28", 10)]
+  staying = comparison.staying(0, saved)
+  [january, february, march] = staying.bills() else panic("there are three cycles")
+  expect january.saved == SavedData { balance: 10 * gigabyte }
+  expect february.saved == SavedData { expired: 10 * gigabyte }
+  expect (march.top_ups.count, staying.outcome.total) == (4, 130)
+  expect comparison.cheapest(:in_total(0)) == 0 and comparison.outcomes[0].total == 90
+}
+
+test "a last day has to end one of the first three cycles" {
+  comparison = heavy_january([rollover(), unlimited()])
+  _ = comparison.staying(0, [until("2026-03-31", 1)])
+  saved = [until(each("2025-12-31", "2026-01-30", "2026-04-30"), 1)]
+  expect comparison.staying(0, saved) fails :wrong_last_day(0)
+}
+
+test "a plan with unlimited data has none saved, even if it has rollover" {
+  comparison =
+    heavy_january([rollover(), unlimited(), Plan { ..unlimited(), rollover: keeps_three }])
+  current = each(1, 2)
+  expect comparison.staying(current, [until("2026-01-31", 1)]) fails :plan_saves_nothing(0)
+  expect comparison.staying(current, []).outcome.total == 90
+}
+
+test "saved data can reach the cap, and is refused at the entry that passes it" {
+  comparison = heavy_march([capped(), unlimited(40)])
+  saved: List<SavedAmount> = [until("2026-01-31", 6), until("2026-02-28", 4)]
+  _ = comparison.staying(0, saved)
+  one_more = SavedAmount { data: 1, last_day: date("2026-01-31") }
+  expect comparison.staying(0, saved + [one_more]) fails :over_cap(2)
+}
+
+test "a household can bring more than its allowance, and more than 32 bits in all" {
+  most = u32.max_value()
+  saved = ["2026-01-31", "2026-02-28", "2026-03-31"].map(day => {
+    SavedAmount { data: most, last_day: date(day) }
+  })
+
+  expect compare([rollover()], 1, []).staying(0, saved).bills()[0].saved
+    == SavedData { expired: most, added: 10 * gigabyte, balance: 2 * Int(most) + 10 * gigabyte }
+}
+
+test "staying is refused if its total is too large, though a newcomer's isn't" {
+  top_up = TopUp { data: gigabyte, price: Money.units(Int.max_value()) }
+  comparison = heavy_march([unlimited(), Plan { ..capped(), top_up }])
+  saved = [until("2026-02-28", 10)]
+  expect comparison.staying(1, saved) fails TotalTooLarge { plan: 1 }
+}
