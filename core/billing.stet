@@ -7,6 +7,7 @@ part proofs/rules_kept, proofs/stages
 
 import masks
 import ./bill { Bill, Charge, DataUse, SavedData }
+import ./brought { SavedAmount }
 import ./history { Calendar, Cycle }
 import ./model { Draw, Run, Shortfall, are_in_order, cycle_at, over }
 import ./outcome { Counts, Outcome, is_outcome_of }
@@ -28,6 +29,8 @@ type Bank {
 }
 
 inline fn Bank.holding(brought: [Kilobytes]) -> Bank {
+  proved require brought.size <= history.max_cycles
+
   balance = brought.sum(amount => Int(amount))
   Bank { balance, in_date: balance }
 }
@@ -50,7 +53,9 @@ pub simd fn bills(
   lines: LineCount,
   brought: [Kilobytes],
 ) -> List<Bill> {
-  spec run = Run { terms, cycles: calendar.cycles }
+  proved require model.can_bring(terms, brought)
+
+  spec run = Run { terms, cycles: calendar.cycles, brought }
   proved require calendar.is_sound(), run.cents(lines) <= Int.max_value()
   claim are_itemized(result, run, lines)
 
@@ -59,7 +64,7 @@ pub simd fn bills(
   }
 
   job: Job = proof_only(Billing { run, lines })
-  var all = basic_bills(terms, calendar.cycles, lines)
+  var all = basic_bills(terms, calendar.cycles, lines, job)
   if terms.included_minutes < plenty or terms.included_texts < plenty {
     meter(terms, edit all, job)
   }
@@ -76,9 +81,9 @@ pub spec fn are_itemized(all: [Bill], run: Run, lines: Int) -> Bool {
   are_at_stage(all, finished, run, lines)
 }
 
-inline fn basic_bills(terms: Terms, cycles: [Cycle], lines: LineCount) -> List<Bill> {
-  proved require cycles.size > 0, Billing { run: Run { terms, cycles }, lines }.is_for(terms)
-  claim are_at_stage(result, basic, Run { terms, cycles }, lines)
+inline fn basic_bills(terms: Terms, cycles: [Cycle], lines: LineCount, job: Job) -> List<Bill> {
+  proved require cycles.size > 0, job.is_for(terms), job.run.cycles == cycles, job.lines == lines
+  claim are_at_stage(result, basic, job.run, lines)
 
   extra_lines = charge(lines - 1, terms.extra_line_fee)
   total = terms.monthly_fee + extra_lines.cost
@@ -122,6 +127,7 @@ inline fn meter(terms: Terms, edit all: [Bill], job: Job) {
 
 inline fn use_saved_data(terms: Terms, brought: [Kilobytes], edit all: [Bill], job: Job) {
   proved require job.is_for(terms), are_at_stage(all, metered, job.run, job.lines)
+  proved require job.run.brought == brought
   claim are_at_stage(all, drawn, job.run, job.lines)
 
   var bank = Bank.holding(brought)
@@ -129,6 +135,7 @@ inline fn use_saved_data(terms: Terms, brought: [Kilobytes], edit all: [Bill], j
     invariant are_reaching(all, drawn, at, job.run, job.lines) and bank.is_before(job.run, at)
 
     proof model.bank_steps(job.run, at)
+    proof model.brought_steps(job.run, at)
     proof model.deposit_is_added(job.run, at - terms.lifetime)
     due = if 0 < terms.lifetime <= at {
       all[at - terms.lifetime].saved.added
@@ -193,7 +200,9 @@ fn charge(count: u32, price: Price) -> Charge {
 // Takes the same steps without itemizing, for what a lane can't run: a plan whose numbers are too
 // large, or one that starts with saved data.
 pub simd fn count(terms: Terms, cycles: [Cycle], brought: [Kilobytes]) -> Counts {
-  spec run = Run { terms, cycles }
+  proved require model.can_bring(terms, brought)
+
+  spec run = Run { terms, cycles, brought }
   proved require are_in_order(cycles), cycles.size <= history.max_cycles
   claim result.are_of(run)
 
@@ -210,6 +219,7 @@ pub simd fn count(terms: Terms, cycles: [Cycle], brought: [Kilobytes]) -> Counts
 
     proof {
       model.bank_steps(run, at)
+      model.brought_steps(run, at)
       model.deposit_is_added(run, at - terms.lifetime)
       model.tally_steps(run, at)
       if run.draw(at).short == 0 { model.no_shortfall_no_days(run.shortfall(at)) }

@@ -1,7 +1,13 @@
 // The saved data that a household brings into a history, on its current plan.
 
+part proofs/brought
+
 import time { Date }
-import ./history { Schedule, max_cycles }
+import ./billing
+import ./history { Schedule, cycle_of, ends_cycle, max_cycles }
+import ./model { Run }
+import ./plan { Plan }
+import ./rules
 import ./terms { Terms }
 import ./units { Kilobytes }
 
@@ -28,20 +34,55 @@ SavedDataError is Shown {
   }
 }
 
+// Whether each last day ends a cycle that the plan keeps data for, none of those days has too much,
+// and the sum is within the cap.
+pub spec fn is_allowed(saved: [SavedAmount], plan: Plan, schedule: Schedule) -> Bool {
+  (every amount in saved {
+    n = cycle_of(schedule, amount.last_day)
+    0 <= n < rules.lifetime(plan)
+      and ends_cycle(schedule, n, amount.last_day)
+      and data_ending_on(saved, amount.last_day) <= u32.max_value()
+  }) and (plan.rollover?.cap is not some(:up_to(cap)) or saved.sum(amount => amount.data) <= cap)
+}
+
+spec fn data_ending_on(saved: [SavedAmount], day: Date) -> Int {
+  saved.sum(amount => if amount.last_day == day { amount.data } else { 0 })
+}
+
 // Adds up the amounts that end with each cycle, as far as the last cycle that has any. That may be
 // past the history's end.
-pub fn by_last_cycle(saved: [SavedAmount], terms: Terms, schedule: Schedule) -> List<Kilobytes>
-    fails SavedDataError {
+pub fn by_last_cycle(
+  saved: [SavedAmount],
+  terms: Terms,
+  schedule: Schedule,
+  plan: ProofOnly<Plan>,
+) -> List<Kilobytes> fails SavedDataError {
+  proved require terms.are_of(plan)
+  claim succeeds == is_allowed(saved, plan, schedule)
+  claim if succeeds {
+    is_sorted_into(saved, result, schedule) and model.can_bring(terms, result)
+  }
+
+  claim if saved.is_empty() { succeeds and result.is_empty() }
+
   var brought = List<Kilobytes>(), total = 0
   for entry, amount in saved {
+    invariant is_sorted_into(saved[..entry], brought, schedule) and model.can_bring(terms, brought)
+    invariant total == brought.sum() == saved[..entry].sum(earlier => earlier.data)
+
     if terms.lifetime == 0 { fail :plan_saves_nothing(entry) }
     cycle = schedule.cycle_ending_on(amount.last_day) else fail :wrong_last_day(entry)
     if cycle >= terms.lifetime { fail :wrong_last_day(entry) }
 
+    proof days_are_cycles(saved[..entry], schedule, cycle, amount.last_day)
     brought.grow_to(cycle + 1, 0)
     brought[cycle] = brought[cycle].checked_add(amount.data) else fail :too_much_for_one_day(entry)
     total += amount.data
     if total > terms.saved_cap { fail :over_cap(entry) }
+  }
+
+  prove every amount in saved { data_ending_on(saved, amount.last_day) <= u32.max_value() } by {
+    days_are_cycles(saved, schedule, cycle_of(schedule, amount.last_day), amount.last_day)
   }
 
   brought

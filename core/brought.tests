@@ -1,5 +1,5 @@
 import ./history { History }
-import ./plan { Limit, Plan, Rollover }
+import ./plan { Limit, Rollover }
 
 const most = u32.max_value()
 
@@ -7,16 +7,20 @@ fn date(text: Str) -> Date { Date.parse(text) else panic("not a date: {text}") }
 
 fn until(last_day: Str, data: u32) -> SavedAmount { SavedAmount { data, last_day: date(last_day) } }
 
-fn keeping(cycles: u32, cap: Limit = :unlimited) -> Terms {
+fn keeping(cycles: u32, cap: Limit = :unlimited) -> Plan {
   rollover = Rollover { cycles, order: :saved_first, cap }
-  Terms.of(Plan { name: "Rollover", monthly_fee: 30, data: :up_to(10), rollover })
+  Plan { name: "Rollover", monthly_fee: 30, data: :up_to(10), rollover }
+}
+
+fn sorted_for(saved: [SavedAmount], plan: Plan, schedule: Schedule) -> List<Kilobytes> {
+  by_last_cycle(saved, Terms.of(plan), schedule, proof_only(plan))
 }
 
 const from_january = Schedule { first_day: Date { year: 2026, month: 1, day: 1 }, billing_day: 1 }
 
 test "amounts add up by the cycle that they end with, in any order" {
   saved = [until("2026-03-31", 20), until("2026-01-31", 0), until("2026-03-31", 3)]
-  expect by_last_cycle(saved, keeping(3), from_january) == [0, 0, 23]
+  expect sorted_for(saved, keeping(3), from_january) == [0, 0, 23]
 }
 
 test "a last day has to end one of the cycles that the plan keeps data for" {
@@ -27,22 +31,22 @@ test "a last day has to end one of the cycles that the plan keeps data for" {
   for last_day in date("2023-10-01").through(date("2025-08-31")) {
     saved = [SavedAmount { data: 7, last_day }]
     if cycles.find_where(cycle => cycle.last_day == last_day) is some(index) {
-      expect by_last_cycle(saved, keeping(4), schedule) == List.filled(index, u32(0)) + [7]
+      expect sorted_for(saved, keeping(4), schedule) == List.filled(index, u32(0)) + [7]
     } else {
-      expect by_last_cycle(saved, keeping(4), schedule) fails :wrong_last_day(0)
+      expect sorted_for(saved, keeping(4), schedule) fails :wrong_last_day(0)
     }
   }
 }
 
 test "the calendar's last day can end a cycle" {
   schedule = Schedule { first_day: date("0000-01-01"), billing_day: 1 }
-  expect by_last_cycle([until("9999-12-31", 1)], keeping(most), schedule).size == max_cycles
+  expect sorted_for([until("9999-12-31", 1)], keeping(most), schedule).size == max_cycles
 }
 
 test "each last day has its own limit, even past the history's end" {
   saved = [until("2030-01-31", most - 1), until("2030-02-28", most), until("2030-01-31", 1)]
-  expect by_last_cycle(saved, keeping(60), from_january)[48..] == [most, most]
-  expect by_last_cycle(
+  expect sorted_for(saved, keeping(60), from_january)[48..] == [most, most]
+  expect sorted_for(
     saved + [until("2030-01-31", 1)],
     keeping(60),
     from_january,
@@ -50,19 +54,19 @@ test "each last day has its own limit, even past the history's end" {
 }
 
 test "an entry with several faults is refused for its last day, then that day's limit" {
-  terms = keeping(1, :up_to(most))
+  plan = keeping(1, :up_to(most))
   full = until("2026-01-31", most)
-  expect by_last_cycle([full, until("2026-02-28", 1)], terms, from_january) fails :wrong_last_day(1)
-  expect by_last_cycle([full, full], terms, from_january) fails :too_much_for_one_day(1)
+  expect sorted_for([full, until("2026-02-28", 1)], plan, from_january) fails :wrong_last_day(1)
+  expect sorted_for([full, full], plan, from_january) fails :too_much_for_one_day(1)
 }
 
 test "a cap of zero takes amounts of zero" {
   saved = [until("2026-01-31", 0), until("2026-01-31", 1)]
-  expect by_last_cycle(saved, keeping(1, :up_to(0)), from_january) fails :over_cap(1)
+  expect sorted_for(saved, keeping(1, :up_to(0)), from_january) fails :over_cap(1)
 }
 
 test "a plan that saves nothing takes only an empty list" {
-  terms = Terms.of(Plan { name: "Fixed", monthly_fee: 30, data: :up_to(10) })
-  expect by_last_cycle([], terms, from_january).is_empty()
-  expect by_last_cycle([until("2026-01-31", 0)], terms, from_january) fails :plan_saves_nothing(0)
+  plan = Plan { name: "Fixed", monthly_fee: 30, data: :up_to(10) }
+  expect sorted_for([], plan, from_january).is_empty()
+  expect sorted_for([until("2026-01-31", 0)], plan, from_january) fails :plan_saves_nothing(0)
 }

@@ -4,7 +4,9 @@ part advice, staying
 
 import ./bill { Bill }
 import ./billing
-import ./brought { SavedAmount, SavedDataError, by_last_cycle }
+import ./brought {
+  SavedAmount, SavedDataError, by_last_cycle, is_allowed, is_sorted_into, last_days_are_kept,
+}
 import ./history { Calendar, History }
 import ./lanes { Lanes }
 import ./model { Run }
@@ -33,6 +35,7 @@ pub type Comparison {
   given: ProofOnly<List<Plan>>,
 } where outcomes.size == plans.value.size
   claim are_terms_of(@plans.value, @given) and @calendar.value.is_sound()
+  claim @calendar.value.keeps_its_schedule()
   claim every plan, outcome in @outcomes {
     is_outcome_of(
       outcome,
@@ -115,23 +118,16 @@ pub fn Comparison.bills(self, plan: Size) -> List<Bill> {
 
   spec given = @given[plan]
   spec cycles = @calendar.value.cycles
-  claim result.size == cycles.size and rules.never_uses_expired_data(given, result)
+  claim result.size == cycles.size and rules.never_uses_expired_data(given, [], result)
   claim rules.have_all_use(result, cycles) and rules.add_up_to(result, @outcomes[plan])
-  claim every n, bill in result {
-    opening = rules.opening_balance(result, n)
-    rules.assigns_each_unit_once(bill, cycles[n])
-      and rules.draws_what_it_has(given, bill, opening)
-      and rules.expires_on_time(given, result, n)
-      and rules.uses_its_own_data_first(given, bill, opening)
-      and rules.needs_each_top_up(given, bill)
-      and rules.needs_each_day_pass(given, bill, cycles[n])
-      and rules.is_at_list_price(given, bill, @lines)
+  claim every n in 0..result.size {
+    rules.hold_for_bill(given, [], result, n, cycles[n], @lines)
   } by {
-    billing.bill_keeps_the_rules(given, result, @run(plan), @lines, n)
+    billing.bill_keeps_the_rules(given, [], result, @run(plan), @lines, n)
   }
 
   all = billing.bills(@plans.value[plan], @calendar.value, @lines, brought: [])
-  proof billing.saved_data_is_in_date(given, all, @run(plan), @lines)
+  proof billing.saved_data_is_in_date(given, [], all, @run(plan), @lines)
   proof billing.no_use_is_lost(all, @run(plan), @lines, all.size)
   proof billing.outcome_is_their_sum(@outcomes[plan], all, @run(plan), @lines)
   all

@@ -60,7 +60,7 @@ pub data Calendar {
 }
 
 pub type History { internal readonly calendar: Frozen<Calendar> }
-  claim @calendar.value.is_sound()
+  claim @calendar.value.is_sound() and @calendar.value.keeps_its_schedule()
 
 pub spec fn Cycle.is_busy(self, day: Int) -> Bool {
   0 <= day <= max_cycle_days and @data_after[day] < @data
@@ -88,10 +88,14 @@ pub spec fn Calendar.has_dates_for(self, cycle: Cycle) -> Bool {
   }
 }
 
-// This is all that the other modules rely on.
+// The other modules rely only on this and the next.
 pub spec fn Calendar.is_sound(self) -> Bool {
   1 <= @cycles.size <= max_cycles
     and every cycle in @cycles { cycle.is_in_order() and @has_dates_for(cycle) }
+}
+
+pub spec fn Calendar.keeps_its_schedule(self) -> Bool {
+  every n, cycle in @cycles { ends_cycle(@schedule, n, cycle.last_day) }
 }
 
 spec fn Calendar.date_of(self, cycle: Cycle, day: Int) -> Date {
@@ -122,6 +126,10 @@ pub data Schedule { first_day: Date, billing_day: time.Day }
 
 // Returns the cycle whose last day is `date`, counted from 0. Cycles go on past a history's end.
 pub fn Schedule.cycle_ending_on(self, date: Date) -> Size? {
+  spec n = cycle_of(self, date)
+  claim (result is not none) == (n >= 0 and ends_cycle(self, n, date))
+  claim if result is some(cycle) { cycle == n < max_cycles }
+
   months = (date.year - @first_day.year) * 12 + date.month - @first_day.month
   if @billing_day == 1 {
     if date.day == time.days_in_month(date.year, date.month) { Size.of(months) } else { none }
@@ -136,7 +144,7 @@ spec fn start_day(schedule: Schedule, date: Date) -> Int {
 }
 
 // Which of a schedule's cycles a date is in, counted from 0.
-spec fn cycle_of(schedule: Schedule, date: Date) -> Int {
+pub spec fn cycle_of(schedule: Schedule, date: Date) -> Int {
   months = month_number(date) - month_number(schedule.first_day)
   if date.day < start_day(schedule, date) { months - 1 } else { months }
 }
@@ -206,6 +214,7 @@ pub fn History.new(
   // Each cycle is a billing month, and has the use that's dated in it.
   claim if succeeds {
     result.calendar.cycles.size == cycle_count
+      and result.calendar.schedule == billed
       and are_months(billed, result.calendar.cycles)
       and every n, cycle in result.calendar.cycles {
         every kind in 0..kinds { cycle.amount(kind) == used_in_cycle(usage, kind, billed, n) }
@@ -265,7 +274,9 @@ fn empty_calendar(schedule: Schedule, count: Int, usage: [Usage]) -> Calendar {
   proved require schedule.first_day.day == start_day(schedule, schedule.first_day)
   claim succeeds == (count > 0 and schedule.first_day.plus_months(count) is not none)
   claim if succeeds {
-    result.cycles.size == count and are_months(schedule, result.cycles)
+    result.schedule == schedule
+      and result.cycles.size == count
+      and are_months(schedule, result.cycles)
   }
 
   claim if succeeds {

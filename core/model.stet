@@ -6,10 +6,27 @@
 part proofs/bank, proofs/short_days, proofs/sums
 
 import time { Date }
-import ./history { Cycle, max_cycle_days }
+import ./history { Cycle, max_cycle_days, max_cycles }
 import ./terms { Terms, plenty }
+import ./units { Kilobytes }
 
-pub spec data Run { terms: Terms, cycles: List<Cycle> }
+// `brought[n]` is the saved data that was there from the start, and whose last cycle is `n`.
+pub spec data Run { terms: Terms, cycles: List<Cycle>, brought: List<Kilobytes> = [] }
+  where can_bring(terms, brought)
+
+pub spec fn can_bring(terms: Terms, brought: [Kilobytes]) -> Bool {
+  brought.size <= min(terms.lifetime, max_cycles) and brought.sum() <= terms.saved_cap
+}
+
+// How much of that is still in date after cycle `n`, whether or not it's been used.
+pub spec fn Run.brought_after(self, n: Int) -> Int {
+  opaque
+
+  claim result >= 0 and (n + 1 < @brought.size or result == 0)
+  claim if n < 0 { result == @brought.sum() }
+
+  @brought[min(max(n + 1, 0), @brought.size)..].sum()
+}
 
 // The lanes run a few cycles past the end of a history, in which nothing is used.
 pub spec fn cycle_at(cycles: [Cycle], n: Int) -> Cycle {
@@ -44,14 +61,14 @@ pub spec fn Run.draw(self, n: Int) -> Draw {
   claim result.from_saved + result.from_allowance + result.short == cycle_at(@cycles, n).data
   claim result.short <= max(cycle_at(@cycles, n).data - @terms.allowance, 0)
 
-  if n < 0 { return Draw {} }
+  if n < 0 { return Draw { balance: @brought_after(n) } }
   before = @draw(n - 1)
   used = Int(cycle_at(@cycles, n).data)
   from_saved = min(max(used - @terms.before_saved, 0), before.balance)
   from_allowance = min(used - from_saved, Int(@terms.allowance))
 
   // Saved data is used oldest first, so what's left is the newest.
-  in_date = before.deposited - @draw(n - max(Int(@terms.lifetime), 1)).deposited
+  in_date = before.deposited - @draw(n - max(Int(@terms.lifetime), 1)).deposited + @brought_after(n)
   kept = min(before.balance - from_saved, max(in_date, 0))
   added = min(@terms.allowance - from_allowance, @terms.saved_cap - kept)
   Draw {

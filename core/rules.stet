@@ -1,10 +1,36 @@
 // The rules that finished bills have to keep. They're written in the plan's own terms, and share
-// nothing with the code or with the model. `Comparison.bills` claims them all.
+// nothing with the code or with the model. `Comparison.bills` and `Staying.bills` claim them all.
+//
+// `brought` is the saved data that the household started with, as the caller listed it.
 
+import time { Date }
 import ./bill { Bill, Charge }
+import ./brought { SavedAmount }
 import ./history { Cycle }
 import ./outcome { Outcome }
 import ./plan { Limit, Metering, Plan }
+
+// The rules for each bill.
+pub spec fn hold_for_bill(
+  plan: Plan,
+  brought: [SavedAmount],
+  bills: [Bill],
+  n: Int,
+  cycle: Cycle,
+  lines: Int,
+) -> Bool {
+  require 0 <= n < bills.size
+
+  bill = bills[n]
+  opening = opening_balance(brought, bills, n)
+  assigns_each_unit_once(bill, cycle)
+    and draws_what_it_has(plan, bill, opening)
+    and expires_on_time(plan, brought, bills, n)
+    and uses_its_own_data_first(plan, bill, opening)
+    and needs_each_top_up(plan, bill)
+    and needs_each_day_pass(plan, bill, cycle)
+    and is_at_list_price(plan, bill, lines)
+}
 
 // Every kilobyte, minute and text of a cycle is on its bill, under exactly one heading.
 pub spec fn assigns_each_unit_once(bill: Bill, cycle: Cycle) -> Bool {
@@ -59,22 +85,25 @@ pub spec fn draws_what_it_has(plan: Plan, bill: Bill, opening_balance: Int) -> B
 
 // No run of cycles uses more saved data than was saved recently enough to reach it. That holds for
 // every run exactly when each kilobyte that's used can be traced to its own one that was in date.
-pub spec fn never_uses_expired_data(plan: Plan, bills: [Bill]) -> Bool {
+pub spec fn never_uses_expired_data(plan: Plan, brought: [SavedAmount], bills: [Bill]) -> Bool {
   every last in 0..bills.size {
     every first in 0..last + 1 {
       bills[first..last + 1].sum(bill => bill.data.from_saved)
         <= saved_by(bills[max(0, first - lifetime(plan))..last])
+          + brought_until(brought, bills[first].last_day)
     }
   }
 }
 
 // What a bill keeps of its older data is in date, and it loses none that is.
-pub spec fn expires_on_time(plan: Plan, bills: [Bill], n: Int) -> Bool {
+pub spec fn expires_on_time(plan: Plan, brought: [SavedAmount], bills: [Bill], n: Int) -> Bool {
   require 0 <= n < bills.size
 
   saved = bills[n].saved
   in_date = saved_by(bills[(n + 1 - lifetime(plan)).clamp(0, n)..n])
-  saved.balance - saved.added == min(opening_balance(bills, n) - bills[n].data.from_saved, in_date)
+    + brought_past(brought, bills[n].last_day)
+  saved.balance - saved.added
+    == min(opening_balance(brought, bills, n) - bills[n].data.from_saved, in_date)
 }
 
 // Nothing is bought or slowed while the plan has data of its own.
@@ -142,13 +171,22 @@ pub spec fn add_up_to(bills: [Bill], outcome: Outcome) -> Bool {
     and (most == 0 or any bill in bills { bill.slow_days.size == most })
 }
 
-pub spec fn opening_balance(bills: [Bill], n: Int) -> Int {
-  if 0 < n <= bills.size { bills[n - 1].saved.balance } else { 0 }
+pub spec fn opening_balance(brought: [SavedAmount], bills: [Bill], n: Int) -> Int {
+  if 0 < n <= bills.size { bills[n - 1].saved.balance } else { brought.sum(amount => amount.data) }
+}
+
+// What was brought that can be used on `day`, and what can be used after it.
+pub spec fn brought_until(brought: [SavedAmount], day: Date) -> Int {
+  brought.sum(amount => if amount.last_day >= day { amount.data } else { 0 })
+}
+
+pub spec fn brought_past(brought: [SavedAmount], day: Date) -> Int {
+  brought.sum(amount => if amount.last_day > day { amount.data } else { 0 })
 }
 
 pub spec fn saved_by(bills: [Bill]) -> Int { bills.sum(bill => bill.saved.added) }
 
-spec fn lifetime(plan: Plan) -> Int {
+pub spec fn lifetime(plan: Plan) -> Int {
   if plan.rollover is some(rollover) and plan.data != :unlimited { rollover.cycles } else { 0 }
 }
 
@@ -164,6 +202,8 @@ spec fn costs(charge: Charge, cents_each: Int) -> Bool {
   charge.cost.units == charge.count * cents_each
 }
 
-spec fn is_within(amount: Int, limit: Limit) -> Bool { limit is not :up_to(most) or amount <= most }
+pub spec fn is_within(amount: Int, limit: Limit) -> Bool {
+  limit is not :up_to(most) or amount <= most
+}
 
 spec fn is_at(amount: Int, limit: Limit) -> Bool { limit is :up_to(most) and amount == most }

@@ -10,7 +10,18 @@ pub type Staying {
   brought: List<Kilobytes>,
   lines: LineCount,
   calendar: Frozen<Calendar>,
+  // The caller's own plan and saved data, which only claims read.
+  plan: ProofOnly<Plan>,
+  saved: ProofOnly<List<SavedAmount>>,
 }
+  claim @terms.are_of(@plan) and @calendar.value.is_sound() and @calendar.value.keeps_its_schedule()
+  claim is_sorted_into(@saved, @brought, @calendar.value.schedule)
+  claim model.can_bring(@terms, @brought)
+    and is_outcome_of(
+      @outcome,
+      Run { terms: @terms, cycles: @calendar.value.cycles, brought: @brought },
+      @lines,
+    )
 
 // Works out the `current` plan for a household that held `saved` on it as the history began. That
 // can cost more than joining with none, since it may fill the cap and then expire.
@@ -18,9 +29,35 @@ pub fn Comparison.staying(self, current: Size, saved: [SavedAmount]) -> Staying
     fails SavedDataError | TotalTooLarge {
   require current < @outcomes.size
 
+  // It's of the caller's own plan, saved data, lines and history.
+  claim if succeeds {
+    result.plan == @given[current]
+      and result.saved == saved
+      and result.lines == @lines
+      and result.calendar.value == @calendar.value
+  }
+
+  // With nothing saved, it's what the plan would have cost anyone.
+  claim if saved.is_empty() { succeeds and result.outcome == @outcomes[current] }
+
+  // Saved data is refused just when it breaks a limit.
+  claim (fails SavedDataError) == not is_allowed(saved, @given[current], @calendar.value.schedule)
+
+  // The only other failure is for bills that really do come to that much.
+  claim if fails TotalTooLarge { plan } {
+    plan == current
+      and by_last_cycle(
+        saved,
+        @plans.value[plan],
+        @calendar.value.schedule,
+        proof_only(@given[plan]),
+      ) returns amounts
+      and Run { ..@run(plan), brought: amounts }.cents(@lines) > Int.max_value()
+  }
+
   terms = @plans.value[current]
   cycles = @calendar.value.cycles
-  brought = by_last_cycle(saved, terms, @calendar.value.schedule)
+  brought = by_last_cycle(saved, terms, @calendar.value.schedule, proof_only(@given[current]))
   outcome = if saved.is_empty() {
     @outcomes[current]
   } else {
@@ -28,10 +65,33 @@ pub fn Comparison.staying(self, current: Size, saved: [SavedAmount]) -> Staying
       else fail TotalTooLarge { plan: current }
   }
 
-  Staying { outcome, terms, brought, lines: @lines, calendar: @calendar }
+  Staying {
+    outcome,
+    terms,
+    brought,
+    lines: @lines,
+    calendar: @calendar,
+    plan: proof_only(@given[current]),
+    saved: proof_only(saved),
+  }
 }
 
 // Returns the itemized bills of staying, one for each cycle.
 pub fn Staying.bills(self) -> List<Bill> {
-  billing.bills(@terms, @calendar.value, @lines, @brought)
+  spec cycles = @calendar.value.cycles
+  spec run = Run { terms: @terms, cycles, brought: @brought }
+  claim result.size == cycles.size and rules.never_uses_expired_data(@plan, @saved, result)
+  claim rules.have_all_use(result, cycles) and rules.add_up_to(result, @outcome)
+  claim every n in 0..result.size {
+    rules.hold_for_bill(@plan, @saved, result, n, cycles[n], @lines)
+  } by {
+    billing.bill_keeps_the_rules(@plan, @saved, result, run, @lines, n)
+  }
+
+  all = billing.bills(@terms, @calendar.value, @lines, @brought)
+  proof last_days_are_kept(@saved, run, @calendar.value.schedule)
+  proof billing.saved_data_is_in_date(@plan, @saved, all, run, @lines)
+  proof billing.no_use_is_lost(all, run, @lines, all.size)
+  proof billing.outcome_is_their_sum(@outcome, all, run, @lines)
+  all
 }

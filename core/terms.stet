@@ -121,7 +121,7 @@ pub spec fn Terms.are_of(self, plan: Plan) -> Bool {
 
 pub fn Terms.can_run_out(self) -> Bool { Int(@allowance) + @top_up_room < plenty }
 
-// That's more than `plenty` in each of the calendar's 120,000 months.
+// That's more than `plenty` brought for each of the calendar's 120,000 months, and saved in each.
 const no_cap: Size = 1 << 50
 
 fn amount_of(limit: Limit) -> u32 {

@@ -17,12 +17,20 @@ pub proof fn deposits_are_bounded(run: Run, earlier: Int, n: Int) {
 
 pub proof fn deposit_is_added(run: Run, n: Int) {
   claim run.draw(n).deposited == run.draw(n - 1).deposited + run.draw(n).added
-  claim if n < 0 { run.draw(n) == Draw {} }
+  claim if n < 0 { run.draw(n) == Draw { balance: run.brought_after(n) } }
+}
+
+// What was brought goes out of date a cycle's amount at a time.
+pub proof fn brought_steps(run: Run, n: Int) {
+  require n >= 0
+  claim run.brought_after(n - 1) == run.brought_after(n) + (run.brought.get(n) else 0)
+  claim run.brought_after(n - 1) <= run.brought.sum() <= max_cycles * plenty
 }
 
 // A bank holds no more than the deposits that are still in date.
 pub proof fn balance_is_in_date(run: Run, n: Int) {
-  claim run.draw(n).balance <= run.draw(n).deposited - run.draw(n - run.terms.lifetime).deposited
+  claim run.draw(n).balance
+    <= run.draw(n).deposited - run.draw(n - run.terms.lifetime).deposited + run.brought_after(n)
 }
 
 // This is all that a bank's code has to know to take cycle `n`'s step.
@@ -34,16 +42,17 @@ pub proof fn bank_steps(run: Run, n: Int) {
   spec draw = run.draw(n)
   spec used = cycle_at(run.cycles, n).data
   spec in_date = before.deposited - run.draw(n - max(lifetime, 1)).deposited
-  spec kept = min(before.balance - draw.from_saved, in_date)
+  spec kept = min(before.balance - draw.from_saved, in_date + run.brought_after(n))
   claim draw.from_saved == min(over(used, run.terms.before_saved), before.balance)
   claim draw.from_allowance == min(used - draw.from_saved, run.terms.allowance)
   claim draw.added == min(run.terms.allowance - draw.from_allowance, run.terms.saved_cap - kept)
   claim draw.balance == kept + draw.added, draw.deposited == before.deposited + draw.added
-  claim draw.expired == before.balance - draw.from_saved - kept, draw.expired <= run.terms.allowance
+  claim draw.expired == before.balance - draw.from_saved - kept, draw.expired <= plenty
   claim 0 <= in_date <= n * plenty, 0 <= before.deposited <= n * plenty
 
   // The bank held only what was in date, so no more than one cycle's deposit can expire.
   balance_is_in_date(run, n - 1)
+  brought_steps(run, n)
 }
 
 pub proof fn allowance_is_all(run: Run, n: Int) {

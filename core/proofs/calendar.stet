@@ -35,12 +35,16 @@ spec fn Cycle.day_count(self) -> Int { days_before_slot(@first_day, @slot_count(
 spec fn is_span(schedule: Schedule, n: Int, first: Date, last: Date) -> Bool {
   month_number(first) == month_number(schedule.first_day) + n
     and first.day == start_day(schedule, first)
-    and if schedule.billing_day == 1 {
-      month_number(last) == month_number(first)
-        and last.day == time.month_length(last.year, last.month)
-    } else {
-      month_number(last) == month_number(first) + 1 and last.day == start_day(schedule, last) - 1
-    }
+    and ends_cycle(schedule, n, last)
+}
+
+pub spec fn ends_cycle(schedule: Schedule, n: Int, last: Date) -> Bool {
+  months = month_number(last) - month_number(schedule.first_day)
+  if schedule.billing_day == 1 {
+    months == n and last.day == time.month_length(last.year, last.month)
+  } else {
+    months == n + 1 and last.day == start_day(schedule, last) - 1
+  }
 }
 
 spec fn are_months(schedule: Schedule, cycles: [Cycle]) -> Bool {

@@ -109,7 +109,7 @@ proof fn readings_start_at_zero(run: Run, n: Int) {
 // The deposits that are in date fit a lane, so the difference of two readings is exact. A full
 // allowance still fits on top of them, so a cap that's too large for a lane is never reached.
 proof fn readings_are_enough(run: Run, n: Int, count: Int) {
-  require 0 <= n < count, bank_fits(run.terms, count)
+  require 0 <= n < count, bank_fits(run.terms, count), run.brought.is_empty()
 
   spec lifetime = run.terms.lifetime
   spec in_date = run.draw(n - 1).deposited - run.draw(n - max(lifetime, 1)).deposited

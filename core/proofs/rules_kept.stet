@@ -2,14 +2,29 @@
 
 part of billing
 
-pub proof fn bill_keeps_the_rules(plan: Plan, all: [Bill], run: Run, lines: Int, n: Int) {
-  require run.terms.are_of(plan), are_in_order(run.cycles), are_itemized(all, run, lines)
-  require 0 <= n < all.size <= history.max_cycles
+// Whether a run starts with this saved data, and has each amount until its last day.
+pub spec fn starts_with(run: Run, saved: [SavedAmount]) -> Bool {
+  run.brought_after(-1) == saved.sum(amount => amount.data) and every n, cycle in run.cycles {
+    run.brought_after(n - 1) == rules.brought_until(saved, cycle.last_day)
+      and run.brought_after(n) == rules.brought_past(saved, cycle.last_day)
+  }
+}
 
-  spec opening = rules.opening_balance(all, n)
+pub proof fn bill_keeps_the_rules(
+  plan: Plan,
+  saved: [SavedAmount],
+  all: [Bill],
+  run: Run,
+  lines: Int,
+  n: Int,
+) {
+  require run.terms.are_of(plan), are_in_order(run.cycles), are_itemized(all, run, lines)
+  require 0 <= n < all.size <= history.max_cycles, starts_with(run, saved)
+
+  spec opening = rules.opening_balance(saved, all, n)
   claim rules.assigns_each_unit_once(all[n], run.cycles[n])
   claim rules.draws_what_it_has(plan, all[n], opening)
-  claim rules.expires_on_time(plan, all, n)
+  claim rules.expires_on_time(plan, saved, all, n)
   claim rules.uses_its_own_data_first(plan, all[n], opening)
   claim rules.needs_each_top_up(plan, all[n])
   claim rules.needs_each_day_pass(plan, all[n], run.cycles[n])
@@ -28,14 +43,21 @@ pub proof fn bill_keeps_the_rules(plan: Plan, all: [Bill], run: Run, lines: Int,
   prove all[n].data.from_day_passes + all[n].data.slowed == short.amount
 }
 
-pub proof fn saved_data_is_in_date(plan: Plan, all: [Bill], run: Run, lines: Int) {
-  require run.terms.are_of(plan), are_itemized(all, run, lines)
-  claim rules.never_uses_expired_data(plan, all)
+pub proof fn saved_data_is_in_date(
+  plan: Plan,
+  saved: [SavedAmount],
+  all: [Bill],
+  run: Run,
+  lines: Int,
+) {
+  require run.terms.are_of(plan), are_itemized(all, run, lines), starts_with(run, saved)
+  claim rules.never_uses_expired_data(plan, saved, all)
 
   prove every last in 0..all.size {
     every first in 0..last + 1 {
       all[first..last + 1].sum(bill => bill.data.from_saved)
         <= rules.saved_by(all[max(0, first - run.terms.lifetime)..last])
+          + rules.brought_until(saved, all[first].last_day)
     }
   } by {
     use_comes_out_of_bank(all, run, lines, first, last + 1)

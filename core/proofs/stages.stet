@@ -101,7 +101,10 @@ spec fn are_reaching(all: [Bill], stage: Int, at: Int, run: Run, lines: Int) -> 
 // Whether this is the model's bank as cycle `n` starts.
 spec fn Bank.is_before(self, run: Run, n: Int) -> Bool {
   @balance == run.draw(n - 1).balance
-    and @in_date == run.draw(n - 1).deposited - run.draw(n - 1 - run.terms.lifetime).deposited
+    and @in_date
+      == run.draw(n - 1).deposited
+        - run.draw(n - 1 - run.terms.lifetime).deposited
+        + run.brought_after(n - 1)
 }
 
 // A step that a plan doesn't need would leave its bills as they are.
