@@ -136,3 +136,10 @@ test "staying is refused if its total is too large, though a newcomer's isn't" {
   saved = [until("2026-02-28", 10)]
   expect comparison.staying(1, saved) fails TotalTooLarge { plan: 1 }
 }
+
+test "a household isn't told to leave a plan that its saved data made the cheaper one" {
+  comparison = heavy_january([rollover(), unlimited()])
+  saved = [until("2026-01-31", 6)]
+  expect comparison.staying(0, saved).outcome.total < comparison.outcomes[1].total
+  expect comparison.advise(0, 0, :in_total(0)) == :stay
+}
