@@ -2,7 +2,7 @@
 // bills that it gets back. They use only what a caller can see, and don't rely on the outcomes.
 
 import time { Date }
-import ./planfit { Bill, Catalog, History, LineCount, Plan, Price, SlowLimit, Usage }
+import ./planfit { Bill, Catalog, History, LineCount, Plan, Price, SavedAmount, SlowLimit, Usage }
 
 // Whatever the plan, its bills have all of the household's use, and no more.
 pub proof fn every_unit_is_billed_once(
@@ -47,29 +47,34 @@ pub proof fn advice_is_borne_out_by_the_bills(
   history: History,
   lines: LineCount,
   current: Size,
+  saved: [SavedAmount],
   other: Size,
   leaving_fee: Price,
   limit: SlowLimit,
 ) {
   require current < plans.size, other < plans.size
 
-  // A switch is to a plan that suits, and saves just what it says after both fees.
+  // A switch is to another plan that suits, and saves just what it says after both fees, against
+  // the bills of staying with the data that was saved.
   claim if Catalog.new(plans).replay(history, lines) returns comparison
-      and comparison.advise(current, leaving_fee, limit) is :switch(plan, savings) {
+      and comparison.staying(current, saved) returns staying
+      and comparison.advise(current, leaving_fee, limit, saved) returns :switch(plan, savings) {
     bills = comparison.bills(plan)
     cost = leaving_fee.units + plans[plan].joining_fee.units + cents_of(bills)
-    suits(plans[plan], bills, lines, limit)
+    plan != current
+      and suits(plans[plan], bills, lines, limit)
       and savings > 0
-      and savings.units == cents_of(comparison.bills(current)) - cost
+      and savings.units == cents_of(staying.bills()) - cost
   }
 
-  // If a switch to any plan that suits would pay, one is advised that saves at least as much.
-  claim if Catalog.new(plans).replay(history, lines) returns comparison {
+  // If a switch to any other plan that suits would pay, one is advised that saves at least as much.
+  claim if Catalog.new(plans).replay(history, lines) returns comparison
+      and comparison.staying(current, saved) returns staying {
     bills = comparison.bills(other)
     cost = leaving_fee.units + plans[other].joining_fee.units + cents_of(bills)
-    gain = cents_of(comparison.bills(current)) - cost
-    if suits(plans[other], bills, lines, limit) and gain > 0 {
-      comparison.advise(current, leaving_fee, limit) is :switch(_, savings)
+    gain = cents_of(staying.bills()) - cost
+    if other != current and suits(plans[other], bills, lines, limit) and gain > 0 {
+      comparison.advise(current, leaving_fee, limit, saved) returns :switch(_, savings)
         and savings.units >= gain
     }
   }

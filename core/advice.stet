@@ -5,34 +5,44 @@ part of comparison
 // The most days at reduced speed that a household will put up with.
 pub type SlowLimit = per_cycle(Size) | in_total(Size)
 
-// A plan "fits" if it holds the household's lines, and stays within its limit on slow days.
+// A plan "fits" if it holds the household's lines, and stays within its limit on slow days. The
+// current plan is judged by `Comparison.staying`, and is never the one that's named.
 pub type Advice =
-  // This is the cheapest plan that fits, and it saves this much after both fees.
+  // This is the cheapest other plan that fits, and it saves this much after both fees.
   | switch(plan: Size, savings: Money)
   // The current plan fits, and no switch to another that fits would save money.
   | stay
   // The current plan doesn't fit. This is the cheapest that does, but it wouldn't save money.
   | no_saving(plan: Size)
-  // The current plan doesn't fit, and nor does any that's open.
+  // The current plan doesn't fit, and nor does any other that's open.
   | nothing_fits
 
 // The claims below are written in these terms, which the code doesn't use.
-spec fn Comparison.meets_needs(self, plan: Int, limit: SlowLimit) -> Bool {
+spec fn Comparison.meets_needs(self, plan: Int, outcome: Outcome, limit: SlowLimit) -> Bool {
   0 <= plan < @outcomes.size
     and (@given[plan].max_lines is not :up_to(most) or @lines <= most)
-    and (limit is not :per_cycle(each_cycle)
-      or @outcomes[plan].most_slow_days_in_a_cycle <= each_cycle)
-    and (limit is not :in_total(all_cycles) or @outcomes[plan].slow_days <= all_cycles)
+    and (limit is not :per_cycle(each_cycle) or outcome.most_slow_days_in_a_cycle <= each_cycle)
+    and (limit is not :in_total(all_cycles) or outcome.slow_days <= all_cycles)
 }
 
-spec fn Comparison.is_on_offer(self, plan: Int, limit: SlowLimit) -> Bool {
-  @meets_needs(plan, limit) and not @given[plan].is_closed
+// A household can't join the plan that it has. A newcomer has none.
+spec fn Comparison.is_on_offer(self, plan: Int, limit: SlowLimit, current: Size?) -> Bool {
+  0 <= plan < @outcomes.size
+    and (current is not some(own) or plan != own)
+    and @meets_needs(plan, @outcomes[plan], limit)
+    and not @given[plan].is_closed
 }
 
 spec fn Comparison.cents_if_joined(self, plan: Size) -> Int {
   require plan < @outcomes.size
 
   @outcomes[plan].total.units + @given[plan].joining_fee.units
+}
+
+spec fn Comparison.cents_saved(self, plan: Size, staying: Staying, leaving_fee: Price) -> Int {
+  require plan < @outcomes.size
+
+  staying.outcome.total.units - leaving_fee.units - @cents_if_joined(plan)
 }
 
 // Plans rank by their cost, then by their slow days, and then by their place in the catalog.
@@ -44,9 +54,9 @@ spec fn Comparison.ranks_no_lower(self, plan: Size, other: Size) -> Bool {
   extra_cents > 0 or extra_cents == 0 and (extra_days > 0 or extra_days == 0 and plan <= other)
 }
 
-spec fn Comparison.is_best_offer(self, plan: Size, limit: SlowLimit) -> Bool {
-  @is_on_offer(plan, limit) and every other in 0..@outcomes.size {
-    if @is_on_offer(other, limit) { @ranks_no_lower(plan, other) }
+spec fn Comparison.is_best_offer(self, plan: Size, limit: SlowLimit, current: Size?) -> Bool {
+  @is_on_offer(plan, limit, current) and every other in 0..@outcomes.size {
+    if @is_on_offer(other, limit, current) { @ranks_no_lower(plan, other) }
   }
 }
 
@@ -54,21 +64,21 @@ spec fn Comparison.is_best_offer(self, plan: Size, limit: SlowLimit) -> Bool {
 // fewer slow days in all, and then to the earliest.
 pub fn Comparison.cheapest(self, limit: SlowLimit) -> Size? {
   claim match result {
-    some(plan) => @is_best_offer(plan, limit)
-    none => every plan in 0..@outcomes.size { not @is_on_offer(plan, limit) }
+    some(plan) => @is_best_offer(plan, limit, none)
+    none => every plan in 0..@outcomes.size { not @is_on_offer(plan, limit, none) }
   }
 
   var best: Size? = none, best_cost = u64.max_value()
   for plan, outcome in @outcomes {
     invariant match best {
       some(rival) =>
-        rival < plan and @is_on_offer(rival, limit) and best_cost == @cents_if_joined(rival)
+        rival < plan and @is_on_offer(rival, limit, none) and best_cost == @cents_if_joined(rival)
       none => best_cost == u64.max_value()
     }
 
     // No offer so far beats the best. The prover can find this by itself, but it explains the loop.
     invariant every other in 0..plan {
-      if @is_on_offer(other, limit) { best is some(rival) and @ranks_no_lower(rival, other) }
+      if @is_on_offer(other, limit, none) { best is some(rival) and @ranks_no_lower(rival, other) }
     }
 
     // Few plans pass both tests, so one branch on the two is easy to predict.
@@ -86,30 +96,42 @@ pub fn Comparison.cheapest(self, limit: SlowLimit) -> Size? {
   best
 }
 
-// Says whether a household should leave its current plan, which would cost it `leaving_fee`.
-pub fn Comparison.advise(self, current: Size, leaving_fee: Price, limit: SlowLimit) -> Advice {
+// Says whether a household should leave its current plan, which would cost it `leaving_fee` and the
+// data that it had `saved` as the history began.
+pub fn Comparison.advise(
+  self,
+  current: Size,
+  leaving_fee: Price,
+  limit: SlowLimit,
+  saved: [SavedAmount] = [],
+) -> Advice fails SavedDataError | TotalTooLarge {
   require current < @outcomes.size
-
-  // Joining another plan only pays if it comes to less than this.
-  spec break_even = @outcomes[current].total.units - leaving_fee.units
+  claim succeeds == (@staying(current, saved) returns _)
 
   // Nobody is told to make a switch that leaves them no better off, or too slow.
-  claim if result is :switch(plan, savings) {
-    plan != current and savings > 0 and @meets_needs(plan, limit)
+  claim if succeeds and result is :switch(plan, savings) {
+    plan != current and savings > 0 and @is_on_offer(plan, limit, none)
   }
 
   // Nobody misses a switch that would pay.
-  claim every plan in 0..@outcomes.size {
-    if @is_on_offer(plan, limit) and @cents_if_joined(plan) < break_even { result is :switch(_, _) }
+  claim if succeeds and @staying(current, saved) returns stayed {
+    every plan in 0..@outcomes.size {
+      if @is_on_offer(plan, limit, current) and @cents_saved(plan, stayed, leaving_fee) > 0 {
+        result is :switch(_, _)
+      }
+    }
   }
 
-  claim match result {
-    :switch(plan, savings) =>
-      @is_best_offer(plan, limit) and savings.units == break_even - @cents_if_joined(plan)
-    :stay => @meets_needs(current, limit)
-    :no_saving(plan) => not @meets_needs(current, limit) and @is_best_offer(plan, limit)
-    :nothing_fits => not @meets_needs(current, limit)
-      and every plan in 0..@outcomes.size { not @is_on_offer(plan, limit) }
+  claim if succeeds and @staying(current, saved) returns stayed {
+    can_stay = @meets_needs(current, stayed.outcome, limit)
+    match result {
+      :switch(plan, savings) => @is_best_offer(plan, limit, current)
+        and savings.units == @cents_saved(plan, stayed, leaving_fee)
+      :stay => can_stay
+      :no_saving(plan) => not can_stay and @is_best_offer(plan, limit, current)
+      :nothing_fits => not can_stay
+        and every plan in 0..@outcomes.size { not @is_on_offer(plan, limit, current) }
+    }
   }
 
   best = @cheapest(limit)

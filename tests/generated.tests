@@ -319,19 +319,23 @@ test "advice matches the plain version, and a switch pays by the bills" (scale: 
   cycles = case.plain_cycles()
   offers =
     case.plans.map(plan => plain.Offer { plan, bills: plain.bills(plan, case.lines, cycles) })
-  for current in 0..offers.size {
-    limit = any_slow_limit(sim.one_of(comparison.outcomes))
+  last_days = case.last_days()
+  for current, own in case.plans {
+    saved = any_saved(own, last_days, scale.most)
+    staying = plain.Offer { plan: own, bills: plain.bills(own, case.lines, cycles, saved) }
+    limit =
+      any_slow_limit(sim.one_of([sim.one_of(comparison.outcomes), plain.outcome(staying.bills)]))
     expect comparison.cheapest(limit) == plain.cheapest(offers, case.lines, limit)
 
-    leaving_fee = any_price()
-    advice = comparison.advise(current, leaving_fee, limit)
-    expect advice == plain.advice(offers, case.lines, current, leaving_fee, limit)
+    leaving_fee = sim.one_of([any_price(), 0])
+    advice = comparison.advise(current, leaving_fee, limit, saved)
+    expect advice == plain.advice(offers, case.lines, current, staying, leaving_fee, limit)
     :switch(plan, savings) = advice else continue
 
-    paid = comparison.bills(current).sum(bill => bill.total)
+    paid = comparison.staying(current, saved).bills().sum(bill => bill.total)
     fees = leaving_fee + case.plans[plan].joining_fee
     expect 0 < savings == paid - fees - comparison.bills(plan).sum(bill => bill.total)
-    expect comparison.advise(current, leaving_fee + savings, limit) is not :switch(_, _)
+    expect comparison.advise(current, leaving_fee + savings, limit, saved) is not :switch(_, _)
   }
 }
 

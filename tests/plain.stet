@@ -93,10 +93,10 @@ pub fn outcome(all: [Bill]) -> Outcome {
 // One plan, with the bills that a household would have had on it.
 pub data Offer { plan: Plan, bills: List<Bill> }
 
-pub fn cheapest(offers: [Offer], lines: Int, limit: SlowLimit) -> Size? {
+pub fn cheapest(offers: [Offer], lines: Int, limit: SlowLimit, except: Size? = none) -> Size? {
   var open = List<Size>()
   for at, offer in offers {
-    if not offer.plan.is_closed and offer.fits(lines, limit) { open.push(at) }
+    if except != at and not offer.plan.is_closed and offer.fits(lines, limit) { open.push(at) }
   }
 
   open.sort_by(at => {
@@ -110,13 +110,15 @@ pub fn advice(
   offers: [Offer],
   lines: Int,
   current: Size,
+  staying: Offer,
   leaving_fee: Price,
   limit: SlowLimit,
 ) -> Advice {
-  can_stay = offers[current].fits(lines, limit)
-  best = cheapest(offers, lines, limit) else return if can_stay { :stay } else { :nothing_fits }
+  can_stay = staying.fits(lines, limit)
+  best = cheapest(offers, lines, limit, except: current)
+    else return if can_stay { :stay } else { :nothing_fits }
   cost = leaving_fee + offers[best].plan.joining_fee + offers[best].total()
-  if cost < offers[current].total() { return :switch(best, offers[current].total() - cost) }
+  if cost < staying.total() { return :switch(best, staying.total() - cost) }
   if can_stay { :stay } else { :no_saving(best) }
 }
 

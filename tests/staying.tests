@@ -141,5 +141,6 @@ test "a household isn't told to leave a plan that its saved data made the cheape
   comparison = heavy_january([rollover(), unlimited()])
   saved = [until("2026-01-31", 6)]
   expect comparison.staying(0, saved).outcome.total < comparison.outcomes[1].total
-  expect comparison.advise(0, 0, :in_total(0)) == :stay
+  expect comparison.advise(0, 0, :in_total(0), saved) == :stay
+  expect comparison.advise(0, 0, :in_total(0)) == :switch(1, 30)
 }
