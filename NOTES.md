@@ -1,24 +1,27 @@
 # Notes
 
 ## Open questions
-- **Should the current plan start with the data that the household had already saved?** No plan does, and the caller can't pass any in. So the current plan's first bills can have top-ups that were never bought, and a switch can be advised that wouldn't have saved money.
+None.
 
 ## Rules that must always hold
 1. Every kilobyte, minute and text that I used is on exactly one bill, under exactly one heading.
 2. My bills are the same, to the cent, as if someone had worked through my history a day at a time.
 3. Data that I saved is never used after it expires, or used twice.
 4. I'm never charged for a top-up or a day pass that I didn't need, or for more than the plan's limit.
-5. I'm only told to switch if that saves me money after the fees for leaving and joining.
+5. I'm only told to switch if that saves me money after the fees for leaving and joining, against what I'd pay by staying with the data that I've already saved.
 6. I'm never pointed to a plan that is slow on more days than I allow, or that can't hold all my lines.
 7. No plan that I could have, and that meets my needs, is cheaper than the one that I'm shown.
+8. Data that I brought into the history is never used after its last day, used twice, or used on another plan.
 
 ## Other rules
 - A history is a whole number of monthly cycles. A day or a whole cycle with no record had no use, so leave out a cycle that isn't over yet.
 - A cycle with more than 4,294,967,295 kilobytes, minutes or texts is refused, and never cut down. A plan's allowance and its cap on saved data have the same limit, but its balance has none.
 - A cycle that would start on a day that its month lacks starts on that month's last day, even if it's the history's first. The next one goes back to the billing day.
-- Every plan starts the history with no saved data, including the current one.
+- Data that was brought into the history is used before any that's saved during it, since it expires sooner, and it counts toward the cap.
+- An amount of zero is checked like any other, so it's refused on a plan that saves nothing, or with a wrong last day.
+- An entry of saved data with several faults is refused for the first of these: the plan saves nothing, its last day is wrong, that day has too much, or the sum is over the cap.
 - Only unused allowance is saved. What's left of a top-up is lost at the end of its cycle, and what's left of a day pass at the end of its day.
-- Saved data is used oldest first, and expires at the end of a cycle. At the cap, new data isn't saved, and doesn't push out the old.
+- Saved data is used soonest to expire first, and expires at the end of a cycle. At the cap, new data isn't saved, and doesn't push out the old.
 - A plan with unlimited data saves nothing.
 - At most one day pass starts in a day, and passes go to the earliest days that need them.
 - A day is slow if any of its data was slowed. A day with no data isn't slow, even if the plan has run out.
@@ -29,6 +32,7 @@
 - Those fees count once, against the savings of the whole history. So a longer history can turn advice to stay into advice to switch.
 - Between plans that cost the same with their joining fees, the one with fewer slow days in the whole history wins, and then the earliest. That's so for either kind of limit on slow days.
 - The current plan has to be in the catalog, and can be marked as closed there. If it fits, it wins a tie, however slow it is.
+- The current plan is known by its position, and is never named as the plan to move to. A copy of it elsewhere in the catalog is another plan.
 - A closed plan, or one that can't hold the household's lines, still gets bills. If it's the current plan, savings are measured against those.
 - A record that's passed in twice is counted twice.
-- If any plan's total is too large, even a closed one's, the whole replay fails.
+- If any plan's total is too large, even a closed one's, the whole replay fails. That goes by a newcomer's totals, even for the current plan.

@@ -68,17 +68,29 @@ pub fn Comparison.cheapest(self, limit: SlowLimit) -> Size? {
     none => every plan in 0..@outcomes.size { not @is_on_offer(plan, limit, none) }
   }
 
+  @best_offer(limit, current: none)
+}
+
+fn Comparison.best_offer(self, limit: SlowLimit, current: Size?) -> Size? {
+  claim match result {
+    some(plan) => @is_best_offer(plan, limit, current)
+    none => every plan in 0..@outcomes.size { not @is_on_offer(plan, limit, current) }
+  }
+
   var best: Size? = none, best_cost = u64.max_value()
   for plan, outcome in @outcomes {
     invariant match best {
-      some(rival) =>
-        rival < plan and @is_on_offer(rival, limit, none) and best_cost == @cents_if_joined(rival)
+      some(rival) => rival < plan
+        and @is_on_offer(rival, limit, current)
+        and best_cost == @cents_if_joined(rival)
       none => best_cost == u64.max_value()
     }
 
     // No offer so far beats the best. The prover can find this by itself, but it explains the loop.
     invariant every other in 0..plan {
-      if @is_on_offer(other, limit, none) { best is some(rival) and @ranks_no_lower(rival, other) }
+      if @is_on_offer(other, limit, current) {
+        best is some(rival) and @ranks_no_lower(rival, other)
+      }
     }
 
     // Few plans pass both tests, so one branch on the two is easy to predict.
@@ -87,7 +99,7 @@ pub fn Comparison.cheapest(self, limit: SlowLimit) -> Size? {
       cost = u64(outcome.total.units) + u64(terms.joining_fee.units)
       is_better = best is not some(rival)
         or (cost, outcome.slow_days) < (best_cost, @outcomes[rival].slow_days)
-      if is_better and not terms.is_closed and @holds_lines(plan) {
+      if is_better and current != plan and not terms.is_closed and @holds_lines(plan) {
         (best, best_cost) = (plan, cost)
       }
     }
@@ -134,20 +146,15 @@ pub fn Comparison.advise(
     }
   }
 
-  best = @cheapest(limit)
+  staying = @staying(current, saved).outcome
+  best = @best_offer(limit, current)
   if best is some(plan) {
-    cents_saved = i128(@outcomes[current].total.units) - leaving_fee.units - @joining_cost(plan)
+    cents_saved = i128(staying.total.units) - leaving_fee.units - @joining_cost(plan)
     if cents_saved > 0 { return :switch(plan, Money.units(Int(cents_saved))) }
   }
 
-  if @fits(current, limit) { return :stay }
+  if @holds_lines(current) and limit.allows(staying) { return :stay }
   if best is some(plan) { :no_saving(plan) } else { :nothing_fits }
-}
-
-fn Comparison.fits(self, plan: Size, limit: SlowLimit) -> Bool {
-  require plan < @outcomes.size
-
-  @holds_lines(plan) and limit.allows(@outcomes[plan])
 }
 
 fn SlowLimit.allows(self, outcome: Outcome) -> Bool {

@@ -75,6 +75,7 @@ test "saved data is used soonest to expire first, whatever order it's given in" 
   ]
 
   expect bills.map(bill => bill.total) == [30, 30, 40]
+  expect comparison.advise(0, 0, :in_total(0), saved) == :stay
 }
 
 test "saved data that outlasts the history spares a slow day" {
@@ -84,6 +85,8 @@ test "saved data that outlasts the history spares a slow day" {
   outcome = comparison.staying(0, saved).outcome
   expect (outcome.total, outcome.slow_days) == (30, 0)
   expect comparison.staying(0, []).bills()[0].slow_days == [date("2026-01-20")]
+  expect comparison.advise(0, 0, :in_total(0), saved) == :stay
+  expect comparison.advise(0, 0, :in_total(0)) == :no_saving(1)
 }
 
 test "saved data that fills the cap can make staying dearer than joining" {
@@ -95,6 +98,20 @@ test "saved data that fills the cap can make staying dearer than joining" {
   expect february.saved == SavedData { expired: 10 * gigabyte }
   expect (march.top_ups.count, staying.outcome.total) == (4, 130)
   expect comparison.cheapest(:in_total(0)) == 0 and comparison.outcomes[0].total == 90
+  expect comparison.advise(0, 0, :in_total(0), saved) == :switch(1, 10)
+}
+
+test "the current plan isn't named, even if only a newcomer would find it fast enough" {
+  plan = Plan { ..capped(), top_up: none }
+  saved = [until("2026-02-28", 10)]
+  expect heavy_march([plan]).cheapest(:in_total(0)) == 0
+  expect heavy_march([plan]).advise(0, 0, :in_total(0), saved) == :nothing_fits
+  expect heavy_march([plan, unlimited()]).advise(0, 0, :in_total(0), saved) == :no_saving(1)
+}
+
+test "saved data doesn't move to another plan, even one with the same terms" {
+  comparison = heavy_january([Plan { ..rollover(), monthly_fee: 31 }, rollover()])
+  expect comparison.advise(0, 0, :in_total(0), [until("2026-01-31", 6)]) == :stay
 }
 
 test "a last day has to end one of the first three cycles" {
@@ -102,6 +119,7 @@ test "a last day has to end one of the first three cycles" {
   _ = comparison.staying(0, [until("2026-03-31", 1)])
   saved = [until(each("2025-12-31", "2026-01-30", "2026-04-30"), 1)]
   expect comparison.staying(0, saved) fails :wrong_last_day(0)
+  expect comparison.advise(0, 0, :in_total(0), saved) fails :wrong_last_day(0)
 }
 
 test "a plan with unlimited data has none saved, even if it has rollover" {
@@ -135,6 +153,7 @@ test "staying is refused if its total is too large, though a newcomer's isn't" {
   comparison = heavy_march([unlimited(), Plan { ..capped(), top_up }])
   saved = [until("2026-02-28", 10)]
   expect comparison.staying(1, saved) fails TotalTooLarge { plan: 1 }
+  expect comparison.advise(1, 0, :in_total(0), saved) fails TotalTooLarge { plan: 1 }
 }
 
 test "a household isn't told to leave a plan that its saved data made the cheaper one" {
