@@ -1,6 +1,6 @@
 // Checks the built vector code against the plain version, at real sizes and far beyond them.
 
-import planfit { Catalog, History, LineCount, Plan, Usage }
+import planfit { Catalog, History, LineCount, Plan, Rollover, SavedAmount, Usage }
 import time { Date }
 import ../bench/sample
 import ../tests/plain
@@ -13,6 +13,7 @@ fn main() {
   // The first has too many minutes for the lanes, which can run the second.
   check_longest_history(most_minutes: u32.max_value())
   check_longest_history(most_minutes: 2000)
+  check_most_saved_data()
 }
 
 fn check_sample(plan_count: Size, cycle_count: Int) {
@@ -48,6 +49,30 @@ fn check_longest_history(most_minutes: u32) {
   check(sample.plans(40, 4), first_day, cycle_count, usage, billing_day: 1, lines: sample.lines)
 }
 
+// The most that can be brought for every month of the calendar, and as much again that's saved in
+// each. Nothing is used, so as much expires from each bill as it adds.
+fn check_most_saved_data() {
+  most = u32.max_value()
+  first_day = Date { year: 0, month: 1, day: 1 }
+  saved = List.filled_by(120_000, cycle => {
+    last_day = first_day.plus_months(cycle)?.with_day(31) else panic("it's before 10000")
+    SavedAmount { data: most, last_day }
+  })
+
+  rollover = Rollover { cycles: most, order: :saved_first }
+  catalog = Catalog.new([
+    Plan { name: "Hoard", monthly_fee: 2, data: :up_to(most), rollover },
+    Plan { name: "Unlimited", monthly_fee: 1, data: :unlimited },
+  ])
+
+  comparison = catalog.replay(History.new(first_day, 119_999, [], billing_day: 1), 1)
+  expected = planfit.SavedData { expired: most, added: most, balance: 120_000 * Int(most) }
+  if comparison.staying(0, saved).bills().any(bill => bill.saved != expected)
+      or comparison.advise(0, 0, :in_total(0), saved) != :switch(1, 119_999) {
+    panic("the most saved data is miscounted")
+  }
+}
+
 fn check(
   plans: [Plan],
   first_day: Date,
@@ -63,6 +88,19 @@ fn check(
     bills = plain.bills(plan, lines, cycles)
     if comparison.bills(at) != bills or comparison.outcomes[at] != plain.outcome(bills) {
       panic("{plan.name} differs from the plain version")
+    }
+
+    // Staying starts with half an allowance for the first cycle, and half for the last that it may.
+    if plan.rollover is some(rollover) and plan.data is :up_to(allowance) {
+      saved = [0, min(Int(rollover.cycles), cycle_count) - 1].map(cycle => {
+        SavedAmount { data: allowance / 2, last_day: bills[cycle].last_day }
+      })
+
+      staying = comparison.staying(at, saved)
+      own_bills = plain.bills(plan, lines, cycles, saved)
+      if staying.bills() != own_bills or staying.outcome != plain.outcome(own_bills) {
+        panic("staying on {plan.name} differs from the plain version")
+      }
     }
   }
 }
