@@ -5,13 +5,14 @@ A Stet package that replays a household's real usage through hundreds of phone p
 Add it to your project with `stet add PATH/TO/planfit carrier/planfit`, and then:
 
 ```stet
-import carrier/planfit { Catalog, History, Plan, TopUp, Usage, gigabyte }
+import carrier/planfit { Catalog, History, Plan, Rollover, SavedAmount, TopUp, Usage, gigabyte }
 import time { Date }
 
 fn main() {
   top_up = TopUp { data: gigabyte, price: 4.50 }
+  rollover = Rollover { cycles: 3, order: :saved_first }
   plans: List<Plan> = [
-    Plan { name: "Unlimited", monthly_fee: 60, data: :unlimited },
+    Plan { name: "Five", monthly_fee: 45, data: :up_to(5 * gigabyte), rollover, top_up },
     Plan { name: "Ten", monthly_fee: 25, joining_fee: 10, data: :up_to(10 * gigabyte), top_up },
   ]
 
@@ -22,9 +23,11 @@ fn main() {
   history = History.new(first_day, cycle_count: 2, usage: usage, billing_day: 15)
   comparison = catalog.replay(history, lines: 1)
 
-  advice = comparison.advise(current: 0, leaving_fee: 20, limit: :per_cycle(2))
+  // This is what the household had saved on its current plan as the history began.
+  saved = [SavedAmount { data: gigabyte, last_day: Date { year: 2026, month: 3, day: 14 } }]
+  advice = comparison.advise(current: 0, leaving_fee: 20, limit: :per_cycle(2), saved: saved)
   if advice is :switch(plan, savings) {
-    Console.print("{plans[plan].name} saves {savings}")  // Ten saves 31.00
+    Console.print("{plans[plan].name} saves {savings}")  // Ten saves 5.50
     for bill in comparison.bills(plan) { Console.print("{bill.first_day}: {bill.total}") }
   }
 }
@@ -34,15 +37,23 @@ fn main() {
 |-|-|
 | `Catalog.new(plans)` | Packs plans into lanes. From then on, a plan is known by its position in `plans`. |
 | `History.new(first_day, cycle_count, usage, billing_day)` | Sorts records, in any order, into monthly cycles. It fails on a record that's outside them, or that takes a cycle past 4.29 TB, and if no cycle of that billing day starts on `first_day`. |
-| `catalog.replay(history, lines)` | Runs every plan, and returns a comparison. It fails only if a total is too large for 64 bits. |
+| `catalog.replay(history, lines)` | Runs every plan for a newcomer, who has nothing saved, and returns a comparison. It fails only if a total is too large for 64 bits. |
 | `comparison.outcomes` | Each plan's total and its counts of slow days. |
 | `comparison.bills(plan)` | A bill for each cycle: its charges, where its data came from, what was saved or expired, and which dates were slow. |
 | `comparison.cheapest(limit)` | The cheapest plan to join that holds the lines and keeps within the limit on slow days, which is `:per_cycle(n)` or `:in_total(n)`. It doesn't know the household's current plan, which may be cheaper to keep. |
-| `comparison.advise(current, leaving_fee, limit)` | `:switch(plan, savings)` or `:stay`. If the current plan doesn't fit and no switch pays, it's `:no_saving(plan)` or `:nothing_fits`. |
+| `comparison.staying(current, saved)` | The `outcome` and the `bills()` of staying on the current plan, with the data that was saved on it. It fails with a `SavedDataError`, or if the total is too large. |
+| `comparison.advise(current, leaving_fee, limit, saved)` | `:switch(plan, savings)` or `:stay`, measured against `staying`. If the current plan doesn't fit and no switch pays, it's `:no_saving(plan)` or `:nothing_fits`. It never names the current plan, and fails just when `staying` does. |
 
 Pass the household's own billing day, and not `first_day`'s. One that's billed on the 31st has cycles that start on February 28 and April 30.
 
 Pass all of its records. A cycle with none counts as a cycle with no use, so missing records favor small plans.
+
+Pass the data that it had saved as the history began, too. If `saved` is left out, it had none, and a switch may be advised that wouldn't have paid. Only staying keeps that data, so show the current plan's bills from `staying`, and not from `comparison.bills`.
+- There may be any number of amounts, in any order, and each may be zero or larger than the allowance.
+- An amount's `last_day` has to end a billing cycle. If the plan keeps data for N cycles, that's one of the first N from the history's start, even one past its end. Otherwise it's `:wrong_last_day`.
+- Amounts with the same last day add up, to at most 4,294,967,295 kilobytes (`:too_much_for_one_day`). Their sum has to be within the plan's cap (`:over_cap`).
+- A plan with no rollover, or with unlimited data, takes only an empty list (`:plan_saves_nothing`).
+- Each of those errors has the position of the first entry at which the list goes wrong.
 
 Data is in kilobytes, and a household's lines share it. It's drawn from saved data and the allowance (the plan says which is first), then from top-ups, and then from a day pass. The rest is slowed. core/plan.stet has all of a plan's terms, core/bill.stet has a bill's fields, and NOTES.md has the finer rules.
 
@@ -87,16 +98,17 @@ The lanes keep only totals, and a plan's bills are worked out when they're asked
 Lanes hold 32 bits. If a plan's allowances for as long as its saved data lasts might come to 4.29 TB, or its top-ups to 4.29 billion in all, the plans in its vector are run one at a time. A cap on saved data doesn't help, so that happens to 200 GB a month that never expires, over two years. Every plan is run that way for a household with 4.29 billion minutes or texts in all. The answers are the same, but those plans take about ten times as long.
 
 ## What's proved
-These hold for any plans, usage and number of lines. core/rules.stet has the rules on bills in a plan's own terms, and proved.stet has the promises that span several calls.
+These hold for any plans, usage, saved data and number of lines. core/rules.stet has the rules on bills in a plan's own terms, and proved.stet has the promises that span several calls.
 
 **Histories**
 - A history's cycles are the months of its billing day, and each has exactly the data, minutes and texts that are dated in it. Each kilobyte is on its own day.
 - A history is refused only if it doesn't start on its billing day, has no cycles, reaches the last day of the year 9999, has a record outside its cycles, or has too much in one of them.
 
-**Bills**
+**Bills,** both a newcomer's and those of staying
 - Every kilobyte, minute and text is on its cycle's bill, under exactly one heading, including top-ups and day passes.
 - A bill draws no more than the saved data and the allowance have, in the plan's order. It saves the rest of the allowance, up to the cap.
 - Saved data is never used after it expires, or used twice. None of it expires early.
+- Staying starts with just the data that was brought, and those rules hold for each amount by its own last day. A newcomer's bills start with none, so it's never used on another plan.
 - Nothing is bought or slowed while the plan has data of its own. One top-up fewer would never have been enough, and there are no more passes than days that used data after the top-ups had run out. Neither goes past the plan's limit.
 - A bill has no more slow days than those days, and no fewer than the ones that had no pass. It has some exactly when it has slowed data.
 - Each charge is at the plan's price, and a bill's total is their sum.
@@ -104,21 +116,23 @@ These hold for any plans, usage and number of lines. core/rules.stet has the rul
 **Outcomes**
 - A comparison is of the plans, the history and the number of lines that were passed in.
 - Each plan's total and counts of slow days are exactly those of its bills, whether the lanes ran it or left it out. So the lanes' banks keep the same rules, their wrapping totals of deposits are exact, and none of their counts overflows.
-- `replay` fails only for a plan whose total really is too large.
+- The total and slow days of staying are those of its bills too. With nothing saved, they're a newcomer's.
+- `replay` fails only for a plan whose total really is too large. `staying` fails only for that, or for saved data that breaks a limit above, which it always refuses.
 
 **Advice**
-- A switch is advised only to an open plan that holds the lines and keeps within the limit on slow days, and only if its bills save money after the leaving and joining fees. It's advised whenever there is such a plan, and the savings are exact.
-- No open plan that fits is cheaper, with its joining fee, than the one that `advise` or `cheapest` names. A tie goes to the plan with fewer slow days in all, and then to the earliest.
+- A switch is advised only to another open plan that holds the lines and keeps within the limit on slow days, and only if its bills save money against those of staying, after the leaving and joining fees. It's advised whenever there is such a plan, and the savings are exact.
+- Whether the current plan fits goes by the slow days of staying. If it does and no switch saves money, the advice is to stay.
+- No open plan that fits is cheaper, with its joining fee, than the one that `cheapest` names. The same goes for `advise`, apart from the current plan, which it never names. A tie goes to the plan with fewer slow days in all, and then to the earliest.
 
 **Nothing in the package panics,** unless the caller breaks one of the conditions that are checked at run time, or memory runs out. `stet add` proves that again, which takes under a minute on four cores.
 
 The bills, the lanes and the code for plans that don't fit a lane are each proved to follow one model, which is core/model.stet. The proofs take the standard library's claims as given, and their lemmas are in core/proofs/.
 
 ## What's only tested
-- Bills, totals and slow days match the plain version to the cent. That's tests/plain.stet, which runs one plan a day at a time and shares no code with the model. They're compared on generated cases and on bills worked out by hand, and in the built program on up to 20,000 plans or 119,999 cycles. Advice is compared on generated cases too.
+- Bills, totals and slow days match the plain version to the cent, including those of staying. That's tests/plain.stet, which runs one plan a day at a time and shares no code with the model. They're compared on generated cases and on bills worked out by hand, and in the built program on up to 20,000 plans or 119,999 cycles. Advice is compared on generated cases too.
 - Passes go to the earliest days that need them, each covers as much as it can, and a day with a pass is slow only if it outruns the pass. The code is proved to follow the model here, but only those tests check the model. So for a plan with passes, the exact count of slow days that the advice goes by is only tested.
 - Which dates a bill lists as slow. The proofs stop at how many there are.
-- A refused history gives the right reason and the first record at fault. `TotalTooLarge` names the earliest plan.
+- A refused history or list of saved data gives the right reason, and the first record or entry at fault. `TotalTooLarge` names the earliest plan.
 - The lanes run ordinary plans themselves. The proofs would still hold if they left every plan to the slower code.
 
 ## What's checked at run time
