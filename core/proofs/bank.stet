@@ -52,7 +52,6 @@ pub proof fn bank_steps(run: Run, n: Int) {
 
   // The bank held only what was in date, so no more than one cycle's deposit can expire.
   balance_is_in_date(run, n - 1)
-  brought_steps(run, n)
 }
 
 pub proof fn allowance_is_all(run: Run, n: Int) {

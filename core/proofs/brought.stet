@@ -29,11 +29,7 @@ proof fn later_cycles_add_up(
   claim brought[min(n, brought.size)..].sum() == ending_from(saved, schedule, n)
   decreases brought.size - n
 
-  if n < brought.size {
-    later_cycles_add_up(saved, brought, schedule, n + 1)
-    prove ending_from(saved, schedule, n)
-      == ending_with(saved, schedule, n) + ending_from(saved, schedule, n + 1)
-  }
+  if n < brought.size { later_cycles_add_up(saved, brought, schedule, n + 1) }
 }
 
 // Last days are in the same order as their cycles.
@@ -63,7 +59,6 @@ pub proof fn last_days_are_kept(saved: [SavedAmount], run: Run, schedule: Schedu
       and run.brought_after(n) == rules.brought_past(saved, cycle.last_day)
   } by {
     days_are_cycles(saved, schedule, n, cycle.last_day)
-    later_cycles_add_up(saved, run.brought, schedule, n)
     later_cycles_add_up(saved, run.brought, schedule, n + 1)
   }
 }
