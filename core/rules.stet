@@ -202,8 +202,6 @@ spec fn costs(charge: Charge, cents_each: Int) -> Bool {
   charge.cost.units == charge.count * cents_each
 }
 
-pub spec fn is_within(amount: Int, limit: Limit) -> Bool {
-  limit is not :up_to(most) or amount <= most
-}
+spec fn is_within(amount: Int, limit: Limit) -> Bool { limit is not :up_to(most) or amount <= most }
 
 spec fn is_at(amount: Int, limit: Limit) -> Bool { limit is :up_to(most) and amount == most }
