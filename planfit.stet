@@ -19,6 +19,7 @@ pub const gigabyte: Kilobytes = units.gigabyte
 pub type Money = units.Money
 pub type Price = units.Price
 pub type LineCount = units.LineCount
+pub type LineNumber = units.LineNumber
 
 pub type Usage = history.Usage
 pub type History = history.History

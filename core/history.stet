@@ -1,9 +1,11 @@
 // A household's dated usage, added up by billing cycle and by day.
 
+part abroad
 part proofs/calendar, proofs/days, proofs/totals
 
+import masks
 import time { Date }
-import ./units { Kilobytes, excess }
+import ./units { Kilobytes, LineNumber, excess }
 
 pub const max_cycle_days = 31
 
@@ -11,9 +13,16 @@ pub const max_cycle_days = 31
 pub const max_cycles = 120_000
 
 // One record of use, such as a call, a data session or a line's total for a day.
-pub data Usage { date: Date, data: Kilobytes = 0, minutes: u32 = 0, texts: u32 = 0 }
+pub data Usage {
+  date: Date,
+  data: Kilobytes = 0,
+  minutes: u32 = 0,
+  texts: u32 = 0,
+  // For use abroad, this is the line that used it. It's none for use at home.
+  line_abroad: LineNumber? = none,
+}
 
-// One month between two bills.
+// One month between two bills. Its amounts count use at home and abroad together.
 //
 // Its busy days are those on which any data was used. They're numbered from the last one back, so a
 // plan that runs out is short on busy days 0 to n, for some n.
@@ -29,6 +38,7 @@ pub data Cycle {
   data_after: [Kilobytes; max_cycle_days + 1] = [0; max_cycle_days + 1],
   // Which day of the cycle each busy day is, counted from 0.
   busy_days: [u8; max_cycle_days + 1] = [0; max_cycle_days + 1],
+  abroad: Abroad = Abroad {},
 }
 
 // `record` is a position in the usage that was passed in.
@@ -347,7 +357,8 @@ simd fn fill(edit cycles: [Cycle], usage: [Usage], schedule: ProofOnly<Schedule>
   first_slot = slot_of(cycles[0].first_day)
   slot_count = slot_of(cycles[cycles.size - 1].last_day) - first_slot + 1
   var slots = List<Slot>.filled(slot_count, [0; 4])
-  if not add_up(usage, first_slot, edit slots) { return false }
+  var has_marks = false
+  if not add_up(usage, first_slot, edit slots, edit has_marks) { return false }
 
   for n, edit cycle in cycles {
     // Each cycle so far has its own usage.
@@ -361,11 +372,18 @@ simd fn fill(edit cycles: [Cycle], usage: [Usage], schedule: ProofOnly<Schedule>
     proof busy_slots_are_usage(slots[start..end], usage, cycle)
   }
 
+  if has_marks { fill_abroad(edit cycles, slots, usage) }
   true
 }
 
-// Returns false if a record has no slot.
-inline fn add_up(usage: [Usage], first_slot: Int, edit slots: [Slot]) -> Bool {
+// Returns false if a record has no slot. It also notes whether any is marked as abroad, which
+// spares most households a second pass over their records.
+inline fn add_up(
+  usage: [Usage],
+  first_slot: Int,
+  edit slots: [Slot],
+  edit has_marks: Bool,
+) -> Bool {
   proved require holds_usage(slots, first_slot, usage[..0])
   claim result == all_have_slots(usage, first_slot, first_slot + slots.size)
   claim if result { holds_usage(slots, first_slot, usage) }
@@ -377,6 +395,7 @@ inline fn add_up(usage: [Usage], first_slot: Int, edit slots: [Slot]) -> Bool {
     usage.prefetch(at + lookahead)
     for k in 0..records_per_fetch {
       if not add(usage[at + k], first_slot, edit slots) { return false }
+      has_marks |= usage[at + k].line_abroad is not none
     }
 
     at += records_per_fetch
@@ -384,6 +403,7 @@ inline fn add_up(usage: [Usage], first_slot: Int, edit slots: [Slot]) -> Bool {
 
   for last in at..usage.size {
     if not add(usage[last], first_slot, edit slots) { return false }
+    has_marks |= usage[last].line_abroad is not none
   }
 
   true

@@ -72,6 +72,47 @@ test "the first record that's wrong is the one that's named" {
   expect fault_in(first_day, before + [full, late, full]) == :outside_cycles(count + 1)
 }
 
+test "the limits on a cycle count use at home and abroad together" {
+  most = u32.max_value()
+  home = Usage { date: date("2026-01-05"), data: most, minutes: most, texts: most }
+  idle = Usage { date: date("2026-01-10"), line_abroad: 1 }
+  extra = each(Usage { ..idle, data: 1 }, Usage { ..idle, minutes: 1 }, Usage { ..idle, texts: 1 })
+  expect fault_in(date("2026-01-01"), [home, idle]) is none
+  expect fault_in(date("2026-01-01"), [home, extra]) == :too_much_use(1)
+}
+
+test "use abroad is part of its cycle's, and is on the cycle's own busy days" {
+  usage = [
+    Usage { date: date("2026-03-02"), data: 5, minutes: 1, line_abroad: 2 },
+    Usage { date: date("2026-03-01"), data: 10, minutes: 20 },
+    Usage { date: date("2026-02-28"), texts: 3, line_abroad: 2 },
+    Usage { date: date("2026-02-27"), data: 30 },
+    Usage { date: date("2026-02-27"), data: 2, line_abroad: 1 },
+  ]
+
+  history = History.new(date("2026-01-15"), 2, usage, billing_day: 15)
+  [first, second] = history.calendar.cycles else panic("there are two cycles")
+  abroad = second.abroad
+  expect first.abroad == Abroad {}
+  expect (second.data, second.minutes, second.texts) == (47, 21, 3)
+  expect (abroad.data, abroad.minutes, abroad.texts) == (7, 1, 3)
+  expect abroad.data_after[..5] == [0, 5, 5, 7, 7] and abroad.days == 0b101
+}
+
+test "a line counts once for each day on which it used anything abroad" {
+  first_day = date("2026-01-01")
+  usage = [
+    Usage { date: first_day, data: 1, line_abroad: 1 },
+    Usage { date: first_day, texts: 1, line_abroad: 32 },
+    Usage { date: first_day, minutes: 1, line_abroad: 1 },
+    Usage { date: first_day, line_abroad: 2 },
+    Usage { date: date("2026-01-31"), minutes: 1, line_abroad: 1 },
+    Usage { date: date("2026-01-30"), data: 1 },
+  ]
+
+  expect History.new(first_day, 1, usage, 1).calendar.cycles[0].abroad.line_days == 3
+}
+
 fn fault_in(first_day: Date, usage: [Usage]) -> HistoryError? {
   _ = History.new(first_day, 1, usage, 1) catch fault { return fault }
   none

@@ -12,5 +12,8 @@ pub type Price = Money where it >= 0
 // The number of phones in a household. They all share one plan's allowances.
 pub type LineCount = u32 where it >= 1
 
+// Tells a household's lines apart. It may be more than the household's count of lines.
+pub type LineNumber = u8 where 1 <= it <= 32
+
 // Returns how far `amount` is over `limit`, or 0 if it isn't.
 pub inline fn excess(amount: u32, limit: u32) -> u32 { max(amount, limit) - limit }
