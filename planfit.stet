@@ -32,6 +32,7 @@ pub type Rollover = plan.Rollover
 pub type DrawOrder = plan.DrawOrder
 pub type TopUp = plan.TopUp
 pub type DayPass = plan.DayPass
+pub type Roaming = plan.Roaming
 
 pub type Catalog = comparison.Catalog
 pub type Comparison = comparison.Comparison

@@ -61,3 +61,10 @@ inline fn Abroad.of(slots: [Slot], all: [Slot], line_days: u32) -> Abroad {
   abroad.days = masks.bitmask_x32(day => after[day] < after[min(day + 1, max_cycle_days)])
   abroad
 }
+
+// The data that was used after a busy day, leaving out the last `past` kilobytes abroad.
+pub inline fn Cycle.as_home_after(self, day: Size, past: Kilobytes) -> Kilobytes {
+  require day <= max_cycle_days
+
+  @data_after[day] - min(@abroad.data_after[day], past)
+}

@@ -6,13 +6,18 @@ import ./units { Kilobytes, Money }
 // How many of something were charged for, and what they cost together.
 pub data Charge { count: u32 = 0, cost: Money = 0 }
 
-// Where a cycle's data came from. Each kilobyte that was used is in exactly one field.
+// Where a cycle's data came from. Each kilobyte that was used is in exactly one field. Data abroad
+// that's within the fair-use limit is in the same fields as data at home.
 pub data DataUse {
   from_saved: Kilobytes = 0,
   from_allowance: Kilobytes = 0,
   from_top_ups: Kilobytes = 0,
   from_day_passes: Kilobytes = 0,
   slowed: Kilobytes = 0,
+  from_travel_top_ups: Kilobytes = 0,
+  slowed_past_fair_use: Kilobytes = 0,
+  // This was used abroad, on a plan with no roaming.
+  not_served: Kilobytes = 0,
 }
 
 // What happened to saved data at the end of a cycle. The balance is what the next cycle can use.
@@ -27,6 +32,7 @@ pub data Bill {
   day_passes: Charge,
   extra_minutes: Charge,
   extra_texts: Charge,
+  travel_top_ups: Charge = Charge {},
   total: Money,
   // The minutes and texts that were used and weren't charged for.
   included_minutes: u32,

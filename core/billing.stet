@@ -2,18 +2,22 @@
 //
 // A cycle's data is drawn from its sources in a fixed order, so the cycle's total is enough to say
 // how much each one gave. Single days only matter once the plan has run out.
+//
+// Use abroad that the plan doesn't treat as at home is set aside first, and the other steps take
+// what's left.
 
 part proofs/rules_kept, proofs/stages
 
 import masks
 import ./bill { Bill, Charge, DataUse, SavedData }
 import ./brought { SavedAmount }
-import ./history { Calendar, Cycle }
+import ./day_bits
+import ./history { Abroad, Calendar, Cycle, max_cycle_days }
 import ./model { Draw, Run, Shortfall, are_in_order, cycle_at, over }
 import ./outcome { Counts, Outcome, is_outcome_of }
 import ./plan { Plan }
 import ./rules
-import ./terms { Terms, plenty }
+import ./terms { RoamingTerms, Terms, plenty }
 import ./units { Kilobytes, LineCount, Price, excess }
 
 // Saved data isn't kept as a queue of dated deposits. It's used oldest first, so what's left is
@@ -65,6 +69,7 @@ pub simd fn bills(
 
   job: Job = proof_only(Billing { run, lines })
   var all = basic_bills(terms, calendar.cycles, lines, job)
+  if calendar.was_abroad { roam(terms, calendar.cycles, edit all, job) }
   if terms.included_minutes < plenty or terms.included_texts < plenty {
     meter(terms, edit all, job)
   }
@@ -72,7 +77,7 @@ pub simd fn bills(
   if terms.lifetime > 0 { use_saved_data(terms, brought, edit all, job) }
   proof if terms.lifetime == 0 { step_is_needless(all, drawn, run, lines) }
   if terms.top_up_room > 0 { buy_top_ups(terms, edit all, job) }
-  if terms.can_run_out() { run_out(terms, calendar, edit all, job) }
+  if terms.can_run_out() or calendar.was_abroad { run_out(terms, calendar, edit all, job) }
   all
 }
 
@@ -107,6 +112,30 @@ inline fn basic_bills(terms: Terms, cycles: [Cycle], lines: LineCount, job: Job)
       slow_days: [],
     }
   })
+}
+
+inline fn roam(terms: Terms, cycles: [Cycle], edit all: [Bill], job: Job) {
+  require all.size == cycles.size
+
+  roaming = terms.roaming
+  for at, cycle in cycles {
+    if cycle.abroad.line_days == 0 { continue }
+
+    edit bill = all[at]
+    past = excess(cycle.abroad.data, roaming.fair_use)
+    from_allowance = min(cycle.data - past, terms.allowance)
+    bill.data = DataUse { from_allowance, slowed: cycle.data - past - from_allowance }
+    if not roaming.is_served {
+      bill.data.not_served = past
+      continue
+    }
+
+    bought = min(past, roaming.top_up_room)
+    bill.data.from_travel_top_ups = bought
+    bill.data.slowed_past_fair_use = past - bought
+    bill.travel_top_ups = charge(bought.ceil_div(roaming.top_up_size), roaming.top_up_price)
+    bill.total += bill.travel_top_ups.cost
+  }
 }
 
 inline fn meter(terms: Terms, edit all: [Bill], job: Job) {
@@ -144,7 +173,10 @@ inline fn use_saved_data(terms: Terms, brought: [Kilobytes], edit all: [Bill], j
     }
 
     edit bill = all[at]
-    bill.data = draw_down(terms, bill.data.from_allowance + bill.data.slowed, bank.balance)
+    data = draw_down(terms, bill.data.from_allowance + bill.data.slowed, bank.balance)
+    bill.data.from_saved = data.from_saved
+    bill.data.from_allowance = data.from_allowance
+    bill.data.slowed = data.slowed
     bill.saved = bank.roll_over(terms, bill.data, due)
   }
 }
@@ -176,7 +208,7 @@ inline fn run_out(terms: Terms, calendar: Calendar, edit all: [Bill], job: Job) 
     proof model.passes_are_used(job.run.shortfall(at), 32)
     proof model.covers_all_but_slow_days(job.run.shortfall(at), 32)
     edit bill = all[at]
-    if bill.data.slowed == 0 { continue }
+    if bill.data.slowed == 0 and bill.data.slowed_past_fair_use == 0 { continue }
 
     short = walk_short_days(terms, cycle, bill.data.slowed)
     proof model.slow_bits_are_counted(job.run.shortfall(at), short.slow, 0)
@@ -225,7 +257,8 @@ pub simd fn count(terms: Terms, cycles: [Cycle], brought: [Kilobytes]) -> Counts
       if run.draw(at).short == 0 { model.no_shortfall_no_days(run.shortfall(at)) }
     }
 
-    data = draw_down(terms, cycle.data, bank.balance)
+    past = excess(cycle.abroad.data, terms.roaming.fair_use)
+    data = draw_down(terms, cycle.data - past, bank.balance)
     due = if 0 < terms.lifetime <= at {
       deposits[at - terms.lifetime]
     } else {
@@ -235,8 +268,10 @@ pub simd fn count(terms: Terms, cycles: [Cycle], brought: [Kilobytes]) -> Counts
     deposits[at] = bank.roll_over(terms, data, due).added
     counts.extra_minutes += excess(cycle.minutes, terms.included_minutes)
     counts.extra_texts += excess(cycle.texts, terms.included_texts)
-    if data.slowed == 0 { continue }
+    if data.slowed == 0 and past == 0 { continue }
 
+    counts.travel_top_ups += min(past, terms.roaming.top_up_room)
+      .ceil_div(terms.roaming.top_up_size)
     bought = min(data.slowed, terms.top_up_room)
     short = walk_short_days(terms, cycle, data.slowed - bought)
     proof model.slow_bits_are_counted(run.shortfall(at), short.slow, 0)
@@ -278,6 +313,10 @@ inline fn walk_short_days(terms: Terms, cycle: Cycle, shortfall: Kilobytes) -> S
   proof model.short_days_have_shares(wanted)
   proof model.passes_are_used(wanted, 32)
   proof model.covers_all_but_slow_days(wanted, 32)
+  if cycle.abroad.data > terms.roaming.fair_use {
+    return walk_past_fair_use(terms, cycle, shortfall)
+  }
+
   if shortfall == 0 { return ShortDays {} }
 
   short_days = masks.bitmask_x32(day => cycle.data_after[day] < shortfall)
@@ -302,6 +341,39 @@ inline fn walk_short_days(terms: Terms, cycle: Cycle, shortfall: Kilobytes) -> S
 
   slow = masks.bitmask_x32(day => covered[day] < short[day])
   ShortDays { passes, from_passes: u32(from_passes), slow }
+}
+
+// The same for a cycle that went past the fair-use limit. The data past it is the last that was
+// used abroad, and is no part of the shortfall. So a busy day may not be short, though an earlier
+// one is.
+inline fn walk_past_fair_use(terms: Terms, cycle: Cycle, shortfall: Kilobytes) -> ShortDays {
+  abroad = cycle.abroad
+  past = excess(abroad.data, terms.roaming.fair_use)
+  slowed = excess(abroad.data, terms.roaming.slowed_after())
+  limited_days = abroad.days & masks.bitmask_x32(day => abroad.data_after[day] < slowed)
+  if shortfall == 0 { return ShortDays { slow: limited_days } }
+
+  var after = [u32(0); 32], short = [u32(0); 32]
+  for day in 0..32 { after[day] = min(cycle.as_home_after(day, past), shortfall) }
+  for day in 0..32 {
+    short[day] = after[min(day + 1, max_cycle_days)] - after[day]
+  }
+
+  short_days = masks.bitmask_x32(day => short[day] > 0)
+  if terms.pass_limit == 0 { return ShortDays { slow: short_days | limited_days } }
+
+  last_pass = day_bits.start_of_earliest(short_days, terms.pass_limit)
+  var covered = [u32(0); 32], from_passes: u64 = 0
+  for day in 0..32 {
+    covered[day] = if u32(day) >= last_pass { min(short[day], terms.pass_size) } else { 0 }
+  }
+
+  for day in 0..32 { from_passes += covered[day] }
+  ShortDays {
+    passes: min(u32(short_days.count_ones()), terms.pass_limit),
+    from_passes: u32(from_passes),
+    slow: masks.bitmask_x32(day => covered[day] < short[day]) | limited_days,
+  }
 }
 
 // Ends a cycle, which is the last for the deposit that's `due`. Old data expires first, which may

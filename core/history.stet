@@ -67,6 +67,8 @@ pub data Calendar {
   cycles: List<Cycle>,
   // Every day of every cycle. Copying a run of them is much quicker than making it.
   dates: List<Date>,
+  // Whether any data, minute or text was used abroad.
+  was_abroad: Bool = false,
 }
 
 pub type History { internal readonly calendar: Frozen<Calendar> }
@@ -258,6 +260,7 @@ pub fn History.new(
     fail fault
   }
 
+  calendar.was_abroad = calendar.cycles.any(cycle => cycle.abroad.line_days > 0)
   proof {
     prove fits(usage, schedule, cycle_count)
     prove every n, cycle in calendar.cycles { cycle.is_listed_in(calendar.dates) }

@@ -205,6 +205,7 @@ inline fn Lanes.household(self, cycles: [Cycle], lines: LineCount) -> Household?
   }
 
   if max(all_minutes, all_texts) > plenty { return none }
+  if cycles.any(cycle => cycle.abroad.line_days > 0) { return none }
   Household {
     cycle_count: u32(cycles.size),
     blocks: blocks.of(cycles),

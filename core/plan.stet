@@ -24,6 +24,15 @@ pub data TopUp { data: Kilobytes, price: Price, per_cycle: Limit = :unlimited } 
 pub data DayPass { data: Limit, price: Price, per_cycle: Limit = :unlimited }
   where data != :up_to(0)
 
+// What a plan gives abroad, where all countries are alike.
+pub data Roaming {
+  // A cycle's first kilobytes abroad, up to this many, are treated like data at home. This holds
+  // even if the plan's own data is unlimited.
+  fair_use: Limit,
+  // Data past the fair-use limit draws only on these, and what they don't cover is slowed.
+  travel_top_up: TopUp? = none,
+}
+
 pub data Plan {
   name: Text,
   // This covers the first line.
@@ -42,4 +51,6 @@ pub data Plan {
   day_pass: DayPass? = none,
   minutes: Metering = :unlimited,
   texts: Metering = :unlimited,
+  // Without this, use abroad isn't served.
+  roaming: Roaming? = none,
 }

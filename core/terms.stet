@@ -1,6 +1,6 @@
 // A plan's terms as plain numbers, so that every plan can take the same steps.
 
-import ./plan { Limit, Metering, Plan }
+import ./plan { Limit, Metering, Plan, Roaming }
 import ./units { Kilobytes, Price }
 
 // No cycle uses more than this, so a plan that has this much never runs out.
@@ -28,10 +28,22 @@ pub data Terms {
   minute_price: Price,
   text_price: Price,
 
+  roaming: RoamingTerms,
+
   joining_fee: Price,
   max_lines: Limit,
   is_closed: Bool,
 } where before_saved <= allowance and (lifetime > 0 or saved_cap == 0)
+
+// The defaults are the terms of a plan with no roaming.
+pub data RoamingTerms {
+  is_served: Bool = false,
+  fair_use: Kilobytes = 0,
+  // The data in all of the travel top-ups that a cycle may buy, and in one of them.
+  top_up_room: Kilobytes = 0,
+  top_up_size: BlockSize = 1,
+  top_up_price: Price = 0,
+}
 
 pub type BlockSize = Kilobytes where it > 0
 
@@ -48,6 +60,7 @@ pub fn Terms.of(plan: Plan) -> Terms {
     extra_line_fee: plan.extra_line_fee,
     minute_price,
     text_price,
+    roaming: RoamingTerms.of(plan.roaming),
     joining_fee: plan.joining_fee,
     max_lines: plan.max_lines,
     is_closed: plan.is_closed,
@@ -117,6 +130,23 @@ pub spec fn Terms.are_of(self, plan: Plan) -> Bool {
     } else {
       @pass_limit == 0
     })
+}
+
+fn RoamingTerms.of(given: Roaming?) -> RoamingTerms {
+  roaming = given else return RoamingTerms {}
+  var terms = RoamingTerms { is_served: true, fair_use: amount_of(roaming.fair_use) }
+  if roaming.travel_top_up is some(top_up) {
+    terms.top_up_room = top_up.data.saturating_mul(amount_of(top_up.per_cycle))
+    terms.top_up_size = top_up.data
+    terms.top_up_price = top_up.price
+  }
+
+  terms
+}
+
+// A cycle's data abroad past this much is slowed. Data that isn't served is never slowed.
+pub inline fn RoamingTerms.slowed_after(self) -> Kilobytes {
+  if @is_served { @fair_use.saturating_add(@top_up_room) } else { plenty }
 }
 
 pub fn Terms.can_run_out(self) -> Bool { Int(@allowance) + @top_up_room < plenty }

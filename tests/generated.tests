@@ -1,7 +1,7 @@
 // Runs generated catalogs and histories through the package.
 
 import planfit {
-  Bill, Catalog, DayPass, History, Limit, Metering, Money, Outcome, Plan, Price, Rollover,
+  Bill, Catalog, DayPass, History, Limit, Metering, Money, Outcome, Plan, Price, Roaming, Rollover,
   SavedAmount, TopUp, Usage,
 }
 import sim
@@ -69,6 +69,14 @@ fn any_day_pass(most: Int) -> DayPass? {
   DayPass { data, price: any_price(), per_cycle: any_limit(sim.one_of([4, 31])) }
 }
 
+fn any_roaming(most: Int) -> Roaming? {
+  if Sim.below(4) == 0 { return none }
+  Roaming {
+    fair_use: any_limit(sim.one_of([most, most / 4])),
+    travel_top_up: any_top_up(sim.one_of([most, most / 4])),
+  }
+}
+
 fn any_plan(most: Int) -> Plan {
   Plan {
     name: "Generated",
@@ -83,6 +91,7 @@ fn any_plan(most: Int) -> Plan {
     day_pass: any_day_pass(most),
     minutes: any_metering(most),
     texts: any_metering(most),
+    roaming: any_roaming(most),
   }
 }
 
@@ -155,6 +164,17 @@ fn any_hoarding_case() -> Case {
   case
 }
 
+// The same household, with some or all of its records from abroad.
+fn Case.abroad(self) -> Case {
+  var case = copy self
+  in_eight = sim.one_of([1, 4, 7, 8])
+  for edit record in case.usage {
+    if Sim.below(8) < in_eight { record.line_abroad = sim.one_of([u8(1), 1, 2, 32]) }
+  }
+
+  case
+}
+
 fn Case.replay(self) -> planfit.Comparison {
   Catalog.new(@plans).replay(History.new(@first_day, @cycle_count, @usage, @billing_day), @lines)
 }
@@ -165,6 +185,10 @@ fn Case.plain_cycles(self) -> List<List<plain.Day>> {
 
 test "bills and totals match the plain version" (scale: Scale, _run: u32) {
   expect_plain_answers(any_case(scale))
+}
+
+test "they match for a household that goes abroad" (scale: Scale, _run: u32) {
+  expect_plain_answers(any_case(scale).abroad())
 }
 
 test "they match when saved data lasts for many cycles" (scale: Scale, _run: u32) {
@@ -234,6 +258,7 @@ test "a history is refused for the same record as in the plain version" (_run: u
     data: any_amount(sim.one_of([0, most])),
     minutes: any_amount(sim.one_of([0, most])),
     texts: any_amount(sim.one_of([0, most])),
+    line_abroad: if Sim.below(3) == 0 { 1 } else { none },
   })
 
   expected = plain.fault(first_day, 2, usage, billing_day)
@@ -267,7 +292,17 @@ fn any_saved(plan: Plan, last_days: [Date], most: Int) -> List<SavedAmount> {
 }
 
 test "the bills and totals of staying match the plain version" (scale: Scale, _run: u32) {
-  case = if Sim.below(4) == 0 { any_long_case(scale) } else { any_case(scale) }
+  expect_plain_staying(
+    if Sim.below(4) == 0 { any_long_case(scale) } else { any_case(scale) },
+    scale,
+  )
+}
+
+test "those of staying match for a household that goes abroad" (scale: Scale, _run: u32) {
+  expect_plain_staying(any_case(scale).abroad(), scale)
+}
+
+fn expect_plain_staying(case: Case, scale: Scale) {
   comparison = case.replay()
   cycles = case.plain_cycles()
   last_days = case.last_days()

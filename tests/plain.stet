@@ -2,10 +2,17 @@
 // shares only types with the package, and must never call the package's code.
 
 import planfit { Bill, Charge, DataUse, Limit, Metering, Outcome, Plan, Price, SavedData, Usage }
-import planfit { Advice, HistoryError, SavedAmount, SavedDataError, SlowLimit }
+import planfit { Advice, HistoryError, SavedAmount, SavedDataError, SlowLimit, TopUp }
 import time { Date }
 
-pub data Day { date: Date, data: Int = 0, minutes: Int = 0, texts: Int = 0 }
+// The amounts count all of the day's use, and `abroad` has its records from abroad.
+pub data Day {
+  date: Date,
+  data: Int = 0,
+  minutes: Int = 0,
+  texts: Int = 0,
+  abroad: List<Usage> = [],
+}
 
 // Data that was saved in one cycle.
 data Bucket { left: Int, last_cycle: Int }
@@ -23,6 +30,7 @@ pub fn calendar(
     day.data += record.data
     day.minutes += record.minutes
     day.texts += record.texts
+    if record.line_abroad is not none { day.abroad.push(record) }
   }
 
   List.filled_by(cycle_count, cycle => {
@@ -134,8 +142,22 @@ fn Offer.fits(self, lines: Int, limit: SlowLimit) -> Bool {
 fn bill(plan: Plan, lines: Int, cycle: Int, days: [Day], edit buckets: List<Bucket>) -> Bill {
   var allowance = amount_of(plan.data), data = DataUse {}, slow_days = List<Date>()
   var top_ups = Charge {}, top_up_left = 0, day_passes = Charge {}
+  var fair_use_left = amount_of(plan.roaming?.fair_use else :up_to(0))
+  var travel_top_ups = Charge {}, travel_left = 0
   for day in days {
-    var wanted = day.data
+    var past_fair_use = day.abroad.sum(record => Int(record.data))
+    var wanted = day.data - past_fair_use
+    wanted += draw(edit past_fair_use, edit fair_use_left)
+
+    if plan.roaming is some(roaming) {
+      buy(roaming.travel_top_up, past_fair_use, edit travel_top_ups, edit travel_left)
+      data.from_travel_top_ups += draw(edit past_fair_use, edit travel_left)
+      data.slowed_past_fair_use += u32(past_fair_use)
+      if past_fair_use > 0 { slow_days.push(day.date) }
+    } else {
+      data.not_served += u32(past_fair_use)
+    }
+
     if plan.rollover?.order == :allowance_first {
       data.from_allowance += draw(edit wanted, edit allowance)
     }
@@ -147,13 +169,7 @@ fn bill(plan: Plan, lines: Int, cycle: Int, days: [Day], edit buckets: List<Buck
 
     data.from_allowance += draw(edit wanted, edit allowance)
 
-    if plan.top_up is some(top_up) and wanted > top_up_left {
-      needed = (wanted - top_up_left).ceil_div(top_up.data)
-      bought = min(needed, amount_of(top_up.per_cycle) - top_ups.count)
-      top_ups = charge(top_ups.count + bought, top_up.price)
-      top_up_left += bought * top_up.data
-    }
-
+    buy(plan.top_up, wanted, edit top_ups, edit top_up_left)
     data.from_top_ups += draw(edit wanted, edit top_up_left)
 
     if plan.day_pass is some(pass) and wanted > 0 and day_passes.count < amount_of(pass.per_cycle) {
@@ -164,14 +180,14 @@ fn bill(plan: Plan, lines: Int, cycle: Int, days: [Day], edit buckets: List<Buck
 
     if wanted > 0 {
       data.slowed += u32(wanted)
-      slow_days.push(day.date)
+      slow_days.push_unique(day.date)
     }
   }
 
   extra_lines = charge(lines - 1, plan.extra_line_fee)
   (included_minutes, extra_minutes) = meter(plan.minutes, days.sum(day => day.minutes))
   (included_texts, extra_texts) = meter(plan.texts, days.sum(day => day.texts))
-  charges = [extra_lines, top_ups, day_passes, extra_minutes, extra_texts]
+  charges = [extra_lines, top_ups, day_passes, extra_minutes, extra_texts, travel_top_ups]
 
   Bill {
     first_day: days[0].date,
@@ -182,12 +198,23 @@ fn bill(plan: Plan, lines: Int, cycle: Int, days: [Day], edit buckets: List<Buck
     day_passes,
     extra_minutes,
     extra_texts,
+    travel_top_ups,
     total: plan.monthly_fee + charges.sum(item => item.cost),
     included_minutes,
     included_texts,
     data,
     saved: roll_over(plan, cycle, allowance, edit buckets),
     slow_days,
+  }
+}
+
+// Buys as few top-ups as bring what's left of them up to what's wanted, or as many as are allowed.
+fn buy(offer: TopUp?, wanted: Int, edit top_ups: Charge, edit left: Int) {
+  if offer is some(top_up) and wanted > left {
+    needed = (wanted - left).ceil_div(top_up.data)
+    bought = min(needed, amount_of(top_up.per_cycle) - top_ups.count)
+    top_ups = charge(top_ups.count + bought, top_up.price)
+    left += bought * top_up.data
   }
 }
 

@@ -1,0 +1,103 @@
+// Bills that were worked out by hand, for households that go abroad.
+
+import planfit {
+  Catalog, Charge, DataUse, DayPass, History, LineNumber, Plan, Roaming, Rollover, SavedAmount,
+  SavedData, TopUp, Usage, gigabyte, megabyte,
+}
+import ./helpers { bills_for, data_on, date }
+
+const four_gigabytes = Roaming { fair_use: :up_to(4 * gigabyte) }
+
+fn travel(roaming: Roaming? = four_gigabytes) -> Plan {
+  Plan { name: "Travel", monthly_fee: 30, data: :up_to(10 * gigabyte), roaming }
+}
+
+fn home(day: Str, megabytes: u32) -> Usage { data_on("2026-{day}", megabytes * megabyte) }
+
+fn abroad(day: Str, megabytes: u32, line: LineNumber = 1) -> Usage {
+  Usage { ..home(day, megabytes), line_abroad: line }
+}
+
+test "data past the fair-use limit draws on travel top-ups, and the rest is slowed" {
+  usage = [home("01-05", 3000), abroad("01-10", 3000), abroad("01-11", 2500), abroad("01-12", 1000)]
+  top_up = TopUp { data: gigabyte, price: 6, per_cycle: :up_to(2) }
+  var plan = travel(Roaming { ..four_gigabytes, travel_top_up: top_up })
+  plan.rollover = Rollover { cycles: 1, order: :saved_first }
+  bill = bills_for(plan, 1, usage)[0]
+  expect bill.data == DataUse {
+    from_allowance: 7 * gigabyte,
+    from_travel_top_ups: 2 * gigabyte,
+    slowed_past_fair_use: 500 * megabyte,
+  }
+
+  expect bill.travel_top_ups == Charge { count: 2, cost: 12 }
+  expect (bill.slow_days, bill.saved.added, bill.total) == ([date("2026-01-12")], 3 * gigabyte, 42)
+
+  plan.roaming = Roaming {
+    ..four_gigabytes,
+    travel_top_up: TopUp { ..top_up, per_cycle: :unlimited },
+  }
+
+  unlimited = bills_for(plan, 1, usage)[0]
+  expect (unlimited.travel_top_ups.count, unlimited.data.from_travel_top_ups)
+    == (3, 2500 * megabyte)
+  expect unlimited.slow_days.is_empty() and unlimited.total == 48
+}
+
+test "a day is slow for either reason, and data past the limit starts no pass" {
+  usage = [home("01-05", 8000), abroad("01-10", 5000), home("01-11", 1000), abroad("01-12", 1000)]
+  bill = bills_for(travel(), 1, usage)[0]
+  expect bill.data == DataUse {
+    from_allowance: 10 * gigabyte,
+    slowed: 3 * gigabyte,
+    slowed_past_fair_use: 2 * gigabyte,
+  }
+
+  expect bill.slow_days == [date("2026-01-10"), date("2026-01-11"), date("2026-01-12")]
+
+  plan = Plan { ..travel(), day_pass: DayPass { data: :unlimited, price: 3 } }
+  with_passes = bills_for(plan, 1, usage)[0]
+  expect (with_passes.day_passes.count, with_passes.data.from_day_passes) == (2, 3 * gigabyte)
+  expect with_passes.slow_days == [date("2026-01-10"), date("2026-01-12")]
+  expect with_passes.total == 36
+}
+
+test "a day that's all past the limit leaves its pass for a later one" {
+  usage = [
+    abroad("01-04", 4000),
+    home("01-05", 7000),
+    abroad("01-06", 1),
+    home("01-07", 1),
+    home("01-08", 1),
+  ]
+
+  plan = Plan { ..travel(), day_pass: DayPass { data: :unlimited, price: 3, per_cycle: :up_to(2) } }
+  expect bills_for(plan, 1, usage)[0].slow_days == [date("2026-01-06"), date("2026-01-08")]
+}
+
+test "one pass serves a day's data at home and abroad, in either order" {
+  plan = Plan { ..travel(), day_pass: DayPass { data: :up_to(3 * gigabyte), price: 3 } }
+  usage: List<Usage> = [home("01-05", 10_000), home("01-10", 2000), abroad("01-10", 1500)]
+  bill = bills_for(plan, 1, each(usage, usage.reversed()))[0]
+  expect (bill.day_passes.count, bill.data.slowed) == (1, 500 * megabyte)
+}
+
+test "data abroad isn't served without roaming, and draws on nothing" {
+  usage = [home("01-05", 10_000), abroad("01-10", 3000)]
+  bill = bills_for(Plan { ..travel(none), top_up: TopUp { data: 1, price: 1 } }, 1, usage)[0]
+  expect bill.data == DataUse { from_allowance: 10 * gigabyte, not_served: 3 * gigabyte }
+  expect bill.slow_days.is_empty() and bill.total == 30
+}
+
+test "saved data serves abroad only up to the fair-use limit" {
+  plan = Plan { ..travel(), rollover: Rollover { cycles: 3, order: :saved_first } }
+  history = History.new(date("2026-01-01"), 1, [abroad("01-10", 5000)], billing_day: 1)
+  comparison = Catalog.new([plan]).replay(history, 1)
+  saved = [SavedAmount { data: 6 * gigabyte, last_day: date("2026-01-31") }]
+  bill = comparison.staying(0, saved).bills()[0]
+  expect bill.data == DataUse { from_saved: 4 * gigabyte, slowed_past_fair_use: gigabyte }
+  expect bill.saved
+    == SavedData { expired: 2 * gigabyte, added: 10 * gigabyte, balance: 10 * gigabyte }
+  expect comparison.advise(0, 0, :in_total(0), saved) == :nothing_fits
+  expect comparison.advise(0, 0, :in_total(1), saved) == :stay
+}
