@@ -33,6 +33,7 @@ pub type DrawOrder = plan.DrawOrder
 pub type TopUp = plan.TopUp
 pub type DayPass = plan.DayPass
 pub type Roaming = plan.Roaming
+pub type MeteringAbroad = plan.MeteringAbroad
 
 pub type Catalog = comparison.Catalog
 pub type Comparison = comparison.Comparison

@@ -32,11 +32,19 @@ pub data Bill {
   day_passes: Charge,
   extra_minutes: Charge,
   extra_texts: Charge,
+  // These leave out the daily fees past the plan's limit, which are free.
+  daily_fees: Charge = Charge {},
   travel_top_ups: Charge = Charge {},
+  // The minutes and texts that were charged at the plan's prices abroad.
+  minutes_abroad: Charge = Charge {},
+  texts_abroad: Charge = Charge {},
   total: Money,
-  // The minutes and texts that were used and weren't charged for.
+  // The minutes and texts that were served and weren't charged for.
   included_minutes: u32,
   included_texts: u32,
+  // Those that were used abroad, on a plan with no roaming.
+  minutes_not_served: u32 = 0,
+  texts_not_served: u32 = 0,
   data: DataUse,
   saved: SavedData,
   // The days on which any data was slowed, in order.

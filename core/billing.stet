@@ -39,6 +39,8 @@ inline fn Bank.holding(brought: [Kilobytes]) -> Bank {
   Bank { balance, in_date: balance }
 }
 
+type Aside { data: Kilobytes, minutes: u32, texts: u32 }
+
 // What happened on the days when a plan had run out.
 type ShortDays {
   passes: u32 = 0,
@@ -122,19 +124,39 @@ inline fn roam(terms: Terms, cycles: [Cycle], edit all: [Bill], job: Job) {
     if cycle.abroad.line_days == 0 { continue }
 
     edit bill = all[at]
-    past = excess(cycle.abroad.data, roaming.fair_use)
-    from_allowance = min(cycle.data - past, terms.allowance)
-    bill.data = DataUse { from_allowance, slowed: cycle.data - past - from_allowance }
+    aside = set_aside(roaming, cycle.abroad)
+    from_allowance = min(cycle.data - aside.data, terms.allowance)
+    bill.data = DataUse { from_allowance, slowed: cycle.data - aside.data - from_allowance }
+    bill.included_minutes -= aside.minutes
+    bill.included_texts -= aside.texts
     if not roaming.is_served {
-      bill.data.not_served = past
+      bill.data.not_served = aside.data
+      bill.minutes_not_served = aside.minutes
+      bill.texts_not_served = aside.texts
       continue
     }
 
-    bought = min(past, roaming.top_up_room)
+    bought = min(aside.data, roaming.top_up_room)
     bill.data.from_travel_top_ups = bought
-    bill.data.slowed_past_fair_use = past - bought
+    bill.data.slowed_past_fair_use = aside.data - bought
+    bill.daily_fees =
+      charge(min(cycle.abroad.line_days, roaming.daily_fee_limit), roaming.daily_fee)
     bill.travel_top_ups = charge(bought.ceil_div(roaming.top_up_size), roaming.top_up_price)
-    bill.total += bill.travel_top_ups.cost
+    bill.minutes_abroad = charge(aside.minutes, roaming.minute_price)
+    bill.texts_abroad = charge(aside.texts, roaming.text_price)
+    bill.total += bill.daily_fees.cost
+      + bill.travel_top_ups.cost
+      + bill.minutes_abroad.cost
+      + bill.texts_abroad.cost
+  }
+}
+
+// Returns the use abroad that a plan doesn't treat as at home.
+inline fn set_aside(roaming: RoamingTerms, abroad: Abroad) -> Aside {
+  Aside {
+    data: excess(abroad.data, roaming.fair_use),
+    minutes: if roaming.counts_minutes { 0 } else { abroad.minutes },
+    texts: if roaming.counts_texts { 0 } else { abroad.texts },
   }
 }
 
@@ -257,8 +279,10 @@ pub simd fn count(terms: Terms, cycles: [Cycle], brought: [Kilobytes]) -> Counts
       if run.draw(at).short == 0 { model.no_shortfall_no_days(run.shortfall(at)) }
     }
 
-    past = excess(cycle.abroad.data, terms.roaming.fair_use)
-    data = draw_down(terms, cycle.data - past, bank.balance)
+    aside = set_aside(terms.roaming, cycle.abroad)
+    if cycle.abroad.line_days > 0 { count_abroad(terms.roaming, cycle.abroad, edit counts) }
+
+    data = draw_down(terms, cycle.data - aside.data, bank.balance)
     due = if 0 < terms.lifetime <= at {
       deposits[at - terms.lifetime]
     } else {
@@ -266,12 +290,10 @@ pub simd fn count(terms: Terms, cycles: [Cycle], brought: [Kilobytes]) -> Counts
     }
 
     deposits[at] = bank.roll_over(terms, data, due).added
-    counts.extra_minutes += excess(cycle.minutes, terms.included_minutes)
-    counts.extra_texts += excess(cycle.texts, terms.included_texts)
-    if data.slowed == 0 and past == 0 { continue }
+    counts.extra_minutes += excess(cycle.minutes - aside.minutes, terms.included_minutes)
+    counts.extra_texts += excess(cycle.texts - aside.texts, terms.included_texts)
+    if data.slowed == 0 and aside.data == 0 { continue }
 
-    counts.travel_top_ups += min(past, terms.roaming.top_up_room)
-      .ceil_div(terms.roaming.top_up_size)
     bought = min(data.slowed, terms.top_up_room)
     short = walk_short_days(terms, cycle, data.slowed - bought)
     proof model.slow_bits_are_counted(run.shortfall(at), short.slow, 0)
@@ -282,6 +304,14 @@ pub simd fn count(terms: Terms, cycles: [Cycle], brought: [Kilobytes]) -> Counts
   }
 
   counts
+}
+
+inline fn count_abroad(roaming: RoamingTerms, abroad: Abroad, edit counts: Counts) {
+  aside = set_aside(roaming, abroad)
+  counts.daily_fees += min(abroad.line_days, roaming.daily_fee_limit)
+  counts.travel_top_ups += min(aside.data, roaming.top_up_room).ceil_div(roaming.top_up_size)
+  counts.minutes_abroad += aside.minutes
+  counts.texts_abroad += aside.texts
 }
 
 // Draws a cycle's data from the bank and the allowance. What's left over is counted as slowed, for

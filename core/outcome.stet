@@ -13,7 +13,12 @@ pub data Counts {
   day_passes: Size = 0,
   extra_minutes: Size = 0,
   extra_texts: Size = 0,
+  daily_fees: Size = 0,
   travel_top_ups: Size = 0,
+  // The minutes and texts abroad that didn't count as at home. If they weren't served, they're
+  // free.
+  minutes_abroad: Size = 0,
+  texts_abroad: Size = 0,
   slow_days: Size = 0,
   most_slow_days: Size = 0,
 }
@@ -50,7 +55,10 @@ pub fn Counts.price(self, terms: Terms, cycle_count: Size, lines: LineCount) -> 
     + @day_passes * terms.pass_price.units
     + @extra_minutes * terms.minute_price.units
     + @extra_texts * terms.text_price.units
+    + @daily_fees * terms.roaming.daily_fee.units
     + @travel_top_ups * terms.roaming.top_up_price.units
+    + @minutes_abroad * terms.roaming.minute_price.units
+    + @texts_abroad * terms.roaming.text_price.units
   claim match result {
     some(outcome) => outcome.total.units == exact
       and outcome.slow_days == @slow_days
@@ -64,7 +72,10 @@ pub fn Counts.price(self, terms: Terms, cycle_count: Size, lines: LineCount) -> 
     + cents_for(@day_passes, terms.pass_price)
     + cents_for(@extra_minutes, terms.minute_price)
     + cents_for(@extra_texts, terms.text_price)
+    + cents_for(@daily_fees, terms.roaming.daily_fee)
     + cents_for(@travel_top_ups, terms.roaming.top_up_price)
+    + cents_for(@minutes_abroad, terms.roaming.minute_price)
+    + cents_for(@texts_abroad, terms.roaming.text_price)
   total = Money.units(try Int.of(cents))
   Outcome { total, slow_days: @slow_days, most_slow_days_in_a_cycle: @most_slow_days }
 }

@@ -24,13 +24,22 @@ pub data TopUp { data: Kilobytes, price: Price, per_cycle: Limit = :unlimited } 
 pub data DayPass { data: Limit, price: Price, per_cycle: Limit = :unlimited }
   where data != :up_to(0)
 
+// How calls or texts abroad are charged. Those that are `charged` don't use up the included ones.
+pub type MeteringAbroad = as_at_home | charged(price: Price)
+
 // What a plan gives abroad, where all countries are alike.
 pub data Roaming {
+  // Each line pays this once for each day on which it used anything abroad.
+  daily_fee: Price = 0,
+  // The most daily fees that are charged. The rest are free, with the same service.
+  max_daily_fees: Limit = :unlimited,
   // A cycle's first kilobytes abroad, up to this many, are treated like data at home. This holds
   // even if the plan's own data is unlimited.
   fair_use: Limit,
   // Data past the fair-use limit draws only on these, and what they don't cover is slowed.
   travel_top_up: TopUp? = none,
+  minutes: MeteringAbroad = :as_at_home,
+  texts: MeteringAbroad = :as_at_home,
 }
 
 pub data Plan {

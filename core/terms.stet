@@ -1,6 +1,6 @@
 // A plan's terms as plain numbers, so that every plan can take the same steps.
 
-import ./plan { Limit, Metering, Plan, Roaming }
+import ./plan { Limit, Metering, MeteringAbroad, Plan, Roaming }
 import ./units { Kilobytes, Price }
 
 // No cycle uses more than this, so a plan that has this much never runs out.
@@ -42,7 +42,15 @@ pub data RoamingTerms {
   // The data in all of the travel top-ups that a cycle may buy, and in one of them.
   top_up_room: Kilobytes = 0,
   top_up_size: BlockSize = 1,
+  daily_fee_limit: u32 = 0,
+  // Whether minutes and texts abroad count as at home.
+  counts_minutes: Bool = false,
+  counts_texts: Bool = false,
+
+  daily_fee: Price = 0,
   top_up_price: Price = 0,
+  minute_price: Price = 0,
+  text_price: Price = 0,
 }
 
 pub type BlockSize = Kilobytes where it > 0
@@ -134,7 +142,17 @@ pub spec fn Terms.are_of(self, plan: Plan) -> Bool {
 
 fn RoamingTerms.of(given: Roaming?) -> RoamingTerms {
   roaming = given else return RoamingTerms {}
-  var terms = RoamingTerms { is_served: true, fair_use: amount_of(roaming.fair_use) }
+  var terms = RoamingTerms {
+    is_served: true,
+    fair_use: amount_of(roaming.fair_use),
+    daily_fee_limit: amount_of(roaming.max_daily_fees),
+    counts_minutes: roaming.minutes == :as_at_home,
+    counts_texts: roaming.texts == :as_at_home,
+    daily_fee: roaming.daily_fee,
+    minute_price: price_abroad(roaming.minutes),
+    text_price: price_abroad(roaming.texts),
+  }
+
   if roaming.travel_top_up is some(top_up) {
     terms.top_up_room = top_up.data.saturating_mul(amount_of(top_up.per_cycle))
     terms.top_up_size = top_up.data
@@ -165,5 +183,12 @@ fn metering_terms(metering: Metering) -> (u32, Price) {
   match metering {
     :unlimited => (plenty, 0)
     :metered(included, price) => (included, price)
+  }
+}
+
+fn price_abroad(metering: MeteringAbroad) -> Price {
+  match metering {
+    :as_at_home => 0
+    :charged(price) => price
   }
 }

@@ -1,8 +1,8 @@
 // Bills that were worked out by hand, for households that go abroad.
 
 import planfit {
-  Catalog, Charge, DataUse, DayPass, History, LineNumber, Plan, Roaming, Rollover, SavedAmount,
-  SavedData, TopUp, Usage, gigabyte, megabyte,
+  Bill, Catalog, Charge, DataUse, DayPass, History, Limit, LineNumber, Plan, Roaming, Rollover,
+  SavedAmount, SavedData, TopUp, Usage, gigabyte, megabyte,
 }
 import ./helpers { bills_for, data_on, date }
 
@@ -100,4 +100,67 @@ test "saved data serves abroad only up to the fair-use limit" {
     == SavedData { expired: 2 * gigabyte, added: 10 * gigabyte, balance: 10 * gigabyte }
   expect comparison.advise(0, 0, :in_total(0), saved) == :nothing_fits
   expect comparison.advise(0, 0, :in_total(1), saved) == :stay
+}
+
+test "each line pays one fee for each day that it's used abroad, up to the limit" {
+  usage = [
+    abroad("01-10", 1000),
+    abroad("01-10", 1000),
+    Usage { ..abroad("01-11", 0), texts: 1 },
+    abroad("01-10", 1000, line: 2),
+    abroad("01-12", 0, line: 2),
+    home("01-13", 1000),
+  ]
+
+  (max_daily_fees, fees, total) =
+    each((Limit.unlimited, 3, 45), (:up_to(2), 2, 40), (:up_to(0), 0, 30))
+  plan = travel(Roaming { ..four_gigabytes, daily_fee: 5, max_daily_fees })
+  bill = bills_for(plan, 1, usage, lines: 2)[0]
+  expect bill.daily_fees.count == fees and bill.total.units == 100 * total
+  expect bill.data == DataUse { from_allowance: 4 * gigabyte } and bill.slow_days.is_empty()
+}
+
+test "a daily fee is due even if all of that day's data was slowed" {
+  bill =
+    bills_for(travel(Roaming { fair_use: :up_to(0), daily_fee: 5 }), 1, [abroad("01-10", 1)])[0]
+  expect (bill.data.slowed_past_fair_use, bill.total) == (megabyte, 35)
+}
+
+fn with_calls(roaming: Roaming?) -> Bill {
+  usage = [
+    Usage { ..home("01-05", 0), minutes: 80 },
+    Usage { ..abroad("01-10", 0), minutes: 50, texts: 10 },
+  ]
+
+  bills_for(Plan { ..travel(roaming), minutes: :metered(100, 0.10) }, 1, usage)[0]
+}
+
+test "minutes and texts abroad count as at home, or are each charged" {
+  as_at_home = with_calls(four_gigabytes)
+  expect (as_at_home.extra_minutes.count, as_at_home.total) == (30, 33)
+
+  roaming = Roaming { ..four_gigabytes, minutes: :charged(0.50) }
+  charged = with_calls(roaming)
+  expect (charged.included_minutes, charged.extra_minutes.count, charged.total) == (80, 0, 55)
+  expect charged.minutes_abroad == Charge { count: 50, cost: 25 }
+
+  both = with_calls(Roaming { ..roaming, texts: :charged(0.20) })
+  expect (both.texts_abroad, both.included_texts, both.total)
+    == (Charge { count: 10, cost: 2 }, 0, 57)
+}
+
+test "minutes and texts abroad aren't served without roaming" {
+  bill = with_calls(none)
+  expect (bill.minutes_not_served, bill.texts_not_served) == (50, 10)
+  expect (bill.included_minutes, bill.included_texts, bill.total) == (80, 0, 30)
+}
+
+test "each cycle has its own limits abroad, even with unlimited data" {
+  travel_top_up = TopUp { data: 2 * gigabyte, price: 6 }
+  roaming = Roaming { ..four_gigabytes, daily_fee: 5, max_daily_fees: :up_to(1), travel_top_up }
+  usage = [abroad("01-30", 1000), abroad("01-31", 4000), abroad("02-01", 5000)]
+  for bill in bills_for(Plan { ..travel(roaming), data: :unlimited }, 2, usage) {
+    expect bill.data == DataUse { from_allowance: 4 * gigabyte, from_travel_top_ups: gigabyte }
+    expect (bill.travel_top_ups.count, bill.daily_fees.count, bill.total) == (1, 1, 41)
+  }
 }

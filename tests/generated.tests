@@ -72,8 +72,12 @@ fn any_day_pass(most: Int) -> DayPass? {
 fn any_roaming(most: Int) -> Roaming? {
   if Sim.below(4) == 0 { return none }
   Roaming {
+    daily_fee: any_price(),
+    max_daily_fees: any_limit(sim.one_of([4, 60])),
     fair_use: any_limit(sim.one_of([most, most / 4])),
     travel_top_up: any_top_up(sim.one_of([most, most / 4])),
+    minutes: if Sim.below(2) == 0 { :as_at_home } else { :charged(any_price()) },
+    texts: if Sim.below(2) == 0 { :as_at_home } else { :charged(any_price()) },
   }
 }
 

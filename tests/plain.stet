@@ -3,6 +3,7 @@
 
 import planfit { Bill, Charge, DataUse, Limit, Metering, Outcome, Plan, Price, SavedData, Usage }
 import planfit { Advice, HistoryError, SavedAmount, SavedDataError, SlowLimit, TopUp }
+import planfit { MeteringAbroad }
 import time { Date }
 
 // The amounts count all of the day's use, and `abroad` has its records from abroad.
@@ -143,13 +144,19 @@ fn bill(plan: Plan, lines: Int, cycle: Int, days: [Day], edit buckets: List<Buck
   var allowance = amount_of(plan.data), data = DataUse {}, slow_days = List<Date>()
   var top_ups = Charge {}, top_up_left = 0, day_passes = Charge {}
   var fair_use_left = amount_of(plan.roaming?.fair_use else :up_to(0))
-  var travel_top_ups = Charge {}, travel_left = 0
+  var travel_top_ups = Charge {}, travel_left = 0, daily_fees = Charge {}
   for day in days {
     var past_fair_use = day.abroad.sum(record => Int(record.data))
     var wanted = day.data - past_fair_use
     wanted += draw(edit past_fair_use, edit fair_use_left)
 
     if plan.roaming is some(roaming) {
+      for _ in Set.of(day.abroad.filter(is_use).filter_map(record => record.line_abroad)) {
+        if daily_fees.count < amount_of(roaming.max_daily_fees) {
+          daily_fees = charge(daily_fees.count + 1, roaming.daily_fee)
+        }
+      }
+
       buy(roaming.travel_top_up, past_fair_use, edit travel_top_ups, edit travel_left)
       data.from_travel_top_ups += draw(edit past_fair_use, edit travel_left)
       data.slowed_past_fair_use += u32(past_fair_use)
@@ -185,9 +192,30 @@ fn bill(plan: Plan, lines: Int, cycle: Int, days: [Day], edit buckets: List<Buck
   }
 
   extra_lines = charge(lines - 1, plan.extra_line_fee)
-  (included_minutes, extra_minutes) = meter(plan.minutes, days.sum(day => day.minutes))
-  (included_texts, extra_texts) = meter(plan.texts, days.sum(day => day.texts))
-  charges = [extra_lines, top_ups, day_passes, extra_minutes, extra_texts, travel_top_ups]
+  abroad = days.flat_map(day => day.abroad)
+  minutes = meter(
+    plan.minutes,
+    plan.roaming?.minutes,
+    days.sum(day => day.minutes),
+    abroad.sum(record => Int(record.minutes)),
+  )
+  texts = meter(
+    plan.texts,
+    plan.roaming?.texts,
+    days.sum(day => day.texts),
+    abroad.sum(record => Int(record.texts)),
+  )
+  charges = [
+    extra_lines,
+    top_ups,
+    day_passes,
+    minutes.extra,
+    texts.extra,
+    daily_fees,
+    travel_top_ups,
+    minutes.abroad,
+    texts.abroad,
+  ]
 
   Bill {
     first_day: days[0].date,
@@ -196,12 +224,17 @@ fn bill(plan: Plan, lines: Int, cycle: Int, days: [Day], edit buckets: List<Buck
     extra_lines,
     top_ups,
     day_passes,
-    extra_minutes,
-    extra_texts,
+    extra_minutes: minutes.extra,
+    extra_texts: texts.extra,
+    daily_fees,
     travel_top_ups,
+    minutes_abroad: minutes.abroad,
+    texts_abroad: texts.abroad,
     total: plan.monthly_fee + charges.sum(item => item.cost),
-    included_minutes,
-    included_texts,
+    included_minutes: minutes.included,
+    included_texts: texts.included,
+    minutes_not_served: minutes.not_served,
+    texts_not_served: texts.not_served,
     data,
     saved: roll_over(plan, cycle, allowance, edit buckets),
     slow_days,
@@ -245,12 +278,30 @@ fn draw(edit wanted: Int, edit source: Int) -> u32 {
   u32(drawn)
 }
 
-// Returns how much of what was used is included, and the charge for the rest.
-fn meter(metering: Metering, used: Int) -> (u32, Charge) {
-  match metering {
+// The headings of a cycle's minutes or texts.
+data Metered {
+  included: u32 = 0,
+  extra: Charge = Charge {},
+  abroad: Charge = Charge {},
+  not_served: u32 = 0,
+}
+
+fn meter(metering: Metering, roaming: MeteringAbroad?, all: Int, abroad: Int) -> Metered {
+  var metered = Metered {}, used = all - abroad
+  match roaming {
+    none => metered.not_served = u32(abroad)
+    some(:as_at_home) => used += abroad
+    some(:charged(price)) => metered.abroad = charge(abroad, price)
+  }
+
+  (metered.included, metered.extra) = match metering {
     :metered(included, price) if used > included => (included, charge(used - included, price))
     else => (u32(used), Charge {})
   }
+
+  metered
 }
+
+fn is_use(record: Usage) -> Bool { (record.data, record.minutes, record.texts) != (0, 0, 0) }
 
 fn charge(count: Int, price: Price) -> Charge { Charge { count: u32(count), cost: price * count } }
