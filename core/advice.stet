@@ -5,8 +5,9 @@ part of comparison
 // The most days at reduced speed that a household will put up with.
 pub type SlowLimit = per_cycle(Size) | in_total(Size)
 
-// A plan "fits" if it holds the household's lines, and stays within its limit on slow days. The
-// current plan is judged by `Comparison.staying`, and is never the one that's named.
+// A plan "fits" if it holds the household's lines, has roaming if the household used anything
+// abroad, and stays within its limit on slow days. The current plan is judged by
+// `Comparison.staying`, and is never the one that's named.
 pub type Advice =
   // This is the cheapest other plan that fits, and it saves this much after both fees.
   | switch(plan: Size, savings: Money)
@@ -21,6 +22,7 @@ pub type Advice =
 spec fn Comparison.meets_needs(self, plan: Int, outcome: Outcome, limit: SlowLimit) -> Bool {
   0 <= plan < @outcomes.size
     and (@given[plan].max_lines is not :up_to(most) or @lines <= most)
+    and (@given[plan].roaming is not none or not @calendar.value.was_abroad)
     and (limit is not :per_cycle(each_cycle) or outcome.most_slow_days_in_a_cycle <= each_cycle)
     and (limit is not :in_total(all_cycles) or outcome.slow_days <= all_cycles)
 }
@@ -99,7 +101,7 @@ fn Comparison.best_offer(self, limit: SlowLimit, current: Size?) -> Size? {
       cost = u64(outcome.total.units) + u64(terms.joining_fee.units)
       is_better = best is not some(rival)
         or (cost, outcome.slow_days) < (best_cost, @outcomes[rival].slow_days)
-      if is_better and current != plan and not terms.is_closed and @holds_lines(plan) {
+      if is_better and current != plan and not terms.is_closed and @can_serve(plan) {
         (best, best_cost) = (plan, cost)
       }
     }
@@ -153,7 +155,7 @@ pub fn Comparison.advise(
     if cents_saved > 0 { return :switch(plan, Money.units(Int(cents_saved))) }
   }
 
-  if @holds_lines(current) and limit.allows(staying) { return :stay }
+  if @can_serve(current) and limit.allows(staying) { return :stay }
   if best is some(plan) { :no_saving(plan) } else { :nothing_fits }
 }
 
@@ -164,10 +166,12 @@ fn SlowLimit.allows(self, outcome: Outcome) -> Bool {
   }
 }
 
-fn Comparison.holds_lines(self, plan: Size) -> Bool {
+fn Comparison.can_serve(self, plan: Size) -> Bool {
   require plan < @outcomes.size
 
-  @plans.value[plan].max_lines is not :up_to(most) or @lines <= most
+  terms = @plans.value[plan]
+  (terms.max_lines is not :up_to(most) or @lines <= most)
+    and (terms.roaming.is_served or not @calendar.was_abroad)
 }
 
 // Returns the cents that a newcomer would have paid, which may be more than Money holds.

@@ -1,8 +1,8 @@
 // Bills that were worked out by hand, for households that go abroad.
 
 import planfit {
-  Bill, Catalog, Charge, DataUse, DayPass, History, Limit, LineNumber, Plan, Roaming, Rollover,
-  SavedAmount, SavedData, TopUp, Usage, gigabyte, megabyte,
+  Bill, Catalog, Charge, Comparison, DataUse, DayPass, History, Limit, LineNumber, Plan, Roaming,
+  Rollover, SavedAmount, SavedData, TopUp, Usage, gigabyte, megabyte,
 }
 import ./helpers { bills_for, data_on, date }
 
@@ -163,4 +163,40 @@ test "each cycle has its own limits abroad, even with unlimited data" {
     expect bill.data == DataUse { from_allowance: 4 * gigabyte, from_travel_top_ups: gigabyte }
     expect (bill.travel_top_ups.count, bill.daily_fees.count, bill.total) == (1, 1, 41)
   }
+}
+
+fn compare(usage: [Usage]) -> Comparison {
+  catalog = Catalog.new([
+    Plan { ..travel(none), name: "Home", monthly_fee: 20 },
+    Plan {
+      ..travel(Roaming { daily_fee: 10, fair_use: :unlimited }),
+      name: "Daily",
+      monthly_fee: 25,
+    },
+    travel(),
+  ])
+
+  catalog.replay(History.new(date("2026-01-01"), 1, usage, billing_day: 1), 1)
+}
+
+test "advice counts daily fees, and never names a plan with no roaming" {
+  comparison = compare([abroad("01-10", 1000), abroad("01-11", 1000), abroad("01-12", 1000)])
+  expect comparison.outcomes.map(outcome => outcome.total) == [20, 55, 30]
+  expect comparison.bills(0)[0].data == DataUse { not_served: 3 * gigabyte }
+  expect comparison.outcomes[0].slow_days == 0
+  expect comparison.cheapest(:in_total(0)) == 2
+  expect comparison.advise(1, 0, :in_total(0)) == :switch(2, 25)
+  expect comparison.advise(0, 0, :in_total(0)) == :no_saving(2)
+}
+
+test "a record of nothing abroad rules out no plan, but one text does" {
+  usage: List<Usage> = [home("01-10", 1000), home("01-11", 1000), home("01-12", 1000)]
+  nothing = abroad("01-13", 0)
+  expect compare(usage + [nothing]).cheapest(:in_total(0)) == 0
+  expect compare(usage + [Usage { ..nothing, texts: 1 }]).cheapest(:in_total(0)) == 2
+}
+
+test "a history is refused at the record abroad that takes its cycle past the limit" {
+  usage = [data_on("2026-01-05", 4_294_967_295), Usage { ..abroad("01-10", 0), data: 1 }]
+  expect History.new(date("2026-01-01"), 1, usage, billing_day: 1) fails :too_much_use(1)
 }

@@ -349,7 +349,15 @@ fn refusal(
 }
 
 test "advice matches the plain version, and a switch pays by the bills" (scale: Scale, _run: u32) {
-  var case = any_case(scale, most_cycles: 4)
+  expect_plain_advice(any_case(scale, most_cycles: 4), scale)
+}
+
+test "so does advice for a household that goes abroad" (scale: Scale, _run: u32) {
+  expect_plain_advice(any_case(scale, most_cycles: 4).abroad(), scale)
+}
+
+fn expect_plain_advice(take given: Case, scale: Scale) {
+  var case = given
 
   // A plan that's listed twice makes a tie, and so may one that differs only in its data.
   case.plans.push(sim.one_of(case.plans))
@@ -400,6 +408,10 @@ test "no bill breaks a rule in a history of up to five years" (scale: Scale, _ru
   expect_no_broken_rule(any_long_case(scale))
 }
 
+test "no bill breaks a rule for a household that goes abroad" (scale: Scale, _run: u32) {
+  expect_no_broken_rule(any_case(scale).abroad())
+}
+
 // This judges the bills by the usage and the plan's terms alone, without the plain version.
 fn expect_no_broken_rule(case: Case) {
   comparison = case.replay()
@@ -415,6 +427,7 @@ fn expect_no_broken_rule(case: Case) {
     for cycle, bill in bills {
       expect_each_unit_once(bill, billed[cycle])
       expect_only_needed_extras(plan, bill)
+      expect_only_due_fees(plan, bill, billed[cycle])
     }
   }
 }
@@ -427,13 +440,34 @@ fn expect_each_unit_once(bill: Bill, records: [Usage]) {
     data.from_top_ups,
     data.from_day_passes,
     data.slowed,
+    data.from_travel_top_ups,
+    data.slowed_past_fair_use,
+    data.not_served,
   ]
   expect parts.sum(part => Int(part)) == records.sum(record => Int(record.data))
-  expect bill.included_minutes + bill.extra_minutes.count == records.sum(record => record.minutes)
-  expect bill.included_texts + bill.extra_texts.count == records.sum(record => record.texts)
+  expect bill.included_minutes
+      + bill.extra_minutes.count
+      + bill.minutes_abroad.count
+      + bill.minutes_not_served
+    == records.sum(record => record.minutes)
+  expect bill.included_texts
+      + bill.extra_texts.count
+      + bill.texts_abroad.count
+      + bill.texts_not_served
+    == records.sum(record => record.texts)
 
-  expect bill.slow_days.is_empty() == (data.slowed == 0)
+  expect bill.slow_days.is_empty() == (data.slowed == 0 and data.slowed_past_fair_use == 0)
+  expect Set.of(bill.slow_days).size == bill.slow_days.size
   expect bill.slow_days.all(day => records.any(record => record.date == day and record.data > 0))
+}
+
+fn expect_only_due_fees(plan: Plan, bill: Bill, records: [Usage]) {
+  used = records.filter(record => record.data > 0 or record.minutes > 0 or record.texts > 0)
+  line_days = Set.of(used.filter_map(record => record.line_abroad.map(line => (record.date, line))))
+  expect bill.daily_fees.count <= line_days.size
+  if (plan.roaming?.max_daily_fees else :up_to(0)) is :up_to(limit) {
+    expect bill.daily_fees.count <= limit
+  }
 }
 
 // No run of cycles uses more saved data than was left unused recently enough to reach it. That

@@ -134,7 +134,11 @@ pub fn advice(
 fn Offer.total(self) -> Price { outcome(@bills).total }
 
 fn Offer.fits(self, lines: Int, limit: SlowLimit) -> Bool {
-  lines <= amount_of(@plan.max_lines) and match limit {
+  is_served = @bills.all(item => {
+    (item.data.not_served, item.minutes_not_served, item.texts_not_served) == (0, 0, 0)
+  })
+
+  is_served and lines <= amount_of(@plan.max_lines) and match limit {
     :per_cycle(days) => @bills.all(item => item.slow_days.size <= days)
     :in_total(days) => @bills.sum(item => item.slow_days.size) <= days
   }
