@@ -1,7 +1,7 @@
 // A carrier's catalog and its households, at any size. The same seed gives the same sample.
 
 import planfit { DayPass, Limit, Money, Plan, Price, Rollover, TopUp, Usage, gigabyte, megabyte }
-import planfit { LineCount, SlowLimit }
+import planfit { LineCount, Roaming, SlowLimit }
 import random { Rng }
 import time { Date }
 
@@ -13,6 +13,29 @@ pub fn plans(count: Size, seed: u64) -> List<Plan> {
   var rng = random.new(seed), all = List<Plan>()
   for at in 0..count { all.push(any_plan(edit rng, "Plan {at}")) }
   all
+}
+
+// The same plans, four in five of them with roaming.
+pub fn roaming_plans(count: Size, seed: u64) -> List<Plan> {
+  var rng = random.new(seed), all = plans(count, seed)
+  for edit plan in all {
+    if rng.below(5) > 0 { plan.roaming = any_roaming(edit rng) }
+  }
+
+  all
+}
+
+// The same usage for a household that's abroad for four weeks a year, in this many equal trips.
+pub fn with_trips(at_home: [Usage], trips_a_year: Int) -> List<Usage> {
+  var records = copy at_home
+  for at, edit record in records {
+    day = time.days_between(first_day, record.date) + 3
+    if day.floor_mod(364 / trips_a_year) < 28 / trips_a_year {
+      record.line_abroad = u8(1 + at % lines)
+    }
+  }
+
+  records
 }
 
 // Each line has a record for each day. It comes to about 35 GB a month, with a few heavy weeks.
@@ -117,6 +140,31 @@ fn any_plan(edit rng: Rng, name: Str) -> Plan {
   }
 
   plan
+}
+
+fn any_roaming(edit rng: Rng) -> Roaming {
+  var roaming = Roaming {
+    daily_fee: if rng.below(3) == 0 { 0 } else { any_price(edit rng, 8) },
+    max_daily_fees: any_limit(edit rng, 10),
+    fair_use: if rng.below(5) == 0 {
+      :unlimited
+    } else {
+      :up_to(u32(rng.below(200)) * 100 * megabyte)
+    },
+  }
+
+  if rng.below(2) == 0 {
+    data = pick(edit rng, [500, 1000, 5000]) * megabyte
+    roaming.travel_top_up = TopUp {
+      data,
+      price: any_price(edit rng, 8),
+      per_cycle: any_limit(edit rng, 3),
+    }
+  }
+
+  if rng.below(2) == 0 { roaming.minutes = :charged(0.25) }
+  if rng.below(2) == 0 { roaming.texts = :charged(0.10) }
+  roaming
 }
 
 fn pick(edit rng: Rng, choices: [u32]) -> u32 { choices[rng.below(choices.size)] }

@@ -9,6 +9,7 @@ fn main() {
   check_sample(plan_count: 500, cycle_count: 24)
   check_sample(plan_count: 20_000, cycle_count: 60)
   check_households()
+  check_trips()
 
   // The first has too many minutes for the lanes, which can run the second.
   check_longest_history(most_minutes: u32.max_value())
@@ -29,6 +30,19 @@ fn check_households() {
     household = sample.household(plans.size, u64(seed))
     check(
       plans, household.first_day, household.cycle_count, household.usage, household.billing_day,
+      household.lines,
+    )
+  }
+}
+
+// Households that are abroad for four weeks a year, from in one go to a day at a time.
+fn check_trips() {
+  plans = sample.roaming_plans(500, 6)
+  for seed in 0..100 {
+    household = sample.household(plans.size, u64(seed))
+    usage = sample.with_trips(household.usage, trips_a_year: [1, 2, 4, 14, 28][seed % 5])
+    check(
+      plans, household.first_day, household.cycle_count, usage, household.billing_day,
       household.lines,
     )
   }
