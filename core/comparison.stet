@@ -82,7 +82,13 @@ pub fn Catalog.replay(self, history: History, lines: LineCount) -> Comparison fa
   var outcomes =
     List.filled(@plans.size, Outcome { total: 0, slow_days: 0, most_slow_days_in_a_cycle: 0 })
   var too_large: Size? = none
-  left_out = @lanes.replay(cycles, lines, edit outcomes, proof_only(@plans.value))
+  left_out = @lanes.replay(
+    cycles,
+    history.calendar.was_abroad,
+    lines,
+    edit outcomes,
+    proof_only(@plans.value),
+  )
   for at, unpriced in left_out {
     invariant match too_large {
       some(costly) => costly < @plans.size and @cents_for(costly, history, lines) > Int.max_value()

@@ -10,3 +10,13 @@ pub inline fn start_of_earliest(days: u32, count: u32) -> u32 {
 
   start
 }
+
+// Returns the busy days whose numbers are lower than `end`.
+pub inline fn below(end: u32) -> u32 {
+  require end < 32
+
+  (u32(1) << end) - 1
+}
+
+// Returns how many days there are. The last bit stands for none.
+pub inline fn count(days: u32) -> u32 { u32((days & below(31)).count_ones()) }

@@ -3,12 +3,13 @@
 // It takes the same steps as billing.stet, which explains them, but in 32 bits. A group whose
 // numbers might not fit is left to that module.
 
-part packing, pricing, steps
+part packing, pricing, roaming, steps
 part proofs/household, proofs/lane_bank, proofs/lane_days, proofs/lane_outcomes, proofs/packed
 
 import masks
 import ./blocks { Block, DayRow, Rows, block_days, block_size, no_rows }
-import ./history { Cycle, max_cycles }
+import ./day_bits
+import ./history { Abroad, Cycle, max_cycle_days, max_cycles }
 import ./model { Run, Shortfall, Tally, are_in_order, cycle_at, over }
 import ./outcome { Counts, Outcome, is_outcome_of }
 import ./palette { Palettes, Picks }
@@ -41,6 +42,7 @@ type Group {
   pass_size_picks: Picks,
   minute_picks: Picks,
   text_picks: Picks,
+  roaming: RoamingRows,
 
   // This is none if any of them is too large for a lane.
   prices: Prices?,
@@ -81,6 +83,8 @@ type Household {
   extra_texts: List<Row>,
   // For each palette of pass sizes and then each block, the busy days that used more than a pass.
   heavy_days: List<Rows>,
+  // This is none if nothing was used abroad.
+  travel: Travel?,
 }
 
 // What a group's plans did in all of the cycles.
@@ -91,6 +95,10 @@ type Totals {
   extra_texts: Row = zeros,
   slow_days: Row = zeros,
   most_slow_days: Row = zeros,
+  daily_fees: Row = zeros,
+  travel_top_ups: Row = zeros,
+  minutes_abroad: Row = zeros,
+  texts_abroad: Row = zeros,
 }
 
 // A plan whose numbers are too large for a lane to price, or if `counts` is none, even to count.
@@ -113,6 +121,7 @@ pub spec fn are_right(unpriced: [Unpriced], catalog: [Terms], cycles: [Cycle]) -
 pub simd fn Lanes.replay(
   self,
   cycles: [Cycle],
+  was_abroad: Bool,
   lines: LineCount,
   edit outcomes: [Outcome],
   catalog: ProofOnly<List<Terms>>,
@@ -124,7 +133,7 @@ pub simd fn Lanes.replay(
     is_outcome_of(outcome, Run { terms: catalog[plan], cycles }, lines) or is_listed(plan, result)
   }
 
-  household = @household(cycles, lines) else {
+  household = @household(cycles, was_abroad, lines) else {
     all = List.filled_by(outcomes.size, plan => Unpriced { plan })
     prove every plan in 0..outcomes.size { all[plan].plan == plan }
     return all
@@ -142,7 +151,8 @@ pub simd fn Lanes.replay(
 
     prove @can_run(group, catalog)
     var totals = Totals {}
-    if household.heaviest_cycle > group.smallest_allowance {
+    is_heavy = household.heaviest_cycle > group.smallest_allowance
+    if is_heavy {
       if not group.can_count(household, proof_only(cycles)) {
         group.leave_out(edit unpriced, catalog, proof_only(cycles))
         continue
@@ -162,6 +172,11 @@ pub simd fn Lanes.replay(
     totals.extra_minutes =
       group.minute_picks.look_up(household.extra_minutes[group.minute_picks.palette])
     totals.extra_texts = group.text_picks.look_up(household.extra_texts[group.text_picks.palette])
+    if household.travel is some(travel) {
+      if not (is_heavy and group.steps.runs_out) { group.count_limited_days(travel, edit totals) }
+      group.roam(travel, edit totals)
+    }
+
     prove group.has_totals(totals, cycles)
     if group.prices is some(prices) {
       cents = prices.cents_for(totals, household)
@@ -182,8 +197,8 @@ pub simd fn Lanes.replay(
   unpriced
 }
 
-// Returns none if its minutes, texts or lines add up to more than a lane holds.
-inline fn Lanes.household(self, cycles: [Cycle], lines: LineCount) -> Household? {
+// Returns none if its minutes, texts, lines or data abroad add up to more than a lane holds.
+inline fn Lanes.household(self, cycles: [Cycle], was_abroad: Bool, lines: LineCount) -> Household? {
   require cycles.size <= max_cycles
   claim if result is some(household) and are_in_order(cycles) {
     household.is_of(cycles)
@@ -205,7 +220,6 @@ inline fn Lanes.household(self, cycles: [Cycle], lines: LineCount) -> Household?
   }
 
   if max(all_minutes, all_texts) > plenty { return none }
-  if cycles.any(cycle => cycle.abroad.line_days > 0) { return none }
   Household {
     cycle_count: u32(cycles.size),
     blocks: blocks.of(cycles),
@@ -215,6 +229,7 @@ inline fn Lanes.household(self, cycles: [Cycle], lines: LineCount) -> Household?
     extra_minutes: extra_use(@included_minutes, cycles, cycle => cycle.minutes),
     extra_texts: extra_use(@included_texts, cycles, cycle => cycle.texts),
     heavy_days: heavy_days(@pass_sizes, cycles),
+    travel: if was_abroad { try @travel(cycles) } else { none },
   }
 }
 

@@ -1,20 +1,21 @@
 import time { Date }
 import ./history { History, Usage }
-import ./plan { Plan, Rollover, TopUp }
-import ./units { gigabyte }
+import ./plan { Plan, Roaming, Rollover, TopUp }
+import ./units { LineNumber, gigabyte }
 
 // Returns the plans that the lanes leave out, for a household that uses 200 GB in every month.
-fn left_out(plan: Plan, months: Int) -> List<Size> {
+fn left_out(plan: Plan, months: Int, line_abroad: LineNumber? = none) -> List<Size> {
   first_day = Date { year: 2026, month: 1, day: 1 }
   usage = List.filled_by(months, month => {
-    Usage { date: first_day.plus_months(month) else panic("it's in range"), data: 200 * gigabyte }
+    date = first_day.plus_months(month) else panic("it's in range")
+    Usage { date, data: 200 * gigabyte, line_abroad }
   })
 
   var outcomes = [Outcome { total: 0, slow_days: 0, most_slow_days_in_a_cycle: 0 }]
-  cycles = History.new(first_day, months, usage, billing_day: 1).calendar.cycles
+  calendar = History.new(first_day, months, usage, billing_day: 1).calendar
   catalog = [Terms.of(plan)]
   Lanes.new(catalog)
-    .replay(cycles, 5, edit outcomes, proof_only(catalog))
+    .replay(calendar.cycles, calendar.was_abroad, 5, edit outcomes, proof_only(catalog))
     .map(unpriced => unpriced.plan)
 }
 
@@ -31,6 +32,13 @@ test "lanes run ordinary plans themselves, and leave out what they can't hold" {
   by_the_kilobyte = Plan { ..plan, top_up: TopUp { ..top_up, data: 1 } }
   expect left_out(by_the_kilobyte, 21).is_empty()
   expect left_out(by_the_kilobyte, 22).has(0)
+}
+
+test "lanes run a household that goes abroad, until its data there is more than they hold" {
+  roaming = Roaming { daily_fee: 10, fair_use: :up_to(20 * gigabyte) }
+  plan = Plan { name: "Travel", monthly_fee: 90, data: :up_to(100 * gigabyte), roaming }
+  expect left_out(each(plan, Plan { ..plan, roaming: none }), 21, line_abroad: 1).is_empty()
+  expect left_out(plan, 22, line_abroad: 1).has(0)
 }
 
 test "multiplying by a reciprocal divides exactly" (amount: u32, size: u32) {

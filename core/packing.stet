@@ -84,6 +84,7 @@ fn Lanes.add_group(edit self, catalog: [Terms], positions: [Size]) {
     pass_size_picks: @pass_sizes.add(pass_size),
     minute_picks: @included_minutes.add(row(plans, plan => plan.included_minutes)),
     text_picks: @included_texts.add(row(plans, plan => plan.included_texts)),
+    roaming: RoamingRows.of(plans),
     prices: prices_of(plans),
     steps: Steps {
       saves: steps.any(needed => needed.saves),

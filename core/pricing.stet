@@ -2,7 +2,8 @@
 
 part of lanes
 
-// Six charges at such prices add up to less than Money holds, whatever their counts.
+// Six charges at such prices, and four abroad at half of them, add up to less than Money holds,
+// whatever their counts.
 const max_lane_price = (1 << 28) - 1
 
 type LanePrice = u32 where it <= max_lane_price
@@ -16,6 +17,10 @@ type Prices {
   day_pass: PriceRow,
   minute: PriceRow,
   text: PriceRow,
+  daily_fee: PriceRow,
+  travel_top_up: PriceRow,
+  minute_abroad: PriceRow,
+  text_abroad: PriceRow,
 }
 
 fn prices_of(plans: [Terms]) -> Prices? {
@@ -31,6 +36,10 @@ fn prices_of(plans: [Terms]) -> Prices? {
     day_pass: try price_row(plans, plan => plan.pass_price),
     minute: try price_row(plans, plan => plan.minute_price),
     text: try price_row(plans, plan => plan.text_price),
+    daily_fee: try price_row_abroad(plans, plan => plan.roaming.daily_fee),
+    travel_top_up: try price_row_abroad(plans, plan => plan.roaming.top_up_price),
+    minute_abroad: try price_row_abroad(plans, plan => plan.roaming.minute_price),
+    text_abroad: try price_row_abroad(plans, plan => plan.roaming.text_price),
   }
 }
 
@@ -46,6 +55,13 @@ fn price_row(plans: [Terms], price: fn(Terms) -> Price) -> PriceRow? {
   }
 
   cents
+}
+
+fn price_row_abroad(plans: [Terms], price: fn(Terms) -> Price) -> PriceRow? {
+  require plans.size == width
+
+  cents = try price_row(plans, price)
+  if cents.any(each_price => each_price > max_lane_price / 2) { none } else { cents }
 }
 
 inline fn Prices.cents_for(self, totals: Totals, household: Household) -> [Cents; width] {
@@ -67,6 +83,14 @@ inline fn Prices.cents_for(self, totals: Totals, household: Household) -> [Cents
       + cost(totals.day_passes[k], @day_pass[k])
       + cost(totals.extra_minutes[k], @minute[k])
       + cost(totals.extra_texts[k], @text[k])
+  }
+
+  if household.travel is none { return cents }
+  for k in 0..width {
+    cents[k] += cost(totals.daily_fees[k], @daily_fee[k])
+      + cost(totals.travel_top_ups[k], @travel_top_up[k])
+      + cost(totals.minutes_abroad[k], @minute_abroad[k])
+      + cost(totals.texts_abroad[k], @text_abroad[k])
   }
 
   cents
@@ -137,6 +161,10 @@ fn Group.put_counts(
       day_passes: totals.day_passes[k],
       extra_minutes: totals.extra_minutes[k],
       extra_texts: totals.extra_texts[k],
+      daily_fees: totals.daily_fees[k],
+      travel_top_ups: totals.travel_top_ups[k],
+      minutes_abroad: totals.minutes_abroad[k],
+      texts_abroad: totals.texts_abroad[k],
       slow_days: totals.slow_days[k],
       most_slow_days: totals.most_slow_days[k],
     }

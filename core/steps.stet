@@ -22,11 +22,27 @@ inline fn Group.replay(self, household: Household, cycles: Cycles) -> Totals {
     invariant @has_top_ups(top_ups, cycles, first) and @has_days(days, cycles, first)
     invariant if @steps.saves { @has_bank(bank, readings, cycles, first) }
 
+    var used = no_rows
+    for j in 0..block_size { used[j] = [block.data[j]; width] }
+    if household.travel is some(travel) { @set_aside(travel.blocks[at], edit used) }
+
     // This is the data that nothing has covered yet.
-    var short = @draw_block(block, at, edit bank, edit readings, cycles)
+    var short = @draw_block(used, at, edit bank, edit readings, cycles)
     @top_up_block(edit short, edit top_ups, cycles, proof_only(at))
     if @steps.runs_out {
-      @count_days(block, heavy_days[at], short, edit days, cycles, proof_only(at))
+      if household.travel is some(travel) and has_data(travel.blocks[at]) {
+        @count_days_abroad(
+          block,
+          travel.blocks[at],
+          heavy_days[at],
+          short,
+          edit days,
+          cycles,
+          proof_only(at),
+        )
+      } else {
+        @count_days(block, heavy_days[at], short, edit days, cycles, proof_only(at))
+      }
     }
 
     prove every k in 0..width { days.are_in(k, @run(k, cycles).tally(first + block_size)) } by {
@@ -42,14 +58,14 @@ type DayTotals { passes: Row = zeros, slow: Row = zeros, most_slow: Row = zeros 
 // Returns the data of a block's cycles that the banks and the allowances didn't cover.
 inline fn Group.draw_block(
   self,
-  block: Block,
+  used: Rows,
   at: Size,
   edit bank: Bank,
   edit readings: [Row],
   cycles: Cycles,
 ) -> Rows {
   spec first = at * block_size
-  proved require @is_on_block(at, cycles), block.is_at(at, cycles)
+  proved require @is_on_block(at, cycles)
   proved require @long_lifetimes.is_empty()
     or readings.size == blocks.count_for(cycles) * block_size
   proved require if @steps.saves { @has_bank(bank, readings, cycles, first) }
@@ -59,11 +75,11 @@ inline fn Group.draw_block(
   var short = no_rows
   if @steps.saves {
     for j in 0..block_size {
-      short[j] = @draw_down(block.data[j], at, j, edit bank, edit readings, cycles)
+      short[j] = @draw_down(used[j], at, j, edit bank, edit readings, cycles)
     }
   } else {
     for j in 0..block_size {
-      for k in 0..width { short[j][k] = excess(block.data[j], @allowance[k]) }
+      for k in 0..width { short[j][k] = excess(used[j][k], @allowance[k]) }
       proof allowances_are_all(self, short[j], cycles, first + j)
     }
   }
@@ -129,9 +145,7 @@ inline fn Group.count_days(
       passes[j] = @start_passes(after, heavy, short[j], edit slow[j], cycles, proof_only(first + j))
     }
 
-    for k in 0..width {
-      days.passes[k] += passes[0][k] + passes[1][k] + passes[2][k] + passes[3][k]
-    }
+    days.add_passes(passes)
   }
 
   prove every j in 0..block_size {
@@ -143,10 +157,20 @@ inline fn Group.count_days(
     days_without_passes(@run(k, cycles), first + j)
   }
 
+  days.add_slow_days(slow)
+}
+
+inline fn DayTotals.add_passes(edit self, passes: [DayRow; block_size]) {
   for k in 0..width {
-    days.slow[k] += slow[0][k] + slow[1][k] + slow[2][k] + slow[3][k]
+    @passes[k] += passes[0][k] + passes[1][k] + passes[2][k] + passes[3][k]
+  }
+}
+
+inline fn DayTotals.add_slow_days(edit self, slow: [DayRow; block_size]) {
+  for k in 0..width {
+    @slow[k] += slow[0][k] + slow[1][k] + slow[2][k] + slow[3][k]
     most = max(max(slow[0][k], slow[1][k]), max(slow[2][k], slow[3][k]))
-    days.most_slow[k] = max(days.most_slow[k], most)
+    @most_slow[k] = max(@most_slow[k], most)
   }
 }
 
@@ -165,7 +189,7 @@ type Bank {
 // Returns the data that they didn't cover. `readings` keeps `deposited` for the long lifetimes.
 inline fn Group.draw_down(
   self,
-  used: u32,
+  used: Row,
   block: Size,
   j: Size,
   edit bank: Bank,
@@ -175,15 +199,14 @@ inline fn Group.draw_down(
   spec n = block * block_size + j
   spec count = blocks.count_for(cycles) * block_size
   proved require @is_packed(), j < block_size, n < count, cycles.size <= max_cycles
-  proved require used == cycle_at(cycles, n).data,
-    @long_lifetimes.is_empty() or readings.size == count
+  proved require @long_lifetimes.is_empty() or readings.size == count
   proved require @holds_counts(cycles, count), @has_bank(bank, readings, cycles, n)
   claim @has_bank(bank, readings, cycles, n + 1) and @is_short(result, cycles, n)
 
   // Each kilobyte is assigned exactly once, and neither source gives more than it has.
   claim every k in 0..width {
     draw = @run(k, cycles).draw(n)
-    draw.from_saved + draw.from_allowance + result[k] == used
+    draw.from_saved + draw.from_allowance + result[k] == used[k]
       and draw.from_saved <= (old bank).balance[k]
       and draw.from_allowance <= @allowance[k]
   }
@@ -200,9 +223,9 @@ inline fn Group.draw_down(
 
     proof model.bank_steps(@run(k, cycles), n)
     proof readings_are_enough(@run(k, cycles), n, count)
-    from_saved = min(excess(used, @before_saved[k]), bank.balance[k])
-    from_allowance = min(used - from_saved, @allowance[k])
-    short[k] = used - from_saved - from_allowance
+    from_saved = min(excess(used[k], @before_saved[k]), bank.balance[k])
+    from_allowance = min(used[k] - from_saved, @allowance[k])
+    short[k] = used[k] - from_saved - from_allowance
 
     kept = min(bank.balance[k] - from_saved, bank.deposited[k] -% bank.out_of_date[k])
     deposit = min(@allowance[k] - from_allowance, excess(@saved_cap[k], kept))
@@ -365,19 +388,9 @@ inline fn Group.start_passes(
     passes[k] = min(days[k], @pass_limit[k])
     without_pass = days[k] - passes[k]
 
-    // The earliest short day only needs a pass for what it used after the plan ran out.
-    earliest = max(days[k], 1) - 1
-    earliest_bit = u32(1) << earliest
-    later_bits = heavy[k] & (earliest_bit - 1)
-    outruns_pass = after[earliest] < excess(short[k], @pass_size[k])
-    bits = if outruns_pass { later_bits | earliest_bit } else { later_bits }
+    bits = days_over_pass(after, heavy[k], short[k], days[k], @pass_size[k])
 
     proof {
-      prove every day in 0..32 {
-        has_bit32(bits, day)
-          == (day < earliest and has_bit32(heavy[k], day) or day == earliest and outruns_pass)
-      }
-
       shares_are_heavy(wanted, heavy[k])
       slow_days_are_bits(wanted, bits)
     }
@@ -387,6 +400,27 @@ inline fn Group.start_passes(
   }
 
   passes
+}
+
+// Returns the short days whose part of the shortfall is more than a pass.
+inline fn days_over_pass(
+  data_after: [u32; 32],
+  heavy: u32,
+  short: u32,
+  short_days: u32,
+  pass_size: u32,
+) -> u32 {
+  require short_days <= max_cycle_days
+
+  // The earliest short day only needs a pass for what it used after the plan ran out.
+  earliest = max(short_days, 1) - 1
+  earliest_bit = u32(1) << earliest
+  later_bits = heavy & (earliest_bit - 1)
+  if data_after[earliest] < excess(short, pass_size) {
+    later_bits | earliest_bit
+  } else {
+    later_bits
+  }
 }
 
 fn reciprocal_of(size: u32) -> u32 {

@@ -220,6 +220,37 @@ test "they match at the largest prices that lanes take, and past them" (scale: S
   expect_plain_answers(case)
 }
 
+test "they match at the largest prices abroad that lanes take, and past them" (
+  scale: Scale,
+  _run: u32,
+) {
+  var case = any_case(scale, most_cycles: 2).abroad()
+  one_in = sim.one_of([4, 100])
+  for edit plan in case.plans {
+    price = Money.units((1 << 27) - 1 + Int(Sim.below(one_in) == 0))
+    edit roaming = plan.roaming else continue
+    roaming.daily_fee = price
+    if edit roaming.travel_top_up is some(top_up) { top_up.price = price }
+    if roaming.minutes is :charged(_) { roaming.minutes = :charged(price) }
+    if roaming.texts is :charged(_) { roaming.texts = :charged(price) }
+  }
+
+  expect_plain_answers(case)
+}
+
+test "they match when only a few of a long history's cycles have use abroad" (
+  scale: Scale,
+  _run: u32,
+) {
+  var case = any_long_case(scale).abroad()
+  month = 1 + Sim.below(12)
+  for edit record in case.usage {
+    if record.date.month != month { record.line_abroad = none }
+  }
+
+  expect_plain_answers(case)
+}
+
 test "they match when no day is idle, whatever the billing day" (scale: Scale, _run: u32) {
   var case = any_case(scale, most_cycles: 4)
   case.billing_day = 1 + Sim.below(31)
@@ -229,6 +260,7 @@ test "they match when no day is idle, whatever the billing day" (scale: Scale, _
   })
 
   expect_plain_answers(case)
+  expect_plain_answers(case.abroad())
 }
 
 // The plain version starts in January, which has every billing day, and the package skips some of
