@@ -15,39 +15,32 @@ pub data Abroad {
   days: u32 = 0,
 }
 
-// A record of nothing isn't use, wherever it was made.
-fn Usage.is_use_abroad(self) -> Bool {
-  @line_abroad is not none and (@data > 0 or @minutes > 0 or @texts > 0)
-}
+// Each date's use abroad, and the lines that had any, with bit n for line n + 1.
+type SlotsAbroad { slots: List<Slot>, lines: List<u32> }
 
-// `all` has the slots of all of the usage, which has already been put in the cycles.
-simd fn fill_abroad(edit cycles: [Cycle], all: [Slot], usage: [Usage]) {
-  require cycles.size > 0
+fn add_up_abroad(marked: [Usage], first_slot: Int, slot_count: Size) -> SlotsAbroad {
+  var slots = List<Slot>.filled(slot_count, [0; 4]), lines = List.filled(slot_count, u32(0))
+  for record in marked {
+    _ = add(record, first_slot, edit slots)
 
-  first_slot = slot_of(cycles[0].first_day)
-  var slots = List<Slot>.filled(all.size, [0; 4]), lines = List.filled(all.size, u32(0))
-  for record in usage {
-    if record.line_abroad is some(line) and record.is_use_abroad() {
-      _ = add(record, first_slot, edit slots)
+    // A record of nothing isn't use, wherever it was made.
+    if record.line_abroad is some(line)
+        and (record.data > 0 or record.minutes > 0 or record.texts > 0) {
       lines[slot_of(record.date) - first_slot] |= u32(1) << (line - 1)
     }
   }
 
-  for edit cycle in cycles {
-    start = slot_of(cycle.first_day) - first_slot
-    end = slot_of(cycle.last_day) - first_slot + 1
-    line_days = lines[start..end].sum(bits => bits.count_ones())
-    if line_days > 0 {
-      cycle.abroad = Abroad.of(slots[start..end], all[start..end], u32(line_days))
-    }
-  }
+  SlotsAbroad { slots, lines }
 }
 
-// `slots` has a cycle's use abroad, and `all` has all of its use, which tells its busy days.
-inline fn Abroad.of(slots: [Slot], all: [Slot], line_days: u32) -> Abroad {
-  require slots.size == all.size
+// `all` has the slots that the cycle was filled from, and the others have just its use abroad.
+simd fn Cycle.fill_abroad(edit self, all: [Slot], slots: [Slot], lines: [u32]) {
+  require all.size == slots.size == lines.size, all.size <= max_cycle_slots
 
-  var abroad = Abroad { line_days }, busy: Size = 0
+  line_days = lines.sum(bits => bits.count_ones())
+  if line_days == 0 { return }
+
+  var abroad = Abroad { line_days: u32(line_days) }, busy: Size = 0
   for at, slot in reverse slots {
     abroad.data_after[busy] = abroad.data
     abroad.data += slot[0]
@@ -59,7 +52,7 @@ inline fn Abroad.of(slots: [Slot], all: [Slot], line_days: u32) -> Abroad {
   abroad.data_after[busy..].fill(abroad.data)
   after = abroad.data_after
   abroad.days = masks.bitmask_x32(day => after[day] < after[min(day + 1, max_cycle_days)])
-  abroad
+  @abroad = abroad
 }
 
 // The data that was used after a busy day, leaving out the last `past` kilobytes abroad.

@@ -360,8 +360,13 @@ simd fn fill(edit cycles: [Cycle], usage: [Usage], schedule: ProofOnly<Schedule>
   first_slot = slot_of(cycles[0].first_day)
   slot_count = slot_of(cycles[cycles.size - 1].last_day) - first_slot + 1
   var slots = List<Slot>.filled(slot_count, [0; 4])
-  var has_marks = false
-  if not add_up(usage, first_slot, edit slots, edit has_marks) { return false }
+  var marked = List<Size>()
+  if not add_up(usage, first_slot, edit slots, edit marked) { return false }
+  abroad = if marked.is_empty() {
+    none
+  } else {
+    add_up_abroad(marked.map(at => usage[at]), first_slot, slot_count)
+  }
 
   for n, edit cycle in cycles {
     // Each cycle so far has its own usage.
@@ -373,19 +378,21 @@ simd fn fill(edit cycles: [Cycle], usage: [Usage], schedule: ProofOnly<Schedule>
     proof gap_is_empty(slots[start..end], usage, schedule, n, cycle)
     if not cycle.fill(slots[start..end]) { return false }
     proof busy_slots_are_usage(slots[start..end], usage, cycle)
+    if abroad is some(away) {
+      cycle.fill_abroad(slots[start..end], away.slots[start..end], away.lines[start..end])
+    }
   }
 
-  if has_marks { fill_abroad(edit cycles, slots, usage) }
   true
 }
 
-// Returns false if a record has no slot. It also notes whether any is marked as abroad, which
-// spares most households a second pass over their records.
+// Returns false if a record has no slot. `marked` gets the positions of those from abroad, since
+// one branch here costs less than a second pass.
 inline fn add_up(
   usage: [Usage],
   first_slot: Int,
   edit slots: [Slot],
-  edit has_marks: Bool,
+  edit marked: List<Size>,
 ) -> Bool {
   proved require holds_usage(slots, first_slot, usage[..0])
   claim result == all_have_slots(usage, first_slot, first_slot + slots.size)
@@ -398,7 +405,7 @@ inline fn add_up(
     usage.prefetch(at + lookahead)
     for k in 0..records_per_fetch {
       if not add(usage[at + k], first_slot, edit slots) { return false }
-      has_marks |= usage[at + k].line_abroad is not none
+      if usage[at + k].line_abroad is not none { marked.push(at + k) }
     }
 
     at += records_per_fetch
@@ -406,7 +413,7 @@ inline fn add_up(
 
   for last in at..usage.size {
     if not add(usage[last], first_slot, edit slots) { return false }
-    has_marks |= usage[last].line_abroad is not none
+    if usage[last].line_abroad is not none { marked.push(last) }
   }
 
   true
