@@ -159,7 +159,13 @@ pub simd fn Lanes.replay(
       }
 
       proof heavy_days_are_there(self, group, household, cycles, catalog)
-      totals = group.replay(household, proof_only(cycles))
+
+      // A household that stayed at home gets its own loop, with no tests for use abroad.
+      totals = if was_abroad {
+        group.replay(household, true, proof_only(cycles))
+      } else {
+        group.replay(household, false, proof_only(cycles))
+      }
     }
 
     prove every k in 0..width { totals.has_tally(k, group.run(k, cycles).tally(cycles.size)) } by {

@@ -47,6 +47,7 @@ type Travel {
   // That of each cycle, four at a time, and that of just the cycles that have any.
   blocks: List<BlockAbroad>,
   trips: List<Abroad>,
+  heaviest_trip: u32,
   minutes: u32,
   texts: u32,
   // These are like a Household's, but count only use at home.
@@ -59,12 +60,13 @@ type BlockAbroad = [Abroad; block_size]
 // Returns none if the data abroad adds up to more than a lane holds.
 inline fn Lanes.travel(self, cycles: [Cycle]) -> Travel? {
   var all = List.filled(cycles.size.ceil_div(block_size), [Abroad {}; block_size])
-  var trips = List<Abroad>(), data = 0, minutes = 0, texts = 0
+  var trips = List<Abroad>(), heaviest_trip: u32 = 0, data = 0, minutes = 0, texts = 0
   for at, cycle in cycles {
     if cycle.abroad.line_days == 0 { continue }
 
     all[at / block_size][at % block_size] = cycle.abroad
     trips.push(cycle.abroad)
+    heaviest_trip = max(heaviest_trip, cycle.abroad.data)
     data += cycle.abroad.data
     minutes += cycle.abroad.minutes
     texts += cycle.abroad.texts
@@ -74,6 +76,7 @@ inline fn Lanes.travel(self, cycles: [Cycle]) -> Travel? {
   Travel {
     blocks: all,
     trips,
+    heaviest_trip,
     minutes: u32(minutes),
     texts: u32(texts),
     extra_minutes: extra_use(
@@ -103,12 +106,13 @@ inline fn Group.roam(self, travel: Travel, edit totals: Totals) {
     }
   }
 
-  for trip in travel.trips {
-    if trip.data <= terms.first_top_up_after { continue }
-
-    for k in 0..width {
-      bought = min(excess(trip.data, terms.fair_use[k]), terms.top_up_room[k])
-      top_ups[k] = top_ups[k] +% blocks_in(bought, terms.top_up_size[k], terms.top_up_reciprocal[k])
+  if travel.heaviest_trip > terms.first_top_up_after {
+    for trip in travel.trips {
+      for k in 0..width {
+        bought = min(excess(trip.data, terms.fair_use[k]), terms.top_up_room[k])
+        top_ups[k] =
+          top_ups[k] +% blocks_in(bought, terms.top_up_size[k], terms.top_up_reciprocal[k])
+      }
     }
   }
 
@@ -133,10 +137,10 @@ inline fn Group.roam(self, travel: Travel, edit totals: Totals) {
 
 // Counts the slow days of a group whose plans never ran out, so only the fair-use limit slowed any.
 inline fn Group.count_limited_days(self, travel: Travel, edit totals: Totals) {
+  if travel.heaviest_trip <= @roaming.first_slowed_after { return }
+
   var all = zeros, most = zeros
   for trip in travel.trips {
-    if trip.data <= @roaming.first_slowed_after { continue }
-
     var slowed = zeros, days = zeros, rest = trip.days
     for k in 0..width { slowed[k] = excess(trip.data, @roaming.slowed_after[k]) }
     while rest != 0 {

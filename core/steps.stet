@@ -2,7 +2,7 @@
 
 part of lanes
 
-inline fn Group.replay(self, household: Household, cycles: Cycles) -> Totals {
+inline fn Group.replay(self, household: Household, was_abroad: Bool, cycles: Cycles) -> Totals {
   require household.blocks.size <= max_cycles
 
   spec count = household.blocks.size * block_size
@@ -24,13 +24,13 @@ inline fn Group.replay(self, household: Household, cycles: Cycles) -> Totals {
 
     var used = no_rows
     for j in 0..block_size { used[j] = [block.data[j]; width] }
-    if household.travel is some(travel) { @set_aside(travel.blocks[at], edit used) }
+    if was_abroad and household.travel is some(travel) { @set_aside(travel.blocks[at], edit used) }
 
     // This is the data that nothing has covered yet.
     var short = @draw_block(used, at, edit bank, edit readings, cycles)
     @top_up_block(edit short, edit top_ups, cycles, proof_only(at))
     if @steps.runs_out {
-      if household.travel is some(travel) and has_data(travel.blocks[at]) {
+      if was_abroad and household.travel is some(travel) and has_data(travel.blocks[at]) {
         @count_days_abroad(
           block,
           travel.blocks[at],
