@@ -2,9 +2,10 @@
 // bills that it gets back. They use only what a caller can see, and don't rely on the outcomes.
 
 import time { Date }
+import ./core/history { line_days_between }
 import ./planfit { Bill, Catalog, History, LineCount, Plan, Price, SavedAmount, SlowLimit, Usage }
 
-// Whatever the plan, its bills have all of the household's use, and no more.
+// Whatever the plan, its bills have all of the household's use, at home or abroad, and no more.
 pub proof fn every_unit_is_billed_once(
   first_day: Date,
   cycle_count: Int,
@@ -24,22 +25,38 @@ pub proof fn every_unit_is_billed_once(
         + bill.data.from_top_ups
         + bill.data.from_day_passes
         + bill.data.slowed
+        + bill.data.from_travel_top_ups
+        + bill.data.slowed_past_fair_use
+        + bill.data.not_served
     })
-      and usage.sum(record => record.minutes)
-        == bills.sum(bill => bill.included_minutes + bill.extra_minutes.count)
-      and usage.sum(record => record.texts)
-        == bills.sum(bill => bill.included_texts + bill.extra_texts.count)
+      and usage.sum(record => record.minutes) == bills.sum(bill => {
+        bill.included_minutes
+          + bill.extra_minutes.count
+          + bill.minutes_abroad.count
+          + bill.minutes_not_served
+      })
+      and usage.sum(record => record.texts) == bills.sum(bill => {
+        bill.included_texts
+          + bill.extra_texts.count
+          + bill.texts_abroad.count
+          + bill.texts_not_served
+      })
   }
 }
 
 spec fn cents_of(bills: [Bill]) -> Int { bills.sum(bill => bill.total.units) }
 
-// Whether a newcomer with this many lines could have the plan, and would put up with its bills.
-spec fn suits(plan: Plan, bills: [Bill], lines: Int, limit: SlowLimit) -> Bool {
-  not plan.is_closed and (plan.max_lines is not :up_to(most) or lines <= most) and match limit {
-    :per_cycle(days) => every bill in bills { bill.slow_days.size <= days }
-    :in_total(days) => bills.sum(bill => bill.slow_days.size) <= days
-  }
+// Whether a newcomer with this history and this many lines could have the plan, and would put up
+// with its bills.
+spec fn suits(plan: Plan, bills: [Bill], history: History, lines: Int, limit: SlowLimit) -> Bool {
+  is_served = plan.roaming is not none or not history.was_abroad()
+  is_served
+    and not plan.is_closed
+    and (plan.max_lines is not :up_to(most) or lines <= most)
+    and match limit {
+      :per_cycle(days) => every bill in bills { bill.slow_days.size <= days }
+      :in_total(days) => bills.sum(bill => bill.slow_days.size) <= days
+    }
 }
 
 pub proof fn advice_is_borne_out_by_the_bills(
@@ -62,7 +79,7 @@ pub proof fn advice_is_borne_out_by_the_bills(
     bills = comparison.bills(plan)
     cost = leaving_fee.units + plans[plan].joining_fee.units + cents_of(bills)
     plan != current
-      and suits(plans[plan], bills, lines, limit)
+      and suits(plans[plan], bills, history, lines, limit)
       and savings > 0
       and savings.units == cents_of(staying.bills()) - cost
   }
@@ -73,7 +90,7 @@ pub proof fn advice_is_borne_out_by_the_bills(
     bills = comparison.bills(other)
     cost = leaving_fee.units + plans[other].joining_fee.units + cents_of(bills)
     gain = cents_of(staying.bills()) - cost
-    if other != current and suits(plans[other], bills, lines, limit) and gain > 0 {
+    if other != current and suits(plans[other], bills, history, lines, limit) and gain > 0 {
       comparison.advise(current, leaving_fee, limit, saved) returns :switch(_, savings)
         and savings.units >= gain
     }
@@ -92,12 +109,72 @@ pub proof fn no_plan_beats_the_cheapest(
   claim if Catalog.new(plans).replay(history, lines) returns comparison {
     bills = comparison.bills(other)
     match comparison.cheapest(limit) {
-      none => not suits(plans[other], bills, lines, limit)
-      some(plan) => suits(plans[plan], comparison.bills(plan), lines, limit)
-        and if suits(plans[other], bills, lines, limit) {
+      none => not suits(plans[other], bills, history, lines, limit)
+      some(plan) => suits(plans[plan], comparison.bills(plan), history, lines, limit)
+        and if suits(plans[other], bills, history, lines, limit) {
           plans[plan].joining_fee.units + cents_of(comparison.bills(plan))
             <= plans[other].joining_fee.units + cents_of(bills)
         }
+    }
+  }
+}
+
+// A household that used anything abroad is never pointed to a plan with no roaming, even its own.
+pub proof fn travelers_get_roaming(
+  first_day: Date,
+  cycle_count: Int,
+  usage: [Usage],
+  billing_day: time.Day,
+  plans: [Plan],
+  lines: LineCount,
+  current: Size,
+  saved: [SavedAmount],
+  leaving_fee: Price,
+  limit: SlowLimit,
+) {
+  require current < plans.size,
+    any record in usage {
+      record.line_abroad is not none and (record.data > 0 or record.minutes > 0 or record.texts > 0)
+    }
+
+  claim if History.new(first_day, cycle_count, usage, billing_day) returns history
+      and Catalog.new(plans).replay(history, lines) returns comparison
+      and comparison.cheapest(limit) is some(plan) {
+    plans[plan].roaming is not none
+  }
+
+  claim if History.new(first_day, cycle_count, usage, billing_day) returns history
+      and Catalog.new(plans).replay(history, lines) returns comparison
+      and comparison.advise(current, leaving_fee, limit, saved) returns advice {
+    match advice {
+      :switch(plan, _) | :no_saving(plan) => plans[plan].roaming is not none
+      :stay => plans[current].roaming is not none
+      :nothing_fits => true
+    }
+  }
+}
+
+// A bill has no more daily fees than there were lines and days with use abroad in its cycle, or
+// than the plan's limit. It has fewer only at that limit.
+pub proof fn daily_fees_are_owed(
+  first_day: Date,
+  cycle_count: Int,
+  usage: [Usage],
+  billing_day: time.Day,
+  plans: [Plan],
+  lines: LineCount,
+  plan: Size,
+) {
+  require plan < plans.size
+  claim if History.new(first_day, cycle_count, usage, billing_day) returns history
+      and Catalog.new(plans).replay(history, lines) returns comparison {
+    every bill in comparison.bills(plan) {
+      owed = line_days_between(usage, bill.first_day, bill.last_day)
+      bill.daily_fees.count == match plans[plan].roaming?.max_daily_fees {
+        none => 0
+        some(:unlimited) => owed
+        some(:up_to(most)) => min(owed, most)
+      }
     }
   }
 }

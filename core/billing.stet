@@ -13,7 +13,7 @@ import ./bill { Bill, Charge, DataUse, SavedData }
 import ./brought { SavedAmount }
 import ./day_bits
 import ./history { Abroad, Calendar, Cycle, max_cycle_days }
-import ./model { Draw, Run, Shortfall, are_in_order, cycle_at, over }
+import ./model { Draw, Run, Shortfall, Trip, are_in_order, cycle_at, over }
 import ./outcome { Counts, Outcome, is_outcome_of }
 import ./plan { Plan }
 import ./rules
@@ -64,6 +64,7 @@ pub simd fn bills(
   spec run = Run { terms, cycles: calendar.cycles, brought }
   proved require calendar.is_sound(), run.cents(lines) <= Int.max_value()
   claim are_itemized(result, run, lines)
+  claim never panics
 
   prove every n in 0..run.cycles.size { run.cents_in_cycle(n, lines) <= Int.max_value() } by {
     model.cycle_is_part_of_total(run, n, run.cycles.size, lines)
@@ -72,14 +73,24 @@ pub simd fn bills(
   job: Job = proof_only(Billing { run, lines })
   var all = basic_bills(terms, calendar.cycles, lines, job)
   if calendar.was_abroad { roam(terms, calendar.cycles, edit all, job) }
+  proof if not calendar.was_abroad { step_is_needless(all, roamed, run, lines) }
   if terms.included_minutes < plenty or terms.included_texts < plenty {
     meter(terms, edit all, job)
+  }
+
+  proof if terms.included_minutes == plenty and terms.included_texts == plenty {
+    step_is_needless(all, metered, run, lines)
   }
 
   if terms.lifetime > 0 { use_saved_data(terms, brought, edit all, job) }
   proof if terms.lifetime == 0 { step_is_needless(all, drawn, run, lines) }
   if terms.top_up_room > 0 { buy_top_ups(terms, edit all, job) }
+  proof if terms.top_up_room == 0 { step_is_needless(all, topped_up, run, lines) }
   if terms.can_run_out() or calendar.was_abroad { run_out(terms, calendar, edit all, job) }
+  proof if not (terms.can_run_out() or calendar.was_abroad) {
+    step_is_needless(all, finished, run, lines)
+  }
+
   all
 }
 
@@ -118,11 +129,18 @@ inline fn basic_bills(terms: Terms, cycles: [Cycle], lines: LineCount, job: Job)
 
 inline fn roam(terms: Terms, cycles: [Cycle], edit all: [Bill], job: Job) {
   require all.size == cycles.size
+  proved require job.is_for(terms),
+    job.run.cycles == cycles,
+    are_at_stage(all, basic, job.run, job.lines)
+  claim are_at_stage(all, roamed, job.run, job.lines)
 
   roaming = terms.roaming
   for at, cycle in cycles {
+    invariant are_reaching(all, roamed, at, job.run, job.lines)
+
     if cycle.abroad.line_days == 0 { continue }
 
+    proof model.charges_are_part_of_cycle(job.run, at, job.lines)
     edit bill = all[at]
     aside = set_aside(roaming, cycle.abroad)
     from_allowance = min(cycle.data - aside.data, terms.allowance)
@@ -144,6 +162,12 @@ inline fn roam(terms: Terms, cycles: [Cycle], edit all: [Bill], job: Job) {
     bill.travel_top_ups = charge(bought.ceil_div(roaming.top_up_size), roaming.top_up_price)
     bill.minutes_abroad = charge(aside.minutes, roaming.minute_price)
     bill.texts_abroad = charge(aside.texts, roaming.text_price)
+    prove bill.total.units
+        + bill.daily_fees.cost.units
+        + bill.travel_top_ups.cost.units
+        + bill.minutes_abroad.cost.units
+        + bill.texts_abroad.cost.units
+      <= job.run.cents_in_cycle(at, job.lines)
     bill.total += bill.daily_fees.cost
       + bill.travel_top_ups.cost
       + bill.minutes_abroad.cost
@@ -161,12 +185,13 @@ inline fn set_aside(roaming: RoamingTerms, abroad: Abroad) -> Aside {
 }
 
 inline fn meter(terms: Terms, edit all: [Bill], job: Job) {
-  proved require job.is_for(terms), are_at_stage(all, basic, job.run, job.lines)
+  proved require job.is_for(terms), are_at_stage(all, roamed, job.run, job.lines)
   claim are_at_stage(all, metered, job.run, job.lines)
 
   for at, edit bill in all {
     invariant are_reaching(all, metered, at, job.run, job.lines)
 
+    proof model.charges_are_part_of_cycle(job.run, at, job.lines)
     bill.extra_minutes =
       charge(excess(bill.included_minutes, terms.included_minutes), terms.minute_price)
     bill.extra_texts = charge(excess(bill.included_texts, terms.included_texts), terms.text_price)
@@ -210,6 +235,7 @@ inline fn buy_top_ups(terms: Terms, edit all: [Bill], job: Job) {
   for at, edit bill in all {
     invariant are_reaching(all, topped_up, at, job.run, job.lines)
 
+    proof model.charges_are_part_of_cycle(job.run, at, job.lines)
     bought = min(bill.data.slowed, terms.top_up_room)
     bill.data.from_top_ups = bought
     bill.data.slowed -= bought
@@ -227,7 +253,10 @@ inline fn run_out(terms: Terms, calendar: Calendar, edit all: [Bill], job: Job) 
   for at, cycle in calendar.cycles {
     invariant are_reaching(all, finished, at, job.run, job.lines)
 
+    proof model.shortfall_is_sound(job.run, at)
+    proof model.charges_are_part_of_cycle(job.run, at, job.lines)
     proof model.passes_are_used(job.run.shortfall(at), 32)
+    proof if job.run.shortfall(at).amount == 0 { model.no_shortfall_no_days(job.run.shortfall(at)) }
     proof model.covers_all_but_slow_days(job.run.shortfall(at), 32)
     edit bill = all[at]
     if bill.data.slowed == 0 and bill.data.slowed_past_fair_use == 0 { continue }
@@ -241,6 +270,7 @@ inline fn run_out(terms: Terms, calendar: Calendar, edit all: [Bill], job: Job) 
       bill.total += bill.day_passes.cost
     }
 
+    proof model.slow_days_are_busy(job.run.shortfall(at))
     bill.slow_days = calendar.dates_of(cycle, short.slow)
   }
 }
@@ -259,6 +289,7 @@ pub simd fn count(terms: Terms, cycles: [Cycle], brought: [Kilobytes]) -> Counts
   spec run = Run { terms, cycles, brought }
   proved require are_in_order(cycles), cycles.size <= history.max_cycles
   claim result.are_of(run)
+  claim never panics
 
   var counts = Counts {}, bank = Bank.holding(brought), deposits = List.filled(cycles.size, u32(0))
   for at, cycle in cycles {
@@ -271,7 +302,13 @@ pub simd fn count(terms: Terms, cycles: [Cycle], brought: [Kilobytes]) -> Counts
       most_slow_days: counts.most_slow_days,
     }
 
+    invariant counts.charged() == run.charged(at)
+    invariant counts.extra_minutes == run.extra_minutes(at) <= at * plenty
+    invariant counts.extra_texts == run.extra_texts(at) <= at * plenty
+
     proof {
+      model.shortfall_is_sound(run, at)
+      model.charged_steps(run, at)
       model.bank_steps(run, at)
       model.brought_steps(run, at)
       model.deposit_is_added(run, at - terms.lifetime)
@@ -307,6 +344,13 @@ pub simd fn count(terms: Terms, cycles: [Cycle], brought: [Kilobytes]) -> Counts
 }
 
 inline fn count_abroad(roaming: RoamingTerms, abroad: Abroad, edit counts: Counts) {
+  spec before = old counts
+  proved require max(
+    max(counts.daily_fees, counts.travel_top_ups),
+    max(counts.minutes_abroad, counts.texts_abroad),
+  ) <= history.max_cycles * plenty
+  claim counts.charged() == before.charged().plus(model.trip_on(roaming, abroad))
+
   aside = set_aside(roaming, abroad)
   counts.daily_fees += min(abroad.line_days, roaming.daily_fee_limit)
   counts.travel_top_ups += min(aside.data, roaming.top_up_room).ceil_div(roaming.top_up_size)
@@ -329,24 +373,19 @@ inline fn draw_down(terms: Terms, used: Kilobytes, balance: Size) -> DataUse {
 // The data that a plan is short of is the last that was used in the cycle. Passes go to the
 // earliest days that had some of it, and each of those days is slow unless its pass was enough.
 inline fn walk_short_days(terms: Terms, cycle: Cycle, shortfall: Kilobytes) -> ShortDays {
-  spec wanted = Shortfall {
-    cycle,
-    amount: shortfall,
-    pass_size: terms.pass_size,
-    pass_limit: terms.pass_limit,
-  }
-
+  spec wanted = model.shortfall_on(terms, cycle, shortfall)
   proved require wanted.is_sound()
   claim result.passes == wanted.passes() and result.from_passes == wanted.covered()
   claim every day in 0..32 { has_bit32(result.slow, day) == wanted.is_slow(day) }
 
-  proof model.short_days_have_shares(wanted)
   proof model.passes_are_used(wanted, 32)
   proof model.covers_all_but_slow_days(wanted, 32)
   if cycle.abroad.data > terms.roaming.fair_use {
     return walk_past_fair_use(terms, cycle, shortfall)
   }
 
+  proof model.short_days_have_shares(wanted)
+  proof model.as_at_home(wanted)
   if shortfall == 0 { return ShortDays {} }
 
   short_days = masks.bitmask_x32(day => cycle.data_after[day] < shortfall)
@@ -377,17 +416,35 @@ inline fn walk_short_days(terms: Terms, cycle: Cycle, shortfall: Kilobytes) -> S
 // used abroad, and is no part of the shortfall. So a busy day may not be short, though an earlier
 // one is.
 inline fn walk_past_fair_use(terms: Terms, cycle: Cycle, shortfall: Kilobytes) -> ShortDays {
+  spec wanted = model.shortfall_on(terms, cycle, shortfall)
+  proved require wanted.is_sound()
+  claim result.passes == wanted.passes() and result.from_passes == wanted.covered()
+  claim every day in 0..32 { has_bit32(result.slow, day) == wanted.is_slow(day) }
+
+  proof model.covers_all_but_slow_days(wanted, 32)
+  proof if shortfall == 0 { model.no_shortfall_no_days(wanted) }
+  proof if terms.pass_limit == 0 { model.no_passes_cover_nothing(wanted) }
   abroad = cycle.abroad
   past = excess(abroad.data, terms.roaming.fair_use)
   slowed = excess(abroad.data, terms.roaming.slowed_after())
   limited_days = abroad.days & masks.bitmask_x32(day => abroad.data_after[day] < slowed)
+  prove every day in 0..32 {
+    has_bit32(limited_days, day) == model.is_limited(abroad, wanted.slowed, day)
+  }
+
   if shortfall == 0 { return ShortDays { slow: limited_days } }
 
   var after = [u32(0); 32], short = [u32(0); 32]
   for day in 0..32 { after[day] = min(cycle.as_home_after(day, past), shortfall) }
+  prove every day in 0..32 { after[day] <= after[min(day + 1, max_cycle_days)] } by {
+    model.use_only_rises(wanted, day, min(day + 1, max_cycle_days))
+  }
+
   for day in 0..32 {
     short[day] = after[min(day + 1, max_cycle_days)] - after[day]
   }
+
+  prove every day in 0..32 { short[day] == wanted.share_on(day) }
 
   short_days = masks.bitmask_x32(day => short[day] > 0)
   if terms.pass_limit == 0 { return ShortDays { slow: short_days | limited_days } }
@@ -398,7 +455,14 @@ inline fn walk_past_fair_use(terms: Terms, cycle: Cycle, shortfall: Kilobytes) -
     covered[day] = if u32(day) >= last_pass { min(short[day], terms.pass_size) } else { 0 }
   }
 
-  for day in 0..32 { from_passes += covered[day] }
+  proof model.passes_go_by_bits(wanted, short_days, last_pass)
+  prove every day in 0..32 { covered[day] == wanted.covered_on(day) }
+  for day in 0..32 {
+    invariant from_passes == wanted.covered_before(day)
+
+    from_passes += covered[day]
+  }
+
   ShortDays {
     passes: min(u32(short_days.count_ones()), terms.pass_limit),
     from_passes: u32(from_passes),

@@ -126,13 +126,10 @@ pub fn Comparison.bills(self, plan: Size) -> List<Bill> {
   spec cycles = @calendar.value.cycles
   claim result.size == cycles.size and rules.never_uses_expired_data(given, [], result)
   claim rules.have_all_use(result, cycles) and rules.add_up_to(result, @outcomes[plan])
-  claim every n in 0..result.size {
-    rules.hold_for_bill(given, [], result, n, cycles[n], @lines)
-  } by {
-    billing.bill_keeps_the_rules(given, [], result, @run(plan), @lines, n)
-  }
+  claim every n in 0..result.size { rules.hold_for_bill(given, [], result, n, cycles[n], @lines) }
 
   all = billing.bills(@plans.value[plan], @calendar.value, @lines, brought: [])
+  proof billing.bills_keep_the_rules(given, [], all, @run(plan), @lines)
   proof billing.saved_data_is_in_date(given, [], all, @run(plan), @lines)
   proof billing.no_use_is_lost(all, @run(plan), @lines, all.size)
   proof billing.outcome_is_their_sum(@outcomes[plan], all, @run(plan), @lines)

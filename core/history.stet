@@ -1,7 +1,7 @@
 // A household's dated usage, added up by billing cycle and by day.
 
 part abroad
-part proofs/calendar, proofs/days, proofs/totals
+part proofs/abroad, proofs/calendar, proofs/days, proofs/totals
 
 import masks
 import time { Date }
@@ -74,6 +74,8 @@ pub data Calendar {
 pub type History { internal readonly calendar: Frozen<Calendar> }
   claim @calendar.value.is_sound() and @calendar.value.keeps_its_schedule()
 
+pub spec fn History.was_abroad(self) -> Bool { @calendar.value.was_abroad }
+
 pub spec fn Cycle.is_busy(self, day: Int) -> Bool {
   0 <= day <= max_cycle_days and @data_after[day] < @data
 }
@@ -103,7 +105,10 @@ pub spec fn Calendar.has_dates_for(self, cycle: Cycle) -> Bool {
 // The other modules rely only on this and the next.
 pub spec fn Calendar.is_sound(self) -> Bool {
   1 <= @cycles.size <= max_cycles
-    and every cycle in @cycles { cycle.is_in_order() and @has_dates_for(cycle) }
+    and every cycle in @cycles {
+      cycle.is_in_order() and cycle.holds_abroad() and @has_dates_for(cycle)
+    }
+    and (@was_abroad or every cycle in @cycles { cycle.abroad.line_days == 0 })
 }
 
 pub spec fn Calendar.keeps_its_schedule(self) -> Bool {
@@ -238,6 +243,22 @@ pub fn History.new(
     every cycle in result.calendar.cycles { result.calendar.value.has_days_of(cycle, usage) }
   }
 
+  // The same goes for the part that was abroad, where each line counts once for each day.
+  claim if succeeds {
+    marked = from_abroad(usage)
+    every n, cycle in result.calendar.cycles {
+      (every kind in 0..kinds {
+        cycle.abroad.amount(kind) == used_in_cycle(marked, kind, billed, n)
+      })
+        and cycle.abroad.line_days == line_days_between(usage, cycle.first_day, cycle.last_day)
+        and result.calendar.value.has_days_abroad_of(cycle, marked)
+    }
+  }
+
+  claim if succeeds {
+    result.was_abroad() == any record in usage { record.is_use_abroad() }
+  }
+
   // No history is refused without cause.
   claim succeeds
     == (cycle_count > 0
@@ -274,6 +295,34 @@ pub fn History.new(
       cycles_add_up(calendar.cycles, schedule, usage, kind)
     }
 
+    prove every n, cycle in calendar.cycles {
+      (every kind in 0..kinds {
+        cycle.abroad.amount(kind) == used_in_cycle(from_abroad(usage), kind, schedule, n)
+      }) and calendar.has_days_abroad_of(cycle, from_abroad(usage))
+    } by {
+      slots_abroad_are_days(calendar, usage, schedule, n, cycle)
+    }
+
+    prove every n, cycle in calendar.cycles {
+      cycle.abroad.line_days == line_days_between(usage, cycle.first_day, cycle.last_day)
+    } by {
+      only_marked_records_count(usage, cycle.first_day, cycle.last_day)
+    }
+
+    prove every n, cycle in calendar.cycles {
+      (cycle.abroad.line_days > 0) == any record in usage {
+        record.is_use_abroad() and cycle_of(schedule, record.date) == n
+      }
+    } by {
+      any_use_is_a_line_day(usage, schedule, n, cycle.first_day, cycle.last_day)
+    }
+
+    prove every record in usage {
+      if record.is_use_abroad() {
+        calendar.cycles[cycle_of(schedule, record.date)].abroad.line_days > 0
+      }
+    }
+
     prove calendar.cycles.sum(cycle => cycle.amount(0)) == usage.sum(record => record.amount(0))
     prove calendar.cycles.sum(cycle => cycle.amount(1)) == usage.sum(record => record.amount(1))
     prove calendar.cycles.sum(cycle => cycle.amount(2)) == usage.sum(record => record.amount(2))
@@ -293,7 +342,9 @@ fn empty_calendar(schedule: Schedule, count: Int, usage: [Usage]) -> Calendar {
   }
 
   claim if succeeds {
-    every cycle in result.cycles { cycle.is_listed_in(result.dates) }
+    every cycle in result.cycles {
+      cycle.is_listed_in(result.dates) and cycle.abroad == Abroad {}
+    }
   }
 
   first_day = schedule.first_day
@@ -307,7 +358,7 @@ fn empty_calendar(schedule: Schedule, count: Int, usage: [Usage]) -> Calendar {
     invariant month_number(first) == month_number(first_day) + at
     invariant first.day == start_day(schedule, first)
     invariant cycles.size == at and are_months(schedule, cycles)
-    invariant every cycle in cycles { cycle.is_listed_in(dates) }
+    invariant every cycle in cycles { cycle.is_listed_in(dates) and cycle.abroad == Abroad {} }
 
     for fetch in 0..4 { usage.prefetch((4 * at + fetch) * records_per_fetch) }
 
@@ -347,12 +398,13 @@ inline fn slot_of(date: Date) -> Int { (date.year * 12 + date.month) * slots_per
 // Puts the usage in the cycles. Returns false if a record is outside them, or a total is too large.
 simd fn fill(edit cycles: [Cycle], usage: [Usage], schedule: ProofOnly<Schedule>) -> Bool {
   require cycles.size > 0
-  proved require are_months(schedule, cycles)
+  proved require are_months(schedule, cycles), every cycle in cycles { cycle.abroad == Abroad {} }
   claim cycles.size == old cycles.size
   claim every n, cycle in cycles { cycle.has_dates_of((old cycles)[n]) }
   claim if result {
     (every record in usage { 0 <= cycle_of(schedule, record.date) < cycles.size })
       and every n, cycle in cycles { cycle.is_filled(schedule, n, usage) }
+      and every n, cycle in cycles { cycle.is_filled_abroad(schedule, n, from_abroad(usage)) }
   }
 
   claim result or not fits(usage, schedule, cycles.size)
@@ -371,6 +423,8 @@ simd fn fill(edit cycles: [Cycle], usage: [Usage], schedule: ProofOnly<Schedule>
   for n, edit cycle in cycles {
     // Each cycle so far has its own usage.
     invariant every i in 0..n { cycles[i].is_filled(schedule, i, usage) }
+    invariant every i in 0..n { cycles[i].is_filled_abroad(schedule, i, from_abroad(usage)) }
+    invariant every i in n..cycles.size { cycles[i].abroad == Abroad {} }
 
     start = slot_of(cycle.first_day) - first_slot
     end = slot_of(cycle.last_day) - first_slot + 1
@@ -378,9 +432,29 @@ simd fn fill(edit cycles: [Cycle], usage: [Usage], schedule: ProofOnly<Schedule>
     proof gap_is_empty(slots[start..end], usage, schedule, n, cycle)
     if not cycle.fill(slots[start..end]) { return false }
     proof busy_slots_are_usage(slots[start..end], usage, cycle)
+    spec filled = cycle
     if abroad is some(away) {
+      proof slots_abroad_fit(
+        slots[start..end],
+        away.slots[start..end],
+        away.lines[start..end],
+        slot_of(cycle.first_day),
+        usage,
+      )
       cycle.fill_abroad(slots[start..end], away.slots[start..end], away.lines[start..end])
+      proof cycle_abroad_adds_up(
+        slots[start..end],
+        away.slots[start..end],
+        away.lines[start..end],
+        from_abroad(usage),
+        schedule,
+        n,
+        cycle,
+      )
     }
+
+    proof if abroad is none { nothing_is_abroad(schedule, n, cycle) }
+    prove cycle.is_filled(schedule, n, usage)
   }
 
   true
@@ -394,16 +468,22 @@ inline fn add_up(
   edit slots: [Slot],
   edit marked: List<Size>,
 ) -> Bool {
-  proved require holds_usage(slots, first_slot, usage[..0])
+  proved require holds_usage(slots, first_slot, usage[..0]), marked.is_empty()
   claim result == all_have_slots(usage, first_slot, first_slot + slots.size)
-  claim if result { holds_usage(slots, first_slot, usage) }
+  claim if result {
+    holds_usage(slots, first_slot, usage) and are_from_abroad(marked, usage, usage.size)
+  }
 
   var at: Size = 0
   while at + records_per_fetch <= usage.size {
     invariant at <= usage.size and holds_usage(slots, first_slot, usage[..at])
+    invariant are_from_abroad(marked, usage, at)
 
     usage.prefetch(at + lookahead)
     for k in 0..records_per_fetch {
+      invariant holds_usage(slots, first_slot, usage[..at + k])
+        and are_from_abroad(marked, usage, at + k)
+
       if not add(usage[at + k], first_slot, edit slots) { return false }
       if usage[at + k].line_abroad is not none { marked.push(at + k) }
     }
@@ -412,6 +492,8 @@ inline fn add_up(
   }
 
   for last in at..usage.size {
+    invariant holds_usage(slots, first_slot, usage[..last]) and are_from_abroad(marked, usage, last)
+
     if not add(usage[last], first_slot, edit slots) { return false }
     if usage[last].line_abroad is not none { marked.push(last) }
   }
@@ -439,7 +521,7 @@ inline fn add(record: Usage, first_slot: Int, edit slots: [Slot]) -> Bool {
 inline fn Cycle.fill(edit self, slots: [Slot]) -> Bool {
   require slots.size <= max_cycle_slots
   proved require fit_a_cycle(slots, @first_day)
-  claim @has_dates_of(old self)
+  claim @has_dates_of(old self) and @abroad == old @abroad
   claim if result { @is_in_order() and @has_busy_slots(slots) }
   claim result == every kind in 0..kinds { slot_total(slots, kind) <= most }
   claim if result {

@@ -5,16 +5,17 @@
 
 part packing, pricing, roaming, steps
 part proofs/household, proofs/lane_bank, proofs/lane_days, proofs/lane_outcomes, proofs/packed
+part proofs/lane_trips, proofs/lane_walk
 
 import masks
-import ./blocks { Block, DayRow, Rows, block_days, block_size, no_rows }
+import ./blocks { Block, DayRow, Days, Rows, block_days, block_size, no_rows }
 import ./day_bits
 import ./history { Abroad, Cycle, max_cycle_days, max_cycles }
-import ./model { Run, Shortfall, Tally, are_in_order, cycle_at, over }
+import ./model { Charged, Run, Shortfall, Tally, are_in_order, cycle_at, over }
 import ./outcome { Counts, Outcome, is_outcome_of }
 import ./palette { Palettes, Picks }
 import ./rows { Row, width, zeros }
-import ./terms { Terms, plenty }
+import ./terms { RoamingTerms, Terms, plenty }
 import ./units { LineCount, Money, Price, excess }
 
 // A catalog's plans, in groups that need the same steps and run out at similar times.
@@ -128,6 +129,7 @@ pub simd fn Lanes.replay(
 ) -> List<Unpriced> {
   require cycles.size <= max_cycles
   proved require @are_of(catalog), are_in_order(cycles), outcomes.size == catalog.size
+  proved require was_abroad or stayed_home(cycles)
   claim outcomes.size == catalog.size and are_right(result, catalog, cycles)
   claim every plan, outcome in outcomes {
     is_outcome_of(outcome, Run { terms: catalog[plan], cycles }, lines) or is_listed(plan, result)
@@ -168,22 +170,14 @@ pub simd fn Lanes.replay(
       }
     }
 
-    prove every k in 0..width { totals.has_tally(k, group.run(k, cycles).tally(cycles.size)) } by {
+    may_run_out = is_heavy and group.steps.runs_out
+    prove every k in 0..width { totals.has_drawn(k, group.run(k, cycles), may_run_out) } by {
       padding_adds_nothing(group.run(k, cycles), household.blocks.size * block_size)
-      if household.heaviest_cycle <= group.smallest_allowance {
-        light_use_adds_nothing(group.run(k, cycles), cycles.size)
-      }
+      if not is_heavy { light_use_buys_nothing(group.run(k, cycles), cycles.size) }
     }
 
-    totals.extra_minutes =
-      group.minute_picks.look_up(household.extra_minutes[group.minute_picks.palette])
-    totals.extra_texts = group.text_picks.look_up(household.extra_texts[group.text_picks.palette])
-    if household.travel is some(travel) {
-      if not (is_heavy and group.steps.runs_out) { group.count_limited_days(travel, edit totals) }
-      group.roam(travel, edit totals)
-    }
-
-    prove group.has_totals(totals, cycles)
+    proof extra_use_is_there(self, group, household, cycles, catalog)
+    group.count_the_rest(household, may_run_out, edit totals, proof_only(cycles))
     if group.prices is some(prices) {
       cents = prices.cents_for(totals, household)
       prove every k in 0..width { cents[k] == group.run(k, cycles).cents(lines) }
@@ -203,11 +197,44 @@ pub simd fn Lanes.replay(
   unpriced
 }
 
+// Adds the minutes, the texts and the use abroad to what the group drew of its data.
+inline fn Group.count_the_rest(
+  self,
+  household: Household,
+  may_run_out: Bool,
+  edit totals: Totals,
+  cycles: Cycles,
+) {
+  proved require @is_packed(), household.is_of(cycles), @has_extra_use(household, cycles)
+  proved require every k in 0..width { totals.has_drawn(k, @run(k, cycles), may_run_out) }
+  claim @has_totals(totals, cycles)
+  claim household.travel is not none or every k in 0..width { totals.charged(k) == Charged {} }
+
+  // If no lane ran out, only the fair-use limit can have slowed any day.
+  if not may_run_out and household.travel is some(travel) {
+    @count_limited_days(travel, edit totals, cycles)
+  }
+
+  proof if household.travel is none { no_trips_at_home(cycles) }
+  prove every k in 0..width { totals.has_tally(k, @run(k, cycles).tally(cycles.size)) } by {
+    if not may_run_out { only_fair_use_slows(@run(k, cycles), cycles.size) }
+  }
+
+  totals.extra_minutes = @minute_picks.look_up(household.extra_minutes[@minute_picks.palette])
+  totals.extra_texts = @text_picks.look_up(household.extra_texts[@text_picks.palette])
+  if household.travel is some(travel) { @roam(travel, edit totals, cycles) }
+  prove every k in 0..width { totals.are_of(k, @run(k, cycles)) } by {
+    trips_are_charged(@run(k, cycles), cycles.size)
+  }
+}
+
 // Returns none if its minutes, texts, lines or data abroad add up to more than a lane holds.
 inline fn Lanes.household(self, cycles: [Cycle], was_abroad: Bool, lines: LineCount) -> Household? {
   require cycles.size <= max_cycles
-  claim if result is some(household) and are_in_order(cycles) {
+  proved require are_in_order(cycles), was_abroad or stayed_home(cycles)
+  claim if result is some(household) {
     household.is_of(cycles)
+      and (household.travel is not none) == was_abroad
       and household.has_answers(self, cycles)
       and household.extra_line_months == cycles.size * (lines - 1)
   }

@@ -1,7 +1,7 @@
 // What a plan would have come to over the whole history.
 
 import ./history { max_cycles }
-import ./model { Run }
+import ./model { Charged, Run }
 import ./terms { Terms }
 import ./units { LineCount, Money, Price }
 
@@ -33,6 +33,15 @@ pub spec fn is_outcome_of(outcome: Outcome, run: Run, lines: Int) -> Bool {
     and outcome.most_slow_days_in_a_cycle == tally.most_slow_days
 }
 
+pub spec fn Counts.charged(self) -> Charged {
+  Charged {
+    daily_fees: @daily_fees,
+    top_ups: @travel_top_ups,
+    minutes: @minutes_abroad,
+    texts: @texts_abroad,
+  }
+}
+
 pub spec fn Counts.are_of(self, run: Run) -> Bool {
   count = run.cycles.size
   tally = run.tally(count)
@@ -40,6 +49,7 @@ pub spec fn Counts.are_of(self, run: Run) -> Bool {
     and @day_passes == tally.day_passes
     and @extra_minutes == run.extra_minutes(count)
     and @extra_texts == run.extra_texts(count)
+    and @charged() == run.charged(count)
     and @slow_days == tally.slow_days
     and @most_slow_days == tally.most_slow_days
 }
@@ -55,10 +65,7 @@ pub fn Counts.price(self, terms: Terms, cycle_count: Size, lines: LineCount) -> 
     + @day_passes * terms.pass_price.units
     + @extra_minutes * terms.minute_price.units
     + @extra_texts * terms.text_price.units
-    + @daily_fees * terms.roaming.daily_fee.units
-    + @travel_top_ups * terms.roaming.top_up_price.units
-    + @minutes_abroad * terms.roaming.minute_price.units
-    + @texts_abroad * terms.roaming.text_price.units
+    + @charged().cents(terms.roaming)
   claim match result {
     some(outcome) => outcome.total.units == exact
       and outcome.slow_days == @slow_days

@@ -59,12 +59,22 @@ fn price_row(plans: [Terms], price: fn(Terms) -> Price) -> PriceRow? {
 
 fn price_row_abroad(plans: [Terms], price: fn(Terms) -> Price) -> PriceRow? {
   require plans.size == width
+  claim if result is some(cents) {
+    every k in 0..width { cents[k] == price(plans[k]).units <= max_lane_price / 2 }
+  }
 
   cents = try price_row(plans, price)
   if cents.any(each_price => each_price > max_lane_price / 2) { none } else { cents }
 }
 
 inline fn Prices.cents_for(self, totals: Totals, household: Household) -> [Cents; width] {
+  proved require every k in 0..width {
+    max(max(@daily_fee[k], @travel_top_up[k]), max(@minute_abroad[k], @text_abroad[k]))
+      <= max_lane_price / 2
+  }
+
+  proved require household.travel is not none
+    or every k in 0..width { totals.charged(k) == Charged {} }
   claim every k in 0..width {
     result[k]
       == household.cycle_count * @monthly_fee[k]
@@ -73,6 +83,10 @@ inline fn Prices.cents_for(self, totals: Totals, household: Household) -> [Cents
         + totals.day_passes[k] * @day_pass[k]
         + totals.extra_minutes[k] * @minute[k]
         + totals.extra_texts[k] * @text[k]
+        + totals.daily_fees[k] * @daily_fee[k]
+        + totals.travel_top_ups[k] * @travel_top_up[k]
+        + totals.minutes_abroad[k] * @minute_abroad[k]
+        + totals.texts_abroad[k] * @text_abroad[k]
   }
 
   var cents: [Cents; width] = [0; width]

@@ -6,9 +6,9 @@
 import time { Date }
 import ./bill { Bill, Charge }
 import ./brought { SavedAmount }
-import ./history { Cycle }
+import ./history { Cycle, max_cycle_days }
 import ./outcome { Outcome }
-import ./plan { Limit, Metering, Plan }
+import ./plan { Limit, Metering, MeteringAbroad, Plan }
 
 // The rules for each bill.
 pub spec fn hold_for_bill(
@@ -30,6 +30,9 @@ pub spec fn hold_for_bill(
     and needs_each_top_up(plan, bill)
     and needs_each_day_pass(plan, bill, cycle)
     and is_at_list_price(plan, bill, lines)
+    and serves_abroad_by_its_terms(plan, bill, cycle)
+    and needs_each_travel_top_up(plan, bill)
+    and owes_each_daily_fee(plan, bill, cycle)
 }
 
 // Every kilobyte, minute and text of a cycle is on its bill, under exactly one heading.
@@ -37,30 +40,41 @@ pub spec fn assigns_each_unit_once(bill: Bill, cycle: Cycle) -> Bool {
   data = bill.data
   bill.first_day == cycle.first_day
     and bill.last_day == cycle.last_day
-    and data.from_saved
-        + data.from_allowance
-        + data.from_top_ups
-        + data.from_day_passes
-        + data.slowed
-      == cycle.data
-    and bill.included_minutes + bill.extra_minutes.count == cycle.minutes
-    and bill.included_texts + bill.extra_texts.count == cycle.texts
-    and bill.slow_days.is_empty() == (data.slowed == 0)
+    and data_on(bill) == cycle.data
+    and minutes_on(bill) == cycle.minutes
+    and texts_on(bill) == cycle.texts
+    and bill.slow_days.is_empty() == (data.slowed + data.slowed_past_fair_use == 0)
 }
 
 // So the bills together have all of the cycles' use.
 pub spec fn have_all_use(bills: [Bill], cycles: [Cycle]) -> Bool {
-  cycles.sum(cycle => cycle.data) == bills.sum(bill => {
-    bill.data.from_saved
-      + bill.data.from_allowance
-      + bill.data.from_top_ups
-      + bill.data.from_day_passes
-      + bill.data.slowed
-  })
-    and cycles.sum(cycle => cycle.minutes)
-      == bills.sum(bill => bill.included_minutes + bill.extra_minutes.count)
-    and cycles.sum(cycle => cycle.texts)
-      == bills.sum(bill => bill.included_texts + bill.extra_texts.count)
+  cycles.sum(cycle => cycle.data) == bills.sum(data_on)
+    and cycles.sum(cycle => cycle.minutes) == bills.sum(minutes_on)
+    and cycles.sum(cycle => cycle.texts) == bills.sum(texts_on)
+}
+
+// These add up all of a bill's headings.
+pub spec fn data_on(bill: Bill) -> Int {
+  data = bill.data
+  data.from_saved
+    + data.from_allowance
+    + data.from_top_ups
+    + data.from_day_passes
+    + data.slowed
+    + data.from_travel_top_ups
+    + data.slowed_past_fair_use
+    + data.not_served
+}
+
+pub spec fn minutes_on(bill: Bill) -> Int {
+  bill.included_minutes
+    + bill.extra_minutes.count
+    + bill.minutes_abroad.count
+    + bill.minutes_not_served
+}
+
+pub spec fn texts_on(bill: Bill) -> Int {
+  bill.included_texts + bill.extra_texts.count + bill.texts_abroad.count + bill.texts_not_served
 }
 
 // A bill draws no more than the bank and the allowance have, in the plan's order. It saves the rest
@@ -128,20 +142,85 @@ pub spec fn needs_each_top_up(plan: Plan, bill: Bill) -> Bool {
 }
 
 // There's one pass for each day that used data after the top-ups had run out, up to the limit. Each
-// of those days is slow unless it had a pass.
+// of those days is slow unless it had a pass. So is each that had data slowed past the fair-use
+// limit, pass or no pass, and a day that's both counts once.
 pub spec fn needs_each_day_pass(plan: Plan, bill: Bill, cycle: Cycle) -> Bool {
   data = bill.data
   count = bill.day_passes.count
-  short_days = cycle.data_after.count(after => after < data.from_day_passes + data.slowed)
-  short_days - count <= bill.slow_days.size <= short_days and match plan.day_pass {
-    none => count == 0 and data.from_day_passes == 0
-    some(pass) => count <= short_days
-      and count <= data.from_day_passes
-      and is_within(count, pass.per_cycle)
-      and (count == short_days or is_at(count, pass.per_cycle))
-      and (pass.data is not :up_to(size) or data.from_day_passes <= count * size)
-      and (count > 0 or data.from_day_passes == 0)
+  days = range_list(0, max_cycle_days)
+  short_days = days.count(day => is_short(bill, cycle, day))
+  limited_days = days.count(day => is_limited(bill, cycle, day))
+  either_days = days.count(day => is_short(bill, cycle, day) or is_limited(bill, cycle, day))
+  max(either_days - count, limited_days) <= bill.slow_days.size <= either_days
+    and match plan.day_pass {
+      none => count == 0 and data.from_day_passes == 0
+      some(pass) => count <= short_days
+        and count <= data.from_day_passes
+        and is_within(count, pass.per_cycle)
+        and (count == short_days or is_at(count, pass.per_cycle))
+        and (pass.data is not :up_to(size) or data.from_day_passes <= count * size)
+        and (count > 0 or data.from_day_passes == 0)
+    }
+}
+
+// Whether a busy day had some of the data that only a pass could cover. That's the last that was
+// used, leaving out the data abroad that was past the fair-use limit or wasn't served.
+pub spec fn is_short(bill: Bill, cycle: Cycle, day: Int) -> Bool {
+  if day < 0 or day >= max_cycle_days { return false }
+  data = bill.data
+  past = data.from_travel_top_ups + data.slowed_past_fair_use + data.not_served
+  after = cycle.data_after[day] - min(Int(cycle.abroad.data_after[day]), past)
+  from = cycle.data_after[day + 1] - min(Int(cycle.abroad.data_after[day + 1]), past)
+  after < min(from, data.from_day_passes + data.slowed)
+}
+
+// Whether it had some of the data that was slowed past the fair-use limit, which is the last
+// abroad.
+pub spec fn is_limited(bill: Bill, cycle: Cycle, day: Int) -> Bool {
+  after = cycle.abroad.data_after
+  0 <= day < max_cycle_days and after[day] < min(after[day + 1], bill.data.slowed_past_fair_use)
+}
+
+// Without roaming, all use abroad is unserved, and with it none is. Just the data past the fair-use
+// limit is set apart, and just the minutes and texts that have a price abroad.
+pub spec fn serves_abroad_by_its_terms(plan: Plan, bill: Bill, cycle: Cycle) -> Bool {
+  abroad = cycle.abroad
+  past = bill.data.from_travel_top_ups + bill.data.slowed_past_fair_use
+  unserved = (bill.data.not_served, bill.minutes_not_served, bill.texts_not_served)
+  match plan.roaming {
+    none => unserved == (abroad.data, abroad.minutes, abroad.texts)
+      and past == 0
+      and bill.minutes_abroad == Charge {}
+      and bill.texts_abroad == Charge {}
+    some(roaming) => unserved == (0, 0, 0)
+      and past == (if roaming.fair_use is :up_to(most) { max(abroad.data - most, 0) } else { 0 })
+      and is_metered_abroad(roaming.minutes, abroad.minutes, bill.minutes_abroad)
+      and is_metered_abroad(roaming.texts, abroad.texts, bill.texts_abroad)
   }
+}
+
+// One travel top-up fewer wouldn't have been enough. They're within the limit, at the plan's price,
+// and used up before anything is slowed past the fair-use limit.
+pub spec fn needs_each_travel_top_up(plan: Plan, bill: Bill) -> Bool {
+  used = bill.data.from_travel_top_ups
+  count = bill.travel_top_ups.count
+  top_up = plan.roaming?.travel_top_up else return bill.travel_top_ups == Charge {} and used == 0
+  (count - 1) * top_up.data < used <= count * top_up.data
+    and is_within(count, top_up.per_cycle)
+    and costs(bill.travel_top_ups, top_up.price.units)
+    and if bill.data.slowed_past_fair_use > 0 {
+      is_at(count, top_up.per_cycle) and used == count * top_up.data
+    }
+}
+
+// There's one fee for each line and day with use abroad, up to the limit, at the plan's price.
+pub spec fn owes_each_daily_fee(plan: Plan, bill: Bill, cycle: Cycle) -> Bool {
+  count = bill.daily_fees.count
+  roaming = plan.roaming else return bill.daily_fees == Charge {}
+  count <= cycle.abroad.line_days
+    and is_within(count, roaming.max_daily_fees)
+    and (count == cycle.abroad.line_days or is_at(count, roaming.max_daily_fees))
+    and costs(bill.daily_fees, roaming.daily_fee.units)
 }
 
 // Each charge is at the plan's price, and the total is their sum.
@@ -160,6 +239,10 @@ pub spec fn is_at_list_price(plan: Plan, bill: Bill, lines: Int) -> Bool {
         + bill.day_passes.cost.units
         + bill.extra_minutes.cost.units
         + bill.extra_texts.cost.units
+        + bill.daily_fees.cost.units
+        + bill.travel_top_ups.cost.units
+        + bill.minutes_abroad.cost.units
+        + bill.texts_abroad.cost.units
 }
 
 // An outcome is the sum of its bills.
@@ -195,6 +278,13 @@ spec fn is_metered(metering: Metering, included: Int, extra: Charge) -> Bool {
     :unlimited => extra.count == 0 and costs(extra, 0)
     :metered(most, price) =>
       included <= most and (extra.count == 0 or included == most) and costs(extra, price.units)
+  }
+}
+
+spec fn is_metered_abroad(metering: MeteringAbroad, used: Int, charged: Charge) -> Bool {
+  match metering {
+    :as_at_home => charged == Charge {}
+    :charged(price) => charged.count == used and costs(charged, price.units)
   }
 }
 

@@ -84,13 +84,12 @@ pub fn Staying.bills(self) -> List<Bill> {
   claim rules.have_all_use(result, cycles) and rules.add_up_to(result, @outcome)
   claim every n in 0..result.size {
     rules.hold_for_bill(@plan, @saved, result, n, cycles[n], @lines)
-  } by {
-    billing.bill_keeps_the_rules(@plan, @saved, result, run, @lines, n)
   }
 
   all = billing.bills(@terms, @calendar.value, @lines, @brought)
   proof last_days_are_kept(@saved, run, @calendar.value.schedule)
   proof billing.saved_data_is_in_date(@plan, @saved, all, run, @lines)
+  proof billing.bills_keep_the_rules(@plan, @saved, all, run, @lines)
   proof billing.no_use_is_lost(all, run, @lines, all.size)
   proof billing.outcome_is_their_sum(@outcome, all, run, @lines)
   all

@@ -7,8 +7,13 @@ inline fn Group.replay(self, household: Household, was_abroad: Bool, cycles: Cyc
 
   spec count = household.blocks.size * block_size
   proved require @is_packed(), household.is_of(cycles), @holds_counts(cycles, count)
-  proved require @has_heavy_days(household.heavy_days, cycles)
-  claim every k in 0..width { result.has_tally(k, @run(k, cycles).tally(count)) }
+  proved require @has_heavy_days(household.heavy_days, cycles),
+    was_abroad or household.travel is none
+  claim every k in 0..width {
+    tally = @run(k, cycles).tally(count)
+    result.has_tally(k, if @steps.runs_out { tally } else { Tally { top_ups: tally.top_ups } })
+      and result.charged(k) == Charged {}
+  }
 
   proof palettes_are_apart(@pass_size_picks.palette, 0, cycles)
   heavy_days = household.heavy_days.chunk(@pass_size_picks.palette, household.blocks.size)
@@ -19,12 +24,24 @@ inline fn Group.replay(self, household: Household, was_abroad: Bool, cycles: Cyc
     spec first = at * block_size
 
     // Each lane has the model's bank and totals for the blocks so far.
-    invariant @has_top_ups(top_ups, cycles, first) and @has_days(days, cycles, first)
+    invariant @has_top_ups(top_ups, cycles, first)
+    invariant if @steps.runs_out { @has_days(days, cycles, first) } else { days == DayTotals {} }
     invariant if @steps.saves { @has_bank(bank, readings, cycles, first) }
 
     var used = no_rows
     for j in 0..block_size { used[j] = [block.data[j]; width] }
     if was_abroad and household.travel is some(travel) { @set_aside(travel.blocks[at], edit used) }
+
+    prove every j in 0..block_size {
+      cycle = cycle_at(cycles, first + j)
+      if household.travel is some(travel) {
+        is_trip(travel.blocks[at][j], cycle)
+      } else {
+        cycle.abroad.data == 0
+      }
+    }
+
+    prove every j in 0..block_size { @is_used(used[j], cycles, first + j) }
 
     // This is the data that nothing has covered yet.
     var short = @draw_block(used, at, edit bank, edit readings, cycles)
@@ -44,10 +61,6 @@ inline fn Group.replay(self, household: Household, was_abroad: Bool, cycles: Cyc
         @count_days(block, heavy_days[at], short, edit days, cycles, proof_only(at))
       }
     }
-
-    prove every k in 0..width { days.are_in(k, @run(k, cycles).tally(first + block_size)) } by {
-      if not @steps.runs_out { block_never_runs_out(@run(k, cycles), first) }
-    }
   }
 
   Totals { top_ups, day_passes: days.passes, slow_days: days.slow, most_slow_days: days.most_slow }
@@ -65,7 +78,8 @@ inline fn Group.draw_block(
   cycles: Cycles,
 ) -> Rows {
   spec first = at * block_size
-  proved require @is_on_block(at, cycles)
+  proved require @is_on_block(at, cycles),
+    every j in 0..block_size { @is_used(used[j], cycles, first + j) }
   proved require @long_lifetimes.is_empty()
     or readings.size == blocks.count_for(cycles) * block_size
   proved require if @steps.saves { @has_bank(bank, readings, cycles, first) }
@@ -125,6 +139,7 @@ inline fn Group.count_days(
   proved require every j in 0..block_size {
     @is_shortfall(short[j], cycles, first + j)
       and @picks_heavy_days(heavy_days[j], cycles, first + j)
+      and cycle_at(cycles, first + j).abroad.data == 0
   }
 
   claim every k in 0..width { days.are_in(k, @run(k, cycles).tally(first + block_size)) } by {
@@ -161,12 +176,26 @@ inline fn Group.count_days(
 }
 
 inline fn DayTotals.add_passes(edit self, passes: [DayRow; block_size]) {
+  proved require every k in 0..width { @passes[k] <= 32 * 2 * max_cycles }
+  claim self == DayTotals { ..old self, passes: @passes }
+  claim every k in 0..width {
+    @passes[k] == (old @passes)[k] + passes[0][k] + passes[1][k] + passes[2][k] + passes[3][k]
+  }
+
   for k in 0..width {
     @passes[k] += passes[0][k] + passes[1][k] + passes[2][k] + passes[3][k]
   }
 }
 
 inline fn DayTotals.add_slow_days(edit self, slow: [DayRow; block_size]) {
+  proved require every k in 0..width { @slow[k] <= 32 * 2 * max_cycles }
+  claim @passes == old @passes
+  claim every k in 0..width {
+    most = max(max(slow[0][k], slow[1][k]), max(slow[2][k], slow[3][k]))
+    @slow[k] == (old @slow)[k] + slow[0][k] + slow[1][k] + slow[2][k] + slow[3][k]
+      and @most_slow[k] == max((old @most_slow)[k], most)
+  }
+
   for k in 0..width {
     @slow[k] += slow[0][k] + slow[1][k] + slow[2][k] + slow[3][k]
     most = max(max(slow[0][k], slow[1][k]), max(slow[2][k], slow[3][k]))
@@ -199,7 +228,7 @@ inline fn Group.draw_down(
   spec n = block * block_size + j
   spec count = blocks.count_for(cycles) * block_size
   proved require @is_packed(), j < block_size, n < count, cycles.size <= max_cycles
-  proved require @long_lifetimes.is_empty() or readings.size == count
+  proved require @is_used(used, cycles, n), @long_lifetimes.is_empty() or readings.size == count
   proved require @holds_counts(cycles, count), @has_bank(bank, readings, cycles, n)
   claim @has_bank(bank, readings, cycles, n + 1) and @is_short(result, cycles, n)
 
@@ -332,7 +361,7 @@ inline fn Group.buy_top_ups(
   claim every k in 0..width {
     run = @run(k, cycles)
     run.draw(n).from_saved + run.draw(n).from_allowance + run.from_top_ups(n) + short[k]
-        == cycle_at(cycles, n).data
+        == run.used(n)
       and run.from_top_ups(n) <= (top_ups[k] - (old top_ups)[k]) * @top_up_size[k]
   } by {
     model.tally_steps(@run(k, cycles), n)
@@ -369,6 +398,7 @@ inline fn Group.start_passes(
 ) -> DayRow {
   proved require @is_packed(), are_in_order(cycles), data_after == cycle_at(cycles, n).data_after
   proved require @is_shortfall(short, cycles, n), @are_short_days(days, cycles, n)
+  proved require cycle_at(cycles, n).abroad.data == 0
   proved require if 0 <= n < cycles.size {
     every k in 0..width { are_days_over(heavy[k], @pass_size[k], cycles[n]) }
   }
@@ -385,6 +415,8 @@ inline fn Group.start_passes(
     }
 
     spec wanted = @run(k, cycles).shortfall(n)
+    proof model.shortfall_is_sound(@run(k, cycles), n)
+    proof model.as_at_home(wanted)
     passes[k] = min(days[k], @pass_limit[k])
     without_pass = days[k] - passes[k]
 
@@ -411,6 +443,12 @@ inline fn days_over_pass(
   pass_size: u32,
 ) -> u32 {
   require short_days <= max_cycle_days
+  claim every day in 0..32 {
+    first = max(short_days, 1) - 1
+    has_bit32(result, day)
+      == (day < first and has_bit32(heavy, day)
+        or day == first and data_after[day] + pass_size < short)
+  }
 
   // The earliest short day only needs a pass for what it used after the plan ran out.
   earliest = max(short_days, 1) - 1

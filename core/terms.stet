@@ -52,6 +52,8 @@ pub data RoamingTerms {
   minute_price: Price = 0,
   text_price: Price = 0,
 }
+  where is_served
+    or top_up_room == 0 and daily_fee_limit == 0 and minute_price == 0 and text_price == 0
 
 pub type BlockSize = Kilobytes where it > 0
 
@@ -115,6 +117,7 @@ pub spec fn Terms.are_of(self, plan: Plan) -> Bool {
     and @max_lines == plan.max_lines
     and @is_closed == plan.is_closed
     and @allowance == amount_of(plan.data)
+    and @roaming.are_of(plan.roaming)
     and (@included_minutes, @minute_price) == metering_terms(plan.minutes)
     and (@included_texts, @text_price) == metering_terms(plan.texts)
     and (if has_limit and plan.rollover is some(rollover) {
@@ -141,6 +144,8 @@ pub spec fn Terms.are_of(self, plan: Plan) -> Bool {
 }
 
 fn RoamingTerms.of(given: Roaming?) -> RoamingTerms {
+  claim result.are_of(given)
+
   roaming = given else return RoamingTerms {}
   var terms = RoamingTerms {
     is_served: true,
@@ -160,6 +165,24 @@ fn RoamingTerms.of(given: Roaming?) -> RoamingTerms {
   }
 
   terms
+}
+
+pub spec fn RoamingTerms.are_of(self, given: Roaming?) -> Bool {
+  roaming = given else return self == RoamingTerms {}
+  @is_served
+    and @fair_use == amount_of(roaming.fair_use)
+    and @daily_fee_limit == amount_of(roaming.max_daily_fees)
+    and @daily_fee == roaming.daily_fee
+    and (@counts_minutes, @minute_price)
+      == (roaming.minutes == :as_at_home, price_abroad(roaming.minutes))
+    and (@counts_texts, @text_price) == (roaming.texts == :as_at_home, price_abroad(roaming.texts))
+    and if roaming.travel_top_up is some(top_up) {
+      @top_up_room == min(top_up.data * amount_of(top_up.per_cycle), plenty)
+        and @top_up_size == top_up.data
+        and @top_up_price == top_up.price
+    } else {
+      @top_up_room == 0
+    }
 }
 
 // A cycle's data abroad past this much is slowed. Data that isn't served is never slowed.

@@ -40,7 +40,7 @@ pub proof fn bank_steps(run: Run, n: Int) {
   spec lifetime = run.terms.lifetime
   spec before = run.draw(n - 1)
   spec draw = run.draw(n)
-  spec used = cycle_at(run.cycles, n).data
+  spec used = run.used(n)
   spec in_date = before.deposited - run.draw(n - max(lifetime, 1)).deposited
   spec kept = min(before.balance - draw.from_saved, in_date + run.brought_after(n))
   claim draw.from_saved == min(over(used, run.terms.before_saved), before.balance)
@@ -58,6 +58,6 @@ pub proof fn allowance_is_all(run: Run, n: Int) {
   require n >= 0, run.terms.lifetime == 0
 
   spec draw = run.draw(n)
-  claim draw.from_allowance == min(cycle_at(run.cycles, n).data, run.terms.allowance)
+  claim draw.from_allowance == min(run.used(n), run.terms.allowance)
   claim draw.from_saved == 0, draw.expired == 0, draw.added == 0, draw.balance == 0
 }

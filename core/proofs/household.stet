@@ -8,6 +8,7 @@ spec fn Household.is_of(self, cycles: [Cycle]) -> Bool {
     and blocks.are_of(@blocks, cycles)
     and (every cycle in cycles { cycle.data <= @heaviest_cycle })
     and @all_data == cycles.sum(cycle => cycle.data)
+    and if @travel is some(travel) { travel.is_of(cycles) } else { stayed_home(cycles) }
 }
 
 // Whether it has an answer for each value in the lanes' palettes.
@@ -15,6 +16,7 @@ spec fn Household.has_answers(self, lanes: Lanes, cycles: [Cycle]) -> Bool {
   is_extra_use(@extra_minutes, lanes.included_minutes, cycles, cycle => cycle.minutes)
     and is_extra_use(@extra_texts, lanes.included_texts, cycles, cycle => cycle.texts)
     and are_heavy_days(@heavy_days, lanes.pass_sizes, cycles)
+    and (@travel is not some(travel) or travel.has_answers(lanes, cycles))
 }
 
 spec fn is_extra_use(

@@ -69,6 +69,13 @@ spec fn Group.has_readings(self, readings: [Row], cycles: [Cycle], count: Int) -
   }
 }
 
+// Whether this is the data of cycle `n` that each lane treats as at home.
+spec fn Group.is_used(self, used: Row, cycles: [Cycle], n: Int) -> Bool {
+  require @terms.size == width
+
+  every k in 0..width { used[k] == @run(k, cycles).used(n) }
+}
+
 // Whether this is the data of cycle `n` that each lane's bank and allowance didn't cover.
 spec fn Group.is_short(self, short: Row, cycles: [Cycle], n: Int) -> Bool {
   require @terms.size == width
@@ -95,7 +102,7 @@ spec fn Group.is_on_block(self, at: Int, cycles: [Cycle]) -> Bool {
 proof fn allowances_are_all(group: Group, short: Row, cycles: [Cycle], n: Int) {
   require group.is_packed(), not group.steps.saves, n >= 0
   require every k in 0..width {
-    short[k] == over(cycle_at(cycles, n).data, group.allowance[k])
+    short[k] == over(group.run(k, cycles).used(n), group.allowance[k])
   }
 
   claim every k in 0..width { short[k] == group.run(k, cycles).draw(n).short }

@@ -93,7 +93,7 @@ proof fn block_is_tallied(run: Run, first: Int) {
 
 // With no passes, each short day is slow.
 proof fn days_without_passes(run: Run, n: Int) {
-  require are_in_order(run.cycles)
+  require are_in_order(run.cycles), cycle_at(run.cycles, n).abroad.data == 0
 
   spec short = run.shortfall(n)
   spec never_runs_out = run.terms.allowance + run.terms.top_up_room >= plenty
@@ -102,21 +102,9 @@ proof fn days_without_passes(run: Run, n: Int) {
     short.passes() == 0 and short.slow_days() == short.days()
   }
 
+  model.shortfall_is_sound(run, n)
+  model.as_at_home(short)
   model.slow_days_are_short(short, 0)
-}
-
-proof fn block_never_runs_out(run: Run, first: Int) {
-  require are_in_order(run.cycles),
-    first >= 0,
-    run.terms.allowance + run.terms.top_up_room >= plenty
-  claim run.tally(first + block_size)
-    == Tally { ..run.tally(first), top_ups: run.tally(first + block_size).top_ups }
-
-  block_is_tallied(run, first)
-  days_without_passes(run, first)
-  days_without_passes(run, first + 1)
-  days_without_passes(run, first + 2)
-  days_without_passes(run, first + 3)
 }
 
 proof fn top_ups_only_grow(run: Run, earlier: Int, count: Int) {
@@ -130,7 +118,7 @@ proof fn top_ups_only_grow(run: Run, earlier: Int, count: Int) {
 
 // The days without a pass are slow, and so are those whose share is more than a pass.
 proof fn slow_days_are_bits(short: Shortfall, bits: u32) {
-  require short.is_sound()
+  require short.is_sound(), short.past == 0
   require every day in 0..32 {
     has_bit32(bits, day) == (short.cycle.share_of(short.amount, day) > short.pass_size)
   }
@@ -138,6 +126,7 @@ proof fn slow_days_are_bits(short: Shortfall, bits: u32) {
   spec without_pass = short.days() - short.passes()
   claim short.slow_days() == without_pass + (bits >> without_pass).count_ones() <= short.days()
 
+  model.as_at_home(short)
   model.slow_bits_are_counted(short, bits, without_pass)
   model.slow_days_are_short(short, 0)
   days_are_slow_without_pass(short, without_pass)
@@ -156,10 +145,11 @@ proof fn shares_are_heavy(short: Shortfall, heavy: u32) {
 }
 
 proof fn days_are_slow_without_pass(short: Shortfall, end: Int) {
-  require short.is_sound(), 0 <= end <= short.days() - short.passes()
+  require short.is_sound(), short.past == 0, 0 <= end <= short.days() - short.passes()
   claim short.slow_days() == end + short.slow_days_from(end)
 
   model.short_days_have_shares(short)
+  model.as_at_home(short)
   if end > 0 { days_are_slow_without_pass(short, end - 1) }
 }
 

@@ -9,6 +9,30 @@ spec fn Totals.are_of(self, k: Int, run: Run) -> Bool {
   @has_tally(k, run.tally(count))
     and @extra_minutes[k] == run.extra_minutes(count)
     and @extra_texts[k] == run.extra_texts(count)
+    and @charged(k) == run.charged(count)
+}
+
+spec fn Totals.charged(self, k: Int) -> Charged {
+  require 0 <= k < width
+
+  Charged {
+    daily_fees: @daily_fees[k],
+    top_ups: @travel_top_ups[k],
+    minutes: @minutes_abroad[k],
+    texts: @texts_abroad[k],
+  }
+}
+
+// Whether a lane has its top-ups, and its passes and slow days if those were counted. If they
+// weren't, its plan never ran out.
+spec fn Totals.has_drawn(self, k: Int, run: Run, has_days: Bool) -> Bool {
+  require 0 <= k < width
+
+  tally = run.tally(run.cycles.size)
+  @has_tally(k, if has_days { tally } else { Tally { top_ups: tally.top_ups } })
+    and @charged(k) == Charged {}
+    and (has_days
+      or every cycle in run.cycles { cycle.data <= run.terms.allowance + run.terms.top_up_room })
 }
 
 spec fn Group.has_totals(self, totals: Totals, cycles: [Cycle]) -> Bool {
@@ -54,21 +78,25 @@ proof fn padding_adds_nothing(run: Run, count: Int) {
 
   if count > run.cycles.size {
     padding_adds_nothing(run, count - 1)
-    covered_cycle_adds_nothing(run, count - 1)
+    empty_cycle_adds_nothing(run, count - 1)
   }
 }
 
-proof fn light_use_adds_nothing(run: Run, count: Int) {
-  require are_in_order(run.cycles), every cycle in run.cycles { cycle.data <= run.terms.allowance }
-  claim run.tally(count) == Tally {}
+proof fn light_use_buys_nothing(run: Run, count: Int) {
+  require every cycle in run.cycles { cycle.data <= run.terms.allowance }
+  claim run.tally(count).top_ups == 0
 
   if count > 0 {
-    light_use_adds_nothing(run, count - 1)
-    covered_cycle_adds_nothing(run, count - 1)
+    light_use_buys_nothing(run, count - 1)
+    model.tally_steps(run, count - 1)
   }
 }
 
-proof fn covered_cycle_adds_nothing(run: Run, n: Int) {
-  require are_in_order(run.cycles), n >= 0, cycle_at(run.cycles, n).data <= run.terms.allowance
+proof fn empty_cycle_adds_nothing(run: Run, n: Int) {
+  require are_in_order(run.cycles), n >= run.cycles.size
   claim run.tally(n + 1) == run.tally(n)
+
+  model.tally_steps(run, n)
+  model.shortfall_is_sound(run, n)
+  model.no_shortfall_no_days(run.shortfall(n))
 }

@@ -14,6 +14,22 @@ spec fn Group.has_terms_in(self, k: Int, terms: Terms) -> Bool {
     and @top_up_reciprocal[k] == plenty / terms.top_up_size
     and @pass_size[k] == terms.pass_size
     and @pass_limit[k] == terms.pass_limit
+    and @roaming.has_terms_in(k, terms.roaming)
+}
+
+spec fn RoamingRows.has_terms_in(self, k: Int, terms: RoamingTerms) -> Bool {
+  require 0 <= k < width
+
+  @fair_use[k] == terms.fair_use
+    and @slowed_after[k] == terms.slowed_after()
+    and @top_up_room[k] == terms.top_up_room
+    and @top_up_size[k] == terms.top_up_size
+    and @top_up_reciprocal[k] == plenty / terms.top_up_size
+    and @daily_fee_limit[k] == terms.daily_fee_limit
+    and (@counts_minutes[k] != 0) == terms.counts_minutes
+    and (@counts_texts[k] != 0) == terms.counts_texts
+    and (terms.top_up_room == 0 or @first_top_up_after <= terms.fair_use)
+    and @first_slowed_after <= @slowed_after[k]
 }
 
 // Whether what the group knows about all of its plans is true of this one.
@@ -44,6 +60,12 @@ spec fn Prices.are_in(self, k: Int, terms: Terms) -> Bool {
     and @day_pass[k] == terms.pass_price.units
     and @minute[k] == terms.minute_price.units
     and @text[k] == terms.text_price.units
+    and @daily_fee[k] == terms.roaming.daily_fee.units
+    and @travel_top_up[k] == terms.roaming.top_up_price.units
+    and @minute_abroad[k] == terms.roaming.minute_price.units
+    and @text_abroad[k] == terms.roaming.text_price.units
+    and max(max(@daily_fee[k], @travel_top_up[k]), max(@minute_abroad[k], @text_abroad[k]))
+      <= max_lane_price / 2
 }
 
 spec fn Group.is_packed(self) -> Bool {

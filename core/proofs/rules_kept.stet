@@ -10,37 +10,104 @@ pub spec fn starts_with(run: Run, saved: [SavedAmount]) -> Bool {
   }
 }
 
-pub proof fn bill_keeps_the_rules(
+pub proof fn bills_keep_the_rules(
   plan: Plan,
   saved: [SavedAmount],
   all: [Bill],
   run: Run,
   lines: Int,
-  n: Int,
 ) {
   require run.terms.are_of(plan), are_in_order(run.cycles), are_itemized(all, run, lines)
-  require 0 <= n < all.size <= history.max_cycles, starts_with(run, saved)
+  require all.size <= history.max_cycles, starts_with(run, saved)
+  claim every n in 0..all.size {
+    rules.hold_for_bill(plan, saved, all, n, run.cycles[n], lines)
+  } by {
+    prove is_at_stage(all[n], finished, run, n, lines)
+    prove rules.opening_balance(saved, all, n) == run.draw(n - 1).balance
+    model.bank_steps(run, n)
+    bills_list_deposits(all, run, lines, min(n + 1 - run.terms.lifetime, n), n)
+    prove rules.expires_on_time(plan, saved, all, n)
+    bill_keeps_the_rules(plan, all, run, lines, n)
+  }
+}
 
-  spec opening = rules.opening_balance(saved, all, n)
+proof fn bill_keeps_the_rules(plan: Plan, all: [Bill], run: Run, lines: Int, n: Int) {
+  require run.terms.are_of(plan), are_in_order(run.cycles), are_itemized(all, run, lines)
+  require 0 <= n < all.size <= history.max_cycles
+
+  spec opening = run.draw(n - 1).balance
   claim rules.assigns_each_unit_once(all[n], run.cycles[n])
   claim rules.draws_what_it_has(plan, all[n], opening)
-  claim rules.expires_on_time(plan, saved, all, n)
   claim rules.uses_its_own_data_first(plan, all[n], opening)
   claim rules.needs_each_top_up(plan, all[n])
   claim rules.needs_each_day_pass(plan, all[n], run.cycles[n])
   claim rules.is_at_list_price(plan, all[n], lines)
+  claim rules.serves_abroad_by_its_terms(plan, all[n], run.cycles[n])
+  claim rules.needs_each_travel_top_up(plan, all[n])
+  claim rules.owes_each_daily_fee(plan, all[n], run.cycles[n])
 
   prove is_at_stage(all[n], finished, run, n, lines)
-  prove opening == run.draw(n - 1).balance
   model.bank_steps(run, n)
-  bills_list_deposits(all, run, lines, min(n + 1 - run.terms.lifetime, n), n)
 
   short = run.shortfall(n)
+  model.shortfall_is_sound(run, n)
   model.covers_all_but_slow_days(short, 32)
-  model.passes_are_used(short, 32)
-  model.short_days_are_counted(short, 32)
-  model.slow_days_are_short(short, 0)
   prove all[n].data.from_day_passes + all[n].data.slowed == short.amount
+  passes_are_needed(plan, run.terms, all[n], run.cycles[n])
+  travel_top_ups_are_needed(plan, run.terms.roaming, all[n], run.cycles[n].abroad)
+}
+
+proof fn passes_are_needed(plan: Plan, terms: Terms, bill: Bill, cycle: Cycle) {
+  spec data = bill.data
+  spec short = model.shortfall_on(terms, cycle, data.from_day_passes + data.slowed)
+
+  require terms.are_of(plan), short.is_sound(), plan.data != :unlimited or short.amount == 0
+  require data.from_travel_top_ups + data.slowed_past_fair_use + data.not_served == short.past
+  require data.slowed_past_fair_use == short.slowed, data.from_day_passes == short.covered()
+  require bill.day_passes.count == short.passes(), bill.slow_days.size == short.slow_days()
+
+  claim rules.needs_each_day_pass(plan, bill, cycle)
+
+  model.passes_are_used(short, 32)
+  days_are_counted(bill, short, 0)
+  if short.amount == 0 { model.only_limited_days_are_slow(short, 0) }
+}
+
+proof fn travel_top_ups_are_needed(plan: Plan, terms: RoamingTerms, bill: Bill, abroad: Abroad) {
+  require terms.are_of(plan.roaming), has_trip(bill, terms, model.trip_on(terms, abroad))
+  claim rules.needs_each_travel_top_up(plan, bill)
+
+  unfold model.blocks_for(bill.data.from_travel_top_ups, terms.top_up_size)
+}
+
+proof fn days_are_counted(bill: Bill, short: Shortfall, from: Int) {
+  spec data = bill.data
+
+  require short.is_sound(),
+    0 <= from <= max_cycle_days,
+    data.from_day_passes + data.slowed == short.amount
+  require data.from_travel_top_ups + data.slowed_past_fair_use + data.not_served == short.past
+  require data.slowed_past_fair_use == short.slowed
+
+  spec days = range_list(from, max_cycle_days)
+  spec cycle = short.cycle
+  spec either =
+    days.count(day => rules.is_short(bill, cycle, day) or rules.is_limited(bill, cycle, day))
+  claim days.count(day => rules.is_short(bill, cycle, day)) == short.short_days_from(from)
+  claim days.count(day => rules.is_limited(bill, cycle, day)) <= short.slow_days_from(from)
+  claim either - min(short.short_days_from(from), short.pass_limit)
+    <= short.slow_days_from(from)
+    <= either
+
+  decreases max_cycle_days - from
+
+  model.short_days_step(short, from)
+  if from < max_cycle_days {
+    days_are_counted(bill, short, from + 1)
+    prove days == [from] + range_list(from + 1, max_cycle_days)
+    prove rules.is_short(bill, cycle, from) == (short.share_on(from) > 0)
+    prove rules.is_limited(bill, cycle, from) == model.is_limited(cycle.abroad, short.slowed, from)
+  }
 }
 
 pub proof fn saved_data_is_in_date(

@@ -8,8 +8,9 @@ pub spec fn Run.cents_in_cycle(self, n: Int, lines: Int) -> Int {
     + (lines - 1) * @terms.extra_line_fee.units
     + @top_ups(n) * @terms.top_up_price.units
     + @shortfall(n).passes() * @terms.pass_price.units
-    + over(cycle.minutes, @terms.included_minutes) * @terms.minute_price.units
-    + over(cycle.texts, @terms.included_texts) * @terms.text_price.units
+    + extra_minutes_on(@terms, cycle) * @terms.minute_price.units
+    + extra_texts_on(@terms, cycle) * @terms.text_price.units
+    + Charged {}.plus(@trip(n)).cents(@terms.roaming)
 }
 
 // Nothing on a bill is rounded, so pricing the counts gives the sum of the cycles' prices.
@@ -19,9 +20,12 @@ pub proof fn cents_add_up(run: Run, n: Int, lines: Int) {
 
   unfold run.tally(n + 1)
   prove run.extra_minutes(n + 1)
-    == run.extra_minutes(n) + over(run.cycles[n].minutes, run.terms.included_minutes)
-  prove run.extra_texts(n + 1)
-    == run.extra_texts(n) + over(run.cycles[n].texts, run.terms.included_texts)
+    == run.extra_minutes(n) + extra_minutes_on(run.terms, run.cycles[n])
+  prove run.extra_texts(n + 1) == run.extra_texts(n) + extra_texts_on(run.terms, run.cycles[n])
+  charged_steps(run, n)
+  prove run.charged(n + 1).cents(run.terms.roaming)
+    == run.charged(n).cents(run.terms.roaming)
+      + Charged {}.plus(run.trip(n)).cents(run.terms.roaming)
 }
 
 pub proof fn cycle_is_part_of_total(run: Run, n: Int, count: Int, lines: Int) {
@@ -43,4 +47,26 @@ pub proof fn tally_steps(run: Run, n: Int) {
   claim after.day_passes == before.day_passes + short.passes()
   claim after.slow_days == before.slow_days + short.slow_days()
   claim after.most_slow_days == max(before.most_slow_days, short.slow_days())
+}
+
+pub proof fn charged_steps(run: Run, n: Int) {
+  require n >= 0
+  claim run.charged(n + 1) == run.charged(n).plus(run.trip(n))
+}
+
+// No charge is negative, so none is more than its bill's total.
+pub proof fn charges_are_part_of_cycle(run: Run, n: Int, lines: Int) {
+  require lines >= 1
+
+  spec terms = run.terms
+  spec trip = run.trip(n)
+  claim (lines - 1) * terms.extra_line_fee.units >= 0
+  claim run.top_ups(n) * terms.top_up_price.units >= 0
+  claim run.shortfall(n).passes() * terms.pass_price.units >= 0
+  claim extra_minutes_on(terms, cycle_at(run.cycles, n)) * terms.minute_price.units >= 0
+  claim extra_texts_on(terms, cycle_at(run.cycles, n)) * terms.text_price.units >= 0
+  claim trip.daily_fees * terms.roaming.daily_fee.units >= 0
+  claim trip.top_ups * terms.roaming.top_up_price.units >= 0
+  claim trip.minutes * terms.roaming.minute_price.units >= 0
+  claim trip.texts * terms.roaming.text_price.units >= 0
 }
