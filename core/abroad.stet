@@ -96,8 +96,7 @@ fn add_up_abroad(marked: [Usage], first_slot: Size, slot_count: Size) -> SlotsAb
 
   var slots = List<Slot>.filled(slot_count, [0; 4]), lines = List.filled(slot_count, u32(0))
   for at, record in marked {
-    invariant slots.size == lines.size == slot_count
-      and holds_usage(slots, first_slot, marked[..at])
+    // A date has a line's bit just if that line has used something there, so none counts twice.
     invariant holds_lines(lines, first_slot, marked[..at])
       and has_line_bits(lines, first_slot, marked[..at])
 

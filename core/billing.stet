@@ -83,13 +83,9 @@ pub simd fn bills(
   }
 
   if terms.lifetime > 0 { use_saved_data(terms, brought, edit all, job) }
-  proof if terms.lifetime == 0 { step_is_needless(all, drawn, run, lines) }
   if terms.top_up_room > 0 { buy_top_ups(terms, edit all, job) }
   proof if terms.top_up_room == 0 { step_is_needless(all, topped_up, run, lines) }
   if terms.can_run_out() or calendar.was_abroad { run_out(terms, calendar, edit all, job) }
-  proof if not (terms.can_run_out() or calendar.was_abroad) {
-    step_is_needless(all, finished, run, lines)
-  }
 
   all
 }
@@ -308,7 +304,6 @@ pub simd fn count(terms: Terms, cycles: [Cycle], brought: [Kilobytes]) -> Counts
 
     proof {
       model.shortfall_is_sound(run, at)
-      model.charged_steps(run, at)
       model.bank_steps(run, at)
       model.brought_steps(run, at)
       model.deposit_is_added(run, at - terms.lifetime)
@@ -389,7 +384,6 @@ inline fn walk_short_days(terms: Terms, cycle: Cycle, shortfall: Kilobytes) -> S
   if shortfall == 0 { return ShortDays {} }
 
   short_days = masks.bitmask_x32(day => cycle.data_after[day] < shortfall)
-  prove every day in 0..32 { has_bit32(short_days, day) == (day < wanted.days()) }
   proof model.low_bits_are_counted(short_days, wanted.days(), 0)
   if terms.pass_limit == 0 { return ShortDays { slow: short_days } }
 

@@ -432,7 +432,6 @@ simd fn fill(edit cycles: [Cycle], usage: [Usage], schedule: ProofOnly<Schedule>
     proof gap_is_empty(slots[start..end], usage, schedule, n, cycle)
     if not cycle.fill(slots[start..end]) { return false }
     proof busy_slots_are_usage(slots[start..end], usage, cycle)
-    spec filled = cycle
     if abroad is some(away) {
       proof slots_abroad_fit(
         slots[start..end],
@@ -454,7 +453,6 @@ simd fn fill(edit cycles: [Cycle], usage: [Usage], schedule: ProofOnly<Schedule>
     }
 
     proof if abroad is none { nothing_is_abroad(schedule, n, cycle) }
-    prove cycle.is_filled(schedule, n, usage)
   }
 
   true
@@ -477,13 +475,9 @@ inline fn add_up(
   var at: Size = 0
   while at + records_per_fetch <= usage.size {
     invariant at <= usage.size and holds_usage(slots, first_slot, usage[..at])
-    invariant are_from_abroad(marked, usage, at)
 
     usage.prefetch(at + lookahead)
     for k in 0..records_per_fetch {
-      invariant holds_usage(slots, first_slot, usage[..at + k])
-        and are_from_abroad(marked, usage, at + k)
-
       if not add(usage[at + k], first_slot, edit slots) { return false }
       if usage[at + k].line_abroad is not none { marked.push(at + k) }
     }
@@ -492,8 +486,6 @@ inline fn add_up(
   }
 
   for last in at..usage.size {
-    invariant holds_usage(slots, first_slot, usage[..last]) and are_from_abroad(marked, usage, last)
-
     if not add(usage[last], first_slot, edit slots) { return false }
     if usage[last].line_abroad is not none { marked.push(last) }
   }
@@ -668,7 +660,6 @@ pub inline fn Calendar.dates_of(self, cycle: Cycle, day_bits: u32) -> List<Date>
 
   if day_bits == 0 { return [] }
 
-  proof highest_bit_is_taken(day_bits)
   count = day_bits.count_ones()
   first = cycle.start + cycle.busy_days[day_bits.bit_width() - 1]
   last = cycle.start + cycle.busy_days[day_bits.trailing_zeros()]

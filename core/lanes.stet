@@ -241,7 +241,6 @@ inline fn Lanes.household(self, cycles: [Cycle], was_abroad: Bool, lines: LineCo
 
   var heaviest_cycle: u32 = 0, all_data = 0, all_minutes = 0, all_texts = 0
   for at, cycle in cycles {
-    invariant every n in 0..at { cycles[n].data <= heaviest_cycle }
     invariant all_data == cycles[..at].sum(done => done.data)
     invariant all_minutes == cycles[..at].sum(done => done.minutes)
     invariant all_texts == cycles[..at].sum(done => done.texts)

@@ -139,8 +139,6 @@ inline fn Group.put_outcomes(
         slow_days: totals.slow_days[k],
         most_slow_days_in_a_cycle: totals.most_slow_days[k],
       }
-
-      prove is_outcome_of(outcomes[@plans[k]], @run(k, cycles), lines)
     }
   }
 }

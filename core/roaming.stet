@@ -93,7 +93,6 @@ inline fn Lanes.travel(self, cycles: [Cycle]) -> Travel? {
 
   if data > plenty { return none }
   proof trips_are_sound(cycles)
-  prove cycles.sum(minutes_at_home) <= plenty and cycles.sum(texts_at_home) <= plenty
   Travel {
     blocks: all,
     trips,
@@ -237,7 +236,6 @@ inline fn Group.count_limited_days(self, travel: Travel, edit totals: Totals, cy
 
     var slowed = zeros
     for k in 0..width { slowed[k] = excess(trip.data, @roaming.slowed_after[k]) }
-    prove every k in 0..width { slowed[k] == model.trip_on(@terms[k].roaming, trip).slowed }
     days = limited_days(trip, slowed)
     for k in 0..width {
       all[k] = all[k] +% days[k]
@@ -422,9 +420,6 @@ inline fn Group.walk_days_abroad(
       and wanted.past == past[k]
       and wanted.slowed == slowed[k]
       and is_walked(wanted, Walk {}, has_passes, 0)
-  } by {
-    model.shortfall_is_sound(@run(k, cycles), n)
-    walk_starts(@run(k, cycles).shortfall(n), has_passes)
   }
 
   proof cycle_has_day_bits(@run(0, cycles).shortfall(n).cycle)
@@ -432,6 +427,8 @@ inline fn Group.walk_days_abroad(
   spec var from = 0
   while rest != 0 {
     invariant 0 <= from < 32 and day_bits.are_from(rest, abroad.days, from)
+
+    // Each lane has the model's bits for the days abroad so far, and has set their data aside.
     invariant every k in 0..width {
       is_walked(@run(k, cycles).shortfall(n), walk_in(k, days, set_aside), has_passes, from)
     }
@@ -511,7 +508,6 @@ inline fn Group.start_passes_abroad(
   }
 
   prove every k in 0..width { are_short_bits(@run(k, cycles).shortfall(n), slow[k]) } by {
-    model.shortfall_is_sound(@run(k, cycles), n)
     short_bits_are_found(
       @run(k, cycles).shortfall(n),
       away.short[k],
@@ -571,7 +567,6 @@ inline fn Group.start_passes_abroad(
     passes[k] == wanted.passes() and day_bits.count(slow[k] | away.slow[k]) == wanted.slow_days()
   } by {
     wanted = @run(k, cycles).shortfall(n)
-    model.shortfall_is_sound(@run(k, cycles), n)
     if not @steps.has_passes {
       slow_bits_without_passes(wanted, away.short[k], away.slow[k], short[k], slow[k])
     }

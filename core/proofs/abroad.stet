@@ -223,20 +223,7 @@ proof fn runs_abroad_are_held(cycle: Cycle, low: Int, high: Int) {
 
   decreases high
 
-  if low < high {
-    runs_abroad_are_held(cycle, low, high - 1)
-    prove 0 <= cycle.abroad.used_on(high - 1) <= cycle.used_on(high - 1)
-  }
-}
-
-proof fn no_days_no_data(abroad: Abroad, end: Int) {
-  require 0 <= end <= max_cycle_days, every day in 0..max_cycle_days { abroad.used_on(day) == 0 }
-  claim abroad.data_after[end] == abroad.data_after[0]
-
-  if end > 0 {
-    no_days_no_data(abroad, end - 1)
-    prove abroad.used_on(end - 1) == 0
-  }
+  if low < high { runs_abroad_are_held(cycle, low, high - 1) }
 }
 
 proof fn days_abroad_are_held(cycle: Cycle) {
@@ -257,15 +244,9 @@ proof fn days_abroad_are_held(cycle: Cycle) {
   } by {
     runs_abroad_are_held(cycle, low, high)
   }
-
-  if abroad.days == 0 {
-    no_days_no_data(abroad, max_cycle_days)
-  } else {
-    highest_bit_is_taken(abroad.days)
-  }
 }
 
-pub proof fn none_abroad_is_held(cycle: Cycle) {
+proof fn none_abroad_is_held(cycle: Cycle) {
   require cycle.is_in_order(), cycle.abroad == Abroad {}
   claim cycle.holds_abroad()
 }
@@ -273,8 +254,6 @@ pub proof fn none_abroad_is_held(cycle: Cycle) {
 proof fn nothing_is_abroad(schedule: Schedule, n: Int, cycle: Cycle) {
   require cycle.is_in_order(), cycle.abroad == Abroad {}
   claim cycle.is_filled_abroad(schedule, n, [])
-
-  none_abroad_is_held(cycle)
 }
 
 proof fn line_days_join(usage: [Usage], from: Int, middle: Int, to: Int) {
@@ -291,8 +270,6 @@ proof fn lines_add_up(lines: [u32], first_slot: Int, usage: [Usage]) {
   if lines.size > 0 {
     lines_add_up(lines[..lines.size - 1], first_slot, usage)
     line_days_join(usage, first_slot, first_slot + lines.size - 1, first_slot + lines.size)
-  } else {
-    line_days_join(usage, first_slot, first_slot, first_slot)
   }
 }
 
@@ -325,12 +302,6 @@ proof fn cycle_abroad_adds_up(
   cycle_adds_up(slots, marked, schedule, n, cycle)
   lines_add_up(lines, first_slot, marked)
   slots_are_the_dates(marked, cycle.first_day, cycle.last_day)
-  prove every day in 0..max_cycle_days {
-    if cycle.is_busy(day) {
-      day < busy_slots(all, 0).size
-        and slot_for_day(cycle.first_day, cycle.busy_days[day]) == busy_slots(all, 0)[day]
-    }
-  }
 }
 
 proof fn slot_is_its_date(usage: [Usage], date: Date, schedule: Schedule) {
@@ -367,9 +338,6 @@ proof fn slots_abroad_are_days(
     }
   } by {
     date = calendar.date_of(cycle, day)
-    prove slot_of(date)
-      == slot_of(cycle.first_day) + slot_for_day(cycle.first_day, cycle.busy_days[day])
-    prove cycle_of(schedule, date) == n
     slot_is_its_date(marked, date, schedule)
   }
 }

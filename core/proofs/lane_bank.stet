@@ -131,7 +131,6 @@ proof fn readings_are_enough(run: Run, n: Int, count: Int) {
   model.bank_steps(run, n)
   model.deposits_are_bounded(run, max(n - max(lifetime, 1), -1), n - 1)
   model.deposit_is_added(run, n - max(lifetime, 1))
-  model.deposit_is_added(run, -1)
 }
 
 // A cycle's top-ups are rounded up by less than one.

@@ -102,7 +102,6 @@ proof fn days_without_passes(run: Run, n: Int) {
     short.passes() == 0 and short.slow_days() == short.days()
   }
 
-  model.shortfall_is_sound(run, n)
   model.as_at_home(short)
   model.slow_days_are_short(short, 0)
 }
@@ -148,7 +147,6 @@ proof fn days_are_slow_without_pass(short: Shortfall, end: Int) {
   require short.is_sound(), short.past == 0, 0 <= end <= short.days() - short.passes()
   claim short.slow_days() == end + short.slow_days_from(end)
 
-  model.short_days_have_shares(short)
   model.as_at_home(short)
   if end > 0 { days_are_slow_without_pass(short, end - 1) }
 }

@@ -96,7 +96,5 @@ proof fn empty_cycle_adds_nothing(run: Run, n: Int) {
   require are_in_order(run.cycles), n >= run.cycles.size
   claim run.tally(n + 1) == run.tally(n)
 
-  model.tally_steps(run, n)
-  model.shortfall_is_sound(run, n)
   model.no_shortfall_no_days(run.shortfall(n))
 }

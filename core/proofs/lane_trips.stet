@@ -72,10 +72,7 @@ proof fn trips_are_sound(cycles: [Cycle]) {
     trip.line_days <= history.max_line_days and has_day_bits(trip)
   }
 
-  if cycles.last() is some(last) {
-    trips_are_sound(cycles[..cycles.size - 1])
-    cycle_has_day_bits(last)
-  }
+  if cycles.last() is some(last) { trips_are_sound(cycles[..cycles.size - 1]) }
 }
 
 proof fn no_trips_at_home(cycles: [Cycle]) {
@@ -107,15 +104,7 @@ proof fn light_trips_add_nothing(terms: RoamingTerms, trips: [Abroad], heaviest:
 
   if trips.last() is some(last) {
     light_trips_add_nothing(terms, trips[..trips.size - 1], heaviest)
-    nothing_slowed_limits_no_day(last, 0)
   }
-}
-
-proof fn nothing_slowed_limits_no_day(abroad: Abroad, from: Int) {
-  claim model.limited_days_from(abroad, 0, from) == 0
-  decreases 32 - from
-
-  if from < 32 { nothing_slowed_limits_no_day(abroad, from + 1) }
 }
 
 proof fn home_days_are_not_limited(abroad: Abroad, slowed: Int, from: Int, to: Int) {
@@ -131,10 +120,7 @@ proof fn trips_are_charged(run: Run, count: Int) {
   require are_in_order(run.cycles), 0 <= count <= run.cycles.size
   claim run.charged(count) == charged_on(run.terms.roaming, trips_in(run.cycles[..count]))
 
-  if count > 0 {
-    trips_are_charged(run, count - 1)
-    model.charged_steps(run, count - 1)
-  }
+  if count > 0 { trips_are_charged(run, count - 1) }
 }
 
 // A plan meters either all of the minutes or just those at home, and the same goes for texts.
@@ -176,8 +162,6 @@ proof fn only_fair_use_slows(run: Run, count: Int) {
 
   if count > 0 {
     only_fair_use_slows(run, count - 1)
-    model.tally_steps(run, count - 1)
-    model.shortfall_is_sound(run, count - 1)
     model.no_shortfall_no_days(run.shortfall(count - 1))
   }
 }

@@ -91,11 +91,6 @@ spec fn are_slow_bits(wanted: Shortfall, bits: u32) -> Bool {
   every day in 0..32 { has_bit32(bits, day) == wanted.is_slow(day) }
 }
 
-proof fn walk_starts(wanted: Shortfall, has_passes: Bool) {
-  require wanted.is_sound()
-  claim is_walked(wanted, Walk {}, has_passes, 0)
-}
-
 proof fn walk_steps(
   wanted: Shortfall,
   before: Walk,
@@ -123,28 +118,6 @@ proof fn walk_steps(
     }
 
   claim is_walked(wanted, after, has_passes, day + 1)
-
-  prove every other in 0..32 {
-    has_bit32(before.short | bit, other) == (other == day or has_bit32(before.short, other))
-      and has_bit32(before.slow | bit, other) == (other == day or has_bit32(before.slow, other))
-  }
-
-  prove are_bits_abroad(wanted, after.short, after.slow, has_passes, day + 1)
-  prove every other in 0..32 {
-    if other <= day {
-      wanted.used_after(other) <= wanted.used_after(day)
-        and past_after(wanted, other + 1) <= past_after(wanted, day + 1)
-    } else {
-      past_after(wanted, other) >= past_after(wanted, day + 1)
-    }
-  } by {
-    if other <= day {
-      model.use_only_rises(wanted, other, day)
-      model.use_only_rises(wanted, other + 1, day + 1)
-    } else {
-      model.use_only_rises(wanted, day + 1, other)
-    }
-  }
 }
 
 // A day at home sets nothing aside.
@@ -161,7 +134,6 @@ proof fn all_reached_is_set_aside(wanted: Shortfall, set_aside: Int, end: Int) {
 
   claim set_aside >= past_after(wanted, end)
 
-  model.use_only_rises(wanted, max(end - 1, 0), end)
   if end > 0 { all_reached_is_set_aside(wanted, set_aside, end - 1) }
 }
 
@@ -172,27 +144,13 @@ proof fn walk_ends(wanted: Shortfall, walk: Walk, has_passes: Bool, from: Int) {
   spec reach = wanted.amount + walk.set_aside
   claim has_walked(wanted, walk.short, walk.slow, reach, has_passes), 0 <= reach <= plenty
 
-  prove are_bits_abroad(wanted, walk.short, walk.slow, has_passes, 32)
   prove every day in 0..32 {
     is_abroad(wanted, day) or wanted.share_on(day) == wanted.cycle.share_of(reach, day)
   } by {
-    model.use_only_rises(wanted, day, min(day + 1, max_cycle_days))
     if wanted.used_after(day) < wanted.amount {
       all_reached_is_set_aside(wanted, walk.set_aside, day)
     }
   }
-}
-
-// The same cycle, as if it had all been at home and `reach` were its shortfall.
-spec fn as_if_at_home(wanted: Shortfall, reach: Int) -> Shortfall {
-  Shortfall { ..wanted, amount: reach, past: 0, slowed: 0 }
-}
-
-proof fn count_is_days(short: Shortfall, searched: Days, count: Int) {
-  require short.is_sound(),
-    searched.data_after == short.cycle.data_after,
-    searched.is_count(count, 1, short.amount)
-  claim count == short.days()
 }
 
 proof fn search_finds_short_days(
@@ -212,16 +170,7 @@ proof fn search_finds_short_days(
     days[k] == wanted.days()
       and (group.steps.has_passes or wanted.passes() == 0 and wanted.slow_days() == days[k])
   } by {
-    model.shortfall_is_sound(group.run(k, cycles), n)
-    count_is_days(group.run(k, cycles).shortfall(n), searched, days[k])
     days_without_passes(group.run(k, cycles), n)
-  }
-}
-
-proof fn bits_are_merged(kept: u32, dropped: u32, added: u32) {
-  claim every day in 0..32 {
-    has_bit32(kept & ~dropped | added, day)
-      == (has_bit32(kept, day) and not has_bit32(dropped, day) or has_bit32(added, day))
   }
 }
 
@@ -239,11 +188,6 @@ proof fn short_bits_are_found(
   require searched.data_after == wanted.cycle.data_after, searched.is_count(count, 1, reach)
   require every day in 0..32 { has_bit32(reached, day) == (day < count) }
   claim are_short_bits(wanted, reached & ~wanted.cycle.abroad.days | short)
-
-  count_is_days(as_if_at_home(wanted, reach), searched, count)
-  model.short_days_have_shares(as_if_at_home(wanted, reach))
-  cycle_has_day_bits(wanted.cycle)
-  bits_are_merged(reached, wanted.cycle.abroad.days, short)
 }
 
 proof fn home_days_over_pass(
@@ -269,9 +213,6 @@ proof fn home_days_over_pass(
   claim every day in 0..32 {
     is_abroad(wanted, day) or has_bit32(bits, day) == (wanted.share_on(day) > wanted.pass_size)
   }
-
-  count_is_days(as_if_at_home(wanted, reach), searched, count)
-  shares_are_heavy(as_if_at_home(wanted, reach), heavy)
 }
 
 proof fn slow_bits_with_passes(
@@ -300,15 +241,8 @@ proof fn slow_bits_with_passes(
     wanted.passes() == min(all_short.count_ones(), wanted.pass_limit)
   claim are_slow_bits(wanted, bits)
 
-  prove not has_bit32(all_short, 31)
   model.passes_go_by_bits(wanted, all_short, last_pass)
   cycle_has_day_bits(wanted.cycle)
-  prove every day in 0..32 {
-    has_bit32(bits, day)
-      == (has_bit32(all_short, day) and has_bit32(without_pass, day)
-        or has_bit32(over_pass, day) and not has_bit32(abroad, day)
-        or has_bit32(slow, day))
-  }
 }
 
 proof fn slow_bits_without_passes(
@@ -324,15 +258,7 @@ proof fn slow_bits_without_passes(
   require wanted.pass_limit == 0 or wanted.amount == 0
   claim wanted.passes() == 0, are_slow_bits(wanted, all_short | slow)
 
-  if wanted.amount == 0 {
-    model.no_shortfall_no_days(wanted)
-  } else {
-    model.no_passes_cover_nothing(wanted)
-  }
-
-  prove every day in 0..32 {
-    has_bit32(all_short | slow, day) == (has_bit32(all_short, day) or has_bit32(slow, day))
-  }
+  if wanted.amount == 0 { model.no_shortfall_no_days(wanted) }
 }
 
 proof fn slow_bits_are_days(wanted: Shortfall, bits: u32) {

@@ -22,11 +22,9 @@ pub proof fn bills_keep_the_rules(
   claim every n in 0..all.size {
     rules.hold_for_bill(plan, saved, all, n, run.cycles[n], lines)
   } by {
-    prove is_at_stage(all[n], finished, run, n, lines)
     prove rules.opening_balance(saved, all, n) == run.draw(n - 1).balance
     model.bank_steps(run, n)
     bills_list_deposits(all, run, lines, min(n + 1 - run.terms.lifetime, n), n)
-    prove rules.expires_on_time(plan, saved, all, n)
     bill_keeps_the_rules(plan, all, run, lines, n)
   }
 }
@@ -70,14 +68,11 @@ proof fn passes_are_needed(plan: Plan, terms: Terms, bill: Bill, cycle: Cycle) {
 
   model.passes_are_used(short, 32)
   days_are_counted(bill, short, 0)
-  if short.amount == 0 { model.only_limited_days_are_slow(short, 0) }
 }
 
 proof fn travel_top_ups_are_needed(plan: Plan, terms: RoamingTerms, bill: Bill, abroad: Abroad) {
   require terms.are_of(plan.roaming), has_trip(bill, terms, model.trip_on(terms, abroad))
   claim rules.needs_each_travel_top_up(plan, bill)
-
-  unfold model.blocks_for(bill.data.from_travel_top_ups, terms.top_up_size)
 }
 
 proof fn days_are_counted(bill: Bill, short: Shortfall, from: Int) {
@@ -101,10 +96,8 @@ proof fn days_are_counted(bill: Bill, short: Shortfall, from: Int) {
 
   decreases max_cycle_days - from
 
-  model.short_days_step(short, from)
   if from < max_cycle_days {
     days_are_counted(bill, short, from + 1)
-    prove days == [from] + range_list(from + 1, max_cycle_days)
     prove rules.is_short(bill, cycle, from) == (short.share_on(from) > 0)
     prove rules.is_limited(bill, cycle, from) == model.is_limited(cycle.abroad, short.slowed, from)
   }

@@ -5,8 +5,6 @@ part of model
 pub proof fn shortfall_is_sound(run: Run, n: Int) {
   require are_in_order(run.cycles)
   claim run.shortfall(n).is_sound()
-
-  if n < 0 or n >= run.cycles.size { history.none_abroad_is_held(cycle_at(run.cycles, n)) }
 }
 
 // The data that's treated as at home rises with each busy day, and so does that abroad.
@@ -38,10 +36,7 @@ proof fn short_days_are_the_first(short: Shortfall, from: Int) {
   claim short.short_days_from(from) == over(short.days(), from)
   decreases 32 - from
 
-  if from < 32 {
-    short_days_are_the_first(short, from + 1)
-    short_days_have_shares(short)
-  }
+  if from < 32 { short_days_are_the_first(short, from + 1) }
 }
 
 // With nothing past the fair-use limit, the short days come in one run, so passes go by its length.
@@ -57,9 +52,6 @@ pub proof fn as_at_home(short: Shortfall) {
   } by {
     short_days_are_the_first(short, day)
   }
-
-  short_days_are_the_first(short, 0)
-  short_days_have_shares(short)
 }
 
 pub proof fn short_days_have_shares(short: Shortfall) {
@@ -90,10 +82,7 @@ pub proof fn covers_all_but_slow_days(short: Shortfall, end: Int) {
   claim if end == 32 { wanted == short.amount and slowed == short.slowed }
 
   use_only_rises(short, max(end - 1, 0), min(end, max_cycle_days))
-  if end > 0 {
-    covers_all_but_slow_days(short, end - 1)
-    prove short.share_on(end - 1) == wanted - min(short.amount, short.used_after(end - 1))
-  }
+  if end > 0 { covers_all_but_slow_days(short, end - 1) }
 }
 
 // Each pass covers something, and no more than its size.
@@ -128,22 +117,19 @@ pub proof fn no_shortfall_no_days(short: Shortfall) {
   claim short.passes() == 0, short.covered() == 0
   claim short.slow_days() == limited_days_from(short.cycle.abroad, short.slowed, 0)
   claim short.slowed > 0 or short.slow_days() == 0
-  claim every day in 0..32 { short.share_on(day) == 0 } by { use_only_rises(short, day, day) }
+  claim every day in 0..32 { short.share_on(day) == 0 }
 
   covers_all_but_slow_days(short, 32)
   only_limited_days_are_slow(short, 0)
 }
 
-pub proof fn only_limited_days_are_slow(short: Shortfall, from: Int) {
+proof fn only_limited_days_are_slow(short: Shortfall, from: Int) {
   require short.is_sound(), short.amount == 0, 0 <= from <= 32
   claim short.short_days_from(from) == 0
   claim short.slow_days_from(from) == limited_days_from(short.cycle.abroad, short.slowed, from)
   decreases 32 - from
 
-  if from < 32 {
-    use_only_rises(short, from, from)
-    only_limited_days_are_slow(short, from + 1)
-  }
+  if from < 32 { only_limited_days_are_slow(short, from + 1) }
 }
 
 pub proof fn short_bits_are_counted(short: Shortfall, bits: u32, from: Int) {
@@ -152,7 +138,6 @@ pub proof fn short_bits_are_counted(short: Shortfall, bits: u32, from: Int) {
   claim (bits >> from).count_ones() == short.short_days_from(from)
   decreases 32 - from
 
-  short_days_step(short, from)
   if from < 31 { short_bits_are_counted(short, bits, from + 1) }
 }
 
@@ -174,7 +159,7 @@ pub proof fn passes_go_by_bits(short: Shortfall, bits: u32, last_pass: Int) {
 pub proof fn no_passes_cover_nothing(short: Shortfall) {
   require short.is_sound(), short.pass_limit == 0
   claim short.passes() == 0, short.covered() == 0
-  claim every day in 0..32 { short.covered_on(day) == 0 } by { short_days_step(short, day) }
+  claim every day in 0..32 { short.covered_on(day) == 0 }
 
   passes_are_used(short, 32)
 }

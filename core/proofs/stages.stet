@@ -145,7 +145,6 @@ proof fn step_is_needless(all: [Bill], stage: Int, run: Run, lines: Int) {
   claim are_at_stage(all, stage, run, lines)
 
   prove every n, bill in all { is_at_stage(bill, stage, run, n, lines) } by {
-    model.shortfall_is_sound(run, n)
     if stage == finished { model.no_shortfall_no_days(run.shortfall(n)) }
   }
 }

@@ -22,7 +22,6 @@ pub proof fn cents_add_up(run: Run, n: Int, lines: Int) {
   prove run.extra_minutes(n + 1)
     == run.extra_minutes(n) + extra_minutes_on(run.terms, run.cycles[n])
   prove run.extra_texts(n + 1) == run.extra_texts(n) + extra_texts_on(run.terms, run.cycles[n])
-  charged_steps(run, n)
   prove run.charged(n + 1).cents(run.terms.roaming)
     == run.charged(n).cents(run.terms.roaming)
       + Charged {}.plus(run.trip(n)).cents(run.terms.roaming)
@@ -47,11 +46,6 @@ pub proof fn tally_steps(run: Run, n: Int) {
   claim after.day_passes == before.day_passes + short.passes()
   claim after.slow_days == before.slow_days + short.slow_days()
   claim after.most_slow_days == max(before.most_slow_days, short.slow_days())
-}
-
-pub proof fn charged_steps(run: Run, n: Int) {
-  require n >= 0
-  claim run.charged(n + 1) == run.charged(n).plus(run.trip(n))
 }
 
 // No charge is negative, so none is more than its bill's total.
