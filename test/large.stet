@@ -15,6 +15,11 @@ fn main() {
   check_longest_history(most_minutes: u32.max_value())
   check_longest_history(most_minutes: 2000)
   check_most_saved_data()
+
+  // Likewise, only the second has little enough data abroad for the lanes.
+  check_longest_travels(most_data: u32.max_value())
+  check_longest_travels(most_data: 50_000)
+  check_most_daily_fees()
 }
 
 fn check_sample(plan_count: Size, cycle_count: Int) {
@@ -61,6 +66,48 @@ fn check_longest_history(most_minutes: u32) {
   }
 
   check(sample.plans(40, 4), first_day, cycle_count, usage, billing_day: 1, lines: sample.lines)
+}
+
+// Every cycle again. Two in three use all the data that a lane holds, with up to this much abroad.
+fn check_longest_travels(most_data: u32) {
+  first_day = Date { year: 0, month: 1, day: 1 }
+  cycle_count = 119_999
+  var usage = List<Usage>()
+  for cycle in 0..cycle_count {
+    if cycle % 3 == 0 { continue }
+
+    date = first_day.plus_months(cycle)?.with_day(1 + cycle % 31) else panic("it's before 10000")
+    usage.push(Usage { date, data: most_data, minutes: 2000, texts: 2000, line_abroad: 32 })
+    usage.push(Usage { date: date.with_day(15), data: u32.max_value() - most_data })
+  }
+
+  check(
+    sample.roaming_plans(10, 4),
+    first_day,
+    cycle_count,
+    usage,
+    billing_day: 1,
+    lines: sample.lines,
+  )
+}
+
+// All 32 lines are abroad on every day of a century, and each of their records comes twice.
+fn check_most_daily_fees() {
+  first_day = Date { year: 2000, month: 1, day: 1 }
+  days = first_day.through(Date { year: 2099, month: 12, day: 31 }).list()
+  usage = days.flat_map(date => List.filled_by(64, at => Usage {
+    date,
+    data: 1000,
+    line_abroad: u8(1 + at % 32),
+  }))
+
+  roaming = planfit.Roaming { daily_fee: 1, fair_use: :unlimited }
+  catalog = Catalog.new([Plan { name: "Daily", monthly_fee: 0, data: :unlimited, roaming }])
+  comparison = catalog.replay(History.new(first_day, 1200, usage, billing_day: 1), 1)
+  if comparison.outcomes[0].total.units != 100 * 32 * days.size
+      or comparison.bills(0).sum(bill => Int(bill.daily_fees.count)) != 32 * days.size {
+    panic("the most daily fees are miscounted")
+  }
 }
 
 // The most that can be brought for every month of the calendar, and as much again that's saved in
