@@ -36,11 +36,11 @@ fn main() {
 | Call | What it does |
 |-|-|
 | `Catalog.new(plans)` | Packs plans into lanes. From then on, a plan is known by its position in `plans`. |
-| `History.new(first_day, cycle_count, usage, billing_day)` | Sorts records, in any order, into monthly cycles. It fails on a record that's outside them, or that takes a cycle past 4.29 TB, and if no cycle of that billing day starts on `first_day`. |
+| `History.new(first_day, cycle_count, usage, billing_day)` | Sorts records, in any order, into monthly cycles. It fails on a record that's outside them, or that takes a cycle past 4.29 TB at home and abroad together, and if no cycle of that billing day starts on `first_day`. |
 | `catalog.replay(history, lines)` | Runs every plan for a newcomer, who has nothing saved, and returns a comparison. It fails only if a total is too large for 64 bits. |
 | `comparison.outcomes` | Each plan's total and its counts of slow days. |
 | `comparison.bills(plan)` | A bill for each cycle: its charges, where its data came from, what was saved or expired, and which dates were slow. |
-| `comparison.cheapest(limit)` | The cheapest plan to join that holds the lines and keeps within the limit on slow days, which is `:per_cycle(n)` or `:in_total(n)`. It doesn't know the household's current plan, which may be cheaper to keep. |
+| `comparison.cheapest(limit)` | The cheapest plan to join that holds the lines, has roaming if anything was used abroad, and keeps within the limit on slow days, which is `:per_cycle(n)` or `:in_total(n)`. It doesn't know the household's current plan, which may be cheaper to keep. |
 | `comparison.staying(current, saved)` | The `outcome` and the `bills()` of staying on the current plan, with the data that was saved on it. It fails with a `SavedDataError`, or if the total is too large. |
 | `comparison.advise(current, leaving_fee, limit, saved)` | `:switch(plan, savings)` or `:stay`, measured against `staying`. If the current plan doesn't fit and no switch pays, it's `:no_saving(plan)` or `:nothing_fits`. It never names the current plan, and fails just when `staying` does. |
 
@@ -56,6 +56,32 @@ Pass the data that it had saved as the history began, too. If `saved` is left ou
 - Each of those errors has the position of the first entry at which the list goes wrong.
 
 Data is in kilobytes, and a household's lines share it. It's drawn from saved data and the allowance (the plan says which is first), then from top-ups, and then from a day pass. The rest is slowed. core/plan.stet has all of a plan's terms, core/bill.stet has a bill's fields, and NOTES.md has the finer rules.
+
+## Use abroad
+Mark each record from abroad with the line that used it, from 1 to 32, and give each plan that works there its `roaming`. A record that isn't marked is billed as at home.
+
+```stet
+record = Usage { date, data: gigabyte, minutes: 12, line_abroad: 2 }
+roaming = Roaming {
+  daily_fee: 10,
+  max_daily_fees: :up_to(12),
+  fair_use: :up_to(4 * gigabyte),
+  travel_top_up: TopUp { data: gigabyte, price: 6, per_cycle: :up_to(2) },
+  minutes: :charged(0.50),  // Texts are left as `:as_at_home`.
+}
+
+plan = Plan { name: "Travel", monthly_fee: 30, data: :up_to(10 * gigabyte), roaming }
+```
+
+| Use abroad | Where it is on a bill |
+|-|-|
+| Each line's days with any use, up to `max_daily_fees` | `daily_fees` |
+| Data up to `fair_use`, and minutes and texts that are `:as_at_home` | Under the same headings as use at home |
+| Data past `fair_use` | `data.from_travel_top_ups`, which `travel_top_ups` pays for, and then `data.slowed_past_fair_use` |
+| Minutes and texts that are `:charged` | `minutes_abroad` and `texts_abroad` |
+| All of it, on a plan with no roaming | `data.not_served`, `minutes_not_served` and `texts_not_served` |
+
+Each limit is for one cycle and the whole household. A plan with no roaming still gets bills and an outcome, in which use abroad is free, but it doesn't fit a household that used anything there. So choose by `cheapest` or `advise`, and not by the lowest total.
 
 ## Demo
 In demo/main.stet, a family uses less than 15 GB a month on average, but spends a week away in July. `stet build demo/main.stet -o tmp/demo && tmp/demo` prints:
@@ -93,24 +119,36 @@ Switching to Rollover 15 saves $314.00 after fees.
 | From records to all 12,000 bills | 0.24 ms | 0.25 ms |
 | The plain version, to all 12,000 bills | 2.3 ms | 2.3 ms |
 
+bench/abroad.stet times the same household when it's abroad for four weeks a year. On a shared Intel Xeon, that takes this many times as long as the same use at home:
+
+| Trips a year | 1 | 2 | 4 | 14 |
+|-|-|-|-|-|
+| `replay` alone | 1.8 | 1.9 | 2.2 | 2.4 |
+| From records to advice and one plan's bills, with AVX-512 | 1.5 | 1.5 | 1.7 | 1.9 |
+| The same, with AVX2 | 1.6 | 1.7 | 1.9 | 2.1 |
+
 The lanes keep only totals, and a plan's bills are worked out when they're asked for. So a comparison takes 24 bytes for each plan, and shares its history, which takes about 1 KB for each cycle.
 
-Lanes hold 32 bits. If a plan's allowances for as long as its saved data lasts might come to 4.29 TB, or its top-ups to 4.29 billion in all, the plans in its vector are run one at a time. A cap on saved data doesn't help, so that happens to 200 GB a month that never expires, over two years. Every plan is run that way for a household with 4.29 billion minutes or texts in all. The answers are the same, but those plans take about ten times as long.
+Lanes hold 32 bits. If a plan's allowances for as long as its saved data lasts might come to 4.29 TB, or its top-ups to 4.29 billion in all, the plans in its vector are run one at a time. A cap on saved data doesn't help, so that happens to 200 GB a month that never expires, over two years. Every plan is run that way for a household with 4.29 billion minutes or texts in all, or 4.29 TB abroad. The answers are the same, but those plans take about ten times as long.
 
 ## What's proved
 These hold for any plans, usage, saved data and number of lines. core/rules.stet has the rules on bills in a plan's own terms, and proved.stet has the promises that span several calls.
 
 **Histories**
 - A history's cycles are the months of its billing day, and each has exactly the data, minutes and texts that are dated in it. Each kilobyte is on its own day.
+- The same goes for the part of that which was abroad. A line counts once for each day on which it used anything there.
 - A history is refused only if it doesn't start on its billing day, has no cycles, reaches the last day of the year 9999, has a record outside its cycles, or has too much in one of them.
 
 **Bills,** both a newcomer's and those of staying
-- Every kilobyte, minute and text is on its cycle's bill, under exactly one heading, including top-ups and day passes.
+- Every kilobyte, minute and text is on its cycle's bill, under exactly one heading, including top-ups, day passes and use abroad.
 - A bill draws no more than the saved data and the allowance have, in the plan's order. It saves the rest of the allowance, up to the cap.
 - Saved data is never used after it expires, or used twice. None of it expires early.
 - Staying starts with just the data that was brought, and those rules hold for each amount by its own last day. A newcomer's bills start with none, so it's never used on another plan.
-- Nothing is bought or slowed while the plan has data of its own. One top-up fewer would never have been enough, and there are no more passes than days that used data after the top-ups had run out. Neither goes past the plan's limit.
-- A bill has no more slow days than those days, and no fewer than the ones that had no pass. It has some exactly when it has slowed data.
+- Of the data that's treated as at home, nothing is bought or slowed while the plan has data of its own. One top-up fewer would never have been enough, and there are no more passes than days that used such data after the top-ups had run out. Neither goes past the plan's limit.
+- Just the data abroad that's past the fair-use limit comes from travel top-ups or is slowed for that reason. One travel top-up fewer would never have been enough, none goes past the plan's limit, and they're used up before any of that data is slowed.
+- A bill has one daily fee for each line and day with use abroad, or the plan's limit if that's fewer. Minutes and texts abroad are all charged if the plan has a price for them, and otherwise none is.
+- Without roaming, all use abroad is unserved, and nothing is charged for it. With roaming, none is unserved.
+- A bill's slow days are no more than the days that needed a pass or had data slowed past the fair-use limit, each counted once. They're no fewer than those less its passes, or than the days of the second kind. It has some exactly when it has data slowed for either reason.
 - Each charge is at the plan's price, and a bill's total is their sum.
 
 **Outcomes**
@@ -120,20 +158,21 @@ These hold for any plans, usage, saved data and number of lines. core/rules.stet
 - `replay` fails only for a plan whose total really is too large. `staying` fails only for that, or for saved data that breaks a limit above, which it always refuses.
 
 **Advice**
-- A switch is advised only to another open plan that holds the lines and keeps within the limit on slow days, and only if its bills save money against those of staying, after the leaving and joining fees. It's advised whenever there is such a plan, and the savings are exact.
+- A switch is advised only to another open plan that holds the lines, has roaming if it's needed and keeps within the limit on slow days, and only if its bills save money against those of staying, after the leaving and joining fees. It's advised whenever there is such a plan, and the savings are exact.
+- A household that used anything abroad is never pointed to a plan with no roaming, or told to stay on one.
 - Whether the current plan fits goes by the slow days of staying. If it does and no switch saves money, the advice is to stay.
 - No open plan that fits is cheaper, with its joining fee, than the one that `cheapest` names. The same goes for `advise`, apart from the current plan, which it never names. A tie goes to the plan with fewer slow days in all, and then to the earliest.
 
-**Nothing in the package panics,** unless the caller breaks one of the conditions that are checked at run time, or memory runs out. `stet add` proves that again, which takes under a minute on four cores.
+**Nothing in the package panics,** unless the caller breaks one of the conditions that are checked at run time, or memory runs out. `stet add` proves that again, which takes about a minute on four cores.
 
 The bills, the lanes and the code for plans that don't fit a lane are each proved to follow one model, which is core/model.stet. The proofs take the standard library's claims as given, and their lemmas are in core/proofs/.
 
 ## What's only tested
-- Bills, totals and slow days match the plain version to the cent, including those of staying. That's tests/plain.stet, which runs one plan a day at a time and shares no code with the model. They're compared on generated cases and on bills worked out by hand, and in the built program on up to 20,000 plans or 119,999 cycles. Advice is compared on generated cases too.
+- Bills, totals and slow days match the plain version to the cent, including those of staying and of use abroad. That's tests/plain.stet, which runs one plan a day at a time and shares no code with the model. They're compared on generated cases and on bills worked out by hand, and in the built program on up to 20,000 plans or 119,999 cycles. Advice is compared on generated cases too.
 - Passes go to the earliest days that need them, each covers as much as it can, and a day with a pass is slow only if it outruns the pass. The code is proved to follow the model here, but only those tests check the model. So for a plan with passes, the exact count of slow days that the advice goes by is only tested.
 - Which dates a bill lists as slow. The proofs stop at how many there are.
 - A refused history or list of saved data gives the right reason, and the first record or entry at fault. `TotalTooLarge` names the earliest plan.
 - The lanes run ordinary plans themselves. The proofs would still hold if they left every plan to the slower code.
 
 ## What's checked at run time
-A price or a limit on slow days isn't negative, a billing day is from 1 to 31, an amount of data is at most 4.29 TB, a household has a line, a top-up, a day pass or a rollover period isn't empty, and a plan's position is in the catalog. Breaking one of those is the caller's bug, and panics.
+A price or a limit on slow days isn't negative, a billing day is from 1 to 31, an amount of data is at most 4.29 TB, a household has a line, a line abroad is numbered from 1 to 32, a top-up, a day pass or a rollover period isn't empty, and a plan's position is in the catalog. Breaking one of those is the caller's bug, and panics.
