@@ -1,7 +1,7 @@
 # Notes
 
 ## Open questions
-None.
+- Should a household that's partway through its current plan's introductory offer be able to say so? The ticket gives the offer to one that joins, and nothing that's passed in tells when a household joined its current plan. So staying is billed at the usual fee throughout. If some of its offer is really left, staying costs less than we say, and a switch may be advised that wouldn't pay.
 
 ## Rules that must always hold
 1. Every kilobyte, minute and text that I used, at home or abroad, is on exactly one bill, under exactly one heading.
@@ -14,6 +14,8 @@ None.
 8. Data that I brought into the history is never used after its last day, used twice, or used on another plan.
 9. I pay a daily fee only for a day on which that line was used abroad, never twice, and never past the plan's limit.
 10. If I used my phone abroad, I'm never pointed to a plan with no roaming.
+11. When I join a plan, I pay its introductory fee for just the cycles that it offers, and never on top of the usual fee.
+12. A plan's total is the sum of its bills, to the cent.
 
 ## Other rules
 - A history is a whole number of monthly cycles. A day or a whole cycle with no record had no use, so leave out a cycle that isn't over yet.
@@ -45,3 +47,7 @@ None.
 - Data past the fair-use limit draws only on travel top-ups, even on a plan with unlimited data, and never starts a day pass. What they don't cover is slowed.
 - Minutes and texts that are charged abroad don't use up the included ones, even at a price of zero.
 - On a plan with no roaming, use abroad isn't served. It costs nothing, draws on nothing and makes no day slow. Such a household is never told to stay.
+- An introductory offer is for a household that joins. One that stays pays the usual fee in every cycle, and none of its bills is marked.
+- An offer's cycles are counted from the history's first, whether or not they had any use. It replaces only the monthly fee.
+- An introductory fee may be zero, or as much as the usual fee, or more. Its bills are marked either way.
+- A fee that's never charged can't make a total too large. So staying can be too large, and advice fail, where a newcomer's total isn't.
