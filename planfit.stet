@@ -26,6 +26,7 @@ pub type History = history.History
 pub type HistoryError = history.HistoryError
 
 pub type Plan = plan.Plan
+pub type IntroOffer = plan.IntroOffer
 pub type Limit = plan.Limit
 pub type Metering = plan.Metering
 pub type Rollover = plan.Rollover

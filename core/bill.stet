@@ -26,7 +26,9 @@ pub data SavedData { expired: Kilobytes = 0, added: Kilobytes = 0, balance: Size
 pub data Bill {
   first_day: Date,
   last_day: Date,
+  // The fee that was charged, and whether it was that of the plan's introductory offer.
   monthly_fee: Money,
+  is_introductory: Bool = false,
   extra_lines: Charge,
   top_ups: Charge,
   day_passes: Charge,

@@ -100,20 +100,22 @@ inline fn basic_bills(terms: Terms, cycles: [Cycle], lines: LineCount, job: Job)
   claim are_at_stage(result, basic, job.run, lines)
 
   extra_lines = charge(lines - 1, terms.extra_line_fee)
-  total = terms.monthly_fee + extra_lines.cost
   List.filled_by(cycles.size, at => {
     cycle = cycles[at]
+    is_introductory = at < terms.intro_cycles
+    monthly_fee = if is_introductory { terms.intro_fee } else { terms.monthly_fee }
     from_allowance = min(cycle.data, terms.allowance)
     Bill {
       first_day: cycle.first_day,
       last_day: cycle.last_day,
-      monthly_fee: terms.monthly_fee,
+      monthly_fee,
+      is_introductory,
       extra_lines,
       top_ups: Charge {},
       day_passes: Charge {},
       extra_minutes: Charge {},
       extra_texts: Charge {},
-      total,
+      total: monthly_fee + extra_lines.cost,
       included_minutes: cycle.minutes,
       included_texts: cycle.texts,
       data: DataUse { from_allowance, slowed: cycle.data - from_allowance },

@@ -1,6 +1,6 @@
 import time { Date }
 import ./history { History, Usage }
-import ./plan { Plan, Roaming, Rollover, TopUp }
+import ./plan { IntroOffer, Plan, Roaming, Rollover, TopUp }
 import ./units { LineNumber, gigabyte }
 
 // Returns the plans that the lanes leave out, for a household that uses 200 GB in every month.
@@ -39,6 +39,12 @@ test "lanes run a household that goes abroad, until its data there is more than 
   plan = Plan { name: "Travel", monthly_fee: 90, data: :up_to(100 * gigabyte), roaming }
   expect left_out(each(plan, Plan { ..plan, roaming: none }), 21, line_abroad: 1).is_empty()
   expect left_out(plan, 22, line_abroad: 1).has(0)
+}
+
+test "lanes price a plan with an offer, however long it is" {
+  intro_offer = IntroOffer { monthly_fee: 10, cycles: each(3, u32.max_value()) }
+  plan = Plan { name: "Welcome", monthly_fee: 30, intro_offer, data: :up_to(100 * gigabyte) }
+  expect left_out(plan, 24).is_empty()
 }
 
 test "multiplying by a reciprocal divides exactly" (amount: u32, size: u32) {

@@ -73,7 +73,9 @@ pub fn Counts.price(self, terms: Terms, cycle_count: Size, lines: LineCount) -> 
     none => exact > Int.max_value()
   }
 
-  cents = cents_for(cycle_count, terms.monthly_fee)
+  intro_count = min(cycle_count, terms.intro_cycles)
+  cents = cents_for(intro_count, terms.intro_fee)
+    + cents_for(cycle_count - intro_count, terms.monthly_fee)
     + cents_for(cycle_count * (lines - 1), terms.extra_line_fee)
     + cents_for(@top_ups, terms.top_up_price)
     + cents_for(@day_passes, terms.pass_price)

@@ -42,10 +42,15 @@ pub data Roaming {
   texts: MeteringAbroad = :as_at_home,
 }
 
+// A household that joins a plan pays this in place of the usual monthly fee, for the history's
+// first `cycles` cycles. One that's already on the plan doesn't get it.
+pub data IntroOffer { monthly_fee: Price, cycles: u32 } where cycles > 0
+
 pub data Plan {
   name: Text,
   // This covers the first line.
   monthly_fee: Price,
+  intro_offer: IntroOffer? = none,
   extra_line_fee: Price = 0,
   max_lines: Limit = :unlimited,
   // This is paid once, so it counts against a switch but isn't on any cycle's bill.

@@ -3,7 +3,7 @@
 part of lanes
 
 // Six charges at such prices, and four abroad at half of them, add up to less than Money holds,
-// whatever their counts.
+// whatever their counts. The two monthly fees are one charge, since no cycle has both.
 const max_lane_price = (1 << 28) - 1
 
 type LanePrice = u32 where it <= max_lane_price
@@ -12,6 +12,8 @@ type Cents = u64 where it < 1 << 63
 
 type Prices {
   monthly_fee: PriceRow,
+  intro_fee: PriceRow,
+  intro_cycles: Row,
   extra_line_fee: PriceRow,
   top_up: PriceRow,
   day_pass: PriceRow,
@@ -31,6 +33,8 @@ fn prices_of(plans: [Terms]) -> Prices? {
 
   Prices {
     monthly_fee: try price_row(plans, plan => plan.monthly_fee),
+    intro_fee: try price_row(plans, plan => plan.intro_fee),
+    intro_cycles: row(plans, plan => plan.intro_cycles),
     extra_line_fee: try price_row(plans, plan => plan.extra_line_fee),
     top_up: try price_row(plans, plan => plan.top_up_price),
     day_pass: try price_row(plans, plan => plan.pass_price),
@@ -91,7 +95,9 @@ inline fn Prices.cents_for(self, totals: Totals, household: Household) -> [Cents
 
   var cents: [Cents; width] = [0; width]
   for k in 0..width {
-    cents[k] = cost(household.cycle_count, @monthly_fee[k])
+    intro_count = min(household.cycle_count, @intro_cycles[k])
+    cents[k] = cost(intro_count, @intro_fee[k])
+      + cost(household.cycle_count - intro_count, @monthly_fee[k])
       + cost(household.extra_line_months, @extra_line_fee[k])
       + cost(totals.top_ups[k], @top_up[k])
       + cost(totals.day_passes[k], @day_pass[k])

@@ -22,6 +22,9 @@ pub data Terms {
   included_texts: u32,
 
   monthly_fee: Price,
+  // The first `intro_cycles` cycles cost this instead. Both are 0 with no offer.
+  intro_fee: Price = 0,
+  intro_cycles: u32 = 0,
   extra_line_fee: Price,
   top_up_price: Price = 0,
   pass_price: Price = 0,
@@ -67,6 +70,8 @@ pub fn Terms.of(plan: Plan) -> Terms {
     included_minutes,
     included_texts,
     monthly_fee: plan.monthly_fee,
+    intro_fee: plan.intro_offer?.monthly_fee else 0,
+    intro_cycles: plan.intro_offer?.cycles else 0,
     extra_line_fee: plan.extra_line_fee,
     minute_price,
     text_price,

@@ -1,8 +1,8 @@
 // Runs generated catalogs and histories through the package.
 
 import planfit {
-  Bill, Catalog, DayPass, History, Limit, Metering, Money, Outcome, Plan, Price, Roaming, Rollover,
-  SavedAmount, TopUp, Usage,
+  Bill, Catalog, DayPass, History, IntroOffer, Limit, Metering, Money, Outcome, Plan, Price,
+  Roaming, Rollover, SavedAmount, TopUp, Usage,
 }
 import sim
 import time { Date }
@@ -81,10 +81,17 @@ fn any_roaming(most: Int) -> Roaming? {
   }
 }
 
+fn any_intro_offer() -> IntroOffer? {
+  if Sim.below(2) == 0 { return none }
+  cycles = sim.one_of([u32(1), 1, 2, 3, 4, 7, 24, u32.max_value()])
+  IntroOffer { monthly_fee: any_price(), cycles }
+}
+
 fn any_plan(most: Int) -> Plan {
   Plan {
     name: "Generated",
     monthly_fee: any_price(),
+    intro_offer: any_intro_offer(),
     extra_line_fee: any_price(),
     max_lines: any_limit(5),
     joining_fee: any_price(),
@@ -211,6 +218,10 @@ test "they match at the largest prices that lanes take, and past them" (scale: S
     price = Money.units((1 << 28) - 1 + Int(Sim.below(one_in) == 0))
     plan.monthly_fee = price
     plan.extra_line_fee = price
+    if edit plan.intro_offer is some(offer) {
+      offer.monthly_fee = Money.units((1 << 28) - 1 + Int(Sim.below(one_in) == 0))
+    }
+
     if edit plan.top_up is some(top_up) { top_up.price = price }
     if edit plan.day_pass is some(pass) { pass.price = price }
     if plan.minutes is :metered(included, _) { plan.minutes = :metered(included, price) }
@@ -264,7 +275,8 @@ test "they match when no day is idle, whatever the billing day" (scale: Scale, _
 }
 
 // The plain version starts in January, which has every billing day, and the package skips some of
-// its cycles. The plan saves no data, so those make no difference to the rest.
+// its cycles. The plan saves no data, so those make no difference to the rest. An offer is counted
+// from a history's first cycle, so the plain version's is longer by the ones that are skipped.
 test "a household's bills are the same whichever cycle its history starts with" (
   scale: Scale,
   _run: u32,
@@ -275,7 +287,13 @@ test "a household's bills are the same whichever cycle its history starts with" 
   later = plain.calendar(january, 15, [], billing_day)[skipped..].list()
   usage = later.flat_map(days => any_usage(days, scale.most))
   plan = Plan { ..any_plan(scale.most), rollover: none }
-  bills = plain.bills(plan, 1, plain.calendar(january, 15, usage, billing_day))[skipped..].list()
+  var from_january = copy plan
+  if edit from_january.intro_offer is some(offer) {
+    offer.cycles = offer.cycles.saturating_add(u32(skipped))
+  }
+
+  cycles = plain.calendar(january, 15, usage, billing_day)
+  bills = plain.bills(from_january, 1, cycles)[skipped..].list()
 
   history = History.new(bills[0].first_day, bills.size, usage, billing_day)
   comparison = Catalog.new([plan]).replay(history, 1)
@@ -415,6 +433,21 @@ fn expect_plain_advice(take given: Case, scale: Scale) {
     fees = leaving_fee + case.plans[plan].joining_fee
     expect 0 < savings == paid - fees - comparison.bills(plan).sum(bill => bill.total)
     expect comparison.advise(current, leaving_fee + savings, limit, saved) is not :switch(_, _)
+  }
+}
+
+test "an offer changes nothing on a bill but its monthly fee" (scale: Scale, _run: u32) {
+  case = any_case(scale).abroad()
+  offered = case.replay()
+  usual =
+    Case { ..case, plans: case.plans.map(plan => Plan { ..plan, intro_offer: none }) }.replay()
+  for at, plan in case.plans {
+    expect usual.bills(at) == offered.bills(at).map(bill => Bill {
+      ..bill,
+      monthly_fee: plan.monthly_fee,
+      is_introductory: false,
+      total: bill.total - bill.monthly_fee + plan.monthly_fee,
+    })
   }
 }
 

@@ -221,10 +221,16 @@ fn bill(plan: Plan, lines: Int, cycle: Int, days: [Day], edit buckets: List<Buck
     texts.abroad,
   ]
 
+  var monthly_fee = plan.monthly_fee, is_introductory = false
+  if plan.intro_offer is some(offer) and cycle < offer.cycles {
+    (monthly_fee, is_introductory) = (offer.monthly_fee, true)
+  }
+
   Bill {
     first_day: days[0].date,
     last_day: days[days.size - 1].date,
-    monthly_fee: plan.monthly_fee,
+    monthly_fee,
+    is_introductory,
     extra_lines,
     top_ups,
     day_passes,
@@ -234,7 +240,7 @@ fn bill(plan: Plan, lines: Int, cycle: Int, days: [Day], edit buckets: List<Buck
     travel_top_ups,
     minutes_abroad: minutes.abroad,
     texts_abroad: texts.abroad,
-    total: plan.monthly_fee + charges.sum(item => item.cost),
+    total: monthly_fee + charges.sum(item => item.cost),
     included_minutes: minutes.included,
     included_texts: texts.included,
     minutes_not_served: minutes.not_served,
