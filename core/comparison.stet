@@ -117,8 +117,8 @@ spec fn Catalog.cents_for(self, plan: Int, history: History, lines: Int) -> Int 
   Run { terms: @plans.value[plan], cycles: history.calendar.value.cycles }.cents(lines)
 }
 
-// Returns a plan's itemized bills, one for each cycle, for a household that starts with nothing
-// saved.
+// Returns a plan's itemized bills, one for each cycle, for a household that joins it, and so
+// starts with nothing saved.
 pub fn Comparison.bills(self, plan: Size) -> List<Bill> {
   require plan < @outcomes.size
 

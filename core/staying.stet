@@ -24,7 +24,8 @@ pub type Staying {
     )
 
 // Works out the `current` plan for a household that held `saved` on it as the history began. That
-// can cost more than joining with none, since it may fill the cap and then expire.
+// can cost more than joining with none, since it may fill the cap and then expire. The household
+// isn't joining, so it pays the usual fee even if the plan has an introductory offer.
 pub fn Comparison.staying(self, current: Size, saved: [SavedAmount]) -> Staying
     fails SavedDataError | TotalTooLarge {
   require current < @outcomes.size
@@ -55,10 +56,11 @@ pub fn Comparison.staying(self, current: Size, saved: [SavedAmount]) -> Staying
       and Run { ..@run(plan), brought: amounts }.cents(@lines) > Int.max_value()
   }
 
-  terms = @plans.value[current]
+  has_offer = @plans.value[current].intro_cycles > 0
+  terms = @plans.value[current].without_offer()
   cycles = @calendar.value.cycles
   brought = by_last_cycle(saved, terms, @calendar.value.schedule, proof_only(@given[current]))
-  outcome = if saved.is_empty() {
+  outcome = if saved.is_empty() and not has_offer {
     @outcomes[current]
   } else {
     billing.count(terms, cycles, brought).price(terms, cycles.size, @lines)

@@ -195,6 +195,9 @@ pub inline fn RoamingTerms.slowed_after(self) -> Kilobytes {
   if @is_served { @fair_use.saturating_add(@top_up_room) } else { plenty }
 }
 
+// The terms for a household that's already on the plan.
+pub fn Terms.without_offer(self) -> Terms { Terms { ..self, intro_fee: 0, intro_cycles: 0 } }
+
 pub fn Terms.can_run_out(self) -> Bool { Int(@allowance) + @top_up_room < plenty }
 
 // That's more than `plenty` brought for each of the calendar's 120,000 months, and saved in each.

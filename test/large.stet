@@ -158,7 +158,7 @@ fn check(
       })
 
       staying = comparison.staying(at, saved)
-      own_bills = plain.bills(plan, lines, cycles, saved)
+      own_bills = plain.staying_bills(plan, lines, cycles, saved)
       if staying.bills() != own_bills or staying.outcome != plain.outcome(own_bills) {
         panic("staying on {plan.name} differs from the plain version")
       }

@@ -363,7 +363,7 @@ fn expect_plain_staying(case: Case, scale: Scale) {
   for current, plan in case.plans {
     saved = any_saved(plan, last_days, scale.most)
     staying = comparison.staying(current, saved)
-    bills = plain.bills(plan, case.lines, cycles, saved)
+    bills = plain.staying_bills(plan, case.lines, cycles, saved)
     expect staying.bills() == bills
     expect staying.outcome == plain.outcome(bills)
   }
@@ -419,7 +419,7 @@ fn expect_plain_advice(take given: Case, scale: Scale) {
   last_days = case.last_days()
   for current, own in case.plans {
     saved = any_saved(own, last_days, scale.most)
-    staying = plain.Offer { plan: own, bills: plain.bills(own, case.lines, cycles, saved) }
+    staying = plain.Offer { plan: own, bills: plain.staying_bills(own, case.lines, cycles, saved) }
     limit =
       any_slow_limit(sim.one_of([sim.one_of(comparison.outcomes), plain.outcome(staying.bills)]))
     expect comparison.cheapest(limit) == plain.cheapest(offers, case.lines, limit)

@@ -1,8 +1,8 @@
 // Plans with an introductory monthly fee, worked out by hand.
 
 import planfit {
-  Bill, Catalog, Comparison, History, IntroOffer, LineCount, Money, Plan, Price, Roaming, TopUp,
-  TotalTooLarge, Usage, gigabyte,
+  Bill, Catalog, Comparison, History, IntroOffer, LineCount, Money, Plan, Price, Roaming, Rollover,
+  SavedAmount, TopUp, TotalTooLarge, Usage, gigabyte,
 }
 import sim
 import tasks
@@ -120,4 +120,39 @@ test "an introductory fee can make a total too large, and only for the cycles th
   plan = welcome(most, cycles: 4_294_967_295)
   expect bills_for(plan, 1, [])[0].total == most
   expect compare([flat(), plan], months: 2) fails TotalTooLarge { plan: 1 }
+}
+
+test "a household that stays pays the usual fee, with or without saved data" {
+  plan = Plan { ..welcome(), rollover: Rollover { cycles: 1, order: :saved_first } }
+  amounts = [SavedAmount { data: gigabyte, last_day: date("2026-01-31") }]
+  saved = amounts.first_items(each(0, 1))
+  comparison = compare([plan, flat()])
+  staying = comparison.staying(0, saved)
+  expect staying.outcome.total == 180
+  expect staying.bills().all(bill => bill.monthly_fee == 30 and not bill.is_introductory)
+
+  // Its own plan is the cheapest to join, but it can't join that.
+  expect comparison.cheapest(:in_total(0)) == 0
+  expect comparison.advise(0, 5, :in_total(0), saved) == :switch(1, 43)
+}
+
+test "an introductory fee that's above the usual one is no reason to leave" {
+  comparison = compare([welcome(40), flat(32)])
+  expect totals(comparison) == [210, 192]
+  expect comparison.advise(current: 0, leaving_fee: 0, limit: :in_total(0)) == :stay
+}
+
+test "a copy of the current plan is another plan, whose offer can be had by switching" {
+  comparison = compare([welcome(), welcome()])
+  expect comparison.advise(current: 0, leaving_fee: 5, limit: :in_total(0)) == :switch(1, 55)
+}
+
+test "staying can be too large where joining isn't" {
+  plans = [Plan { ..welcome(), monthly_fee: most }, flat()]
+  expect compare(plans, months: 1).staying(0, []).outcome.total == most
+
+  comparison = compare(plans, months: 3)
+  expect comparison.staying(0, []) fails TotalTooLarge { plan: 0 }
+  expect comparison.advise(0, 0, :in_total(0)) fails TotalTooLarge { plan: 0 }
+  expect comparison.advise(1, 0, :in_total(0)) == :switch(0, 36)
 }

@@ -79,14 +79,33 @@ pub fn saved_fault(plan: Plan, saved: [SavedAmount], last_days: [Date]) -> Saved
   none
 }
 
-pub fn bills(plan: Plan, lines: Int, cycles: [List<Day>], saved: [SavedAmount] = []) -> List<Bill> {
+// Returns the bills of a household that joins the plan.
+pub fn bills(plan: Plan, lines: Int, cycles: [List<Day>]) -> List<Bill> {
+  var all = List<Bill>(), buckets = List<Bucket>()
+  for cycle, days in cycles {
+    all.push(bill(plan, lines, cycle, days, edit buckets, joined: true))
+  }
+
+  all
+}
+
+// Returns those of one that was already on it.
+pub fn staying_bills(
+  plan: Plan,
+  lines: Int,
+  cycles: [List<Day>],
+  saved: [SavedAmount],
+) -> List<Bill> {
   var all = List<Bill>()
   var buckets = saved.sorted_by(amount => amount.last_day).map(amount => {
     last_cycle = cycles.find_where(days => days[days.size - 1].date == amount.last_day)
     Bucket { left: amount.data, last_cycle: last_cycle else Int.max_value() }
   })
 
-  for cycle, days in cycles { all.push(bill(plan, lines, cycle, days, edit buckets)) }
+  for cycle, days in cycles {
+    all.push(bill(plan, lines, cycle, days, edit buckets, joined: false))
+  }
+
   all
 }
 
@@ -144,7 +163,14 @@ fn Offer.fits(self, lines: Int, limit: SlowLimit) -> Bool {
   }
 }
 
-fn bill(plan: Plan, lines: Int, cycle: Int, days: [Day], edit buckets: List<Bucket>) -> Bill {
+fn bill(
+  plan: Plan,
+  lines: Int,
+  cycle: Int,
+  days: [Day],
+  edit buckets: List<Bucket>,
+  joined: Bool,
+) -> Bill {
   var allowance = amount_of(plan.data), data = DataUse {}, slow_days = List<Date>()
   var top_ups = Charge {}, top_up_left = 0, day_passes = Charge {}
   var fair_use_left = amount_of(plan.roaming?.fair_use else :up_to(0))
@@ -222,7 +248,7 @@ fn bill(plan: Plan, lines: Int, cycle: Int, days: [Day], edit buckets: List<Buck
   ]
 
   var monthly_fee = plan.monthly_fee, is_introductory = false
-  if plan.intro_offer is some(offer) and cycle < offer.cycles {
+  if joined and plan.intro_offer is some(offer) and cycle < offer.cycles {
     (monthly_fee, is_introductory) = (offer.monthly_fee, true)
   }
 
