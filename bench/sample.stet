@@ -1,7 +1,7 @@
 // A carrier's catalog and its households, at any size. The same seed gives the same sample.
 
 import planfit { DayPass, Limit, Money, Plan, Price, Rollover, TopUp, Usage, gigabyte, megabyte }
-import planfit { LineCount, Roaming, SlowLimit }
+import planfit { IntroOffer, LineCount, Roaming, SlowLimit }
 import random { Rng }
 import time { Date }
 
@@ -20,6 +20,17 @@ pub fn roaming_plans(count: Size, seed: u64) -> List<Plan> {
   var rng = random.new(seed), all = plans(count, seed)
   for edit plan in all {
     if rng.below(5) > 0 { plan.roaming = any_roaming(edit rng) }
+  }
+
+  all
+}
+
+// The same plans, each at half its monthly fee for a newcomer's first 1 to 18 cycles.
+pub fn with_offers(usual: [Plan]) -> List<Plan> {
+  var all = copy usual
+  for at, edit plan in all {
+    monthly_fee = Money.units(plan.monthly_fee.units / 2)
+    plan.intro_offer = IntroOffer { monthly_fee, cycles: u32(1 + at % 18) }
   }
 
   all

@@ -10,6 +10,7 @@ fn main() {
   check_sample(plan_count: 20_000, cycle_count: 60)
   check_households()
   check_trips()
+  check_offers()
 
   // The first has too many minutes for the lanes, which can run the second.
   check_longest_history(most_minutes: u32.max_value())
@@ -20,6 +21,7 @@ fn main() {
   check_longest_travels(most_data: u32.max_value())
   check_longest_travels(most_data: 50_000)
   check_most_daily_fees()
+  check_longest_offers()
 }
 
 fn check_sample(plan_count: Size, cycle_count: Int) {
@@ -46,6 +48,19 @@ fn check_trips() {
   for seed in 0..100 {
     household = sample.household(plans.size, u64(seed))
     usage = sample.with_trips(household.usage, trips_a_year: [1, 2, 4, 14, 28][seed % 5])
+    check(
+      plans, household.first_day, household.cycle_count, usage, household.billing_day,
+      household.lines,
+    )
+  }
+}
+
+// Some of the offers outlast a year's history, and the rest end during it.
+fn check_offers() {
+  plans = sample.with_offers(sample.roaming_plans(500, 7))
+  for seed in 0..40 {
+    household = sample.household(plans.size, u64(seed))
+    usage = if seed % 2 == 0 { household.usage } else { sample.with_trips(household.usage, 2) }
     check(
       plans, household.first_day, household.cycle_count, usage, household.billing_day,
       household.lines,
@@ -107,6 +122,19 @@ fn check_most_daily_fees() {
   if comparison.outcomes[0].total.units != 100 * 32 * days.size
       or comparison.bills(0).sum(bill => Int(bill.daily_fees.count)) != 32 * days.size {
     panic("the most daily fees are miscounted")
+  }
+}
+
+// Offers that end around the calendar's last cycle, at the largest fee that a lane prices and then
+// past it.
+fn check_longest_offers() {
+  for cents in [(1 << 28) - 1, 1 << 28] {
+    plans = [u32(1), 119_998, 119_999, u32.max_value()].map(cycles => {
+      intro_offer = planfit.IntroOffer { monthly_fee: planfit.Money.units(cents), cycles }
+      Plan { name: "Offer of {cycles}", monthly_fee: 2_000_000, intro_offer, data: :unlimited }
+    })
+
+    check(plans, Date { year: 0, month: 1, day: 1 }, 119_999, [], billing_day: 1, lines: 1)
   }
 }
 

@@ -1,0 +1,29 @@
+// Times 500 plans that each have an introductory offer, beside the same plans with none.
+
+import planfit { Catalog, History }
+import extra/timing
+import ./sample { billing_day, first_day, lines }
+
+const plan_count = 500
+const cycle_count = 24
+
+fn main() {
+  plans = sample.plans(plan_count, 1)
+  catalogs = [("no offers", Catalog.new(plans)), ("offers", Catalog.new(sample.with_offers(plans)))]
+
+  // Staying on a plan with an offer is worked out anew, so the households are on different plans.
+  households = timing.inputs(List.filled_by(32, seed => {
+    (History.new(first_day, cycle_count, sample.usage(cycle_count, u64(seed)), billing_day), seed)
+  }))
+
+  report = timing.run((edit bench) => {
+    for (name, catalog) in catalogs {
+      bench.time(name, households, ((history, current)) => {
+        comparison = catalog.replay(history, lines)
+        (comparison.advise(current, 50, :per_cycle(2)), comparison.bills(current))
+      })
+    }
+  })
+
+  Console.print(report.comparison_text("no offers"))
+}
