@@ -11,7 +11,7 @@ fn main() {
   plans = sample.plans(plan_count, 1)
   catalogs = [("no offers", Catalog.new(plans)), ("offers", Catalog.new(sample.with_offers(plans)))]
 
-  // Staying on a plan with an offer is worked out anew, so the households are on different plans.
+  // Each household is on a different plan.
   households = timing.inputs(List.filled_by(32, seed => {
     (History.new(first_day, cycle_count, sample.usage(cycle_count, u64(seed)), billing_day), seed)
   }))

@@ -89,4 +89,14 @@ pub fn Counts.price(self, terms: Terms, cycle_count: Size, lines: LineCount) -> 
   Outcome { total, slow_days: @slow_days, most_slow_days_in_a_cycle: @most_slow_days }
 }
 
+// Turns a newcomer's outcome into that of a household that pays the usual fee from the start.
+// Returns none if that total is too large.
+pub fn at_usual_fee(joining: Outcome, terms: Terms, cycle_count: Size) -> Outcome? {
+  intro_count = min(cycle_count, terms.intro_cycles)
+  cents = i128(joining.total.units)
+    - cents_for(intro_count, terms.intro_fee)
+    + cents_for(intro_count, terms.monthly_fee)
+  Outcome { ..joining, total: Money.units(try Int.of(cents)) }
+}
+
 fn cents_for(count: Size, price: Price) -> i128 { i128(count) * i128(price.units) }

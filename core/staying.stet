@@ -56,19 +56,17 @@ pub fn Comparison.staying(self, current: Size, saved: [SavedAmount]) -> Staying
       and Run { ..@run(plan), brought: amounts }.cents(@lines) > Int.max_value()
   }
 
-  has_offer = @plans.value[current].intro_cycles > 0
   terms = @plans.value[current].without_offer()
   cycles = @calendar.value.cycles
   brought = by_last_cycle(saved, terms, @calendar.value.schedule, proof_only(@given[current]))
-  outcome = if saved.is_empty() and not has_offer {
-    @outcomes[current]
+  priced = if saved.is_empty() {
+    at_usual_fee(@outcomes[current], @plans.value[current], cycles.size)
   } else {
     billing.count(terms, cycles, brought).price(terms, cycles.size, @lines)
-      else fail TotalTooLarge { plan: current }
   }
 
   Staying {
-    outcome,
+    outcome: priced else fail TotalTooLarge { plan: current },
     terms,
     brought,
     lines: @lines,
