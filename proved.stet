@@ -46,6 +46,69 @@ pub proof fn every_unit_is_billed_once(
 
 spec fn cents_of(bills: [Bill]) -> Int { bills.sum(bill => bill.total.units) }
 
+// A plan's total is the sum of its bills, whether the household joins it or stays on it.
+pub proof fn totals_are_the_bills(
+  plans: [Plan],
+  history: History,
+  lines: LineCount,
+  plan: Size,
+  saved: [SavedAmount],
+) {
+  require plan < plans.size
+  claim if Catalog.new(plans).replay(history, lines) returns comparison {
+    comparison.outcomes[plan].total.units == cents_of(comparison.bills(plan))
+  }
+
+  claim if Catalog.new(plans).replay(history, lines) returns comparison
+      and comparison.staying(plan, saved) returns staying {
+    staying.outcome.total.units == cents_of(staying.bills())
+  }
+}
+
+// What a bill's total leaves once its lines and its use are paid for.
+spec fn cents_for_the_month(bill: Bill) -> Int {
+  bill.total.units
+    - bill.extra_lines.cost.units
+    - bill.top_ups.cost.units
+    - bill.day_passes.cost.units
+    - bill.extra_minutes.cost.units
+    - bill.extra_texts.cost.units
+    - bill.daily_fees.cost.units
+    - bill.travel_top_ups.cost.units
+    - bill.minutes_abroad.cost.units
+    - bill.texts_abroad.cost.units
+}
+
+pub proof fn one_monthly_fee_is_paid(
+  plans: [Plan],
+  history: History,
+  lines: LineCount,
+  plan: Size,
+  saved: [SavedAmount],
+) {
+  require plan < plans.size
+
+  // A newcomer pays the introductory fee for just the offer's cycles, and never on top of the usual
+  // one.
+  claim if Catalog.new(plans).replay(history, lines) returns comparison {
+    every n, bill in comparison.bills(plan) {
+      if plans[plan].intro_offer is some(offer) and n < offer.cycles {
+        cents_for_the_month(bill) == offer.monthly_fee.units
+      } else {
+        cents_for_the_month(bill) == plans[plan].monthly_fee.units
+      }
+    }
+  }
+
+  // Staying is never made to look cheaper, or dearer, by an offer that the household can't have.
+  claim if Catalog.new(plans).replay(history, lines) returns comparison
+      and comparison.staying(plan, saved) returns staying {
+    every bill in staying.bills() {
+      cents_for_the_month(bill) == plans[plan].monthly_fee.units and not bill.is_introductory
+    }
+  }
+}
+
 // Whether a newcomer with this history and this many lines could have the plan, and would put up
 // with its bills.
 spec fn suits(plan: Plan, bills: [Bill], history: History, lines: Int, limit: SlowLimit) -> Bool {

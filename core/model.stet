@@ -3,13 +3,13 @@
 // The bills and the lanes are each proved to give these answers, and the answers are proved to keep
 // the rules in rules.stet.
 
-part proofs/bank, proofs/short_days, proofs/sums
+part proofs/bank, proofs/offers, proofs/short_days, proofs/sums
 
 import time { Date }
 import ./day_bits
 import ./history { Abroad, Cycle, max_cycle_days, max_cycles }
 import ./terms { BlockSize, RoamingTerms, Terms, plenty }
-import ./units { Kilobytes }
+import ./units { Kilobytes, Price }
 
 // `brought[n]` is the saved data that was there from the start, and whose last cycle is `n`.
 pub spec data Run { terms: Terms, cycles: List<Cycle>, brought: List<Kilobytes> = [] }
@@ -318,11 +318,21 @@ pub spec fn Run.charged(self, count: Int) -> Charged {
   if count <= 0 { Charged {} } else { @charged(count - 1).plus(@trip(count - 1)) }
 }
 
+// The monthly fee of cycle `n`, and those of the first `count` cycles.
+pub spec fn monthly_fee_in(terms: Terms, n: Int) -> Price {
+  if n < terms.intro_cycles { terms.intro_fee } else { terms.monthly_fee }
+}
+
+pub spec fn monthly_cents(terms: Terms, count: Int) -> Int {
+  min(count, terms.intro_cycles) * terms.intro_fee.units
+    + over(count, terms.intro_cycles) * terms.monthly_fee.units
+}
+
 // What the first `count` cycles cost.
 pub spec fn Run.cents_until(self, count: Int, lines: Int) -> Int {
   require 0 <= count <= @cycles.size
 
-  count * @terms.monthly_fee.units
+  monthly_cents(@terms, count)
     + count * (lines - 1) * @terms.extra_line_fee.units
     + @tally(count).top_ups * @terms.top_up_price.units
     + @tally(count).day_passes * @terms.pass_price.units

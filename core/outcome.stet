@@ -1,7 +1,7 @@
 // What a plan would have come to over the whole history.
 
 import ./history { max_cycles }
-import ./model { Charged, Run }
+import ./model { Charged, Run, monthly_cents }
 import ./terms { Terms }
 import ./units { LineCount, Money, Price }
 
@@ -59,7 +59,7 @@ pub spec fn Counts.are_of(self, run: Run) -> Bool {
 pub fn Counts.price(self, terms: Terms, cycle_count: Size, lines: LineCount) -> Outcome? {
   require cycle_count <= max_cycles
 
-  spec exact = cycle_count * terms.monthly_fee.units
+  spec exact = monthly_cents(terms, cycle_count)
     + cycle_count * (lines - 1) * terms.extra_line_fee.units
     + @top_ups * terms.top_up_price.units
     + @day_passes * terms.pass_price.units
@@ -92,6 +92,17 @@ pub fn Counts.price(self, terms: Terms, cycle_count: Size, lines: LineCount) -> 
 // Turns a newcomer's outcome into that of a household that pays the usual fee from the start.
 // Returns none if that total is too large.
 pub fn at_usual_fee(joining: Outcome, terms: Terms, cycle_count: Size) -> Outcome? {
+  proved require joining.total.units >= monthly_cents(terms, cycle_count)
+
+  spec exact =
+    joining.total.units - monthly_cents(terms, cycle_count) + cycle_count * terms.monthly_fee.units
+  claim match result {
+    some(outcome) => outcome.total.units == exact
+      and outcome.slow_days == joining.slow_days
+      and outcome.most_slow_days_in_a_cycle == joining.most_slow_days_in_a_cycle
+    none => exact > Int.max_value()
+  }
+
   intro_count = min(cycle_count, terms.intro_cycles)
   cents = i128(joining.total.units)
     - cents_for(intro_count, terms.intro_fee)

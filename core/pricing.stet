@@ -81,7 +81,8 @@ inline fn Prices.cents_for(self, totals: Totals, household: Household) -> [Cents
     or every k in 0..width { totals.charged(k) == Charged {} }
   claim every k in 0..width {
     result[k]
-      == household.cycle_count * @monthly_fee[k]
+      == min(household.cycle_count, @intro_cycles[k]) * @intro_fee[k]
+        + over(household.cycle_count, @intro_cycles[k]) * @monthly_fee[k]
         + household.extra_line_months * @extra_line_fee[k]
         + totals.top_ups[k] * @top_up[k]
         + totals.day_passes[k] * @day_pass[k]

@@ -29,6 +29,7 @@ pub spec fn hold_for_bill(
     and uses_its_own_data_first(plan, bill, opening)
     and needs_each_top_up(plan, bill)
     and needs_each_day_pass(plan, bill, cycle)
+    and has_the_fee_that_is_due(plan, bill, n)
     and is_at_list_price(plan, bill, lines)
     and serves_abroad_by_its_terms(plan, bill, cycle)
     and needs_each_travel_top_up(plan, bill)
@@ -223,10 +224,18 @@ pub spec fn owes_each_daily_fee(plan: Plan, bill: Bill, cycle: Cycle) -> Bool {
     and costs(bill.daily_fees, roaming.daily_fee.units)
 }
 
-// Each charge is at the plan's price, and the total is their sum.
+// Just the bills of an offer's cycles have its fee, and are marked. The rest have the usual fee.
+pub spec fn has_the_fee_that_is_due(plan: Plan, bill: Bill, n: Int) -> Bool {
+  if plan.intro_offer is some(offer) and n < offer.cycles {
+    bill.is_introductory and bill.monthly_fee == offer.monthly_fee
+  } else {
+    not bill.is_introductory and bill.monthly_fee == plan.monthly_fee
+  }
+}
+
+// Each other charge is at the plan's price, and the total is their sum with that one monthly fee.
 pub spec fn is_at_list_price(plan: Plan, bill: Bill, lines: Int) -> Bool {
-  bill.monthly_fee == plan.monthly_fee
-    and bill.extra_lines.count == lines - 1
+  bill.extra_lines.count == lines - 1
     and costs(bill.extra_lines, plan.extra_line_fee.units)
     and costs(bill.top_ups, if plan.top_up is some(top_up) { top_up.price.units } else { 0 })
     and costs(bill.day_passes, if plan.day_pass is some(pass) { pass.price.units } else { 0 })

@@ -10,7 +10,7 @@ pub type Staying {
   brought: List<Kilobytes>,
   lines: LineCount,
   calendar: Frozen<Calendar>,
-  // The caller's own plan and saved data, which only claims read.
+  // The caller's own plan without any offer, and saved data, which only claims read.
   plan: ProofOnly<Plan>,
   saved: ProofOnly<List<SavedAmount>>,
 }
@@ -30,35 +30,40 @@ pub fn Comparison.staying(self, current: Size, saved: [SavedAmount]) -> Staying
     fails SavedDataError | TotalTooLarge {
   require current < @outcomes.size
 
-  // It's of the caller's own plan, saved data, lines and history.
+  spec usual = Plan { ..@given[current], intro_offer: none }
+
+  // It's of the caller's own plan at its usual fee, and of their saved data, lines and history.
   claim if succeeds {
-    result.plan == @given[current]
+    result.plan == usual
       and result.saved == saved
       and result.lines == @lines
       and result.calendar.value == @calendar.value
   }
 
-  // With nothing saved, it's what the plan would have cost anyone.
-  claim if saved.is_empty() { succeeds and result.outcome == @outcomes[current] }
+  // With nothing saved, it's as slow as for anyone. With no offer either, it costs the same too.
+  claim if saved.is_empty() and succeeds {
+    result.outcome == Outcome { ..@outcomes[current], total: result.outcome.total }
+  }
+
+  claim if saved.is_empty() and @given[current].intro_offer is none {
+    succeeds and result.outcome == @outcomes[current]
+  }
 
   // Saved data is refused just when it breaks a limit.
   claim (fails SavedDataError) == not is_allowed(saved, @given[current], @calendar.value.schedule)
 
   // The only other failure is for bills that really do come to that much.
   claim if fails TotalTooLarge { plan } {
+    own = @plans.value[current].without_offer()
     plan == current
-      and by_last_cycle(
-        saved,
-        @plans.value[plan],
-        @calendar.value.schedule,
-        proof_only(@given[plan]),
-      ) returns amounts
-      and Run { ..@run(plan), brought: amounts }.cents(@lines) > Int.max_value()
+      and by_last_cycle(saved, own, @calendar.value.schedule, proof_only(usual)) returns amounts
+      and Run { ..@run(plan), terms: own, brought: amounts }.cents(@lines) > Int.max_value()
   }
 
   terms = @plans.value[current].without_offer()
   cycles = @calendar.value.cycles
-  brought = by_last_cycle(saved, terms, @calendar.value.schedule, proof_only(@given[current]))
+  brought = by_last_cycle(saved, terms, @calendar.value.schedule, proof_only(usual))
+  proof model.offer_changes_only_fees(@run(current), @lines)
   priced = if saved.is_empty() {
     at_usual_fee(@outcomes[current], @plans.value[current], cycles.size)
   } else {
@@ -71,7 +76,7 @@ pub fn Comparison.staying(self, current: Size, saved: [SavedAmount]) -> Staying
     brought,
     lines: @lines,
     calendar: @calendar,
-    plan: proof_only(@given[current]),
+    plan: proof_only(usual),
     saved: proof_only(saved),
   }
 }

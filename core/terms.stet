@@ -117,6 +117,11 @@ pub fn Terms.of(plan: Plan) -> Terms {
 pub spec fn Terms.are_of(self, plan: Plan) -> Bool {
   has_limit = plan.data != :unlimited
   @monthly_fee == plan.monthly_fee
+    and (if plan.intro_offer is some(offer) {
+      @intro_fee == offer.monthly_fee and @intro_cycles == offer.cycles
+    } else {
+      @intro_fee == 0 and @intro_cycles == 0
+    })
     and @extra_line_fee == plan.extra_line_fee
     and @joining_fee == plan.joining_fee
     and @max_lines == plan.max_lines

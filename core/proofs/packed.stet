@@ -55,6 +55,8 @@ spec fn Prices.are_in(self, k: Int, terms: Terms) -> Bool {
   require 0 <= k < width
 
   @monthly_fee[k] == terms.monthly_fee.units
+    and @intro_fee[k] == terms.intro_fee.units
+    and @intro_cycles[k] == terms.intro_cycles
     and @extra_line_fee[k] == terms.extra_line_fee.units
     and @top_up[k] == terms.top_up_price.units
     and @day_pass[k] == terms.pass_price.units

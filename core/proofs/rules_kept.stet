@@ -39,6 +39,7 @@ proof fn bill_keeps_the_rules(plan: Plan, all: [Bill], run: Run, lines: Int, n: 
   claim rules.uses_its_own_data_first(plan, all[n], opening)
   claim rules.needs_each_top_up(plan, all[n])
   claim rules.needs_each_day_pass(plan, all[n], run.cycles[n])
+  claim rules.has_the_fee_that_is_due(plan, all[n], n)
   claim rules.is_at_list_price(plan, all[n], lines)
   claim rules.serves_abroad_by_its_terms(plan, all[n], run.cycles[n])
   claim rules.needs_each_travel_top_up(plan, all[n])

@@ -25,10 +25,11 @@ spec fn is_charge(charge: Charge, count: Int, price: Price) -> Bool {
   charge.count == count and charge.cost.units == count * price.units
 }
 
-spec fn has_fees(bill: Bill, terms: Terms, cycle: Cycle, lines: Int) -> Bool {
+spec fn has_fees(bill: Bill, terms: Terms, cycle: Cycle, n: Int, lines: Int) -> Bool {
   bill.first_day == cycle.first_day
     and bill.last_day == cycle.last_day
-    and bill.monthly_fee == terms.monthly_fee
+    and bill.monthly_fee == model.monthly_fee_in(terms, n)
+    and bill.is_introductory == (n < terms.intro_cycles)
     and is_charge(bill.extra_lines, lines - 1, terms.extra_line_fee)
     and bill.total.units
       == bill.monthly_fee.units
@@ -78,7 +79,7 @@ spec fn is_at_stage(bill: Bill, stage: Int, run: Run, n: Int, lines: Int) -> Boo
   data = bill.data
   short = run.shortfall(n)
   trip = if stage >= roamed { run.trip(n) } else { Trip {} }
-  has_fees(bill, terms, cycle, lines)
+  has_fees(bill, terms, cycle, n, lines)
     and has_trip(bill, terms.roaming, trip)
     and has_metering(bill, terms, cycle, trip, stage >= metered)
     and data.from_saved

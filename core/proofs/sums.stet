@@ -4,7 +4,7 @@ part of model
 
 pub spec fn Run.cents_in_cycle(self, n: Int, lines: Int) -> Int {
   cycle = cycle_at(@cycles, n)
-  @terms.monthly_fee.units
+  monthly_fee_in(@terms, n).units
     + (lines - 1) * @terms.extra_line_fee.units
     + @top_ups(n) * @terms.top_up_price.units
     + @shortfall(n).passes() * @terms.pass_price.units
