@@ -78,6 +78,7 @@ pub simd fn bills(
     meter(terms, edit all, job)
   }
 
+  // Nothing is extra if both are unlimited, so the bills already count as metered.
   proof if terms.included_minutes == plenty and terms.included_texts == plenty {
     step_is_needless(all, metered, run, lines)
   }

@@ -451,8 +451,6 @@ simd fn fill(edit cycles: [Cycle], usage: [Usage], schedule: ProofOnly<Schedule>
         cycle,
       )
     }
-
-    proof if abroad is none { nothing_is_abroad(schedule, n, cycle) }
   }
 
   true

@@ -414,6 +414,8 @@ inline fn Group.walk_days_abroad(
     slowed[k] = excess(abroad.data, @roaming.slowed_after[k])
   }
 
+  // Each lane starts with the model's shortfall. Without this step, the laws in proved.stet have to
+  // assume that `replay` returns.
   prove every k in 0..width {
     wanted = @run(k, cycles).shortfall(n)
     wanted.is_sound()

@@ -251,11 +251,6 @@ proof fn none_abroad_is_held(cycle: Cycle) {
   claim cycle.holds_abroad()
 }
 
-proof fn nothing_is_abroad(schedule: Schedule, n: Int, cycle: Cycle) {
-  require cycle.is_in_order(), cycle.abroad == Abroad {}
-  claim cycle.is_filled_abroad(schedule, n, [])
-}
-
 proof fn line_days_join(usage: [Usage], from: Int, middle: Int, to: Int) {
   require from <= middle <= to
   claim line_days_in_slots(usage, from, to)

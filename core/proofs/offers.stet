@@ -27,6 +27,8 @@ proof fn offer_changes_no_count(run: Run, count: Int) {
 
   if count > 0 {
     offer_changes_no_count(run, count - 1)
+
+    // A cycle buys what it's short of, and the offer makes no difference to that.
     offer_changes_no_draw(run, count - 1)
   }
 }

@@ -49,7 +49,6 @@ proof fn bill_keeps_the_rules(plan: Plan, all: [Bill], run: Run, lines: Int, n: 
   model.bank_steps(run, n)
 
   short = run.shortfall(n)
-  model.shortfall_is_sound(run, n)
   model.covers_all_but_slow_days(short, 32)
   prove all[n].data.from_day_passes + all[n].data.slowed == short.amount
   passes_are_needed(plan, run.terms, all[n], run.cycles[n])
