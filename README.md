@@ -37,11 +37,11 @@ fn main() {
 |-|-|
 | `Catalog.new(plans)` | Packs plans into lanes. From then on, a plan is known by its position in `plans`. |
 | `History.new(first_day, cycle_count, usage, billing_day)` | Sorts records, in any order, into monthly cycles. It fails on a record that's outside them, or that takes a cycle past 4.29 TB at home and abroad together, and if no cycle of that billing day starts on `first_day`. |
-| `catalog.replay(history, lines)` | Runs every plan for a newcomer, who has nothing saved, and returns a comparison. It fails only if a total is too large for 64 bits. |
+| `catalog.replay(history, lines)` | Runs every plan for a newcomer, who has nothing saved and gets any introductory offer, and returns a comparison. It fails only if a total is too large for 64 bits. |
 | `comparison.outcomes` | Each plan's total and its counts of slow days. |
 | `comparison.bills(plan)` | A bill for each cycle: its charges, where its data came from, what was saved or expired, and which dates were slow. |
 | `comparison.cheapest(limit)` | The cheapest plan to join that holds the lines, has roaming if anything was used abroad, and keeps within the limit on slow days, which is `:per_cycle(n)` or `:in_total(n)`. It doesn't know the household's current plan, which may be cheaper to keep. |
-| `comparison.staying(current, saved)` | The `outcome` and the `bills()` of staying on the current plan, with the data that was saved on it. It fails with a `SavedDataError`, or if the total is too large. |
+| `comparison.staying(current, saved)` | The `outcome` and the `bills()` of staying on the current plan, at its usual fee and with the data that was saved on it. It fails with a `SavedDataError`, or if the total is too large. |
 | `comparison.advise(current, leaving_fee, limit, saved)` | `:switch(plan, savings)` or `:stay`, measured against `staying`. If the current plan doesn't fit and no switch pays, it's `:no_saving(plan)` or `:nothing_fits`. It never names the current plan, and fails just when `staying` does. |
 
 Pass the household's own billing day, and not `first_day`'s. One that's billed on the 31st has cycles that start on February 28 and April 30.
@@ -56,6 +56,18 @@ Pass the data that it had saved as the history began, too. If `saved` is left ou
 - Each of those errors has the position of the first entry at which the list goes wrong.
 
 Data is in kilobytes, and a household's lines share it. It's drawn from saved data and the allowance (the plan says which is first), then from top-ups, and then from a day pass. The rest is slowed. core/plan.stet has all of a plan's terms, core/bill.stet has a bill's fields, and NOTES.md has the finer rules.
+
+## Introductory offers
+This plan is $10 a month for a newcomer's first three cycles, and then $30:
+
+```stet
+intro_offer = IntroOffer { monthly_fee: 10, cycles: 3 }
+plan = Plan { name: "Welcome", monthly_fee: 30, intro_offer, data: :up_to(10 * gigabyte) }
+```
+
+The cycles are counted from the history's first, and only the monthly fee is replaced. A bill's `monthly_fee` is the one that was charged, and `is_introductory` says whether that was the offer's.
+
+An offer is for a household that joins. `staying` charges the usual fee in every cycle, so show the current plan's total from there, and not from `outcomes`. A household that's partway through its current plan's offer can't say so, and its savings from a switch are off by what's left of that offer.
 
 ## Use abroad
 Mark each record from abroad with the line that used it, from 1 to 32, and give each plan that works there its `roaming`. A record that isn't marked is billed as at home.
@@ -127,6 +139,8 @@ bench/abroad.stet times the same household when it's abroad for four weeks a yea
 | From records to advice and one plan's bills, with AVX-512 | 1.5 | 1.5 | 1.7 | 1.9 |
 | The same, with AVX2 | 1.6 | 1.7 | 1.9 | 2.1 |
 
+bench/offers.stet times 500 plans that all have introductory offers. They take the same time as with none, to within the noise of a few percent.
+
 The lanes keep only totals, and a plan's bills are worked out when they're asked for. So a comparison takes 24 bytes for each plan, and shares its history, which takes about 1 KB for each cycle.
 
 Lanes hold 32 bits. If a plan's allowances for as long as its saved data lasts might come to 4.29 TB, or its top-ups to 4.29 billion in all, the plans in its vector are run one at a time. A cap on saved data doesn't help, so that happens to 200 GB a month that never expires, over two years. Every plan is run that way for a household with 4.29 billion minutes or texts in all, or 4.29 TB abroad. The answers are the same, but those plans take about ten times as long.
@@ -149,12 +163,13 @@ These hold for any plans, usage, saved data and number of lines. core/rules.stet
 - A bill has one daily fee for each line and day with use abroad, or the plan's limit if that's fewer. Minutes and texts abroad are all charged if the plan has a price for them, and otherwise none is.
 - Without roaming, all use abroad is unserved, and nothing is charged for it. With roaming, none is unserved.
 - A bill's slow days are no more than the days that needed a pass or had data slowed past the fair-use limit, each counted once. They're no fewer than those less its passes, or than the days of the second kind. It has some exactly when it has data slowed for either reason.
+- A newcomer's bills have the introductory fee, and are marked, for just the offer's cycles. The rest have the usual fee, as do all those of staying. No bill has both.
 - Each charge is at the plan's price, and a bill's total is their sum.
 
 **Outcomes**
 - A comparison is of the plans, the history and the number of lines that were passed in.
 - Each plan's total and counts of slow days are exactly those of its bills, whether the lanes ran it or left it out. So the lanes' banks keep the same rules, their wrapping totals of deposits are exact, and none of their counts overflows.
-- The total and slow days of staying are those of its bills too. With nothing saved, they're a newcomer's.
+- The total and slow days of staying are those of its bills too. With nothing saved, the slow days are a newcomer's, and so is the total if the plan has no offer.
 - `replay` fails only for a plan whose total really is too large. `staying` fails only for that, or for saved data that breaks a limit above, which it always refuses.
 
 **Advice**
@@ -168,11 +183,11 @@ These hold for any plans, usage, saved data and number of lines. core/rules.stet
 The bills, the lanes and the code for plans that don't fit a lane are each proved to follow one model, which is core/model.stet. The proofs take the standard library's claims as given, and their lemmas are in core/proofs/.
 
 ## What's only tested
-- Bills, totals and slow days match the plain version to the cent, including those of staying and of use abroad. That's tests/plain.stet, which runs one plan a day at a time and shares no code with the model. They're compared on generated cases and on bills worked out by hand, and in the built program on up to 20,000 plans or 119,999 cycles. Advice is compared on generated cases too.
+- Bills, totals and slow days match the plain version to the cent, including those of staying, of use abroad and of introductory offers. That's tests/plain.stet, which runs one plan a day at a time and shares no code with the model. They're compared on generated cases and on bills worked out by hand, and in the built program on up to 20,000 plans or 119,999 cycles. Advice is compared on generated cases too.
 - Passes go to the earliest days that need them, each covers as much as it can, and a day with a pass is slow only if it outruns the pass. The code is proved to follow the model here, but only those tests check the model. So for a plan with passes, the exact count of slow days that the advice goes by is only tested.
 - Which dates a bill lists as slow. The proofs stop at how many there are.
 - A refused history or list of saved data gives the right reason, and the first record or entry at fault. `TotalTooLarge` names the earliest plan.
 - The lanes run ordinary plans themselves. The proofs would still hold if they left every plan to the slower code.
 
 ## What's checked at run time
-A price or a limit on slow days isn't negative, a billing day is from 1 to 31, an amount of data is at most 4.29 TB, a household has a line, a line abroad is numbered from 1 to 32, a top-up, a day pass or a rollover period isn't empty, and a plan's position is in the catalog. Breaking one of those is the caller's bug, and panics.
+A price or a limit on slow days isn't negative, a billing day is from 1 to 31, an amount of data is at most 4.29 TB, a household has a line, a line abroad is numbered from 1 to 32, a top-up, a day pass, a rollover period or an offer's period isn't empty, and a plan's position is in the catalog. Breaking one of those is the caller's bug, and panics.
