@@ -148,6 +148,8 @@ Lanes hold 32 bits. If a plan's allowances for as long as its saved data lasts m
 ## What's proved
 These hold for any plans, usage, saved data and number of lines. core/rules.stet has the rules on bills in a plan's own terms, and proved.stet has the promises that span several calls.
 
+Day passes are the main gap. How many are bought is proved, but which days get them and how much each covers are only tested. So on a plan with passes, the exact count of slow days is only tested too, and with it whether the plan really keeps within a household's limit.
+
 **Histories**
 - A history's cycles are the months of its billing day, and each has exactly the data, minutes and texts that are dated in it. Each kilobyte is on its own day.
 - The same goes for the part of that which was abroad. A line counts once for each day on which it used anything there.
@@ -157,34 +159,35 @@ These hold for any plans, usage, saved data and number of lines. core/rules.stet
 - Every kilobyte, minute and text is on its cycle's bill, under exactly one heading, including top-ups, day passes and use abroad.
 - A bill draws no more than the saved data and the allowance have, in the plan's order. It saves the rest of the allowance, up to the cap.
 - Saved data is never used after it expires, or used twice. None of it expires early.
-- Staying starts with just the data that was brought, and those rules hold for each amount by its own last day. A newcomer's bills start with none, so it's never used on another plan.
-- Of the data that's treated as at home, nothing is bought or slowed while the plan has data of its own. One top-up fewer would never have been enough, and there are no more passes than days that used such data after the top-ups had run out. Neither goes past the plan's limit.
-- Just the data abroad that's past the fair-use limit comes from travel top-ups or is slowed for that reason. One travel top-up fewer would never have been enough, none goes past the plan's limit, and they're used up before any of that data is slowed.
+- Staying starts with just the saved data that was passed in, and each amount expires on its own last day. A newcomer's bills start with none, so it's never used on another plan.
+- At home, and abroad within the fair-use limit, no data is bought or slowed until the allowance and the saved data have run out. Top-ups come next, and one fewer would never have been enough. Then there's one pass for each day that still needs data. Neither goes past the plan's limit.
+- Data past the fair-use limit, and no other, draws on travel top-ups, and is slowed only once they've run out. One fewer would never have been enough, and they don't go past the plan's limit.
 - A bill has one daily fee for each line and day with use abroad, or the plan's limit if that's fewer. Minutes and texts abroad are all charged if the plan has a price for them, and otherwise none is.
 - Without roaming, all use abroad is unserved, and nothing is charged for it. With roaming, none is unserved.
-- A bill's slow days are no more than the days that needed a pass or had data slowed past the fair-use limit, each counted once. They're no fewer than those less its passes, or than the days of the second kind. It has some exactly when it has data slowed for either reason.
+- A bill has slow days just when some of its data was slowed. If it has no passes, their count is exact. Each pass takes at most one day off that count, which never falls below the number of days that were slowed past the fair-use limit.
 - A newcomer's bills have the introductory fee, and are marked, for just the offer's cycles. The rest have the usual fee, as do all those of staying. No bill has both.
 - Each charge is at the plan's price, and a bill's total is their sum.
 
 **Outcomes**
 - A comparison is of the plans, the history and the number of lines that were passed in.
-- Each plan's total and counts of slow days are exactly those of its bills, whether the lanes ran it or left it out. So the lanes' banks keep the same rules, their wrapping totals of deposits are exact, and none of their counts overflows.
+- Each plan's total and counts of slow days are exactly those of its bills, even if the plan is too large for a lane.
 - The total and slow days of staying are those of its bills too. With nothing saved, the slow days are a newcomer's, and so is the total if the plan has no offer.
-- `replay` fails only for a plan whose total really is too large. `staying` fails only for that, or for saved data that breaks a limit above, which it always refuses.
+- `replay` fails only for a plan whose total really is too large. `staying` fails only for that, or for saved data that breaks one of the limits under the table of calls. Such data is always refused.
 
-**Advice**
-- A switch is advised only to another open plan that holds the lines, has roaming if it's needed and keeps within the limit on slow days, and only if its bills save money against those of staying, after the leaving and joining fees. It's advised whenever there is such a plan, and the savings are exact.
+**Advice,** where a plan fits if it holds the lines, has roaming if it's needed, and its bills keep within the limit on slow days
+- A switch is advised just when another open plan fits and costs less than staying, after the leaving and joining fees.
+- The savings are exact for the history's cycles, with staying billed at the usual fee. They say nothing of later months, when the new plan's offer may have ended, and leave out any offer that the household still has on its current plan.
 - A household that used anything abroad is never pointed to a plan with no roaming, or told to stay on one.
 - Whether the current plan fits goes by the slow days of staying. If it does and no switch saves money, the advice is to stay.
 - No open plan that fits is cheaper, with its joining fee, than the one that `cheapest` names. The same goes for `advise`, apart from the current plan, which it never names. A tie goes to the plan with fewer slow days in all, and then to the earliest.
 
-**Nothing in the package panics,** unless the caller breaks one of the conditions that are checked at run time, or memory runs out. `stet add` proves that again, which takes about a minute on four cores.
+**Nothing in the package panics,** unless the caller breaks one of the conditions that are checked at run time, or memory runs out. `stet add` proves that again, which takes a minute or two on four cores.
 
 The bills, the lanes and the code for plans that don't fit a lane are each proved to follow one model, which is core/model.stet. The proofs take the standard library's claims as given, and their lemmas are in core/proofs/.
 
 ## What's only tested
 - Bills, totals and slow days match the plain version to the cent, including those of staying, of use abroad and of introductory offers. That's tests/plain.stet, which runs one plan a day at a time and shares no code with the model. They're compared on generated cases and on bills worked out by hand, and in the built program on up to 20,000 plans or 119,999 cycles. Advice is compared on generated cases too.
-- Passes go to the earliest days that need them, each covers as much as it can, and a day with a pass is slow only if it outruns the pass. The code is proved to follow the model here, but only those tests check the model. So for a plan with passes, the exact count of slow days that the advice goes by is only tested.
+- Passes go to the earliest days that need them, each covers as much as it can, and a day with a pass is slow only if it outruns the pass. The code is proved to follow the model here, but only those tests check the model.
 - Which dates a bill lists as slow. The proofs stop at how many there are.
 - A refused history or list of saved data gives the right reason, and the first record or entry at fault. `TotalTooLarge` names the earliest plan.
 - The lanes run ordinary plans themselves. The proofs would still hold if they left every plan to the slower code.
