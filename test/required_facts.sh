@@ -32,13 +32,25 @@ refuses() {
   fi
 }
 
+# Takes a function and all of its arguments, and leaves out each of those in turn.
+needs_all() {
+  callee=$1
+  shift
+  accepts "$callee($(printf '%s, ' "$@"))"
+  for left_out; do
+    refuses "$callee($(printf '%s,\n' "$@" | grep -vxF "$left_out," | tr '\n' ' '))"
+    grep -q 'error: arg-count' tmp/required_facts/log || { cat tmp/required_facts/log; exit 1; }
+  done
+}
+
 mkdir -p tmp/required_facts
 trap 'rm -r tmp/required_facts' EXIT
 
 # This household could be billed on the 28th, 29th, 30th or 31st.
-accepts "History.new(february_28, 2, [], billing_day: 31)"
-refuses "History.new(february_28, 2, [])"
+needs_all History.new "first_day: february_28" "cycle_count: 2" "usage: []" "billing_day: 31"
 refuses "History.new(february_28, 2, [], billing_day: none)"
 
-accepts "comparison.advise(0, 0, :in_total(0), saved: [])"
-refuses "comparison.advise(0, 0, :in_total(0))"
+needs_all catalog.replay "history: history" "lines: 1"
+needs_all comparison.cheapest "limit: :in_total(0)"
+needs_all comparison.staying "current: 0" "saved: []"
+needs_all comparison.advise "current: 0" "leaving_fee: 0" "limit: :in_total(0)" "saved: []"
