@@ -48,7 +48,7 @@ Pass the household's own billing day, and not `first_day`'s. One that's billed o
 
 Pass all of its records. A cycle with none counts as a cycle with no use, so missing records favor small plans.
 
-Pass the data that it had saved as the history began, too. If `saved` is left out, it had none, and a switch may be advised that wouldn't have paid. Only staying keeps that data, so show the current plan's bills from `staying`, and not from `comparison.bills`.
+Pass the data that it had saved as the history began, too. An empty list says that it had none. Only staying keeps that data, so show the current plan's bills from `staying`, and not from `comparison.bills`.
 - There may be any number of amounts, in any order, and each may be zero or larger than the allowance.
 - An amount's `last_day` has to end a billing cycle. If the plan keeps data for N cycles, that's one of the first N from the history's start, even one past its end. Otherwise it's `:wrong_last_day`.
 - Amounts with the same last day add up, to at most 4,294,967,295 kilobytes (`:too_much_for_one_day`). Their sum has to be within the plan's cap (`:over_cap`).

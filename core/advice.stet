@@ -117,7 +117,7 @@ pub fn Comparison.advise(
   current: Size,
   leaving_fee: Price,
   limit: SlowLimit,
-  saved: [SavedAmount] = [],
+  saved: [SavedAmount],
 ) -> Advice fails SavedDataError | TotalTooLarge {
   require current < @outcomes.size
   claim succeeds == (@staying(current, saved) returns _)

@@ -84,10 +84,10 @@ test "extra lines and use cost the same during an offer" {
 
 test "a switch has to pay with the offer, after both fees" {
   low_fee = compare([Plan { ..welcome(), joining_fee: 4 }, flat()])
-  expect low_fee.advise(current: 1, leaving_fee: 5, limit: :in_total(0)) == :switch(0, 3)
+  expect low_fee.advise(current: 1, leaving_fee: 5, limit: :in_total(0), saved: []) == :switch(0, 3)
 
   high_fee = compare([Plan { ..welcome(), joining_fee: 7 }, flat()])
-  expect high_fee.advise(current: 1, leaving_fee: 5, limit: :in_total(0)) == :stay
+  expect high_fee.advise(current: 1, leaving_fee: 5, limit: :in_total(0), saved: []) == :stay
 }
 
 test "an offer counts billing cycles, even from a short month" {
@@ -139,12 +139,13 @@ test "a household that stays pays the usual fee, with or without saved data" {
 test "an introductory fee that's above the usual one is no reason to leave" {
   comparison = compare([welcome(40), flat(32)])
   expect totals(comparison) == [210, 192]
-  expect comparison.advise(current: 0, leaving_fee: 0, limit: :in_total(0)) == :stay
+  expect comparison.advise(current: 0, leaving_fee: 0, limit: :in_total(0), saved: []) == :stay
 }
 
 test "a copy of the current plan is another plan, whose offer can be had by switching" {
   comparison = compare([welcome(), welcome()])
-  expect comparison.advise(current: 0, leaving_fee: 5, limit: :in_total(0)) == :switch(1, 55)
+  expect comparison.advise(current: 0, leaving_fee: 5, limit: :in_total(0), saved: [])
+    == :switch(1, 55)
 }
 
 test "staying can be too large where joining isn't" {
@@ -153,6 +154,6 @@ test "staying can be too large where joining isn't" {
 
   comparison = compare(plans, months: 3)
   expect comparison.staying(0, []) fails TotalTooLarge { plan: 0 }
-  expect comparison.advise(0, 0, :in_total(0)) fails TotalTooLarge { plan: 0 }
-  expect comparison.advise(1, 0, :in_total(0)) == :switch(0, 36)
+  expect comparison.advise(0, 0, :in_total(0), []) fails TotalTooLarge { plan: 0 }
+  expect comparison.advise(1, 0, :in_total(0), []) == :switch(0, 36)
 }

@@ -86,7 +86,7 @@ test "saved data that outlasts the history spares a slow day" {
   expect (outcome.total, outcome.slow_days) == (30, 0)
   expect comparison.staying(0, []).bills()[0].slow_days == [date("2026-01-20")]
   expect comparison.advise(0, 0, :in_total(0), saved) == :stay
-  expect comparison.advise(0, 0, :in_total(0)) == :no_saving(1)
+  expect comparison.advise(0, 0, :in_total(0), []) == :no_saving(1)
 }
 
 test "saved data that fills the cap can make staying dearer than joining" {
@@ -161,5 +161,15 @@ test "a household isn't told to leave a plan that its saved data made the cheape
   saved = [until("2026-01-31", 6)]
   expect comparison.staying(0, saved).outcome.total < comparison.outcomes[1].total
   expect comparison.advise(0, 0, :in_total(0), saved) == :stay
-  expect comparison.advise(0, 0, :in_total(0)) == :switch(1, 30)
+  expect comparison.advise(0, 0, :in_total(0), []) == :switch(1, 30)
+}
+
+test "a switch that would pay without the saved data doesn't with it" {
+  larger = Plan { name: "Twenty", monthly_fee: 25, data: :up_to(20 * gigabyte) }
+  comparison =
+    compare([Plan { ..rollover(), monthly_fee: 20 }, larger], 6, [used("2026-01-10", 15)])
+  saved = [until("2026-01-31", 5)]
+  expect comparison.staying(0, saved).outcome.total == 120
+  expect comparison.advise(0, 0, :in_total(0), saved) == :stay
+  expect comparison.advise(0, 0, :in_total(0), []) == :switch(1, 20)
 }
