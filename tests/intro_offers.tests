@@ -157,3 +157,8 @@ test "staying can be too large where joining isn't" {
   expect comparison.advise(0, 0, :in_total(0), []) fails TotalTooLarge { plan: 0 }
   expect comparison.advise(1, 0, :in_total(0), []) == :switch(0, 36)
 }
+
+test "a household that has just joined isn't told to give up its offer for a dearer plan" {
+  comparison = compare([welcome(), flat()])
+  expect comparison.advise(0, 0, :in_total(0), []) == :stay
+}
