@@ -53,6 +53,7 @@ pub proof fn totals_are_the_bills(
   lines: LineCount,
   plan: Size,
   saved: [SavedAmount],
+  offer_cycles_left: u32,
 ) {
   require plan < plans.size
   claim if Catalog.new(plans).replay(history, lines) returns comparison {
@@ -60,7 +61,7 @@ pub proof fn totals_are_the_bills(
   }
 
   claim if Catalog.new(plans).replay(history, lines) returns comparison
-      and comparison.staying(plan, saved) returns staying {
+      and comparison.staying(plan, saved, offer_cycles_left) returns staying {
     staying.outcome.total.units == cents_of(staying.bills())
   }
 }
@@ -85,6 +86,7 @@ pub proof fn one_monthly_fee_is_paid(
   lines: LineCount,
   plan: Size,
   saved: [SavedAmount],
+  offer_cycles_left: u32,
 ) {
   require plan < plans.size
 
@@ -100,11 +102,19 @@ pub proof fn one_monthly_fee_is_paid(
     }
   }
 
-  // Staying is never made to look cheaper, or dearer, by an offer that the household can't have.
+  // Staying gets all that's left of the offer. It's never made to look cheaper, or dearer, by a
+  // cycle of one that the household doesn't have.
   claim if Catalog.new(plans).replay(history, lines) returns comparison
-      and comparison.staying(plan, saved) returns staying {
-    every bill in staying.bills() {
-      cents_for_the_month(bill) == plans[plan].monthly_fee.units and not bill.is_introductory
+      and comparison.staying(plan, saved, offer_cycles_left) returns staying {
+    every n, bill in staying.bills() {
+      if n < offer_cycles_left {
+        plans[plan].intro_offer is some(offer)
+          and n < offer.cycles
+          and cents_for_the_month(bill) == offer.monthly_fee.units
+          and bill.is_introductory
+      } else {
+        cents_for_the_month(bill) == plans[plan].monthly_fee.units and not bill.is_introductory
+      }
     }
   }
 }
@@ -128,6 +138,7 @@ pub proof fn advice_is_borne_out_by_the_bills(
   lines: LineCount,
   current: Size,
   saved: [SavedAmount],
+  offer_cycles_left: u32,
   other: Size,
   leaving_fee: Price,
   limit: SlowLimit,
@@ -135,10 +146,12 @@ pub proof fn advice_is_borne_out_by_the_bills(
   require current < plans.size, other < plans.size
 
   // A switch is to another plan that suits, and saves just what it says after both fees, against
-  // the bills of staying with the data that was saved.
+  // the bills of staying with the data that was saved and what's left of the offer.
   claim if Catalog.new(plans).replay(history, lines) returns comparison
-      and comparison.staying(current, saved) returns staying
-      and comparison.advise(current, leaving_fee, limit, saved) returns :switch(plan, savings) {
+      and comparison.staying(current, saved, offer_cycles_left) returns staying
+      and comparison.advise(current, leaving_fee, limit, saved, offer_cycles_left) returns :switch(
+        plan, savings,
+      ) {
     bills = comparison.bills(plan)
     cost = leaving_fee.units + plans[plan].joining_fee.units + cents_of(bills)
     plan != current
@@ -149,13 +162,14 @@ pub proof fn advice_is_borne_out_by_the_bills(
 
   // If a switch to any other plan that suits would pay, one is advised that saves at least as much.
   claim if Catalog.new(plans).replay(history, lines) returns comparison
-      and comparison.staying(current, saved) returns staying {
+      and comparison.staying(current, saved, offer_cycles_left) returns staying {
     bills = comparison.bills(other)
     cost = leaving_fee.units + plans[other].joining_fee.units + cents_of(bills)
     gain = cents_of(staying.bills()) - cost
     if other != current and suits(plans[other], bills, history, lines, limit) and gain > 0 {
-      comparison.advise(current, leaving_fee, limit, saved) returns :switch(_, savings)
-        and savings.units >= gain
+      comparison.advise(current, leaving_fee, limit, saved, offer_cycles_left) returns :switch(
+        _, savings,
+      ) and savings.units >= gain
     }
   }
 }
@@ -192,6 +206,7 @@ pub proof fn travelers_get_roaming(
   lines: LineCount,
   current: Size,
   saved: [SavedAmount],
+  offer_cycles_left: u32,
   leaving_fee: Price,
   limit: SlowLimit,
 ) {
@@ -208,7 +223,7 @@ pub proof fn travelers_get_roaming(
 
   claim if History.new(first_day, cycle_count, usage, billing_day) returns history
       and Catalog.new(plans).replay(history, lines) returns comparison
-      and comparison.advise(current, leaving_fee, limit, saved) returns advice {
+      and comparison.advise(current, leaving_fee, limit, saved, offer_cycles_left) returns advice {
     match advice {
       :switch(plan, _) | :no_saving(plan) => plans[plan].roaming is not none
       :stay => plans[current].roaming is not none

@@ -57,7 +57,7 @@ fn time_advice(catalog: Catalog, variants: [(Text, List<List<Usage>>)]) {
     for at, variant in variants {
       bench.time("advice, {variant.0}", households[at], usage => {
         comparison = catalog.replay(history_of(usage), lines)
-        (comparison.advise(0, 50, :per_cycle(2), []), comparison.bills(0))
+        (comparison.advise(0, 50, :per_cycle(2), [], 0), comparison.bills(0))
       })
     }
   })

@@ -31,7 +31,7 @@ fn main() {
 
     bench.time("advice and one plan's bills", households, usage => {
       comparison = catalog.replay(History.new(first_day, cycle_count, usage, billing_day), lines)
-      (comparison.advise(0, 50, :per_cycle(2), []), comparison.bills(0))
+      (comparison.advise(0, 50, :per_cycle(2), [], 0), comparison.bills(0))
     })
 
     bench.time("replay alone", histories, history => catalog.replay(history, lines).outcomes)

@@ -20,7 +20,7 @@ fn main() {
     for (name, catalog) in catalogs {
       bench.time(name, households, ((history, current)) => {
         comparison = catalog.replay(history, lines)
-        (comparison.advise(current, 50, :per_cycle(2), []), comparison.bills(current))
+        (comparison.advise(current, 50, :per_cycle(2), [], 0), comparison.bills(current))
       })
     }
   })

@@ -118,9 +118,10 @@ pub fn Comparison.advise(
   leaving_fee: Price,
   limit: SlowLimit,
   saved: [SavedAmount],
+  offer_cycles_left: u32,
 ) -> Advice fails SavedDataError | TotalTooLarge {
   require current < @outcomes.size
-  claim succeeds == (@staying(current, saved) returns _)
+  claim succeeds == (@staying(current, saved, offer_cycles_left) returns _)
 
   // Nobody is told to make a switch that leaves them no better off, or too slow.
   claim if succeeds and result is :switch(plan, savings) {
@@ -128,7 +129,7 @@ pub fn Comparison.advise(
   }
 
   // Nobody misses a switch that would pay.
-  claim if succeeds and @staying(current, saved) returns stayed {
+  claim if succeeds and @staying(current, saved, offer_cycles_left) returns stayed {
     every plan in 0..@outcomes.size {
       if @is_on_offer(plan, limit, current) and @cents_saved(plan, stayed, leaving_fee) > 0 {
         result is :switch(_, _)
@@ -136,7 +137,7 @@ pub fn Comparison.advise(
     }
   }
 
-  claim if succeeds and @staying(current, saved) returns stayed {
+  claim if succeeds and @staying(current, saved, offer_cycles_left) returns stayed {
     can_stay = @meets_needs(current, stayed.outcome, limit)
     match result {
       :switch(plan, savings) => @is_best_offer(plan, limit, current)
@@ -148,7 +149,7 @@ pub fn Comparison.advise(
     }
   }
 
-  staying = @staying(current, saved).outcome
+  staying = @staying(current, saved, offer_cycles_left).outcome
   best = @best_offer(limit, current)
   if best is some(plan) {
     cents_saved = i128(staying.total.units) - leaving_fee.units - @joining_cost(plan)

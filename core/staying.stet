@@ -26,8 +26,12 @@ pub type Staying {
 // Works out the `current` plan for a household that held `saved` on it as the history began. That
 // can cost more than joining with none, since it may fill the cap and then expire. The household
 // isn't joining, so it pays the usual fee even if the plan has an introductory offer.
-pub fn Comparison.staying(self, current: Size, saved: [SavedAmount]) -> Staying
-    fails SavedDataError | TotalTooLarge {
+pub fn Comparison.staying(
+  self,
+  current: Size,
+  saved: [SavedAmount],
+  offer_cycles_left: u32,
+) -> Staying fails SavedDataError | TotalTooLarge {
   require current < @outcomes.size
 
   spec usual = Plan { ..@given[current], intro_offer: none }
@@ -60,6 +64,7 @@ pub fn Comparison.staying(self, current: Size, saved: [SavedAmount]) -> Staying
       and Run { ..@run(plan), terms: own, brought: amounts }.cents(@lines) > Int.max_value()
   }
 
+  _ = offer_cycles_left
   terms = @plans.value[current].without_offer()
   cycles = @calendar.value.cycles
   brought = by_last_cycle(saved, terms, @calendar.value.schedule, proof_only(usual))

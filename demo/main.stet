@@ -13,7 +13,14 @@ fn main() {
 
   current = 0
   Console.print("\nThey're on {plans[current].name}, and accept 2 slow days a month.")
-  match comparison.advise(current, leaving_fee: 50, limit: :per_cycle(2), saved: []) {
+  advice = comparison.advise(
+    current,
+    leaving_fee: 50,
+    limit: :per_cycle(2),
+    saved: [],
+    offer_cycles_left: 0,
+  )
+  match advice {
     :switch(plan, savings) => {
       Console.print("Switching to {plans[plan].name} saves ${savings} after fees.\n")
       print_bill(comparison.bills(plan)[6])

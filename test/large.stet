@@ -156,8 +156,8 @@ fn check_most_saved_data() {
 
   comparison = catalog.replay(History.new(first_day, 119_999, [], billing_day: 1), 1)
   expected = planfit.SavedData { expired: most, added: most, balance: 120_000 * Int(most) }
-  if comparison.staying(0, saved).bills().any(bill => bill.saved != expected)
-      or comparison.advise(0, 0, :in_total(0), saved) != :switch(1, 119_999) {
+  if comparison.staying(0, saved, 0).bills().any(bill => bill.saved != expected)
+      or comparison.advise(0, 0, :in_total(0), saved, 0) != :switch(1, 119_999) {
     panic("the most saved data is miscounted")
   }
 }
@@ -185,8 +185,8 @@ fn check(
         SavedAmount { data: allowance / 2, last_day: bills[cycle].last_day }
       })
 
-      staying = comparison.staying(at, saved)
-      own_bills = plain.staying_bills(plan, lines, cycles, saved)
+      staying = comparison.staying(at, saved, 0)
+      own_bills = plain.staying_bills(plan, lines, cycles, saved, 0)
       if staying.bills() != own_bills or staying.outcome != plain.outcome(own_bills) {
         panic("staying on {plan.name} differs from the plain version")
       }

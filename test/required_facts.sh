@@ -52,5 +52,6 @@ refuses "History.new(february_28, 2, [], billing_day: none)"
 
 needs_all catalog.replay "history: history" "lines: 1"
 needs_all comparison.cheapest "limit: :in_total(0)"
-needs_all comparison.staying "current: 0" "saved: []"
-needs_all comparison.advise "current: 0" "leaving_fee: 0" "limit: :in_total(0)" "saved: []"
+needs_all comparison.staying "current: 0" "saved: []" "offer_cycles_left: 0"
+needs_all comparison.advise "current: 0" "leaving_fee: 0" "limit: :in_total(0)" "saved: []" \
+  "offer_cycles_left: 0"

@@ -94,12 +94,12 @@ test "saved data serves abroad only up to the fair-use limit" {
   history = History.new(date("2026-01-01"), 1, [abroad("01-10", 5000)], billing_day: 1)
   comparison = Catalog.new([plan]).replay(history, 1)
   saved = [SavedAmount { data: 6 * gigabyte, last_day: date("2026-01-31") }]
-  bill = comparison.staying(0, saved).bills()[0]
+  bill = comparison.staying(0, saved, 0).bills()[0]
   expect bill.data == DataUse { from_saved: 4 * gigabyte, slowed_past_fair_use: gigabyte }
   expect bill.saved
     == SavedData { expired: 2 * gigabyte, added: 10 * gigabyte, balance: 10 * gigabyte }
-  expect comparison.advise(0, 0, :in_total(0), saved) == :nothing_fits
-  expect comparison.advise(0, 0, :in_total(1), saved) == :stay
+  expect comparison.advise(0, 0, :in_total(0), saved, 0) == :nothing_fits
+  expect comparison.advise(0, 0, :in_total(1), saved, 0) == :stay
 }
 
 test "each line pays one fee for each day that it's used abroad, up to the limit" {
@@ -185,8 +185,8 @@ test "advice counts daily fees, and never names a plan with no roaming" {
   expect comparison.bills(0)[0].data == DataUse { not_served: 3 * gigabyte }
   expect comparison.outcomes[0].slow_days == 0
   expect comparison.cheapest(:in_total(0)) == 2
-  expect comparison.advise(1, 0, :in_total(0), []) == :switch(2, 25)
-  expect comparison.advise(0, 0, :in_total(0), []) == :no_saving(2)
+  expect comparison.advise(1, 0, :in_total(0), [], 0) == :switch(2, 25)
+  expect comparison.advise(0, 0, :in_total(0), [], 0) == :no_saving(2)
 }
 
 test "a record of nothing abroad rules out no plan, but one text does" {

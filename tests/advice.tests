@@ -13,26 +13,26 @@ fn slow(monthly_fee: Money) -> Plan { Plan { name: "Slow", monthly_fee, data: :u
 
 test "a switch has to save at least a cent after both fees" {
   comparison = compare([fast(50), Plan { ..fast(30), joining_fee: 15 }])
-  expect comparison.advise(0, 24.99, :in_total(0), []) == :switch(1, 0.01)
-  expect comparison.advise(0, 25, :in_total(0), []) == :stay
+  expect comparison.advise(0, 24.99, :in_total(0), [], 0) == :switch(1, 0.01)
+  expect comparison.advise(0, 25, :in_total(0), [], 0) == :stay
 }
 
 test "a joining fee can make the lower bills the worse choice, except for those already on it" {
   comparison = compare([Plan { ..fast(30), joining_fee: 21 }, fast(40)])
   expect comparison.cheapest(:in_total(0)) == 1
-  expect comparison.advise(0, 0, :in_total(0), []) == :stay
+  expect comparison.advise(0, 0, :in_total(0), [], 0) == :stay
 }
 
 test "a cheap plan is chosen only within the limit on slow days" {
   comparison = compare([fast(50), slow(10), fast(45)])
-  expect comparison.advise(0, 0, each(:per_cycle(2), :in_total(3)), []) == :switch(1, 80)
-  expect comparison.advise(0, 0, each(:per_cycle(1), :in_total(2)), []) == :switch(2, 10)
+  expect comparison.advise(0, 0, each(:per_cycle(2), :in_total(3)), [], 0) == :switch(1, 80)
+  expect comparison.advise(0, 0, each(:per_cycle(1), :in_total(2)), [], 0) == :switch(2, 10)
 }
 
 test "a household whose plan is too slow is shown one that fits, and isn't told that it saves" {
-  expect compare([slow(10), fast(50), fast(45)]).advise(0, 0, :in_total(0), []) == :no_saving(2)
-  expect compare([slow(10), fast(10)]).advise(0, 0, :in_total(0), []) == :no_saving(1)
-  expect compare([slow(10), slow(5)]).advise(0, 0, :in_total(0), []) == :nothing_fits
+  expect compare([slow(10), fast(50), fast(45)]).advise(0, 0, :in_total(0), [], 0) == :no_saving(2)
+  expect compare([slow(10), fast(10)]).advise(0, 0, :in_total(0), [], 0) == :no_saving(1)
+  expect compare([slow(10), slow(5)]).advise(0, 0, :in_total(0), [], 0) == :nothing_fits
 }
 
 test "a plan has to hold all of the lines" {
@@ -43,14 +43,14 @@ test "a plan has to hold all of the lines" {
 
 test "a closed plan can be kept, but not joined" {
   comparison = compare([Plan { ..fast(10), is_closed: true }, fast(50)])
-  expect comparison.advise(each(0, 1), 0, :in_total(0), []) == :stay
+  expect comparison.advise(each(0, 1), 0, :in_total(0), [], 0) == :stay
   expect comparison.cheapest(:in_total(0)) == 1
 }
 
 test "a tie goes to the current plan, and between plans that are as slow, to the earliest" {
   comparison = compare([fast(50), fast(20), slow(20), fast(20)])
-  expect comparison.advise(2, 0, :in_total(3), []) == :stay
-  expect comparison.advise(0, 0, :in_total(3), []) == :switch(1, 60)
+  expect comparison.advise(2, 0, :in_total(3), [], 0) == :stay
+  expect comparison.advise(0, 0, :in_total(3), [], 0) == :switch(1, 60)
 }
 
 test "a tie in cost goes to the plan with fewer slow days, unless the current plan is in it" {
@@ -65,8 +65,8 @@ test "a tie in cost goes to the plan with fewer slow days, unless the current pl
   comparison = catalog.replay(History.new(date("2026-01-01"), 2, usage, billing_day: 1), 1)
   expect comparison.outcomes.map(outcome => outcome.slow_days) == [0, 1, 0, 0]
   expect comparison.cheapest(:per_cycle(2)) == 2
-  expect comparison.advise(0, 0, :per_cycle(2), []) == :switch(2, 60)
-  expect comparison.advise(1, 0, :per_cycle(2), []) == :stay
+  expect comparison.advise(0, 0, :per_cycle(2), [], 0) == :switch(2, 60)
+  expect comparison.advise(1, 0, :per_cycle(2), [], 0) == :stay
 }
 
 test "a tie goes by the slow days of the whole history, even if the limit is for each cycle" {
@@ -84,7 +84,7 @@ test "fewer slow days don't make up for a cent" {
 test "huge fees don't overflow" {
   most = Money.units(Int.max_value())
   expect compare([fast(50), Plan { ..fast(1), joining_fee: most }])
-      .advise(0, most, :in_total(0), [])
+      .advise(0, most, :in_total(0), [], 0)
     == :stay
 }
 

@@ -345,6 +345,12 @@ fn any_saved(plan: Plan, last_days: [Date], most: Int) -> List<SavedAmount> {
   saved
 }
 
+// Returns none of the plan's offer, all of it, or a part that may outlast the history.
+fn any_cycles_left(plan: Plan) -> u32 {
+  cycles = plan.intro_offer?.cycles else 0
+  any_amount(sim.one_of([cycles, min(cycles, 9)]))
+}
+
 test "the bills and totals of staying match the plain version" (scale: Scale, _run: u32) {
   expect_plain_staying(
     if Sim.below(4) == 0 { any_long_case(scale) } else { any_case(scale) },
@@ -362,8 +368,9 @@ fn expect_plain_staying(case: Case, scale: Scale) {
   last_days = case.last_days()
   for current, plan in case.plans {
     saved = any_saved(plan, last_days, scale.most)
-    staying = comparison.staying(current, saved)
-    bills = plain.staying_bills(plan, case.lines, cycles, saved)
+    cycles_left = any_cycles_left(plan)
+    staying = comparison.staying(current, saved, cycles_left)
+    bills = plain.staying_bills(plan, case.lines, cycles, saved, cycles_left)
     expect staying.bills() == bills
     expect staying.outcome == plain.outcome(bills)
   }
@@ -394,7 +401,7 @@ fn refusal(
   current: Size,
   saved: [SavedAmount],
 ) -> planfit.SavedDataError? {
-  _ = comparison.staying(current, saved) catch planfit.SavedDataError(fault) { return fault }
+  _ = comparison.staying(current, saved, 0) catch planfit.SavedDataError(fault) { return fault }
   none
 }
 
@@ -419,20 +426,26 @@ fn expect_plain_advice(take given: Case, scale: Scale) {
   last_days = case.last_days()
   for current, own in case.plans {
     saved = any_saved(own, last_days, scale.most)
-    staying = plain.Offer { plan: own, bills: plain.staying_bills(own, case.lines, cycles, saved) }
+    cycles_left = any_cycles_left(own)
+    staying = plain.Offer {
+      plan: own,
+      bills: plain.staying_bills(own, case.lines, cycles, saved, cycles_left),
+    }
+
     limit =
       any_slow_limit(sim.one_of([sim.one_of(comparison.outcomes), plain.outcome(staying.bills)]))
     expect comparison.cheapest(limit) == plain.cheapest(offers, case.lines, limit)
 
     leaving_fee = sim.one_of([any_price(), 0])
-    advice = comparison.advise(current, leaving_fee, limit, saved)
+    advice = comparison.advise(current, leaving_fee, limit, saved, cycles_left)
     expect advice == plain.advice(offers, case.lines, current, staying, leaving_fee, limit)
     :switch(plan, savings) = advice else continue
 
-    paid = comparison.staying(current, saved).bills().sum(bill => bill.total)
+    paid = comparison.staying(current, saved, cycles_left).bills().sum(bill => bill.total)
     fees = leaving_fee + case.plans[plan].joining_fee
     expect 0 < savings == paid - fees - comparison.bills(plan).sum(bill => bill.total)
-    expect comparison.advise(current, leaving_fee + savings, limit, saved) is not :switch(_, _)
+    expect comparison.advise(current, leaving_fee + savings, limit, saved, cycles_left)
+      is not :switch(_, _)
   }
 }
 

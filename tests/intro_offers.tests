@@ -84,10 +84,10 @@ test "extra lines and use cost the same during an offer" {
 
 test "a switch has to pay with the offer, after both fees" {
   low_fee = compare([Plan { ..welcome(), joining_fee: 4 }, flat()])
-  expect low_fee.advise(current: 1, leaving_fee: 5, limit: :in_total(0), saved: []) == :switch(0, 3)
+  expect low_fee.advise(1, 5, :in_total(0), [], 0) == :switch(0, 3)
 
   high_fee = compare([Plan { ..welcome(), joining_fee: 7 }, flat()])
-  expect high_fee.advise(current: 1, leaving_fee: 5, limit: :in_total(0), saved: []) == :stay
+  expect high_fee.advise(1, 5, :in_total(0), [], 0) == :stay
 }
 
 test "an offer counts billing cycles, even from a short month" {
@@ -127,38 +127,37 @@ test "a household that stays pays the usual fee, with or without saved data" {
   amounts = [SavedAmount { data: gigabyte, last_day: date("2026-01-31") }]
   saved = amounts.first_items(each(0, 1))
   comparison = compare([plan, flat()])
-  staying = comparison.staying(0, saved)
+  staying = comparison.staying(0, saved, 0)
   expect staying.outcome.total == 180
   expect staying.bills().all(bill => bill.monthly_fee == 30 and not bill.is_introductory)
 
   // Its own plan is the cheapest to join, but it can't join that.
   expect comparison.cheapest(:in_total(0)) == 0
-  expect comparison.advise(0, 5, :in_total(0), saved) == :switch(1, 43)
+  expect comparison.advise(0, 5, :in_total(0), saved, 0) == :switch(1, 43)
 }
 
 test "an introductory fee that's above the usual one is no reason to leave" {
   comparison = compare([welcome(40), flat(32)])
   expect totals(comparison) == [210, 192]
-  expect comparison.advise(current: 0, leaving_fee: 0, limit: :in_total(0), saved: []) == :stay
+  expect comparison.advise(0, 0, :in_total(0), [], 0) == :stay
 }
 
 test "a copy of the current plan is another plan, whose offer can be had by switching" {
   comparison = compare([welcome(), welcome()])
-  expect comparison.advise(current: 0, leaving_fee: 5, limit: :in_total(0), saved: [])
-    == :switch(1, 55)
+  expect comparison.advise(0, 5, :in_total(0), [], 0) == :switch(1, 55)
 }
 
 test "staying can be too large where joining isn't" {
   plans = [Plan { ..welcome(), monthly_fee: most }, flat()]
-  expect compare(plans, months: 1).staying(0, []).outcome.total == most
+  expect compare(plans, months: 1).staying(0, [], 0).outcome.total == most
 
   comparison = compare(plans, months: 3)
-  expect comparison.staying(0, []) fails TotalTooLarge { plan: 0 }
-  expect comparison.advise(0, 0, :in_total(0), []) fails TotalTooLarge { plan: 0 }
-  expect comparison.advise(1, 0, :in_total(0), []) == :switch(0, 36)
+  expect comparison.staying(0, [], 0) fails TotalTooLarge { plan: 0 }
+  expect comparison.advise(0, 0, :in_total(0), [], 0) fails TotalTooLarge { plan: 0 }
+  expect comparison.advise(1, 0, :in_total(0), [], 0) == :switch(0, 36)
 }
 
 test "a household that has just joined isn't told to give up its offer for a dearer plan" {
   comparison = compare([welcome(), flat()])
-  expect comparison.advise(0, 0, :in_total(0), []) == :stay
+  expect comparison.advise(0, 0, :in_total(0), [], offer_cycles_left: 3) == :stay
 }

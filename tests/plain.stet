@@ -83,7 +83,9 @@ pub fn saved_fault(plan: Plan, saved: [SavedAmount], last_days: [Date]) -> Saved
 pub fn bills(plan: Plan, lines: Int, cycles: [List<Day>]) -> List<Bill> {
   var all = List<Bill>(), buckets = List<Bucket>()
   for cycle, days in cycles {
-    all.push(bill(plan, lines, cycle, days, edit buckets, joined: true))
+    all.push(
+      bill(plan, lines, cycle, days, edit buckets, offer_cycles: plan.intro_offer?.cycles else 0)
+    )
   }
 
   all
@@ -95,6 +97,7 @@ pub fn staying_bills(
   lines: Int,
   cycles: [List<Day>],
   saved: [SavedAmount],
+  offer_cycles_left: Int,
 ) -> List<Bill> {
   var all = List<Bill>()
   var buckets = saved.sorted_by(amount => amount.last_day).map(amount => {
@@ -103,7 +106,7 @@ pub fn staying_bills(
   })
 
   for cycle, days in cycles {
-    all.push(bill(plan, lines, cycle, days, edit buckets, joined: false))
+    all.push(bill(plan, lines, cycle, days, edit buckets, offer_cycles: offer_cycles_left))
   }
 
   all
@@ -169,7 +172,7 @@ fn bill(
   cycle: Int,
   days: [Day],
   edit buckets: List<Bucket>,
-  joined: Bool,
+  offer_cycles: Int,
 ) -> Bill {
   var allowance = amount_of(plan.data), data = DataUse {}, slow_days = List<Date>()
   var top_ups = Charge {}, top_up_left = 0, day_passes = Charge {}
@@ -248,7 +251,7 @@ fn bill(
   ]
 
   var monthly_fee = plan.monthly_fee, is_introductory = false
-  if joined and plan.intro_offer is some(offer) and cycle < offer.cycles {
+  if plan.intro_offer is some(offer) and cycle < offer_cycles {
     (monthly_fee, is_introductory) = (offer.monthly_fee, true)
   }
 

@@ -49,11 +49,11 @@ fn heavy_march(plans: [Plan]) -> Comparison {
 
 test "saved data spares top-ups, but only for a household that stays" {
   comparison = heavy_january([rollover(), unlimited()])
-  staying = comparison.staying(0, [until("2026-01-31", 6)])
+  staying = comparison.staying(0, [until("2026-01-31", 6)], 0)
   expect staying.bills().map(bill => bill.total) == [30, 30]
   expect staying.bills()[0].data.from_saved == 6 * gigabyte
   expect staying.outcome.total == 60
-  expect comparison.staying(0, []).outcome.total == 120
+  expect comparison.staying(0, [], 0).outcome.total == 120
   expect comparison.cheapest(:in_total(0)) == 1
 }
 
@@ -61,7 +61,7 @@ test "saved data is used soonest to expire first, whatever order it's given in" 
   usage = [used("2026-01-20", 3), used("2026-02-10", 21), used("2026-03-10", 12)]
   comparison = compare([rollover(), unlimited()], 3, usage)
   saved = [until("2026-02-28", 2), until("2026-01-31", 6)]
-  bills = comparison.staying(0, saved).bills()
+  bills = comparison.staying(0, saved, 0).bills()
   expect bills.map(bill => bill.data) == [
     DataUse { from_saved: 3 * gigabyte },
     DataUse { from_saved: 12 * gigabyte, from_allowance: 9 * gigabyte },
@@ -75,67 +75,67 @@ test "saved data is used soonest to expire first, whatever order it's given in" 
   ]
 
   expect bills.map(bill => bill.total) == [30, 30, 40]
-  expect comparison.advise(0, 0, :in_total(0), saved) == :stay
+  expect comparison.advise(0, 0, :in_total(0), saved, 0) == :stay
 }
 
 test "saved data that outlasts the history spares a slow day" {
   usage = [used("2026-01-10", 10), used("2026-01-20", 4)]
   comparison = compare([Plan { ..rollover(), top_up: none }, unlimited()], 1, usage)
   saved = [until("2026-03-31", 4)]
-  outcome = comparison.staying(0, saved).outcome
+  outcome = comparison.staying(0, saved, 0).outcome
   expect (outcome.total, outcome.slow_days) == (30, 0)
-  expect comparison.staying(0, []).bills()[0].slow_days == [date("2026-01-20")]
-  expect comparison.advise(0, 0, :in_total(0), saved) == :stay
-  expect comparison.advise(0, 0, :in_total(0), []) == :no_saving(1)
+  expect comparison.staying(0, [], 0).bills()[0].slow_days == [date("2026-01-20")]
+  expect comparison.advise(0, 0, :in_total(0), saved, 0) == :stay
+  expect comparison.advise(0, 0, :in_total(0), [], 0) == :no_saving(1)
 }
 
 test "saved data that fills the cap can make staying dearer than joining" {
   comparison = heavy_march([capped(), unlimited(40)])
   saved = [until("2026-02-28", 10)]
-  staying = comparison.staying(0, saved)
+  staying = comparison.staying(0, saved, 0)
   [january, february, march] = staying.bills() else panic("there are three cycles")
   expect january.saved == SavedData { balance: 10 * gigabyte }
   expect february.saved == SavedData { expired: 10 * gigabyte }
   expect (march.top_ups.count, staying.outcome.total) == (4, 130)
   expect comparison.cheapest(:in_total(0)) == 0 and comparison.outcomes[0].total == 90
-  expect comparison.advise(0, 0, :in_total(0), saved) == :switch(1, 10)
+  expect comparison.advise(0, 0, :in_total(0), saved, 0) == :switch(1, 10)
 }
 
 test "the current plan isn't named, even if only a newcomer would find it fast enough" {
   plan = Plan { ..capped(), top_up: none }
   saved = [until("2026-02-28", 10)]
   expect heavy_march([plan]).cheapest(:in_total(0)) == 0
-  expect heavy_march([plan]).advise(0, 0, :in_total(0), saved) == :nothing_fits
-  expect heavy_march([plan, unlimited()]).advise(0, 0, :in_total(0), saved) == :no_saving(1)
+  expect heavy_march([plan]).advise(0, 0, :in_total(0), saved, 0) == :nothing_fits
+  expect heavy_march([plan, unlimited()]).advise(0, 0, :in_total(0), saved, 0) == :no_saving(1)
 }
 
 test "saved data doesn't move to another plan, even one with the same terms" {
   comparison = heavy_january([Plan { ..rollover(), monthly_fee: 31 }, rollover()])
-  expect comparison.advise(0, 0, :in_total(0), [until("2026-01-31", 6)]) == :stay
+  expect comparison.advise(0, 0, :in_total(0), [until("2026-01-31", 6)], 0) == :stay
 }
 
 test "a last day has to end one of the first three cycles" {
   comparison = heavy_january([rollover(), unlimited()])
-  _ = comparison.staying(0, [until("2026-03-31", 1)])
+  _ = comparison.staying(0, [until("2026-03-31", 1)], 0)
   saved = [until(each("2025-12-31", "2026-01-30", "2026-04-30"), 1)]
-  expect comparison.staying(0, saved) fails :wrong_last_day(0)
-  expect comparison.advise(0, 0, :in_total(0), saved) fails :wrong_last_day(0)
+  expect comparison.staying(0, saved, 0) fails :wrong_last_day(0)
+  expect comparison.advise(0, 0, :in_total(0), saved, 0) fails :wrong_last_day(0)
 }
 
 test "a plan with unlimited data has none saved, even if it has rollover" {
   comparison =
     heavy_january([rollover(), unlimited(), Plan { ..unlimited(), rollover: keeps_three }])
   current = each(1, 2)
-  expect comparison.staying(current, [until("2026-01-31", 1)]) fails :plan_saves_nothing(0)
-  expect comparison.staying(current, []).outcome.total == 90
+  expect comparison.staying(current, [until("2026-01-31", 1)], 0) fails :plan_saves_nothing(0)
+  expect comparison.staying(current, [], 0).outcome.total == 90
 }
 
 test "saved data can reach the cap, and is refused at the entry that passes it" {
   comparison = heavy_march([capped(), unlimited(40)])
   saved: List<SavedAmount> = [until("2026-01-31", 6), until("2026-02-28", 4)]
-  _ = comparison.staying(0, saved)
+  _ = comparison.staying(0, saved, 0)
   one_more = SavedAmount { data: 1, last_day: date("2026-01-31") }
-  expect comparison.staying(0, saved + [one_more]) fails :over_cap(2)
+  expect comparison.staying(0, saved + [one_more], 0) fails :over_cap(2)
 }
 
 test "a household can bring more than its allowance, and more than 32 bits in all" {
@@ -144,7 +144,7 @@ test "a household can bring more than its allowance, and more than 32 bits in al
     SavedAmount { data: most, last_day: date(day) }
   })
 
-  expect compare([rollover()], 1, []).staying(0, saved).bills()[0].saved
+  expect compare([rollover()], 1, []).staying(0, saved, 0).bills()[0].saved
     == SavedData { expired: most, added: 10 * gigabyte, balance: 2 * Int(most) + 10 * gigabyte }
 }
 
@@ -152,16 +152,16 @@ test "staying is refused if its total is too large, though a newcomer's isn't" {
   top_up = TopUp { data: gigabyte, price: Money.units(Int.max_value()) }
   comparison = heavy_march([unlimited(), Plan { ..capped(), top_up }])
   saved = [until("2026-02-28", 10)]
-  expect comparison.staying(1, saved) fails TotalTooLarge { plan: 1 }
-  expect comparison.advise(1, 0, :in_total(0), saved) fails TotalTooLarge { plan: 1 }
+  expect comparison.staying(1, saved, 0) fails TotalTooLarge { plan: 1 }
+  expect comparison.advise(1, 0, :in_total(0), saved, 0) fails TotalTooLarge { plan: 1 }
 }
 
 test "a household isn't told to leave a plan that its saved data made the cheaper one" {
   comparison = heavy_january([rollover(), unlimited()])
   saved = [until("2026-01-31", 6)]
-  expect comparison.staying(0, saved).outcome.total < comparison.outcomes[1].total
-  expect comparison.advise(0, 0, :in_total(0), saved) == :stay
-  expect comparison.advise(0, 0, :in_total(0), []) == :switch(1, 30)
+  expect comparison.staying(0, saved, 0).outcome.total < comparison.outcomes[1].total
+  expect comparison.advise(0, 0, :in_total(0), saved, 0) == :stay
+  expect comparison.advise(0, 0, :in_total(0), [], 0) == :switch(1, 30)
 }
 
 test "a switch that would pay without the saved data doesn't with it" {
@@ -169,7 +169,7 @@ test "a switch that would pay without the saved data doesn't with it" {
   comparison =
     compare([Plan { ..rollover(), monthly_fee: 20 }, larger], 6, [used("2026-01-10", 15)])
   saved = [until("2026-01-31", 5)]
-  expect comparison.staying(0, saved).outcome.total == 120
-  expect comparison.advise(0, 0, :in_total(0), saved) == :stay
-  expect comparison.advise(0, 0, :in_total(0), []) == :switch(1, 20)
+  expect comparison.staying(0, saved, 0).outcome.total == 120
+  expect comparison.advise(0, 0, :in_total(0), saved, 0) == :stay
+  expect comparison.advise(0, 0, :in_total(0), [], 0) == :switch(1, 20)
 }
