@@ -1,14 +1,14 @@
 # Notes
 
 ## Open questions
-- Should a household that's partway through its current plan's introductory offer be able to say so? The ticket gives the offer to one that joins, and nothing that's passed in tells when a household joined its current plan. So staying is billed at the usual fee throughout. If some of its offer is really left, staying costs less than we say, and a switch may be advised that wouldn't pay.
+None.
 
 ## Rules that must always hold
 1. Every kilobyte, minute and text that I used, at home or abroad, is on exactly one bill, under exactly one heading.
 2. My bills are the same, to the cent, as if someone had worked through my history a day at a time.
 3. Data that I saved is never used after it expires, or used twice.
 4. I'm never charged for a top-up, a travel top-up or a day pass that I didn't need, or for more than the plan's limit.
-5. I'm only told to switch if that saves me money after the fees for leaving and joining, against what I'd pay by staying with the data that I've already saved.
+5. I'm only told to switch if that saves me money after the fees for leaving and joining, against what I'd pay by staying with the data that I've already saved and what's left of my offer.
 6. I'm never pointed to a plan that is slow on more days than I allow, or that can't hold all my lines.
 7. No plan that I could have, and that meets my needs, is cheaper than the one that I'm shown.
 8. Data that I brought into the history is never used after its last day, used twice, or used on another plan.
@@ -47,7 +47,7 @@
 - Data past the fair-use limit draws only on travel top-ups, even on a plan with unlimited data, and never starts a day pass. What they don't cover is slowed.
 - Minutes and texts that are charged abroad don't use up the included ones, even at a price of zero.
 - On a plan with no roaming, use abroad isn't served. It costs nothing, draws on nothing and makes no day slow. Such a household is never told to stay.
-- An introductory offer is for a household that joins. One that stays pays the usual fee in every cycle, and none of its bills is marked.
+- A household that stays pays the introductory fee for the cycles that it has left, even if that fee is the higher one.
 - An offer's cycles are counted from the history's first, whether or not they had any use. It replaces only the monthly fee.
 - An introductory fee may be zero, or as much as the usual fee, or more. Its bills are marked either way.
 - A fee that's never charged can't make a total too large. So staying can be too large, and advice fail, where a newcomer's total isn't.

@@ -25,7 +25,9 @@ fn main() {
 
   // This is what the household had saved on its current plan as the history began.
   saved = [SavedAmount { data: gigabyte, last_day: Date { year: 2026, month: 3, day: 14 } }]
-  advice = comparison.advise(current: 0, leaving_fee: 20, limit: :per_cycle(2), saved: saved)
+  advice = comparison.advise(
+    current: 0, leaving_fee: 20, limit: :per_cycle(2), saved: saved, offer_cycles_left: 0,
+  )
   if advice is :switch(plan, savings) {
     Console.print("{plans[plan].name} saves {savings}")  // Ten saves 5.50
     for bill in comparison.bills(plan) { Console.print("{bill.first_day}: {bill.total}") }
@@ -41,8 +43,8 @@ fn main() {
 | `comparison.outcomes` | Each plan's total and its counts of slow days. |
 | `comparison.bills(plan)` | A bill for each cycle: its charges, where its data came from, what was saved or expired, and which dates were slow. |
 | `comparison.cheapest(limit)` | The cheapest plan to join that holds the lines, has roaming if anything was used abroad, and keeps within the limit on slow days, which is `:per_cycle(n)` or `:in_total(n)`. It doesn't know the household's current plan, which may be cheaper to keep. |
-| `comparison.staying(current, saved)` | The `outcome` and the `bills()` of staying on the current plan, at its usual fee and with the data that was saved on it. It fails with a `SavedDataError`, or if the total is too large. |
-| `comparison.advise(current, leaving_fee, limit, saved)` | `:switch(plan, savings)` or `:stay`, measured against `staying`. If the current plan doesn't fit and no switch pays, it's `:no_saving(plan)` or `:nothing_fits`. It never names the current plan, and fails just when `staying` does. |
+| `comparison.staying(current, saved, offer_cycles_left)` | The `outcome` and the `bills()` of staying on the current plan, with the data that was saved on it and what's left of its offer. It fails with a `SavedDataError`, or else with `TooManyOfferCycles`, or else if the total is too large. |
+| `comparison.advise(current, leaving_fee, limit, saved, offer_cycles_left)` | `:switch(plan, savings)` or `:stay`, measured against `staying`. If the current plan doesn't fit and no switch pays, it's `:no_saving(plan)` or `:nothing_fits`. It never names the current plan, and fails just when `staying` does. |
 
 Pass the household's own billing day, and not `first_day`'s. One that's billed on the 31st has cycles that start on February 28 and April 30.
 
@@ -67,7 +69,9 @@ plan = Plan { name: "Welcome", monthly_fee: 30, intro_offer, data: :up_to(10 * g
 
 The cycles are counted from the history's first, and only the monthly fee is replaced. A bill's `monthly_fee` is the one that was charged, and `is_introductory` says whether that was the offer's.
 
-An offer is for a household that joins. `staying` charges the usual fee in every cycle, so show the current plan's total from there, and not from `outcomes`. A household that's partway through its current plan's offer can't say so, and its savings from a switch are off by what's left of that offer.
+A household that's already on a plan gets only the rest of its offer. So `staying` and `advise` take `offer_cycles_left`, which is how many cycles of it the household has left, and would give up by switching. Staying pays the introductory fee for that many cycles from the history's first, and those bills are marked. Show the current plan's total from there, and not from `outcomes`.
+
+The count may be more than the history has. More than the plan's offer has is refused with `TooManyOfferCycles`, as is any but 0 on a plan with no offer.
 
 ## Use abroad
 Mark each record from abroad with the line that used it, from 1 to 32, and give each plan that works there its `roaming`. A record that isn't marked is billed as at home.
@@ -165,18 +169,18 @@ Day passes are the main gap. How many are bought is proved, but which days get t
 - A bill has one daily fee for each line and day with use abroad, or the plan's limit if that's fewer. Minutes and texts abroad are all charged if the plan has a price for them, and otherwise none is.
 - Without roaming, all use abroad is unserved, and nothing is charged for it. With roaming, none is unserved.
 - A bill has slow days just when some of its data was slowed. If it has no passes, their count is exact. Each pass takes at most one day off that count, which never falls below the number of days that were slowed past the fair-use limit.
-- A newcomer's bills have the introductory fee, and are marked, for just the offer's cycles. The rest have the usual fee, as do all those of staying. No bill has both.
+- A newcomer's bills have the introductory fee, and are marked, for just the offer's cycles, and those of staying for just the cycles that are left. The rest have the usual fee. No bill has both.
 - Each charge is at the plan's price, and a bill's total is their sum.
 
 **Outcomes**
 - A comparison is of the plans, the history and the number of lines that were passed in.
 - Each plan's total and counts of slow days are exactly those of its bills, even if the plan is too large for a lane.
-- The total and slow days of staying are those of its bills too. With nothing saved, the slow days are a newcomer's, and so is the total if the plan has no offer.
-- `replay` fails only for a plan whose total really is too large. `staying` fails only for that, or for saved data that breaks one of the limits under the table of calls. Such data is always refused.
+- The total and slow days of staying are those of its bills too. With nothing saved, the slow days are a newcomer's, and so is the total if the plan has no offer, or all of it is left.
+- `replay` fails only for a plan whose total really is too large. `staying` fails only if its own total is, for saved data that breaks one of the limits under the table of calls, or for more cycles than the offer has. Those two are always refused, the saved data first.
 
 **Advice,** where a plan fits if it holds the lines, has roaming if it's needed, and its bills keep within the limit on slow days
 - A switch is advised just when another open plan fits and costs less than staying, after the leaving and joining fees.
-- The savings are exact for the history's cycles, with staying billed at the usual fee. They say nothing of later months, when the new plan's offer may have ended, and leave out any offer that the household still has on its current plan.
+- The savings are exact for the history's cycles, against staying with the saved data and what's left of the offer. They say nothing of later months, when the new plan's offer may have ended.
 - A household that used anything abroad is never pointed to a plan with no roaming, or told to stay on one.
 - Whether the current plan fits goes by the slow days of staying. If it does and no switch saves money, the advice is to stay.
 - No open plan that fits is cheaper, with its joining fee, than the one that `cheapest` names. The same goes for `advise`, apart from the current plan, which it never names. A tie goes to the plan with fewer slow days in all, and then to the earliest.

@@ -45,6 +45,7 @@ pub type Advice = comparison.Advice
 
 pub type SavedAmount = brought.SavedAmount
 pub type SavedDataError = brought.SavedDataError
+pub type TooManyOfferCycles = comparison.TooManyOfferCycles
 pub type Staying = comparison.Staying
 
 pub type Bill = bill.Bill

@@ -110,8 +110,8 @@ fn Comparison.best_offer(self, limit: SlowLimit, current: Size?) -> Size? {
   best
 }
 
-// Says whether a household should leave its current plan, which would cost it `leaving_fee` and the
-// data that it had `saved` as the history began.
+// Says whether a household should leave its current plan, which would cost it `leaving_fee`, and
+// the data that it had `saved` and the `offer_cycles_left` that it had as the history began.
 pub fn Comparison.advise(
   self,
   current: Size,
@@ -119,7 +119,7 @@ pub fn Comparison.advise(
   limit: SlowLimit,
   saved: [SavedAmount],
   offer_cycles_left: u32,
-) -> Advice fails SavedDataError | TotalTooLarge {
+) -> Advice fails SavedDataError | TooManyOfferCycles | TotalTooLarge {
   require current < @outcomes.size
   claim succeeds == (@staying(current, saved, offer_cycles_left) returns _)
 

@@ -89,13 +89,15 @@ pub fn Counts.price(self, terms: Terms, cycle_count: Size, lines: LineCount) -> 
   Outcome { total, slow_days: @slow_days, most_slow_days_in_a_cycle: @most_slow_days }
 }
 
-// Turns a newcomer's outcome into that of a household that pays the usual fee from the start.
+// Turns a newcomer's outcome into that of a household with this many cycles of the offer left.
 // Returns none if that total is too large.
-pub fn at_usual_fee(joining: Outcome, terms: Terms, cycle_count: Size) -> Outcome? {
-  proved require joining.total.units >= monthly_cents(terms, cycle_count)
+pub fn with_offer_left(joining: Outcome, terms: Terms, cycle_count: Size, left: u32) -> Outcome? {
+  proved require joining.total.units >= monthly_cents(terms, cycle_count),
+    left <= terms.intro_cycles
 
-  spec exact =
-    joining.total.units - monthly_cents(terms, cycle_count) + cycle_count * terms.monthly_fee.units
+  spec exact = joining.total.units
+    - monthly_cents(terms, cycle_count)
+    + monthly_cents(terms.with_offer_left(left), cycle_count)
   claim match result {
     some(outcome) => outcome.total.units == exact
       and outcome.slow_days == joining.slow_days
@@ -103,10 +105,10 @@ pub fn at_usual_fee(joining: Outcome, terms: Terms, cycle_count: Size) -> Outcom
     none => exact > Int.max_value()
   }
 
-  intro_count = min(cycle_count, terms.intro_cycles)
+  lost_count = min(cycle_count, terms.intro_cycles) - min(cycle_count, left)
   cents = i128(joining.total.units)
-    - cents_for(intro_count, terms.intro_fee)
-    + cents_for(intro_count, terms.monthly_fee)
+    - cents_for(lost_count, terms.intro_fee)
+    + cents_for(lost_count, terms.monthly_fee)
   Outcome { ..joining, total: Money.units(try Int.of(cents)) }
 }
 

@@ -43,7 +43,7 @@ pub data Roaming {
 }
 
 // A household that joins a plan pays this in place of the usual monthly fee, for the history's
-// first `cycles` cycles. One that's already on the plan doesn't get it.
+// first `cycles` cycles. One that's already on the plan gets only the cycles that it has left.
 pub data IntroOffer { monthly_fee: Price, cycles: u32 } where cycles > 0
 
 pub data Plan {
@@ -67,4 +67,13 @@ pub data Plan {
   texts: Metering = :unlimited,
   // Without this, use abroad isn't served.
   roaming: Roaming? = none,
+}
+
+// The plan of a household that's already on it, and has this many cycles of its offer left.
+pub spec fn Plan.with_offer_left(self, cycles: u32) -> Plan {
+  if cycles > 0 and @intro_offer is some(offer) {
+    Plan { ..self, intro_offer: IntroOffer { ..offer, cycles } }
+  } else {
+    Plan { ..self, intro_offer: none }
+  }
 }

@@ -1,4 +1,5 @@
-// Replays a history on a household's current plan, with the data that it had already saved.
+// Replays a history on a household's current plan, with the data that it had already saved and
+// what was left of its introductory offer.
 
 part of comparison
 
@@ -10,7 +11,7 @@ pub type Staying {
   brought: List<Kilobytes>,
   lines: LineCount,
   calendar: Frozen<Calendar>,
-  // The caller's own plan without any offer, and saved data, which only claims read.
+  // The caller's own plan with what's left of its offer, and saved data, which only claims read.
   plan: ProofOnly<Plan>,
   saved: ProofOnly<List<SavedAmount>>,
 }
@@ -23,54 +24,79 @@ pub type Staying {
       @lines,
     )
 
+// A household was said to have more cycles of an offer left than its plan's has. `most` is how many
+// that has, which is 0 on a plan with no offer.
+pub data TooManyOfferCycles { most: u32 }
+
+TooManyOfferCycles is Shown {
+  fn text(self) -> Text {
+    if @most == 0 {
+      return "the current plan has no introductory offer, so none of one can be left"
+    }
+
+    "more of the current plan's introductory offer is left than its {Int(@most).with_noun("cycle", "cycles")}"
+  }
+}
+
 // Works out the `current` plan for a household that held `saved` on it as the history began. That
 // can cost more than joining with none, since it may fill the cap and then expire. The household
-// isn't joining, so it pays the usual fee even if the plan has an introductory offer.
+// isn't joining, so it pays an introductory fee only for the history's first `offer_cycles_left`
+// cycles.
 pub fn Comparison.staying(
   self,
   current: Size,
   saved: [SavedAmount],
   offer_cycles_left: u32,
-) -> Staying fails SavedDataError | TotalTooLarge {
+) -> Staying fails SavedDataError | TooManyOfferCycles | TotalTooLarge {
   require current < @outcomes.size
 
-  spec usual = Plan { ..@given[current], intro_offer: none }
+  spec given = @given[current]
+  spec offered = given.intro_offer?.cycles else 0
+  spec schedule = @calendar.value.schedule
 
-  // It's of the caller's own plan at its usual fee, and of their saved data, lines and history.
+  // It's of the caller's own plan with what's left of its offer, and of their saved data, lines and
+  // history.
   claim if succeeds {
-    result.plan == usual
+    result.plan == given.with_offer_left(offer_cycles_left)
       and result.saved == saved
       and result.lines == @lines
       and result.calendar.value == @calendar.value
   }
 
-  // With nothing saved, it's as slow as for anyone. With no offer either, it costs the same too.
+  // With nothing saved, it's as slow as for anyone. With all of any offer, it costs the same too.
   claim if saved.is_empty() and succeeds {
     result.outcome == Outcome { ..@outcomes[current], total: result.outcome.total }
   }
 
-  claim if saved.is_empty() and @given[current].intro_offer is none {
+  claim if saved.is_empty() and offer_cycles_left == offered {
     succeeds and result.outcome == @outcomes[current]
   }
 
-  // Saved data is refused just when it breaks a limit.
-  claim (fails SavedDataError) == not is_allowed(saved, @given[current], @calendar.value.schedule)
+  // Saved data is refused just when it breaks a limit, and otherwise so is more than the offer has.
+  claim (fails SavedDataError) == not is_allowed(saved, given, schedule)
+  claim (fails TooManyOfferCycles)
+    == (is_allowed(saved, given, schedule) and offer_cycles_left > offered)
 
   // The only other failure is for bills that really do come to that much.
   claim if fails TotalTooLarge { plan } {
-    own = @plans.value[current].without_offer()
+    whole = @plans.value[current]
+    own = whole.with_offer_left(offer_cycles_left)
     plan == current
-      and by_last_cycle(saved, own, @calendar.value.schedule, proof_only(usual)) returns amounts
+      and by_last_cycle(saved, whole, schedule, proof_only(given)) returns amounts
       and Run { ..@run(plan), terms: own, brought: amounts }.cents(@lines) > Int.max_value()
   }
 
-  _ = offer_cycles_left
-  terms = @plans.value[current].without_offer()
+  joining = @plans.value[current]
+  brought = by_last_cycle(saved, joining, @calendar.value.schedule, proof_only(given))
+  if offer_cycles_left > joining.intro_cycles {
+    fail TooManyOfferCycles { most: joining.intro_cycles }
+  }
+
+  terms = joining.with_offer_left(offer_cycles_left)
   cycles = @calendar.value.cycles
-  brought = by_last_cycle(saved, terms, @calendar.value.schedule, proof_only(usual))
-  proof model.offer_changes_only_fees(@run(current), @lines)
+  proof model.offer_changes_only_fees(@run(current), offer_cycles_left, @lines)
   priced = if saved.is_empty() {
-    at_usual_fee(@outcomes[current], @plans.value[current], cycles.size)
+    with_offer_left(@outcomes[current], joining, cycles.size, offer_cycles_left)
   } else {
     billing.count(terms, cycles, brought).price(terms, cycles.size, @lines)
   }
@@ -81,7 +107,7 @@ pub fn Comparison.staying(
     brought,
     lines: @lines,
     calendar: @calendar,
-    plan: proof_only(usual),
+    plan: proof_only(given.with_offer_left(offer_cycles_left)),
     saved: proof_only(saved),
   }
 }

@@ -200,8 +200,10 @@ pub inline fn RoamingTerms.slowed_after(self) -> Kilobytes {
   if @is_served { @fair_use.saturating_add(@top_up_room) } else { plenty }
 }
 
-// The terms for a household that's already on the plan.
-pub fn Terms.without_offer(self) -> Terms { Terms { ..self, intro_fee: 0, intro_cycles: 0 } }
+// The terms for a household that's already on the plan, and has this many cycles of its offer left.
+pub fn Terms.with_offer_left(self, cycles: u32) -> Terms {
+  Terms { ..self, intro_fee: if cycles == 0 { 0 } else { @intro_fee }, intro_cycles: cycles }
+}
 
 pub fn Terms.can_run_out(self) -> Bool { Int(@allowance) + @top_up_room < plenty }
 

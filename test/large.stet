@@ -180,16 +180,21 @@ fn check(
     }
 
     // Staying starts with half an allowance for the first cycle, and half for the last that it may.
+    // Half of any offer is left.
+    var saved = List<SavedAmount>()
     if plan.rollover is some(rollover) and plan.data is :up_to(allowance) {
       saved = [0, min(Int(rollover.cycles), cycle_count) - 1].map(cycle => {
         SavedAmount { data: allowance / 2, last_day: bills[cycle].last_day }
       })
+    }
 
-      staying = comparison.staying(at, saved, 0)
-      own_bills = plain.staying_bills(plan, lines, cycles, saved, 0)
-      if staying.bills() != own_bills or staying.outcome != plain.outcome(own_bills) {
-        panic("staying on {plan.name} differs from the plain version")
-      }
+    if saved.is_empty() and plan.intro_offer is none { continue }
+
+    cycles_left = (plan.intro_offer?.cycles else 0) / 2
+    staying = comparison.staying(at, saved, cycles_left)
+    own_bills = plain.staying_bills(plan, lines, cycles, saved, cycles_left)
+    if staying.bills() != own_bills or staying.outcome != plain.outcome(own_bills) {
+      panic("staying on {plan.name} differs from the plain version")
     }
   }
 }

@@ -2,7 +2,7 @@
 
 import planfit {
   Bill, Catalog, Comparison, History, IntroOffer, LineCount, Money, Plan, Price, Roaming, Rollover,
-  SavedAmount, TopUp, TotalTooLarge, Usage, gigabyte,
+  SavedAmount, TooManyOfferCycles, TopUp, TotalTooLarge, Usage, gigabyte,
 }
 import sim
 import tasks
@@ -122,7 +122,7 @@ test "an introductory fee can make a total too large, and only for the cycles th
   expect compare([flat(), plan], months: 2) fails TotalTooLarge { plan: 1 }
 }
 
-test "a household that stays pays the usual fee, with or without saved data" {
+test "a household with no offer left pays the usual fee, with or without saved data" {
   plan = Plan { ..welcome(), rollover: Rollover { cycles: 1, order: :saved_first } }
   amounts = [SavedAmount { data: gigabyte, last_day: date("2026-01-31") }]
   saved = amounts.first_items(each(0, 1))
@@ -160,4 +160,69 @@ test "staying can be too large where joining isn't" {
 test "a household that has just joined isn't told to give up its offer for a dearer plan" {
   comparison = compare([welcome(), flat()])
   expect comparison.advise(0, 0, :in_total(0), [], offer_cycles_left: 3) == :stay
+}
+
+test "staying pays the introductory fee for the cycles that are left, and marks their bills" {
+  comparison = compare([welcome(), flat()])
+  bills = comparison.staying(0, [], offer_cycles_left: 3).bills()
+  expect bills.map(bill => bill.total) == [10, 10, 10, 30, 30, 30]
+  expect marks(bills) == [true, true, true, false, false, false]
+  expect [u32(3), 2, 0].map(left => comparison.staying(0, [], left).outcome.total)
+    == [120, 140, 180]
+  expect comparison.advise(0, 0, :in_total(0), [], offer_cycles_left: 2) == :switch(1, 8)
+  expect comparison.advise(0, 0, :in_total(0), [], offer_cycles_left: 0) == :switch(1, 48)
+  expect totals(comparison) == [120, 132]
+}
+
+test "more cycles may be left than the history has" {
+  expect compare([welcome(), flat()], months: 2).staying(0, [], 3).outcome.total == 20
+
+  endless = u32.max_value()
+  expect compare([welcome(cycles: endless)]).staying(0, [], endless).outcome.total == 60
+}
+
+test "more cycles than the plan's offer has are refused, after any fault in the saved data" {
+  comparison = compare([welcome(), flat()])
+  expect comparison.staying(0, [], 4) fails TooManyOfferCycles { most: 3 }
+  expect comparison.advise(0, 0, :in_total(0), [], 4) fails TooManyOfferCycles { most: 3 }
+  expect comparison.staying(1, [], 1) fails TooManyOfferCycles { most: 0 }
+  expect comparison.advise(1, 0, :in_total(0), [], 1) fails TooManyOfferCycles { most: 0 }
+  expect comparison.staying(1, [], 0).outcome.total == 132
+
+  saved = [SavedAmount { data: gigabyte, last_day: date("2026-01-31") }]
+  expect comparison.staying(0, saved, 4) fails :plan_saves_nothing(0)
+  expect comparison.advise(0, 0, :in_total(0), saved, 4) fails :plan_saves_nothing(0)
+}
+
+expect "{TooManyOfferCycles { most: 3 }}".ends_with("its 3 cycles")
+expect "{TooManyOfferCycles { most: 0 }}".contains("no introductory offer")
+
+test "staying has both its saved data and the rest of its offer" {
+  plan = Plan {
+    ..welcome(),
+    rollover: Rollover { cycles: 3, order: :saved_first },
+    top_up: TopUp { data: gigabyte, price: 10 },
+  }
+
+  comparison = compare([plan, flat()], usage: [data_on("2026-01-10", 15 * gigabyte)])
+  saved = [SavedAmount { data: 3 * gigabyte, last_day: date("2026-01-31") }]
+  staying = comparison.staying(0, saved, offer_cycles_left: 2)
+  expect staying.bills().map(bill => bill.total) == [30, 10, 30, 30, 30, 30]
+  expect marks(staying.bills()) == [true, true, false, false, false, false]
+  expect staying.outcome.total == 160
+}
+
+test "staying is too large only if the fees that it's charged are" {
+  plan = Plan {
+    ..welcome(),
+    monthly_fee: most,
+    rollover: Rollover { cycles: 1, order: :saved_first },
+  }
+
+  amounts = [SavedAmount { data: gigabyte, last_day: date("2026-01-31") }]
+  saved = amounts.first_items(each(0, 1))
+  comparison = compare([plan, flat()], months: 3)
+  expect comparison.staying(0, saved, 3).outcome.total == 30
+  expect comparison.advise(0, 0, :in_total(0), saved, 3) == :stay
+  expect comparison.staying(0, saved, 2) fails TotalTooLarge { plan: 0 }
 }
