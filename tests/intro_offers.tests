@@ -226,3 +226,9 @@ test "staying is too large only if the fees that it's charged are" {
   expect comparison.advise(0, 0, :in_total(0), saved, 3) == :stay
   expect comparison.staying(0, saved, 2) fails TotalTooLarge { plan: 0 }
 }
+
+test "savings that stop with the offer aren't advised just like savings that last" {
+  stopping = compare([welcome(), flat()], months: 3)
+  lasting = compare([Plan { ..welcome(), monthly_fee: 22 }, flat()], months: 3)
+  expect stopping.advise(1, 0, :in_total(0), [], 0) != lasting.advise(1, 0, :in_total(0), [], 0)
+}
