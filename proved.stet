@@ -150,7 +150,7 @@ pub proof fn advice_is_borne_out_by_the_bills(
   claim if Catalog.new(plans).replay(history, lines) returns comparison
       and comparison.staying(current, saved, offer_cycles_left) returns staying
       and comparison.advise(current, leaving_fee, limit, saved, offer_cycles_left) returns :switch(
-        plan, savings,
+        plan, savings, _,
       ) {
     bills = comparison.bills(plan)
     cost = leaving_fee.units + plans[plan].joining_fee.units + cents_of(bills)
@@ -168,9 +168,38 @@ pub proof fn advice_is_borne_out_by_the_bills(
     gain = cents_of(staying.bills()) - cost
     if other != current and suits(plans[other], bills, history, lines, limit) and gain > 0 {
       comparison.advise(current, leaving_fee, limit, saved, offer_cycles_left) returns :switch(
-        _, savings,
+        _, savings, _,
       ) and savings.units >= gain
     }
+  }
+}
+
+// What these bills would come to with the plan's usual monthly fee on each.
+spec fn cents_at_usual_fee(plan: Plan, bills: [Bill]) -> Int {
+  bills.sum(bill => bill.total.units - bill.monthly_fee.units + plan.monthly_fee.units)
+}
+
+// A household is told that its savings are temporary just when the switch is to a plan that costs
+// more than its own at their usual fees.
+pub proof fn dearer_plans_come_with_a_warning(
+  plans: [Plan],
+  history: History,
+  lines: LineCount,
+  current: Size,
+  saved: [SavedAmount],
+  offer_cycles_left: u32,
+  leaving_fee: Price,
+  limit: SlowLimit,
+) {
+  require current < plans.size
+  claim if Catalog.new(plans).replay(history, lines) returns comparison
+      and comparison.staying(current, saved, offer_cycles_left) returns staying
+      and comparison.advise(current, leaving_fee, limit, saved, offer_cycles_left) returns :switch(
+        plan, _, is_temporary,
+      ) {
+    is_temporary
+      == (cents_at_usual_fee(plans[plan], comparison.bills(plan))
+        > cents_at_usual_fee(plans[current], staying.bills()))
   }
 }
 
@@ -225,7 +254,7 @@ pub proof fn travelers_get_roaming(
       and Catalog.new(plans).replay(history, lines) returns comparison
       and comparison.advise(current, leaving_fee, limit, saved, offer_cycles_left) returns advice {
     match advice {
-      :switch(plan, _) | :no_saving(plan) => plans[plan].roaming is not none
+      :switch(plan, _, _) | :no_saving(plan) => plans[plan].roaming is not none
       :stay => plans[current].roaming is not none
       :nothing_fits => true
     }

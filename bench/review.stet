@@ -35,7 +35,7 @@ fn review(catalog: Catalog, household: Household, wants_all_bills: Bool, edit di
   add_bills(comparison.bills(household.current), edit digest)
 
   match comparison.advise(household.current, 50, household.limit, saved: [], offer_cycles_left: 0) {
-    :switch(plan, _) | :no_saving(plan) => add_bills(comparison.bills(plan), edit digest)
+    :switch(plan, _, _) | :no_saving(plan) => add_bills(comparison.bills(plan), edit digest)
     :stay | :nothing_fits => {}
   }
 

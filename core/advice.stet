@@ -9,8 +9,10 @@ pub type SlowLimit = per_cycle(Size) | in_total(Size)
 // abroad, and stays within its limit on slow days. The current plan is judged by
 // `Comparison.staying`, and is never the one that's named.
 pub type Advice =
-  // This is the cheapest other plan that fits, and it saves this much after both fees.
-  | switch(plan: Size, savings: Money)
+  // This is the cheapest other plan that fits, and it saves this much after both fees. The savings
+  // are temporary if its bills would come to more than those of staying, with both plans at their
+  // usual monthly fees throughout. That goes by the history, and isn't a forecast.
+  | switch(plan: Size, savings: Money, is_temporary: Bool)
   // The current plan fits, and no switch to another that fits would save money.
   | stay
   // The current plan doesn't fit. This is the cheapest that does, but it wouldn't save money.
@@ -124,7 +126,7 @@ pub fn Comparison.advise(
   claim succeeds == (@staying(current, saved, offer_cycles_left) returns _)
 
   // Nobody is told to make a switch that leaves them no better off, or too slow.
-  claim if succeeds and result is :switch(plan, savings) {
+  claim if succeeds and result is :switch(plan, savings, _) {
     plan != current and savings > 0 and @is_on_offer(plan, limit, none)
   }
 
@@ -132,7 +134,7 @@ pub fn Comparison.advise(
   claim if succeeds and @staying(current, saved, offer_cycles_left) returns stayed {
     every plan in 0..@outcomes.size {
       if @is_on_offer(plan, limit, current) and @cents_saved(plan, stayed, leaving_fee) > 0 {
-        result is :switch(_, _)
+        result is :switch(_, _, _)
       }
     }
   }
@@ -140,7 +142,7 @@ pub fn Comparison.advise(
   claim if succeeds and @staying(current, saved, offer_cycles_left) returns stayed {
     can_stay = @meets_needs(current, stayed.outcome, limit)
     match result {
-      :switch(plan, savings) => @is_best_offer(plan, limit, current)
+      :switch(plan, savings, _) => @is_best_offer(plan, limit, current)
         and savings.units == @cents_saved(plan, stayed, leaving_fee)
       :stay => can_stay
       :no_saving(plan) => not can_stay and @is_best_offer(plan, limit, current)
@@ -153,7 +155,9 @@ pub fn Comparison.advise(
   best = @best_offer(limit, current)
   if best is some(plan) {
     cents_saved = i128(staying.total.units) - leaving_fee.units - @joining_cost(plan)
-    if cents_saved > 0 { return :switch(plan, Money.units(Int(cents_saved))) }
+    if cents_saved > 0 {
+      return :switch(plan, Money.units(Int(cents_saved)), is_temporary: false)
+    }
   }
 
   if @can_serve(current) and limit.allows(staying) { return :stay }

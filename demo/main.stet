@@ -21,7 +21,7 @@ fn main() {
     offer_cycles_left: 0,
   )
   match advice {
-    :switch(plan, savings) => {
+    :switch(plan, savings, _) => {
       Console.print("Switching to {plans[plan].name} saves ${savings} after fees.\n")
       print_bill(comparison.bills(plan)[6])
     }

@@ -157,7 +157,7 @@ fn check_most_saved_data() {
   comparison = catalog.replay(History.new(first_day, 119_999, [], billing_day: 1), 1)
   expected = planfit.SavedData { expired: most, added: most, balance: 120_000 * Int(most) }
   if comparison.staying(0, saved, 0).bills().any(bill => bill.saved != expected)
-      or comparison.advise(0, 0, :in_total(0), saved, 0) != :switch(1, 119_999) {
+      or comparison.advise(0, 0, :in_total(0), saved, 0) != :switch(1, 119_999, false) {
     panic("the most saved data is miscounted")
   }
 }

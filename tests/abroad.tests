@@ -185,7 +185,7 @@ test "advice counts daily fees, and never names a plan with no roaming" {
   expect comparison.bills(0)[0].data == DataUse { not_served: 3 * gigabyte }
   expect comparison.outcomes[0].slow_days == 0
   expect comparison.cheapest(:in_total(0)) == 2
-  expect comparison.advise(1, 0, :in_total(0), [], 0) == :switch(2, 25)
+  expect comparison.advise(1, 0, :in_total(0), [], 0) == :switch(2, 25, false)
   expect comparison.advise(0, 0, :in_total(0), [], 0) == :no_saving(2)
 }
 

@@ -13,7 +13,7 @@ fn slow(monthly_fee: Money) -> Plan { Plan { name: "Slow", monthly_fee, data: :u
 
 test "a switch has to save at least a cent after both fees" {
   comparison = compare([fast(50), Plan { ..fast(30), joining_fee: 15 }])
-  expect comparison.advise(0, 24.99, :in_total(0), [], 0) == :switch(1, 0.01)
+  expect comparison.advise(0, 24.99, :in_total(0), [], 0) == :switch(1, 0.01, false)
   expect comparison.advise(0, 25, :in_total(0), [], 0) == :stay
 }
 
@@ -25,8 +25,8 @@ test "a joining fee can make the lower bills the worse choice, except for those 
 
 test "a cheap plan is chosen only within the limit on slow days" {
   comparison = compare([fast(50), slow(10), fast(45)])
-  expect comparison.advise(0, 0, each(:per_cycle(2), :in_total(3)), [], 0) == :switch(1, 80)
-  expect comparison.advise(0, 0, each(:per_cycle(1), :in_total(2)), [], 0) == :switch(2, 10)
+  expect comparison.advise(0, 0, each(:per_cycle(2), :in_total(3)), [], 0) == :switch(1, 80, false)
+  expect comparison.advise(0, 0, each(:per_cycle(1), :in_total(2)), [], 0) == :switch(2, 10, false)
 }
 
 test "a household whose plan is too slow is shown one that fits, and isn't told that it saves" {
@@ -50,7 +50,7 @@ test "a closed plan can be kept, but not joined" {
 test "a tie goes to the current plan, and between plans that are as slow, to the earliest" {
   comparison = compare([fast(50), fast(20), slow(20), fast(20)])
   expect comparison.advise(2, 0, :in_total(3), [], 0) == :stay
-  expect comparison.advise(0, 0, :in_total(3), [], 0) == :switch(1, 60)
+  expect comparison.advise(0, 0, :in_total(3), [], 0) == :switch(1, 60, false)
 }
 
 test "a tie in cost goes to the plan with fewer slow days, unless the current plan is in it" {
@@ -65,7 +65,7 @@ test "a tie in cost goes to the plan with fewer slow days, unless the current pl
   comparison = catalog.replay(History.new(date("2026-01-01"), 2, usage, billing_day: 1), 1)
   expect comparison.outcomes.map(outcome => outcome.slow_days) == [0, 1, 0, 0]
   expect comparison.cheapest(:per_cycle(2)) == 2
-  expect comparison.advise(0, 0, :per_cycle(2), [], 0) == :switch(2, 60)
+  expect comparison.advise(0, 0, :per_cycle(2), [], 0) == :switch(2, 60, false)
   expect comparison.advise(1, 0, :per_cycle(2), [], 0) == :stay
 }
 

@@ -439,13 +439,18 @@ fn expect_plain_advice(take given: Case, scale: Scale) {
     leaving_fee = sim.one_of([any_price(), 0])
     advice = comparison.advise(current, leaving_fee, limit, saved, cycles_left)
     expect advice == plain.advice(offers, case.lines, current, staying, leaving_fee, limit)
-    :switch(plan, savings) = advice else continue
+    :switch(plan, savings, is_temporary) = advice else continue
 
     paid = comparison.staying(current, saved, cycles_left).bills().sum(bill => bill.total)
     fees = leaving_fee + case.plans[plan].joining_fee
     expect 0 < savings == paid - fees - comparison.bills(plan).sum(bill => bill.total)
     expect comparison.advise(current, leaving_fee + savings, limit, saved, cycles_left)
-      is not :switch(_, _)
+      is not :switch(_, _, _)
+
+    // The savings are temporary just if the new plan would be dearer had there been no offers.
+    usual = plain.bills(Plan { ..case.plans[plan], intro_offer: none }, case.lines, cycles)
+    own_usual = plain.staying_bills(own, case.lines, cycles, saved, offer_cycles_left: 0)
+    expect is_temporary == (plain.outcome(usual).total > plain.outcome(own_usual).total)
   }
 }
 

@@ -84,7 +84,7 @@ test "extra lines and use cost the same during an offer" {
 
 test "a switch has to pay with the offer, after both fees" {
   low_fee = compare([Plan { ..welcome(), joining_fee: 4 }, flat()])
-  expect low_fee.advise(1, 5, :in_total(0), [], 0) == :switch(0, 3)
+  expect low_fee.advise(1, 5, :in_total(0), [], 0) == :switch(0, 3, true)
 
   high_fee = compare([Plan { ..welcome(), joining_fee: 7 }, flat()])
   expect high_fee.advise(1, 5, :in_total(0), [], 0) == :stay
@@ -133,7 +133,7 @@ test "a household with no offer left pays the usual fee, with or without saved d
 
   // Its own plan is the cheapest to join, but it can't join that.
   expect comparison.cheapest(:in_total(0)) == 0
-  expect comparison.advise(0, 5, :in_total(0), saved, 0) == :switch(1, 43)
+  expect comparison.advise(0, 5, :in_total(0), saved, 0) == :switch(1, 43, false)
 }
 
 test "an introductory fee that's above the usual one is no reason to leave" {
@@ -144,7 +144,7 @@ test "an introductory fee that's above the usual one is no reason to leave" {
 
 test "a copy of the current plan is another plan, whose offer can be had by switching" {
   comparison = compare([welcome(), welcome()])
-  expect comparison.advise(0, 5, :in_total(0), [], 0) == :switch(1, 55)
+  expect comparison.advise(0, 5, :in_total(0), [], 0) == :switch(1, 55, false)
 }
 
 test "staying can be too large where joining isn't" {
@@ -154,7 +154,7 @@ test "staying can be too large where joining isn't" {
   comparison = compare(plans, months: 3)
   expect comparison.staying(0, [], 0) fails TotalTooLarge { plan: 0 }
   expect comparison.advise(0, 0, :in_total(0), [], 0) fails TotalTooLarge { plan: 0 }
-  expect comparison.advise(1, 0, :in_total(0), [], 0) == :switch(0, 36)
+  expect comparison.advise(1, 0, :in_total(0), [], 0) == :switch(0, 36, true)
 }
 
 test "a household that has just joined isn't told to give up its offer for a dearer plan" {
@@ -169,8 +169,8 @@ test "staying pays the introductory fee for the cycles that are left, and marks 
   expect marks(bills) == [true, true, true, false, false, false]
   expect [u32(3), 2, 0].map(left => comparison.staying(0, [], left).outcome.total)
     == [120, 140, 180]
-  expect comparison.advise(0, 0, :in_total(0), [], offer_cycles_left: 2) == :switch(1, 8)
-  expect comparison.advise(0, 0, :in_total(0), [], offer_cycles_left: 0) == :switch(1, 48)
+  expect comparison.advise(0, 0, :in_total(0), [], offer_cycles_left: 2) == :switch(1, 8, false)
+  expect comparison.advise(0, 0, :in_total(0), [], offer_cycles_left: 0) == :switch(1, 48, false)
   expect totals(comparison) == [120, 132]
 }
 

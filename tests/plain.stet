@@ -149,11 +149,16 @@ pub fn advice(
   best = cheapest(offers, lines, limit, except: current)
     else return if can_stay { :stay } else { :nothing_fits }
   cost = leaving_fee + offers[best].plan.joining_fee + offers[best].total()
-  if cost < staying.total() { return :switch(best, staying.total() - cost) }
+  is_temporary = offers[best].usual_total() > staying.usual_total()
+  if cost < staying.total() { return :switch(best, staying.total() - cost, is_temporary) }
   if can_stay { :stay } else { :no_saving(best) }
 }
 
 fn Offer.total(self) -> Price { outcome(@bills).total }
+
+fn Offer.usual_total(self) -> Price {
+  @bills.sum(item => item.total - item.monthly_fee + @plan.monthly_fee)
+}
 
 fn Offer.fits(self, lines: Int, limit: SlowLimit) -> Bool {
   is_served = @bills.all(item => {

@@ -98,7 +98,7 @@ test "saved data that fills the cap can make staying dearer than joining" {
   expect february.saved == SavedData { expired: 10 * gigabyte }
   expect (march.top_ups.count, staying.outcome.total) == (4, 130)
   expect comparison.cheapest(:in_total(0)) == 0 and comparison.outcomes[0].total == 90
-  expect comparison.advise(0, 0, :in_total(0), saved, 0) == :switch(1, 10)
+  expect comparison.advise(0, 0, :in_total(0), saved, 0) == :switch(1, 10, false)
 }
 
 test "the current plan isn't named, even if only a newcomer would find it fast enough" {
@@ -161,7 +161,7 @@ test "a household isn't told to leave a plan that its saved data made the cheape
   saved = [until("2026-01-31", 6)]
   expect comparison.staying(0, saved, 0).outcome.total < comparison.outcomes[1].total
   expect comparison.advise(0, 0, :in_total(0), saved, 0) == :stay
-  expect comparison.advise(0, 0, :in_total(0), [], 0) == :switch(1, 30)
+  expect comparison.advise(0, 0, :in_total(0), [], 0) == :switch(1, 30, false)
 }
 
 test "a switch that would pay without the saved data doesn't with it" {
@@ -171,5 +171,5 @@ test "a switch that would pay without the saved data doesn't with it" {
   saved = [until("2026-01-31", 5)]
   expect comparison.staying(0, saved, 0).outcome.total == 120
   expect comparison.advise(0, 0, :in_total(0), saved, 0) == :stay
-  expect comparison.advise(0, 0, :in_total(0), [], 0) == :switch(1, 20)
+  expect comparison.advise(0, 0, :in_total(0), [], 0) == :switch(1, 20, false)
 }
