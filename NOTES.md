@@ -16,6 +16,7 @@ None.
 10. If I used my phone abroad, I'm never pointed to a plan with no roaming.
 11. When I join a plan, I pay its introductory fee for just the cycles that it offers, and never on top of the usual fee.
 12. A plan's total is the sum of its bills, to the cent.
+13. If a switch is to a plan that costs more than mine at their usual fees, I'm told that the savings are temporary.
 
 ## Other rules
 - A history is a whole number of monthly cycles. A day or a whole cycle with no record had no use, so leave out a cycle that isn't over yet.

@@ -28,8 +28,9 @@ fn main() {
   advice = comparison.advise(
     current: 0, leaving_fee: 20, limit: :per_cycle(2), saved: saved, offer_cycles_left: 0,
   )
-  if advice is :switch(plan, savings) {
+  if advice is :switch(plan, savings, is_temporary) {
     Console.print("{plans[plan].name} saves {savings}")  // Ten saves 5.50
+    if is_temporary { Console.print("but it costs more at the usual fees") }
     for bill in comparison.bills(plan) { Console.print("{bill.first_day}: {bill.total}") }
   }
 }
@@ -44,7 +45,7 @@ fn main() {
 | `comparison.bills(plan)` | A bill for each cycle: its charges, where its data came from, what was saved or expired, and which dates were slow. |
 | `comparison.cheapest(limit)` | The cheapest plan to join that holds the lines, has roaming if anything was used abroad, and keeps within the limit on slow days, which is `:per_cycle(n)` or `:in_total(n)`. It doesn't know the household's current plan, which may be cheaper to keep. |
 | `comparison.staying(current, saved, offer_cycles_left)` | The `outcome` and the `bills()` of staying on the current plan, with the data that was saved on it and what's left of its offer. It fails with a `SavedDataError`, or else with `TooManyOfferCycles`, or else if the total is too large. |
-| `comparison.advise(current, leaving_fee, limit, saved, offer_cycles_left)` | `:switch(plan, savings)` or `:stay`, measured against `staying`. If the current plan doesn't fit and no switch pays, it's `:no_saving(plan)` or `:nothing_fits`. It never names the current plan, and fails just when `staying` does. |
+| `comparison.advise(current, leaving_fee, limit, saved, offer_cycles_left)` | `:switch(plan, savings, is_temporary)` or `:stay`, measured against `staying`. If the current plan doesn't fit and no switch pays, it's `:no_saving(plan)` or `:nothing_fits`. It never names the current plan, and fails just when `staying` does. |
 
 Pass the household's own billing day, and not `first_day`'s. One that's billed on the 31st has cycles that start on February 28 and April 30.
 
@@ -72,6 +73,8 @@ The cycles are counted from the history's first, and only the monthly fee is rep
 A household that's already on a plan gets only the rest of its offer. So `staying` and `advise` take `offer_cycles_left`, which is how many cycles of it the household has left, and would give up by switching. Staying pays the introductory fee for that many cycles from the history's first, and those bills are marked. Show the current plan's total from there, and not from `outcomes`.
 
 The count may be more than the history has. More than the plan's offer has is refused with `TooManyOfferCycles`, as is any but 0 on a plan with no offer.
+
+Advice to switch says whether its savings are temporary, so tell the household if they are. They are just when the new plan's bills would come to more than those of staying, with both at their usual monthly fees throughout. Joining and leaving fees don't count in that, and the saved data still counts for staying. It goes by the history, and isn't a forecast. It never changes which plan is named, its savings, or whether advice fails.
 
 ## Use abroad
 Mark each record from abroad with the line that used it, from 1 to 32, and give each plan that works there its `roaming`. A record that isn't marked is billed as at home.
@@ -180,7 +183,8 @@ Day passes are the main gap. How many are bought is proved, but which days get t
 
 **Advice,** where a plan fits if it holds the lines, has roaming if it's needed, and its bills keep within the limit on slow days
 - A switch is advised just when another open plan fits and costs less than staying, after the leaving and joining fees.
-- The savings are exact for the history's cycles, against staying with the saved data and what's left of the offer. They say nothing of later months, when the new plan's offer may have ended.
+- The savings are exact for the history's cycles, against staying with the saved data and what's left of the offer. They say nothing of later months.
+- They're called temporary just when the new plan's bills would come to more than those of staying, with each plan's usual monthly fee on every bill.
 - A household that used anything abroad is never pointed to a plan with no roaming, or told to stay on one.
 - Whether the current plan fits goes by the slow days of staying. If it does and no switch saves money, the advice is to stay.
 - No open plan that fits is cheaper, with its joining fee, than the one that `cheapest` names. The same goes for `advise`, apart from the current plan, which it never names. A tie goes to the plan with fewer slow days in all, and then to the earliest.

@@ -2,6 +2,7 @@
 // bills that it gets back. They use only what a caller can see, and don't rely on the outcomes.
 
 import time { Date }
+import ./core/billing { offer_is_added_back }
 import ./core/history { line_days_between }
 import ./planfit { Bill, Catalog, History, LineCount, Plan, Price, SavedAmount, SlowLimit, Usage }
 
@@ -200,6 +201,15 @@ pub proof fn dearer_plans_come_with_a_warning(
     is_temporary
       == (cents_at_usual_fee(plans[plan], comparison.bills(plan))
         > cents_at_usual_fee(plans[current], staying.bills()))
+  }
+
+  if Catalog.new(plans).replay(history, lines) returns comparison
+      and comparison.staying(current, saved, offer_cycles_left) returns staying
+      and comparison.advise(current, leaving_fee, limit, saved, offer_cycles_left) returns :switch(
+        plan, _, _,
+      ) {
+    offer_is_added_back(plans[plan], comparison.bills(plan))
+    offer_is_added_back(plans[current].with_offer_left(offer_cycles_left), staying.bills())
   }
 }
 

@@ -49,6 +49,10 @@ spec fn Comparison.cents_saved(self, plan: Size, staying: Staying, leaving_fee: 
   staying.outcome.total.units - leaving_fee.units - @cents_if_joined(plan)
 }
 
+spec fn Comparison.cents_without_offer(self, plan: Plan, outcome: Outcome) -> Int {
+  outcome.total.units + rules.cents_off(plan, @calendar.value.cycles.size)
+}
+
 // Plans rank by their cost, then by their slow days, and then by their place in the catalog.
 spec fn Comparison.ranks_no_lower(self, plan: Size, other: Size) -> Bool {
   require plan < @outcomes.size, other < @outcomes.size
@@ -142,8 +146,11 @@ pub fn Comparison.advise(
   claim if succeeds and @staying(current, saved, offer_cycles_left) returns stayed {
     can_stay = @meets_needs(current, stayed.outcome, limit)
     match result {
-      :switch(plan, savings, _) => @is_best_offer(plan, limit, current)
+      :switch(plan, savings, is_temporary) => @is_best_offer(plan, limit, current)
         and savings.units == @cents_saved(plan, stayed, leaving_fee)
+        and is_temporary
+          == (@cents_without_offer(@given[plan], @outcomes[plan])
+            > @cents_without_offer(stayed.plan, stayed.outcome))
       :stay => can_stay
       :no_saving(plan) => not can_stay and @is_best_offer(plan, limit, current)
       :nothing_fits => not can_stay
@@ -151,16 +158,16 @@ pub fn Comparison.advise(
     }
   }
 
-  staying = @staying(current, saved, offer_cycles_left).outcome
+  staying = @staying(current, saved, offer_cycles_left)
   best = @best_offer(limit, current)
   if best is some(plan) {
-    cents_saved = i128(staying.total.units) - leaving_fee.units - @joining_cost(plan)
+    cents_saved = i128(staying.outcome.total.units) - leaving_fee.units - @joining_cost(plan)
     if cents_saved > 0 {
-      return :switch(plan, Money.units(Int(cents_saved)), is_temporary: false)
+      return :switch(plan, Money.units(Int(cents_saved)), @is_usually_dearer(plan, staying))
     }
   }
 
-  if @can_serve(current) and limit.allows(staying) { return :stay }
+  if @can_serve(current) and limit.allows(staying.outcome) { return :stay }
   if best is some(plan) { :no_saving(plan) } else { :nothing_fits }
 }
 
@@ -184,4 +191,13 @@ fn Comparison.joining_cost(self, plan: Size) -> i128 {
   require plan < @outcomes.size
 
   i128(@outcomes[plan].total.units) + @plans.value[plan].joining_fee.units
+}
+
+// Whether a plan's bills would come to more than those of staying, if neither had an offer.
+fn Comparison.is_usually_dearer(self, plan: Size, staying: Staying) -> Bool {
+  require plan < @outcomes.size
+
+  cycle_count = @calendar.cycles.size
+  cents_at_usual_fee(@outcomes[plan], @plans.value[plan], cycle_count)
+    > cents_at_usual_fee(staying.outcome, staying.terms, cycle_count)
 }

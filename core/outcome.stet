@@ -105,11 +105,23 @@ pub fn with_offer_left(joining: Outcome, terms: Terms, cycle_count: Size, left: 
     none => exact > Int.max_value()
   }
 
+  cents = cents_with_offer_left(joining, terms, cycle_count, left)
+  Outcome { ..joining, total: Money.units(try Int.of(cents)) }
+}
+
+// Returns what an outcome on these terms would come to with the usual fee in every cycle, which may
+// be more than Money holds.
+pub fn cents_at_usual_fee(outcome: Outcome, terms: Terms, cycle_count: Size) -> i128 {
+  cents_with_offer_left(outcome, terms, cycle_count, left: 0)
+}
+
+fn cents_with_offer_left(outcome: Outcome, terms: Terms, cycle_count: Size, left: u32) -> i128 {
+  proved require left <= terms.intro_cycles
+
   lost_count = min(cycle_count, terms.intro_cycles) - min(cycle_count, left)
-  cents = i128(joining.total.units)
+  i128(outcome.total.units)
     - cents_for(lost_count, terms.intro_fee)
     + cents_for(lost_count, terms.monthly_fee)
-  Outcome { ..joining, total: Money.units(try Int.of(cents)) }
 }
 
 fn cents_for(count: Size, price: Price) -> i128 { i128(count) * i128(price.units) }

@@ -21,8 +21,13 @@ fn main() {
     offer_cycles_left: 0,
   )
   match advice {
-    :switch(plan, savings, _) => {
-      Console.print("Switching to {plans[plan].name} saves ${savings} after fees.\n")
+    :switch(plan, savings, is_temporary) => {
+      Console.print("Switching to {plans[plan].name} saves ${savings} after fees.")
+      if is_temporary {
+        Console.print("That's temporary: it costs more at the usual fees.")
+      }
+
+      Console.print("")
       print_bill(comparison.bills(plan)[6])
     }
     :stay => Console.print("They should stay.")

@@ -232,3 +232,40 @@ test "savings that stop with the offer aren't advised just like savings that las
   lasting = compare([Plan { ..welcome(), monthly_fee: 22 }, flat()], months: 3)
   expect stopping.advise(1, 0, :in_total(0), [], 0) != lasting.advise(1, 0, :in_total(0), [], 0)
 }
+
+test "savings are temporary if the new plan's usual fee is even a cent more, however large" {
+  plan = Plan { ..welcome(), monthly_fee: each(30, 22.01, most) }
+  expect compare([plan, flat()], months: 3).advise(1, 0, :in_total(0), [], 0)
+    == :switch(0, 36, is_temporary: true)
+}
+
+test "savings aren't temporary at the same usual fee, or for a joining or leaving fee" {
+  same = compare([Plan { ..welcome(), monthly_fee: 22 }, flat()], months: 3)
+  expect same.advise(1, 0, :in_total(0), [], 0) == :switch(0, 36, is_temporary: false)
+  expect same.advise(1, 10, :in_total(0), [], 0) == :switch(0, 26, is_temporary: false)
+
+  lower = compare([Plan { ..welcome(), monthly_fee: 20, joining_fee: 10 }, flat()], months: 3)
+  expect lower.advise(1, 0, :in_total(0), [], 0) == :switch(0, 26, is_temporary: false)
+}
+
+test "the current plan counts at its usual fee too, even one that's too large to bill" {
+  dear_start = compare([welcome(40), flat(32)])
+  expect dear_start.advise(0, 0, :in_total(0), [], 3) == :switch(1, 18, is_temporary: true)
+
+  dear_end = compare([Plan { ..welcome(), monthly_fee: most }, flat(9)], months: 3)
+  expect dear_end.advise(0, 0, :in_total(0), [], 3) == :switch(1, 3, is_temporary: false)
+}
+
+test "saved data counts for staying in whether savings are temporary" {
+  own = Plan {
+    ..flat(20),
+    rollover: Rollover { cycles: 3, order: :saved_first },
+    top_up: TopUp { data: gigabyte, price: 10 },
+  }
+
+  other = Plan { ..welcome(), monthly_fee: 25, data: :up_to(20 * gigabyte) }
+  comparison = compare([own, other], usage: [data_on("2026-01-10", 15 * gigabyte)])
+  saved = [SavedAmount { data: 5 * gigabyte, last_day: date("2026-01-31") }]
+  expect comparison.advise(0, 0, :in_total(0), saved, 0) == :switch(1, 15, is_temporary: true)
+  expect comparison.advise(0, 0, :in_total(0), [], 0) == :switch(1, 65, is_temporary: false)
+}
