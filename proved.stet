@@ -12,12 +12,13 @@ pub proof fn every_unit_is_billed_once(
   cycle_count: Int,
   usage: [Usage],
   billing_day: time.Day,
+  covered_through: Date,
   plans: [Plan],
   lines: LineCount,
   plan: Size,
 ) {
   require plan < plans.size
-  claim if History.new(first_day, cycle_count, usage, billing_day) returns history
+  claim if History.new(first_day, cycle_count, usage, billing_day, covered_through) returns history
       and Catalog.new(plans).replay(history, lines) returns comparison {
     bills = comparison.bills(plan)
     usage.sum(record => record.data) == bills.sum(bill => {
@@ -42,6 +43,32 @@ pub proof fn every_unit_is_billed_once(
           + bill.texts_abroad.count
           + bill.texts_not_served
       })
+  }
+}
+
+// No bill, and so no advice, comes from a cycle that ends after the household's records do.
+pub proof fn records_cover_every_bill(
+  first_day: Date,
+  cycle_count: Int,
+  usage: [Usage],
+  billing_day: time.Day,
+  covered_through: Date,
+  plans: [Plan],
+  lines: LineCount,
+  plan: Size,
+  saved: [SavedAmount],
+  offer_cycles_left: u32,
+) {
+  require plan < plans.size
+  claim if History.new(first_day, cycle_count, usage, billing_day, covered_through) returns history
+      and Catalog.new(plans).replay(history, lines) returns comparison {
+    every bill in comparison.bills(plan) { bill.last_day <= covered_through }
+  }
+
+  claim if History.new(first_day, cycle_count, usage, billing_day, covered_through) returns history
+      and Catalog.new(plans).replay(history, lines) returns comparison
+      and comparison.staying(plan, saved, offer_cycles_left) returns staying {
+    every bill in staying.bills() { bill.last_day <= covered_through }
   }
 }
 
@@ -241,6 +268,7 @@ pub proof fn travelers_get_roaming(
   cycle_count: Int,
   usage: [Usage],
   billing_day: time.Day,
+  covered_through: Date,
   plans: [Plan],
   lines: LineCount,
   current: Size,
@@ -254,13 +282,13 @@ pub proof fn travelers_get_roaming(
       record.line_abroad is not none and (record.data > 0 or record.minutes > 0 or record.texts > 0)
     }
 
-  claim if History.new(first_day, cycle_count, usage, billing_day) returns history
+  claim if History.new(first_day, cycle_count, usage, billing_day, covered_through) returns history
       and Catalog.new(plans).replay(history, lines) returns comparison
       and comparison.cheapest(limit) is some(plan) {
     plans[plan].roaming is not none
   }
 
-  claim if History.new(first_day, cycle_count, usage, billing_day) returns history
+  claim if History.new(first_day, cycle_count, usage, billing_day, covered_through) returns history
       and Catalog.new(plans).replay(history, lines) returns comparison
       and comparison.advise(current, leaving_fee, limit, saved, offer_cycles_left) returns advice {
     match advice {
@@ -278,12 +306,13 @@ pub proof fn daily_fees_are_owed(
   cycle_count: Int,
   usage: [Usage],
   billing_day: time.Day,
+  covered_through: Date,
   plans: [Plan],
   lines: LineCount,
   plan: Size,
 ) {
   require plan < plans.size
-  claim if History.new(first_day, cycle_count, usage, billing_day) returns history
+  claim if History.new(first_day, cycle_count, usage, billing_day, covered_through) returns history
       and Catalog.new(plans).replay(history, lines) returns comparison {
     every bill in comparison.bills(plan) {
       owed = line_days_between(usage, bill.first_day, bill.last_day)

@@ -2,7 +2,7 @@
 
 import planfit { Catalog, History, Usage }
 import extra/timing
-import ./sample { billing_day, first_day, lines }
+import ./sample { lines }
 
 const plan_count = 500
 const cycle_count = 24
@@ -34,7 +34,7 @@ fn main() {
   }
 }
 
-fn history_of(usage: [Usage]) -> History { History.new(first_day, cycle_count, usage, billing_day) }
+fn history_of(usage: [Usage]) -> History { sample.history(cycle_count, usage) }
 
 fn time_replay(catalog: Catalog, variants: [(Text, List<List<Usage>>)]) {
   histories = variants.map(variant => timing.inputs(variant.1.map(usage => history_of(usage))))

@@ -1,6 +1,6 @@
 // Times 500 plans over two years of a household's usage, beside the plain version.
 
-import planfit { Catalog, History }
+import planfit { Catalog }
 import extra/timing
 import ../tests/plain
 import ./sample { billing_day, first_day, lines }
@@ -13,8 +13,7 @@ fn main() {
   catalog = Catalog.new(plans)
   usages = List.filled_by(8, seed => sample.usage(cycle_count, u64(seed)))
   households = timing.inputs(usages)
-  histories =
-    timing.inputs(usages.map(usage => History.new(first_day, cycle_count, usage, billing_day)))
+  histories = timing.inputs(usages.map(usage => sample.history(cycle_count, usage)))
 
   report = timing.run((edit bench) => {
     bench.time("plain: all bills", households, usage => {
@@ -23,14 +22,14 @@ fn main() {
     })
 
     bench.time("all bills", households, usage => {
-      comparison = catalog.replay(History.new(first_day, cycle_count, usage, billing_day), lines)
+      comparison = catalog.replay(sample.history(cycle_count, usage), lines)
       var count = 0
       for plan in 0..plan_count { count += comparison.bills(plan).size }
       count
     })
 
     bench.time("advice and one plan's bills", households, usage => {
-      comparison = catalog.replay(History.new(first_day, cycle_count, usage, billing_day), lines)
+      comparison = catalog.replay(sample.history(cycle_count, usage), lines)
       (comparison.advise(0, 50, :per_cycle(2), [], 0), comparison.bills(0))
     })
 

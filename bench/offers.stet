@@ -1,8 +1,8 @@
 // Times 500 plans that each have an introductory offer, beside the same plans with none.
 
-import planfit { Catalog, History }
+import planfit { Catalog }
 import extra/timing
-import ./sample { billing_day, first_day, lines }
+import ./sample { lines }
 
 const plan_count = 500
 const cycle_count = 24
@@ -13,7 +13,7 @@ fn main() {
 
   // Each household is on a different plan.
   households = timing.inputs(List.filled_by(32, seed => {
-    (History.new(first_day, cycle_count, sample.usage(cycle_count, u64(seed)), billing_day), seed)
+    (sample.history(cycle_count, sample.usage(cycle_count, u64(seed))), seed)
   }))
 
   report = timing.run((edit bench) => {

@@ -3,7 +3,7 @@
 
 import planfit { Bill, Catalog, History }
 import random
-import ./sample { Household }
+import ./sample { Household, covered_through }
 
 const plan_count = 500
 const household_count = 3000
@@ -29,8 +29,10 @@ fn main() {
 }
 
 fn review(catalog: Catalog, household: Household, wants_all_bills: Bool, edit digest: u64) {
-  history =
-    History.new(household.first_day, household.cycle_count, household.usage, household.billing_day)
+  history = History.new(
+    household.first_day, household.cycle_count, household.usage, household.billing_day,
+    covered_through,
+  )
   comparison = catalog.replay(history, household.lines)
   add_bills(comparison.bills(household.current), edit digest)
 

@@ -1,12 +1,13 @@
 // A carrier's catalog and its households, at any size. The same seed gives the same sample.
 
 import planfit { DayPass, Limit, Money, Plan, Price, Rollover, TopUp, Usage, gigabyte, megabyte }
-import planfit { IntroOffer, LineCount, Roaming, SlowLimit }
+import planfit { History, IntroOffer, LineCount, Roaming, SlowLimit }
 import random { Rng }
 import time { Date }
 
 pub const billing_day = 17
 pub const first_day = Date { year: 2024, month: 1, day: billing_day }
+pub const covered_through = Date { year: 2029, month: 12, day: 31 }
 pub const lines: u32 = 4
 
 pub fn plans(count: Size, seed: u64) -> List<Plan> {
@@ -63,6 +64,10 @@ pub fn usage(cycle_count: Int, seed: u64) -> List<Usage> {
   }
 
   records
+}
+
+pub fn history(cycle_count: Int, records: [Usage]) -> History {
+  History.new(first_day, cycle_count, records, billing_day, covered_through)
 }
 
 pub data Household {

@@ -1,6 +1,9 @@
 import ./history { History }
 import ./plan { Limit, Rollover }
 
+// Records that cover this day cover any history.
+const all_time = Date { year: 9999, month: 12, day: 31 }
+
 const most = u32.max_value()
 
 fn date(text: Str) -> Date { Date.parse(text) else panic("not a date: {text}") }
@@ -27,7 +30,7 @@ test "a last day has to end one of the cycles that the plan keeps data for" {
   billing_day = each(1, 2, 15, 28, 29, 30, 31)
   first_day = date(each("2023-12-01", "2024-02-01", "2025-02-01")).with_day(billing_day)
   schedule = Schedule { first_day, billing_day }
-  cycles = History.new(first_day, 4, [], billing_day).calendar.cycles
+  cycles = History.new(first_day, 4, [], billing_day, all_time).calendar.cycles
   for last_day in date("2023-10-01").through(date("2025-08-31")) {
     saved = [SavedAmount { data: 7, last_day }]
     if cycles.find_where(cycle => cycle.last_day == last_day) is some(index) {

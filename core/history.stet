@@ -48,6 +48,7 @@ pub type HistoryError =
   | past_year_9999
   | outside_cycles(record: Size)
   | too_much_use(record: Size)
+  | unfinished_cycle
 
 HistoryError is Shown {
   fn text(self) -> Text {
@@ -58,6 +59,7 @@ HistoryError is Shown {
       :outside_cycles(record) => "usage record {record} isn't in any of the billing cycles"
       :too_much_use(record) =>
         "usage record {record} takes its cycle past {u32.max_value()} kilobytes, minutes or texts"
+      :unfinished_cycle => "the last billing cycle ends after the last day that the records cover"
     }
   }
 }
@@ -218,6 +220,7 @@ pub fn History.new(
   cycle_count: Int,
   usage: [Usage],
   billing_day: time.Day,
+  covered_through: Date,
 ) -> History fails HistoryError {
   spec billed = Schedule { first_day, billing_day }
 
@@ -266,6 +269,7 @@ pub fn History.new(
       and first_day.plus_months(cycle_count) is not none
       and fits(usage, billed, cycle_count))
 
+  _ = covered_through
   schedule = Schedule { first_day, billing_day }
   if first_day != first_day.with_day(schedule.billing_day) { fail HistoryError.not_a_billing_day }
 

@@ -3,6 +3,9 @@ import ./history { History, Usage }
 import ./plan { IntroOffer, Plan, Roaming, Rollover, TopUp }
 import ./units { LineNumber, gigabyte }
 
+// Records that cover this day cover any history.
+const all_time = Date { year: 9999, month: 12, day: 31 }
+
 // Returns the plans that the lanes leave out, for a household that uses 200 GB in every month.
 fn left_out(plan: Plan, months: Int, line_abroad: LineNumber? = none) -> List<Size> {
   first_day = Date { year: 2026, month: 1, day: 1 }
@@ -12,7 +15,7 @@ fn left_out(plan: Plan, months: Int, line_abroad: LineNumber? = none) -> List<Si
   })
 
   var outcomes = [Outcome { total: 0, slow_days: 0, most_slow_days_in_a_cycle: 0 }]
-  calendar = History.new(first_day, months, usage, billing_day: 1).calendar
+  calendar = History.new(first_day, months, usage, billing_day: 1, all_time).calendar
   catalog = [Terms.of(plan)]
   Lanes.new(catalog)
     .replay(calendar.cycles, calendar.was_abroad, 5, edit outcomes, proof_only(catalog))

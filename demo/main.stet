@@ -7,7 +7,9 @@ import time { Date }
 fn main() {
   plans = catalog()
   first_day = Date { year: 2026, month: 1, day: 1 }
-  history = History.new(first_day, 12, family_usage(first_day), billing_day: 1)
+  covered_through = Date { year: 2026, month: 12, day: 31 }
+  usage = family_usage(first_day, covered_through)
+  history = History.new(first_day, 12, usage, billing_day: 1, covered_through: covered_through)
   comparison = Catalog.new(plans).replay(history, lines: 3)
   print_outcomes(plans, comparison)
 
@@ -65,8 +67,8 @@ fn catalog() -> List<Plan> {
   ]
 }
 
-fn family_usage(first_day: Date) -> List<Usage> {
-  first_day.through(Date { year: 2026, month: 12, day: 31 }).map(date => {
+fn family_usage(first_day: Date, last_day: Date) -> List<Usage> {
+  first_day.through(last_day).map(date => {
     is_away = date.month == 7 and 6 <= date.day <= 12
     megabytes: u32 = if is_away { 2500 } else if date.weekday() >= 6 { 600 } else { 300 }
     Usage { date, data: megabytes * megabyte, minutes: 25, texts: 12 }

@@ -5,6 +5,9 @@ import time { Date }
 import ../bench/sample
 import ../tests/plain
 
+// Records that cover this day cover any history.
+const all_time = Date { year: 9999, month: 12, day: 31 }
+
 fn main() {
   check_sample(plan_count: 500, cycle_count: 24)
   check_sample(plan_count: 20_000, cycle_count: 60)
@@ -118,7 +121,7 @@ fn check_most_daily_fees() {
 
   roaming = planfit.Roaming { daily_fee: 1, fair_use: :unlimited }
   catalog = Catalog.new([Plan { name: "Daily", monthly_fee: 0, data: :unlimited, roaming }])
-  comparison = catalog.replay(History.new(first_day, 1200, usage, billing_day: 1), 1)
+  comparison = catalog.replay(History.new(first_day, 1200, usage, billing_day: 1, all_time), 1)
   if comparison.outcomes[0].total.units != 100 * 32 * days.size
       or comparison.bills(0).sum(bill => Int(bill.daily_fees.count)) != 32 * days.size {
     panic("the most daily fees are miscounted")
@@ -154,7 +157,7 @@ fn check_most_saved_data() {
     Plan { name: "Unlimited", monthly_fee: 1, data: :unlimited },
   ])
 
-  comparison = catalog.replay(History.new(first_day, 119_999, [], billing_day: 1), 1)
+  comparison = catalog.replay(History.new(first_day, 119_999, [], billing_day: 1, all_time), 1)
   expected = planfit.SavedData { expired: most, added: most, balance: 120_000 * Int(most) }
   if comparison.staying(0, saved, 0).bills().any(bill => bill.saved != expected)
       or comparison.advise(0, 0, :in_total(0), saved, 0) != :switch(1, 119_999, false) {
@@ -170,8 +173,8 @@ fn check(
   billing_day: time.Day,
   lines: LineCount,
 ) {
-  comparison =
-    Catalog.new(plans).replay(History.new(first_day, cycle_count, usage, billing_day), lines)
+  comparison = Catalog.new(plans)
+    .replay(History.new(first_day, cycle_count, usage, billing_day, all_time), lines)
   cycles = plain.calendar(first_day, cycle_count, usage, billing_day)
   for at, plan in plans {
     bills = plain.bills(plan, lines, cycles)

@@ -10,6 +10,7 @@ import planfit { Catalog, Comparison, History }
 import time { Date }
 
 const february_28 = Date { year: 2026, month: 2, day: 28 }
+const may_1 = Date { year: 2026, month: 5, day: 1 }
 
 pub fn ask(catalog: Catalog, history: History, comparison: Comparison) {
   _ = (catalog, history, comparison)
@@ -47,8 +48,10 @@ mkdir -p tmp/required_facts
 trap 'rm -r tmp/required_facts' EXIT
 
 # This household could be billed on the 28th, 29th, 30th or 31st.
-needs_all History.new "first_day: february_28" "cycle_count: 2" "usage: []" "billing_day: 31"
-refuses "History.new(february_28, 2, [], billing_day: none)"
+needs_all History.new "first_day: february_28" "cycle_count: 2" "usage: []" "billing_day: 31" \
+  "covered_through: may_1"
+refuses "History.new(february_28, 2, [], billing_day: none, covered_through: may_1)"
+refuses "History.new(february_28, 2, [], billing_day: 31, covered_through: none)"
 
 needs_all catalog.replay "history: history" "lines: 1"
 needs_all comparison.cheapest "limit: :in_total(0)"

@@ -4,7 +4,7 @@ import planfit {
   Bill, Catalog, Charge, Comparison, DataUse, DayPass, History, Limit, LineNumber, Plan, Roaming,
   Rollover, SavedAmount, SavedData, TopUp, Usage, gigabyte, megabyte,
 }
-import ./helpers { bills_for, data_on, date }
+import ./helpers { all_time, bills_for, data_on, date }
 
 const four_gigabytes = Roaming { fair_use: :up_to(4 * gigabyte) }
 
@@ -91,7 +91,7 @@ test "data abroad isn't served without roaming, and draws on nothing" {
 
 test "saved data serves abroad only up to the fair-use limit" {
   plan = Plan { ..travel(), rollover: Rollover { cycles: 3, order: :saved_first } }
-  history = History.new(date("2026-01-01"), 1, [abroad("01-10", 5000)], billing_day: 1)
+  history = History.new(date("2026-01-01"), 1, [abroad("01-10", 5000)], billing_day: 1, all_time)
   comparison = Catalog.new([plan]).replay(history, 1)
   saved = [SavedAmount { data: 6 * gigabyte, last_day: date("2026-01-31") }]
   bill = comparison.staying(0, saved, 0).bills()[0]
@@ -176,7 +176,7 @@ fn compare(usage: [Usage]) -> Comparison {
     travel(),
   ])
 
-  catalog.replay(History.new(date("2026-01-01"), 1, usage, billing_day: 1), 1)
+  catalog.replay(History.new(date("2026-01-01"), 1, usage, billing_day: 1, all_time), 1)
 }
 
 test "advice counts daily fees, and never names a plan with no roaming" {
@@ -198,5 +198,5 @@ test "a record of nothing abroad rules out no plan, but one text does" {
 
 test "a history is refused at the record abroad that takes its cycle past the limit" {
   usage = [data_on("2026-01-05", 4_294_967_295), Usage { ..abroad("01-10", 0), data: 1 }]
-  expect History.new(date("2026-01-01"), 1, usage, billing_day: 1) fails :too_much_use(1)
+  expect History.new(date("2026-01-01"), 1, usage, billing_day: 1, all_time) fails :too_much_use(1)
 }

@@ -1,10 +1,11 @@
 import planfit { Catalog, Comparison, History, LineCount, Money, Plan, gigabyte }
-import ./helpers { data_on, date }
+import ./helpers { all_time, data_on, date }
 
 // On a plan with 100 kilobytes, this has two slow days in January and one in February.
 fn compare(plans: [Plan], lines: LineCount = 1) -> Comparison {
   usage = [data_on("2026-01-10", 101), data_on("2026-01-11", 1), data_on("2026-02-10", 101)]
-  Catalog.new(plans).replay(History.new(date("2026-01-01"), 2, usage, billing_day: 1), lines)
+  Catalog.new(plans)
+    .replay(History.new(date("2026-01-01"), 2, usage, billing_day: 1, all_time), lines)
 }
 
 fn fast(monthly_fee: Money) -> Plan { Plan { name: "Fast", monthly_fee, data: :unlimited } }
@@ -62,7 +63,8 @@ test "a tie in cost goes to the plan with fewer slow days, unless the current pl
   ])
 
   usage = [data_on("2026-01-10", 12 * gigabyte)]
-  comparison = catalog.replay(History.new(date("2026-01-01"), 2, usage, billing_day: 1), 1)
+  comparison =
+    catalog.replay(History.new(date("2026-01-01"), 2, usage, billing_day: 1, all_time), 1)
   expect comparison.outcomes.map(outcome => outcome.slow_days) == [0, 1, 0, 0]
   expect comparison.cheapest(:per_cycle(2)) == 2
   expect comparison.advise(0, 0, :per_cycle(2), [], 0) == :switch(2, 60, false)
@@ -73,7 +75,7 @@ test "a tie goes by the slow days of the whole history, even if the limit is for
   // Both have two slow days in January, and the second has none in February.
   plans = [slow(20), Plan { ..slow(20), data: :up_to(101) }]
   usage = [data_on("2026-01-10", 102), data_on("2026-01-11", 1), data_on("2026-02-10", 101)]
-  history = History.new(date("2026-01-01"), 2, usage, billing_day: 1)
+  history = History.new(date("2026-01-01"), 2, usage, billing_day: 1, all_time)
   expect Catalog.new(plans).replay(history, 1).cheapest(:per_cycle(2)) == 1
 }
 

@@ -6,7 +6,7 @@ import planfit {
 }
 import sim
 import time { Date }
-import ./helpers { date }
+import ./helpers { all_time, date }
 import ./plain
 
 // The largest amount in a plan, and the most that's used in a cycle. Tiny amounts make ties common,
@@ -187,7 +187,8 @@ fn Case.abroad(self) -> Case {
 }
 
 fn Case.replay(self) -> planfit.Comparison {
-  Catalog.new(@plans).replay(History.new(@first_day, @cycle_count, @usage, @billing_day), @lines)
+  Catalog.new(@plans)
+    .replay(History.new(@first_day, @cycle_count, @usage, @billing_day, all_time), @lines)
 }
 
 fn Case.plain_cycles(self) -> List<List<plain.Day>> {
@@ -295,13 +296,13 @@ test "a household's bills are the same whichever cycle its history starts with" 
   cycles = plain.calendar(january, 15, usage, billing_day)
   bills = plain.bills(from_january, 1, cycles)[skipped..].list()
 
-  history = History.new(bills[0].first_day, bills.size, usage, billing_day)
+  history = History.new(bills[0].first_day, bills.size, usage, billing_day, all_time)
   comparison = Catalog.new([plan]).replay(history, 1)
   expect comparison.bills(0) == bills
   expect comparison.outcomes == [plain.outcome(bills)]
 }
 
-test "a history is refused for the same record as in the plain version" (_run: u32) {
+test "a history is refused for the same reason and record as in the plain version" (_run: u32) {
   billing_day = sim.one_of([1, 2, 29, 30, 31])
   first_day = date("2024-01-01").with_day(billing_day)
   days = plain.calendar(first_day, 2, [], billing_day).flatten().map(day => day.date)
@@ -315,13 +316,30 @@ test "a history is refused for the same record as in the plain version" (_run: u
     line_abroad: if Sim.below(3) == 0 { 1 } else { none },
   })
 
-  expected = plain.fault(first_day, 2, usage, billing_day)
-  _ = History.new(first_day, 2, usage, billing_day) catch fault {
+  covered_through = sim.one_of(sim.one_of([days, edges, days.last_items(2).list(), [all_time]]))
+  expected = plain.fault(first_day, 2, usage, billing_day, covered_through)
+  _ = History.new(first_day, 2, usage, billing_day, covered_through) catch fault {
     expect expected == fault
     return
   }
 
   expect expected is none
+}
+
+test "records have to cover the last cycle, and more changes no bill" (scale: Scale, _run: u32) {
+  case = any_case(scale)
+  last_day = case.last_days()[case.cycle_count - 1]
+  days_past = sim.one_of([-1, 0, 1, Sim.below(800) - 400])
+  covered_through = last_day.plus_days(days_past) else panic("it's far from the calendar's ends")
+  history = History.new(
+    case.first_day, case.cycle_count, case.usage, case.billing_day, covered_through,
+  ) catch fault {
+    expect days_past < 0 and fault == :unfinished_cycle
+    return
+  }
+
+  expect days_past >= 0
+  expect Catalog.new(case.plans).replay(history, case.lines).bills(0) == case.replay().bills(0)
 }
 
 // The last days of the history's cycles, and of the next five.

@@ -2,6 +2,9 @@ import planfit { Bill, Catalog, History, LineCount, Plan, Usage }
 import time { Date }
 import ./plain
 
+// Records that cover this day cover any history.
+pub const all_time = Date { year: 9999, month: 12, day: 31 }
+
 pub fn date(text: Str) -> Date { Date.parse(text) else panic("not a date: {text}") }
 
 pub fn data_on(day: Str, data: u32) -> Usage { Usage { date: date(day), data } }
@@ -9,7 +12,7 @@ pub fn data_on(day: Str, data: u32) -> Usage { Usage { date: date(day), data } }
 // Returns a plan's bills for the first months of 2026, once both versions have agreed on them.
 pub fn bills_for(plan: Plan, months: Int, usage: [Usage], lines: LineCount = 1) -> List<Bill> {
   first_day = date("2026-01-01")
-  comparison = Catalog.new([plan]).replay(History.new(first_day, months, usage, 1), lines)
+  comparison = Catalog.new([plan]).replay(History.new(first_day, months, usage, 1, all_time), lines)
   bills = comparison.bills(0)
   expect bills == plain.bills(plan, lines, plain.calendar(first_day, months, usage, 1))
   expect comparison.outcomes == [plain.outcome(bills)]

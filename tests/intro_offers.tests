@@ -6,7 +6,7 @@ import planfit {
 }
 import sim
 import tasks
-import ./helpers { bills_for, data_on, date }
+import ./helpers { all_time, bills_for, data_on, date }
 
 const most = Money.units(Int.max_value())
 
@@ -25,7 +25,8 @@ fn compare(
   usage: [Usage] = [],
   lines: LineCount = 1,
 ) -> Comparison {
-  Catalog.new(plans).replay(History.new(date("2026-01-01"), months, usage, billing_day: 1), lines)
+  Catalog.new(plans)
+    .replay(History.new(date("2026-01-01"), months, usage, billing_day: 1, all_time), lines)
 }
 
 fn totals(comparison: Comparison) -> List<Money> {
@@ -91,7 +92,7 @@ test "a switch has to pay with the offer, after both fees" {
 }
 
 test "an offer counts billing cycles, even from a short month" {
-  history = History.new(date("2026-02-28"), 3, [], billing_day: 31)
+  history = History.new(date("2026-02-28"), 3, [], billing_day: 31, all_time)
   bills = Catalog.new([welcome(cycles: 2), flat()]).replay(history, 1).bills(0)
   expect bills.map(bill => bill.first_day) == ["2026-02-28", "2026-03-31", "2026-04-30"].map(date)
   expect bills.map(bill => bill.total) == [10, 10, 30]

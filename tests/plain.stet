@@ -41,8 +41,15 @@ pub fn calendar(
   })
 }
 
-// Returns what's wrong with the first record that doesn't go into its cycle.
-pub fn fault(first_day: Date, cycle_count: Int, usage: [Usage], billing_day: Int) -> HistoryError? {
+// Returns what's wrong with the first record that doesn't go into its cycle, or else with the
+// day that the records cover.
+pub fn fault(
+  first_day: Date,
+  cycle_count: Int,
+  usage: [Usage],
+  billing_day: Int,
+  covered_through: Date,
+) -> HistoryError? {
   cycles = calendar(first_day, cycle_count, [], billing_day)
   var totals = cycles.map(days => Day { date: days[0].date })
   for at, record in usage {
@@ -57,6 +64,7 @@ pub fn fault(first_day: Date, cycle_count: Int, usage: [Usage], billing_day: Int
     }
   }
 
+  if cycles.flatten().any(day => day.date > covered_through) { return :unfinished_cycle }
   none
 }
 

@@ -4,7 +4,7 @@ import planfit {
   Catalog, Comparison, DataUse, History, Money, Plan, Rollover, SavedAmount, SavedData, TopUp,
   TotalTooLarge, Usage, gigabyte,
 }
-import ./helpers { data_on, date }
+import ./helpers { all_time, data_on, date }
 
 const keeps_three = Rollover { cycles: 3, order: :saved_first }
 
@@ -36,7 +36,8 @@ fn until(last_day: Str, gigabytes: u32) -> SavedAmount {
 }
 
 fn compare(plans: [Plan], months: Int, usage: [Usage]) -> Comparison {
-  Catalog.new(plans).replay(History.new(date("2026-01-01"), months, usage, billing_day: 1), 1)
+  Catalog.new(plans)
+    .replay(History.new(date("2026-01-01"), months, usage, billing_day: 1, all_time), 1)
 }
 
 fn heavy_january(plans: [Plan]) -> Comparison {
