@@ -17,9 +17,10 @@ None.
 11. When I join a plan, I pay its introductory fee for just the cycles that it offers, and never on top of the usual fee.
 12. A plan's total is the sum of its bills, to the cent.
 13. If a switch is to a plan that costs more than mine at their usual fees, I'm told that the savings are temporary.
+14. I'm never advised from a cycle that ends after my records do.
 
 ## Other rules
-- A history is a whole number of monthly cycles. A day or a whole cycle with no record had no use, so leave out a cycle that isn't over yet.
+- A history is a whole number of monthly cycles. A day or a whole cycle with no record had no use.
 - A cycle with more than 4,294,967,295 kilobytes, minutes or texts, at home and abroad together, is refused, and never cut down. A plan's allowance and its cap on saved data have the same limit, but its balance has none.
 - A cycle that would start on a day that its month lacks starts on that month's last day, even if it's the history's first. The next one goes back to the billing day.
 - Data that was brought into the history is used before any that's saved during it, since it expires sooner, and it counts toward the cap.

@@ -20,7 +20,10 @@ fn main() {
 
   usage = [Usage { date: Date { year: 2026, month: 2, day: 20 }, data: 12 * gigabyte }]
   first_day = Date { year: 2026, month: 1, day: 15 }
-  history = History.new(first_day, cycle_count: 2, usage: usage, billing_day: 15)
+  covered_through = Date { year: 2026, month: 3, day: 20 }  // The records are complete up to here.
+  history = History.new(
+    first_day, cycle_count: 2, usage: usage, billing_day: 15, covered_through: covered_through,
+  )
   comparison = catalog.replay(history, lines: 1)
 
   // This is what the household had saved on its current plan as the history began.
@@ -39,7 +42,7 @@ fn main() {
 | Call | What it does |
 |-|-|
 | `Catalog.new(plans)` | Packs plans into lanes. From then on, a plan is known by its position in `plans`. |
-| `History.new(first_day, cycle_count, usage, billing_day)` | Sorts records, in any order, into monthly cycles. It fails on a record that's outside them, or that takes a cycle past 4.29 TB at home and abroad together, and if no cycle of that billing day starts on `first_day`. |
+| `History.new(first_day, cycle_count, usage, billing_day, covered_through)` | Sorts records, in any order, into monthly cycles. It fails on a record that's outside them, or that takes a cycle past 4.29 TB at home and abroad together, and if no cycle of that billing day starts on `first_day`. Otherwise it fails with `:unfinished_cycle` if the last cycle ends after `covered_through`. |
 | `catalog.replay(history, lines)` | Runs every plan for a newcomer, who has nothing saved and gets any introductory offer, and returns a comparison. It fails only if a total is too large for 64 bits. |
 | `comparison.outcomes` | Each plan's total and its counts of slow days. |
 | `comparison.bills(plan)` | A bill for each cycle: its charges, where its data came from, what was saved or expired, and which dates were slow. |
@@ -50,6 +53,8 @@ fn main() {
 Pass the household's own billing day, and not `first_day`'s. One that's billed on the 31st has cycles that start on February 28 and April 30.
 
 Pass all of its records. A cycle with none counts as a cycle with no use, so missing records favor small plans.
+
+Pass the last day that those records cover in full as `covered_through`, and leave out any cycle that ends after it, with its records. That day may be past the history's end, and changes no bill.
 
 Pass the data that it had saved as the history began, too. An empty list says that it had none. Only staying keeps that data, so show the current plan's bills from `staying`, and not from `comparison.bills`.
 - There may be any number of amounts, in any order, and each may be zero or larger than the allowance.
@@ -160,7 +165,8 @@ Day passes are the main gap. How many are bought is proved, but which days get t
 **Histories**
 - A history's cycles are the months of its billing day, and each has exactly the data, minutes and texts that are dated in it. Each kilobyte is on its own day.
 - The same goes for the part of that which was abroad. A line counts once for each day on which it used anything there.
-- A history is refused only if it doesn't start on its billing day, has no cycles, reaches the last day of the year 9999, has a record outside its cycles, or has too much in one of them.
+- A history is refused only if it doesn't start on its billing day, has no cycles, reaches the last day of the year 9999, has a record outside its cycles, has too much in one of them, or ends after the day that its records cover. That last reason is given just when no other applies.
+- No bill ends after that day, so no advice comes from a cycle that does.
 
 **Bills,** both a newcomer's and those of staying
 - Every kilobyte, minute and text is on its cycle's bill, under exactly one heading, including top-ups, day passes and use abroad.
@@ -197,7 +203,7 @@ The bills, the lanes and the code for plans that don't fit a lane are each prove
 - Bills, totals and slow days match the plain version to the cent, including those of staying, of use abroad and of introductory offers. That's tests/plain.stet, which runs one plan a day at a time and shares no code with the model. They're compared on generated cases and on bills worked out by hand, and in the built program on up to 20,000 plans or 119,999 cycles. Advice is compared on generated cases too.
 - Passes go to the earliest days that need them, each covers as much as it can, and a day with a pass is slow only if it outruns the pass. The code is proved to follow the model here, but only those tests check the model.
 - Which dates a bill lists as slow. The proofs stop at how many there are.
-- A refused history or list of saved data gives the right reason, and the first record or entry at fault. `TotalTooLarge` names the earliest plan.
+- A history that's refused for anything but an unfinished cycle, or a refused list of saved data, gives the right reason, and the first record or entry at fault. `TotalTooLarge` names the earliest plan, and `TooManyOfferCycles` has the offer's length.
 - The lanes run ordinary plans themselves. The proofs would still hold if they left every plan to the slower code.
 
 ## What's checked at run time

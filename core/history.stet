@@ -215,6 +215,9 @@ const records_per_fetch = 3
 //
 // `billing_day` is the household's own, which `first_day` doesn't always tell. One that's billed on
 // the 31st has a cycle that starts on April 30.
+//
+// `covered_through` is the last day that the records cover in full. The days after it would look
+// like days with no use, so the last cycle has to end by then.
 pub fn History.new(
   first_day: Date,
   cycle_count: Int,
@@ -262,14 +265,21 @@ pub fn History.new(
     result.was_abroad() == any record in usage { record.is_use_abroad() }
   }
 
-  // No history is refused without cause.
-  claim succeeds
-    == (cycle_count > 0
-      and first_day.day == start_day(billed, first_day)
-      and first_day.plus_months(cycle_count) is not none
-      and fits(usage, billed, cycle_count))
+  // No cycle ends after the records do.
+  claim if succeeds {
+    every cycle in result.calendar.cycles { cycle.last_day <= covered_through }
+  }
 
-  _ = covered_through
+  // No history is refused without cause, and an unfinished cycle is the last reason that's given.
+  spec is_well_formed = cycle_count > 0
+    and first_day.day == start_day(billed, first_day)
+    and first_day.plus_months(cycle_count) is not none
+    and fits(usage, billed, cycle_count)
+  spec is_over = cycle_of(billed, covered_through) >= cycle_count
+    or ends_cycle(billed, cycle_count - 1, covered_through)
+  claim succeeds == (is_well_formed and is_over)
+  claim (fails HistoryError.unfinished_cycle) == (is_well_formed and not is_over)
+
   schedule = Schedule { first_day, billing_day }
   if first_day != first_day.with_day(schedule.billing_day) { fail HistoryError.not_a_billing_day }
 
@@ -283,6 +293,10 @@ pub fn History.new(
   if calendar.cycles.any(Cycle.is_full)
       and first_fault(calendar.cycles, usage, proof_only(schedule)) is some(fault) {
     fail fault
+  }
+
+  if calendar.cycles[cycle_count - 1].last_day > covered_through {
+    fail HistoryError.unfinished_cycle
   }
 
   calendar.was_abroad = calendar.cycles.any(cycle => cycle.abroad.line_days > 0)
@@ -599,6 +613,7 @@ fn first_fault(cycles: [Cycle], usage: [Usage], schedule: ProofOnly<Schedule>) -
   require cycles.size > 0
   proved require are_months(schedule, cycles)
   claim (result is none) == fits(usage, schedule, cycles.size)
+  claim result is not some(:unfinished_cycle)
 
   var totals = List.filled(cycles.size, [0; 3])
   for at, record in usage {
