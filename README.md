@@ -54,6 +54,8 @@ Pass the household's own billing day, and not `first_day`'s. One that's billed o
 
 Pass all of its records. A cycle with none counts as a cycle with no use, so missing records favor small plans.
 
+A record holds at most one day's use. A longer total is billed as if it was all used on its date, which hides slow days and day passes, and nothing can detect that. On a 10 GB plan, 1 GB on each day of April has 20 slow days, but one record of 30 GB shows just one.
+
 Pass the last day that those records cover in full as `covered_through`, and leave out any cycle that ends after it, with its records. That day may be past the history's end, and changes no bill.
 
 Pass the data that it had saved as the history began, too. An empty list says that it had none. Only staying keeps that data, so show the current plan's bills from `staying`, and not from `comparison.bills`.

@@ -12,7 +12,8 @@ pub const max_cycle_days = 31
 // That's every month that a Date can be in.
 pub const max_cycles = 120_000
 
-// One record of use, such as a call, a data session or a line's total for a day.
+// One record of use, such as a call, a data session or a line's total for a day. It holds at most
+// one day's use, since a longer total would hide slow days and day passes.
 pub data Usage {
   date: Date,
   data: Kilobytes = 0,

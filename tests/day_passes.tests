@@ -1,6 +1,6 @@
 // Bills that were worked out by hand, for plans with day passes.
 
-import planfit { Charge, DataUse, DayPass, Limit, Plan, TopUp, Usage }
+import planfit { Charge, DataUse, DayPass, Limit, Plan, TopUp, Usage, gigabyte }
 import ./helpers { bills_for, data_on, date }
 
 fn with_passes(data: Limit, per_cycle: Limit) -> Plan {
@@ -48,4 +48,14 @@ test "a plan with no allowance can start a pass on every day" {
   plan = Plan { ..with_passes(:unlimited, :unlimited), data: :up_to(0) }
   usage = date("2026-01-01").through(date("2026-01-31")).map(day => Usage { date: day, data: 1 })
   expect bills_for(plan, 1, usage)[0].day_passes.count == 31
+}
+
+// This is README.md's example.
+test "a month's total in one record counts as one day, for slow days and for passes" {
+  daily =
+    date("2026-04-01").through(date("2026-04-30")).map(day => Usage { date: day, data: gigabyte })
+  (usage, days) = each((daily, 20), ([data_on("2026-04-01", 30 * gigabyte)].list(), 1))
+  plan = Plan { ..with_passes(:unlimited, :unlimited), data: :up_to(10 * gigabyte) }
+  expect bills_for(plan, 4, usage)[3].day_passes.count == days
+  expect bills_for(Plan { ..plan, day_pass: none }, 4, usage)[3].slow_days.size == days
 }
