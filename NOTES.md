@@ -26,6 +26,7 @@ None.
 - Data that was brought into the history is used before any that's saved during it, since it expires sooner, and it counts toward the cap.
 - An amount of zero is checked like any other, so it's refused on a plan that saves nothing, or with a wrong last day.
 - An entry of saved data with several faults is refused for the first of these: the plan saves nothing, its last day is wrong, that day has too much, or the sum is over the cap.
+- Advice puts no value on the saved data that's left at the history's end, and doesn't mention that a switch gives it up.
 - Only unused allowance is saved. What's left of a top-up or a travel top-up is lost at the end of its cycle, and what's left of a day pass at the end of its day.
 - Saved data is used soonest to expire first, and expires at the end of a cycle. At the cap, new data isn't saved, and doesn't push out the old.
 - A plan with unlimited data saves nothing.

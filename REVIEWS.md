@@ -1,4 +1,5 @@
 # Reviews
+None of the questions below is still open. The owner changed the rules for the first review's 1, 2 and 4 and the second's 2 and 3, and kept the answers to the rest. README.md and NOTES.md say what holds today.
 
 ## 2027-01-09, of a953455
 **No bug was found.**
