@@ -73,6 +73,8 @@ pub simd fn bills(
   job: Job = proof_only(Billing { run, lines })
   var all = basic_bills(terms, calendar.cycles, lines, job)
   if calendar.was_abroad { roam(terms, calendar.cycles, edit all, job) }
+
+  // The bills of a household that stayed at home already count as roamed.
   proof if not calendar.was_abroad { step_is_needless(all, roamed, run, lines) }
   if terms.included_minutes < plenty or terms.included_texts < plenty {
     meter(terms, edit all, job)

@@ -450,6 +450,8 @@ simd fn fill(edit cycles: [Cycle], usage: [Usage], schedule: ProofOnly<Schedule>
     proof cycle_adds_up(slots[start..end], usage, schedule, n, cycle)
     proof gap_is_empty(slots[start..end], usage, schedule, n, cycle)
     if not cycle.fill(slots[start..end]) { return false }
+
+    // The slots hold the usage, so the busy days that were just taken from them do too.
     proof busy_slots_are_usage(slots[start..end], usage, cycle)
     if abroad is some(away) {
       proof slots_abroad_fit(

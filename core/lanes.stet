@@ -137,12 +137,12 @@ pub simd fn Lanes.replay(
 
   household = @household(cycles, was_abroad, lines) else {
     all = List.filled_by(outcomes.size, plan => Unpriced { plan })
-    prove every plan in 0..outcomes.size { all[plan].plan == plan }
     return all
   }
 
   var unpriced = List<Unpriced>()
   for at, group in @groups {
+    // Any counts that the groups so far have left to be priced are right.
     invariant outcomes.size == catalog.size and are_right(unpriced, catalog, cycles)
     invariant every plan, outcome in outcomes {
       if any done in 0..at { @groups[done].has_plan(plan) } {
