@@ -116,8 +116,8 @@ fn Comparison.best_offer(self, limit: SlowLimit, current: Size?) -> Size? {
   best
 }
 
-// Says whether a household should leave its current plan, which would cost it `leaving_fee`, and
-// the data that it had `saved` and the `offer_cycles_left` that it had as the history began.
+// Says whether a household should leave its current plan, which would cost it `leaving_fee`, the
+// data that it had `saved` as the history began, and the `offer_cycles_left` of its plan's offer.
 pub fn Comparison.advise(
   self,
   current: Size,

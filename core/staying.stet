@@ -31,10 +31,10 @@ pub data TooManyOfferCycles { most: u32 }
 TooManyOfferCycles is Shown {
   fn text(self) -> Text {
     if @most == 0 {
-      return "the current plan has no introductory offer, so none of one can be left"
+      return "the current plan has no introductory offer to have cycles left of"
     }
 
-    "more of the current plan's introductory offer is left than its {Int(@most).with_noun("cycle", "cycles")}"
+    "the current plan's introductory offer has only {Int(@most).with_noun("cycle", "cycles")}"
   }
 }
 

@@ -195,7 +195,7 @@ test "more cycles than the plan's offer has are refused, after any fault in the 
   expect comparison.advise(0, 0, :in_total(0), saved, 4) fails :plan_saves_nothing(0)
 }
 
-expect "{TooManyOfferCycles { most: 3 }}".ends_with("its 3 cycles")
+expect "{TooManyOfferCycles { most: 3 }}".ends_with("only 3 cycles")
 expect "{TooManyOfferCycles { most: 0 }}".contains("no introductory offer")
 
 test "staying has both its saved data and the rest of its offer" {
