@@ -25,6 +25,7 @@ fn main() {
   check_longest_travels(most_data: 50_000)
   check_most_daily_fees()
   check_longest_offers()
+  check_dearest_usual_fees()
 }
 
 fn check_sample(plan_count: Size, cycle_count: Int) {
@@ -138,6 +139,24 @@ fn check_longest_offers() {
     })
 
     check(plans, Date { year: 0, month: 1, day: 1 }, 119_999, [], billing_day: 1, lines: 1)
+  }
+}
+
+// Offers hide the largest usual fees for every cycle of the calendar, and those are a cent apart.
+fn check_dearest_usual_fees() {
+  cycles = u32.max_value()
+  plans = [(3, 1), (2, 0), (1, 1)].map(((intro_fee, cents_less)) => Plan {
+    name: "Dear",
+    monthly_fee: planfit.Money.units(Int.max_value() - cents_less),
+    intro_offer: planfit.IntroOffer { monthly_fee: planfit.Money.units(100 * intro_fee), cycles },
+    data: :unlimited,
+  })
+
+  history = History.new(Date { year: 0, month: 1, day: 1 }, 119_999, [], 1, all_time)
+  dearer = Catalog.new(plans[..2]).replay(history, 1).advise(0, 0, :in_total(0), [], cycles)
+  same = Catalog.new(plans).replay(history, 1).advise(0, 0, :in_total(0), [], cycles)
+  if dearer != :switch(1, 119_999, true) or same != :switch(2, 239_998, false) {
+    panic("the dearest usual fees are compared wrongly")
   }
 }
 
