@@ -1,12 +1,8 @@
+import ../tests/dates { all_time, date }
 import ./history { History }
 import ./plan { Limit, Rollover }
 
-// Records that cover this day cover any history.
-const all_time = Date { year: 9999, month: 12, day: 31 }
-
 const most = u32.max_value()
-
-fn date(text: Str) -> Date { Date.parse(text) else panic("not a date: {text}") }
 
 fn until(last_day: Str, data: u32) -> SavedAmount { SavedAmount { data, last_day: date(last_day) } }
 

@@ -1,7 +1,4 @@
-// Records that cover this day cover any history.
-const all_time = Date { year: 9999, month: 12, day: 31 }
-
-fn date(text: Str) -> Date { Date.parse(text) else panic("not a date: {text}") }
+import ../tests/dates { all_time, date }
 
 fn spans(history: History) -> List<Text> {
   history.calendar.cycles.map(cycle => "{cycle.first_day} {cycle.last_day}")

@@ -1,17 +1,14 @@
-import time { Date }
+import ../tests/dates { all_time, date }
 import ./history { History, Usage }
 import ./plan { IntroOffer, Plan, Roaming, Rollover, TopUp }
 import ./units { LineNumber, gigabyte }
 
-// Records that cover this day cover any history.
-const all_time = Date { year: 9999, month: 12, day: 31 }
-
 // Returns the plans that the lanes leave out, for a household that uses 200 GB in every month.
 fn left_out(plan: Plan, months: Int, line_abroad: LineNumber? = none) -> List<Size> {
-  first_day = Date { year: 2026, month: 1, day: 1 }
+  first_day = date("2026-01-01")
   usage = List.filled_by(months, month => {
-    date = first_day.plus_months(month) else panic("it's in range")
-    Usage { date, data: 200 * gigabyte, line_abroad }
+    day = first_day.plus_months(month) else panic("it's in range")
+    Usage { date: day, data: 200 * gigabyte, line_abroad }
   })
 
   var outcomes = [Outcome { total: 0, slow_days: 0, most_slow_days_in_a_cycle: 0 }]

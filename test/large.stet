@@ -3,10 +3,8 @@
 import planfit { Catalog, History, LineCount, Plan, Rollover, SavedAmount, Usage }
 import time { Date }
 import ../bench/sample
+import ../tests/dates { all_time }
 import ../tests/plain
-
-// Records that cover this day cover any history.
-const all_time = Date { year: 9999, month: 12, day: 31 }
 
 fn main() {
   check_sample(plan_count: 500, cycle_count: 24)

@@ -4,7 +4,8 @@ import planfit {
   Bill, Catalog, Charge, Comparison, DataUse, DayPass, History, Limit, LineNumber, Plan, Roaming,
   Rollover, SavedAmount, SavedData, TopUp, Usage, gigabyte, megabyte,
 }
-import ./helpers { all_time, bills_for, data_on, date }
+import ./dates { all_time, date }
+import ./helpers { bills_for, data_on }
 
 const four_gigabytes = Roaming { fair_use: :up_to(4 * gigabyte) }
 

@@ -1,5 +1,6 @@
 import planfit { Catalog, Comparison, History, LineCount, Money, Plan, gigabyte }
-import ./helpers { all_time, data_on, date }
+import ./dates { all_time, date }
+import ./helpers { data_on }
 
 // On a plan with 100 kilobytes, this has two slow days in January and one in February.
 fn compare(plans: [Plan], lines: LineCount = 1) -> Comparison {

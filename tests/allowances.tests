@@ -1,7 +1,8 @@
 // Bills that were worked out by hand, for plans that only have allowances.
 
 import planfit { Catalog, Charge, DataUse, History, Money, Plan, TotalTooLarge, Usage }
-import ./helpers { all_time, bills_for, data_on, date }
+import ./dates { all_time, date }
+import ./helpers { bills_for, data_on }
 
 fn basic() -> Plan { Plan { name: "Basic", monthly_fee: 20, data: :up_to(100) } }
 

@@ -1,7 +1,8 @@
 // Households whose billing day is one that some months lack.
 
 import planfit { Catalog, History, Plan, TopUp, gigabyte }
-import ./helpers { all_time, data_on, date }
+import ./dates { all_time, date }
+import ./helpers { data_on }
 
 test "a household that's billed on the 31st keeps its cycles in a history that starts in February" {
   top_up = TopUp { data: gigabyte, price: 5 }

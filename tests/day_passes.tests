@@ -1,7 +1,8 @@
 // Bills that were worked out by hand, for plans with day passes.
 
 import planfit { Charge, DataUse, DayPass, Limit, Plan, TopUp, Usage, gigabyte }
-import ./helpers { bills_for, data_on, date }
+import ./dates { date }
+import ./helpers { bills_for, data_on }
 
 fn with_passes(data: Limit, per_cycle: Limit) -> Plan {
   day_pass = DayPass { data, price: 3, per_cycle }

@@ -6,7 +6,7 @@ import planfit {
 }
 import sim
 import time { Date }
-import ./helpers { all_time, date }
+import ./dates { all_time, date }
 import ./plain
 
 // The largest amount in a plan, and the most that's used in a cycle. Tiny amounts make ties common,

@@ -1,11 +1,6 @@
 import planfit { Bill, Catalog, History, LineCount, Plan, Usage }
-import time { Date }
+import ./dates { all_time, date }
 import ./plain
-
-// Records that cover this day cover any history.
-pub const all_time = Date { year: 9999, month: 12, day: 31 }
-
-pub fn date(text: Str) -> Date { Date.parse(text) else panic("not a date: {text}") }
 
 pub fn data_on(day: Str, data: u32) -> Usage { Usage { date: date(day), data } }
 

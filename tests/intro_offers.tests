@@ -6,7 +6,8 @@ import planfit {
 }
 import sim
 import tasks
-import ./helpers { all_time, bills_for, data_on, date }
+import ./dates { all_time, date }
+import ./helpers { bills_for, data_on }
 
 const most = Money.units(Int.max_value())
 

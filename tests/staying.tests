@@ -4,7 +4,8 @@ import planfit {
   Catalog, Comparison, DataUse, History, Money, Plan, Rollover, SavedAmount, SavedData, TopUp,
   TotalTooLarge, Usage, gigabyte,
 }
-import ./helpers { all_time, data_on, date }
+import ./dates { all_time, date }
+import ./helpers { data_on }
 
 const keeps_three = Rollover { cycles: 3, order: :saved_first }
 

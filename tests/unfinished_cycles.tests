@@ -1,7 +1,8 @@
 // Histories whose records stop before their last cycle does.
 
 import planfit { Catalog, History, Plan, TopUp, Usage, gigabyte }
-import ./helpers { data_on, date }
+import ./dates { date }
+import ./helpers { data_on }
 
 // A gigabyte on each day from April 1 to this one.
 fn daily_until(last_day: Str) -> List<Usage> {
