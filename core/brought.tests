@@ -1,10 +1,9 @@
 import ../tests/dates { all_time, date }
+import ../tests/helpers { saved_until }
 import ./history { History }
 import ./plan { Limit, Rollover }
 
 const most = u32.max_value()
-
-fn until(last_day: Str, data: u32) -> SavedAmount { SavedAmount { data, last_day: date(last_day) } }
 
 fn keeping(cycles: u32, cap: Limit = :unlimited) -> Plan {
   rollover = Rollover { cycles, order: :saved_first, cap }
@@ -18,7 +17,11 @@ fn sorted_for(saved: [SavedAmount], plan: Plan, schedule: Schedule) -> List<Kilo
 const from_january = Schedule { first_day: Date { year: 2026, month: 1, day: 1 }, billing_day: 1 }
 
 test "amounts add up by the cycle that they end with, in any order" {
-  saved = [until("2026-03-31", 20), until("2026-01-31", 0), until("2026-03-31", 3)]
+  saved = [
+    saved_until("2026-03-31", 20),
+    saved_until("2026-01-31", 0),
+    saved_until("2026-03-31", 3),
+  ]
   expect sorted_for(saved, keeping(3), from_january) == [0, 0, 23]
 }
 
@@ -39,14 +42,18 @@ test "a last day has to end one of the cycles that the plan keeps data for" {
 
 test "the calendar's last day can end a cycle" {
   schedule = Schedule { first_day: date("0000-01-01"), billing_day: 1 }
-  expect sorted_for([until("9999-12-31", 1)], keeping(most), schedule).size == max_cycles
+  expect sorted_for([saved_until("9999-12-31", 1)], keeping(most), schedule).size == max_cycles
 }
 
 test "each last day has its own limit, even past the history's end" {
-  saved = [until("2030-01-31", most - 1), until("2030-02-28", most), until("2030-01-31", 1)]
+  saved = [
+    saved_until("2030-01-31", most - 1),
+    saved_until("2030-02-28", most),
+    saved_until("2030-01-31", 1),
+  ]
   expect sorted_for(saved, keeping(60), from_january)[48..] == [most, most]
   expect sorted_for(
-    saved + [until("2030-01-31", 1)],
+    saved + [saved_until("2030-01-31", 1)],
     keeping(60),
     from_january,
   ) fails :too_much_for_one_day(3)
@@ -54,18 +61,20 @@ test "each last day has its own limit, even past the history's end" {
 
 test "an entry with several faults is refused for its last day, then that day's limit" {
   plan = keeping(1, :up_to(most))
-  full = until("2026-01-31", most)
-  expect sorted_for([full, until("2026-02-28", 1)], plan, from_january) fails :wrong_last_day(1)
+  full = saved_until("2026-01-31", most)
+  expect sorted_for([full, saved_until("2026-02-28", 1)], plan, from_january) fails :wrong_last_day(
+    1
+  )
   expect sorted_for([full, full], plan, from_january) fails :too_much_for_one_day(1)
 }
 
 test "a cap of zero takes amounts of zero" {
-  saved = [until("2026-01-31", 0), until("2026-01-31", 1)]
+  saved = [saved_until("2026-01-31", 0), saved_until("2026-01-31", 1)]
   expect sorted_for(saved, keeping(1, :up_to(0)), from_january) fails :over_cap(1)
 }
 
 test "a plan that saves nothing takes only an empty list" {
   plan = Plan { name: "Fixed", monthly_fee: 30, data: :up_to(10) }
   expect sorted_for([], plan, from_january).is_empty()
-  expect sorted_for([until("2026-01-31", 0)], plan, from_january) fails :plan_saves_nothing(0)
+  expect sorted_for([saved_until("2026-01-31", 0)], plan, from_january) fails :plan_saves_nothing(0)
 }

@@ -1,11 +1,11 @@
 // Bills that were worked out by hand, for households that go abroad.
 
 import planfit {
-  Bill, Catalog, Charge, Comparison, DataUse, DayPass, History, Limit, LineNumber, Plan, Roaming,
-  Rollover, SavedAmount, SavedData, TopUp, Usage, gigabyte, megabyte,
+  Bill, Charge, Comparison, DataUse, DayPass, History, Limit, LineNumber, Plan, Roaming, Rollover,
+  SavedData, TopUp, Usage, gigabyte, megabyte,
 }
 import ./dates { all_time, date }
-import ./helpers { bills_for, data_on }
+import ./helpers { bills_for, compare, data_on, saved_until }
 
 const four_gigabytes = Roaming { fair_use: :up_to(4 * gigabyte) }
 
@@ -92,9 +92,8 @@ test "data abroad isn't served without roaming, and draws on nothing" {
 
 test "saved data serves abroad only up to the fair-use limit" {
   plan = Plan { ..travel(), rollover: Rollover { cycles: 3, order: :saved_first } }
-  history = History.new(date("2026-01-01"), 1, [abroad("01-10", 5000)], billing_day: 1, all_time)
-  comparison = Catalog.new([plan]).replay(history, 1)
-  saved = [SavedAmount { data: 6 * gigabyte, last_day: date("2026-01-31") }]
+  comparison = compare([plan], months: 1, usage: [abroad("01-10", 5000)])
+  saved = [saved_until("2026-01-31", 6 * gigabyte)]
   bill = comparison.staying(0, saved, 0).bills()[0]
   expect bill.data == DataUse { from_saved: 4 * gigabyte, slowed_past_fair_use: gigabyte }
   expect bill.saved
@@ -166,8 +165,8 @@ test "each cycle has its own limits abroad, even with unlimited data" {
   }
 }
 
-fn compare(usage: [Usage]) -> Comparison {
-  catalog = Catalog.new([
+fn on_three_plans(usage: [Usage]) -> Comparison {
+  plans = [
     Plan { ..travel(none), name: "Home", monthly_fee: 20 },
     Plan {
       ..travel(Roaming { daily_fee: 10, fair_use: :unlimited }),
@@ -175,13 +174,13 @@ fn compare(usage: [Usage]) -> Comparison {
       monthly_fee: 25,
     },
     travel(),
-  ])
+  ]
 
-  catalog.replay(History.new(date("2026-01-01"), 1, usage, billing_day: 1, all_time), 1)
+  compare(plans, months: 1, usage: usage)
 }
 
 test "advice counts daily fees, and never names a plan with no roaming" {
-  comparison = compare([abroad("01-10", 1000), abroad("01-11", 1000), abroad("01-12", 1000)])
+  comparison = on_three_plans([abroad("01-10", 1000), abroad("01-11", 1000), abroad("01-12", 1000)])
   expect comparison.outcomes.map(outcome => outcome.total) == [20, 55, 30]
   expect comparison.bills(0)[0].data == DataUse { not_served: 3 * gigabyte }
   expect comparison.outcomes[0].slow_days == 0
@@ -193,8 +192,8 @@ test "advice counts daily fees, and never names a plan with no roaming" {
 test "a record of nothing abroad rules out no plan, but one text does" {
   usage: List<Usage> = [home("01-10", 1000), home("01-11", 1000), home("01-12", 1000)]
   nothing = abroad("01-13", 0)
-  expect compare(usage + [nothing]).cheapest(:in_total(0)) == 0
-  expect compare(usage + [Usage { ..nothing, texts: 1 }]).cheapest(:in_total(0)) == 2
+  expect on_three_plans(usage + [nothing]).cheapest(:in_total(0)) == 0
+  expect on_three_plans(usage + [Usage { ..nothing, texts: 1 }]).cheapest(:in_total(0)) == 2
 }
 
 test "a history is refused at the record abroad that takes its cycle past the limit" {

@@ -1,8 +1,8 @@
 // Bills that were worked out by hand, for plans that only have allowances.
 
-import planfit { Catalog, Charge, DataUse, History, Money, Plan, TotalTooLarge, Usage }
-import ./dates { all_time, date }
-import ./helpers { bills_for, data_on }
+import planfit { Charge, DataUse, Money, Plan, TotalTooLarge, Usage }
+import ./dates { date }
+import ./helpers { bills_for, compare, data_on }
 
 fn basic() -> Plan { Plan { name: "Basic", monthly_fee: 20, data: :up_to(100) } }
 
@@ -51,19 +51,14 @@ test "extra lines, minutes and texts are itemized" {
 test "a total is exact up to the last cent that Money holds, and is refused past it" {
   dear = Plan { ..basic(), monthly_fee: Money.units(Int.max_value()) }
   expect bills_for(dear, 1, [])[0].total == dear.monthly_fee
-
-  history = History.new(date("2026-01-01"), 2, [], billing_day: 1, all_time)
-  expect Catalog.new([basic(), dear]).replay(history, 1) fails TotalTooLarge { plan: 1 }
+  expect compare([basic(), dear], months: 2) fails TotalTooLarge { plan: 1 }
 }
 
 test "the earliest plan whose total is too large is the one that's named" {
   metered = Plan { ..basic(), minutes: :metered(0, Money.units((1 << 28) - 1)) }
   dear = Plan { ..basic(), monthly_fee: Money.units(Int.max_value()) }
   usage = List.filled_by(9, at => Usage { date: date("2026-0{at + 1}-01"), minutes: 0xffff_ffff })
-  history = History.new(date("2026-01-01"), 9, usage, billing_day: 1, all_time)
-  expect Catalog.new([basic(), metered, dear]).replay(history, 1) fails TotalTooLarge { plan: 1 }
+  expect compare([basic(), metered, dear], months: 9, usage: usage) fails TotalTooLarge { plan: 1 }
 }
 
-expect Catalog.new([])
-  .replay(History.new(date("2026-01-01"), 1, [], 1, all_time), 1).outcomes
-  .is_empty()
+expect compare([], months: 1).outcomes.is_empty()

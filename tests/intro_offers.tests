@@ -1,13 +1,13 @@
 // Plans with an introductory monthly fee, worked out by hand.
 
 import planfit {
-  Bill, Catalog, Comparison, History, IntroOffer, LineCount, Money, Plan, Price, Roaming, Rollover,
-  SavedAmount, TooManyOfferCycles, TopUp, TotalTooLarge, Usage, gigabyte,
+  Bill, Catalog, Comparison, History, IntroOffer, Money, Plan, Price, Roaming, Rollover,
+  TooManyOfferCycles, TopUp, TotalTooLarge, Usage, gigabyte,
 }
 import sim
 import tasks
 import ./dates { all_time, date }
-import ./helpers { bills_for, data_on }
+import ./helpers { bills_for, compare, data_on, saved_until }
 
 const most = Money.units(Int.max_value())
 
@@ -18,16 +18,6 @@ fn welcome(intro_fee: Price = 10, cycles: u32 = 3) -> Plan {
 
 fn flat(monthly_fee: Price = 22) -> Plan {
   Plan { name: "Flat", monthly_fee, data: :up_to(10 * gigabyte) }
-}
-
-fn compare(
-  plans: [Plan],
-  months: Int = 6,
-  usage: [Usage] = [],
-  lines: LineCount = 1,
-) -> Comparison {
-  Catalog.new(plans)
-    .replay(History.new(date("2026-01-01"), months, usage, billing_day: 1, all_time), lines)
 }
 
 fn totals(comparison: Comparison) -> List<Money> {
@@ -45,7 +35,7 @@ test "a household that joins pays the introductory fee, and then the usual one" 
 }
 
 test "the cheapest plan depends on how much of the history the offer covers" {
-  half_year = compare([welcome(), flat()])
+  half_year = compare([welcome(), flat()], months: 6)
   expect totals(half_year) == [120, 132] and half_year.cheapest(:in_total(0)) == 0
 
   year = compare([welcome(), flat()], months: 12)
@@ -54,11 +44,12 @@ test "the cheapest plan depends on how much of the history the offer covers" {
 
 test "an offer that outlasts the history is billed only for the history's cycles" {
   expect totals(compare([welcome(), flat()], months: 2)) == [20, 44]
-  expect totals(compare([welcome(cycles: 4_294_967_295), flat()])) == [60, 132]
+  expect totals(compare([welcome(cycles: 4_294_967_295), flat()], months: 6)) == [60, 132]
 }
 
 test "an introductory fee may be zero, the usual fee or more, and its bills are still marked" {
-  expect totals(compare([welcome(0, cycles: 1), welcome(30), welcome(40)])) == [150, 180, 210]
+  expect totals(compare([welcome(0, cycles: 1), welcome(30), welcome(40)], months: 6))
+    == [150, 180, 210]
   expect marks(bills_for(welcome(each(0, 30, 40)), 6, []))
     == [true, true, true, false, false, false]
 }
@@ -81,14 +72,14 @@ test "extra lines and use cost the same during an offer" {
     Usage { ..data_on("2026-04-01", gigabyte), line_abroad: 1 },
   ]
   expect bills_for(plan, 6, usage, lines: 3).map(bill => bill.total) == [20, 20, 28, 42, 40, 40]
-  expect compare([plan, flat()], usage: usage, lines: 3).outcomes[0].total == 190
+  expect compare([plan, flat()], months: 6, usage: usage, lines: 3).outcomes[0].total == 190
 }
 
 test "a switch has to pay with the offer, after both fees" {
-  low_fee = compare([Plan { ..welcome(), joining_fee: 4 }, flat()])
+  low_fee = compare([Plan { ..welcome(), joining_fee: 4 }, flat()], months: 6)
   expect low_fee.advise(1, 5, :in_total(0), [], 0) == :switch(0, 3, true)
 
-  high_fee = compare([Plan { ..welcome(), joining_fee: 7 }, flat()])
+  high_fee = compare([Plan { ..welcome(), joining_fee: 7 }, flat()], months: 6)
   expect high_fee.advise(1, 5, :in_total(0), [], 0) == :stay
 }
 
@@ -100,11 +91,11 @@ test "an offer counts billing cycles, even from a short month" {
 }
 
 test "a tie with an offer goes to fewer slow days, and then to the earliest" {
-  tied = compare([welcome(), flat(20)])
+  tied = compare([welcome(), flat(20)], months: 6)
   expect totals(tied) == [120, 120] and tied.cheapest(:in_total(0)) == 0
 
   larger = Plan { ..flat(20), data: :up_to(20 * gigabyte) }
-  slowed = compare([welcome(), larger], usage: [data_on("2026-01-10", 11 * gigabyte)])
+  slowed = compare([welcome(), larger], months: 6, usage: [data_on("2026-01-10", 11 * gigabyte)])
   expect totals(slowed) == [120, 120] and slowed.cheapest(:in_total(1)) == 1
 }
 
@@ -126,9 +117,9 @@ test "an introductory fee can make a total too large, and only for the cycles th
 
 test "a household with no offer left pays the usual fee, with or without saved data" {
   plan = Plan { ..welcome(), rollover: Rollover { cycles: 1, order: :saved_first } }
-  amounts = [SavedAmount { data: gigabyte, last_day: date("2026-01-31") }]
+  amounts = [saved_until("2026-01-31", gigabyte)]
   saved = amounts.first_items(each(0, 1))
-  comparison = compare([plan, flat()])
+  comparison = compare([plan, flat()], months: 6)
   staying = comparison.staying(0, saved, 0)
   expect staying.outcome.total == 180
   expect staying.bills().all(bill => bill.monthly_fee == 30 and not bill.is_introductory)
@@ -139,13 +130,13 @@ test "a household with no offer left pays the usual fee, with or without saved d
 }
 
 test "an introductory fee that's above the usual one is no reason to leave" {
-  comparison = compare([welcome(40), flat(32)])
+  comparison = compare([welcome(40), flat(32)], months: 6)
   expect totals(comparison) == [210, 192]
   expect comparison.advise(0, 0, :in_total(0), [], 0) == :stay
 }
 
 test "a copy of the current plan is another plan, whose offer can be had by switching" {
-  comparison = compare([welcome(), welcome()])
+  comparison = compare([welcome(), welcome()], months: 6)
   expect comparison.advise(0, 5, :in_total(0), [], 0) == :switch(1, 55, false)
 }
 
@@ -160,12 +151,12 @@ test "staying can be too large where joining isn't" {
 }
 
 test "a household that has just joined isn't told to give up its offer for a dearer plan" {
-  comparison = compare([welcome(), flat()])
+  comparison = compare([welcome(), flat()], months: 6)
   expect comparison.advise(0, 0, :in_total(0), [], offer_cycles_left: 3) == :stay
 }
 
 test "staying pays the introductory fee for the cycles that are left, and marks their bills" {
-  comparison = compare([welcome(), flat()])
+  comparison = compare([welcome(), flat()], months: 6)
   bills = comparison.staying(0, [], offer_cycles_left: 3).bills()
   expect bills.map(bill => bill.total) == [10, 10, 10, 30, 30, 30]
   expect marks(bills) == [true, true, true, false, false, false]
@@ -180,18 +171,18 @@ test "more cycles may be left than the history has" {
   expect compare([welcome(), flat()], months: 2).staying(0, [], 3).outcome.total == 20
 
   endless = u32.max_value()
-  expect compare([welcome(cycles: endless)]).staying(0, [], endless).outcome.total == 60
+  expect compare([welcome(cycles: endless)], months: 6).staying(0, [], endless).outcome.total == 60
 }
 
 test "more cycles than the plan's offer has are refused, after any fault in the saved data" {
-  comparison = compare([welcome(), flat()])
+  comparison = compare([welcome(), flat()], months: 6)
   expect comparison.staying(0, [], 4) fails TooManyOfferCycles { most: 3 }
   expect comparison.advise(0, 0, :in_total(0), [], 4) fails TooManyOfferCycles { most: 3 }
   expect comparison.staying(1, [], 1) fails TooManyOfferCycles { most: 0 }
   expect comparison.advise(1, 0, :in_total(0), [], 1) fails TooManyOfferCycles { most: 0 }
   expect comparison.staying(1, [], 0).outcome.total == 132
 
-  saved = [SavedAmount { data: gigabyte, last_day: date("2026-01-31") }]
+  saved = [saved_until("2026-01-31", gigabyte)]
   expect comparison.staying(0, saved, 4) fails :plan_saves_nothing(0)
   expect comparison.advise(0, 0, :in_total(0), saved, 4) fails :plan_saves_nothing(0)
 }
@@ -206,8 +197,8 @@ test "staying has both its saved data and the rest of its offer" {
     top_up: TopUp { data: gigabyte, price: 10 },
   }
 
-  comparison = compare([plan, flat()], usage: [data_on("2026-01-10", 15 * gigabyte)])
-  saved = [SavedAmount { data: 3 * gigabyte, last_day: date("2026-01-31") }]
+  comparison = compare([plan, flat()], months: 6, usage: [data_on("2026-01-10", 15 * gigabyte)])
+  saved = [saved_until("2026-01-31", 3 * gigabyte)]
   staying = comparison.staying(0, saved, offer_cycles_left: 2)
   expect staying.bills().map(bill => bill.total) == [30, 10, 30, 30, 30, 30]
   expect marks(staying.bills()) == [true, true, false, false, false, false]
@@ -221,7 +212,7 @@ test "staying is too large only if the fees that it's charged are" {
     rollover: Rollover { cycles: 1, order: :saved_first },
   }
 
-  amounts = [SavedAmount { data: gigabyte, last_day: date("2026-01-31") }]
+  amounts = [saved_until("2026-01-31", gigabyte)]
   saved = amounts.first_items(each(0, 1))
   comparison = compare([plan, flat()], months: 3)
   expect comparison.staying(0, saved, 3).outcome.total == 30
@@ -251,7 +242,7 @@ test "savings aren't temporary at the same usual fee, or for a joining or leavin
 }
 
 test "the current plan counts at its usual fee too, even one that's too large to bill" {
-  dear_start = compare([welcome(40), flat(32)])
+  dear_start = compare([welcome(40), flat(32)], months: 6)
   expect dear_start.advise(0, 0, :in_total(0), [], 3) == :switch(1, 18, is_temporary: true)
 
   dear_end = compare([Plan { ..welcome(), monthly_fee: most }, flat(9)], months: 3)
@@ -266,8 +257,8 @@ test "saved data counts for staying in whether savings are temporary" {
   }
 
   other = Plan { ..welcome(), monthly_fee: 25, data: :up_to(20 * gigabyte) }
-  comparison = compare([own, other], usage: [data_on("2026-01-10", 15 * gigabyte)])
-  saved = [SavedAmount { data: 5 * gigabyte, last_day: date("2026-01-31") }]
+  comparison = compare([own, other], months: 6, usage: [data_on("2026-01-10", 15 * gigabyte)])
+  saved = [saved_until("2026-01-31", 5 * gigabyte)]
   expect comparison.advise(0, 0, :in_total(0), saved, 0) == :switch(1, 15, is_temporary: true)
   expect comparison.advise(0, 0, :in_total(0), [], 0) == :switch(1, 65, is_temporary: false)
 }

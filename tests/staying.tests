@@ -1,11 +1,11 @@
 // Households that start a history with saved data, worked out by hand.
 
 import planfit {
-  Catalog, Comparison, DataUse, History, Money, Plan, Rollover, SavedAmount, SavedData, TopUp,
-  TotalTooLarge, Usage, gigabyte,
+  Comparison, DataUse, Money, Plan, Rollover, SavedAmount, SavedData, TopUp, TotalTooLarge,
+  gigabyte,
 }
-import ./dates { all_time, date }
-import ./helpers { data_on }
+import ./dates { date }
+import ./helpers { compare, data_on, saved_until }
 
 const keeps_three = Rollover { cycles: 3, order: :saved_first }
 
@@ -30,28 +30,23 @@ fn capped() -> Plan {
   }
 }
 
-fn used(day: Str, gigabytes: u32) -> Usage { data_on(day, gigabytes * gigabyte) }
-
-fn until(last_day: Str, gigabytes: u32) -> SavedAmount {
-  SavedAmount { data: gigabytes * gigabyte, last_day: date(last_day) }
-}
-
-fn compare(plans: [Plan], months: Int, usage: [Usage]) -> Comparison {
-  Catalog.new(plans)
-    .replay(History.new(date("2026-01-01"), months, usage, billing_day: 1, all_time), 1)
-}
-
 fn heavy_january(plans: [Plan]) -> Comparison {
-  compare(plans, 2, [used("2026-01-20", 16), used("2026-02-10", 10)])
+  compare(plans, months: 2, usage: [
+    data_on("2026-01-20", 16 * gigabyte),
+    data_on("2026-02-10", 10 * gigabyte),
+  ])
 }
 
 fn heavy_march(plans: [Plan]) -> Comparison {
-  compare(plans, 3, [used("2026-02-10", 10), used("2026-03-10", 14)])
+  compare(plans, months: 3, usage: [
+    data_on("2026-02-10", 10 * gigabyte),
+    data_on("2026-03-10", 14 * gigabyte),
+  ])
 }
 
 test "saved data spares top-ups, but only for a household that stays" {
   comparison = heavy_january([rollover(), unlimited()])
-  staying = comparison.staying(0, [until("2026-01-31", 6)], 0)
+  staying = comparison.staying(0, [saved_until("2026-01-31", 6 * gigabyte)], 0)
   expect staying.bills().map(bill => bill.total) == [30, 30]
   expect staying.bills()[0].data.from_saved == 6 * gigabyte
   expect staying.outcome.total == 60
@@ -60,9 +55,13 @@ test "saved data spares top-ups, but only for a household that stays" {
 }
 
 test "saved data is used soonest to expire first, whatever order it's given in" {
-  usage = [used("2026-01-20", 3), used("2026-02-10", 21), used("2026-03-10", 12)]
-  comparison = compare([rollover(), unlimited()], 3, usage)
-  saved = [until("2026-02-28", 2), until("2026-01-31", 6)]
+  usage = [
+    data_on("2026-01-20", 3 * gigabyte),
+    data_on("2026-02-10", 21 * gigabyte),
+    data_on("2026-03-10", 12 * gigabyte),
+  ]
+  comparison = compare([rollover(), unlimited()], months: 3, usage: usage)
+  saved = [saved_until("2026-02-28", 2 * gigabyte), saved_until("2026-01-31", 6 * gigabyte)]
   bills = comparison.staying(0, saved, 0).bills()
   expect bills.map(bill => bill.data) == [
     DataUse { from_saved: 3 * gigabyte },
@@ -81,9 +80,9 @@ test "saved data is used soonest to expire first, whatever order it's given in" 
 }
 
 test "saved data that outlasts the history spares a slow day" {
-  usage = [used("2026-01-10", 10), used("2026-01-20", 4)]
-  comparison = compare([Plan { ..rollover(), top_up: none }, unlimited()], 1, usage)
-  saved = [until("2026-03-31", 4)]
+  usage = [data_on("2026-01-10", 10 * gigabyte), data_on("2026-01-20", 4 * gigabyte)]
+  comparison = compare([Plan { ..rollover(), top_up: none }, unlimited()], months: 1, usage: usage)
+  saved = [saved_until("2026-03-31", 4 * gigabyte)]
   outcome = comparison.staying(0, saved, 0).outcome
   expect (outcome.total, outcome.slow_days) == (30, 0)
   expect comparison.staying(0, [], 0).bills()[0].slow_days == [date("2026-01-20")]
@@ -93,7 +92,7 @@ test "saved data that outlasts the history spares a slow day" {
 
 test "saved data that fills the cap can make staying dearer than joining" {
   comparison = heavy_march([capped(), unlimited(40)])
-  saved = [until("2026-02-28", 10)]
+  saved = [saved_until("2026-02-28", 10 * gigabyte)]
   staying = comparison.staying(0, saved, 0)
   [january, february, march] = staying.bills() else panic("there are three cycles")
   expect january.saved == SavedData { balance: 10 * gigabyte }
@@ -105,7 +104,7 @@ test "saved data that fills the cap can make staying dearer than joining" {
 
 test "the current plan isn't named, even if only a newcomer would find it fast enough" {
   plan = Plan { ..capped(), top_up: none }
-  saved = [until("2026-02-28", 10)]
+  saved = [saved_until("2026-02-28", 10 * gigabyte)]
   expect heavy_march([plan]).cheapest(:in_total(0)) == 0
   expect heavy_march([plan]).advise(0, 0, :in_total(0), saved, 0) == :nothing_fits
   expect heavy_march([plan, unlimited()]).advise(0, 0, :in_total(0), saved, 0) == :no_saving(1)
@@ -113,13 +112,14 @@ test "the current plan isn't named, even if only a newcomer would find it fast e
 
 test "saved data doesn't move to another plan, even one with the same terms" {
   comparison = heavy_january([Plan { ..rollover(), monthly_fee: 31 }, rollover()])
-  expect comparison.advise(0, 0, :in_total(0), [until("2026-01-31", 6)], 0) == :stay
+  expect comparison.advise(0, 0, :in_total(0), [saved_until("2026-01-31", 6 * gigabyte)], 0)
+    == :stay
 }
 
 test "a last day has to end one of the first three cycles" {
   comparison = heavy_january([rollover(), unlimited()])
-  _ = comparison.staying(0, [until("2026-03-31", 1)], 0)
-  saved = [until(each("2025-12-31", "2026-01-30", "2026-04-30"), 1)]
+  _ = comparison.staying(0, [saved_until("2026-03-31", gigabyte)], 0)
+  saved = [saved_until(each("2025-12-31", "2026-01-30", "2026-04-30"), gigabyte)]
   expect comparison.staying(0, saved, 0) fails :wrong_last_day(0)
   expect comparison.advise(0, 0, :in_total(0), saved, 0) fails :wrong_last_day(0)
 }
@@ -128,39 +128,43 @@ test "a plan with unlimited data has none saved, even if it has rollover" {
   comparison =
     heavy_january([rollover(), unlimited(), Plan { ..unlimited(), rollover: keeps_three }])
   current = each(1, 2)
-  expect comparison.staying(current, [until("2026-01-31", 1)], 0) fails :plan_saves_nothing(0)
+  expect comparison.staying(
+    current,
+    [saved_until("2026-01-31", gigabyte)],
+    0,
+  ) fails :plan_saves_nothing(0)
   expect comparison.staying(current, [], 0).outcome.total == 90
 }
 
 test "saved data can reach the cap, and is refused at the entry that passes it" {
   comparison = heavy_march([capped(), unlimited(40)])
-  saved: List<SavedAmount> = [until("2026-01-31", 6), until("2026-02-28", 4)]
+  saved: List<SavedAmount> = [
+    saved_until("2026-01-31", 6 * gigabyte),
+    saved_until("2026-02-28", 4 * gigabyte),
+  ]
   _ = comparison.staying(0, saved, 0)
-  one_more = SavedAmount { data: 1, last_day: date("2026-01-31") }
+  one_more = saved_until("2026-01-31", 1)
   expect comparison.staying(0, saved + [one_more], 0) fails :over_cap(2)
 }
 
 test "a household can bring more than its allowance, and more than 32 bits in all" {
   most = u32.max_value()
-  saved = ["2026-01-31", "2026-02-28", "2026-03-31"].map(day => {
-    SavedAmount { data: most, last_day: date(day) }
-  })
-
-  expect compare([rollover()], 1, []).staying(0, saved, 0).bills()[0].saved
+  saved = ["2026-01-31", "2026-02-28", "2026-03-31"].map(day => saved_until(day, most))
+  expect compare([rollover()], months: 1).staying(0, saved, 0).bills()[0].saved
     == SavedData { expired: most, added: 10 * gigabyte, balance: 2 * Int(most) + 10 * gigabyte }
 }
 
 test "staying is refused if its total is too large, though a newcomer's isn't" {
   top_up = TopUp { data: gigabyte, price: Money.units(Int.max_value()) }
   comparison = heavy_march([unlimited(), Plan { ..capped(), top_up }])
-  saved = [until("2026-02-28", 10)]
+  saved = [saved_until("2026-02-28", 10 * gigabyte)]
   expect comparison.staying(1, saved, 0) fails TotalTooLarge { plan: 1 }
   expect comparison.advise(1, 0, :in_total(0), saved, 0) fails TotalTooLarge { plan: 1 }
 }
 
 test "a household isn't told to leave a plan that its saved data made the cheaper one" {
   comparison = heavy_january([rollover(), unlimited()])
-  saved = [until("2026-01-31", 6)]
+  saved = [saved_until("2026-01-31", 6 * gigabyte)]
   expect comparison.staying(0, saved, 0).outcome.total < comparison.outcomes[1].total
   expect comparison.advise(0, 0, :in_total(0), saved, 0) == :stay
   expect comparison.advise(0, 0, :in_total(0), [], 0) == :switch(1, 30, false)
@@ -168,9 +172,10 @@ test "a household isn't told to leave a plan that its saved data made the cheape
 
 test "a switch that would pay without the saved data doesn't with it" {
   larger = Plan { name: "Twenty", monthly_fee: 25, data: :up_to(20 * gigabyte) }
-  comparison =
-    compare([Plan { ..rollover(), monthly_fee: 20 }, larger], 6, [used("2026-01-10", 15)])
-  saved = [until("2026-01-31", 5)]
+  comparison = compare([Plan { ..rollover(), monthly_fee: 20 }, larger], months: 6, usage: [
+    data_on("2026-01-10", 15 * gigabyte),
+  ])
+  saved = [saved_until("2026-01-31", 5 * gigabyte)]
   expect comparison.staying(0, saved, 0).outcome.total == 120
   expect comparison.advise(0, 0, :in_total(0), saved, 0) == :stay
   expect comparison.advise(0, 0, :in_total(0), [], 0) == :switch(1, 20, false)
