@@ -1,6 +1,5 @@
-import ../tests/dates { all_time, date }
-import ../tests/helpers { saved_until }
-import ./history { History }
+import ../tests/dates { date }
+import ../tests/helpers { history_from, saved_until }
 import ./plan { Limit, Rollover }
 
 const most = u32.max_value()
@@ -29,7 +28,7 @@ test "a last day has to end one of the cycles that the plan keeps data for" {
   billing_day = each(1, 2, 15, 28, 29, 30, 31)
   first_day = date(each("2023-12-01", "2024-02-01", "2025-02-01")).with_day(billing_day)
   schedule = Schedule { first_day, billing_day }
-  cycles = History.new(first_day, 4, [], billing_day, all_time).calendar.cycles
+  cycles = history_from(first_day, months: 4, billing_day: billing_day).calendar.cycles
   for last_day in date("2023-10-01").through(date("2025-08-31")) {
     saved = [SavedAmount { data: 7, last_day }]
     if cycles.find_where(cycle => cycle.last_day == last_day) is some(index) {
@@ -62,9 +61,8 @@ test "each last day has its own limit, even past the history's end" {
 test "an entry with several faults is refused for its last day, then that day's limit" {
   plan = keeping(1, :up_to(most))
   full = saved_until("2026-01-31", most)
-  expect sorted_for([full, saved_until("2026-02-28", 1)], plan, from_january) fails :wrong_last_day(
-    1
-  )
+  late = saved_until("2026-02-28", 1)
+  expect sorted_for([full, late], plan, from_january) fails :wrong_last_day(1)
   expect sorted_for([full, full], plan, from_january) fails :too_much_for_one_day(1)
 }
 

@@ -1,4 +1,5 @@
-import ../tests/dates { all_time, date }
+import ../tests/dates { date }
+import ../tests/helpers { history_from }
 
 fn spans(history: History) -> List<Text> {
   history.calendar.cycles.map(cycle => "{cycle.first_day} {cycle.last_day}")
@@ -12,7 +13,7 @@ fn data_by_date(history: History, index: Size) -> List<(Date, u32)> {
 }
 
 test "a cycle that starts on the 31st starts on the last day of a shorter month" {
-  expect spans(History.new(date("2023-12-31"), 4, [], billing_day: 31, all_time)) == [
+  expect spans(history_from(date("2023-12-31"), months: 4, billing_day: 31)) == [
     "2023-12-31 2024-01-30",
     "2024-01-31 2024-02-28",
     "2024-02-29 2024-03-30",
@@ -28,7 +29,7 @@ test "records add up by day, in any order" {
     Usage { date: date("2026-02-14"), data: 4, minutes: 1 },
   ]
 
-  history = History.new(date("2026-01-15"), 2, usage, billing_day: 15, all_time)
+  history = history_from(date("2026-01-15"), months: 2, usage, billing_day: 15)
   [first, second] = history.calendar.cycles else panic("there are two cycles")
   expect (first.data, first.minutes, first.texts) == (5, 3, 3)
   expect data_by_date(history, 0) == [(date("2026-02-14"), 5)]
@@ -39,14 +40,14 @@ test "a record lands on its own day, or is refused if no cycle has that day" {
   (start, billing_day) =
     each(("2024-01-01", 1), ("2023-12-15", 15), ("2023-12-30", 30), ("2024-01-31", 31))
   first_day = date(start)
-  cycles = History.new(first_day, 3, [], billing_day, all_time).calendar.cycles
+  cycles = history_from(first_day, months: 3, billing_day: billing_day).calendar.cycles
   for day in date("2023-10-20").through(date("2024-06-10")) {
     usage = [Usage { date: day, data: 1 }]
     if cycles.find_where(cycle => cycle.first_day <= day <= cycle.last_day) is some(index) {
-      expect data_by_date(History.new(first_day, 3, usage, billing_day, all_time), index)
+      expect data_by_date(history_from(first_day, months: 3, usage, billing_day), index)
         == [(day, 1)]
     } else {
-      expect History.new(first_day, 3, usage, billing_day, all_time) fails :outside_cycles(0)
+      expect history_from(first_day, months: 3, usage, billing_day) fails :outside_cycles(0)
     }
   }
 }
@@ -56,12 +57,11 @@ test "a cycle holds all that fits in a lane, and no more" {
   most = u32.max_value()
   full = Usage { date: first_day, data: most, minutes: most, texts: most }
   usage = [full, Usage { ..full, date: date("2026-02-01") }]
-  expect History.new(first_day, 2, usage, 1, all_time).calendar.cycles
-    .all(cycle => cycle.data == most)
+  expect history_from(first_day, months: 2, usage).calendar.cycles.all(cycle => cycle.data == most)
 
   idle = Usage { date: date(each("2026-01-01", "2026-01-31")) }
   extra = each(Usage { ..idle, data: 1 }, Usage { ..idle, minutes: 1 }, Usage { ..idle, texts: 1 })
-  expect History.new(first_day, 1, [full, extra], 1, all_time) fails :too_much_use(1)
+  expect history_from(first_day, months: 1, usage: [full, extra]) fails :too_much_use(1)
 }
 
 test "the first record that's wrong is the one that's named" {
@@ -92,7 +92,7 @@ test "use abroad is part of its cycle's, and is on the cycle's own busy days" {
     Usage { date: date("2026-02-27"), data: 2, line_abroad: 1 },
   ]
 
-  history = History.new(date("2026-01-15"), 2, usage, billing_day: 15, all_time)
+  history = history_from(date("2026-01-15"), months: 2, usage, billing_day: 15)
   [first, second] = history.calendar.cycles else panic("there are two cycles")
   abroad = second.abroad
   expect first.abroad == Abroad {}
@@ -112,20 +112,15 @@ test "a line counts once for each day on which it used anything abroad" {
     Usage { date: date("2026-01-30"), data: 1 },
   ]
 
-  expect History.new(first_day, 1, usage, 1, all_time).calendar.cycles[0].abroad.line_days == 3
+  expect history_from(first_day, months: 1, usage).calendar.cycles[0].abroad.line_days == 3
 }
 
 fn fault_in(first_day: Date, usage: [Usage]) -> HistoryError? {
-  _ = History.new(first_day, 1, usage, 1, all_time) catch fault { return fault }
+  _ = history_from(first_day, months: 1, usage) catch fault { return fault }
+
   none
 }
 
-expect History.new(date("2026-01-01"), each(0, -1), [], 1, all_time) fails :no_cycles
+expect history_from(date("2026-01-01"), months: each(0, -1)) fails :no_cycles
 
-expect History.new(
-  date("9999-01-01"),
-  each(13, Int.max_value()),
-  [],
-  1,
-  all_time,
-) fails :past_year_9999
+expect history_from(date("9999-01-01"), months: each(13, Int.max_value())) fails :past_year_9999

@@ -1,6 +1,8 @@
 // Checks the built vector code against the plain version, at real sizes and far beyond them.
 
-import planfit { Catalog, History, LineCount, Plan, Rollover, SavedAmount, Usage }
+import planfit {
+  Advice, Catalog, Comparison, History, LineCount, Plan, Rollover, SavedAmount, Usage,
+}
 import time { Date }
 import ../bench/sample
 import ../tests/dates { all_time }
@@ -120,7 +122,8 @@ fn check_most_daily_fees() {
 
   roaming = planfit.Roaming { daily_fee: 1, fair_use: :unlimited }
   catalog = Catalog.new([Plan { name: "Daily", monthly_fee: 0, data: :unlimited, roaming }])
-  comparison = catalog.replay(History.new(first_day, 1200, usage, billing_day: 1, all_time), 1)
+  history = History.new(first_day, cycle_count: 1200, usage, billing_day: 1, all_time)
+  comparison = catalog.replay(history, lines: 1)
   if comparison.outcomes[0].total.units != 100 * 32 * days.size
       or comparison.bills(0).sum(bill => Int(bill.daily_fees.count)) != 32 * days.size {
     panic("the most daily fees are miscounted")
@@ -150,10 +153,10 @@ fn check_dearest_usual_fees() {
     data: :unlimited,
   })
 
-  history = History.new(Date { year: 0, month: 1, day: 1 }, 119_999, [], 1, all_time)
-  dearer = Catalog.new(plans[..2]).replay(history, 1).advise(0, 0, :in_total(0), [], cycles)
-  same = Catalog.new(plans).replay(history, 1).advise(0, 0, :in_total(0), [], cycles)
-  if dearer != :switch(1, 119_999, true) or same != :switch(2, 239_998, false) {
+  dearer = advice_on_first(with_no_use(Catalog.new(plans[..2])), [], offer_cycles_left: cycles)
+  same = advice_on_first(with_no_use(Catalog.new(plans)), [], offer_cycles_left: cycles)
+  if dearer != :switch(plan: 1, savings: 119_999, is_temporary: true)
+      or same != :switch(plan: 2, savings: 239_998, is_temporary: false) {
     panic("the dearest usual fees are compared wrongly")
   }
 }
@@ -174,12 +177,26 @@ fn check_most_saved_data() {
     Plan { name: "Unlimited", monthly_fee: 1, data: :unlimited },
   ])
 
-  comparison = catalog.replay(History.new(first_day, 119_999, [], billing_day: 1, all_time), 1)
+  comparison = with_no_use(catalog)
   expected = planfit.SavedData { expired: most, added: most, balance: 120_000 * Int(most) }
-  if comparison.staying(0, saved, 0).bills().any(bill => bill.saved != expected)
-      or comparison.advise(0, 0, :in_total(0), saved, 0) != :switch(1, 119_999, false) {
+  staying = comparison.staying(current: 0, saved, offer_cycles_left: 0)
+  advice = advice_on_first(comparison, saved, offer_cycles_left: 0)
+  if staying.bills().any(bill => bill.saved != expected)
+      or advice != :switch(plan: 1, savings: 119_999, is_temporary: false) {
     panic("the most saved data is miscounted")
   }
+}
+
+// Replays every cycle that the calendar has room for.
+fn with_no_use(catalog: Catalog) -> Comparison {
+  first_day = Date { year: 0, month: 1, day: 1 }
+  history = History.new(first_day, cycle_count: 119_999, usage: [], billing_day: 1, all_time)
+  catalog.replay(history, lines: 1)
+}
+
+// Returns the advice for a household that's on the catalog's first plan.
+fn advice_on_first(comparison: Comparison, saved: [SavedAmount], offer_cycles_left: u32) -> Advice {
+  comparison.advise(current: 0, leaving_fee: 0, limit: :in_total(0), saved, offer_cycles_left)
 }
 
 fn check(

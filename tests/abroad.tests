@@ -1,11 +1,11 @@
 // Bills that were worked out by hand, for households that go abroad.
 
 import planfit {
-  Bill, Charge, Comparison, DataUse, DayPass, History, Limit, LineNumber, Plan, Roaming, Rollover,
-  SavedData, TopUp, Usage, gigabyte, megabyte,
+  Bill, Charge, Comparison, DataUse, DayPass, Limit, LineNumber, Plan, Roaming, Rollover, SavedData,
+  TopUp, Usage, gigabyte, megabyte,
 }
-import ./dates { all_time, date }
-import ./helpers { bills_for, compare, data_on, saved_until }
+import ./dates { date }
+import ./helpers { advice_for, bills_for, compare, data_on, history_from, saved_until, staying_on }
 
 const four_gigabytes = Roaming { fair_use: :up_to(4 * gigabyte) }
 
@@ -24,7 +24,7 @@ test "data past the fair-use limit draws on travel top-ups, and the rest is slow
   top_up = TopUp { data: gigabyte, price: 6, per_cycle: :up_to(2) }
   var plan = travel(Roaming { ..four_gigabytes, travel_top_up: top_up })
   plan.rollover = Rollover { cycles: 1, order: :saved_first }
-  bill = bills_for(plan, 1, usage)[0]
+  bill = bills_for(plan, months: 1, usage)[0]
   expect bill.data == DataUse {
     from_allowance: 7 * gigabyte,
     from_travel_top_ups: 2 * gigabyte,
@@ -39,7 +39,7 @@ test "data past the fair-use limit draws on travel top-ups, and the rest is slow
     travel_top_up: TopUp { ..top_up, per_cycle: :unlimited },
   }
 
-  unlimited = bills_for(plan, 1, usage)[0]
+  unlimited = bills_for(plan, months: 1, usage)[0]
   expect (unlimited.travel_top_ups.count, unlimited.data.from_travel_top_ups)
     == (3, 2500 * megabyte)
   expect unlimited.slow_days.is_empty() and unlimited.total == 48
@@ -47,7 +47,7 @@ test "data past the fair-use limit draws on travel top-ups, and the rest is slow
 
 test "a day is slow for either reason, and data past the limit starts no pass" {
   usage = [home("01-05", 8000), abroad("01-10", 5000), home("01-11", 1000), abroad("01-12", 1000)]
-  bill = bills_for(travel(), 1, usage)[0]
+  bill = bills_for(travel(), months: 1, usage)[0]
   expect bill.data == DataUse {
     from_allowance: 10 * gigabyte,
     slowed: 3 * gigabyte,
@@ -57,7 +57,7 @@ test "a day is slow for either reason, and data past the limit starts no pass" {
   expect bill.slow_days == [date("2026-01-10"), date("2026-01-11"), date("2026-01-12")]
 
   plan = Plan { ..travel(), day_pass: DayPass { data: :unlimited, price: 3 } }
-  with_passes = bills_for(plan, 1, usage)[0]
+  with_passes = bills_for(plan, months: 1, usage)[0]
   expect (with_passes.day_passes.count, with_passes.data.from_day_passes) == (2, 3 * gigabyte)
   expect with_passes.slow_days == [date("2026-01-10"), date("2026-01-12")]
   expect with_passes.total == 36
@@ -73,19 +73,20 @@ test "a day that's all past the limit leaves its pass for a later one" {
   ]
 
   plan = Plan { ..travel(), day_pass: DayPass { data: :unlimited, price: 3, per_cycle: :up_to(2) } }
-  expect bills_for(plan, 1, usage)[0].slow_days == [date("2026-01-06"), date("2026-01-08")]
+  expect bills_for(plan, months: 1, usage)[0].slow_days == [date("2026-01-06"), date("2026-01-08")]
 }
 
 test "one pass serves a day's data at home and abroad, in either order" {
   plan = Plan { ..travel(), day_pass: DayPass { data: :up_to(3 * gigabyte), price: 3 } }
   usage: List<Usage> = [home("01-05", 10_000), home("01-10", 2000), abroad("01-10", 1500)]
-  bill = bills_for(plan, 1, each(usage, usage.reversed()))[0]
+  bill = bills_for(plan, months: 1, each(usage, usage.reversed()))[0]
   expect (bill.day_passes.count, bill.data.slowed) == (1, 500 * megabyte)
 }
 
 test "data abroad isn't served without roaming, and draws on nothing" {
   usage = [home("01-05", 10_000), abroad("01-10", 3000)]
-  bill = bills_for(Plan { ..travel(none), top_up: TopUp { data: 1, price: 1 } }, 1, usage)[0]
+  bill =
+    bills_for(Plan { ..travel(none), top_up: TopUp { data: 1, price: 1 } }, months: 1, usage)[0]
   expect bill.data == DataUse { from_allowance: 10 * gigabyte, not_served: 3 * gigabyte }
   expect bill.slow_days.is_empty() and bill.total == 30
 }
@@ -94,12 +95,12 @@ test "saved data serves abroad only up to the fair-use limit" {
   plan = Plan { ..travel(), rollover: Rollover { cycles: 3, order: :saved_first } }
   comparison = compare([plan], months: 1, usage: [abroad("01-10", 5000)])
   saved = [saved_until("2026-01-31", 6 * gigabyte)]
-  bill = comparison.staying(0, saved, 0).bills()[0]
+  bill = staying_on(comparison, current: 0, saved).bills()[0]
   expect bill.data == DataUse { from_saved: 4 * gigabyte, slowed_past_fair_use: gigabyte }
   expect bill.saved
     == SavedData { expired: 2 * gigabyte, added: 10 * gigabyte, balance: 10 * gigabyte }
-  expect comparison.advise(0, 0, :in_total(0), saved, 0) == :nothing_fits
-  expect comparison.advise(0, 0, :in_total(1), saved, 0) == :stay
+  expect advice_for(comparison, current: 0, saved: saved) == :nothing_fits
+  expect advice_for(comparison, current: 0, limit: :in_total(1), saved: saved) == :stay
 }
 
 test "each line pays one fee for each day that it's used abroad, up to the limit" {
@@ -115,14 +116,15 @@ test "each line pays one fee for each day that it's used abroad, up to the limit
   (max_daily_fees, fees, total) =
     each((Limit.unlimited, 3, 45), (:up_to(2), 2, 40), (:up_to(0), 0, 30))
   plan = travel(Roaming { ..four_gigabytes, daily_fee: 5, max_daily_fees })
-  bill = bills_for(plan, 1, usage, lines: 2)[0]
+  bill = bills_for(plan, months: 1, usage, lines: 2)[0]
   expect bill.daily_fees.count == fees and bill.total.units == 100 * total
   expect bill.data == DataUse { from_allowance: 4 * gigabyte } and bill.slow_days.is_empty()
 }
 
 test "a daily fee is due even if all of that day's data was slowed" {
-  bill =
-    bills_for(travel(Roaming { fair_use: :up_to(0), daily_fee: 5 }), 1, [abroad("01-10", 1)])[0]
+  bill = bills_for(travel(Roaming { fair_use: :up_to(0), daily_fee: 5 }), months: 1, [
+    abroad("01-10", 1),
+  ])[0]
   expect (bill.data.slowed_past_fair_use, bill.total) == (megabyte, 35)
 }
 
@@ -132,7 +134,7 @@ fn with_calls(roaming: Roaming?) -> Bill {
     Usage { ..abroad("01-10", 0), minutes: 50, texts: 10 },
   ]
 
-  bills_for(Plan { ..travel(roaming), minutes: :metered(100, 0.10) }, 1, usage)[0]
+  bills_for(Plan { ..travel(roaming), minutes: :metered(100, 0.10) }, months: 1, usage)[0]
 }
 
 test "minutes and texts abroad count as at home, or are each charged" {
@@ -159,7 +161,7 @@ test "each cycle has its own limits abroad, even with unlimited data" {
   travel_top_up = TopUp { data: 2 * gigabyte, price: 6 }
   roaming = Roaming { ..four_gigabytes, daily_fee: 5, max_daily_fees: :up_to(1), travel_top_up }
   usage = [abroad("01-30", 1000), abroad("01-31", 4000), abroad("02-01", 5000)]
-  for bill in bills_for(Plan { ..travel(roaming), data: :unlimited }, 2, usage) {
+  for bill in bills_for(Plan { ..travel(roaming), data: :unlimited }, months: 2, usage) {
     expect bill.data == DataUse { from_allowance: 4 * gigabyte, from_travel_top_ups: gigabyte }
     expect (bill.travel_top_ups.count, bill.daily_fees.count, bill.total) == (1, 1, 41)
   }
@@ -176,7 +178,7 @@ fn on_three_plans(usage: [Usage]) -> Comparison {
     travel(),
   ]
 
-  compare(plans, months: 1, usage: usage)
+  compare(plans, months: 1, usage)
 }
 
 test "advice counts daily fees, and never names a plan with no roaming" {
@@ -185,8 +187,8 @@ test "advice counts daily fees, and never names a plan with no roaming" {
   expect comparison.bills(0)[0].data == DataUse { not_served: 3 * gigabyte }
   expect comparison.outcomes[0].slow_days == 0
   expect comparison.cheapest(:in_total(0)) == 2
-  expect comparison.advise(1, 0, :in_total(0), [], 0) == :switch(2, 25, false)
-  expect comparison.advise(0, 0, :in_total(0), [], 0) == :no_saving(2)
+  expect advice_for(comparison, current: 1) == :switch(plan: 2, savings: 25, is_temporary: false)
+  expect advice_for(comparison, current: 0) == :no_saving(plan: 2)
 }
 
 test "a record of nothing abroad rules out no plan, but one text does" {
@@ -198,5 +200,5 @@ test "a record of nothing abroad rules out no plan, but one text does" {
 
 test "a history is refused at the record abroad that takes its cycle past the limit" {
   usage = [data_on("2026-01-05", 4_294_967_295), Usage { ..abroad("01-10", 0), data: 1 }]
-  expect History.new(date("2026-01-01"), 1, usage, billing_day: 1, all_time) fails :too_much_use(1)
+  expect history_from(date("2026-01-01"), months: 1, usage) fails :too_much_use(1)
 }

@@ -1,10 +1,10 @@
 import planfit { Comparison, LineCount, Money, Plan, gigabyte }
-import ./helpers { compare, data_on }
+import ./helpers { advice_for, compare, data_on }
 
 // On a plan with 100 kilobytes, this has two slow days in January and one in February.
 fn two_months(plans: [Plan], lines: LineCount = 1) -> Comparison {
   usage = [data_on("2026-01-10", 101), data_on("2026-01-11", 1), data_on("2026-02-10", 101)]
-  compare(plans, months: 2, usage: usage, lines: lines)
+  compare(plans, months: 2, usage, lines)
 }
 
 fn fast(monthly_fee: Money) -> Plan { Plan { name: "Fast", monthly_fee, data: :unlimited } }
@@ -13,27 +13,29 @@ fn slow(monthly_fee: Money) -> Plan { Plan { name: "Slow", monthly_fee, data: :u
 
 test "a switch has to save at least a cent after both fees" {
   comparison = two_months([fast(50), Plan { ..fast(30), joining_fee: 15 }])
-  expect comparison.advise(0, 24.99, :in_total(0), [], 0) == :switch(1, 0.01, false)
-  expect comparison.advise(0, 25, :in_total(0), [], 0) == :stay
+  expect advice_for(comparison, current: 0, leaving_fee: 24.99)
+    == :switch(plan: 1, savings: 0.01, is_temporary: false)
+  expect advice_for(comparison, current: 0, leaving_fee: 25) == :stay
 }
 
 test "a joining fee can make the lower bills the worse choice, except for those already on it" {
   comparison = two_months([Plan { ..fast(30), joining_fee: 21 }, fast(40)])
   expect comparison.cheapest(:in_total(0)) == 1
-  expect comparison.advise(0, 0, :in_total(0), [], 0) == :stay
+  expect advice_for(comparison, current: 0) == :stay
 }
 
 test "a cheap plan is chosen only within the limit on slow days" {
   comparison = two_months([fast(50), slow(10), fast(45)])
-  expect comparison.advise(0, 0, each(:per_cycle(2), :in_total(3)), [], 0) == :switch(1, 80, false)
-  expect comparison.advise(0, 0, each(:per_cycle(1), :in_total(2)), [], 0) == :switch(2, 10, false)
+  expect advice_for(comparison, current: 0, limit: each(:per_cycle(2), :in_total(3)))
+    == :switch(plan: 1, savings: 80, is_temporary: false)
+  expect advice_for(comparison, current: 0, limit: each(:per_cycle(1), :in_total(2)))
+    == :switch(plan: 2, savings: 10, is_temporary: false)
 }
 
 test "a household whose plan is too slow is shown one that fits, and isn't told that it saves" {
-  expect two_months([slow(10), fast(50), fast(45)]).advise(0, 0, :in_total(0), [], 0)
-    == :no_saving(2)
-  expect two_months([slow(10), fast(10)]).advise(0, 0, :in_total(0), [], 0) == :no_saving(1)
-  expect two_months([slow(10), slow(5)]).advise(0, 0, :in_total(0), [], 0) == :nothing_fits
+  expect advice_for(two_months([slow(10), fast(50), fast(45)]), current: 0) == :no_saving(plan: 2)
+  expect advice_for(two_months([slow(10), fast(10)]), current: 0) == :no_saving(plan: 1)
+  expect advice_for(two_months([slow(10), slow(5)]), current: 0) == :nothing_fits
 }
 
 test "a plan has to hold all of the lines" {
@@ -44,14 +46,15 @@ test "a plan has to hold all of the lines" {
 
 test "a closed plan can be kept, but not joined" {
   comparison = two_months([Plan { ..fast(10), is_closed: true }, fast(50)])
-  expect comparison.advise(each(0, 1), 0, :in_total(0), [], 0) == :stay
+  expect advice_for(comparison, current: each(0, 1)) == :stay
   expect comparison.cheapest(:in_total(0)) == 1
 }
 
 test "a tie goes to the current plan, and between plans that are as slow, to the earliest" {
   comparison = two_months([fast(50), fast(20), slow(20), fast(20)])
-  expect comparison.advise(2, 0, :in_total(3), [], 0) == :stay
-  expect comparison.advise(0, 0, :in_total(3), [], 0) == :switch(1, 60, false)
+  expect advice_for(comparison, current: 2, limit: :in_total(3)) == :stay
+  expect advice_for(comparison, current: 0, limit: :in_total(3))
+    == :switch(plan: 1, savings: 60, is_temporary: false)
 }
 
 test "a tie in cost goes to the plan with fewer slow days, unless the current plan is in it" {
@@ -65,15 +68,16 @@ test "a tie in cost goes to the plan with fewer slow days, unless the current pl
   comparison = compare(plans, months: 2, usage: [data_on("2026-01-10", 12 * gigabyte)])
   expect comparison.outcomes.map(outcome => outcome.slow_days) == [0, 1, 0, 0]
   expect comparison.cheapest(:per_cycle(2)) == 2
-  expect comparison.advise(0, 0, :per_cycle(2), [], 0) == :switch(2, 60, false)
-  expect comparison.advise(1, 0, :per_cycle(2), [], 0) == :stay
+  expect advice_for(comparison, current: 0, limit: :per_cycle(2))
+    == :switch(plan: 2, savings: 60, is_temporary: false)
+  expect advice_for(comparison, current: 1, limit: :per_cycle(2)) == :stay
 }
 
 test "a tie goes by the slow days of the whole history, even if the limit is for each cycle" {
   // Both have two slow days in January, and the second has none in February.
   plans = [slow(20), Plan { ..slow(20), data: :up_to(101) }]
   usage = [data_on("2026-01-10", 102), data_on("2026-01-11", 1), data_on("2026-02-10", 101)]
-  expect compare(plans, months: 2, usage: usage).cheapest(:per_cycle(2)) == 1
+  expect compare(plans, months: 2, usage).cheapest(:per_cycle(2)) == 1
 }
 
 test "fewer slow days don't make up for a cent" {
@@ -82,9 +86,8 @@ test "fewer slow days don't make up for a cent" {
 
 test "huge fees don't overflow" {
   most = Money.units(Int.max_value())
-  expect two_months([fast(50), Plan { ..fast(1), joining_fee: most }])
-      .advise(0, most, :in_total(0), [], 0)
-    == :stay
+  comparison = two_months([fast(50), Plan { ..fast(1), joining_fee: most }])
+  expect advice_for(comparison, current: 0, leaving_fee: most) == :stay
 }
 
 expect two_months([]).cheapest(:in_total(0)) is none

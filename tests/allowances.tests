@@ -7,13 +7,13 @@ import ./helpers { bills_for, compare, data_on }
 fn basic() -> Plan { Plan { name: "Basic", monthly_fee: 20, data: :up_to(100) } }
 
 test "using exactly the allowance isn't slow" {
-  bill = bills_for(basic(), 1, [data_on("2026-01-03", 60), data_on("2026-01-31", 40)])[0]
+  bill = bills_for(basic(), months: 1, [data_on("2026-01-03", 60), data_on("2026-01-31", 40)])[0]
   expect bill.data == DataUse { from_allowance: 100 }
   expect bill.slow_days.is_empty()
 }
 
 test "past the allowance, each day with data is slow until the next cycle" {
-  bills = bills_for(basic(), 2, [
+  bills = bills_for(basic(), months: 2, [
     data_on("2026-01-03", 60),
     data_on("2026-01-10", 41),
     data_on("2026-01-20", 0),
@@ -28,7 +28,9 @@ test "past the allowance, each day with data is slow until the next cycle" {
 }
 
 test "unlimited data is never slow" {
-  bill = bills_for(Plan { ..basic(), data: :unlimited }, 1, [data_on("2026-01-01", 0xffff_ffff)])[0]
+  bill = bills_for(Plan { ..basic(), data: :unlimited }, months: 1, [
+    data_on("2026-01-01", 0xffff_ffff),
+  ])[0]
   expect bill.data == DataUse { from_allowance: 0xffff_ffff }
 }
 
@@ -41,7 +43,7 @@ test "extra lines, minutes and texts are itemized" {
   }
 
   usage = [Usage { date: date("2026-01-09"), minutes: 103, texts: 49 }]
-  bill = bills_for(plan, 1, usage, lines: 3)[0]
+  bill = bills_for(plan, months: 1, usage, lines: 3)[0]
   expect bill.extra_lines == Charge { count: 2, cost: 15 }
   expect (bill.included_minutes, bill.extra_minutes) == (100, Charge { count: 3, cost: 0.45 })
   expect (bill.included_texts, bill.extra_texts) == (49, Charge {})
@@ -50,7 +52,7 @@ test "extra lines, minutes and texts are itemized" {
 
 test "a total is exact up to the last cent that Money holds, and is refused past it" {
   dear = Plan { ..basic(), monthly_fee: Money.units(Int.max_value()) }
-  expect bills_for(dear, 1, [])[0].total == dear.monthly_fee
+  expect bills_for(dear, months: 1, [])[0].total == dear.monthly_fee
   expect compare([basic(), dear], months: 2) fails TotalTooLarge { plan: 1 }
 }
 
@@ -58,7 +60,7 @@ test "the earliest plan whose total is too large is the one that's named" {
   metered = Plan { ..basic(), minutes: :metered(0, Money.units((1 << 28) - 1)) }
   dear = Plan { ..basic(), monthly_fee: Money.units(Int.max_value()) }
   usage = List.filled_by(9, at => Usage { date: date("2026-0{at + 1}-01"), minutes: 0xffff_ffff })
-  expect compare([basic(), metered, dear], months: 9, usage: usage) fails TotalTooLarge { plan: 1 }
+  expect compare([basic(), metered, dear], months: 9, usage) fails TotalTooLarge { plan: 1 }
 }
 
 expect compare([], months: 1).outcomes.is_empty()

@@ -1,8 +1,13 @@
-// What the tests that are worked out by hand share. Their histories start on January 1, 2026.
+// What the tests that are worked out by hand share.
+//
+// The package has no default for any fact about a household, since a wrong guess would cost it
+// money. These helpers do, so that a test names just the facts that it's about.
 
 import planfit {
-  Bill, Catalog, Comparison, History, Kilobytes, LineCount, Plan, SavedAmount, Usage,
+  Advice, Bill, Catalog, Comparison, History, Kilobytes, LineCount, Plan, Price, SavedAmount,
+  SlowLimit, Staying, Usage,
 }
+import time { Date }
 import ./dates { all_time, date }
 import ./plain
 
@@ -12,13 +17,24 @@ pub fn saved_until(last_day: Str, data: Kilobytes) -> SavedAmount {
   SavedAmount { data, last_day: date(last_day) }
 }
 
+pub fn history_from(
+  first_day: Date,
+  months: Int,
+  usage: [Usage] = [],
+  billing_day: time.Day = 1,
+  covered_through: Date = all_time,
+) -> History {
+  History.new(first_day, months, usage, billing_day, covered_through)
+}
+
+// Replays the first months of 2026.
 pub fn compare(
   plans: [Plan],
   months: Int,
   usage: [Usage] = [],
   lines: LineCount = 1,
 ) -> Comparison {
-  history = History.new(date("2026-01-01"), months, usage, billing_day: 1, all_time)
+  history = history_from(date("2026-01-01"), months: months, usage)
   Catalog.new(plans).replay(history, lines)
 }
 
@@ -30,4 +46,24 @@ pub fn bills_for(plan: Plan, months: Int, usage: [Usage], lines: LineCount = 1) 
   expect bills == plain.bills(plan, lines, cycles)
   expect comparison.outcomes == [plain.outcome(bills)]
   bills
+}
+
+pub fn advice_for(
+  comparison: Comparison,
+  current: Size,
+  leaving_fee: Price = 0,
+  limit: SlowLimit = :in_total(0),
+  saved: [SavedAmount] = [],
+  offer_cycles_left: u32 = 0,
+) -> Advice {
+  comparison.advise(current, leaving_fee, limit, saved, offer_cycles_left)
+}
+
+pub fn staying_on(
+  comparison: Comparison,
+  current: Size,
+  saved: [SavedAmount] = [],
+  offer_cycles_left: u32 = 0,
+) -> Staying {
+  comparison.staying(current, saved, offer_cycles_left)
 }

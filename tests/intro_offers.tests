@@ -1,13 +1,13 @@
 // Plans with an introductory monthly fee, worked out by hand.
 
 import planfit {
-  Bill, Catalog, Comparison, History, IntroOffer, Money, Plan, Price, Roaming, Rollover,
-  TooManyOfferCycles, TopUp, TotalTooLarge, Usage, gigabyte,
+  Bill, Catalog, Comparison, IntroOffer, Money, Plan, Price, Roaming, Rollover, TooManyOfferCycles,
+  TopUp, TotalTooLarge, Usage, gigabyte,
 }
 import sim
 import tasks
-import ./dates { all_time, date }
-import ./helpers { bills_for, compare, data_on, saved_until }
+import ./dates { date }
+import ./helpers { advice_for, bills_for, compare, data_on, history_from, saved_until, staying_on }
 
 const most = Money.units(Int.max_value())
 
@@ -27,11 +27,11 @@ fn totals(comparison: Comparison) -> List<Money> {
 fn marks(bills: [Bill]) -> List<Bool> { bills.map(bill => bill.is_introductory) }
 
 test "a household that joins pays the introductory fee, and then the usual one" {
-  bills = bills_for(welcome(), 6, [])
+  bills = bills_for(welcome(), months: 6, [])
   expect bills.map(bill => bill.monthly_fee) == [10, 10, 10, 30, 30, 30]
   expect bills.map(bill => bill.total) == [10, 10, 10, 30, 30, 30]
   expect marks(bills) == [true, true, true, false, false, false]
-  expect not marks(bills_for(flat(), 6, [])).has(true)
+  expect not marks(bills_for(flat(), months: 6, [])).has(true)
 }
 
 test "the cheapest plan depends on how much of the history the offer covers" {
@@ -50,7 +50,7 @@ test "an offer that outlasts the history is billed only for the history's cycles
 test "an introductory fee may be zero, the usual fee or more, and its bills are still marked" {
   expect totals(compare([welcome(0, cycles: 1), welcome(30), welcome(40)], months: 6))
     == [150, 180, 210]
-  expect marks(bills_for(welcome(each(0, 30, 40)), 6, []))
+  expect marks(bills_for(welcome(each(0, 30, 40)), months: 6, []))
     == [true, true, true, false, false, false]
 }
 
@@ -71,21 +71,23 @@ test "extra lines and use cost the same during an offer" {
     data_on("2026-03-31", 12 * gigabyte),
     Usage { ..data_on("2026-04-01", gigabyte), line_abroad: 1 },
   ]
-  expect bills_for(plan, 6, usage, lines: 3).map(bill => bill.total) == [20, 20, 28, 42, 40, 40]
-  expect compare([plan, flat()], months: 6, usage: usage, lines: 3).outcomes[0].total == 190
+  expect bills_for(plan, months: 6, usage, lines: 3).map(bill => bill.total)
+    == [20, 20, 28, 42, 40, 40]
+  expect compare([plan, flat()], months: 6, usage, lines: 3).outcomes[0].total == 190
 }
 
 test "a switch has to pay with the offer, after both fees" {
   low_fee = compare([Plan { ..welcome(), joining_fee: 4 }, flat()], months: 6)
-  expect low_fee.advise(1, 5, :in_total(0), [], 0) == :switch(0, 3, true)
+  expect advice_for(low_fee, current: 1, leaving_fee: 5)
+    == :switch(plan: 0, savings: 3, is_temporary: true)
 
   high_fee = compare([Plan { ..welcome(), joining_fee: 7 }, flat()], months: 6)
-  expect high_fee.advise(1, 5, :in_total(0), [], 0) == :stay
+  expect advice_for(high_fee, current: 1, leaving_fee: 5) == :stay
 }
 
 test "an offer counts billing cycles, even from a short month" {
-  history = History.new(date("2026-02-28"), 3, [], billing_day: 31, all_time)
-  bills = Catalog.new([welcome(cycles: 2), flat()]).replay(history, 1).bills(0)
+  history = history_from(date("2026-02-28"), months: 3, billing_day: 31)
+  bills = Catalog.new([welcome(cycles: 2), flat()]).replay(history, lines: 1).bills(0)
   expect bills.map(bill => bill.first_day) == ["2026-02-28", "2026-03-31", "2026-04-30"].map(date)
   expect bills.map(bill => bill.total) == [10, 10, 30]
 }
@@ -105,13 +107,13 @@ test "a usual fee only makes a total too large once it's charged" {
   expect compare([plan, flat()], months: 4) fails TotalTooLarge { plan: 0 }
 
   // Nor is it added to the fee for an extra line.
-  bills = bills_for(Plan { ..plan, extra_line_fee: 5 }, 3, [], lines: 2)
+  bills = bills_for(Plan { ..plan, extra_line_fee: 5 }, months: 3, [], lines: 2)
   expect bills.map(bill => bill.total) == [15, 15, 15]
 }
 
 test "an introductory fee can make a total too large, and only for the cycles that are billed" {
   plan = welcome(most, cycles: 4_294_967_295)
-  expect bills_for(plan, 1, [])[0].total == most
+  expect bills_for(plan, months: 1, [])[0].total == most
   expect compare([flat(), plan], months: 2) fails TotalTooLarge { plan: 1 }
 }
 
@@ -120,71 +122,97 @@ test "a household with no offer left pays the usual fee, with or without saved d
   amounts = [saved_until("2026-01-31", gigabyte)]
   saved = amounts.first_items(each(0, 1))
   comparison = compare([plan, flat()], months: 6)
-  staying = comparison.staying(0, saved, 0)
+  staying = staying_on(comparison, current: 0, saved)
   expect staying.outcome.total == 180
   expect staying.bills().all(bill => bill.monthly_fee == 30 and not bill.is_introductory)
 
   // Its own plan is the cheapest to join, but it can't join that.
   expect comparison.cheapest(:in_total(0)) == 0
-  expect comparison.advise(0, 5, :in_total(0), saved, 0) == :switch(1, 43, false)
+  expect advice_for(comparison, current: 0, leaving_fee: 5, saved: saved)
+    == :switch(plan: 1, savings: 43, is_temporary: false)
 }
 
 test "an introductory fee that's above the usual one is no reason to leave" {
   comparison = compare([welcome(40), flat(32)], months: 6)
   expect totals(comparison) == [210, 192]
-  expect comparison.advise(0, 0, :in_total(0), [], 0) == :stay
+  expect advice_for(comparison, current: 0) == :stay
 }
 
 test "a copy of the current plan is another plan, whose offer can be had by switching" {
   comparison = compare([welcome(), welcome()], months: 6)
-  expect comparison.advise(0, 5, :in_total(0), [], 0) == :switch(1, 55, false)
+  expect advice_for(comparison, current: 0, leaving_fee: 5)
+    == :switch(plan: 1, savings: 55, is_temporary: false)
 }
 
 test "staying can be too large where joining isn't" {
   plans = [Plan { ..welcome(), monthly_fee: most }, flat()]
-  expect compare(plans, months: 1).staying(0, [], 0).outcome.total == most
+  expect staying_on(compare(plans, months: 1), current: 0).outcome.total == most
 
   comparison = compare(plans, months: 3)
-  expect comparison.staying(0, [], 0) fails TotalTooLarge { plan: 0 }
-  expect comparison.advise(0, 0, :in_total(0), [], 0) fails TotalTooLarge { plan: 0 }
-  expect comparison.advise(1, 0, :in_total(0), [], 0) == :switch(0, 36, true)
+  expect staying_on(comparison, current: 0) fails TotalTooLarge { plan: 0 }
+  expect advice_for(comparison, current: 0) fails TotalTooLarge { plan: 0 }
+  expect advice_for(comparison, current: 1) == :switch(plan: 0, savings: 36, is_temporary: true)
 }
 
 test "a household that has just joined isn't told to give up its offer for a dearer plan" {
   comparison = compare([welcome(), flat()], months: 6)
-  expect comparison.advise(0, 0, :in_total(0), [], offer_cycles_left: 3) == :stay
+  expect advice_for(comparison, current: 0, offer_cycles_left: 3) == :stay
 }
 
 test "staying pays the introductory fee for the cycles that are left, and marks their bills" {
   comparison = compare([welcome(), flat()], months: 6)
-  bills = comparison.staying(0, [], offer_cycles_left: 3).bills()
+  bills = staying_on(comparison, current: 0, offer_cycles_left: 3).bills()
   expect bills.map(bill => bill.total) == [10, 10, 10, 30, 30, 30]
   expect marks(bills) == [true, true, true, false, false, false]
-  expect [u32(3), 2, 0].map(left => comparison.staying(0, [], left).outcome.total)
-    == [120, 140, 180]
-  expect comparison.advise(0, 0, :in_total(0), [], offer_cycles_left: 2) == :switch(1, 8, false)
-  expect comparison.advise(0, 0, :in_total(0), [], offer_cycles_left: 0) == :switch(1, 48, false)
+  expect staying_on(comparison, current: 0, offer_cycles_left: 3).outcome.total == 120
+  expect staying_on(comparison, current: 0, offer_cycles_left: 2).outcome.total == 140
+  expect staying_on(comparison, current: 0, offer_cycles_left: 0).outcome.total == 180
+  expect advice_for(comparison, current: 0, offer_cycles_left: 2)
+    == :switch(plan: 1, savings: 8, is_temporary: false)
+  expect advice_for(comparison, current: 0, offer_cycles_left: 0)
+    == :switch(plan: 1, savings: 48, is_temporary: false)
   expect totals(comparison) == [120, 132]
 }
 
 test "more cycles may be left than the history has" {
-  expect compare([welcome(), flat()], months: 2).staying(0, [], 3).outcome.total == 20
+  short = compare([welcome(), flat()], months: 2)
+  expect staying_on(short, current: 0, offer_cycles_left: 3).outcome.total == 20
 
   endless = u32.max_value()
-  expect compare([welcome(cycles: endless)], months: 6).staying(0, [], endless).outcome.total == 60
+  long = compare([welcome(cycles: endless)], months: 6)
+  expect staying_on(long, current: 0, offer_cycles_left: endless).outcome.total == 60
 }
 
 test "more cycles than the plan's offer has are refused, after any fault in the saved data" {
   comparison = compare([welcome(), flat()], months: 6)
-  expect comparison.staying(0, [], 4) fails TooManyOfferCycles { most: 3 }
-  expect comparison.advise(0, 0, :in_total(0), [], 4) fails TooManyOfferCycles { most: 3 }
-  expect comparison.staying(1, [], 1) fails TooManyOfferCycles { most: 0 }
-  expect comparison.advise(1, 0, :in_total(0), [], 1) fails TooManyOfferCycles { most: 0 }
-  expect comparison.staying(1, [], 0).outcome.total == 132
+  expect staying_on(comparison, current: 0, offer_cycles_left: 4) fails TooManyOfferCycles {
+    most: 3,
+  }
+
+  expect advice_for(comparison, current: 0, offer_cycles_left: 4) fails TooManyOfferCycles {
+    most: 3,
+  }
+
+  expect staying_on(comparison, current: 1, offer_cycles_left: 1) fails TooManyOfferCycles {
+    most: 0,
+  }
+
+  expect advice_for(comparison, current: 1, offer_cycles_left: 1) fails TooManyOfferCycles {
+    most: 0,
+  }
+
+  expect staying_on(comparison, current: 1).outcome.total == 132
 
   saved = [saved_until("2026-01-31", gigabyte)]
-  expect comparison.staying(0, saved, 4) fails :plan_saves_nothing(0)
-  expect comparison.advise(0, 0, :in_total(0), saved, 4) fails :plan_saves_nothing(0)
+  expect staying_on(comparison, current: 0, saved, offer_cycles_left: 4) fails :plan_saves_nothing(
+    0
+  )
+  expect advice_for(
+    comparison,
+    current: 0,
+    saved: saved,
+    offer_cycles_left: 4,
+  ) fails :plan_saves_nothing(0)
 }
 
 expect "{TooManyOfferCycles { most: 3 }}".ends_with("only 3 cycles")
@@ -199,7 +227,7 @@ test "staying has both its saved data and the rest of its offer" {
 
   comparison = compare([plan, flat()], months: 6, usage: [data_on("2026-01-10", 15 * gigabyte)])
   saved = [saved_until("2026-01-31", 3 * gigabyte)]
-  staying = comparison.staying(0, saved, offer_cycles_left: 2)
+  staying = staying_on(comparison, current: 0, saved, offer_cycles_left: 2)
   expect staying.bills().map(bill => bill.total) == [30, 10, 30, 30, 30, 30]
   expect marks(staying.bills()) == [true, true, false, false, false, false]
   expect staying.outcome.total == 160
@@ -215,38 +243,43 @@ test "staying is too large only if the fees that it's charged are" {
   amounts = [saved_until("2026-01-31", gigabyte)]
   saved = amounts.first_items(each(0, 1))
   comparison = compare([plan, flat()], months: 3)
-  expect comparison.staying(0, saved, 3).outcome.total == 30
-  expect comparison.advise(0, 0, :in_total(0), saved, 3) == :stay
-  expect comparison.staying(0, saved, 2) fails TotalTooLarge { plan: 0 }
+  expect staying_on(comparison, current: 0, saved, offer_cycles_left: 3).outcome.total == 30
+  expect advice_for(comparison, current: 0, saved: saved, offer_cycles_left: 3) == :stay
+  expect staying_on(comparison, current: 0, saved, offer_cycles_left: 2) fails TotalTooLarge {
+    plan: 0,
+  }
 }
 
 test "savings that stop with the offer aren't advised just like savings that last" {
   stopping = compare([welcome(), flat()], months: 3)
   lasting = compare([Plan { ..welcome(), monthly_fee: 22 }, flat()], months: 3)
-  expect stopping.advise(1, 0, :in_total(0), [], 0) != lasting.advise(1, 0, :in_total(0), [], 0)
+  expect advice_for(stopping, current: 1) != advice_for(lasting, current: 1)
 }
 
 test "savings are temporary if the new plan's usual fee is even a cent more, however large" {
   plan = Plan { ..welcome(), monthly_fee: each(30, 22.01, most) }
-  expect compare([plan, flat()], months: 3).advise(1, 0, :in_total(0), [], 0)
-    == :switch(0, 36, is_temporary: true)
+  expect advice_for(compare([plan, flat()], months: 3), current: 1)
+    == :switch(plan: 0, savings: 36, is_temporary: true)
 }
 
 test "savings aren't temporary at the same usual fee, or for a joining or leaving fee" {
   same = compare([Plan { ..welcome(), monthly_fee: 22 }, flat()], months: 3)
-  expect same.advise(1, 0, :in_total(0), [], 0) == :switch(0, 36, is_temporary: false)
-  expect same.advise(1, 10, :in_total(0), [], 0) == :switch(0, 26, is_temporary: false)
+  expect advice_for(same, current: 1) == :switch(plan: 0, savings: 36, is_temporary: false)
+  expect advice_for(same, current: 1, leaving_fee: 10)
+    == :switch(plan: 0, savings: 26, is_temporary: false)
 
   lower = compare([Plan { ..welcome(), monthly_fee: 20, joining_fee: 10 }, flat()], months: 3)
-  expect lower.advise(1, 0, :in_total(0), [], 0) == :switch(0, 26, is_temporary: false)
+  expect advice_for(lower, current: 1) == :switch(plan: 0, savings: 26, is_temporary: false)
 }
 
 test "the current plan counts at its usual fee too, even one that's too large to bill" {
   dear_start = compare([welcome(40), flat(32)], months: 6)
-  expect dear_start.advise(0, 0, :in_total(0), [], 3) == :switch(1, 18, is_temporary: true)
+  expect advice_for(dear_start, current: 0, offer_cycles_left: 3)
+    == :switch(plan: 1, savings: 18, is_temporary: true)
 
   dear_end = compare([Plan { ..welcome(), monthly_fee: most }, flat(9)], months: 3)
-  expect dear_end.advise(0, 0, :in_total(0), [], 3) == :switch(1, 3, is_temporary: false)
+  expect advice_for(dear_end, current: 0, offer_cycles_left: 3)
+    == :switch(plan: 1, savings: 3, is_temporary: false)
 }
 
 test "saved data counts for staying in whether savings are temporary" {
@@ -259,6 +292,7 @@ test "saved data counts for staying in whether savings are temporary" {
   other = Plan { ..welcome(), monthly_fee: 25, data: :up_to(20 * gigabyte) }
   comparison = compare([own, other], months: 6, usage: [data_on("2026-01-10", 15 * gigabyte)])
   saved = [saved_until("2026-01-31", 5 * gigabyte)]
-  expect comparison.advise(0, 0, :in_total(0), saved, 0) == :switch(1, 15, is_temporary: true)
-  expect comparison.advise(0, 0, :in_total(0), [], 0) == :switch(1, 65, is_temporary: false)
+  expect advice_for(comparison, current: 0, saved: saved)
+    == :switch(plan: 1, savings: 15, is_temporary: true)
+  expect advice_for(comparison, current: 0) == :switch(plan: 1, savings: 65, is_temporary: false)
 }

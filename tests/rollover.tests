@@ -16,10 +16,11 @@ fn monthly(plan: Plan, amounts: [u32]) -> List<Bill> {
 test "saved data works on its last day, and not on the next" {
   plan = saving(Rollover { cycles: 2, order: :allowance_first })
   before = [data_on("2026-01-01", 70), data_on("2026-02-01", 100)]
-  in_time = bills_for(plan, 4, before + [data_on("2026-03-31", 130)])
+  in_time = bills_for(plan, months: 4, before + [data_on("2026-03-31", 130)])
   expect in_time[2].data == DataUse { from_allowance: 100, from_saved: 30 }
 
-  late = bills_for(plan, 4, before + [data_on("2026-03-31", 100), data_on("2026-04-01", 130)])
+  late =
+    bills_for(plan, months: 4, before + [data_on("2026-03-31", 100), data_on("2026-04-01", 130)])
   expect late[2].saved == SavedData { expired: 30 }
   expect late[3].data == DataUse { from_allowance: 100, slowed: 30 }
 }

@@ -1,8 +1,9 @@
 // Histories whose records stop before their last cycle does.
 
 import planfit { Catalog, History, Plan, TopUp, Usage, gigabyte }
+import time
 import ./dates { date }
-import ./helpers { data_on }
+import ./helpers { advice_for, data_on, history_from }
 
 // A gigabyte on each day from April 1 to this one.
 fn daily_until(last_day: Str) -> List<Usage> {
@@ -10,7 +11,16 @@ fn daily_until(last_day: Str) -> List<Usage> {
 }
 
 fn april(usage: [Usage], covered_through: Str) -> History {
-  History.new(date("2026-04-01"), 1, usage, 1, date(covered_through))
+  history_from(date("2026-04-01"), months: 1, usage, covered_through: date(covered_through))
+}
+
+fn from_january_31(
+  covered_through: Str,
+  months: Int = 1,
+  usage: [Usage] = [],
+  billing_day: time.Day = 31,
+) -> History {
+  history_from(date("2026-01-31"), months, usage, billing_day, date(covered_through))
 }
 
 test "records that stop on April 10 aren't billed as all of April" {
@@ -29,28 +39,26 @@ test "records that cover April are billed the same, however far past it they go"
   ])
 
   covered_through = each("2026-04-30", "2026-12-31")
-  light = catalog.replay(april(daily_until("2026-04-10"), covered_through), 1)
-  expect light.advise(0, 0, :in_total(0), [], 0) == :switch(1, 25, false)
+  light = catalog.replay(april(daily_until("2026-04-10"), covered_through), lines: 1)
+  expect advice_for(light, current: 0) == :switch(plan: 1, savings: 25, is_temporary: false)
 
-  heavy = catalog.replay(april(daily_until("2026-04-30"), covered_through), 1)
+  heavy = catalog.replay(april(daily_until("2026-04-30"), covered_through), lines: 1)
   expect heavy.outcomes[1].total == 220
-  expect heavy.advise(0, 0, :in_total(0), [], 0) == :stay
+  expect advice_for(heavy, current: 0) == :stay
 }
 
 test "a cycle that's billed on the 31st is over on February 27" {
-  first_day = date("2026-01-31")
-  expect History.new(first_day, 1, [], 31, date("2026-02-26")) fails :unfinished_cycle
-  expect History.new(first_day, 1, [], 31, date("2026-02-27")) succeeds
+  expect from_january_31(covered_through: "2026-02-26") fails :unfinished_cycle
+  expect from_january_31(covered_through: "2026-02-27") succeeds
 }
 
 test "every other refusal comes first" {
-  first_day = date("2026-01-31")
-  early = date("2026-02-26")
+  early = "2026-02-26"
   stray = [data_on("2026-01-30", 1)]
   heavy = [data_on("2026-02-01", u32.max_value()), data_on("2026-02-01", 1)]
-  expect History.new(first_day, 1, stray, 31, early) fails :outside_cycles(0)
-  expect History.new(first_day, 1, heavy, 31, early) fails :too_much_use(1)
-  expect History.new(first_day, 1, [], 30, early) fails :not_a_billing_day
-  expect History.new(first_day, 0, [], 31, early) fails :no_cycles
-  expect History.new(first_day, 120_000, [], 31, early) fails :past_year_9999
+  expect from_january_31(early, usage: stray) fails :outside_cycles(0)
+  expect from_january_31(early, usage: heavy) fails :too_much_use(1)
+  expect from_january_31(early, billing_day: 30) fails :not_a_billing_day
+  expect from_january_31(early, months: 0) fails :no_cycles
+  expect from_january_31(early, months: 120_000) fails :past_year_9999
 }
