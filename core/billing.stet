@@ -17,6 +17,7 @@ import ./model { Draw, Run, Shortfall, Trip, are_in_order, cycle_at, over }
 import ./outcome { Counts, Outcome, is_outcome_of }
 import ./plan { Plan }
 import ./rules
+import ./schedule { max_cycles }
 import ./terms { RoamingTerms, Terms, plenty }
 import ./units { Kilobytes, LineCount, Price, excess }
 
@@ -33,7 +34,7 @@ type Bank {
 }
 
 inline fn Bank.holding(brought: [Kilobytes]) -> Bank {
-  proved require brought.size <= history.max_cycles
+  proved require brought.size <= max_cycles
 
   balance = brought.sum(amount => Int(amount))
   Bank { balance, in_date: balance }
@@ -288,7 +289,7 @@ pub simd fn count(terms: Terms, cycles: [Cycle], brought: [Kilobytes]) -> Counts
   proved require model.can_bring(terms, brought)
 
   spec run = Run { terms, cycles, brought }
-  proved require are_in_order(cycles), cycles.size <= history.max_cycles
+  proved require are_in_order(cycles), cycles.size <= max_cycles
   claim result.are_of(run)
   claim never panics
 
@@ -348,7 +349,7 @@ inline fn count_abroad(roaming: RoamingTerms, abroad: Abroad, edit counts: Count
   proved require max(
     max(counts.daily_fees, counts.travel_top_ups),
     max(counts.minutes_abroad, counts.texts_abroad),
-  ) <= history.max_cycles * plenty
+  ) <= max_cycles * plenty
   claim counts.charged() == before.charged().plus(model.trip_on(roaming, abroad))
 
   aside = set_aside(roaming, abroad)

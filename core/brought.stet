@@ -4,10 +4,10 @@ part proofs/brought
 
 import time { Date }
 import ./billing
-import ./history { Schedule, cycle_of, ends_cycle, max_cycles }
 import ./model { Run }
 import ./plan { Plan }
 import ./rules
+import ./schedule { Schedule, cycle_of, ends_cycle }
 import ./terms { Terms }
 import ./units { Kilobytes }
 

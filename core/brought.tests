@@ -1,6 +1,7 @@
 import ../tests/dates { date }
 import ../tests/helpers { history_from, saved_until }
 import ./plan { Limit, Rollover }
+import ./schedule { max_cycles }
 
 const most = u32.max_value()
 

@@ -5,12 +5,10 @@ part proofs/abroad, proofs/calendar, proofs/days, proofs/totals
 
 import masks
 import time { Date }
+import ./schedule { Schedule, cycle_of, ends_cycle, is_span, max_cycles, month_number, start_day }
 import ./units { Kilobytes, LineNumber, excess }
 
 pub const max_cycle_days = 31
-
-// That's every month that a Date can be in.
-pub const max_cycles = 120_000
 
 // One record of use, such as a call, a data session or a line's total for a day. It holds at most
 // one day's use, since a longer total would hide slow days and day passes.
@@ -138,35 +136,6 @@ spec fn Calendar.has_days_of(self, cycle: Cycle, usage: [Usage]) -> Bool {
 
 spec fn data_on(usage: [Usage], date: Date) -> Int {
   usage.sum(record => if record.date == date { record.data } else { 0 })
-}
-
-// When a household's cycles start. The first day doesn't always tell the billing day, since a cycle
-// starts on the last day of a month that's too short for it.
-pub data Schedule { first_day: Date, billing_day: time.Day }
-
-// Returns the cycle whose last day is `date`, counted from 0. Cycles go on past a history's end.
-pub fn Schedule.cycle_ending_on(self, date: Date) -> Size? {
-  spec n = cycle_of(self, date)
-  claim (result is not none) == (n >= 0 and ends_cycle(self, n, date))
-  claim if result is some(cycle) { cycle == n < max_cycles }
-
-  months = (date.year - @first_day.year) * 12 + date.month - @first_day.month
-  if @billing_day == 1 {
-    if date.day == time.days_in_month(date.year, date.month) { Size.of(months) } else { none }
-  } else {
-    if date.day + 1 == date.with_day(@billing_day).day { Size.of(months - 1) } else { none }
-  }
-}
-
-// The day of `date`'s month on which a cycle starts.
-spec fn start_day(schedule: Schedule, date: Date) -> Int {
-  min(schedule.billing_day, time.month_length(date.year, date.month))
-}
-
-// Which of a schedule's cycles a date is in, counted from 0.
-pub spec fn cycle_of(schedule: Schedule, date: Date) -> Int {
-  months = month_number(date) - month_number(schedule.first_day)
-  if date.day < start_day(schedule, date) { months - 1 } else { months }
 }
 
 // Claims number the three kinds of use as slots do: data, minutes and then texts.

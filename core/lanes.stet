@@ -10,11 +10,12 @@ part proofs/lane_trips, proofs/lane_walk
 import masks
 import ./blocks { Block, DayRow, Days, Rows, block_days, block_size, no_rows }
 import ./day_bits
-import ./history { Abroad, Cycle, max_cycle_days, max_cycles }
+import ./history { Abroad, Cycle, max_cycle_days }
 import ./model { Charged, Run, Shortfall, Tally, are_in_order, cycle_at, over }
 import ./outcome { Counts, Outcome, is_outcome_of }
 import ./palette { Palettes, Picks }
 import ./rows { Row, width, zeros }
+import ./schedule { max_cycles }
 import ./terms { RoamingTerms, Terms, plenty }
 import ./units { LineCount, Money, Price, excess }
 

@@ -7,7 +7,8 @@ part proofs/bank, proofs/offers, proofs/short_days, proofs/sums
 
 import time { Date }
 import ./day_bits
-import ./history { Abroad, Cycle, max_cycle_days, max_cycles }
+import ./history { Abroad, Cycle, max_cycle_days }
+import ./schedule { max_cycles }
 import ./terms { BlockSize, RoamingTerms, Terms, plenty }
 import ./units { Kilobytes, Price }
 

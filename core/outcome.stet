@@ -1,7 +1,7 @@
 // What a plan would have come to over the whole history.
 
-import ./history { max_cycles }
 import ./model { Charged, Run, monthly_cents }
+import ./schedule { max_cycles }
 import ./terms { Terms }
 import ./units { LineCount, Money, Price }
 

@@ -2,8 +2,6 @@
 
 part of history
 
-spec fn month_number(date: Date) -> Int { date.year * 12 + date.month }
-
 // The days that a cycle has in the month that it starts in. The slots after those have no dates.
 spec fn days_before_gap(first: Date) -> Int {
   time.month_length(first.year, first.month) - first.day + 1
@@ -30,22 +28,6 @@ spec fn days_before_slot(first: Date, slot: Int) -> Int {
 spec fn Cycle.slot_count(self) -> Int { slot_of(@last_day) - slot_of(@first_day) + 1 }
 
 spec fn Cycle.day_count(self) -> Int { days_before_slot(@first_day, @slot_count()) }
-
-// Whether cycle `n` of a schedule runs from `first` to `last`.
-spec fn is_span(schedule: Schedule, n: Int, first: Date, last: Date) -> Bool {
-  month_number(first) == month_number(schedule.first_day) + n
-    and first.day == start_day(schedule, first)
-    and ends_cycle(schedule, n, last)
-}
-
-pub spec fn ends_cycle(schedule: Schedule, n: Int, last: Date) -> Bool {
-  months = month_number(last) - month_number(schedule.first_day)
-  if schedule.billing_day == 1 {
-    months == n and last.day == time.month_length(last.year, last.month)
-  } else {
-    months == n + 1 and last.day == start_day(schedule, last) - 1
-  }
-}
 
 spec fn are_months(schedule: Schedule, cycles: [Cycle]) -> Bool {
   every n, cycle in cycles { is_span(schedule, n, cycle.first_day, cycle.last_day) }

@@ -18,7 +18,7 @@ pub proof fn bills_keep_the_rules(
   lines: Int,
 ) {
   require run.terms.are_of(plan), are_in_order(run.cycles), are_itemized(all, run, lines)
-  require all.size <= history.max_cycles, starts_with(run, saved)
+  require all.size <= max_cycles, starts_with(run, saved)
   claim every n in 0..all.size {
     rules.hold_for_bill(plan, saved, all, n, run.cycles[n], lines)
   } by {
@@ -31,7 +31,7 @@ pub proof fn bills_keep_the_rules(
 
 proof fn bill_keeps_the_rules(plan: Plan, all: [Bill], run: Run, lines: Int, n: Int) {
   require run.terms.are_of(plan), are_in_order(run.cycles), are_itemized(all, run, lines)
-  require 0 <= n < all.size <= history.max_cycles
+  require 0 <= n < all.size <= max_cycles
 
   spec opening = run.draw(n - 1).balance
   claim rules.assigns_each_unit_once(all[n], run.cycles[n])

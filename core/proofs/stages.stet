@@ -8,7 +8,7 @@ type Job = ProofOnly<Billing>
 
 spec fn Billing.is_for(self, terms: Terms) -> Bool {
   @run.terms == terms
-    and @run.cycles.size <= history.max_cycles
+    and @run.cycles.size <= max_cycles
     and are_in_order(@run.cycles)
     and @lines >= 1
     and every n in 0..@run.cycles.size { @run.cents_in_cycle(n, @lines) <= Int.max_value() }
