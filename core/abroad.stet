@@ -15,76 +15,8 @@ pub data Abroad {
   days: u32 = 0,
 }
 
-spec fn from_abroad(usage: [Usage]) -> [Usage] {
-  usage.filter(record => record.line_abroad is not none)
-}
-
-pub spec fn Usage.is_use_abroad(self) -> Bool {
-  @line_abroad is not none and @data + @minutes + @texts > 0
-}
-
-// Whether one of the records is use abroad by this line, on this date.
-spec fn is_line_day(usage: [Usage], line: LineNumber?, date: Date) -> Bool {
-  any record in usage {
-    record.is_use_abroad() and record.line_abroad == line and record.date == date
-  }
-}
-
-// How many records from `first` to `last` are the first use abroad of their line and date.
-pub spec fn line_days_between(usage: [Usage], first: Date, last: Date) -> Int {
-  claim result >= 0
-
-  record = usage.last() else return 0
-  earlier = usage[..usage.size - 1]
-  is_first = record.is_use_abroad() and not is_line_day(earlier, record.line_abroad, record.date)
-  line_days_between(earlier, first, last) + Int(is_first and first <= record.date <= last)
-}
-
-spec fn Abroad.amount(self, kind: Int) -> Int {
-  if kind == 0 { @data } else if kind == 1 { @minutes } else { @texts }
-}
-
-// The data that was used abroad on a busy day. Past the busy days, it's 0.
-pub spec fn Abroad.used_on(self, day: Int) -> Int {
-  if 0 <= day < max_cycle_days { @data_after[day + 1] - @data_after[day] } else { 0 }
-}
-
-// Whether each of a cycle's busy days has the data abroad that's dated on it.
-spec fn Calendar.has_days_abroad_of(self, cycle: Cycle, marked: [Usage]) -> Bool {
-  @has_dates_for(cycle) and every day in 0..max_cycle_days {
-    if cycle.is_busy(day) {
-      cycle.abroad.used_on(day) == data_on(marked, @date_of(cycle, day))
-    }
-  }
-}
-
 // That's every line on each of a cycle's slots.
 pub const max_line_days = 32 * max_cycle_slots
-
-// Whether a cycle's use abroad is part of its use, in all and in any run of its days.
-pub spec fn Cycle.holds_abroad(self) -> Bool {
-  @abroad.data <= @data
-    and @abroad.minutes <= @minutes
-    and @abroad.texts <= @texts
-    and @abroad.line_days <= max_line_days
-    and (@abroad.line_days > 0 or @abroad.data + @abroad.minutes + @abroad.texts == 0)
-    and (@abroad.days == 0) == (@abroad.data == 0)
-    and @holds_days_abroad()
-}
-
-pub spec fn Cycle.holds_days_abroad(self) -> Bool {
-  opaque
-
-  after = @abroad.data_after
-  after[0] == 0
-    and after[max_cycle_days] == @abroad.data
-    and (every high in 0..max_cycle_days + 1 {
-      every low in 0..high {
-        0 <= after[high] - after[low] <= @data_after[high] - @data_after[low]
-      }
-    })
-    and every day in 0..32 { has_bit32(@abroad.days, day) == (@abroad.used_on(day) > 0) }
-}
 
 // Each date's use abroad, and the lines that had any, with bit n for line n + 1.
 type SlotsAbroad { slots: List<Slot>, lines: List<u32> }
@@ -156,12 +88,4 @@ simd fn Cycle.fill_abroad(edit self, all: [Slot], slots: [Slot], lines: [u32]) {
   @abroad = abroad
   prove every day in 0..max_cycle_days { 0 <= @abroad.used_on(day) <= @used_on(day) }
   proof days_abroad_are_held(self)
-}
-
-// The data that was used after a busy day, leaving out the last `past` kilobytes abroad.
-pub inline fn Cycle.as_home_after(self, day: Size, past: Kilobytes) -> Kilobytes {
-  require day <= max_cycle_days
-  proved require @holds_abroad()
-
-  @data_after[day] - min(@abroad.data_after[day], past)
 }
