@@ -2,7 +2,7 @@
 // passes in and gets back, and why a history is refused.
 
 part abroad, calendar, history_specs, lookups, slots
-part proofs/abroad, proofs/calendar, proofs/days, proofs/totals
+part proofs/abroad, proofs/calendar, proofs/days, proofs/filled, proofs/totals
 
 import masks
 import time { Date }
@@ -62,127 +62,49 @@ pub fn History.new(
   covered_through: Date,
 ) -> History fails HistoryError {
   spec billed = Schedule { first_day, billing_day }
-
-  // No use is lost, or counted twice.
-  claim if succeeds {
-    result.calendar.cycles.sum(cycle => cycle.data) == usage.sum(record => record.data)
-      and result.calendar.cycles.sum(cycle => cycle.minutes) == usage.sum(record => record.minutes)
-      and result.calendar.cycles.sum(cycle => cycle.texts) == usage.sum(record => record.texts)
-  }
-
-  // Each cycle is a billing month, and has the use that's dated in it.
-  claim if succeeds {
-    result.calendar.cycles.size == cycle_count
-      and result.calendar.schedule == billed
-      and are_months(billed, result.calendar.cycles)
-      and every n, cycle in result.calendar.cycles {
-        every kind in 0..kinds { cycle.amount(kind) == used_in_cycle(usage, kind, billed, n) }
-      }
-  }
-
-  // Each kilobyte is on its own day.
-  claim if succeeds {
-    every cycle in result.calendar.cycles { result.calendar.value.has_days_of(cycle, usage) }
-  }
-
-  // The same goes for the part that was abroad, where each line counts once for each day.
-  claim if succeeds {
-    marked = from_abroad(usage)
-    every n, cycle in result.calendar.cycles {
-      (every kind in 0..kinds {
-        cycle.abroad.amount(kind) == used_in_cycle(marked, kind, billed, n)
-      })
-        and cycle.abroad.line_days == line_days_between(usage, cycle.first_day, cycle.last_day)
-        and result.calendar.value.has_days_abroad_of(cycle, marked)
-    }
-  }
-
-  claim if succeeds {
-    result.was_abroad() == any record in usage { record.is_use_abroad() }
-  }
-
-  // No cycle ends after the records do.
+  claim if succeeds { result.is_of(usage, billed, cycle_count) }
   claim if succeeds {
     every cycle in result.calendar.cycles { cycle.last_day <= covered_through }
   }
 
   // No history is refused without cause, and an unfinished cycle is the last reason that's given.
-  spec is_well_formed = cycle_count > 0
-    and first_day.day == start_day(billed, first_day)
-    and first_day.plus_months(cycle_count) is not none
-    and fits(usage, billed, cycle_count)
-  spec is_over = cycle_of(billed, covered_through) >= cycle_count
-    or ends_cycle(billed, cycle_count - 1, covered_through)
-  claim succeeds == (is_well_formed and is_over)
-  claim (fails HistoryError.unfinished_cycle) == (is_well_formed and not is_over)
+  spec is_valid = is_well_formed(usage, billed, cycle_count)
+  spec is_over = are_over(billed, cycle_count, covered_through)
+  claim succeeds == (is_valid and is_over)
+  claim (fails HistoryError.unfinished_cycle) == (is_valid and not is_over)
 
   schedule = Schedule { first_day, billing_day }
-  if first_day != first_day.with_day(schedule.billing_day) { fail HistoryError.not_a_billing_day }
+  if first_day != first_day.with_day(billing_day) { fail HistoryError.not_a_billing_day }
 
   var calendar = empty_calendar(schedule, cycle_count, usage)
-  if not fill(edit calendar.cycles, usage, proof_only(schedule)) {
-    fail first_fault(calendar.cycles, usage, proof_only(schedule))
-      else panic("only a record can be at fault")
-  }
-
-  // A slot that overflowed looks like one that's exactly full, so only the records can tell.
-  if calendar.cycles.any(Cycle.is_full)
-      and first_fault(calendar.cycles, usage, proof_only(schedule)) is some(fault) {
-    fail fault
-  }
-
+  fill_or_refuse(edit calendar.cycles, usage, proof_only(schedule))
   if calendar.cycles[cycle_count - 1].last_day > covered_through {
     fail HistoryError.unfinished_cycle
   }
 
   calendar.was_abroad = calendar.cycles.any(cycle => cycle.abroad.line_days > 0)
-  proof {
-    prove fits(usage, schedule, cycle_count)
-    prove every n, cycle in calendar.cycles { cycle.is_listed_in(calendar.dates) }
-    prove every n, cycle in calendar.cycles { calendar.has_days_of(cycle, usage) } by {
-      slots_are_days(calendar, usage, schedule, n, cycle)
-    }
+  proof calendar_is_of_usage(calendar, usage)
+  History { calendar: Frozen.of(calendar) }
+}
 
-    prove every kind in 0..kinds {
-      calendar.cycles.sum(cycle => cycle.amount(kind)) == usage.sum(record => record.amount(kind))
-    } by {
-      cycles_add_up(calendar.cycles, schedule, usage, kind)
-    }
+// Puts the usage in the cycles, or fails for the first record that doesn't go in.
+inline fn fill_or_refuse(edit cycles: [Cycle], usage: [Usage], schedule: ProofOnly<Schedule>)
+    fails HistoryError {
+  require cycles.size > 0
+  proved require are_months(schedule, cycles), every cycle in cycles { cycle.abroad == Abroad {} }
+  claim cycles.size == old cycles.size
+  claim every n, cycle in cycles { cycle.has_dates_of((old cycles)[n]) }
+  claim succeeds == fits(usage, schedule, cycles.size), not (fails HistoryError.unfinished_cycle)
+  claim if succeeds { are_filled(cycles, schedule, usage) }
 
-    prove every n, cycle in calendar.cycles {
-      (every kind in 0..kinds {
-        cycle.abroad.amount(kind) == used_in_cycle(from_abroad(usage), kind, schedule, n)
-      }) and calendar.has_days_abroad_of(cycle, from_abroad(usage))
-    } by {
-      slots_abroad_are_days(calendar, usage, schedule, n, cycle)
-    }
-
-    prove every n, cycle in calendar.cycles {
-      cycle.abroad.line_days == line_days_between(usage, cycle.first_day, cycle.last_day)
-    } by {
-      only_marked_records_count(usage, cycle.first_day, cycle.last_day)
-    }
-
-    prove every n, cycle in calendar.cycles {
-      (cycle.abroad.line_days > 0) == any record in usage {
-        record.is_use_abroad() and cycle_of(schedule, record.date) == n
-      }
-    } by {
-      any_use_is_a_line_day(usage, schedule, n, cycle.first_day, cycle.last_day)
-    }
-
-    prove every record in usage {
-      if record.is_use_abroad() {
-        calendar.cycles[cycle_of(schedule, record.date)].abroad.line_days > 0
-      }
-    }
-
-    prove calendar.cycles.sum(cycle => cycle.amount(0)) == usage.sum(record => record.amount(0))
-    prove calendar.cycles.sum(cycle => cycle.amount(1)) == usage.sum(record => record.amount(1))
-    prove calendar.cycles.sum(cycle => cycle.amount(2)) == usage.sum(record => record.amount(2))
+  if not fill(edit cycles, usage, schedule) {
+    fail first_fault(cycles, usage, schedule) else panic("only a record can be at fault")
   }
 
-  History { calendar: Frozen.of(calendar) }
+  // A slot that overflowed looks like one that's exactly full, so only the records can tell.
+  if cycles.any(Cycle.is_full) and first_fault(cycles, usage, schedule) is some(fault) {
+    fail fault
+  }
 }
 
 fn Cycle.is_full(self) -> Bool { max(@data, max(@minutes, @texts)) == u32.max_value() }

@@ -3,11 +3,71 @@
 
 part of history
 
-// Claims number the three kinds of use as slots do: data, minutes and then texts.
+// The three kinds of use, numbered by their places in a slot.
+const data_kind = 0
+const minute_kind = 1
+const text_kind = 2
 const kinds = 3
 
 // The most of each that a cycle can have.
 const most = u32.max_value()
+
+// What `History.new` promises about a history that it accepts.
+spec fn History.is_of(self, usage: [Usage], schedule: Schedule, cycle_count: Int) -> Bool {
+  calendar = @calendar.value
+  calendar.cycles.size == cycle_count
+    and calendar.schedule == schedule
+    and calendar.adds_up_to(usage)
+    and calendar.has_each_month_of(usage)
+    and calendar.has_each_day_of(usage)
+    and calendar.has_use_abroad_of(usage)
+}
+
+// No use is lost, or counted twice.
+spec fn Calendar.adds_up_to(self, usage: [Usage]) -> Bool {
+  @cycles.sum(cycle => cycle.data) == usage.sum(record => record.data)
+    and @cycles.sum(cycle => cycle.minutes) == usage.sum(record => record.minutes)
+    and @cycles.sum(cycle => cycle.texts) == usage.sum(record => record.texts)
+}
+
+// Each cycle is a billing month, and has the use that's dated in it.
+spec fn Calendar.has_each_month_of(self, usage: [Usage]) -> Bool {
+  are_months(@schedule, @cycles) and every n, cycle in @cycles {
+    every kind in 0..kinds {
+      cycle.amount(kind) == used_in_cycle(usage, kind, @schedule, n)
+    }
+  }
+}
+
+// Each kilobyte is on its own day.
+spec fn Calendar.has_each_day_of(self, usage: [Usage]) -> Bool {
+  every cycle in @cycles { @has_days_of(cycle, usage) }
+}
+
+// The same goes for the part that was abroad, where each line counts once for each day.
+spec fn Calendar.has_use_abroad_of(self, usage: [Usage]) -> Bool {
+  marked = from_abroad(usage)
+  @was_abroad == (any record in usage { record.is_use_abroad() }) and every n, cycle in @cycles {
+    (every kind in 0..kinds {
+      cycle.abroad.amount(kind) == used_in_cycle(marked, kind, @schedule, n)
+    })
+      and cycle.abroad.line_days == line_days_between(usage, cycle.first_day, cycle.last_day)
+      and @has_days_abroad_of(cycle, marked)
+  }
+}
+
+// Whether these make a history, given that its last cycle is over.
+spec fn is_well_formed(usage: [Usage], schedule: Schedule, cycle_count: Int) -> Bool {
+  cycle_count > 0
+    and schedule.first_day.day == start_day(schedule, schedule.first_day)
+    and schedule.first_day.plus_months(cycle_count) is not none
+    and fits(usage, schedule, cycle_count)
+}
+
+// Whether the first `cycle_count` cycles have all ended by the end of `day`.
+spec fn are_over(schedule: Schedule, cycle_count: Int, day: Date) -> Bool {
+  cycle_of(schedule, day) >= cycle_count or ends_cycle(schedule, cycle_count - 1, day)
+}
 
 pub spec fn History.was_abroad(self) -> Bool { @calendar.value.was_abroad }
 
