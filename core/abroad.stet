@@ -70,16 +70,16 @@ simd fn Cycle.fill_abroad(edit self, all: [Slot], slots: [Slot], lines: [u32]) {
     invariant if busy == 0 { abroad.data == 0 } else { abroad.data_after[0] == 0 }
     invariant every day in 0..busy {
       next = if day + 1 == busy { abroad.data } else { abroad.data_after[day + 1] }
-      next == abroad.data_after[day] + slots[later[day]][0]
+      next == abroad.data_after[day] + slots[later[day]][data_kind]
     }
 
     proof busy_slots_only_grow(all, at)
     prove every kind in 0..kinds { slot_total(slots[at..], kind) <= slot_total(slots, kind) }
     abroad.data_after[busy] = abroad.data
-    abroad.data += slot[0]
-    abroad.minutes += slot[1]
-    abroad.texts += slot[2]
-    busy += Int(all[at][0] > 0)
+    abroad.data += slot[data_kind]
+    abroad.minutes += slot[minute_kind]
+    abroad.texts += slot[text_kind]
+    busy += Int(all[at][data_kind] > 0)
   }
 
   abroad.data_after[busy..].fill(abroad.data)

@@ -3,13 +3,7 @@
 
 part of history
 
-// The three kinds of use, numbered by their places in a slot.
-const data_kind = 0
-const minute_kind = 1
-const text_kind = 2
-const kinds = 3
-
-// The most of each that a cycle can have.
+// The most of each kind of use that a cycle can have.
 const most = u32.max_value()
 
 // What `History.new` promises about a history that it accepts.
@@ -133,11 +127,11 @@ spec fn data_on(usage: [Usage], date: Date) -> Int {
 }
 
 spec fn Usage.amount(self, kind: Int) -> Int {
-  if kind == 0 { @data } else if kind == 1 { @minutes } else { @texts }
+  if kind == data_kind { @data } else if kind == minute_kind { @minutes } else { @texts }
 }
 
 spec fn Cycle.amount(self, kind: Int) -> Int {
-  if kind == 0 { @data } else if kind == 1 { @minutes } else { @texts }
+  if kind == data_kind { @data } else if kind == minute_kind { @minutes } else { @texts }
 }
 
 spec fn used_in_cycle(usage: [Usage], kind: Int, schedule: Schedule, n: Int) -> Int {
@@ -184,7 +178,7 @@ pub spec fn line_days_between(usage: [Usage], first: Date, last: Date) -> Int {
 }
 
 spec fn Abroad.amount(self, kind: Int) -> Int {
-  if kind == 0 { @data } else if kind == 1 { @minutes } else { @texts }
+  if kind == data_kind { @data } else if kind == minute_kind { @minutes } else { @texts }
 }
 
 // The data that was used abroad on a busy day. Past the busy days, it's 0.

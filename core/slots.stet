@@ -12,6 +12,12 @@ const max_cycle_slots = 35
 // A date's data, minutes and texts. The fourth number only pads it to the size of a vector.
 type Slot = [u32; 4]
 
+// The three kinds of use, numbered by their places in a slot.
+const data_kind = 0
+const minute_kind = 1
+const text_kind = 2
+const kinds = 3
+
 // How many records ahead to ask for, since a household's are seldom in the cache.
 const lookahead = 144
 
@@ -152,9 +158,9 @@ inline fn Cycle.fill(edit self, slots: [Slot]) -> Bool {
     for k in 0..4 { totals[k] += slot[k] }
   }
 
-  @data = u32.of(totals[0]) else return false
-  @minutes = u32.of(totals[1]) else return false
-  @texts = u32.of(totals[2]) else return false
+  @data = u32.of(totals[data_kind]) else return false
+  @minutes = u32.of(totals[minute_kind]) else return false
+  @texts = u32.of(totals[text_kind]) else return false
 
   // An idle day is written too, and then written over, which saves a branch.
   @data_after.fill(@data)
@@ -163,11 +169,11 @@ inline fn Cycle.fill(edit self, slots: [Slot]) -> Bool {
     spec later = busy_slots(slots, at)
 
     invariant busy == later.size <= max_cycle_days
-    invariant after == slot_total(slots[at..], 0) <= @data
+    invariant after == slot_total(slots[at..], data_kind) <= @data
     invariant if busy == 0 { after == 0 } else { @data_after[0] == 0 }
     invariant every day in 0..busy {
       next = if day + 1 == busy { after } else { @data_after[day + 1] }
-      next == @data_after[day] + slots[later[day]][0]
+      next == @data_after[day] + slots[later[day]][data_kind]
     }
 
     invariant @data_after[busy] == after or @data_after[busy] == @data
@@ -175,8 +181,8 @@ inline fn Cycle.fill(edit self, slots: [Slot]) -> Bool {
 
     proof busy_slots_have_dates(slots, @first_day, at)
     @data_after[busy] = after
-    after += slot[0]
-    busy += Int(slot[0] > 0)
+    after += slot[data_kind]
+    busy += Int(slot[data_kind] > 0)
   }
 
   @number_busy_days(slots, busy)
@@ -211,6 +217,6 @@ inline fn Cycle.number_busy_days(edit self, slots: [Slot], count: Size) {
     invariant every day in 0..busy { @busy_days[day] == days_before_slot(@first_day, later[day]) }
 
     @busy_days[busy] = u8(if at < first_month_days + gap { at } else { at - gap })
-    busy += Int(slot[0] > 0)
+    busy += Int(slot[data_kind] > 0)
   }
 }

@@ -59,7 +59,7 @@ spec fn Cycle.has_slots_abroad(self, all: [Slot], slots: [Slot], lines: [u32]) -
   slots.size == all.size
     and @abroad.line_days == line_total(lines)
     and (every kind in 0..kinds { @abroad.amount(kind) == slot_total(slots, kind) })
-    and every day in 0..busy.size { @abroad.used_on(day) == slots[busy[day]][0] }
+    and every day in 0..busy.size { @abroad.used_on(day) == slots[busy[day]][data_kind] }
 }
 
 // Whether a cycle and its days have their use abroad, or else are full.
@@ -74,7 +74,7 @@ spec fn Cycle.is_filled_abroad(self, schedule: Schedule, n: Int, marked: [Usage]
     and every day in 0..max_cycle_days {
       slot = slot_of(@first_day) + slot_for_day(@first_day, @busy_days[day])
       if @is_busy(day) {
-        @abroad.used_on(day) == min(used_in_slots(marked, 0, slot, slot + 1), most)
+        @abroad.used_on(day) == min(used_in_slots(marked, data_kind, slot, slot + 1), most)
       }
     }
 }
@@ -300,8 +300,8 @@ proof fn cycle_abroad_adds_up(
 }
 
 proof fn slot_is_its_date(usage: [Usage], date: Date, schedule: Schedule) {
-  claim used_in_slots(usage, 0, slot_of(date), slot_of(date) + 1) == data_on(usage, date)
-  claim data_on(usage, date) <= used_in_cycle(usage, 0, schedule, cycle_of(schedule, date))
+  claim used_in_slots(usage, data_kind, slot_of(date), slot_of(date) + 1) == data_on(usage, date)
+  claim data_on(usage, date) <= used_in_cycle(usage, data_kind, schedule, cycle_of(schedule, date))
 
   if usage.size > 0 { slot_is_its_date(usage[..usage.size - 1], date, schedule) }
 }

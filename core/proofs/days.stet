@@ -6,12 +6,12 @@ part of history
 spec fn busy_slots(slots: [Slot], from: Int) -> [Int] {
   require 0 <= from <= slots.size
   decreases slots.size - from
-  claim every slot in result { from <= slot < slots.size and slots[slot][0] > 0 }
+  claim every slot in result { from <= slot < slots.size and slots[slot][data_kind] > 0 }
   claim every day in 1..result.size { result[day] < result[day - 1] }
 
   if from == slots.size { return [] }
   later = busy_slots(slots, from + 1)
-  if slots[from][0] > 0 { later + [from] } else { later }
+  if slots[from][data_kind] > 0 { later + [from] } else { later }
 }
 
 // Whether these could be the slots of a cycle that starts on `first`.
@@ -21,7 +21,7 @@ spec fn fit_a_cycle(slots: [Slot], first: Date) -> Bool {
       or slots.size > days_before_gap(first) + gap_size(first))
     and every at in 0..slots.size {
       if days_before_gap(first) <= at < days_before_gap(first) + gap_size(first) {
-        slots[at][0] == 0
+        slots[at][data_kind] == 0
       }
     }
 }
@@ -30,7 +30,7 @@ spec fn fit_a_cycle(slots: [Slot], first: Date) -> Bool {
 spec fn Cycle.has_busy_slots(self, slots: [Slot]) -> Bool {
   busy = busy_slots(slots, 0)
   busy.size <= max_cycle_days and @data_after[busy.size] == @data and every day in 0..busy.size {
-    @used_on(day) == slots[busy[day]][0]
+    @used_on(day) == slots[busy[day]][data_kind]
       and @busy_days[day] == days_before_slot(@first_day, busy[day])
   }
 }
@@ -42,7 +42,7 @@ spec fn Cycle.has_slots_of(self, usage: [Usage]) -> Bool {
     if @is_busy(day) {
       @busy_days[day] < @day_count()
         and (day == 0 or @busy_days[day] < @busy_days[day - 1])
-        and @used_on(day) == min(used_in_slots(usage, 0, slot, slot + 1), most)
+        and @used_on(day) == min(used_in_slots(usage, data_kind, slot, slot + 1), most)
     }
   }
 }
@@ -70,7 +70,7 @@ proof fn gap_is_empty(slots: [Slot], usage: [Usage], schedule: Schedule, n: Int,
 
   first = cycle.first_day
   prove every at in days_before_gap(first)..days_before_gap(first) + gap_size(first) {
-    used_in_slots(usage, 0, slot_of(first) + at, slot_of(first) + at + 1) == 0
+    used_in_slots(usage, data_kind, slot_of(first) + at, slot_of(first) + at + 1) == 0
   } by {
     nothing_is_dated_in_gap(usage, first, at)
   }
@@ -78,7 +78,7 @@ proof fn gap_is_empty(slots: [Slot], usage: [Usage], schedule: Schedule, n: Int,
 
 proof fn nothing_is_dated_in_gap(usage: [Usage], first: Date, at: Int) {
   require days_before_gap(first) <= at < days_before_gap(first) + gap_size(first)
-  claim used_in_slots(usage, 0, slot_of(first) + at, slot_of(first) + at + 1) == 0
+  claim used_in_slots(usage, data_kind, slot_of(first) + at, slot_of(first) + at + 1) == 0
 
   if usage.last() is some(record) { nothing_is_dated_in_gap(usage[..usage.size - 1], first, at) }
 }
@@ -100,7 +100,7 @@ proof fn slots_are_days(
   require is_span(schedule, n, cycle.first_day, cycle.last_day), cycle.is_listed_in(calendar.dates)
   require cycle.is_in_order(),
     cycle.has_slots_of(usage),
-    used_in_cycle(usage, 0, schedule, n) <= most
+    used_in_cycle(usage, data_kind, schedule, n) <= most
   claim calendar.has_dates_for(cycle), calendar.has_days_of(cycle, usage)
 
   prove calendar.has_dates_for(cycle)
