@@ -29,8 +29,9 @@ spec fn Comparison.meets_needs(self, plan: Int, outcome: Outcome, limit: SlowLim
     and (limit is not :in_total(all_cycles) or outcome.slow_days <= all_cycles)
 }
 
-// A household can't join the plan that it has. A newcomer has none.
-spec fn Comparison.is_on_offer(self, plan: Int, limit: SlowLimit, current: Size?) -> Bool {
+// A candidate is a plan that fits, and that the household could join. It can't join the plan that
+// it has, and a newcomer has none.
+spec fn Comparison.is_candidate(self, plan: Int, limit: SlowLimit, current: Size?) -> Bool {
   0 <= plan < @outcomes.size
     and (current is not some(own) or plan != own)
     and @meets_needs(plan, @outcomes[plan], limit)
@@ -62,9 +63,9 @@ spec fn Comparison.ranks_no_lower(self, plan: Size, other: Size) -> Bool {
   extra_cents > 0 or extra_cents == 0 and (extra_days > 0 or extra_days == 0 and plan <= other)
 }
 
-spec fn Comparison.is_best_offer(self, plan: Size, limit: SlowLimit, current: Size?) -> Bool {
-  @is_on_offer(plan, limit, current) and every other in 0..@outcomes.size {
-    if @is_on_offer(other, limit, current) { @ranks_no_lower(plan, other) }
+spec fn Comparison.is_best_candidate(self, plan: Size, limit: SlowLimit, current: Size?) -> Bool {
+  @is_candidate(plan, limit, current) and every other in 0..@outcomes.size {
+    if @is_candidate(other, limit, current) { @ranks_no_lower(plan, other) }
   }
 }
 
@@ -72,31 +73,32 @@ spec fn Comparison.is_best_offer(self, plan: Size, limit: SlowLimit, current: Si
 // fewer slow days in all, and then to the earliest.
 pub fn Comparison.cheapest(self, limit: SlowLimit) -> Size? {
   claim match result {
-    some(plan) => @is_best_offer(plan, limit, none)
-    none => every plan in 0..@outcomes.size { not @is_on_offer(plan, limit, none) }
+    some(plan) => @is_best_candidate(plan, limit, none)
+    none => every plan in 0..@outcomes.size { not @is_candidate(plan, limit, none) }
   }
 
-  @best_offer(limit, current: none)
+  @best_candidate(limit, current: none)
 }
 
-fn Comparison.best_offer(self, limit: SlowLimit, current: Size?) -> Size? {
+fn Comparison.best_candidate(self, limit: SlowLimit, current: Size?) -> Size? {
   claim match result {
-    some(plan) => @is_best_offer(plan, limit, current)
-    none => every plan in 0..@outcomes.size { not @is_on_offer(plan, limit, current) }
+    some(plan) => @is_best_candidate(plan, limit, current)
+    none => every plan in 0..@outcomes.size { not @is_candidate(plan, limit, current) }
   }
 
   var best: Size? = none, best_cost = u64.max_value()
   for plan, outcome in @outcomes {
     invariant match best {
       some(rival) => rival < plan
-        and @is_on_offer(rival, limit, current)
+        and @is_candidate(rival, limit, current)
         and best_cost == @cents_if_joined(rival)
       none => best_cost == u64.max_value()
     }
 
-    // No offer so far beats the best. The prover can find this by itself, but it explains the loop.
+    // No candidate so far beats the best. The prover finds this by itself, but it explains the
+    // loop.
     invariant every other in 0..plan {
-      if @is_on_offer(other, limit, current) {
+      if @is_candidate(other, limit, current) {
         best is some(rival) and @ranks_no_lower(rival, other)
       }
     }
@@ -131,13 +133,13 @@ pub fn Comparison.advise(
 
   // Nobody is told to make a switch that leaves them no better off, or too slow.
   claim if succeeds and result is :switch(plan, savings, _) {
-    plan != current and savings > 0 and @is_on_offer(plan, limit, none)
+    plan != current and savings > 0 and @is_candidate(plan, limit, none)
   }
 
   // Nobody misses a switch that would pay.
   claim if succeeds and @staying(current, saved, offer_cycles_left) returns stayed {
     every plan in 0..@outcomes.size {
-      if @is_on_offer(plan, limit, current) and @cents_saved(plan, stayed, leaving_fee) > 0 {
+      if @is_candidate(plan, limit, current) and @cents_saved(plan, stayed, leaving_fee) > 0 {
         result is :switch(_, _, _)
       }
     }
@@ -146,20 +148,20 @@ pub fn Comparison.advise(
   claim if succeeds and @staying(current, saved, offer_cycles_left) returns stayed {
     can_stay = @meets_needs(current, stayed.outcome, limit)
     match result {
-      :switch(plan, savings, is_temporary) => @is_best_offer(plan, limit, current)
+      :switch(plan, savings, is_temporary) => @is_best_candidate(plan, limit, current)
         and savings.units == @cents_saved(plan, stayed, leaving_fee)
         and is_temporary
           == (@cents_without_offer(@given[plan], @outcomes[plan])
             > @cents_without_offer(stayed.plan, stayed.outcome))
       :stay => can_stay
-      :no_saving(plan) => not can_stay and @is_best_offer(plan, limit, current)
+      :no_saving(plan) => not can_stay and @is_best_candidate(plan, limit, current)
       :nothing_fits => not can_stay
-        and every plan in 0..@outcomes.size { not @is_on_offer(plan, limit, current) }
+        and every plan in 0..@outcomes.size { not @is_candidate(plan, limit, current) }
     }
   }
 
   staying = @staying(current, saved, offer_cycles_left)
-  best = @best_offer(limit, current)
+  best = @best_candidate(limit, current)
   if best is some(plan) {
     cents_saved = i128(staying.outcome.total.units) - leaving_fee.units - @joining_cost(plan)
     if cents_saved > 0 {

@@ -162,24 +162,24 @@ test "so does advice for a household that goes abroad" (scale: Scale, _run: u32)
 fn expect_plain_advice(case: Case, scale: Scale) {
   comparison = case.replay()
   cycles = case.plain_cycles()
-  offers =
-    case.plans.map(plan => plain.Offer { plan, bills: plain.bills(plan, case.lines, cycles) })
+  catalog =
+    case.plans.map(plan => plain.BilledPlan { plan, bills: plain.bills(plan, case.lines, cycles) })
   last_days = case.last_days()
   for current, own in case.plans {
     saved = any_saved(own, last_days, scale.most)
     cycles_left = any_cycles_left(own)
-    staying = plain.Offer {
+    staying = plain.BilledPlan {
       plan: own,
       bills: plain.staying_bills(own, case.lines, cycles, saved, cycles_left),
     }
 
     limit =
       any_slow_limit(sim.one_of([sim.one_of(comparison.outcomes), plain.outcome(staying.bills)]))
-    expect comparison.cheapest(limit) == plain.cheapest(offers, case.lines, limit)
+    expect comparison.cheapest(limit) == plain.cheapest(catalog, case.lines, limit)
 
     leaving_fee = sim.one_of([any_price(), 0])
     advice = comparison.advise(current, leaving_fee, limit, saved, cycles_left)
-    expect advice == plain.advice(offers, case.lines, current, staying, leaving_fee, limit)
+    expect advice == plain.advice(catalog, case.lines, current, staying, leaving_fee, limit)
     :switch(plan, _, is_temporary) = advice else continue
 
     // The savings are temporary just if the new plan would be dearer had there been no offers.

@@ -130,45 +130,50 @@ pub fn outcome(all: [Bill]) -> Outcome {
 }
 
 // One plan, with the bills that a household would have had on it.
-pub data Offer { plan: Plan, bills: List<Bill> }
+pub data BilledPlan { plan: Plan, bills: List<Bill> }
 
-pub fn cheapest(offers: [Offer], lines: Int, limit: SlowLimit, except: Size? = none) -> Size? {
+pub fn cheapest(
+  catalog: [BilledPlan],
+  lines: Int,
+  limit: SlowLimit,
+  except: Size? = none,
+) -> Size? {
   var open = List<Size>()
-  for at, offer in offers {
-    if except != at and not offer.plan.is_closed and offer.fits(lines, limit) { open.push(at) }
+  for at, billed in catalog {
+    if except != at and not billed.plan.is_closed and billed.fits(lines, limit) { open.push(at) }
   }
 
   open.sort_by(at => {
-    (offers[at].total() + offers[at].plan.joining_fee, outcome(offers[at].bills).slow_days, at)
+    (catalog[at].total() + catalog[at].plan.joining_fee, outcome(catalog[at].bills).slow_days, at)
   })
 
   try open.first()
 }
 
 pub fn advice(
-  offers: [Offer],
+  catalog: [BilledPlan],
   lines: Int,
   current: Size,
-  staying: Offer,
+  staying: BilledPlan,
   leaving_fee: Price,
   limit: SlowLimit,
 ) -> Advice {
   can_stay = staying.fits(lines, limit)
-  best = cheapest(offers, lines, limit, except: current)
+  best = cheapest(catalog, lines, limit, except: current)
     else return if can_stay { :stay } else { :nothing_fits }
-  cost = leaving_fee + offers[best].plan.joining_fee + offers[best].total()
-  is_temporary = offers[best].usual_total() > staying.usual_total()
+  cost = leaving_fee + catalog[best].plan.joining_fee + catalog[best].total()
+  is_temporary = catalog[best].usual_total() > staying.usual_total()
   if cost < staying.total() { return :switch(best, staying.total() - cost, is_temporary) }
   if can_stay { :stay } else { :no_saving(best) }
 }
 
-fn Offer.total(self) -> Price { outcome(@bills).total }
+fn BilledPlan.total(self) -> Price { outcome(@bills).total }
 
-fn Offer.usual_total(self) -> Price {
+fn BilledPlan.usual_total(self) -> Price {
   @bills.sum(item => item.total - item.monthly_fee + @plan.monthly_fee)
 }
 
-fn Offer.fits(self, lines: Int, limit: SlowLimit) -> Bool {
+fn BilledPlan.fits(self, lines: Int, limit: SlowLimit) -> Bool {
   is_served = @bills.all(item => {
     (item.data.not_served, item.minutes_not_served, item.texts_not_served) == (0, 0, 0)
   })
@@ -294,8 +299,8 @@ fn bill(
 }
 
 // Buys as few top-ups as bring what's left of them up to what's wanted, or as many as are allowed.
-fn buy(offer: TopUp?, wanted: Int, edit top_ups: Charge, edit left: Int) {
-  if offer is some(top_up) and wanted > left {
+fn buy(for_sale: TopUp?, wanted: Int, edit top_ups: Charge, edit left: Int) {
+  if for_sale is some(top_up) and wanted > left {
     needed = (wanted - left).ceil_div(top_up.data)
     bought = min(needed, amount_of(top_up.per_cycle) - top_ups.count)
     top_ups = charge(top_ups.count + bought, top_up.price)
