@@ -2,7 +2,7 @@
 // bills that it gets back. They use only what a caller can see, and don't rely on the outcomes.
 
 import time { Date }
-import ./core/billing { offer_is_added_back }
+import ./core/billing { discount_is_added_back }
 import ./core/history { line_days_between }
 import ./planfit { Bill, Catalog, History, LineCount, Plan, Price, SavedAmount, SlowLimit, Usage }
 
@@ -203,7 +203,7 @@ pub proof fn advice_is_borne_out_by_the_bills(
 }
 
 // What these bills would come to with the plan's usual monthly fee on each.
-spec fn cents_at_usual_fee(plan: Plan, bills: [Bill]) -> Int {
+spec fn cents_of_bills_at_usual_fee(plan: Plan, bills: [Bill]) -> Int {
   bills.sum(bill => bill.total.units - bill.monthly_fee.units + plan.monthly_fee.units)
 }
 
@@ -226,8 +226,8 @@ pub proof fn dearer_plans_come_with_a_warning(
         plan, _, is_temporary,
       ) {
     is_temporary
-      == (cents_at_usual_fee(plans[plan], comparison.bills(plan))
-        > cents_at_usual_fee(plans[current], staying.bills()))
+      == (cents_of_bills_at_usual_fee(plans[plan], comparison.bills(plan))
+        > cents_of_bills_at_usual_fee(plans[current], staying.bills()))
   }
 
   if Catalog.new(plans).replay(history, lines) returns comparison
@@ -235,8 +235,8 @@ pub proof fn dearer_plans_come_with_a_warning(
       and comparison.advise(current, leaving_fee, limit, saved, offer_cycles_left) returns :switch(
         plan, _, _,
       ) {
-    offer_is_added_back(plans[plan], comparison.bills(plan))
-    offer_is_added_back(plans[current].with_offer_left(offer_cycles_left), staying.bills())
+    discount_is_added_back(plans[plan], comparison.bills(plan))
+    discount_is_added_back(plans[current].with_offer_left(offer_cycles_left), staying.bills())
   }
 }
 

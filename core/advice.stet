@@ -50,8 +50,9 @@ spec fn Comparison.cents_saved(self, plan: Size, staying: Staying, leaving_fee: 
   staying.outcome.total.units - leaving_fee.units - @cents_if_joined(plan)
 }
 
-spec fn Comparison.cents_without_offer(self, plan: Plan, outcome: Outcome) -> Int {
-  outcome.total.units + rules.cents_off(plan, @calendar.value.cycles.size)
+// An outcome's total, with what the plan's offer took off it added back.
+spec fn Comparison.cents_before_discount(self, plan: Plan, outcome: Outcome) -> Int {
+  outcome.total.units + rules.discount_cents(plan, @calendar.value.cycles.size)
 }
 
 // Plans rank by their cost, then by their slow days, and then by their place in the catalog.
@@ -151,8 +152,8 @@ pub fn Comparison.advise(
       :switch(plan, savings, is_temporary) => @is_best_candidate(plan, limit, current)
         and savings.units == @cents_saved(plan, stayed, leaving_fee)
         and is_temporary
-          == (@cents_without_offer(@given[plan], @outcomes[plan])
-            > @cents_without_offer(stayed.plan, stayed.outcome))
+          == (@cents_before_discount(@given[plan], @outcomes[plan])
+            > @cents_before_discount(stayed.plan, stayed.outcome))
       :stay => can_stay
       :no_saving(plan) => not can_stay and @is_best_candidate(plan, limit, current)
       :nothing_fits => not can_stay
@@ -200,6 +201,6 @@ fn Comparison.is_usually_dearer(self, plan: Size, staying: Staying) -> Bool {
   require plan < @outcomes.size
 
   cycle_count = @calendar.cycles.size
-  cents_at_usual_fee(@outcomes[plan], @plans.value[plan], cycle_count)
-    > cents_at_usual_fee(staying.outcome, staying.terms, cycle_count)
+  repriced_cents(@outcomes[plan], @plans.value[plan], cycle_count, left: 0)
+    > repriced_cents(staying.outcome, staying.terms, cycle_count, left: 0)
 }

@@ -10,7 +10,7 @@ import ./brought {
 import ./history { Calendar, History }
 import ./lanes { Lanes }
 import ./model { Run }
-import ./outcome { Outcome, cents_at_usual_fee, is_outcome_of, with_offer_left }
+import ./outcome { Outcome, is_outcome_of, repriced, repriced_cents }
 import ./plan { Plan }
 import ./rules
 import ./terms { Terms }

@@ -91,31 +91,27 @@ pub fn Counts.price(self, terms: Terms, cycle_count: Size, lines: LineCount) -> 
 
 // Turns a newcomer's outcome into that of a household with this many cycles of the offer left.
 // Returns none if that total is too large.
-pub fn with_offer_left(joining: Outcome, terms: Terms, cycle_count: Size, left: u32) -> Outcome? {
-  proved require joining.total.units >= monthly_cents(terms, cycle_count),
+pub fn repriced(newcomer: Outcome, terms: Terms, cycle_count: Size, left: u32) -> Outcome? {
+  proved require newcomer.total.units >= monthly_cents(terms, cycle_count),
     left <= terms.intro_cycles
 
-  spec exact = joining.total.units
+  spec exact = newcomer.total.units
     - monthly_cents(terms, cycle_count)
     + monthly_cents(terms.with_offer_left(left), cycle_count)
   claim match result {
     some(outcome) => outcome.total.units == exact
-      and outcome.slow_days == joining.slow_days
-      and outcome.most_slow_days_in_a_cycle == joining.most_slow_days_in_a_cycle
+      and outcome.slow_days == newcomer.slow_days
+      and outcome.most_slow_days_in_a_cycle == newcomer.most_slow_days_in_a_cycle
     none => exact > Int.max_value()
   }
 
-  cents = cents_with_offer_left(joining, terms, cycle_count, left)
-  Outcome { ..joining, total: Money.units(try Int.of(cents)) }
+  cents = repriced_cents(newcomer, terms, cycle_count, left)
+  Outcome { ..newcomer, total: Money.units(try Int.of(cents)) }
 }
 
-// Returns what an outcome on these terms would come to with the usual fee in every cycle, which may
-// be more than Money holds.
-pub fn cents_at_usual_fee(outcome: Outcome, terms: Terms, cycle_count: Size) -> i128 {
-  cents_with_offer_left(outcome, terms, cycle_count, left: 0)
-}
-
-fn cents_with_offer_left(outcome: Outcome, terms: Terms, cycle_count: Size, left: u32) -> i128 {
+// Returns what an outcome on these terms would come to with only `left` cycles at the introductory
+// fee, which may be more than Money holds.
+pub fn repriced_cents(outcome: Outcome, terms: Terms, cycle_count: Size, left: u32) -> i128 {
   proved require left <= terms.intro_cycles
 
   lost_count = min(cycle_count, terms.intro_cycles) - min(cycle_count, left)

@@ -234,7 +234,7 @@ pub spec fn has_the_fee_that_is_due(plan: Plan, bill: Bill, n: Int) -> Bool {
 }
 
 // What a plan's offer takes off its first `count` bills. That's negative if it's the dearer fee.
-pub spec fn cents_off(plan: Plan, count: Int) -> Int {
+pub spec fn discount_cents(plan: Plan, count: Int) -> Int {
   offer = plan.intro_offer else return 0
   min(count, offer.cycles) * (plan.monthly_fee.units - offer.monthly_fee.units)
 }

@@ -51,7 +51,7 @@ pub fn Comparison.staying(
   require current < @outcomes.size
 
   spec given = @given[current]
-  spec offered = given.intro_offer?.cycles else 0
+  spec offer_cycles = given.intro_offer?.cycles else 0
   spec schedule = @calendar.value.schedule
 
   // It's of the caller's own plan with what's left of its offer, and of their saved data, lines and
@@ -68,35 +68,35 @@ pub fn Comparison.staying(
     result.outcome == Outcome { ..@outcomes[current], total: result.outcome.total }
   }
 
-  claim if saved.is_empty() and offer_cycles_left == offered {
+  claim if saved.is_empty() and offer_cycles_left == offer_cycles {
     succeeds and result.outcome == @outcomes[current]
   }
 
   // Saved data is refused just when it breaks a limit, and otherwise so is more than the offer has.
   claim (fails SavedDataError) == not is_allowed(saved, given, schedule)
   claim (fails TooManyOfferCycles)
-    == (is_allowed(saved, given, schedule) and offer_cycles_left > offered)
+    == (is_allowed(saved, given, schedule) and offer_cycles_left > offer_cycles)
 
   // The only other failure is for bills that really do come to that much.
   claim if fails TotalTooLarge { plan } {
-    whole = @plans.value[current]
-    own = whole.with_offer_left(offer_cycles_left)
+    newcomer_terms = @plans.value[current]
+    terms = newcomer_terms.with_offer_left(offer_cycles_left)
     plan == current
-      and by_last_cycle(saved, whole, schedule, proof_only(given)) returns amounts
-      and Run { ..@run(plan), terms: own, brought: amounts }.cents(@lines) > Int.max_value()
+      and by_last_cycle(saved, newcomer_terms, schedule, proof_only(given)) returns brought
+      and Run { ..@run(plan), terms, brought }.cents(@lines) > Int.max_value()
   }
 
-  joining = @plans.value[current]
-  brought = by_last_cycle(saved, joining, @calendar.value.schedule, proof_only(given))
-  if offer_cycles_left > joining.intro_cycles {
-    fail TooManyOfferCycles { most: joining.intro_cycles }
+  newcomer_terms = @plans.value[current]
+  brought = by_last_cycle(saved, newcomer_terms, @calendar.value.schedule, proof_only(given))
+  if offer_cycles_left > newcomer_terms.intro_cycles {
+    fail TooManyOfferCycles { most: newcomer_terms.intro_cycles }
   }
 
-  terms = joining.with_offer_left(offer_cycles_left)
+  terms = newcomer_terms.with_offer_left(offer_cycles_left)
   cycles = @calendar.value.cycles
   proof model.offer_changes_only_fees(@run(current), offer_cycles_left, @lines)
   priced = if saved.is_empty() {
-    with_offer_left(@outcomes[current], joining, cycles.size, offer_cycles_left)
+    repriced(@outcomes[current], newcomer_terms, cycles.size, offer_cycles_left)
   } else {
     billing.count(terms, cycles, brought).price(terms, cycles.size, @lines)
   }

@@ -133,12 +133,12 @@ pub proof fn outcome_is_their_sum(outcome: Outcome, all: [Bill], run: Run, lines
   bills_add_up(all, run, lines, all.size)
 }
 
-pub proof fn offer_is_added_back(plan: Plan, all: [Bill]) {
+pub proof fn discount_is_added_back(plan: Plan, all: [Bill]) {
   require every n, bill in all { rules.has_the_fee_that_is_due(plan, bill, n) }
   claim all.sum(bill => bill.total.units - bill.monthly_fee.units + plan.monthly_fee.units)
-    == all.sum(bill => bill.total.units) + rules.cents_off(plan, all.size)
+    == all.sum(bill => bill.total.units) + rules.discount_cents(plan, all.size)
 
-  if all.size > 0 { offer_is_added_back(plan, all[..all.size - 1]) }
+  if all.size > 0 { discount_is_added_back(plan, all[..all.size - 1]) }
 }
 
 pub proof fn no_use_is_lost(all: [Bill], run: Run, lines: Int, count: Int) {
