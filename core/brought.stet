@@ -1,4 +1,7 @@
 // The saved data that a household brings into a history, on its current plan.
+//
+// Throughout the package, `saved` is the caller's list of dated amounts, and `brought` is the same
+// data added up by the cycle that it ends with. This module turns the first into the second.
 
 part proofs/brought
 

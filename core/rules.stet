@@ -1,7 +1,7 @@
 // The rules that finished bills have to keep. They're written in the plan's own terms, and share
 // nothing with the code or with the model. `Comparison.bills` and `Staying.bills` claim them all.
 //
-// `brought` is the saved data that the household started with, as the caller listed it.
+// `saved` is the data that the household started with, as the caller listed it.
 
 import time { Date }
 import ./bill { Bill, Charge }
@@ -13,7 +13,7 @@ import ./plan { Limit, Metering, MeteringAbroad, Plan }
 // The rules for each bill.
 pub spec fn hold_for_bill(
   plan: Plan,
-  brought: [SavedAmount],
+  saved: [SavedAmount],
   bills: [Bill],
   n: Int,
   cycle: Cycle,
@@ -22,10 +22,10 @@ pub spec fn hold_for_bill(
   require 0 <= n < bills.size
 
   bill = bills[n]
-  opening = opening_balance(brought, bills, n)
+  opening = opening_balance(saved, bills, n)
   assigns_each_unit_once(bill, cycle)
     and draws_what_it_has(plan, bill, opening)
-    and expires_on_time(plan, brought, bills, n)
+    and expires_on_time(plan, saved, bills, n)
     and uses_its_own_data_first(plan, bill, opening)
     and needs_each_top_up(plan, bill)
     and needs_each_day_pass(plan, bill, cycle)
@@ -100,25 +100,25 @@ pub spec fn draws_what_it_has(plan: Plan, bill: Bill, opening_balance: Int) -> B
 
 // No run of cycles uses more saved data than was saved recently enough to reach it. That holds for
 // every run exactly when each kilobyte that's used can be traced to its own one that was in date.
-pub spec fn never_uses_expired_data(plan: Plan, brought: [SavedAmount], bills: [Bill]) -> Bool {
+pub spec fn never_uses_expired_data(plan: Plan, saved: [SavedAmount], bills: [Bill]) -> Bool {
   every last in 0..bills.size {
     every first in 0..last + 1 {
       bills[first..last + 1].sum(bill => bill.data.from_saved)
         <= saved_by(bills[max(0, first - lifetime(plan))..last])
-          + brought_until(brought, bills[first].last_day)
+          + usable_on(saved, bills[first].last_day)
     }
   }
 }
 
 // What a bill keeps of its older data is in date, and it loses none that is.
-pub spec fn expires_on_time(plan: Plan, brought: [SavedAmount], bills: [Bill], n: Int) -> Bool {
+pub spec fn expires_on_time(plan: Plan, saved: [SavedAmount], bills: [Bill], n: Int) -> Bool {
   require 0 <= n < bills.size
 
-  saved = bills[n].saved
+  bank = bills[n].saved
   in_date = saved_by(bills[(n + 1 - lifetime(plan)).clamp(0, n)..n])
-    + brought_past(brought, bills[n].last_day)
-  saved.balance - saved.added
-    == min(opening_balance(brought, bills, n) - bills[n].data.from_saved, in_date)
+    + usable_after(saved, bills[n].last_day)
+  bank.balance - bank.added
+    == min(opening_balance(saved, bills, n) - bills[n].data.from_saved, in_date)
 }
 
 // Nothing is bought or slowed while the plan has data of its own.
@@ -269,17 +269,17 @@ pub spec fn add_up_to(bills: [Bill], outcome: Outcome) -> Bool {
     and (most == 0 or any bill in bills { bill.slow_days.size == most })
 }
 
-pub spec fn opening_balance(brought: [SavedAmount], bills: [Bill], n: Int) -> Int {
-  if 0 < n <= bills.size { bills[n - 1].saved.balance } else { brought.sum(amount => amount.data) }
+pub spec fn opening_balance(saved: [SavedAmount], bills: [Bill], n: Int) -> Int {
+  if 0 < n <= bills.size { bills[n - 1].saved.balance } else { saved.sum(amount => amount.data) }
 }
 
-// What was brought that can be used on `day`, and what can be used after it.
-pub spec fn brought_until(brought: [SavedAmount], day: Date) -> Int {
-  brought.sum(amount => if amount.last_day >= day { amount.data } else { 0 })
+// How much of the caller's list can be used on `day`, and how much can be used after it.
+pub spec fn usable_on(saved: [SavedAmount], day: Date) -> Int {
+  saved.sum(amount => if amount.last_day >= day { amount.data } else { 0 })
 }
 
-pub spec fn brought_past(brought: [SavedAmount], day: Date) -> Int {
-  brought.sum(amount => if amount.last_day > day { amount.data } else { 0 })
+pub spec fn usable_after(saved: [SavedAmount], day: Date) -> Int {
+  saved.sum(amount => if amount.last_day > day { amount.data } else { 0 })
 }
 
 pub spec fn saved_by(bills: [Bill]) -> Int { bills.sum(bill => bill.saved.added) }

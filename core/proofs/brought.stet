@@ -39,8 +39,8 @@ proof fn days_are_cycles(saved: [SavedAmount], schedule: Schedule, n: Int, last_
     ends_cycle(schedule, cycle_of(schedule, amount.last_day), amount.last_day)
   }
 
-  claim rules.brought_until(saved, last_day) == ending_from(saved, schedule, n)
-  claim rules.brought_past(saved, last_day) == ending_from(saved, schedule, n + 1)
+  claim rules.usable_on(saved, last_day) == ending_from(saved, schedule, n)
+  claim rules.usable_after(saved, last_day) == ending_from(saved, schedule, n + 1)
   claim data_ending_on(saved, last_day) == ending_with(saved, schedule, n)
 
   if saved.size > 0 {
@@ -55,8 +55,8 @@ pub proof fn last_days_are_kept(saved: [SavedAmount], run: Run, schedule: Schedu
 
   later_cycles_add_up(saved, run.brought, schedule, 0)
   prove every n, cycle in run.cycles {
-    run.brought_after(n - 1) == rules.brought_until(saved, cycle.last_day)
-      and run.brought_after(n) == rules.brought_past(saved, cycle.last_day)
+    run.brought_after(n - 1) == rules.usable_on(saved, cycle.last_day)
+      and run.brought_after(n) == rules.usable_after(saved, cycle.last_day)
   } by {
     days_are_cycles(saved, schedule, n, cycle.last_day)
     later_cycles_add_up(saved, run.brought, schedule, n + 1)

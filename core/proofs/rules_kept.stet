@@ -5,8 +5,8 @@ part of billing
 // Whether a run starts with this saved data, and has each amount until its last day.
 pub spec fn starts_with(run: Run, saved: [SavedAmount]) -> Bool {
   run.brought_after(-1) == saved.sum(amount => amount.data) and every n, cycle in run.cycles {
-    run.brought_after(n - 1) == rules.brought_until(saved, cycle.last_day)
-      and run.brought_after(n) == rules.brought_past(saved, cycle.last_day)
+    run.brought_after(n - 1) == rules.usable_on(saved, cycle.last_day)
+      and run.brought_after(n) == rules.usable_after(saved, cycle.last_day)
   }
 }
 
@@ -117,7 +117,7 @@ pub proof fn saved_data_is_in_date(
     every first in 0..last + 1 {
       all[first..last + 1].sum(bill => bill.data.from_saved)
         <= rules.saved_by(all[max(0, first - run.terms.lifetime)..last])
-          + rules.brought_until(saved, all[first].last_day)
+          + rules.usable_on(saved, all[first].last_day)
     }
   } by {
     use_comes_out_of_bank(all, run, lines, first, last + 1)
