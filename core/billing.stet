@@ -42,6 +42,9 @@ inline fn Bank.holding(brought: [Kilobytes]) -> Bank {
 
 type Aside { data: Kilobytes, minutes: u32, texts: u32 }
 
+// What a cycle bought abroad, and how much data its travel top-ups gave.
+type BoughtAbroad { daily_fees: u32, top_ups: u32, from_top_ups: Kilobytes }
+
 // What happened on the days when a plan had run out.
 type ShortDays {
   passes: u32 = 0,
@@ -156,12 +159,11 @@ inline fn roam(terms: Terms, cycles: [Cycle], edit all: [Bill], job: Job) {
       continue
     }
 
-    bought = min(aside.data, roaming.top_up_room)
-    bill.data.from_travel_top_ups = bought
-    bill.data.slowed_past_fair_use = aside.data - bought
-    bill.daily_fees =
-      charge(min(cycle.abroad.line_days, roaming.daily_fee_limit), roaming.daily_fee)
-    bill.travel_top_ups = charge(bought.ceil_div(roaming.top_up_size), roaming.top_up_price)
+    bought = buy_abroad(roaming, cycle.abroad, aside)
+    bill.data.from_travel_top_ups = bought.from_top_ups
+    bill.data.slowed_past_fair_use = aside.data - bought.from_top_ups
+    bill.daily_fees = charge(bought.daily_fees, roaming.daily_fee)
+    bill.travel_top_ups = charge(bought.top_ups, roaming.top_up_price)
     bill.minutes_abroad = charge(aside.minutes, roaming.minute_price)
     bill.texts_abroad = charge(aside.texts, roaming.text_price)
     prove bill.total.units
@@ -183,6 +185,15 @@ inline fn set_aside(roaming: RoamingTerms, abroad: Abroad) -> Aside {
     data: excess(abroad.data, roaming.fair_use),
     minutes: if roaming.counts_minutes { 0 } else { abroad.minutes },
     texts: if roaming.counts_texts { 0 } else { abroad.texts },
+  }
+}
+
+inline fn buy_abroad(roaming: RoamingTerms, abroad: Abroad, aside: Aside) -> BoughtAbroad {
+  from_top_ups = min(aside.data, roaming.top_up_room)
+  BoughtAbroad {
+    daily_fees: min(abroad.line_days, roaming.daily_fee_limit),
+    top_ups: from_top_ups.ceil_div(roaming.top_up_size),
+    from_top_ups,
   }
 }
 
@@ -215,12 +226,7 @@ inline fn use_saved_data(terms: Terms, brought: [Kilobytes], edit all: [Bill], j
     proof model.bank_steps(job.run, at)
     proof model.brought_steps(job.run, at)
     proof model.deposit_is_added(job.run, at - terms.lifetime)
-    due = if 0 < terms.lifetime <= at {
-      all[at - terms.lifetime].saved.added
-    } else {
-      brought.get(at) else 0
-    }
-
+    due = deposit_due(terms, brought, at, earlier => all[earlier].saved.added)
     edit bill = all[at]
     data = draw_down(terms, bill.data.from_allowance + bill.data.slowed, bank.balance)
     bill.data.from_saved = data.from_saved
@@ -284,7 +290,8 @@ fn charge(count: u32, price: Price) -> Charge {
 }
 
 // Takes the same steps without itemizing, for what a lane can't run: a plan whose numbers are too
-// large, or one that starts with saved data.
+// large, or one that starts with saved data. Adding up `bills` would be slower, and would need the
+// total to be known to fit.
 pub simd fn count(terms: Terms, cycles: [Cycle], brought: [Kilobytes]) -> Counts {
   proved require model.can_bring(terms, brought)
 
@@ -321,12 +328,7 @@ pub simd fn count(terms: Terms, cycles: [Cycle], brought: [Kilobytes]) -> Counts
     if cycle.abroad.line_days > 0 { count_abroad(terms.roaming, cycle.abroad, edit counts) }
 
     data = draw_down(terms, cycle.data - aside.data, bank.balance)
-    due = if 0 < terms.lifetime <= at {
-      deposits[at - terms.lifetime]
-    } else {
-      brought.get(at) else 0
-    }
-
+    due = deposit_due(terms, brought, at, earlier => deposits[earlier])
     deposits[at] = bank.roll_over(terms, data, due).added
     counts.extra_minutes += excess(cycle.minutes - aside.minutes, terms.included_minutes)
     counts.extra_texts += excess(cycle.texts - aside.texts, terms.included_texts)
@@ -353,8 +355,9 @@ inline fn count_abroad(roaming: RoamingTerms, abroad: Abroad, edit counts: Count
   claim counts.charged() == before.charged().plus(model.trip_on(roaming, abroad))
 
   aside = set_aside(roaming, abroad)
-  counts.daily_fees += min(abroad.line_days, roaming.daily_fee_limit)
-  counts.travel_top_ups += min(aside.data, roaming.top_up_room).ceil_div(roaming.top_up_size)
+  bought = buy_abroad(roaming, abroad, aside)
+  counts.daily_fees += bought.daily_fees
+  counts.travel_top_ups += bought.top_ups
   counts.minutes_abroad += aside.minutes
   counts.texts_abroad += aside.texts
 }
@@ -468,6 +471,16 @@ inline fn walk_past_fair_use(terms: Terms, cycle: Cycle, shortfall: Kilobytes) -
     from_passes: u32(from_passes),
     slow: masks.bitmask_x32(day => covered[day] < short[day]) | limited_days,
   }
+}
+
+// Returns the deposit whose last cycle is `at`. `added_in` gives what an earlier cycle saved.
+inline fn deposit_due(
+  terms: Terms,
+  brought: [Kilobytes],
+  at: Size,
+  added_in: fn(Size) -> Kilobytes,
+) -> Kilobytes {
+  if 0 < terms.lifetime <= at { added_in(at - terms.lifetime) } else { brought.get(at) else 0 }
 }
 
 // Ends a cycle, which is the last for the deposit that's `due`. Old data expires first, which may
