@@ -379,15 +379,24 @@ inline fn draw_down(terms: Terms, used: Kilobytes, balance: Size) -> DataUse {
 inline fn walk_short_days(terms: Terms, cycle: Cycle, shortfall: Kilobytes) -> ShortDays {
   spec wanted = model.shortfall_on(terms, cycle, shortfall)
   proved require wanted.is_sound()
-  claim result.passes == wanted.passes() and result.from_passes == wanted.covered()
-  claim every day in 0..32 { has_bit32(result.slow, day) == wanted.is_slow(day) }
+  claim result.are_of(wanted)
 
-  proof model.passes_are_used(wanted, 32)
-  proof model.covers_all_but_slow_days(wanted, 32)
+  // The first walk would serve any cycle. The second stays for speed, since most can take it.
   if cycle.abroad.data > terms.roaming.fair_use {
     return walk_past_fair_use(terms, cycle, shortfall)
   }
 
+  walk_within_fair_use(terms, cycle, shortfall)
+}
+
+// With nothing past the fair-use limit, every busy day is short from the one when the plan ran out.
+inline fn walk_within_fair_use(terms: Terms, cycle: Cycle, shortfall: Kilobytes) -> ShortDays {
+  spec wanted = model.shortfall_on(terms, cycle, shortfall)
+  proved require wanted.is_sound(), cycle.abroad.data <= terms.roaming.fair_use
+  claim result.are_of(wanted)
+
+  proof model.passes_are_used(wanted, 32)
+  proof model.covers_all_but_slow_days(wanted, 32)
   proof model.short_days_have_shares(wanted)
   proof model.as_at_home(wanted)
   if shortfall == 0 { return ShortDays {} }
@@ -399,30 +408,15 @@ inline fn walk_short_days(terms: Terms, cycle: Cycle, shortfall: Kilobytes) -> S
   day_count = u32(short_days.count_ones())
   passes = min(day_count, terms.pass_limit)
   short = cycle.spread(shortfall)
-  var covered = [u32(0); 32], from_passes: u64 = 0
-  for day in 0..32 {
-    covered[day] = if u32(day) >= day_count - passes { min(short[day], terms.pass_size) } else { 0 }
-  }
-
-  prove every day in 0..32 { covered[day] == wanted.covered_on(day) }
-  for day in 0..32 {
-    invariant from_passes == wanted.covered_before(day)
-
-    from_passes += covered[day]
-  }
-
-  slow = masks.bitmask_x32(day => covered[day] < short[day])
-  ShortDays { passes, from_passes: u32(from_passes), slow }
+  hand_out_passes(short, passes, day_count - passes, terms.pass_size, proof_only(wanted))
 }
 
-// The same for a cycle that went past the fair-use limit. The data past it is the last that was
-// used abroad, and is no part of the shortfall. So a busy day may not be short, though an earlier
-// one is.
+// The data past the fair-use limit is the last that was used abroad, and is no part of the
+// shortfall. So a busy day may not be short, though an earlier one is.
 inline fn walk_past_fair_use(terms: Terms, cycle: Cycle, shortfall: Kilobytes) -> ShortDays {
   spec wanted = model.shortfall_on(terms, cycle, shortfall)
   proved require wanted.is_sound()
-  claim result.passes == wanted.passes() and result.from_passes == wanted.covered()
-  claim every day in 0..32 { has_bit32(result.slow, day) == wanted.is_slow(day) }
+  claim result.are_of(wanted)
 
   proof model.covers_all_but_slow_days(wanted, 32)
   proof if shortfall == 0 { model.no_shortfall_no_days(wanted) }
@@ -452,13 +446,39 @@ inline fn walk_past_fair_use(terms: Terms, cycle: Cycle, shortfall: Kilobytes) -
   short_days = masks.bitmask_x32(day => short[day] > 0)
   if terms.pass_limit == 0 { return ShortDays { slow: short_days | limited_days } }
 
+  passes = min(u32(short_days.count_ones()), terms.pass_limit)
   last_pass = day_bits.start_of_earliest(short_days, terms.pass_limit)
-  var covered = [u32(0); 32], from_passes: u64 = 0
-  for day in 0..32 {
-    covered[day] = if u32(day) >= last_pass { min(short[day], terms.pass_size) } else { 0 }
+  proof model.passes_go_by_bits(wanted, short_days, last_pass)
+  days = hand_out_passes(short, passes, last_pass, terms.pass_size, proof_only(wanted))
+  ShortDays { ..days, slow: days.slow | limited_days }
+}
+
+// `short` has each busy day's part of the shortfall, and the passes go to the short days whose
+// numbers are `last_pass` or higher. A day is slow if no pass covers all of its part.
+inline fn hand_out_passes(
+  short: [Kilobytes; 32],
+  passes: u32,
+  last_pass: u32,
+  pass_size: Kilobytes,
+  wanted: ProofOnly<Shortfall>,
+) -> ShortDays {
+  proved require wanted.is_sound(),
+    every day in 0..32 {
+      short[day] == wanted.share_on(day)
+        and wanted.covered_on(day) == if day >= last_pass { min(short[day], pass_size) } else { 0 }
+    }
+
+  claim result.passes == passes and result.from_passes == wanted.covered()
+  claim every day in 0..32 {
+    has_bit32(result.slow, day) == (wanted.covered_on(day) < wanted.share_on(day))
   }
 
-  proof model.passes_go_by_bits(wanted, short_days, last_pass)
+  proof model.covers_all_but_slow_days(wanted, 32)
+  var covered = [u32(0); 32], from_passes: u64 = 0
+  for day in 0..32 {
+    covered[day] = if u32(day) >= last_pass { min(short[day], pass_size) } else { 0 }
+  }
+
   prove every day in 0..32 { covered[day] == wanted.covered_on(day) }
   for day in 0..32 {
     invariant from_passes == wanted.covered_before(day)
@@ -466,11 +486,8 @@ inline fn walk_past_fair_use(terms: Terms, cycle: Cycle, shortfall: Kilobytes) -
     from_passes += covered[day]
   }
 
-  ShortDays {
-    passes: min(u32(short_days.count_ones()), terms.pass_limit),
-    from_passes: u32(from_passes),
-    slow: masks.bitmask_x32(day => covered[day] < short[day]) | limited_days,
-  }
+  slow = masks.bitmask_x32(day => covered[day] < short[day])
+  ShortDays { passes, from_passes: u32(from_passes), slow }
 }
 
 // Returns the deposit whose last cycle is `at`. `added_in` gives what an earlier cycle saved.

@@ -130,6 +130,13 @@ spec fn Bank.is_before(self, run: Run, n: Int) -> Bool {
         + run.brought_after(n - 1)
 }
 
+// Whether these are the model's passes and slow days.
+spec fn ShortDays.are_of(self, wanted: Shortfall) -> Bool {
+  @passes == wanted.passes()
+    and @from_passes == wanted.covered()
+    and every day in 0..32 { has_bit32(@slow, day) == wanted.is_slow(day) }
+}
+
 // A step that a plan doesn't need would leave its bills as they are.
 proof fn step_is_needless(all: [Bill], stage: Int, run: Run, lines: Int) {
   spec terms = run.terms
