@@ -42,8 +42,8 @@ inline fn Bank.holding(brought: [Kilobytes]) -> Bank {
 
 type Aside { data: Kilobytes, minutes: u32, texts: u32 }
 
-// What a cycle bought abroad, and how much data its travel top-ups gave.
-type BoughtAbroad { daily_fees: u32, top_ups: u32, from_top_ups: Kilobytes }
+// How many travel top-ups a cycle bought, and how much of their data it used.
+type TravelTopUps { count: u32, data: Kilobytes }
 
 // What happened on the days when a plan had run out.
 type ShortDays {
@@ -159,11 +159,11 @@ inline fn roam(terms: Terms, cycles: [Cycle], edit all: [Bill], job: Job) {
       continue
     }
 
-    bought = buy_abroad(roaming, cycle.abroad, aside)
-    bill.data.from_travel_top_ups = bought.from_top_ups
-    bill.data.slowed_past_fair_use = aside.data - bought.from_top_ups
-    bill.daily_fees = charge(bought.daily_fees, roaming.daily_fee)
-    bill.travel_top_ups = charge(bought.top_ups, roaming.top_up_price)
+    top_ups = travel_top_ups_for(roaming, aside)
+    bill.data.from_travel_top_ups = top_ups.data
+    bill.data.slowed_past_fair_use = aside.data - top_ups.data
+    bill.daily_fees = charge(daily_fees_for(roaming, cycle.abroad), roaming.daily_fee)
+    bill.travel_top_ups = charge(top_ups.count, roaming.top_up_price)
     bill.minutes_abroad = charge(aside.minutes, roaming.minute_price)
     bill.texts_abroad = charge(aside.texts, roaming.text_price)
     prove bill.total.units
@@ -188,13 +188,13 @@ inline fn set_aside(roaming: RoamingTerms, abroad: Abroad) -> Aside {
   }
 }
 
-inline fn buy_abroad(roaming: RoamingTerms, abroad: Abroad, aside: Aside) -> BoughtAbroad {
-  from_top_ups = min(aside.data, roaming.top_up_room)
-  BoughtAbroad {
-    daily_fees: min(abroad.line_days, roaming.daily_fee_limit),
-    top_ups: from_top_ups.ceil_div(roaming.top_up_size),
-    from_top_ups,
-  }
+inline fn daily_fees_for(roaming: RoamingTerms, abroad: Abroad) -> u32 {
+  min(abroad.line_days, roaming.daily_fee_limit)
+}
+
+inline fn travel_top_ups_for(roaming: RoamingTerms, aside: Aside) -> TravelTopUps {
+  data = min(aside.data, roaming.top_up_room)
+  TravelTopUps { count: data.ceil_div(roaming.top_up_size), data }
 }
 
 inline fn meter(terms: Terms, edit all: [Bill], job: Job) {
@@ -355,9 +355,8 @@ inline fn count_abroad(roaming: RoamingTerms, abroad: Abroad, edit counts: Count
   claim counts.charged() == before.charged().plus(model.trip_on(roaming, abroad))
 
   aside = set_aside(roaming, abroad)
-  bought = buy_abroad(roaming, abroad, aside)
-  counts.daily_fees += bought.daily_fees
-  counts.travel_top_ups += bought.top_ups
+  counts.daily_fees += daily_fees_for(roaming, abroad)
+  counts.travel_top_ups += travel_top_ups_for(roaming, aside).count
   counts.minutes_abroad += aside.minutes
   counts.texts_abroad += aside.texts
 }
