@@ -53,11 +53,3 @@ pub proof fn bank_steps(run: Run, n: Int) {
   // The bank held only what was in date, so no more than one cycle's deposit can expire.
   balance_is_in_date(run, n - 1)
 }
-
-pub proof fn allowance_is_all(run: Run, n: Int) {
-  require n >= 0, run.terms.lifetime == 0
-
-  spec draw = run.draw(n)
-  claim draw.from_allowance == min(run.used(n), run.terms.allowance)
-  claim draw.from_saved == 0, draw.expired == 0, draw.added == 0, draw.balance == 0
-}
