@@ -414,8 +414,16 @@ inline fn Group.walk_days_abroad(
     slowed[k] = excess(abroad.data, @roaming.slowed_after[k])
   }
 
-  // Each lane starts with the model's shortfall. Without this step, the laws in proved.stet have to
-  // assume that `replay` returns.
+  // Each lane starts with the model's shortfall.
+  //
+  // This function's own claim is proved without this step, which is here for the laws in
+  // proved.stet. They call `replay`, so the prover also tries to show that `replay` returns, which
+  // takes it through this function, and it only manages that with this step. Without it the laws
+  // still pass, but say less: more of them are listed under "Assumed" as holding only if the code
+  // that they call returns.
+  //
+  // Since no proof fails, `stet prove --prune` would remove the step. It keeps any that has a
+  // comment, so this one has to stay too.
   prove every k in 0..width {
     wanted = @run(k, cycles).shortfall(n)
     wanted.is_sound()
