@@ -27,7 +27,6 @@ These are the ones that neither SPEC.md nor README.md gives.
 - Both count toward the cap. At the cap, new data isn't saved, and doesn't push out the old. With no cap, the balance has no limit, not even the 4.29 TB of other amounts.
 - Only unused allowance is saved, and a plan with unlimited data saves nothing. What's left of a top-up or a travel top-up is lost at the end of its cycle, and what's left of a day pass at the end of its day.
 - An entry of saved data is checked even if its amount is zero. One with several faults is refused for the first of these: the plan saves nothing, its last day is wrong, that day has too much, or the sum is over the cap.
-- Advice puts no value on the saved data that's left at the history's end, and doesn't mention that a switch gives it up.
 
 **Bills**
 - A day is slow if any of its data was slowed, as at home or past the fair-use limit, and it counts once. A day with no data isn't slow, even if the plan has run out.

@@ -5,4 +5,5 @@ set -e
 mkdir -p tmp
 stet build demo/main.stet -o tmp/demo
 tmp/demo > tmp/demo.txt
-sed -n '/^```text$/,/^```$/p' README.md | grep -v '^```' | diff - tmp/demo.txt
+sed -n '/^## Demo$/,/^## /p' README.md | sed -n '/^```text$/,/^```$/p' |
+  grep -v '^```' | diff - tmp/demo.txt
