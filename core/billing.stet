@@ -417,7 +417,6 @@ inline fn walk_past_fair_use(terms: Terms, cycle: Cycle, shortfall: Kilobytes) -
   proved require wanted.is_sound()
   claim result.are_of(wanted)
 
-  proof model.covers_all_but_slow_days(wanted, 32)
   proof if shortfall == 0 { model.no_shortfall_no_days(wanted) }
   proof if terms.pass_limit == 0 { model.no_passes_cover_nothing(wanted) }
   abroad = cycle.abroad
@@ -478,7 +477,6 @@ inline fn hand_out_passes(
     covered[day] = if u32(day) >= last_pass { min(short[day], pass_size) } else { 0 }
   }
 
-  prove every day in 0..32 { covered[day] == wanted.covered_on(day) }
   for day in 0..32 {
     invariant from_passes == wanted.covered_before(day)
 

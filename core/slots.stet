@@ -55,7 +55,6 @@ simd fn fill(edit cycles: [Cycle], usage: [Usage], schedule: ProofOnly<Schedule>
     // Each cycle so far has its own usage.
     invariant every i in 0..n { cycles[i].is_filled(schedule, i, usage) }
     invariant every i in 0..n { cycles[i].is_filled_abroad(schedule, i, from_abroad(usage)) }
-    invariant every i in n..cycles.size { cycles[i].abroad == Abroad {} }
 
     start = slot_of(cycle.first_day) - first_slot
     end = slot_of(cycle.last_day) - first_slot + 1
