@@ -1,5 +1,4 @@
-import ../tests/dates { date }
-import ../tests/helpers { history_from, saved_until }
+import ../tests/helpers { date, history_from, saved_until }
 import ./plan { Limit, Rollover }
 import ./schedule { max_cycles }
 

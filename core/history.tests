@@ -1,5 +1,4 @@
-import ../tests/dates { date }
-import ../tests/helpers { history_from }
+import ../tests/helpers { date, history_from }
 
 fn spans(history: History) -> List<Text> {
   history.calendar.cycles.map(cycle => "{cycle.first_day} {cycle.last_day}")

@@ -1,4 +1,5 @@
-import ../tests/dates { all_time, date }
+import ../tests/dates { all_time }
+import ../tests/helpers { date }
 import ./history { History, Usage }
 import ./plan { IntroOffer, Plan, Roaming, Rollover, TopUp }
 import ./units { LineNumber, gigabyte }

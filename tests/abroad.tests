@@ -4,8 +4,9 @@ import planfit {
   Bill, Charge, Comparison, DataUse, DayPass, Limit, LineNumber, Plan, Roaming, Rollover, SavedData,
   TopUp, Usage, gigabyte, megabyte,
 }
-import ./dates { date }
-import ./helpers { advice_for, bills_for, compare, data_on, history_from, saved_until, staying_on }
+import ./helpers {
+  advice_for, bills_for, compare, data_on, date, history_from, saved_until, staying_on,
+}
 
 const four_gigabytes = Roaming { fair_use: :up_to(4 * gigabyte) }
 

@@ -1,8 +1,7 @@
 // Bills that were worked out by hand, for plans that only have allowances.
 
 import planfit { Charge, DataUse, Money, Plan, TotalTooLarge, Usage }
-import ./dates { date }
-import ./helpers { bills_for, compare, data_on }
+import ./helpers { bills_for, compare, data_on, date }
 
 fn basic() -> Plan { Plan { name: "Basic", monthly_fee: 20, data: :up_to(100) } }
 

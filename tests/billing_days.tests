@@ -1,8 +1,7 @@
 // Households whose billing day is one that some months lack.
 
 import planfit { Catalog, Plan, TopUp, gigabyte }
-import ./dates { date }
-import ./helpers { advice_for, data_on, history_from }
+import ./helpers { advice_for, data_on, date, history_from }
 
 test "a household that's billed on the 31st keeps its cycles in a history that starts in February" {
   top_up = TopUp { data: gigabyte, price: 5 }

@@ -4,8 +4,9 @@ import planfit {
   Catalog, Charge, Comparison, DataUse, DayPass, IntroOffer, Money, Plan, Price, Roaming, Rollover,
   SavedAmount, TopUp, TotalTooLarge, Usage, gigabyte,
 }
-import ./dates { date }
-import ./helpers { advice_for, bills_for, compare, data_on, history_from, saved_until, staying_on }
+import ./helpers {
+  advice_for, bills_for, compare, data_on, date, history_from, saved_until, staying_on,
+}
 
 const most = Money.units(Int.max_value())
 

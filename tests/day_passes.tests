@@ -1,8 +1,7 @@
 // Bills that were worked out by hand, for plans with day passes.
 
 import planfit { Charge, DataUse, DayPass, Limit, Plan, TopUp, Usage, gigabyte }
-import ./dates { date }
-import ./helpers { bills_for, data_on }
+import ./helpers { bills_for, data_on, date }
 
 fn with_passes(data: Limit, per_cycle: Limit) -> Plan {
   day_pass = DayPass { data, price: 3, per_cycle }

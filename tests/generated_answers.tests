@@ -2,11 +2,12 @@
 
 import planfit { Catalog, History, Money, Plan, Usage }
 import sim
-import ./dates { all_time, date }
+import ./dates { all_time }
 import ./generators {
   Case, Scale, any_amount, any_case, any_cycles_left, any_hoarding_case, any_long_case, any_plan,
   any_price, any_saved, any_slow_limit, any_usage,
 }
+import ./helpers { date }
 import ./plain
 
 test "bills and totals match the plain version" (scale: Scale, _run: u32) {

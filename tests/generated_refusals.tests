@@ -2,8 +2,9 @@
 
 import planfit { History, SavedAmount, Usage }
 import sim
-import ./dates { all_time, date }
+import ./dates { all_time }
 import ./generators { Scale, any_amount, any_case }
+import ./helpers { date }
 import ./plain
 
 test "a history is refused for the same reason and record as in the plain version" (_run: u32) {

@@ -6,7 +6,8 @@ import planfit {
 }
 import sim
 import time { Date }
-import ./dates { all_time, date }
+import ./dates { all_time }
+import ./helpers { date }
 import ./plain
 
 // The largest amount in a plan, and the most that's used in a cycle. Tiny amounts make ties common,

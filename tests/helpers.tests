@@ -1,4 +1,4 @@
-// What the tests that are worked out by hand share.
+// What the tests share.
 //
 // The package has no default for any fact about a household, since a wrong guess would cost it
 // money. These helpers do, so that a test names just the facts that it's about.
@@ -8,8 +8,10 @@ import planfit {
   SlowLimit, Staying, Usage,
 }
 import time { Date }
-import ./dates { all_time, date }
+import ./dates { all_time }
 import ./plain
+
+pub fn date(text: Str) -> Date { Date.parse(text) else panic("not a date: {text}") }
 
 pub fn data_on(day: Str, data: Kilobytes) -> Usage { Usage { date: date(day), data } }
 

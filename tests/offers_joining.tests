@@ -3,8 +3,7 @@
 import planfit { Catalog, Plan, Roaming, TopUp, TotalTooLarge, Usage, gigabyte }
 import sim
 import tasks
-import ./dates { date }
-import ./helpers { advice_for, bills_for, compare, data_on, history_from }
+import ./helpers { advice_for, bills_for, compare, data_on, date, history_from }
 import ./offer_plans { flat, marks, most, totals, welcome }
 
 test "a household that joins pays the introductory fee, and then the usual one" {

@@ -4,8 +4,7 @@ import planfit {
   Comparison, DataUse, Money, Plan, Rollover, SavedAmount, SavedData, TopUp, TotalTooLarge,
   gigabyte,
 }
-import ./dates { date }
-import ./helpers { advice_for, compare, data_on, saved_until, staying_on }
+import ./helpers { advice_for, compare, data_on, date, saved_until, staying_on }
 
 const keeps_three = Rollover { cycles: 3, order: :saved_first }
 

@@ -1,8 +1,7 @@
 // Bills that were worked out by hand, for plans with automatic top-ups.
 
 import planfit { Charge, DataUse, Limit, Plan, TopUp }
-import ./dates { date }
-import ./helpers { bills_for, data_on }
+import ./helpers { bills_for, data_on, date }
 
 fn with_top_ups(data: u32, per_cycle: Limit) -> Plan {
   top_up = TopUp { data, price: 2.50, per_cycle }

@@ -2,8 +2,7 @@
 
 import planfit { Catalog, History, Plan, TopUp, Usage, gigabyte }
 import time
-import ./dates { date }
-import ./helpers { advice_for, data_on, history_from }
+import ./helpers { advice_for, data_on, date, history_from }
 
 // A gigabyte on each day from April 1 to this one.
 fn daily_until(last_day: Str) -> List<Usage> {
