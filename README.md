@@ -6,8 +6,8 @@ planfit helps a phone carrier tell a household whether another plan would suit i
 Add the package to your project with `stet add PATH/TO/planfit carrier/planfit`. This program then advises one household, which is on the plan "Five":
 
 ```stet
-import carrier/planfit { Catalog, History, Plan, Rollover, SavedAmount, TopUp, Usage, gigabyte }
 import time { Date }
+import carrier/planfit { Catalog, History, Plan, Rollover, SavedAmount, TopUp, Usage, gigabyte }
 
 fn main() {
   // Make the catalog once, and use it for every household.
@@ -35,9 +35,17 @@ fn main() {
   saved = [SavedAmount { data: gigabyte, last_day: Date { year: 2026, month: 3, day: 14 } }]
   offer_cycles_left: u32 = 0
   own_bills = comparison.staying(current, saved, offer_cycles_left).bills()
-  for bill in own_bills { Console.print("Staying, from {bill.first_day}: {bill.total}") }
+  for bill in own_bills {
+    Console.print("Staying, from {bill.first_day}: {bill.total}")
+  }
 
-  match comparison.advise(current, leaving_fee: 20, limit: :per_cycle(2), saved, offer_cycles_left) {
+  match comparison.advise(
+    current,
+    leaving_fee: 20,
+    limit: :per_cycle(2),
+    saved,
+    offer_cycles_left,
+  ) {
     :switch(plan, savings, is_temporary) => {
       name = plans[plan].name
       for bill in comparison.bills(plan) {
@@ -47,7 +55,9 @@ fn main() {
       Console.print("Switching to {name} saves {savings} after fees.")
       if is_temporary { Console.print("It costs more at the usual monthly fees.") }
       balance = own_bills[own_bills.size - 1].saved.balance
-      if balance > 0 { Console.print("It gives up {balance.with_commas()} KB of saved data.") }
+      if balance > 0 {
+        Console.print("It gives up {balance.with_commas()} KB of saved data.")
+      }
     }
 
     :stay => Console.print("No switch would save money.")
